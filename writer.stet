@@ -1,0 +1,81 @@
+// Turns tokens into text, with the right spaces and capitals.
+import unicode
+
+// Which neighbors a mark touches, with no space between.
+pub table Spacing | joins_previous: Bool | joins_next: Bool {
+  closing         | true                 | false
+  opening         | false                | true
+  joining         | true                 | true
+  apart           | false                | false
+}
+
+// Punctuation, or any other text that a command writes. It's written exactly as it's given.
+pub data Mark { text: Text, spacing: Spacing, ends_sentence: Bool = false }
+
+pub type Case = capitalized | upper | lower
+
+// What was said, once the commands have been told apart from the words.
+pub type Token = word(Text) | mark(Mark) | next_case(Case) | no_space
+
+// What earlier text means for the text that follows. A space is only written together with what
+// comes after it, so nothing that was written ever has to be taken back.
+pub type Writer { joins_next: Bool = true, starts_sentence: Bool = true, next_case: Case? = none }
+
+pub fn Writer.new() -> Writer { Writer {} }
+
+// Returns the text that the phrase adds.
+pub fn Writer.write_phrase(edit self, phrase: [Token]) -> Text {
+  var text = ""
+  for token in phrase { text.add(@write_token(token)) }
+  text
+}
+
+fn Writer.write_token(edit self, token: Token) -> Text {
+  match token {
+    :word(word) => return @write_word(word, is_pronoun_i(word))
+    :mark(mark) => return @write_mark(mark)
+    :next_case(case) => @next_case = case
+    :no_space => @joins_next = true
+  }
+
+  ""
+}
+
+fn Writer.write_word(edit self, word: Str, needs_capital: Bool) -> Text {
+  // A word that came with capitals of its own, such as "iPhone", keeps them as they are.
+  gets_capital = (needs_capital or @starts_sentence) and word == unicode.lower(word)
+  case = @next_case else if gets_capital { some(Case.capitalized) } else { none }
+  @next_case = none
+  @starts_sentence = false
+  @place(if case is some(chosen) { in_case(word, chosen) } else { word }, :apart)
+}
+
+fn Writer.write_mark(edit self, mark: Mark) -> Text {
+  if mark.ends_sentence { @starts_sentence = true }
+  @place(mark.text, mark.spacing)
+}
+
+// Returns the text, after a space if it needs one.
+fn Writer.place(edit self, text: Str, spacing: Spacing) -> Text {
+  is_joined = @joins_next or spacing.joins_previous
+  @joins_next = spacing.joins_next
+  if is_joined { text } else { " " + text }
+}
+
+fn is_pronoun_i(word: Str) -> Bool {
+  word == "i" or word.starts_with("i'") or word.starts_with("i’")
+}
+
+fn in_case(word: Str, case: Case) -> Text {
+  match case {
+    :capitalized => capitalized(word)
+    :upper => unicode.upper(word)
+    :lower => unicode.lower(word)
+  }
+}
+
+fn capitalized(word: Str) -> Text {
+  var rest = word
+  first = rest.next_char() else return ""
+  "{unicode.title_char(first)}{rest}"
+}

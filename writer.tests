@@ -1,0 +1,57 @@
+fn written(phrase: [Token]) -> Text {
+  var writer = Writer.new()
+  writer.write_phrase(phrase)
+}
+
+fn mark(text: Str, spacing: Spacing) -> Token { :mark(Mark { text, spacing }) }
+
+fn period() -> Token {
+  :mark(Mark { text: ".", spacing: :closing, ends_sentence: true })
+}
+
+test "each sentence starts with a capital" {
+  expect written([:word("go"), :word("home"), period(), :word("émile")]) == "Go home. Émile"
+}
+
+test "a mark touches the neighbors that its spacing names" {
+  for (spacing, expected) in [
+    (Spacing.closing, "A* b"),
+    (Spacing.opening, "A *b"),
+    (Spacing.joining, "A*b"),
+    (Spacing.apart, "A * b"),
+  ] {
+    expect written([:word("a"), mark("*", spacing), :word("b")]) == expected
+  }
+}
+
+test "a sentence's capital waits for its first word" {
+  phrase: List<Token> = [
+    :word("no"),
+    period(),
+    mark(")", :closing),
+    mark("(", :opening),
+    :word("so"),
+  ]
+  expect written(phrase) == "No.) (So"
+}
+
+test "the pronoun I is a capital, and a word's own capitals are kept" {
+  expect written([:word("iPhone"), :word("i"), :word("i'm"), :word("it")]) == "iPhone I I'm it"
+}
+
+test "a case applies to the next word only, and overrules the sentence" {
+  expect written([:next_case(:lower), :word("Ab"), :word("Cd")]) == "ab Cd"
+  expect written([:next_case(:upper), :word("straße"), :word("cd")]) == "STRASSE cd"
+  expect written([:word("ab"), :next_case(:capitalized), :word("cd"), :word("e")]) == "Ab Cd e"
+}
+
+test "no_space joins two words" {
+  expect written([:word("note"), :no_space, :word("book"), :word("page")]) == "Notebook page"
+}
+
+test "a phrase carries on from the one before" {
+  var writer = Writer.new()
+  expect writer.write_phrase([:word("yes")]) == "Yes"
+  expect writer.write_phrase([period()]) == "."
+  expect writer.write_phrase([:word("no")]) == " No"
+}
