@@ -15,7 +15,7 @@ pub data Mark { text: Text, spacing: Spacing, ends_sentence: Bool = false }
 pub type Case = capitalized | upper | lower
 
 // What was said, once the commands have been told apart from the words.
-pub type Token = word(Text) | mark(Mark) | next_case(Case) | no_space
+pub type Token = word(Text) | literal(Text) | mark(Mark) | next_case(Case) | no_space
 
 // What earlier text means for the text that follows. A space is only written together with what
 // comes after it, so nothing that was written ever has to be taken back.
@@ -33,6 +33,7 @@ pub fn Writer.write_phrase(edit self, phrase: [Token]) -> Text {
 fn Writer.write_token(edit self, token: Token) -> Text {
   match token {
     :word(word) => return @write_word(word, is_pronoun_i(word))
+    :literal(word) => return @write_word(word, needs_capital: false)
     :mark(mark) => return @write_mark(mark)
     :next_case(case) => @next_case = case
     :no_space => @joins_next = true

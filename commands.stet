@@ -1,0 +1,100 @@
+// The table of spoken commands.
+import unicode
+import ./writer { Case, Mark, Spacing }
+
+pub type Action =
+  | write(Mark)
+  | next_case(Case)  // Sets the case of the next word.
+  | no_space         // Joins the next word to what's before it.
+  | literal          // Writes the next word as a word, even if it's a command or a number.
+
+// `spoken` is one word or several, and matches them in any case.
+pub data Command { spoken: Text, action: Action }
+
+// Why a table was refused. A case holds the command's words.
+pub type BadCommand = blank | repeated(Text) | starts_with_literal(Text)
+
+pub BadCommand is Shown {
+  fn text(self) -> Text {
+    match self {
+      :blank => "a command has no words"
+      :repeated(spoken) => "the command \"{spoken}\" is in the table twice"
+      :starts_with_literal(spoken) => "the command \"{spoken}\" starts with the literal command"
+    }
+  }
+}
+
+pub fn standard() -> List<Command> {
+  [
+    sentence_end("period", "."),
+    sentence_end("full stop", "."),
+    sentence_end("question mark", "?"),
+    sentence_end("exclamation mark", "!"),
+    sentence_end("exclamation point", "!"),
+    sentence_end("new line", "\n", :joining),
+    sentence_end("new paragraph", "\n\n", :joining),
+    mark("comma", ",", :closing),
+    mark("colon", ":", :closing),
+    mark("semicolon", ";", :closing),
+    mark("ellipsis", "...", :closing),
+    mark("open quote", "\"", :opening),
+    mark("close quote", "\"", :closing),
+    mark("open paren", "(", :opening),
+    mark("close paren", ")", :closing),
+    mark("hyphen", "-", :joining),
+    mark("dash", "—", :joining),
+    mark("slash", "/", :joining),
+    mark("apostrophe", "'", :joining),
+    mark("at sign", "@", :joining),
+    mark("ampersand", "&", :apart),
+    Command { spoken: "cap", action: :next_case(:capitalized) },
+    Command { spoken: "all caps", action: :next_case(:upper) },
+    Command { spoken: "no caps", action: :next_case(:lower) },
+    Command { spoken: "no space", action: :no_space },
+    Command { spoken: "literal", action: :literal },
+  ]
+}
+
+fn mark(spoken: Str, text: Str, spacing: Spacing) -> Command {
+  Command { spoken, action: :write(Mark { text, spacing }) }
+}
+
+fn sentence_end(spoken: Str, text: Str, spacing: Spacing = :closing) -> Command {
+  Command { spoken, action: :write(Mark { text, spacing, ends_sentence: true }) }
+}
+
+// Commands that have been checked, indexed by their words.
+pub type CommandTable {
+  actions: Map<Text, Action>,
+  // The first words of each command, such as "question", for every place that it could be cut.
+  beginnings: Set<Text>,
+}
+
+pub fn CommandTable.new(commands: [Command]) -> CommandTable fails BadCommand {
+  var actions = Map<Text, Action>(), beginnings = Set<Text>()
+  for command in commands {
+    words: List<Text> = unicode.words(command.spoken).map(word => copy word)
+    if words.is_empty() { fail :blank }
+    if actions.has(key(words)) { fail :repeated(command.spoken) }
+    actions[key(words)] = command.action
+    for size in 1..words.size { beginnings.add(key(words[..size])) }
+  }
+
+  // Such a command would swallow a word that follows the literal command.
+  for literal, action in actions {
+    if action is not :literal { continue }
+    for longer, _ in actions {
+      if longer.starts_with("{literal} ") { fail :starts_with_literal(longer) }
+    }
+  }
+
+  CommandTable { actions, beginnings }
+}
+
+// Returns the action of the command that has exactly these words.
+pub fn CommandTable.action(self, words: [Text]) -> Action? { try @actions.get(key(words)) }
+
+// Whether more words could turn these into a command.
+pub fn CommandTable.could_continue(self, words: [Text]) -> Bool { @beginnings.has(key(words)) }
+
+fn key(words: [Text]) -> Text { unicode.fold_simple(words.join(" ")) }

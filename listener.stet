@@ -1,0 +1,59 @@
+// Tells commands apart from words, as the words arrive one at a time.
+import ./commands { Action, CommandTable }
+import ./writer { Token }
+
+pub type Listener {
+  // Words that may be the start of a command, such as "question".
+  waiting: List<Text> = [],
+  // The literal command has been heard, and its word hasn't.
+  pub readonly expects_literal: Bool = false,
+}
+
+pub fn Listener.new() -> Listener { Listener {} }
+
+// Returns the tokens that this word settles, which may include earlier words.
+pub fn Listener.hear(edit self, commands: CommandTable, word: Str) -> List<Token> {
+  @waiting.push(word)
+  @settle(commands, more_may_come: true)
+}
+
+// Settles the waiting words, so that no command can span this point. A literal command still
+// applies to the next word.
+pub fn Listener.flush(edit self, commands: CommandTable) -> List<Token> {
+  @settle(commands, more_may_come: false)
+}
+
+fn Listener.settle(edit self, commands: CommandTable, more_may_come: Bool) -> List<Token> {
+  var tokens = List<Token>()
+  while not @waiting.is_empty() {
+    if @expects_literal {
+      @expects_literal = false
+      tokens.push(:literal(@waiting.remove(0)))
+    } else if more_may_come and commands.could_continue(@waiting) {
+      break
+    } else if longest_command(commands, @waiting) is some((size, action)) {
+      @waiting.remove_range(0, size)
+      match action {
+        :write(mark) => tokens.push(:mark(mark))
+        :next_case(case) => tokens.push(:next_case(case))
+        :no_space => tokens.push(:no_space)
+        :literal => @expects_literal = true
+      }
+    } else {
+      tokens.push(:word(@waiting.remove(0)))
+    }
+  }
+
+  tokens
+}
+
+// Finds the longest command that the words start with, and how many words it has.
+fn longest_command(commands: CommandTable, words: [Text]) -> (Int, Action)? {
+  claim if result is some((size, _)) { 1 <= size <= words.size }
+
+  for size in reverse 1..words.size + 1 {
+    if commands.action(words[..size]) is some(action) { return (size, action) }
+  }
+
+  none
+}
