@@ -9,7 +9,7 @@ import unicode
 import ./commands { CommandTable }
 import ./draft { Draft }
 import ./listener { Listener }
-import ./writer { Token }
+import ./writer
 
 pub type Command = commands.Command
 pub type Action = commands.Action
@@ -59,7 +59,7 @@ pub fn Dictation.hear(edit self, words: Str) {
 
 fn Dictation.hear_word(edit self, word: Str) {
   @silence = 0s
-  @committed.add(apply(edit @draft, @listener.hear(@commands, word)))
+  @committed.add(@draft.apply(@listener.hear(@commands, word)))
 }
 
 // Takes a silence. Those with no word between them add up, so a timer can report one bit by bit. A
@@ -79,7 +79,7 @@ pub fn Dictation.commit(edit self) {
 // proportion to the tail's length.
 pub fn Dictation.provisional(self) -> Text {
   var listener_copy = copy @listener, draft_copy = copy @draft
-  pushed_out = apply(edit draft_copy, listener_copy.flush(@commands))
+  pushed_out = draft_copy.apply(listener_copy.flush(@commands))
   pushed_out + draft_copy.commit()
 }
 
@@ -87,13 +87,6 @@ pub fn Dictation.provisional(self) -> Text {
 pub fn Dictation.text(self) -> Text { @committed + @provisional() }
 
 fn Dictation.end_phrase(edit self) {
-  @committed.add(apply(edit @draft, @listener.flush(@commands)))
+  @committed.add(@draft.apply(@listener.flush(@commands)))
   @draft.end_phrase()
-}
-
-// Returns the text that this commits.
-fn apply(edit tail: Draft, take tokens: List<Token>) -> Text {
-  var text = ""
-  for token in take tokens { text.add(tail.add(token)) }
-  text
 }

@@ -4,6 +4,8 @@ import ./writer { Token, Writer }
 
 pub type PhraseCount = Int where it >= 1
 
+pub type Edit = add(Token) | delete_phrase
+
 pub type Draft {
   capacity: PhraseCount,
   // As it stood at the end of the committed text.
@@ -16,8 +18,21 @@ pub type Draft {
 
 pub fn Draft.new(capacity: PhraseCount) -> Draft { Draft { capacity, writer: Writer.new() } }
 
+// Returns the text that this commits.
+pub fn Draft.apply(edit self, take edits: List<Edit>) -> Text {
+  var text = ""
+  for change in take edits {
+    match take change {
+      :add(token) => text.add(@add(token))
+      :delete_phrase => @delete_phrase()
+    }
+  }
+
+  text
+}
+
 // Returns the text that this commits, which is the oldest phrase if a new one needs its room.
-pub fn Draft.add(edit self, take token: Token) -> Text {
+fn Draft.add(edit self, take token: Token) -> Text {
   if @is_open {
     @phrases[@phrases.size - 1].push(token)
     return ""
@@ -26,6 +41,13 @@ pub fn Draft.add(edit self, take token: Token) -> Text {
   @phrases.push([token])
   @is_open = true
   if @phrases.size > @capacity { @writer.write_phrase(@phrases.remove(0)) } else { "" }
+}
+
+// What's said next begins a new phrase. If it joined the one before, a number could span the long
+// pause that ended that one.
+fn Draft.delete_phrase(edit self) {
+  @is_open = false
+  _ = @phrases.pop()
 }
 
 pub fn Draft.end_phrase(edit self) { @is_open = false }

@@ -1,6 +1,6 @@
 // Tells commands apart from words, as the words arrive one at a time.
 import ./commands { Action, CommandTable }
-import ./writer { Token }
+import ./draft { Edit }
 
 pub type Listener {
   // Words that may be the start of a command, such as "question".
@@ -11,40 +11,41 @@ pub type Listener {
 
 pub fn Listener.new() -> Listener { Listener {} }
 
-// Returns the tokens that this word settles, which may include earlier words.
-pub fn Listener.hear(edit self, commands: CommandTable, word: Str) -> List<Token> {
+// Returns the edits that this word settles, which may include earlier words.
+pub fn Listener.hear(edit self, commands: CommandTable, word: Str) -> List<Edit> {
   @waiting.push(word)
   @settle(commands, more_may_come: true)
 }
 
 // Settles the waiting words, so that no command can span this point. A literal command still
 // applies to the next word.
-pub fn Listener.flush(edit self, commands: CommandTable) -> List<Token> {
+pub fn Listener.flush(edit self, commands: CommandTable) -> List<Edit> {
   @settle(commands, more_may_come: false)
 }
 
-fn Listener.settle(edit self, commands: CommandTable, more_may_come: Bool) -> List<Token> {
-  var tokens = List<Token>()
+fn Listener.settle(edit self, commands: CommandTable, more_may_come: Bool) -> List<Edit> {
+  var edits = List<Edit>()
   while not @waiting.is_empty() {
     if @expects_literal {
       @expects_literal = false
-      tokens.push(:literal(@waiting.remove(0)))
+      edits.push(:add(:literal(@waiting.remove(0))))
     } else if more_may_come and commands.could_continue(@waiting) {
       break
     } else if longest_command(commands, @waiting) is some((size, action)) {
       @waiting.remove_range(0, size)
       match action {
-        :write(mark) => tokens.push(:mark(mark))
-        :next_case(case) => tokens.push(:next_case(case))
-        :no_space => tokens.push(:no_space)
+        :write(mark) => edits.push(:add(:mark(mark)))
+        :next_case(case) => edits.push(:add(:next_case(case)))
+        :no_space => edits.push(:add(:no_space))
+        :delete_phrase => edits.push(:delete_phrase)
         :literal => @expects_literal = true
       }
     } else {
-      tokens.push(:word(@waiting.remove(0)))
+      edits.push(:add(:word(@waiting.remove(0))))
     }
   }
 
-  tokens
+  edits
 }
 
 // Finds the longest command that the words start with, and how many words it has.

@@ -1,5 +1,5 @@
 import ./commands { Command }
-import ./writer { Mark }
+import ./writer { Mark, Token }
 
 fn sign(text: Str) -> Mark { Mark { text, spacing: :apart } }
 
@@ -16,9 +16,12 @@ fn overlapping() -> CommandTable {
 
 fn tokens_of(words: Str) -> List<Token> {
   lookup = overlapping()
-  var listener = Listener.new(), tokens = List<Token>()
-  for word in words.words() { tokens.append(listener.hear(lookup, word)) }
-  tokens + listener.flush(lookup)
+  var listener = Listener.new(), edits = List<Edit>()
+  for word in words.words() { edits.append(listener.hear(lookup, word)) }
+  (edits + listener.flush(lookup)).map(change => match change {
+    :add(token) => token
+    :delete_phrase => panic("the table has no delete command")
+  })
 }
 
 test "the longest command wins" {
@@ -41,9 +44,9 @@ test "a flush ends a command, but the literal command outlasts it" {
   lookup = overlapping()
   var listener = Listener.new()
   expect listener.hear(lookup, "b") == []
-  expect listener.flush(lookup) == [:word("b")]
-  expect listener.hear(lookup, "d") == [:word("d")]
+  expect listener.flush(lookup) == [:add(:word("b"))]
+  expect listener.hear(lookup, "d") == [:add(:word("d"))]
 
   expect listener.hear(lookup, "as") + listener.hear(lookup, "is") + listener.flush(lookup) == []
-  expect listener.hear(lookup, "a") == [:literal("a")]
+  expect listener.hear(lookup, "a") == [:add(:literal("a"))]
 }
