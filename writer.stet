@@ -1,5 +1,6 @@
 // Turns tokens into text, with the right spaces and capitals.
 import unicode
+import ./figures
 
 // Which neighbors a mark touches, with no space between.
 pub table Spacing | joins_previous: Bool | joins_next: Bool {
@@ -17,29 +18,48 @@ pub type Case = capitalized | upper | lower
 // What was said, once the commands have been told apart from the words.
 pub type Token = word(Text) | literal(Text) | mark(Mark) | next_case(Case) | no_space
 
+// These can stand between the digits of one number, as in 1,000, 1.5 and 1:30.
+const separators = ascii_set(",.:")
+
+// What the text ends with, apart from any separators.
+type Ending = digit | digit_before_pause | other
+
 // What earlier text means for the text that follows. A space is only written together with what
 // comes after it, so nothing that was written ever has to be taken back.
-pub type Writer { joins_next: Bool = true, starts_sentence: Bool = true, next_case: Case? = none }
+pub type Writer {
+  joins_next: Bool = true,
+  starts_sentence: Bool = true,
+  next_case: Case? = none,
+  ending: Ending = :other,
+}
 
 pub fn Writer.new() -> Writer { Writer {} }
 
 // Returns the text that the phrase adds.
 pub fn Writer.write_phrase(edit self, phrase: [Token]) -> Text {
-  var text = ""
-  for token in phrase { text.add(@write_token(token)) }
+  // Numbers are only looked for in a run of plain words. So none can take in a literal word, or a
+  // word from another phrase.
+  var text = "", run = List<Text>()
+  for token in phrase {
+    if token is not :word(_) { text.add(@write_run(replace(edit run, []))) }
+    match token {
+      :word(word) => run.push(word)
+      :literal(word) => text.add(@write_word(word, needs_capital: false))
+      :mark(mark) => text.add(@write_mark(mark))
+      :next_case(case) => @next_case = case
+      :no_space => @joins_next = true
+    }
+  }
+
+  text.add(@write_run(run))
+  if @ending == :digit { @ending = :digit_before_pause }
   text
 }
 
-fn Writer.write_token(edit self, token: Token) -> Text {
-  match token {
-    :word(word) => return @write_word(word, is_pronoun_i(word))
-    :literal(word) => return @write_word(word, needs_capital: false)
-    :mark(mark) => return @write_mark(mark)
-    :next_case(case) => @next_case = case
-    :no_space => @joins_next = true
-  }
-
-  ""
+fn Writer.write_run(edit self, words: [Text]) -> Text {
+  var text = ""
+  for word in figures.rewrite(words) { text.add(@write_word(word, is_pronoun_i(word))) }
+  text
 }
 
 fn Writer.write_word(edit self, word: Str, needs_capital: Bool) -> Text {
@@ -58,8 +78,17 @@ fn Writer.write_mark(edit self, mark: Mark) -> Text {
 
 // Returns the text, after a space if it needs one.
 fn Writer.place(edit self, text: Str, spacing: Spacing) -> Text {
-  is_joined = @joins_next or spacing.joins_previous
+  core = text.trim_chars(separators).bytes
+
+  // Digits are kept apart across a long pause, even if a command asks to join them.
+  would_merge = @ending == :digit_before_pause and core.first() is some(first) and first.is_digit()
+  is_joined = (@joins_next or spacing.joins_previous) and not would_merge
+
   @joins_next = spacing.joins_next
+  if core.last() is some(last) {
+    @ending = if last.is_digit() { :digit } else { :other }
+  }
+
   if is_joined { text } else { " " + text }
 }
 

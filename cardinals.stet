@@ -1,0 +1,112 @@
+// Reads whole numbers, such as "two hundred and five", from words in lower case.
+
+// `end` is the position just after the number's last word.
+pub data Number { value: Int, end: Int }
+
+table small_value(word: Str) -> Int? {
+  "one"       => 1
+  "two"       => 2
+  "three"     => 3
+  "four"      => 4
+  "five"      => 5
+  "six"       => 6
+  "seven"     => 7
+  "eight"     => 8
+  "nine"      => 9
+  "ten"       => 10
+  "eleven"    => 11
+  "twelve"    => 12
+  "thirteen"  => 13
+  "fourteen"  => 14
+  "fifteen"   => 15
+  "sixteen"   => 16
+  "seventeen" => 17
+  "eighteen"  => 18
+  "nineteen"  => 19
+  "twenty"    => 20
+  "thirty"    => 30
+  "forty"     => 40
+  "fifty"     => 50
+  "sixty"     => 60
+  "seventy"   => 70
+  "eighty"    => 80
+  "ninety"    => 90
+  else        => none
+}
+
+// Largest first, which is the order that they're spoken in.
+table Scale | value: Int {
+  trillion  | 1_000_000_000_000
+  billion   | 1_000_000_000
+  million   | 1_000_000
+  thousand  | 1_000
+}
+
+// Returns "" outside the words, which matches nothing.
+pub fn word_at(words: [Text], at: Int) -> Str {
+  if 0 <= at < words.size { words[at] } else { "" }
+}
+
+pub fn is_scale(word: Str) -> Bool { Scale.from_name(word) is not none }
+
+// Whether a number can start with this word, whatever comes next.
+pub fn is_numeral(word: Str) -> Bool { word == "zero" or small_value(word) is not none }
+
+// Reads 1 to 99.
+pub fn below_hundred(words: [Text], at: Int) -> Number? {
+  value = try small_value(word_at(words, at))
+  if value >= 20 and small_value(word_at(words, at + 1)) is some(units) and units <= 9 {
+    return Number { value: value + units, end: at + 2 }
+  }
+
+  Number { value, end: at + 1 }
+}
+
+// Reads as many words as make one number. A part that's too large to belong to it starts the next
+// one, so "two thousand three thousand" is two numbers.
+pub fn whole(words: [Text], at: Int) -> Number? {
+  if word_at(words, at) == "zero" { return Number { value: 0, end: at + 1 } }
+
+  var next = some(hundreds(words, try leading(words, at)))
+  var number = Number { value: 0, end: at }, room = Int.max_value()
+  for scale in Scale.all {
+    if next is some(part)
+        and word_at(words, part.end) == scale.name
+        and part.value * scale.value < room {
+      number = Number { value: number.value + part.value * scale.value, end: part.end + 1 }
+      room = scale.value
+      next = below_hundred(words, skip_and(words, number.end)).map(first => hundreds(words, first))
+    }
+  }
+
+  if next is some(part) and part.value < room and not is_scale(word_at(words, part.end)) {
+    return Number { value: number.value + part.value, end: part.end }
+  }
+
+  number
+}
+
+// "A" counts as one in "a hundred", but not in "half a million".
+fn leading(words: [Text], at: Int) -> Number? {
+  if word_at(words, at) != "a" { return below_hundred(words, at) }
+
+  next = word_at(words, at + 1)
+  is_one = (next == "hundred" or is_scale(next)) and word_at(words, at - 1) != "half"
+  if is_one { Number { value: 1, end: at + 1 } } else { none }
+}
+
+// Extends a number over a "hundred" that follows it, and over the tens and units after that.
+fn hundreds(words: [Text], first: Number) -> Number {
+  if word_at(words, first.end) != "hundred" { return first }
+
+  rest = below_hundred(words, skip_and(words, first.end + 1))
+  if rest is some(last) and word_at(words, last.end) != "hundred" {
+    return Number { value: first.value * 100 + last.value, end: last.end }
+  }
+
+  Number { value: first.value * 100, end: first.end + 1 }
+}
+
+pub fn skip_and(words: [Text], at: Int) -> Int {
+  if word_at(words, at) == "and" { at + 1 } else { at }
+}

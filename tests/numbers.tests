@@ -1,0 +1,111 @@
+import dictation { Dictation }
+import ./speaking { after, say, written }
+
+test "whole numbers" {
+  expect written("zero comma seven comma nineteen comma forty two") == "0, 7, 19, 42"
+  expect written("Three HUNDRED and five cats") == "305 cats"
+  expect written("a hundred and one or a thousand") == "101 or 1000"
+  expect written("twenty five hundred") == "2500"
+  expect written("two million three hundred thousand and twelve") == "2,300,012"
+  expect written("ninety nine hundred ninety nine trillion") == "9,999,000,000,000,000"
+}
+
+test "words that don't fit a number are left out of it" {
+  expect written("two hundred and counting") == "200 and counting"
+  expect written("two hundred and three hundred") == "200 and 300"
+  expect written("two thousand three thousand") == "2000 3000"
+  expect written("one thousand fifteen hundred") == "1000 1500"
+  expect written("one thousand two million") == "1000 2,000,000"
+  expect written("forty fifty") == "40 50"
+  expect written("a few hundred or half a million") == "A few hundred or half a million"
+}
+
+test "between keeps its and" {
+  expect written("between five hundred and one thousand") == "Between 500 and 1000"
+  expect written("between a hundred and five and two hundred") == "Between 105 and 200"
+}
+
+test "one stays a word unless another number is near" {
+  expect written("no one took one of them") == "No one took one of them"
+  expect written("one or two comma five to one") == "1 or 2, 5 to 1"
+}
+
+test "a number grows in the tail as its words arrive" {
+  var session = after("two")
+  for (word, expected) in [("hundred", "200"), ("and", "200 and"), ("six", "206")] {
+    say(edit session, word)
+    expect session.provisional() == expected
+  }
+}
+
+test "a literal word is no part of a number" {
+  expect written("the literal five of us") == "The five of us"
+  expect written("twenty literal five") == "20 five"
+  expect written("literal twenty five") == "Twenty 5"
+  expect written("two literal hundred") == "2 hundred"
+}
+
+test "a long pause splits a number" {
+  expect written("twenty | five") == "20 5"
+  expect written("two hundred | and six") == "200 and 6"
+  expect written("two | thousand") == "2 thousand"
+}
+
+test "nothing joins a number again across a long pause" {
+  expect written("twenty | oops scratch that five") == "20 5"
+  expect written("twenty | oops | scratch that five") == "20 5"
+  expect written("twenty no space five") == "205"
+  expect written("twenty | no space five") == "20 5"
+  expect written("twenty no space | five") == "20 5"
+  expect written("twenty | period no space five") == "20. 5"
+  expect written("twenty | hyphen five") == "20-5"
+}
+
+const below_twenty: List<Text> = """
+  zero one two three four five six seven eight nine ten eleven twelve thirteen fourteen fifteen
+  sixteen seventeen eighteen nineteen
+  """.words()
+  .map(word => copy word)
+
+const tens: List<Text> = [
+  "twenty", "thirty", "forty", "fifty", "sixty", "seventy", "eighty", "ninety",
+]
+
+// How a person says a number, with or without "and" before its tens and units.
+fn spoken(n: Int, says_and: Bool) -> Text {
+  for (unit, name) in [
+    (1_000_000_000_000, "trillion"),
+    (1_000_000_000, "billion"),
+    (1_000_000, "million"),
+    (1_000, "thousand"),
+    (100, "hundred"),
+  ] {
+    if n < unit { continue }
+    head = "{spoken(n / unit, says_and)} {name}"
+    rest = n % unit
+    if rest == 0 { return head }
+    return "{head} {if says_and and rest < 100 { "and " } else { "" }}{spoken(rest, says_and)}"
+  }
+
+  if n < 20 { return below_twenty[n] }
+  if n % 10 == 0 { tens[n / 10 - 2] } else { "{tens[n / 10 - 2]} {below_twenty[n % 10]}" }
+}
+
+fn heard(words: Str) -> Text {
+  var session = Dictation.new([])
+  session.hear(words)
+  session.text()
+}
+
+test "every number up to 20,000 is written with its value" {
+  says_and = each(false, true)
+  for n in 2..=20_000 { expect heard(spoken(n, says_and)).replace(",", "") == "{n}" }
+}
+
+type Thousandth = Int where 0 <= it <= 999
+
+test "a large number is written with its value" (groups: [Thousandth; 5], says_and: Bool) {
+  var n = 0
+  for group in groups { n = n * 1000 + group }
+  expect heard(spoken(n, says_and)).replace(",", "") == if n == 1 { "One" } else { "{n}" }
+}
