@@ -52,6 +52,13 @@ pub fn is_scale(word: Str) -> Bool { Scale.from_name(word) is not none }
 // Whether a number can start with this word, whatever comes next.
 pub fn is_numeral(word: Str) -> Bool { word == "zero" or small_value(word) is not none }
 
+// The value of a word in a row of digits, where "oh" is zero.
+pub fn digit(word: Str) -> Int? {
+  if word is "zero" | "oh" { return 0 }
+  value = try small_value(word)
+  if value <= 9 { value } else { none }
+}
+
 // Reads 1 to 99.
 pub fn below_hundred(words: [Text], at: Int) -> Number? {
   value = try small_value(word_at(words, at))

@@ -1,46 +1,37 @@
 // Replaces number words with figures.
+import ./amounts { Figure }
 import ./cardinals { is_numeral, word_at }
-
-// `end` is the position just after the last word that the text stands for.
-data Figure { text: Text, end: Int }
 
 // Returns the words, with a figure in place of each number. They have to come from one phrase.
 pub fn rewrite(spoken: [Text]) -> List<Text> {
   words = spoken.map(word => word.lower_ascii())
   var written = List<Text>(), at = 0
   while at < words.size {
-    if figure_at(words, at) is some(figure) {
-      written.push(figure.text)
-      at = figure.end
+    figure = figure_at(words, at) else Figure { text: none, end: at + 1 }
+    if figure.text is some(text) {
+      written.push(text)
     } else {
-      written.push(spoken[at])
-      at += 1
+      written.extend(spoken[at..figure.end])
     }
+
+    at = figure.end
   }
 
   written
 }
 
 fn figure_at(words: [Text], at: Int) -> Figure? {
-  figure = try longest_figure(words, at)
+  figure = try amounts.amount(words, at)
   if figure.end == at + 1 and is_pronoun_one(words, at) { return none }
 
   // "Between five hundred and one thousand" needs its "and", so it isn't about 501,000.
   if word_at(words, at - 1) == "between" and word_at(words, figure.end) != "and" {
     if words[at..figure.end].find_last_where(word => word == "and") is some(offset) {
-      return longest_figure(words[..at + offset], at)
+      return amounts.amount(words[..at + offset], at)
     }
   }
 
   figure
-}
-
-fn longest_figure(words: [Text], at: Int) -> Figure? {
-  number = try cardinals.whole(words, at)
-
-  // Four digits get no comma, since they may be a year.
-  text = if number.value < 10_000 { "{number.value}" } else { number.value.with_commas() }
-  Figure { text, end: number.end }
 }
 
 // "One" is more often a pronoun than an amount, as in "no one", unless another number is near.

@@ -1,0 +1,99 @@
+// Reads a number along with its decimals, its unit or its ordinal ending.
+import ./cardinals { Number, is_scale, word_at }
+
+// `end` is the position just after its last word. It has no text if its words could mean two
+// different numbers, and so should be left as they are.
+pub data Figure { text: Text?, end: Int }
+
+pub fn amount(words: [Text], at: Int) -> Figure? {
+  number = try cardinals.whole(words, at)
+  if ordinal(words, number) is some(figure) { return figure }
+
+  (fraction, end) = decimals(words, number.end)
+  if currency_sign(word_at(words, end)) is some(sign) {
+    (minor, money_end) = if fraction.is_empty() {
+      cents(words, end + 1)
+    } else {
+      (fraction, end + 1)
+    }
+
+    return Figure { text: "{sign}{number.value.with_commas()}{minor}", end: money_end }
+  }
+
+  digits = plain(number.value) + fraction
+  match (word_at(words, end), word_at(words, end + 1)) {
+    ("percent", _) => Figure { text: "{digits}%", end: end + 1 }
+    ("per", "cent") => Figure { text: "{digits}%", end: end + 2 }
+    ("cent" | "cents", _) => Figure { text: "{digits} {words[end]}", end: end + 1 }
+    else => Figure { text: digits, end }
+  }
+}
+
+// Four digits get no comma, since they may be a year.
+fn plain(value: Int) -> Text {
+  if value < 10_000 { "{value}" } else { value.with_commas() }
+}
+
+// Pounds aren't here, since they may be a weight.
+table currency_sign(word: Str) -> Str? {
+  "dollar" or "dollars" => "$"
+  "euro" or "euros"     => "€"
+  else                  => none
+}
+
+// Reads "point two five" or "point twenty five" as ".25", and keeps a "million" that follows.
+// Returns the text, which is empty if there are no decimals, and where it ends.
+fn decimals(words: [Text], at: Int) -> (Text, Int) {
+  if word_at(words, at) != "point" { return ("", at) }
+
+  var (text, end) = digit_run(words, at + 1)
+  if text.is_empty() {
+    number = cardinals.below_hundred(words, at + 1) else return ("", at)
+    text = "{number.value}"
+    end = number.end
+  }
+
+  if is_scale(word_at(words, end)) { (".{text} {words[end]}", end + 1) } else { (".{text}", end) }
+}
+
+// Reads single digits for as long as they last. Returns them, and where they end.
+pub fn digit_run(words: [Text], at: Int) -> (Text, Int) {
+  var text = "", end = at
+  while end < words.size {
+    text.add_int(cardinals.digit(words[end]) else break)
+    end += 1
+  }
+
+  (text, end)
+}
+
+// Reads "and five cents" as ".05". Returns the text, which may be empty, and where it ends.
+fn cents(words: [Text], at: Int) -> (Text, Int) {
+  number = cardinals.below_hundred(words, cardinals.skip_and(words, at)) else return ("", at)
+  if word_at(words, number.end) is not "cent" | "cents" { return ("", at) }
+  (".{number.value.zero_pad(2)}", number.end + 1)
+}
+
+// Only an ordinal that completes a word for tens is read. Without this, "twenty first" would be
+// written "20 first".
+fn ordinal(words: [Text], number: Number) -> Figure? {
+  if number.value % 100 < 20 or number.value % 10 != 0 { return none }
+
+  word = word_at(words, number.end)
+  end = number.end + 1
+  if word == "second" { return Figure { text: none, end } }  // This may be a length of time.
+  (units, suffix) = try ordinal_units(word)
+  Figure { text: "{plain(number.value + units)}{suffix}", end }
+}
+
+table ordinal_units(word: Str) -> (Int, Str)? {
+  "first"   => (1, "st")
+  "third"   => (3, "rd")
+  "fourth"  => (4, "th")
+  "fifth"   => (5, "th")
+  "sixth"   => (6, "th")
+  "seventh" => (7, "th")
+  "eighth"  => (8, "th")
+  "ninth"   => (9, "th")
+  else      => none
+}

@@ -1,0 +1,52 @@
+import ./speaking { written }
+
+test "decimals" {
+  expect written("three point one four") == "3.14"
+  expect written("zero point oh five") == "0.05"
+  expect written("one point twenty five") == "1.25"
+  expect written("two point five million people") == "2.5 million people"
+  expect written("a three point plan") == "A 3 point plan"
+  expect written("at one point we left") == "At one point we left"
+}
+
+test "money" {
+  expect written("one dollar") == "$1"
+  expect written("twelve hundred euros") == "€1,200"
+  expect written("nine dollars and five cents") == "$9.05"
+  expect written("nine dollars ninety nine cents each") == "$9.99 each"
+  expect written("one point five billion dollars") == "$1.5 billion"
+  expect written("one cent") == "1 cent"
+  expect written("five pounds") == "5 pounds"
+}
+
+test "only cents are added to dollars" {
+  expect written("five dollars and ten apples") == "$5 and 10 apples"
+  expect written("five dollars and two hundred cents") == "$5 and 200 cents"
+  expect written("one point five dollars and ten cents") == "$1.5 and 10 cents"
+  expect written("between five dollars and fifty cents") == "Between $5 and 50 cents"
+}
+
+test "percentages" {
+  expect written("one percent or ninety nine point nine per cent") == "1% or 99.9%"
+}
+
+test "an ordinal is in figures if it completes a word for tens" {
+  expect written("the twenty first and the first") == "The 21st and the first"
+  expect written("one hundred and forty third") == "143rd"
+  expect written("two thousand first editions") == "2000 first editions"
+}
+
+test "thirty second stays in words, since it could be 30 or 32" {
+  expect written("a thirty second clip on Forty Second Street")
+    == "A thirty second clip on Forty Second Street"
+}
+
+test "an amount doesn't span a long pause or a literal word" {
+  expect written("three point | five") == "3 point 5"
+  expect written("three | point five") == "3 point 5"
+  expect written("three point one | four") == "3.1 4"
+  expect written("nine dollars | and five cents") == "$9 and 5 cents"
+  expect written("twenty | first") == "20 first"
+  expect written("nine literal dollars") == "9 dollars"
+  expect written("three literal point five") == "3 point 5"
+}
