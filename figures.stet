@@ -1,6 +1,7 @@
 // Replaces number words with figures.
 import ./amounts { Figure }
 import ./cardinals { is_numeral, word_at }
+import ./times
 
 // Returns the words, with a figure in place of each number. They have to come from one phrase.
 pub fn rewrite(spoken: [Text]) -> List<Text> {
@@ -21,17 +22,22 @@ pub fn rewrite(spoken: [Text]) -> List<Text> {
 }
 
 fn figure_at(words: [Text], at: Int) -> Figure? {
-  figure = try amounts.amount(words, at)
+  figure = try first_reading(words, at)
   if figure.end == at + 1 and is_pronoun_one(words, at) { return none }
 
   // "Between five hundred and one thousand" needs its "and", so it isn't about 501,000.
   if word_at(words, at - 1) == "between" and word_at(words, figure.end) != "and" {
     if words[at..figure.end].find_last_where(word => word == "and") is some(offset) {
-      return amounts.amount(words[..at + offset], at)
+      return first_reading(words[..at + offset], at)
     }
   }
 
   figure
+}
+
+// Each reading would take more words than those after it, or the same words with a better meaning.
+fn first_reading(words: [Text], at: Int) -> Figure? {
+  times.time(words, at) else times.year(words, at) else amounts.amount(words, at)
 }
 
 // "One" is more often a pronoun than an amount, as in "no one", unless another number is near.

@@ -1,0 +1,41 @@
+import ./speaking { written }
+
+test "the example in the specification" {
+  expect written("meet at five thirty comma okay question mark") == "Meet at 5:30, okay?"
+}
+
+test "times of day" {
+  expect written("twelve fifty nine works") == "12:59 works"
+  expect written("one o'clock or two o'clock pm") == "1:00 or 2:00 PM"
+  expect written("one am or six p m or seven fifteen A.M.") == "1 AM or 6 PM or 7:15 AM"
+  expect written("by nine oh five or ten oh one pm") == "By 9:05 or 10:01 PM"
+  expect written("at fourteen thirty or at twenty three oh five") == "At 14:30 or at 23:05"
+  expect written("at five am i leave") == "At 5 AM I leave"
+}
+
+test "a time has to exist" {
+  expect written("five sixty") == "5 60"
+  expect written("at twenty four thirty") == "At 24 30"
+  expect written("thirteen pm") == "13 pm"
+}
+
+test "two numbers aren't a time if the second has a job of its own" {
+  expect written("five twenty dollar bills") == "5 $20 bills"
+  expect written("two fifteen minute breaks") == "2 15 minute breaks"
+  expect written("five ten percent") == "5 10%"
+  expect written("ten twenty thousand") == "10 20,000"
+  expect written("nine ten eleven twelve") == "9 10 11 12"
+  expect written("which one am i") == "Which one am I"
+}
+
+test "years" {
+  expect written("from nineteen oh five to nineteen eighty four") == "From 1905 to 1984"
+  expect written("may seven twenty twenty seven") == "May 7 2027"
+  expect written("in two thousand and nine") == "In 2009"
+  expect written("fifteen twenty dollars") == "15 $20"
+}
+
+test "a time or a year doesn't span a long pause" {
+  expect written("at five | thirty") == "At 5 30"
+  expect written("nineteen | eighty four") == "19 84"
+}

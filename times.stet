@@ -1,0 +1,82 @@
+// Reads times of day and years, which are both said as a pair of numbers.
+import ./amounts { Figure }
+import ./cardinals { Number, below_hundred, is_numeral, word_at }
+
+pub fn time(words: [Text], at: Int) -> Figure? {
+  hour = try below_hundred(words, at)
+  minutes = second_of_pair(words, at, hour)
+  if hour.value > 12 {
+    // Without the "at", these would be taken for years.
+    if hour.value > 23 or word_at(words, at - 1) != "at" { return none }
+    return clock(hour, try minutes)
+  }
+
+  if word_at(words, hour.end) is "o'clock" | "o’clock" | "oclock" {
+    return with_meridiem(words, try clock(hour, Number { value: 0, end: hour.end + 1 }))
+  }
+
+  past = minutes else {
+    (label, end) = try meridiem(words, hour.end)
+    return Figure { text: "{hour.value} {label}", end }
+  }
+
+  // "Four oh four" is only a time if the words around it say so.
+  has_cue = introduces_time(word_at(words, at - 1)) or meridiem(words, past.end) is not none
+  if past.value < 10 and not has_cue { return none }
+  with_meridiem(words, try clock(hour, past))
+}
+
+// Reads 1300 to 2099, as in "nineteen oh five".
+pub fn year(words: [Text], at: Int) -> Figure? {
+  century = try below_hundred(words, at)
+  if not (13 <= century.value <= 20) { return none }
+  rest = try second_of_pair(words, at, century)
+  Figure { text: "{century.value}{rest.value.zero_pad(2)}", end: rest.end }
+}
+
+fn clock(hour: Number, minutes: Number) -> Figure? {
+  if minutes.value > 59 { return none }
+  Figure { text: "{hour.value}:{minutes.value.zero_pad(2)}", end: minutes.end }
+}
+
+// Reads "oh five", or 10 to 99, after the number that starts at `start`. Returns none if those
+// words are more likely to be a number of their own.
+fn second_of_pair(words: [Text], start: Int, first: Number) -> Number? {
+  has_zero = word_at(words, first.end) is "oh" | "zero"
+  at = if has_zero { first.end + 1 } else { first.end }
+  second = try below_hundred(words, at)
+  if has_zero != (second.value < 10) { return none }
+
+  next = word_at(words, second.end)
+  is_amount = amounts.amount(words, at)?.end != second.end or is_measure(next)
+  is_counting =
+    second.value == first.value + 1 and below_hundred(words, start - 1)?.value == first.value - 1
+  if is_amount or is_counting or is_numeral(next) { none } else { second }
+}
+
+// As in "two fifteen minute breaks".
+fn is_measure(word: Str) -> Bool {
+  word is "minute" | "hour" | "day" | "week" | "month" | "year" | "inch" | "foot" | "mile" | "meter"
+    | "ounce" | "pound" | "gallon" | "page"
+}
+
+fn introduces_time(word: Str) -> Bool {
+  word is "at" | "by" | "until" | "till" | "before" | "after" | "around" | "from" | "to"
+}
+
+fn with_meridiem(words: [Text], take figure: Figure) -> Figure {
+  (label, end) = meridiem(words, figure.end) else return figure
+  Figure { text: figure.text.map(text => "{text} {label}"), end }
+}
+
+// Returns "AM" or "PM", and where its words end.
+fn meridiem(words: [Text], at: Int) -> (Text, Int)? {
+  if word_at(words, at - 2) == "which" { return none }  // As in "which one am I".
+  match (word_at(words, at), word_at(words, at + 1)) {
+    ("am" | "a.m.", _) => ("AM", at + 1)
+    ("pm" | "p.m.", _) => ("PM", at + 1)
+    ("a", "m") => ("AM", at + 2)
+    ("p", "m") => ("PM", at + 2)
+    else => none
+  }
+}
