@@ -29,6 +29,22 @@ pub fn amount(words: [Text], at: Int) -> Figure? {
   }
 }
 
+// Reads three or more single digits as one string, such as a phone number. Two are more often a
+// guess, as in "two three days".
+pub fn digit_string(words: [Text], at: Int) -> Figure? {
+  if word_at(words, at) == "oh" { return none }  // This is more often an exclamation.
+
+  var (text, end) = digit_run(words, at)
+
+  // The last digit may start an amount, as in "one two three hundred".
+  if end > at and amount(words, end - 1) is some(last) and last.end > end {
+    _ = text.pop()
+    end -= 1
+  }
+
+  if end - at >= 3 { Figure { text, end } } else { none }
+}
+
 // Four digits get no comma, since they may be a year.
 fn plain(value: Int) -> Text {
   if value < 10_000 { "{value}" } else { value.with_commas() }
@@ -57,7 +73,7 @@ fn decimals(words: [Text], at: Int) -> (Text, Int) {
 }
 
 // Reads single digits for as long as they last. Returns them, and where they end.
-pub fn digit_run(words: [Text], at: Int) -> (Text, Int) {
+fn digit_run(words: [Text], at: Int) -> (Text, Int) {
   var text = "", end = at
   while end < words.size {
     text.add_int(cardinals.digit(words[end]) else break)

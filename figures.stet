@@ -35,9 +35,12 @@ fn figure_at(words: [Text], at: Int) -> Figure? {
   figure
 }
 
-// Each reading would take more words than those after it, or the same words with a better meaning.
+// An amount comes last, since it would take just the first part of any of the others.
 fn first_reading(words: [Text], at: Int) -> Figure? {
-  times.time(words, at) else times.year(words, at) else amounts.amount(words, at)
+  times.time(words, at)
+    else times.year(words, at)
+    else amounts.digit_string(words, at)
+    else amounts.amount(words, at)
 }
 
 // "One" is more often a pronoun than an amount, as in "no one", unless another number is near.

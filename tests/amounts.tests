@@ -50,3 +50,12 @@ test "an amount doesn't span a long pause or a literal word" {
   expect written("nine literal dollars") == "9 dollars"
   expect written("three literal point five") == "3 point 5"
 }
+
+test "three or more digits are one string" {
+  expect written("call five five five | one two one two") == "Call 555 1212"
+  expect written("error four oh four") == "Error 404"
+  expect written("to nine oh two one oh") == "To 90210"
+  expect written("zero zero seven") == "007"
+  expect written("oh two three days") == "Oh 2 3 days"
+  expect written("one two three four hundred") == "123 400"
+}
