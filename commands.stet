@@ -6,8 +6,10 @@ pub type Action =
   | write(Mark)
   | next_case(Case)  // Sets the case of the next word.
   | no_space         // Joins the next word to what's before it.
-  | delete_phrase    // Takes back the last phrase, unless it's committed.
-  | literal          // Writes the next word as a word, even if it's a command or a number.
+  | start_spelling
+  | stop_spelling
+  | delete_phrase  // Takes back the last phrase, unless it's committed.
+  | literal        // Writes the next word as a word, even if it's a command or a number.
 
 // `spoken` is one word or several, and matches them in any case.
 pub data Command { spoken: Text, action: Action }
@@ -52,6 +54,8 @@ pub fn standard() -> List<Command> {
     Command { spoken: "all caps", action: :next_case(:upper) },
     Command { spoken: "no caps", action: :next_case(:lower) },
     Command { spoken: "no space", action: :no_space },
+    Command { spoken: "start spelling", action: :start_spelling },
+    Command { spoken: "stop spelling", action: :stop_spelling },
     Command { spoken: "scratch that", action: :delete_phrase },
     Command { spoken: "delete that", action: :delete_phrase },
     Command { spoken: "literal", action: :literal },

@@ -37,6 +37,8 @@ fn Listener.settle(edit self, commands: CommandTable, more_may_come: Bool) -> Li
         :write(mark) => edits.push(:add(:mark(mark)))
         :next_case(case) => edits.push(:add(:next_case(case)))
         :no_space => edits.push(:add(:no_space))
+        :start_spelling => edits.push(:add(:start_spelling))
+        :stop_spelling => edits.push(:add(:stop_spelling))
         :delete_phrase => edits.push(:delete_phrase)
         :literal => @expects_literal = true
       }

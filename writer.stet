@@ -1,6 +1,7 @@
 // Turns tokens into text, with the right spaces and capitals.
 import unicode
 import ./figures
+import ./spelling
 
 // Which neighbors a mark touches, with no space between.
 pub table Spacing | joins_previous: Bool | joins_next: Bool {
@@ -16,13 +17,22 @@ pub data Mark { text: Text, spacing: Spacing, ends_sentence: Bool = false }
 pub type Case = capitalized | upper | lower
 
 // What was said, once the commands have been told apart from the words.
-pub type Token = word(Text) | literal(Text) | mark(Mark) | next_case(Case) | no_space
+pub type Token =
+  | word(Text)
+  | literal(Text)
+  | mark(Mark)
+  | next_case(Case)
+  | no_space
+  | start_spelling
+  | stop_spelling
 
 // These can stand between the digits of one number, as in 1,000, 1.5 and 1:30.
 const separators = ascii_set(",.:")
 
 // What the text ends with, apart from any separators.
 type Ending = digit | digit_before_pause | other
+
+type Mode = words | spelling | spelling_in_capitals
 
 // What earlier text means for the text that follows. A space is only written together with what
 // comes after it, so nothing that was written ever has to be taken back.
@@ -31,6 +41,9 @@ pub type Writer {
   starts_sentence: Bool = true,
   next_case: Case? = none,
   ending: Ending = :other,
+  mode: Mode = :words,
+  // The last thing written was spelled, so the next letter joins it.
+  follows_letter: Bool = false,
 }
 
 pub fn Writer.new() -> Writer { Writer {} }
@@ -48,6 +61,8 @@ pub fn Writer.write_phrase(edit self, phrase: [Token]) -> Text {
       :mark(mark) => text.add(@write_mark(mark))
       :next_case(case) => @next_case = case
       :no_space => @joins_next = true
+      :start_spelling => @set_mode(:spelling)
+      :stop_spelling => @set_mode(:words)
     }
   }
 
@@ -58,7 +73,40 @@ pub fn Writer.write_phrase(edit self, phrase: [Token]) -> Text {
 
 fn Writer.write_run(edit self, words: [Text]) -> Text {
   var text = ""
-  for word in figures.rewrite(words) { text.add(@write_word(word, is_pronoun_i(word))) }
+  if @mode == :words {
+    for word in figures.rewrite(words) { text.add(@write_word(word, is_pronoun_i(word))) }
+    return text
+  }
+
+  for piece in spelling.pieces(words) {
+    match piece {
+      :letters(letters) => text.add(@write_letters(letters))
+      :symbol(symbol) => text.add(@place(symbol, :joining))
+      :space => @follows_letter = false
+      :word(word) => text.add(@write_word(word, needs_capital: false))
+    }
+  }
+
+  text
+}
+
+fn Writer.set_mode(edit self, mode: Mode) {
+  @mode = mode
+  @follows_letter = false
+}
+
+// Spelling is for getting text exactly right, so a sentence's first letter is only a capital if the
+// speaker asks for one.
+fn Writer.write_letters(edit self, letters: Str) -> Text {
+  if @next_case == :upper { @mode = :spelling_in_capitals }
+  if @next_case == :lower { @mode = :spelling }
+  is_capital = @next_case == :capitalized or @mode == :spelling_in_capitals
+  @next_case = none
+  @starts_sentence = false
+
+  spacing: Spacing = if @follows_letter { :closing } else { :apart }
+  text = @place(if is_capital { unicode.upper(letters) } else { letters }, spacing)
+  @follows_letter = true
   text
 }
 
@@ -85,6 +133,7 @@ fn Writer.place(edit self, text: Str, spacing: Spacing) -> Text {
   is_joined = (@joins_next or spacing.joins_previous) and not would_merge
 
   @joins_next = spacing.joins_next
+  @follows_letter = false
   if core.last() is some(last) {
     @ending = if last.is_digit() { :digit } else { :other }
   }

@@ -1,0 +1,52 @@
+import ./speaking { after, say, written }
+
+fn spelled(speech: Str) -> Text { written("start spelling {speech}") }
+
+test "letters are joined into a word" {
+  expect written("ask start spelling cap n g u y e n stop spelling a question")
+    == "Ask Nguyen a question"
+  expect spelled("I see you oh é") == "icuoé"
+}
+
+test "the NATO alphabet" {
+  expect spelled("""
+    alfa bravo charlie delta echo foxtrot golf hotel india juliett kilo lima mike november oscar
+    papa quebec romeo sierra tango uniform victor whiskey x-ray yankee zulu
+    """)
+    == "abcdefghijklmnopqrstuvwxyz"
+}
+
+test "numbers, symbols and spaces" {
+  expect spelled("b twenty one zero five space x") == "b2105 x"
+  expect spelled("j underscore o plus two at example dot com") == "j_o+2@example.com"
+  expect spelled("a b comma c hyphen d") == "ab, c-d"
+}
+
+test "all caps lasts until no caps, or the end of spelling" {
+  expect spelled("all caps a b hyphen c no caps d e") == "AB-Cde"
+  expect spelled("all caps a b stop spelling ok start spelling c") == "AB ok c"
+}
+
+test "a word that spells nothing, or is literal, is written as a word" {
+  expect spelled("a b Hello c d") == "ab Hello cd"
+  expect spelled("a literal bravo c literal two") == "a bravo c two"
+}
+
+test "a spelled word goes on over long pauses and commits" {
+  var session = after("start spelling a | b | c | d | e")
+  expect (session.committed, session.provisional()) == ("ab", "cde")
+  session.commit()
+  say(edit session, "f")
+  expect session.text() == "abcdef"
+}
+
+test "spelled digits don't join across a long pause" {
+  expect spelled("one two | three") == "12 3"
+  expect spelled("one dot | five") == "1. 5"
+  expect spelled("one | x | two") == "1x2"
+}
+
+test "a delete takes back letters, and the change of mode if it was in the phrase" {
+  expect spelled("a b | x y scratch that c") == "abc"
+  expect written("go | start spelling x scratch that to bravo") == "Go to bravo"
+}
