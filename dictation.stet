@@ -28,16 +28,20 @@ pub data Settings {
   provisional_phrases: PhraseCount = 3,
 }
 
+type Silence = Duration where it >= 0s
+
 pub type Dictation {
   // The text that will never change. It has no space at its end, since a mark may come next.
   pub readonly committed: Text = "",
   commands: CommandTable,
   long_pause: LongPause,
   // How long it has been since the last word.
-  silence: Duration = 0s,
+  silence: Silence = 0s,
   listener: Listener,
   draft: Draft,
 }
+  // Committed text never changes.
+  claim every method { @committed.starts_with(old @committed) }
 
 // The usual English commands. Use them as they are, or as the start of your own table.
 pub fn standard_commands() -> List<Command> { commands.standard() }
@@ -58,6 +62,9 @@ pub fn Dictation.hear(edit self, words: Str) {
 }
 
 fn Dictation.hear_word(edit self, word: Str) {
+  // The word after the literal command goes into the tail as a literal, whatever it is.
+  claim if old @listener.expects_literal { @draft.ends_with_literal(word) }
+
   @silence = 0s
   @committed.add(@draft.apply(@listener.hear(@commands, word)))
 }
@@ -65,12 +72,19 @@ fn Dictation.hear_word(edit self, word: Str) {
 // Takes a silence. Those with no word between them add up, so a timer can report one bit by bit. A
 // negative length, which comes from words whose times overlap, is no silence.
 pub fn Dictation.pause(edit self, length: Duration) {
+  // A long pause ends the phrase, and leaves no word waiting to join the next one.
+  claim if length >= @long_pause { not @draft.is_open and @listener.waiting.is_empty() }
+  claim if old @listener.expects_literal { @listener.expects_literal }
+
   if length > 0s { @silence += length }
   if @silence >= @long_pause { @end_phrase() }
 }
 
 // Ends the phrase and commits all of the provisional tail. Dictation can go on afterward.
 pub fn Dictation.commit(edit self) {
+  claim @draft.phrases.is_empty() and @listener.waiting.is_empty()
+  claim if old @listener.expects_literal { @listener.expects_literal }
+
   @end_phrase()
   @committed.add(@draft.commit())
 }

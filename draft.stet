@@ -15,11 +15,15 @@ pub type Draft {
   // Whether the next token belongs to the last phrase.
   pub readonly is_open: Bool = false,
 }
+  claim @phrases.size <= @capacity
+  claim if @is_open { @phrases.size > 0 }
 
 pub fn Draft.new(capacity: PhraseCount) -> Draft { Draft { capacity, writer: Writer.new() } }
 
 // Returns the text that this commits.
 pub fn Draft.apply(edit self, take edits: List<Edit>) -> Text {
+  claim if old edits is [:add(:literal(word))] { @ends_with_literal(word) }
+
   var text = ""
   for change in take edits {
     match take change {
@@ -33,6 +37,14 @@ pub fn Draft.apply(edit self, take edits: List<Edit>) -> Text {
 
 // Returns the text that this commits, which is the oldest phrase if a new one needs its room.
 fn Draft.add(edit self, take token: Token) -> Text {
+  claim @is_open and @phrases.last() is some(phrase) and phrase.last() == old token
+
+  // A phrase that has ended never gets another token, and stays until there are too many.
+  claim if not old @is_open {
+    dropped = if old @phrases.size == @capacity { 1 } else { 0 }
+    @phrases == (old @phrases)[dropped..] + [[old token]]
+  }
+
   if @is_open {
     @phrases[@phrases.size - 1].push(token)
     return ""
@@ -46,6 +58,9 @@ fn Draft.add(edit self, take token: Token) -> Text {
 // What's said next begins a new phrase. If it joined the one before, a number could span the long
 // pause that ended that one.
 fn Draft.delete_phrase(edit self) {
+  claim @phrases == (old @phrases)[..max(old @phrases.size - 1, 0)]
+  claim not @is_open and identical(@writer, old @writer)
+
   @is_open = false
   _ = @phrases.pop()
 }
@@ -59,4 +74,8 @@ pub fn Draft.commit(edit self) -> Text {
   @is_open = false
   @phrases.clear()
   text
+}
+
+pub spec fn Draft.ends_with_literal(self, word: Str) -> Bool {
+  @phrases.last() is some(phrase) and phrase.last() is some(:literal(last)) and last == word
 }

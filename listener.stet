@@ -4,15 +4,23 @@ import ./draft { Edit }
 
 pub type Listener {
   // Words that may be the start of a command, such as "question".
-  waiting: List<Text> = [],
+  pub readonly waiting: List<Text> = [],
   // The literal command has been heard, and its word hasn't.
   pub readonly expects_literal: Bool = false,
 }
+  claim if @expects_literal { @waiting.is_empty() }
 
 pub fn Listener.new() -> Listener { Listener {} }
 
 // Returns the edits that this word settles, which may include earlier words.
 pub fn Listener.hear(edit self, commands: CommandTable, word: Str) -> List<Edit> {
+  claim if old @expects_literal { result is [:add(:literal(heard))] and heard == word }
+
+  if @expects_literal {
+    @expects_literal = false
+    return [:add(:literal(word))]
+  }
+
   @waiting.push(word)
   @settle(commands, more_may_come: true)
 }
@@ -20,16 +28,16 @@ pub fn Listener.hear(edit self, commands: CommandTable, word: Str) -> List<Edit>
 // Settles the waiting words, so that no command can span this point. A literal command still
 // applies to the next word.
 pub fn Listener.flush(edit self, commands: CommandTable) -> List<Edit> {
+  claim @waiting.is_empty()
+  claim if old @expects_literal { @expects_literal }
+
   @settle(commands, more_may_come: false)
 }
 
 fn Listener.settle(edit self, commands: CommandTable, more_may_come: Bool) -> List<Edit> {
   var edits = List<Edit>()
   while not @waiting.is_empty() {
-    if @expects_literal {
-      @expects_literal = false
-      edits.push(:add(:literal(@waiting.remove(0))))
-    } else if more_may_come and commands.could_continue(@waiting) {
+    if more_may_come and commands.could_continue(@waiting) {
       break
     } else if longest_command(commands, @waiting) is some((size, action)) {
       @waiting.remove_range(0, size)
@@ -40,7 +48,8 @@ fn Listener.settle(edit self, commands: CommandTable, more_may_come: Bool) -> Li
         :start_spelling => edits.push(:add(:start_spelling))
         :stop_spelling => edits.push(:add(:stop_spelling))
         :delete_phrase => edits.push(:delete_phrase)
-        :literal => @expects_literal = true
+        :literal if @waiting.is_empty() => @expects_literal = true
+        :literal => edits.push(:add(:literal(@waiting.remove(0))))
       }
     } else {
       edits.push(:add(:word(@waiting.remove(0))))
