@@ -3,9 +3,11 @@ import ./cardinals { Number, is_scale, word_at }
 
 // `end` is the position just after its last word. It has no text if its words could mean two
 // different numbers, and so should be left as they are.
-pub data Figure { text: Text?, end: Int }
+pub data Figure { text: Text?, end: Size }
 
-pub fn amount(words: [Text], at: Int) -> Figure? {
+pub fn amount(words: [Text], at: Size) -> Figure? {
+  claim if result is some(found) { at < found.end <= words.size }
+
   number = try cardinals.whole(words, at)
   if ordinal(words, number) is some(figure) { return figure }
 
@@ -31,7 +33,9 @@ pub fn amount(words: [Text], at: Int) -> Figure? {
 
 // Reads three or more single digits as one string, such as a phone number. Two are more often a
 // guess, as in "two three days".
-pub fn digit_string(words: [Text], at: Int) -> Figure? {
+pub fn digit_string(words: [Text], at: Size) -> Figure? {
+  claim if result is some(found) { at < found.end <= words.size }
+
   if word_at(words, at) == "oh" { return none }  // This is more often an exclamation.
 
   var (text, end) = digit_run(words, at)
@@ -59,7 +63,7 @@ table currency_sign(word: Str) -> Str? {
 
 // Reads "point two five" or "point twenty five" as ".25", and keeps a "million" that follows.
 // Returns the text, which is empty if there are no decimals, and where it ends.
-fn decimals(words: [Text], at: Int) -> (Text, Int) {
+fn decimals(words: [Text], at: Size) -> (Text, Size) {
   if word_at(words, at) != "point" { return ("", at) }
 
   var (text, end) = digit_run(words, at + 1)
@@ -73,7 +77,7 @@ fn decimals(words: [Text], at: Int) -> (Text, Int) {
 }
 
 // Reads single digits for as long as they last. Returns them, and where they end.
-fn digit_run(words: [Text], at: Int) -> (Text, Int) {
+fn digit_run(words: [Text], at: Size) -> (Text, Size) {
   var text = "", end = at
   while end < words.size {
     text.add_int(cardinals.digit(words[end]) else break)
@@ -84,7 +88,7 @@ fn digit_run(words: [Text], at: Int) -> (Text, Int) {
 }
 
 // Reads "and five cents" as ".05". Returns the text, which may be empty, and where it ends.
-fn cents(words: [Text], at: Int) -> (Text, Int) {
+fn cents(words: [Text], at: Size) -> (Text, Size) {
   number = cardinals.below_hundred(words, cardinals.skip_and(words, at)) else return ("", at)
   if word_at(words, number.end) is not "cent" | "cents" { return ("", at) }
   (".{number.value.zero_pad(2)}", number.end + 1)

@@ -1,7 +1,7 @@
 // Reads whole numbers, such as "two hundred and five", from words in lower case.
 
 // `end` is the position just after the number's last word.
-pub data Number { value: Int, end: Int }
+pub data Number { value: Int, end: Size }
 
 table small_value(word: Str) -> Int? {
   "one"       => 1
@@ -61,6 +61,8 @@ pub fn digit(word: Str) -> Int? {
 
 // Reads 1 to 99.
 pub fn below_hundred(words: [Text], at: Int) -> Number? {
+  claim if result is some(found) { 1 <= found.value <= 99 and at < found.end <= words.size }
+
   value = try small_value(word_at(words, at))
   if value >= 20 and small_value(word_at(words, at + 1)) is some(units) and units <= 9 {
     return Number { value: value + units, end: at + 2 }
@@ -71,7 +73,9 @@ pub fn below_hundred(words: [Text], at: Int) -> Number? {
 
 // Reads as many words as make one number. A part that's too large to belong to it starts the next
 // one, so "two thousand three thousand" is two numbers.
-pub fn whole(words: [Text], at: Int) -> Number? {
+pub fn whole(words: [Text], at: Size) -> Number? {
+  claim if result is some(found) { at < found.end <= words.size }
+
   if word_at(words, at) == "zero" { return Number { value: 0, end: at + 1 } }
 
   var next = some(hundreds(words, try leading(words, at)))
@@ -94,7 +98,7 @@ pub fn whole(words: [Text], at: Int) -> Number? {
 }
 
 // "A" counts as one in "a hundred", but not in "half a million".
-fn leading(words: [Text], at: Int) -> Number? {
+fn leading(words: [Text], at: Size) -> Number? {
   if word_at(words, at) != "a" { return below_hundred(words, at) }
 
   next = word_at(words, at + 1)
@@ -104,6 +108,9 @@ fn leading(words: [Text], at: Int) -> Number? {
 
 // Extends a number over a "hundred" that follows it, and over the tens and units after that.
 fn hundreds(words: [Text], first: Number) -> Number {
+  require 1 <= first.value <= 99 and first.end <= words.size
+  claim 1 <= result.value <= 9999 and first.end <= result.end <= words.size
+
   if word_at(words, first.end) != "hundred" { return first }
 
   rest = below_hundred(words, skip_and(words, first.end + 1))

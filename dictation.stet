@@ -5,6 +5,9 @@
 
 pub module
 
+// Speech is outside input, so no words may cause an overflow or a bad index.
+must only panic explicitly
+
 import unicode
 import ./commands { CommandTable }
 import ./draft { Draft }

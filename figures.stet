@@ -21,7 +21,9 @@ pub fn rewrite(spoken: [Text]) -> List<Text> {
   written
 }
 
-fn figure_at(words: [Text], at: Int) -> Figure? {
+fn figure_at(words: [Text], at: Size) -> Figure? {
+  claim if result is some(found) { at < found.end <= words.size }
+
   figure = try first_reading(words, at)
   if figure.end == at + 1 and is_pronoun_one(words, at) { return none }
 
@@ -36,7 +38,9 @@ fn figure_at(words: [Text], at: Int) -> Figure? {
 }
 
 // An amount comes last, since it would take just the first part of any of the others.
-fn first_reading(words: [Text], at: Int) -> Figure? {
+fn first_reading(words: [Text], at: Size) -> Figure? {
+  claim if result is some(found) { at < found.end <= words.size }
+
   times.time(words, at)
     else times.year(words, at)
     else amounts.digit_string(words, at)
@@ -44,7 +48,7 @@ fn first_reading(words: [Text], at: Int) -> Figure? {
 }
 
 // "One" is more often a pronoun than an amount, as in "no one", unless another number is near.
-fn is_pronoun_one(words: [Text], at: Int) -> Bool {
+fn is_pronoun_one(words: [Text], at: Size) -> Bool {
   word_at(words, at) == "one" and not [-1, 1].any(step => {
     neighbor = word_at(words, at + step)
     is_numeral(

@@ -2,7 +2,9 @@
 import ./amounts { Figure }
 import ./cardinals { Number, below_hundred, is_numeral, word_at }
 
-pub fn time(words: [Text], at: Int) -> Figure? {
+pub fn time(words: [Text], at: Size) -> Figure? {
+  claim if result is some(found) { at < found.end <= words.size }
+
   hour = try below_hundred(words, at)
   minutes = second_of_pair(words, at, hour)
   if hour.value > 12 {
@@ -27,7 +29,9 @@ pub fn time(words: [Text], at: Int) -> Figure? {
 }
 
 // Reads 1300 to 2099, as in "nineteen oh five".
-pub fn year(words: [Text], at: Int) -> Figure? {
+pub fn year(words: [Text], at: Size) -> Figure? {
+  claim if result is some(found) { at < found.end <= words.size }
+
   century = try below_hundred(words, at)
   if not (13 <= century.value <= 20) { return none }
   rest = try second_of_pair(words, at, century)
@@ -41,7 +45,10 @@ fn clock(hour: Number, minutes: Number) -> Figure? {
 
 // Reads "oh five", or 10 to 99, after the number that starts at `start`. Returns none if those
 // words are more likely to be a number of their own.
-fn second_of_pair(words: [Text], start: Int, first: Number) -> Number? {
+fn second_of_pair(words: [Text], start: Size, first: Number) -> Number? {
+  require 1 <= first.value <= 99
+  claim if result is some(found) { first.end < found.end <= words.size }
+
   has_zero = word_at(words, first.end) is "oh" | "zero"
   at = if has_zero { first.end + 1 } else { first.end }
   second = try below_hundred(words, at)
@@ -70,7 +77,7 @@ fn with_meridiem(words: [Text], take figure: Figure) -> Figure {
 }
 
 // Returns "AM" or "PM", and where its words end.
-fn meridiem(words: [Text], at: Int) -> (Text, Int)? {
+fn meridiem(words: [Text], at: Size) -> (Text, Size)? {
   if word_at(words, at - 2) == "which" { return none }  // As in "which one am I".
   match (word_at(words, at), word_at(words, at + 1)) {
     ("am" | "a.m.", _) => ("AM", at + 1)
