@@ -75,8 +75,10 @@ fn Dictation.hear_word(edit self, word: Str) {
 // Takes a silence. Those with no word between them add up, so a timer can report one bit by bit. A
 // negative length, which comes from words whose times overlap, is no silence.
 pub fn Dictation.pause(edit self, length: Duration) {
+  claim @silence == if length > 0s { old @silence + length } else { old @silence }
+
   // A long pause ends the phrase, and leaves no word waiting to join the next one.
-  claim if length >= @long_pause { not @draft.is_open and @listener.waiting.is_empty() }
+  claim if @silence >= @long_pause { not @draft.is_open and @listener.waiting.is_empty() }
   claim if old @listener.expects_literal { @listener.expects_literal }
 
   if length > 0s { @silence += length }

@@ -37,7 +37,11 @@ pub fn Draft.apply(edit self, take edits: List<Edit>) -> Text {
 
 // Returns the text that this commits, which is the oldest phrase if a new one needs its room.
 fn Draft.add(edit self, take token: Token) -> Text {
-  claim @is_open and @phrases.last() is some(phrase) and phrase.last() == old token
+  claim @is_open
+  claim if old @is_open {
+    last = old @phrases.size - 1
+    @phrases == (old @phrases)[..last] + [(old @phrases)[last] + [old token]]
+  }
 
   // A phrase that has ended never gets another token, and stays until there are too many.
   claim if not old @is_open {
