@@ -18,3 +18,40 @@ SPEC.md is a short brief, so these were decided here. The owner may want other a
 5. A number is written with the value that I said.
 6. No word is lost or moved. Each is written, or is part of a number or a command.
 7. What I see in the provisional tail is what I get if it's committed now.
+
+## Other rules that a user would notice
+Commands
+- A command's first words show as plain words in the tail until the rest arrives.
+- A delete that's said in the middle of a phrase takes back that phrase so far. What follows is a new
+  phrase.
+- A delete also undoes the phrase's commands, such as "start spelling". A phrase that had only such a
+  command counts as a phrase.
+- The literal command covers one word, which still gets a capital at the start of a sentence. With no
+  word after it, it writes nothing.
+- "I" and its contractions get a capital. A word that came with capitals of its own keeps them.
+- A negative pause counts as no silence.
+
+Numbers
+- Digits on two sides of a long pause always get a space between them, even after "no space" or in
+  spelling mode, and even if a period, a comma or a colon is there too.
+- "One" stays a word unless it has a unit or another number is near, as in "1 or 2".
+- "Hundred", "thousand" and so on stay words without a number or "a" before them in the phrase. So
+  "two", a long pause and "thousand" is "2 thousand". "Half a million" stays in words.
+- Numbers get commas from 10,000, and money from 1,000. Dollars and euros get a sign, and pounds
+  don't. "Minus" and "negative" stay words.
+- After "between", the last "and" separates two numbers, unless another "and" follows.
+- An hour from 1 to 12 and then 10 to 59 is a time, so "room five thirty" is "room 5:30". With "oh",
+  it takes am, pm or a word such as "at" or "by", and is otherwise digits, as in "404".
+- A number from 13 to 20 and then two digits is a year. After "at", an hour from 13 to 23 and then
+  minutes is a time.
+- Two numbers aren't a time or a year if they're part of a count, or if the second is followed by a
+  unit, a measure such as "minute", or a third number.
+- Three or more single digits are joined, and two aren't.
+- An ordinal is in figures only if it completes a word for tens. "Thirty second" and the like stay in
+  words, since they could be 30 or 32.
+
+Spelling
+- Letters are in lower case, even at the start of a sentence. "Cap" covers one letter, and "all caps"
+  lasts until "no caps" or the end of spelling.
+- Commands still work. Any other word that spells nothing is written as a word.
+- Spelling mode and a spelled word both go on over long pauses and commits.
