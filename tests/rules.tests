@@ -123,6 +123,24 @@ test "nothing after a long pause changes a number before it" (steps: Steps, late
   }
 }
 
+test "no word is lost or moved by the numbers and commands around it" (gaps: [Choices; 4]) {
+  var session = start(1)
+  names: List<Text> = ["Ann", "Bob", "Cy", "Di"]
+  for at, gap in gaps {
+    for choice in gap {
+      if not pick(vocabulary, choice).contains("that") { session.hear(pick(vocabulary, choice)) }
+    }
+
+    session.hear(names[at])
+  }
+
+  var rest = session.text()
+  for name in names {
+    expect rest.count(name) == 1
+    rest = copy rest.cut_text(name).1 else panic("it was just counted")
+  }
+}
+
 test "any text can be heard, and its words stay apart" (words: List<Text>) {
   var session = Dictation.new([])
   for word in words { session.hear(word) }
