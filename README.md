@@ -79,7 +79,7 @@ NOTES.md says how words with two readings are settled.
   pauses and commits. That a literal is then written as that word is only tested.
 - A long pause ends the phrase, and a phrase that has ended never gets another word. That numbers in
   different phrases stay apart in the text is only tested.
-- No words or pauses can cause an overflow or an index out of range.
+- No words or pauses can cause an overflow, an index out of range or an endless loop.
 
 The rest is only tested: spacing, capitals, spelling, the values of numbers, and that the tail is what
 a commit would add. The tests use examples, generated speech, a plain model of phrases and deletes,

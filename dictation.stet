@@ -61,6 +61,8 @@ pub fn Dictation.new(spoken_commands: [Command], settings: Settings = Settings {
 
 // Takes the next word, or several that have spaces and no pauses between them.
 pub fn Dictation.hear(edit self, words: Str) {
+  claim terminates
+
   for word in unicode.words(words) { @hear_word(word) }
 }
 
@@ -75,6 +77,7 @@ fn Dictation.hear_word(edit self, word: Str) {
 // Takes a silence. Those with no word between them add up, so a timer can report one bit by bit. A
 // negative length, which comes from words whose times overlap, is no silence.
 pub fn Dictation.pause(edit self, length: Duration) {
+  claim terminates
   claim @silence == if length > 0s { old @silence + length } else { old @silence }
 
   // A long pause ends the phrase, and leaves no word waiting to join the next one.
@@ -87,6 +90,7 @@ pub fn Dictation.pause(edit self, length: Duration) {
 
 // Ends the phrase and commits all of the provisional tail. Dictation can go on afterward.
 pub fn Dictation.commit(edit self) {
+  claim terminates
   claim @draft.phrases.is_empty() and @listener.waiting.is_empty()
   claim if old @listener.expects_literal { @listener.expects_literal }
 
@@ -97,6 +101,8 @@ pub fn Dictation.commit(edit self) {
 // The text that follows `committed`, as it would be if it were committed now. This takes time in
 // proportion to the tail's length.
 pub fn Dictation.provisional(self) -> Text {
+  claim terminates
+
   var listener_copy = copy @listener, draft_copy = copy @draft
   pushed_out = draft_copy.apply(listener_copy.flush(@commands))
   pushed_out + draft_copy.commit()

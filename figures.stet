@@ -8,6 +8,8 @@ pub fn rewrite(spoken: [Text]) -> List<Text> {
   words = spoken.map(word => word.lower_ascii())
   var written = List<Text>(), at = 0
   while at < words.size {
+    decreases words.size - at
+
     figure = figure_at(words, at) else Figure { text: none, end: at + 1 }
     if figure.text is some(text) {
       written.push(text)

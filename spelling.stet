@@ -9,6 +9,8 @@ pub fn pieces(spoken: [Text]) -> List<Piece> {
   words = spoken.map(word => unicode.lower(word))
   var found = List<Piece>(), at = 0
   while at < words.size {
+    decreases words.size - at
+
     if cardinals.whole(words, at) is some(number) {
       found.push(:letters("{number.value}"))
       at = number.end
