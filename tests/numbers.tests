@@ -1,5 +1,5 @@
 import dictation { Dictation }
-import ./speaking { after, say, written }
+import ./speaking { after, say, spoken, written }
 
 test "whole numbers" {
   expect written("zero comma seven comma nineteen comma forty two") == "0, 7, 19, 42"
@@ -59,36 +59,6 @@ test "nothing joins a number again across a long pause" {
   expect written("twenty no space | five") == "20 5"
   expect written("twenty | period no space five") == "20. 5"
   expect written("twenty | hyphen five") == "20-5"
-}
-
-const below_twenty: List<Text> = """
-  zero one two three four five six seven eight nine ten eleven twelve thirteen fourteen fifteen
-  sixteen seventeen eighteen nineteen
-  """.words()
-  .map(word => copy word)
-
-const tens: List<Text> = [
-  "twenty", "thirty", "forty", "fifty", "sixty", "seventy", "eighty", "ninety",
-]
-
-// How a person says a number, with or without "and" before its tens and units.
-fn spoken(n: Int, says_and: Bool) -> Text {
-  for (unit, name) in [
-    (1_000_000_000_000, "trillion"),
-    (1_000_000_000, "billion"),
-    (1_000_000, "million"),
-    (1_000, "thousand"),
-    (100, "hundred"),
-  ] {
-    if n < unit { continue }
-    head = "{spoken(n / unit, says_and)} {name}"
-    rest = n % unit
-    if rest == 0 { return head }
-    return "{head} {if says_and and rest < 100 { "and " } else { "" }}{spoken(rest, says_and)}"
-  }
-
-  if n < 20 { return below_twenty[n] }
-  if n % 10 == 0 { tens[n / 10 - 2] } else { "{tens[n / 10 - 2]} {below_twenty[n % 10]}" }
 }
 
 fn heard(words: Str) -> Text {

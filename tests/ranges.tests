@@ -1,4 +1,4 @@
-import ./speaking { written }
+import ./speaking { spoken, written }
 
 test "a range's scale stays in words" {
   expect written("five to ten thousand dollars") == "5 to 10 thousand dollars"
@@ -18,3 +18,72 @@ test "a range is in figures if no scale word can stay" {
 }
 
 test "a range doesn't span a long pause" { expect written("two | or three hundred") == "2 or 300" }
+
+table Link | opening: Str  | word: Str {
+  to       | "Say"         | "to"
+  either   | "Say"         | "or"
+  between  | "Say between" | "and"
+}
+
+table Scale | value: Int {
+  hundred   | 100
+  thousand  | 1_000
+  million   | 1_000_000
+  billion   | 1_000_000_000
+  trillion  | 1_000_000_000_000
+}
+
+const units: List<Text> = ["", " people", " dollars", " euros", " percent", " per cent", " cents"]
+
+type Count = Int where 1 <= it <= 999
+type Tenths = Int where 1 <= it <= 9_999
+
+fn spoken_tenths(tenths: Int) -> Text {
+  spoken(tenths / 10) + if tenths % 10 == 0 { "" } else { " point {spoken(tenths % 10)}" }
+}
+
+// Reads a figure and the scale words after it, as a reader would. Returns the figure, and the value
+// of the whole.
+fn read_back(text: Str) -> (Int, Int) {
+  words = text.words().list()
+  figure = words[0].replace(",", "").to_int() else panic("{text} should start with a figure")
+  var value = figure
+  for word in words[1..] { value *= (Scale.from_name(word) else break).value }
+  (figure, value)
+}
+
+test "a scale that both ends could share is never written into just one" (
+  low: Tenths,
+  high: Count,
+  link: Link,
+  scale: Scale,
+  says_and: Bool,
+) {
+  if low >= high * 10 or (scale == :hundred and high >= 100) { return }
+
+  ending = " {scale.name}{each(units)}"
+  text = written("{link.opening} {spoken_tenths(low)} {link.word} {spoken(high, says_and)}{ending}")
+  (first, rest) = text.cut_text(" {link.word} ")
+  (figure, value) = read_back(rest else panic("the link is missing from {text}"))
+  expect text.ends_with(ending)
+  expect value == high * scale.value and figure * 10 > low
+  if low != 10 {  // "One" may stay a word.
+    expect first == "{link.opening} {low / 10}{if low % 10 == 0 { "" } else { ".{low % 10}" }}"
+  }
+}
+
+type Group = Int where 0 <= it <= 999
+
+test "a range's second number has the value that was said, whatever the two are" (
+  low: Tenths,
+  groups: [Group; 2],
+  scale: Scale,
+) {
+  high = (groups[0] * each(0, 1_000) + groups[1] + 2) * scale.value
+  if high >= 1_000_000_000_000_000 { return }
+
+  text = written("{spoken_tenths(low)} to {spoken(high)}")
+  (figure, value) = read_back(text.cut_text(" to ").1 else panic("the link is missing"))
+  expect value == high
+  expect figure == high or figure * 10 > low
+}
