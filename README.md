@@ -68,6 +68,16 @@ underscore and space. So "start spelling j oscar two at example dot com" is `jo2
 | seven fifteen pm | 7:15 PM |
 | nineteen eighty four | 1984 |
 | five five five one two one two | 5551212 |
+| five to ten thousand dollars | 5 to 10 thousand dollars |
+
+The words of a range can't settle whether its first number shares the scale, so that's left open:
+- A range is two numbers with just "to" or "or" between them, or "and" after "between". The first is
+  a whole or decimal number above zero, with no unit.
+- If the second is a whole number below 1,000 and then only scale words (hundred, thousand, million,
+  billion, trillion), the last of those stay words: as many as leave a figure that's larger than the
+  first number. So "two to three hundred thousand" is "2 to 3 hundred thousand", and "fifty to a
+  hundred thousand" is "50 to 100 thousand". A unit after them stays a word too.
+- If no scale word can stay, each number is written as usual, as in "500 to $2,000".
 
 NOTES.md says how words with two readings are settled.
 

@@ -1,9 +1,19 @@
 // Reads a number along with its decimals, its unit or its ordinal ending.
 import ./cardinals { Number, is_scale, word_at }
 
-// `end` is the position just after its last word. It has no text if its words could mean two
-// different numbers, and so should be left as they are.
-pub data Figure { text: Text?, end: Size }
+pub data Figure {
+  // None if its words should be left as they are, as when they could mean two different numbers.
+  text: Text?,
+  // The position just after its last word.
+  end: Size,
+  // How many of its last words follow the text as they were said.
+  kept_words: Size = 0,
+  // Its value rounded down, if it could begin a range: a number above zero, with no unit.
+  floor: Int? = none,
+}
+
+// What follows a "point". `scale` is a word such as "million", or is empty.
+pub data Decimals { digits: Text, scale: Text, end: Size }
 
 pub fn amount(words: [Text], at: Size) -> Figure? {
   claim if result is some(found) { at < found.end <= words.size }
@@ -11,7 +21,9 @@ pub fn amount(words: [Text], at: Size) -> Figure? {
   number = try cardinals.whole(words, at)
   if ordinal(words, number) is some(figure) { return figure }
 
-  (fraction, end) = decimals(words, number.end)
+  after_point = decimals(words, number.end)
+  fraction = after_point.map(found => found.text()) else ""
+  end = after_point?.end else number.end
   if currency_sign(word_at(words, end)) is some(sign) {
     (minor, money_end) = if fraction.is_empty() {
       cents(words, end + 1)
@@ -27,7 +39,7 @@ pub fn amount(words: [Text], at: Size) -> Figure? {
     ("percent", _) => Figure { text: "{digits}%", end: end + 1 }
     ("per", "cent") => Figure { text: "{digits}%", end: end + 2 }
     ("cent" | "cents", _) => Figure { text: "{digits} {words[end]}", end: end + 1 }
-    else => Figure { text: digits, end }
+    else => Figure { text: digits, end, floor: positive_floor("{number.value}", after_point) }
   }
 }
 
@@ -61,19 +73,34 @@ table currency_sign(word: Str) -> Str? {
   else                  => none
 }
 
-// Reads "point two five" or "point twenty five" as ".25", and keeps a "million" that follows.
-// Returns the text, which is empty if there are no decimals, and where it ends.
-fn decimals(words: [Text], at: Size) -> (Text, Size) {
-  if word_at(words, at) != "point" { return ("", at) }
+// Reads "point two five" or "point twenty five" as 25, along with a "million" that follows.
+pub fn decimals(words: [Text], at: Size) -> Decimals? {
+  if word_at(words, at) != "point" { return none }
 
-  var (text, end) = digit_run(words, at + 1)
-  if text.is_empty() {
-    number = cardinals.below_hundred(words, at + 1) else return ("", at)
-    text = "{number.value}"
+  var (digits, end) = digit_run(words, at + 1)
+  if digits.is_empty() {
+    number = try cardinals.below_hundred(words, at + 1)
+    digits = "{number.value}"
     end = number.end
   }
 
-  if is_scale(word_at(words, end)) { (".{text} {words[end]}", end + 1) } else { (".{text}", end) }
+  if is_scale(word_at(words, end)) { return Decimals { digits, scale: words[end], end: end + 1 } }
+  Decimals { digits, scale: "", end }
+}
+
+fn Decimals.text(self) -> Text {
+  if @scale.is_empty() { ".{@digits}" } else { ".{@digits} {@scale}" }
+}
+
+// Rounds a number down. Returns none for zero, and for one that's too large for an Int, since no
+// range could rise from that.
+fn positive_floor(whole: Str, after_point: Decimals?) -> Int? {
+  fraction = after_point?.digits else ""
+  if (whole + fraction).bytes.all(digit => digit == '0') { return none }
+
+  // A scale word moves the point by as many places as it has zeros.
+  places = "{cardinals.multiplier(after_point?.scale else "") else 1}".count("0")
+  (whole + fraction.pad_end(places, '0').first_bytes(places)).to_int()
 }
 
 // Reads single digits for as long as they last. Returns them, and where they end.

@@ -49,6 +49,11 @@ pub fn word_at(words: [Text], at: Int) -> Str {
 
 pub fn is_scale(word: Str) -> Bool { Scale.from_name(word) is not none }
 
+// What a scale word multiplies by. Here "hundred" counts as one too.
+pub fn multiplier(word: Str) -> Int? {
+  if word == "hundred" { 100 } else { Scale.from_name(word)?.value }
+}
+
 // Whether a number can start with this word, whatever comes next.
 pub fn is_numeral(word: Str) -> Bool { word == "zero" or small_value(word) is not none }
 

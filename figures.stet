@@ -1,22 +1,27 @@
 // Replaces number words with figures.
 import ./amounts { Figure }
 import ./cardinals { is_numeral, word_at }
+import ./ranges { Range }
 import ./times
 
 // Returns the words, with a figure in place of each number. They have to come from one phrase.
 pub fn rewrite(spoken: [Text]) -> List<Text> {
   words = spoken.map(word => word.lower_ascii())
-  var written = List<Text>(), at = 0
+  var written = List<Text>(), at = 0, range: Range? = none
   while at < words.size {
     decreases words.size - at
 
-    figure = figure_at(words, at) else Figure { text: none, end: at + 1 }
+    figure = range?.second(words, at)
+      else figure_at(words, at)
+      else Figure { text: none, end: at + 1 }
     if figure.text is some(text) {
       written.push(text)
+      written.extend(spoken[..figure.end].last_items(figure.kept_words))
     } else {
       written.extend(spoken[at..figure.end])
     }
 
+    range = ranges.opened_by(words, at, figure) else range
     at = figure.end
   }
 
@@ -27,7 +32,7 @@ fn figure_at(words: [Text], at: Size) -> Figure? {
   claim if result is some(found) { at < found.end <= words.size }
 
   figure = try first_reading(words, at)
-  if figure.end == at + 1 and is_pronoun_one(words, at) { return none }
+  if figure.end == at + 1 and is_pronoun_one(words, at) { return Figure { ..figure, text: none } }
 
   // "Between five hundred and one thousand" needs its "and", so it isn't about 501,000.
   if word_at(words, at - 1) == "between" and word_at(words, figure.end) != "and" {

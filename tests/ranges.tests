@@ -17,6 +17,51 @@ test "a range is in figures if no scale word can stay" {
   expect written("two to three hundred and five") == "2 to 305"
 }
 
+test "as many scale words stay as leave a larger figure" {
+  expect written("five to five hundred") == "5 to 500"
+  expect written("five to five hundred thousand") == "5 to 500 thousand"
+  expect written("ten to twelve hundred") == "10 to 12 hundred"
+  expect written("thirty to twenty five hundred thousand") == "30 to 2500 thousand"
+  expect written("zero point five to a million") == "0.5 to 1 million"
+  expect written("between a hundred and two hundred and fifty thousand")
+    == "Between 100 and 250 thousand"
+}
+
+test "the first number counts at its exact value" {
+  expect written("one point {"nine ".repeat(30)} to two million")
+    == "1.{"9".repeat(30)} to 2 million"
+  expect written("zero point zero to two hundred") == "0.0 to 200"
+  expect written("one point five million to two billion") == "1.5 million to 2,000,000,000"
+  expect written("zero point five thousand to five hundred million")
+    == "0.5 thousand to 500,000,000"
+  expect written("zero point five thousand to six hundred million") == "0.5 thousand to 600 million"
+  expect written("nine hundred million point five trillion to two million")
+    == "900,000,000.5 trillion to 2,000,000"
+}
+
+test "other pairs of numbers aren't ranges with a scale" {
+  expect written("two and three hundred") == "2 and 300"
+  expect written("two to about three hundred") == "2 to about 300"
+  expect written("two percent or three hundred") == "2% or 300"
+  expect written("five thirty to six hundred thousand") == "5:30 to 600,000"
+  expect written("the twenty first or thirty thousand") == "The 21st or 30,000"
+  expect written("two to three thousand point five") == "2 to 3000.5"
+  expect written("two to three million five hundred thousand") == "2 to 3,500,000"
+  expect written("two to twelve hundred fifty thousand") == "2 to 1,250,000"
+}
+
+test "the words around a range's second number are written as usual" {
+  expect written("two or three Hundred Dollars and ten cents")
+    == "2 or 3 Hundred Dollars and 10 cents"
+  expect written("one to a hundred thousand") == "One to 100 thousand"
+  expect written("minus two to three hundred") == "Minus 2 to 3 hundred"
+}
+
+test "a range's second number can begin another" {
+  expect written("two or three or four hundred") == "2 or 3 or 4 hundred"
+  expect written("one to two hundred to three hundred thousand") == "1 to 2 hundred to 300 thousand"
+}
+
 test "a range doesn't span a long pause" { expect written("two | or three hundred") == "2 or 300" }
 
 table Link | opening: Str  | word: Str {
