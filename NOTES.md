@@ -48,12 +48,16 @@ Numbers
   minutes is a time.
 - Two numbers aren't a time or a year if they're part of a count, or if the second is followed by a
   unit, a measure such as "minute", or a third number.
-- Three or more single digits are joined, and two aren't.
+- Three or more single digits are joined, and two aren't. A number takes none of the joined digits
+  that come straight after its scale word, so "eight hundred five five five" is "800 555". With
+  fewer digits, or "and" before them, it takes the first.
 - An ordinal is in figures only if it completes a word for tens. "Thirty second" and the like stay in
   words, since they could be 30 or 32.
 
 Spelling
 - Letters are in lower case, even at the start of a sentence. "Cap" covers one letter, and "all caps"
   lasts until "no caps" or the end of spelling.
+- Numbers are grouped as they are outside spelling mode, so "eight hundred five five five" is
+  "800555". But "oh" is the letter, and doesn't count as a digit.
 - Commands still work. Any other word that spells nothing is written as a word.
 - Spelling mode and a spelled word both go on over long pauses and commits.

@@ -43,17 +43,14 @@ pub fn amount(words: [Text], at: Size) -> Figure? {
   }
 }
 
-// Reads three or more single digits as one string, such as a phone number. Two are more often a
-// guess, as in "two three days".
+// Reads digits that are said one by one, such as a phone number.
 pub fn digit_string(words: [Text], at: Size) -> Figure? {
   claim if result is some(found) { at < found.end <= words.size }
 
-  if word_at(words, at) == "oh" { return none }  // This is more often an exclamation.
+  var (text, end) = try cardinals.joined_digits(words, at)
 
-  var (text, end) = digit_run(words, at)
-
-  // The last digit may start an amount, as in "one two three hundred".
-  if end > at and amount(words, end - 1) is some(last) and last.end > end {
+  // The last digit may start an amount, as in "one two three dollars".
+  if amount(words, end - 1) is some(last) and last.end > end {
     _ = text.pop()
     end -= 1
   }
@@ -77,7 +74,7 @@ table currency_sign(word: Str) -> Str? {
 pub fn decimals(words: [Text], at: Size) -> Decimals? {
   if word_at(words, at) != "point" { return none }
 
-  var (digits, end) = digit_run(words, at + 1)
+  var (digits, end) = cardinals.digit_run(words, at + 1)
   if digits.is_empty() {
     number = try cardinals.below_hundred(words, at + 1)
     digits = "{number.value}"
@@ -101,17 +98,6 @@ fn positive_floor(whole: Str, after_point: Decimals?) -> Int? {
   // A scale word moves the point by as many places as it has zeros.
   places = "{cardinals.multiplier(after_point?.scale else "") else 1}".count("0")
   (whole + fraction.pad_end(places, '0').first_bytes(places)).to_int()
-}
-
-// Reads single digits for as long as they last. Returns them, and where they end.
-fn digit_run(words: [Text], at: Size) -> (Text, Size) {
-  var text = "", end = at
-  while end < words.size {
-    text.add_int(cardinals.digit(words[end]) else break)
-    end += 1
-  }
-
-  (text, end)
 }
 
 // Reads "and five cents" as ".05". Returns the text, which may be empty, and where it ends.

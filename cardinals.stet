@@ -1,4 +1,4 @@
-// Reads whole numbers, such as "two hundred and five", from words in lower case.
+// Reads whole numbers, such as "two hundred and five", and rows of digits. Words are in lower case.
 
 // `end` is the position just after the number's last word.
 pub data Number { value: Int, end: Size }
@@ -58,10 +58,41 @@ pub fn multiplier(word: Str) -> Int? {
 pub fn is_numeral(word: Str) -> Bool { word == "zero" or small_value(word) is not none }
 
 // The value of a word in a row of digits, where "oh" is zero.
-pub fn digit(word: Str) -> Int? {
+fn digit(word: Str) -> Int? {
   if word is "zero" | "oh" { return 0 }
   value = try small_value(word)
   if value <= 9 { value } else { none }
+}
+
+// Reads single digits for as long as they last. Returns them, and where they end.
+pub fn digit_run(words: [Text], at: Size) -> (Text, Size) {
+  var text = "", end = at
+  while end < words.size {
+    text.add_int(digit(words[end]) else break)
+    end += 1
+  }
+
+  (text, end)
+}
+
+// Reads three or more single digits as one string. Two are more often a guess, as in "two three
+// days".
+pub fn joined_digits(words: [Text], at: Size) -> (Text, Size)? {
+  if word_at(words, at) == "oh" { return none }  // This is more often an exclamation.
+
+  (text, end) = digits_before_number(words, at)
+  if end - at >= 3 { (text, end) } else { none }
+}
+
+// Reads single digits, but not a last one that starts a number, as in "one two three hundred".
+fn digits_before_number(words: [Text], at: Size) -> (Text, Size) {
+  var (text, end) = digit_run(words, at)
+  if end > at and not text.ends_with("0") and multiplier(word_at(words, end)) is not none {
+    _ = text.pop()
+    end -= 1
+  }
+
+  (text, end)
 }
 
 // Reads 1 to 99.
@@ -91,7 +122,7 @@ pub fn whole(words: [Text], at: Size) -> Number? {
         and part.value * scale.value < room {
       number = Number { value: number.value + part.value * scale.value, end: part.end + 1 }
       room = scale.value
-      next = below_hundred(words, skip_and(words, number.end)).map(first => hundreds(words, first))
+      next = after_scale(words, number.end).map(first => hundreds(words, first))
     }
   }
 
@@ -118,12 +149,19 @@ fn hundreds(words: [Text], first: Number) -> Number {
 
   if word_at(words, first.end) != "hundred" { return first }
 
-  rest = below_hundred(words, skip_and(words, first.end + 1))
+  rest = after_scale(words, first.end + 1)
   if rest is some(last) and word_at(words, last.end) != "hundred" {
     return Number { value: first.value * 100 + last.value, end: last.end }
   }
 
   Number { value: first.value * 100, end: first.end + 1 }
+}
+
+// Reads the 1 to 99 that carry a number on after a scale word. Digits that are joined aren't part
+// of it, as in "eight hundred five five five".
+fn after_scale(words: [Text], at: Size) -> Number? {
+  if joined_digits(words, at) is not none { return none }
+  below_hundred(words, skip_and(words, at))
 }
 
 pub fn skip_and(words: [Text], at: Int) -> Int {

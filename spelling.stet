@@ -6,7 +6,9 @@ import ./cardinals
 pub type Piece = letters(Text) | symbol(Text) | space | word(Text)
 
 pub fn pieces(spoken: [Text]) -> List<Piece> {
-  words = spoken.map(word => unicode.lower(word))
+  // Here "oh" is a letter, so the reader of numbers mustn't count it as a digit.
+  words =
+    spoken.map(word => if word.equals_no_case_ascii("oh") { "o" } else { unicode.lower(word) })
   var found = List<Piece>(), at = 0
   while at < words.size {
     decreases words.size - at
@@ -55,7 +57,7 @@ table letter(word: Str) -> Str? {
   "lima"                         => "l"
   "mike"                         => "m"
   "november"                     => "n"
-  "oscar" or "oh"                => "o"
+  "oscar"                        => "o"
   "papa" or "pea"                => "p"
   "quebec" or "cue" or "queue"   => "q"
   "romeo" or "are"               => "r"
