@@ -17,6 +17,43 @@ test "a number takes a digit after its scale word that wouldn't be joined" {
   expect written("start spelling two hundred five oh six") == "205o6"
 }
 
+test "joined digits take decimals and a unit, and get no commas" {
+  expect written("temperature one oh one point five") == "Temperature 101.5"
+  expect written("one oh five percent of one oh five dollars") == "105% of $105"
+  expect written("one two three four five dollars and six cents") == "$12345.06"
+  expect written("one oh one point five million") == "101.5 million"
+  expect written("two hundred five six seven dollars") == "200 $567"
+  expect written("one oh five to two hundred thousand") == "105 to 200 thousand"
+}
+
+test "a number from 10 to 99 is joined to an oh and the digits after it" {
+  expect written("room twelve oh five") == "Room 1205"
+  expect written("flight forty one oh seven") == "Flight 4107"
+  expect written("ten oh oh") == "1000"
+  expect written("nineteen oh five oh two") == "190502"
+  expect written("at twenty four oh five") == "At 2405"
+}
+
+test "a time isn't joined, and nor is an oh with no digit of its own after it" {
+  expect written("at twelve oh five") == "At 12:05"
+  expect written("twelve oh five pm") == "12:05 PM"
+  expect written("at five thirty oh five") == "At 5:30 oh 5"
+  expect written("forty oh well") == "40 oh well"
+  expect written("forty zero five") == "40 0 5"
+  expect written("forty oh five hundred") == "40 oh 500"
+}
+
+test "a last digit with a scale word starts a new number" {
+  expect written("one two three four hundred") == "123 400"
+  expect written("twelve oh five six thousand dollars") == "1205 $6,000"
+  expect written("one two zero thousand") == "120 thousand"
+}
+
+test "joined digits don't span a long pause" {
+  expect written("one oh one | point five") == "101 point 5"
+  expect written("twelve | oh five") == "12 oh 5"
+}
+
 type Digit = Int where 0 <= it <= 9
 type Digits = List<Digit> where 3 <= it.size <= 24
 type Count = Int where 1 <= it <= 999
