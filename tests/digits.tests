@@ -77,3 +77,29 @@ test "a round number and the digits after it are both written as they were said"
     expect written("{spoken(round)} {one_by_one(digits, "oh")}") == written(speech)
   }
 }
+
+// What may follow a number, and what's then written before and after its digits.
+const endings: List<(Text, Text, Text)> = [
+  ("", "", ""),
+  ("people", "", " people"),
+  ("point oh five", "", ".05"),
+  ("point twenty five", "", ".25"),
+  ("point five billion euros", "€", ".5 billion"),
+  ("dollars", "$", ""),
+  ("dollars and five cents", "$", ".05"),
+  ("percent", "", "%"),
+  ("point five per cent", "", ".5%"),
+  ("cents", "", " cents"),
+  ("nine thousand", "", " 9000"),
+]
+
+type Leading = Int where 1 <= it <= 99
+type Following = List<Digit> where 1 <= it.size <= 24
+
+test "digits said one by one are one number, whatever ends it" (first: Leading, rest: Following) {
+  (said, before, after) = each(endings)
+  second = if first >= 10 { 0 } else { each(0, 7) }
+  digits = one_by_one([second] + rest, "oh")
+  expect written("say {spoken(first)} {digits} {said}")
+    == "Say {before}{first}{second}{in_figures(rest)}{after}"
+}
