@@ -51,6 +51,11 @@ Numbers
 - Three or more single digits are joined, and two aren't. A number takes none of the joined digits
   that come straight after its scale word, so "eight hundred five five five" is "800 555". With
   fewer digits, or "and" before them, it takes the first.
+- A number from 10 to 99, "oh" and one or more single digits are joined too, unless they're a time.
+  A year keeps its last number, and so does a time after a word such as "at". So "at five thirty oh
+  five" is "at 5:30 oh 5", but "May seven nineteen oh five" is "May 7 1905".
+- Joined digits take decimals and a unit, and never get commas, even as money. A last digit from 1 to
+  9 that's followed by a scale word starts a new number, as in "123 400".
 - An ordinal is in figures only if it completes a word for tens. "Thirty second" and the like stay in
   words, since they could be 30 or 32.
 

@@ -68,6 +68,8 @@ underscore and space. So "start spelling j oscar two at example dot com" is `jo2
 | seven fifteen pm | 7:15 PM |
 | nineteen eighty four | 1984 |
 | five five five one two one two | 5551212 |
+| one oh one point five | 101.5 |
+| twelve oh five | 1205 |
 | eight hundred five five five one two one two | 800 5551212 |
 | five to ten thousand dollars | 5 to 10 thousand dollars |
 

@@ -21,9 +21,24 @@ pub fn amount(words: [Text], at: Size) -> Figure? {
   number = try cardinals.whole(words, at)
   if ordinal(words, number) is some(figure) { return figure }
 
-  after_point = decimals(words, number.end)
+  // Money gets commas sooner than other numbers do.
+  with_decimals_and_unit(words, number.end, plain(number.value), number.value.with_commas())
+}
+
+// Reads digits that are said one by one, such as a phone number. They never get commas.
+pub fn digit_string(words: [Text], at: Size) -> Figure? {
+  claim if result is some(found) { at < found.end <= words.size }
+
+  (digits, end) = try (cardinals.joined_digits(words, at) else cardinals.joined_by_oh(words, at))
+  with_decimals_and_unit(words, end, digits, digits)
+}
+
+// Finishes a number whose whole part ends at `at`. That part is written `as_money` after a currency
+// sign, and otherwise `whole`.
+fn with_decimals_and_unit(words: [Text], at: Size, whole: Str, as_money: Str) -> Figure {
+  after_point = decimals(words, at)
   fraction = after_point.map(found => found.text()) else ""
-  end = after_point?.end else number.end
+  end = after_point?.end else at
   if currency_sign(word_at(words, end)) is some(sign) {
     (minor, money_end) = if fraction.is_empty() {
       cents(words, end + 1)
@@ -31,31 +46,16 @@ pub fn amount(words: [Text], at: Size) -> Figure? {
       (fraction, end + 1)
     }
 
-    return Figure { text: "{sign}{number.value.with_commas()}{minor}", end: money_end }
+    return Figure { text: "{sign}{as_money}{minor}", end: money_end }
   }
 
-  digits = plain(number.value) + fraction
+  digits = "{whole}{fraction}"
   match (word_at(words, end), word_at(words, end + 1)) {
     ("percent", _) => Figure { text: "{digits}%", end: end + 1 }
     ("per", "cent") => Figure { text: "{digits}%", end: end + 2 }
     ("cent" | "cents", _) => Figure { text: "{digits} {words[end]}", end: end + 1 }
-    else => Figure { text: digits, end, floor: positive_floor("{number.value}", after_point) }
+    else => Figure { text: digits, end, floor: positive_floor(whole.replace(",", ""), after_point) }
   }
-}
-
-// Reads digits that are said one by one, such as a phone number.
-pub fn digit_string(words: [Text], at: Size) -> Figure? {
-  claim if result is some(found) { at < found.end <= words.size }
-
-  var (text, end) = try cardinals.joined_digits(words, at)
-
-  // The last digit may start an amount, as in "one two three dollars".
-  if amount(words, end - 1) is some(last) and last.end > end {
-    _ = text.pop()
-    end -= 1
-  }
-
-  if end - at >= 3 { Figure { text, end } } else { none }
 }
 
 // Four digits get no comma, since they may be a year.

@@ -84,6 +84,15 @@ pub fn joined_digits(words: [Text], at: Size) -> (Text, Size)? {
   if end - at >= 3 { (text, end) } else { none }
 }
 
+// Reads 10 to 99, "oh" and one or more single digits as one string, as in "twelve oh five".
+pub fn joined_by_oh(words: [Text], at: Size) -> (Text, Size)? {
+  first = try below_hundred(words, at)
+  if first.value < 10 or word_at(words, first.end) != "oh" { return none }
+
+  (text, end) = digits_before_number(words, first.end)
+  if end - first.end >= 2 { ("{first.value}{text}", end) } else { none }
+}
+
 // Reads single digits, but not a last one that starts a number, as in "one two three hundred".
 fn digits_before_number(words: [Text], at: Size) -> (Text, Size) {
   var (text, end) = digit_run(words, at)

@@ -44,13 +44,14 @@ fn figure_at(words: [Text], at: Size) -> Figure? {
   figure
 }
 
-// An amount comes last, since it would take just the first part of any of the others.
+// An amount comes last, since it would take just the first part of any of the others. A year
+// would do the same to digits, as in "nineteen oh five oh two".
 fn first_reading(words: [Text], at: Size) -> Figure? {
   claim if result is some(found) { at < found.end <= words.size }
 
   times.time(words, at)
-    else times.year(words, at)
     else amounts.digit_string(words, at)
+    else times.year(words, at)
     else amounts.amount(words, at)
 }
 

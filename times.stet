@@ -22,9 +22,10 @@ pub fn time(words: [Text], at: Size) -> Figure? {
     return Figure { text: "{hour.value} {label}", end }
   }
 
-  // "Four oh four" is only a time if the words around it say so.
+  // "Four oh four" and "May seven nineteen oh five" only have a time if the words around it say so.
   has_cue = introduces_time(word_at(words, at - 1)) or meridiem(words, past.end) is not none
-  if past.value < 10 and not has_cue { return none }
+  may_be_digits = past.value < 10 or cardinals.joined_by_oh(words, hour.end) is not none
+  if may_be_digits and not has_cue { return none }
   with_meridiem(words, try clock(hour, past))
 }
 

@@ -32,6 +32,7 @@ test "a number from 10 to 99 is joined to an oh and the digits after it" {
   expect written("ten oh oh") == "1000"
   expect written("nineteen oh five oh two") == "190502"
   expect written("at twenty four oh five") == "At 2405"
+  expect written("may seven nineteen oh five") == "May 7 1905"
 }
 
 test "a time isn't joined, and nor is an oh with no digit of its own after it" {
