@@ -35,6 +35,24 @@ test "years" {
   expect written("fifteen twenty dollars") == "15 $20"
 }
 
+test "decades" {
+  expect written("the nineteen eighties") == "The 1980s"
+  expect written("the nineteen eighties and the twenty tens") == "The 1980s and the 2010s"
+  expect written("the eighteen hundreds") == "The 1800s"
+  expect written("top ten Nineteen Nineties movies") == "Top 10 1990s movies"
+}
+
+test "a word for a decade stays a word without its century" {
+  expect written("the eighties") == "The eighties"
+  expect written("the nineteen | eighties") == "The 19 eighties"
+  expect written("fifteen literal twenties") == "15 twenties"
+}
+
+test "a time or a year keeps its last number before hundreds, or tens of" {
+  expect written("in twenty twenty hundreds marched") == "In 2020 hundreds marched"
+  expect written("at five fifteen tens of thousands left") == "At 5:15 tens of thousands left"
+}
+
 test "a time or a year doesn't span a long pause" {
   expect written("at five | thirty") == "At 5 30"
   expect written("nineteen | eighty four") == "19 84"
