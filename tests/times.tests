@@ -1,4 +1,4 @@
-import ./speaking { written }
+import ./speaking { spoken, written }
 
 test "the example in the specification" {
   expect written("meet at five thirty comma okay question mark") == "Meet at 5:30, okay?"
@@ -56,4 +56,14 @@ test "a time or a year keeps its last number before hundreds, or tens of" {
 test "a time or a year doesn't span a long pause" {
   expect written("at five | thirty") == "At 5 30"
   expect written("nineteen | eighty four") == "19 84"
+}
+
+test "every decade from 1300 to 2090 is one figure, and no other number makes one" {
+  for century in 2..100 {
+    for decade in 0..100 by 10 {
+      word = if decade == 0 { "hundreds" } else { "{spoken(decade).replace("ty", "tie")}s" }
+      figure = if 13 <= century <= 20 { "{century * 100 + decade}s" } else { "{century} {word}" }
+      expect written("the {spoken(century)} {word} ended") == "The {figure} ended"
+    }
+  }
 }
