@@ -1,14 +1,10 @@
 # Notes
 
 ## Open questions
-SPEC.md is a short brief, so these were decided here. The owner may want other answers.
-
-- **When is text committed?** The last three phrases are provisional, and an older one is committed
-  when a new one begins. Silence alone commits nothing, so a speaker can read the text over and still
-  delete. The caller can change the three, or commit everything at any time.
-- **What is a long pause, and what is a phrase?** A silence of 700 ms or more is long, unless the
-  caller says otherwise. A phrase is what's said between two long pauses.
-- **Which language?** Numbers and spelling are in American English. Commands can be in any language.
+- **Who gets a number that could end a time or a year, or begin joined digits or a decade?** A year
+  keeps it, and so does a time after a word such as "at": "2020 hundreds marched", "at 5:30 oh 5".
+  Any other time gives it up: "May 7 1905", "top 10 1990s movies". So "top twenty nineteen eighties
+  songs" comes out as "top 2019 eighties songs".
 
 ## Rules that must always hold
 1. Text that was committed never changes. More is only added after it.
@@ -20,6 +16,11 @@ SPEC.md is a short brief, so these were decided here. The owner may want other a
 7. What I see in the provisional tail is what I get if it's committed now.
 
 ## Other rules that a user would notice
+Phrases
+- Silence alone commits nothing, so a speaker can read the text over and still delete. The oldest
+  provisional phrase is committed when a new one needs its room.
+- Numbers and spelling are in American English. Commands can be in any language.
+
 Commands
 - A command's first words show as plain words in the tail until the rest arrives.
 - A delete that's said in the middle of a phrase takes back that phrase so far. What follows is a new
@@ -34,6 +35,7 @@ Commands
 Numbers
 - Digits on two sides of a long pause always get a space between them, even after "no space" or in
   spelling mode, and even if a period, a comma or a colon is there too.
+- No number, range or decade reaches across a long pause, a command or a literal word.
 - "One" stays a word unless it has a unit or another number is near, as in "1 or 2".
 - "Hundred", "thousand" and so on stay words without a number or "a" before them in the phrase. So
   "two", a long pause and "thousand" is "2 thousand". "Half a million" stays in words.
@@ -52,8 +54,6 @@ Numbers
   that come straight after its scale word, so "eight hundred five five five" is "800 555". With
   fewer digits, or "and" before them, it takes the first.
 - A number from 10 to 99, "oh" and one or more single digits are joined too, unless they're a time.
-  A year keeps its last number, and so does a time after a word such as "at". So "at five thirty oh
-  five" is "at 5:30 oh 5", but "May seven nineteen oh five" is "May 7 1905".
 - Joined digits take decimals and a unit, and never get commas, even as money. A last digit from 1 to
   9 that's followed by a scale word starts a new number, as in "123 400".
 - An ordinal is in figures only if it completes a word for tens. "Thirty second" and the like stay in

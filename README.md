@@ -67,6 +67,7 @@ underscore and space. So "start spelling j oscar two at example dot com" is `jo2
 | twenty first | 21st |
 | seven fifteen pm | 7:15 PM |
 | nineteen eighty four | 1984 |
+| nineteen eighties | 1980s |
 | five five five one two one two | 5551212 |
 | one oh one point five | 101.5 |
 | twelve oh five | 1205 |
@@ -81,6 +82,10 @@ The words of a range can't settle whether its first number shares the scale, so 
   first number. So "two to three hundred thousand" is "2 to 3 hundred thousand", and "fifty to a
   hundred thousand" is "50 to 100 thousand". A unit after them stays a word too.
 - If no scale word can stay, each number is written as usual, as in "500 to $2,000".
+
+A number from 13 to 20 and then "tens", "twenties" and so on up to "nineties", or "hundreds", is a
+decade. So "fifteen twenties" is taken for "1520s" unless the literal command is used: "fifteen
+literal twenties" is "15 twenties".
 
 NOTES.md says how words with two readings are settled.
 

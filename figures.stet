@@ -52,6 +52,7 @@ fn first_reading(words: [Text], at: Size) -> Figure? {
   times.time(words, at)
     else amounts.digit_string(words, at)
     else times.year(words, at)
+    else times.decade(words, at)
     else amounts.amount(words, at)
 }
 

@@ -1,4 +1,4 @@
-// Reads times of day and years, which are both said as a pair of numbers.
+// Reads times of day, years and decades, which are all said as a pair of numbers.
 import ./amounts { Figure }
 import ./cardinals { Number, below_hundred, is_numeral, word_at }
 
@@ -22,10 +22,13 @@ pub fn time(words: [Text], at: Size) -> Figure? {
     return Figure { text: "{hour.value} {label}", end }
   }
 
-  // "Four oh four" and "May seven nineteen oh five" only have a time if the words around it say so.
+  // "Four oh four", "May seven nineteen oh five" and "top ten nineteen eighties films" only have a
+  // time in them if the words around it say so.
   has_cue = introduces_time(word_at(words, at - 1)) or meridiem(words, past.end) is not none
-  may_be_digits = past.value < 10 or cardinals.joined_by_oh(words, hour.end) is not none
-  if may_be_digits and not has_cue { return none }
+  has_other_reading = past.value < 10
+    or cardinals.joined_by_oh(words, hour.end) is not none
+    or decade(words, hour.end) is not none
+  if has_other_reading and not has_cue { return none }
   with_meridiem(words, try clock(hour, past))
 }
 
@@ -33,10 +36,37 @@ pub fn time(words: [Text], at: Size) -> Figure? {
 pub fn year(words: [Text], at: Size) -> Figure? {
   claim if result is some(found) { at < found.end <= words.size }
 
-  century = try below_hundred(words, at)
-  if not (13 <= century.value <= 20) { return none }
+  century = try century_at(words, at)
   rest = try second_of_pair(words, at, century)
   Figure { text: "{century.value}{rest.value.zero_pad(2)}", end: rest.end }
+}
+
+// Reads "nineteen eighties" as "1980s".
+pub fn decade(words: [Text], at: Size) -> Figure? {
+  claim if result is some(found) { at < found.end <= words.size }
+
+  century = try century_at(words, at)
+  years = try decade_digits(word_at(words, century.end))
+  Figure { text: "{century.value}{years}s", end: century.end + 1 }
+}
+
+table decade_digits(word: Str) -> Str? {
+  "hundreds"  => "00"
+  "tens"      => "10"
+  "twenties"  => "20"
+  "thirties"  => "30"
+  "forties"   => "40"
+  "fifties"   => "50"
+  "sixties"   => "60"
+  "seventies" => "70"
+  "eighties"  => "80"
+  "nineties"  => "90"
+  else        => none
+}
+
+fn century_at(words: [Text], at: Size) -> Number? {
+  number = try below_hundred(words, at)
+  if 13 <= number.value <= 20 { number } else { none }
 }
 
 fn clock(hour: Number, minutes: Number) -> Figure? {

@@ -48,7 +48,7 @@ test "a word for a decade stays a word without its century" {
   expect written("fifteen literal twenties") == "15 twenties"
 }
 
-test "a time or a year keeps its last number before hundreds, or tens of" {
+test "a year, or a time after at, keeps its last number from a decade" {
   expect written("in twenty twenty hundreds marched") == "In 2020 hundreds marched"
   expect written("at five fifteen tens of thousands left") == "At 5:15 tens of thousands left"
 }
