@@ -1,13 +1,13 @@
 // Tries the rules in NOTES.md on generated speech.
 import dictation { Command, Dictation, Mark, Settings }
-import ./speaking { say }
+import ./speaking { say, written }
 
 // Few enough that they often make up numbers and commands, and parts of them.
 const vocabulary: List<Text> = [
   "a", "and", "at", "between", "cap", "cents", "comma", "dollars", "dot", "first", "five",
   "hundred", "i", "line", "literal", "mark", "million", "new", "no space", "oh", "one", "period",
   "pm", "point", "question", "scratch", "scratch that", "second", "start spelling", "stop spelling",
-  "that", "thirty", "thousand", "twelve", "twenty", "zero", "7", "é",
+  "that", "thirty", "thousand", "twelve", "twenty", "zero", "7", "é", "to", "or", "eighties",
 ]
 
 type Step = word(u8) | short_pause | long_pause | commit
@@ -120,6 +120,30 @@ test "nothing after a long pause changes a number before it" (steps: Steps, late
   for choice in later {
     if not pick(vocabulary, choice).contains("that") { session.hear(pick(vocabulary, choice)) }
     expect numbers_in(session.text()).first_items(before.size) == before
+  }
+}
+
+test "no number, range or decade reaches across a long pause, a command or a literal word" {
+  words = each(
+    "five to ten thousand dollars",
+    "between two and three hundred thousand",
+    "eight hundred five five five one two",
+    "one oh one point five percent",
+    "forty one oh seven",
+    "nineteen eighties",
+  )
+    .words()
+    .list()
+
+  for cut in 1..words.size {
+    (left, right) = (words[..cut].join(" "), words[cut..].join(" "))
+    first = written("say {left}")
+    rest = written("say {right}").trim_prefix("Say")
+    expect written("say {left} | {right}") == first + rest
+    expect written("say {left} no caps {right}") == first + rest
+
+    after_literal = written("say {words[cut + 1..].join(" ")}").trim_prefix("Say")
+    expect written("say {left} literal {right}") == "{first} {words[cut]}{after_literal}"
   }
 }
 
