@@ -12,6 +12,9 @@ pub data Figure {
   floor: Int? = none,
 }
 
+// What comes before any "point".
+type Whole = counted(Int) | joined(Text)
+
 // What follows a "point". `scale` is a word such as "million", or is empty.
 pub data Decimals { digits: Text, scale: Text, end: Size }
 
@@ -21,21 +24,19 @@ pub fn amount(words: [Text], at: Size) -> Figure? {
   number = try cardinals.whole(words, at)
   if ordinal(words, number) is some(figure) { return figure }
 
-  // Money gets commas sooner than other numbers do.
-  with_decimals_and_unit(words, number.end, plain(number.value), number.value.with_commas())
+  with_decimals_and_unit(words, number.end, :counted(number.value))
 }
 
-// Reads digits that are said one by one, such as a phone number. They never get commas.
+// Reads digits that are said one by one, such as a phone number.
 pub fn digit_string(words: [Text], at: Size) -> Figure? {
   claim if result is some(found) { at < found.end <= words.size }
 
   (digits, end) = try (cardinals.joined_digits(words, at) else cardinals.joined_by_oh(words, at))
-  with_decimals_and_unit(words, end, digits, digits)
+  with_decimals_and_unit(words, end, :joined(digits))
 }
 
-// Finishes a number whose whole part ends at `at`. That part is written `as_money` after a currency
-// sign, and otherwise `whole`.
-fn with_decimals_and_unit(words: [Text], at: Size, whole: Str, as_money: Str) -> Figure {
+// Finishes a number whose whole part ends at `at`.
+fn with_decimals_and_unit(words: [Text], at: Size, whole: Whole) -> Figure {
   after_point = decimals(words, at)
   fraction = after_point.map(found => found.text()) else ""
   end = after_point?.end else at
@@ -46,15 +47,22 @@ fn with_decimals_and_unit(words: [Text], at: Size, whole: Str, as_money: Str) ->
       (fraction, end + 1)
     }
 
-    return Figure { text: "{sign}{as_money}{minor}", end: money_end }
+    return Figure { text: "{sign}{whole.written(is_money: true)}{minor}", end: money_end }
   }
 
-  digits = "{whole}{fraction}"
+  digits = whole.written(is_money: false) + fraction
   match (word_at(words, end), word_at(words, end + 1)) {
     ("percent", _) => Figure { text: "{digits}%", end: end + 1 }
     ("per", "cent") => Figure { text: "{digits}%", end: end + 2 }
     ("cent" | "cents", _) => Figure { text: "{digits} {words[end]}", end: end + 1 }
-    else => Figure { text: digits, end, floor: positive_floor(whole.replace(",", ""), after_point) }
+    else => Figure { text: digits, end, floor: positive_floor(whole, after_point) }
+  }
+}
+
+fn Whole.written(self, is_money: Bool) -> Text {
+  match self {
+    :counted(value) => if is_money { value.with_commas() } else { plain(value) }
+    :joined(digits) => digits
   }
 }
 
@@ -91,13 +99,18 @@ fn Decimals.text(self) -> Text {
 
 // Rounds a number down. Returns none for zero, and for one that's too large for an Int, since no
 // range could rise from that.
-fn positive_floor(whole: Str, after_point: Decimals?) -> Int? {
-  fraction = after_point?.digits else ""
-  if (whole + fraction).bytes.all(digit => digit == '0') { return none }
+fn positive_floor(whole: Whole, after_point: Decimals?) -> Int? {
+  value = match whole {
+    :counted(count) => count
+    :joined(digits) => try digits.to_int()
+  }
+
+  if value == 0 and (after_point?.digits else "").bytes.all(digit => digit == '0') { return none }
+  fraction = after_point else return value
 
   // A scale word moves the point by as many places as it has zeros.
-  places = "{cardinals.multiplier(after_point?.scale else "") else 1}".count("0")
-  (whole + fraction.pad_end(places, '0').first_bytes(places)).to_int()
+  places = "{cardinals.multiplier(fraction.scale) else 1}".count("0")
+  "{value}{fraction.digits.pad_end(places, '0').first_bytes(places)}".to_int()
 }
 
 // Reads "and five cents" as ".05". Returns the text, which may be empty, and where it ends.

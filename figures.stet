@@ -11,6 +11,13 @@ pub fn rewrite(spoken: [Text]) -> List<Text> {
   while at < words.size {
     decreases words.size - at
 
+    // Most words start no number, and needn't be tried against each reading.
+    if not is_numeral(words[at]) and words[at] != "a" {
+      written.push(spoken[at])
+      at += 1
+      continue
+    }
+
     figure = range?.second(words, at)
       else figure_at(words, at)
       else Figure { text: none, end: at + 1 }
