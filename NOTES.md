@@ -42,7 +42,7 @@ Numbers
 - Numbers get commas from 10,000, and money from 1,000. Dollars and euros get a sign, and pounds
   don't. "Minus" and "negative" stay words.
 - After "between", the last "and" separates two numbers, unless another "and" follows.
-- A time, a year or an ordinal doesn't begin a range. "Minus" before the first number makes no
+- A time, a decade or an ordinal doesn't begin a range. "Minus" before the first number makes no
   difference, so "minus two to three hundred" is "minus 2 to 3 hundred".
 - An hour from 1 to 12 and then 10 to 59 is a time, so "room five thirty" is "room 5:30". With "oh",
   it takes am, pm or a word such as "at" or "by", and is otherwise digits, as in "404".

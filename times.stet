@@ -38,7 +38,8 @@ pub fn year(words: [Text], at: Size) -> Figure? {
 
   century = try century_at(words, at)
   rest = try second_of_pair(words, at, century)
-  Figure { text: "{century.value}{rest.value.zero_pad(2)}", end: rest.end }
+  value = century.value * 100 + rest.value
+  Figure { text: "{value}", end: rest.end, floor: value }
 }
 
 // Reads "nineteen eighties" as "1980s".

@@ -22,6 +22,8 @@ test "as many scale words stay as leave a larger figure" {
   expect written("five to five hundred thousand") == "5 to 500 thousand"
   expect written("ten to twelve hundred") == "10 to 12 hundred"
   expect written("thirty to twenty five hundred thousand") == "30 to 2500 thousand"
+  expect written("fifteen fifty to twenty five hundred thousand") == "1550 to 2500 thousand"
+  expect written("nineteen ninety to two thousand") == "1990 to 2000"
   expect written("zero point five to a million") == "0.5 to 1 million"
   expect written("between a hundred and two hundred and fifty thousand")
     == "Between 100 and 250 thousand"
