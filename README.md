@@ -99,6 +99,7 @@ NOTES.md says how words with two readings are settled.
   different phrases stay apart in the text is only tested.
 - No words or pauses can cause an overflow, an index out of range or an endless loop.
 
-The rest is only tested: spacing, capitals, spelling, the values of numbers, and that the tail is what
-a commit would add. The tests use examples, generated speech, a plain model of phrases and deletes,
-and every whole number up to 20,000.
+The rest is only tested: spacing, capitals, spelling, the values of numbers, ranges and decades, and
+that the tail is what a commit would add. The tests use examples, generated speech, generated ranges
+and rows of digits, a plain model of phrases and deletes, every decade, and every whole number up to
+20,000.
