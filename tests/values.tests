@@ -1,0 +1,111 @@
+// Says every time, year and ordinal, and many amounts, and expects the value that was said.
+import ./speaking { spoken, written }
+
+// The second half of a time or a year, as in "oh five" or "thirty one".
+fn spoken_pair(n: Int, zero: Str) -> Text {
+  if n < 10 { "{zero} {spoken(n)}" } else { spoken(n) }
+}
+
+test "every hour and minute is a time if the clock has it" {
+  for hour in 1..=30 {
+    for minute in 1..100 {
+      text = written("at {spoken(hour)} {spoken_pair(minute, "oh")} sharp")
+      expect (text == "At {hour}:{minute.zero_pad(2)} sharp") == (hour <= 23 and minute <= 59)
+      expect text.contains(":") == (hour <= 23 and minute <= 59)
+    }
+  }
+}
+
+test "every time keeps its half of the day" {
+  (said, label) =
+    each(("am", "AM"), ("a.m.", "AM"), ("a m", "AM"), ("pm", "PM"), ("p.m.", "PM"), ("p m", "PM"))
+
+  for hour in 1..=12 {
+    expect written("{spoken(hour)} {said} sharp") == "{hour} {label} sharp"
+    for oclock in ["o'clock", "o’clock", "oclock"] {
+      expect written("{spoken(hour)} {oclock} {said} sharp") == "{hour}:00 {label} sharp"
+    }
+
+    for minute in 1..60 {
+      expect written("{spoken(hour)} {spoken_pair(minute, "zero")} {said} sharp")
+        == "{hour}:{minute.zero_pad(2)} {label} sharp"
+    }
+  }
+}
+
+test "each word that introduces a time makes one of an hour, oh and a digit" {
+  for cue in "at by until till before after around from to".words() {
+    expect written("go {cue} four oh four") == "Go {cue} 4:04"
+  }
+
+  expect written("go in four oh four") == "Go in 404"
+}
+
+test "each measure keeps the number before it out of a time or a year" {
+  for measure in "minute hour day week month year inch foot mile meter ounce pound gallon page".words() {
+    expect written("two fifteen {measure} things") == "2 15 {measure} things"
+    expect written("fifteen twenty {measure} things") == "15 20 {measure} things"
+  }
+}
+
+test "every year from 1301 to 2099 is one figure" {
+  for year in 1301..2100 {
+    rest = if year % 100 == 0 { "hundred" } else { spoken_pair(year % 100, "oh") }
+    expect written("in {spoken(year / 100)} {rest} it ended") == "In {year} it ended"
+  }
+}
+
+test "two numbers outside the centuries and the hours stay apart" {
+  for first in 21..100 {
+    for second in 10..100 {
+      expect written("{spoken(first)} {spoken(second)}") == "{first} {second}"
+    }
+  }
+}
+
+const ordinals: List<(Int, Text, Text)> = [
+  (1, "first", "st"),
+  (3, "third", "rd"),
+  (4, "fourth", "th"),
+  (5, "fifth", "th"),
+  (6, "sixth", "th"),
+  (7, "seventh", "th"),
+  (8, "eighth", "th"),
+  (9, "ninth", "th"),
+]
+
+test "an ordinal has its value if it completes a word for tens, and is otherwise left a word" {
+  (hundreds, shown) = each((0, ""), (300, "3"), (1_000, "10"), (2_500_400, "2,500,4"))
+  for tens in 2..100 {
+    said = spoken(hundreds + tens, says_and: true)
+    is_completed = tens >= 20 and tens % 10 == 0
+    as_usual = written("the {said}")
+    for (units, word, suffix) in ordinals {
+      expect written("the {said} {word} day")
+        == if is_completed {
+          "The {shown}{tens + units}{suffix} day"
+        } else {
+          "{as_usual} {word} day"
+        }
+    }
+
+    expect written("the {said} second day")
+      == if is_completed { "The {said} second day" } else { "{as_usual} second day" }
+  }
+}
+
+test "any cents are added to dollars and euros" {
+  (unit, sign) = each(("dollar", "$"), ("dollars", "$"), ("euro", "€"), ("euros", "€"))
+  for (whole, shown) in [(0, "0"), (1, "1"), (20, "20"), (1_005, "1,005")] {
+    for cents in 1..100 {
+      expected = "{sign}{shown}.{cents.zero_pad(2)} each"
+      expect written("{spoken(whole)} {unit} and {spoken(cents)} cents each") == expected
+      expect written("{spoken(whole)} {unit} {spoken(cents)} cent each") == expected
+    }
+  }
+}
+
+test "numbers get commas from 10,000, and money from 1,000" {
+  expect written("{spoken(9_999)} comma {spoken(10_000)}") == "9999, 10,000"
+  expect written("{spoken(999)} dollars {spoken(1_000)} dollars") == "$999 $1,000"
+}
