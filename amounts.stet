@@ -1,5 +1,5 @@
 // Reads a number along with its decimals, its unit or its ordinal ending.
-import ./cardinals { Number, is_scale, word_at }
+import ./cardinals { Decimals, Number, word_at }
 
 pub data Figure {
   // None if its words should be left as they are, as when they could mean two different numbers.
@@ -14,9 +14,6 @@ pub data Figure {
 
 // What comes before any "point".
 type Whole = counted(Int) | joined(Text)
-
-// What follows a "point". `scale` is a word such as "million", or is empty.
-pub data Decimals { digits: Text, scale: Text, end: Size }
 
 pub fn amount(words: [Text], at: Size) -> Figure? {
   claim if result is some(found) { at < found.end <= words.size }
@@ -37,8 +34,8 @@ pub fn digit_string(words: [Text], at: Size) -> Figure? {
 
 // Finishes a number whose whole part ends at `at`.
 fn with_decimals_and_unit(words: [Text], at: Size, whole: Whole) -> Figure {
-  after_point = decimals(words, at)
-  fraction = after_point.map(found => found.text()) else ""
+  after_point = cardinals.decimals(words, at)
+  fraction = after_point.map(decimals_text) else ""
   end = after_point?.end else at
   if currency_sign(word_at(words, end)) is some(sign) {
     (minor, money_end) = if fraction.is_empty() {
@@ -78,23 +75,12 @@ table currency_sign(word: Str) -> Str? {
   else                  => none
 }
 
-// Reads "point two five" or "point twenty five" as 25, along with a "million" that follows.
-pub fn decimals(words: [Text], at: Size) -> Decimals? {
-  if word_at(words, at) != "point" { return none }
-
-  var (digits, end) = cardinals.digit_run(words, at + 1)
-  if digits.is_empty() {
-    number = try cardinals.below_hundred(words, at + 1)
-    digits = "{number.value}"
-    end = number.end
+fn decimals_text(decimals: Decimals) -> Text {
+  if decimals.scale.is_empty() {
+    ".{decimals.digits}"
+  } else {
+    ".{decimals.digits} {decimals.scale}"
   }
-
-  if is_scale(word_at(words, end)) { return Decimals { digits, scale: words[end], end: end + 1 } }
-  Decimals { digits, scale: "", end }
-}
-
-fn Decimals.text(self) -> Text {
-  if @scale.is_empty() { ".{@digits}" } else { ".{@digits} {@scale}" }
 }
 
 // Rounds a number down. Returns none for zero, and for one that's too large for an Int, since no

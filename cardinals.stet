@@ -1,7 +1,11 @@
-// Reads whole numbers, such as "two hundred and five", and rows of digits. Words are in lower case.
+// Reads whole numbers, such as "two hundred and five", rows of digits and decimals. Words are in
+// lower case.
 
 // `end` is the position just after the number's last word.
 pub data Number { value: Int, end: Size }
+
+// What follows a "point". `scale` is a word such as "million", or is empty.
+pub data Decimals { digits: Text, scale: Text, end: Size }
 
 table small_value(word: Str) -> Int? {
   "one"       => 1
@@ -104,6 +108,21 @@ fn digits_before_number(words: [Text], at: Size) -> (Text, Size) {
   (text, end)
 }
 
+// Reads "point two five" or "point twenty five" as 25, along with a "million" that follows.
+pub fn decimals(words: [Text], at: Size) -> Decimals? {
+  if word_at(words, at) != "point" { return none }
+
+  var (digits, end) = digit_run(words, at + 1)
+  if digits.is_empty() {
+    number = try below_hundred(words, at + 1)
+    digits = "{number.value}"
+    end = number.end
+  }
+
+  if is_scale(word_at(words, end)) { return Decimals { digits, scale: words[end], end: end + 1 } }
+  Decimals { digits, scale: "", end }
+}
+
 // Reads 1 to 99.
 pub fn below_hundred(words: [Text], at: Int) -> Number? {
   claim if result is some(found) { 1 <= found.value <= 99 and at < found.end <= words.size }
@@ -135,11 +154,19 @@ pub fn whole(words: [Text], at: Size) -> Number? {
     }
   }
 
-  if next is some(part) and part.value < room and not is_scale(word_at(words, part.end)) {
-    return Number { value: number.value + part.value, end: part.end }
+  if next is some(part) and part.value < room {
+    is_next_number = number.end > at and has_scale(words, part.end)
+    if not is_next_number {
+      return Number { value: number.value + part.value, end: part.end }
+    }
   }
 
   number
+}
+
+// Whether the part that ends here has a scale word of its own, with or without decimals before it.
+fn has_scale(words: [Text], end: Size) -> Bool {
+  is_scale(word_at(words, end)) or (decimals(words, end) is some(found) and found.scale != "")
 }
 
 // "A" counts as one in "a hundred", but not in "half a million".

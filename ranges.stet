@@ -20,7 +20,7 @@ pub fn Range.second(self, words: [Text], at: Size) -> Figure? {
 
   if at != @second_at { return none }
   number = try cardinals.whole(words, at)
-  if amounts.decimals(words, number.end) is not none { return none }
+  if cardinals.decimals(words, number.end) is not none { return none }
 
   // Each scale word that's taken off the end leaves a smaller figure.
   var lead = number, shown: Number? = none

@@ -9,6 +9,15 @@ test "decimals" {
   expect written("at one point we left") == "At one point we left"
 }
 
+test "decimals with a scale word aren't added to a number that has one already" {
+  expect written("five million and two point five million dollars") == "5,000,000 and $2.5 million"
+  expect written("one million two point five thousand") == "1,000,000 2.5 thousand"
+  expect written("two or three thousand and five point five million")
+    == "2 or 3 thousand and 5.5 million"
+  expect written("two hundred and three point five million") == "203.5 million"
+  expect written("one thousand and two point five") == "1002.5"
+}
+
 test "money" {
   expect written("one dollar") == "$1"
   expect written("twelve hundred euros") == "€1,200"
