@@ -80,6 +80,9 @@ pub fn Dictation.pause(edit self, length: Duration) {
   claim terminates
   claim @silence == if length > 0s { old @silence + length } else { old @silence }
 
+  // Silence changes nothing that the speaker sees.
+  claim @text() == (old self).text()
+
   // A long pause ends the phrase, and leaves no word waiting to join the next one.
   claim if @silence >= @long_pause { not @draft.is_open and @listener.waiting.is_empty() }
   claim if old @listener.expects_literal { @listener.expects_literal }
@@ -91,6 +94,10 @@ pub fn Dictation.pause(edit self, length: Duration) {
 // Ends the phrase and commits all of the provisional tail. Dictation can go on afterward.
 pub fn Dictation.commit(edit self) {
   claim terminates
+
+  // A commit adds exactly the provisional tail, and leaves none.
+  claim @committed == old @committed + (old self).provisional()
+  claim @provisional() == ""
   claim @draft.phrases.is_empty() and @listener.waiting.is_empty()
   claim if old @listener.expects_literal { @listener.expects_literal }
 
@@ -102,6 +109,7 @@ pub fn Dictation.commit(edit self) {
 // proportion to the tail's length.
 pub fn Dictation.provisional(self) -> Text {
   claim terminates
+  claim if @listener.waiting.is_empty() { result == @draft.text() }
 
   var listener_copy = copy @listener, draft_copy = copy @draft
   pushed_out = draft_copy.apply(listener_copy.flush(@commands))

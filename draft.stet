@@ -22,6 +22,7 @@ pub fn Draft.new(capacity: PhraseCount) -> Draft { Draft { capacity, writer: Wri
 
 // Returns the text that this commits.
 pub fn Draft.apply(edit self, take edits: List<Edit>) -> Text {
+  claim if (old edits).is_empty() { result == "" and identical(self, old self) }
   claim if old edits is [:add(:literal(word))] { @ends_with_literal(word) }
 
   var text = ""
@@ -73,8 +74,17 @@ pub fn Draft.end_phrase(edit self) { @is_open = false }
 
 // Removes every phrase, and returns their text.
 pub fn Draft.commit(edit self) -> Text {
+  claim result == (old self).text()
+  claim @phrases.is_empty() and not @is_open
+
   var text = ""
-  for phrase in @phrases { text.add(@writer.write_phrase(phrase)) }
+  for at, phrase in @phrases {
+    invariant text == (old @writer).phrases(@phrases[..at]).text
+    invariant @writer == (old @writer).phrases(@phrases[..at]).writer
+
+    text.add(@writer.write_phrase(phrase))
+  }
+
   @is_open = false
   @phrases.clear()
   text
@@ -83,3 +93,5 @@ pub fn Draft.commit(edit self) -> Text {
 pub spec fn Draft.ends_with_literal(self, word: Str) -> Bool {
   @phrases.last() is some(phrase) and phrase.last() is some(:literal(last)) and last == word
 }
+
+pub spec fn Draft.text(self) -> [u8] { @writer.phrases(@phrases).text }

@@ -29,6 +29,7 @@ pub fn Listener.hear(edit self, commands: CommandTable, word: Str) -> List<Edit>
 // applies to the next word.
 pub fn Listener.flush(edit self, commands: CommandTable) -> List<Edit> {
   claim @waiting.is_empty()
+  claim if (old @waiting).is_empty() { result.is_empty() }
   claim if old @expects_literal { @expects_literal }
 
   @settle(commands, more_may_come: false)

@@ -1,4 +1,6 @@
 // Turns tokens into text, with the right spaces and capitals.
+part proofs/writer
+
 import unicode
 import ./figures
 import ./spelling
@@ -50,10 +52,17 @@ pub fn Writer.new() -> Writer { Writer {} }
 
 // Returns the text that the phrase adds.
 pub fn Writer.write_phrase(edit self, phrase: [Token]) -> Text {
+  spec written = (old self).phrase(phrase)
+  claim result == written.text and self == written.writer
+
   // Numbers are only looked for in a run of plain words. So none can take in a literal word, or a
   // word from another phrase.
   var text = "", run = List<Text>()
-  for token in phrase {
+  for at, token in phrase {
+    invariant text == (old self).tokens(phrase[..at]).text
+    invariant self == (old self).tokens(phrase[..at]).writer
+    invariant run == (old self).tokens(phrase[..at]).run
+
     if token is not :word(_) { text.add(@write_run(replace(edit run, []))) }
     match token {
       :word(word) => run.push(word)
