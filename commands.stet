@@ -78,13 +78,50 @@ pub type CommandTable {
 }
 
 pub fn CommandTable.new(commands: [Command]) -> CommandTable fails BadCommand {
+  // The table has each of the commands, and no others.
+  claim if succeeds {
+    every command in commands { result.knows(unicode.words(command.spoken), command.action) }
+  }
+
+  claim if succeeds {
+    every known, action in result.actions {
+      any command in commands {
+        known == key_of(unicode.words(command.spoken)) and action == command.action
+      }
+    }
+  }
+
   var actions = Map<Text, Action>(), beginnings = Set<Text>()
-  for command in commands {
+  for at, command in commands {
+    invariant every known, action in actions {
+      any earlier in commands[..at] {
+        known == key_of(unicode.words(earlier.spoken)) and action == earlier.action
+      }
+    }
+
+    invariant every earlier in commands[..at] {
+      fits_in_text(key_of(unicode.words(earlier.spoken)))
+        and actions.get(key_of(unicode.words(earlier.spoken))) == earlier.action
+    }
+
+    invariant every earlier in commands[..at] {
+      every size in 1..unicode.words(earlier.spoken).size {
+        has_key(beginnings, key_of(unicode.words(earlier.spoken)[..size]))
+      }
+    }
+
     words: List<Text> = unicode.words(command.spoken).map(word => copy word)
+    prove words == unicode.words(command.spoken)
     if words.is_empty() { fail :blank }
     if actions.has(key(words)) { fail :repeated(command.spoken) }
     actions[key(words)] = command.action
-    for size in 1..words.size { beginnings.add(key(words[..size])) }
+    spec known = beginnings
+    for size in 1..words.size {
+      invariant every other in known { beginnings.has(other) }
+      invariant every shorter in 1..size { has_key(beginnings, key_of(words[..shorter])) }
+
+      beginnings.add(key(words[..size]))
+    }
   }
 
   // Such a command would swallow a word that follows the literal command.
@@ -99,9 +136,50 @@ pub fn CommandTable.new(commands: [Command]) -> CommandTable fails BadCommand {
 }
 
 // Returns the action of the command that has exactly these words.
-pub fn CommandTable.action(self, words: [Text]) -> Action? { try @actions.get(key(words)) }
+pub fn CommandTable.action(self, words: [Text]) -> Action? {
+  claim result == @meaning(words)
+
+  try @actions.get(key(words))
+}
 
 // Whether more words could turn these into a command.
-pub fn CommandTable.could_continue(self, words: [Text]) -> Bool { @beginnings.has(key(words)) }
+pub fn CommandTable.could_continue(self, words: [Text]) -> Bool {
+  claim result == @begins(words)
 
-fn key(words: [Text]) -> Text { unicode.fold_simple(words.join(" ")) }
+  @beginnings.has(key(words))
+}
+
+fn key(words: [Text]) -> Text {
+  claim result == key_of(words)
+
+  unicode.fold_simple(words.join(" "))
+}
+
+spec fn key_of(words: [[u8]]) -> [u8] {
+  opaque
+  unicode.folded(words.join(" "))
+}
+
+pub spec fn CommandTable.meaning(self, words: [[u8]]) -> Action? {
+  if fits_in_text(key_of(words)) { @actions.get(key_of(words)) } else { none }
+}
+
+pub spec fn CommandTable.begins(self, words: [[u8]]) -> Bool { has_key(@beginnings, key_of(words)) }
+
+// Whether these words are a command for this action, and each of its first words is waited on.
+pub spec fn CommandTable.knows(self, words: [[u8]], action: Action) -> Bool {
+  words.size > 0
+    and @meaning(words) == action
+    and every size in 1..words.size { @begins(words[..size]) }
+}
+
+spec fn has_key(keys: Set<Text>, key: [u8]) -> Bool { fits_in_text(key) and keys.has(key) }
+
+spec fn fits_in_text(bytes: [u8]) -> Bool { bytes.size <= Size.max_items() and is_utf8(bytes) }
+
+// Whether some of these words, in a row, are a delete command.
+pub spec fn CommandTable.finds_delete(self, words: [[u8]]) -> Bool {
+  any start in 0..words.size {
+    any end in start + 1..words.size + 1 { @meaning(words[start..end]) == :delete_phrase }
+  }
+}

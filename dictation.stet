@@ -5,6 +5,8 @@
 
 pub module
 
+part proofs/dictation
+
 // Speech is outside input, so no words may cause an overflow or a bad index.
 must only panic explicitly
 
@@ -51,6 +53,17 @@ pub fn standard_commands() -> List<Command> { commands.standard() }
 
 pub fn Dictation.new(spoken_commands: [Command], settings: Settings = Settings {}) -> Dictation
     fails BadCommand {
+  claim if succeeds {
+    result.is_ready() and result.committed == "" and result.draft.phrases.is_empty()
+  }
+
+  claim if succeeds { result.long_pause == settings.long_pause }
+  claim if succeeds {
+    every command in spoken_commands {
+      result.commands.knows(unicode.words(command.spoken), command.action)
+    }
+  }
+
   Dictation {
     commands: CommandTable.new(spoken_commands),
     long_pause: settings.long_pause,
@@ -63,12 +76,39 @@ pub fn Dictation.new(spoken_commands: [Command], settings: Settings = Settings {
 pub fn Dictation.hear(edit self, words: Str) {
   claim terminates
 
-  for word in unicode.words(words) { @hear_word(word) }
+  // A delete command or the literal command is obeyed. If a longer command starts with the same
+  // words, that waits for the next word or a long pause.
+  spec said = unicode.words(words)
+  claim if (old self).is_ready() and @commands.knows(said, :delete_phrase) {
+    @is_waiting_on(said, old self) or @has_deleted(old self)
+  }
+
+  claim if (old self).is_ready() and @commands.knows(said, :literal) {
+    @is_waiting_on(said, old self) or @has_armed_literal(old self)
+  }
+
+  for at, word in unicode.words(words) {
+    invariant identical(@commands, old @commands)
+    invariant if (old self).is_ready() and @commands.knows(said, :delete_phrase) {
+      @is_waiting_on(said[..at], old self) or (at == said.size and @has_deleted(old self))
+    }
+
+    invariant if (old self).is_ready() and @commands.knows(said, :literal) {
+      @is_waiting_on(said[..at], old self) or (at == said.size and @has_armed_literal(old self))
+    }
+
+    @hear_word(word)
+  }
 }
 
 fn Dictation.hear_word(edit self, word: Str) {
   // The word after the literal command goes into the tail as a literal, whatever it is.
   claim if old @listener.expects_literal { @draft.ends_with_literal(word) }
+
+  spec words = old @listener.waiting + [word]
+  claim if not old @listener.expects_literal {
+    if @commands.begins(words) { @is_waiting_on(words, old self) } else { @obeys(words, old self) }
+  }
 
   @silence = 0s
   @committed.add(@draft.apply(@listener.hear(@commands, word)))
@@ -86,6 +126,9 @@ pub fn Dictation.pause(edit self, length: Duration) {
   // A long pause ends the phrase, and leaves no word waiting to join the next one.
   claim if @silence >= @long_pause { not @draft.is_open and @listener.waiting.is_empty() }
   claim if old @listener.expects_literal { @listener.expects_literal }
+  claim if @silence >= @long_pause and not old @listener.waiting.is_empty() {
+    @obeys(old @listener.waiting, old self)
+  }
 
   if length > 0s { @silence += length }
   if @silence >= @long_pause { @end_phrase() }

@@ -23,6 +23,7 @@ pub fn Draft.new(capacity: PhraseCount) -> Draft { Draft { capacity, writer: Wri
 // Returns the text that this commits.
 pub fn Draft.apply(edit self, take edits: List<Edit>) -> Text {
   claim if (old edits).is_empty() { result == "" and identical(self, old self) }
+  claim if old edits is [:delete_phrase] { result == "" and @is_without_last_phrase(old self) }
   claim if old edits is [:add(:literal(word))] { @ends_with_literal(word) }
 
   var text = ""
@@ -63,8 +64,7 @@ fn Draft.add(edit self, take token: Token) -> Text {
 // What's said next begins a new phrase. If it joined the one before, a number could span the long
 // pause that ended that one.
 fn Draft.delete_phrase(edit self) {
-  claim @phrases == (old @phrases)[..max(old @phrases.size - 1, 0)]
-  claim not @is_open and identical(@writer, old @writer)
+  claim @is_without_last_phrase(old self)
 
   @is_open = false
   _ = @phrases.pop()
@@ -95,3 +95,11 @@ pub spec fn Draft.ends_with_literal(self, word: Str) -> Bool {
 }
 
 pub spec fn Draft.text(self) -> [u8] { @writer.phrases(@phrases).text }
+
+pub spec fn Draft.is_without_last_phrase(self, before: Draft) -> Bool {
+  @phrases == before.phrases[..max(before.phrases.size - 1, 0)]
+    and not @is_open
+    and identical(@writer, before.writer)
+}
+
+pub spec fn Draft.has_same_writer(self, other: Draft) -> Bool { identical(@writer, other.writer) }

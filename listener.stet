@@ -15,6 +15,8 @@ pub fn Listener.new() -> Listener { Listener {} }
 // Returns the edits that this word settles, which may include earlier words.
 pub fn Listener.hear(edit self, commands: CommandTable, word: Str) -> List<Edit> {
   claim if old @expects_literal { result is [:add(:literal(heard))] and heard == word }
+  claim if old @expects_literal { not @expects_literal and @waiting.is_empty() }
+  claim if not old @expects_literal { @settles(commands, old @waiting + [word], true, result) }
 
   if @expects_literal {
     @expects_literal = false
@@ -29,15 +31,32 @@ pub fn Listener.hear(edit self, commands: CommandTable, word: Str) -> List<Edit>
 // applies to the next word.
 pub fn Listener.flush(edit self, commands: CommandTable) -> List<Edit> {
   claim @waiting.is_empty()
-  claim if (old @waiting).is_empty() { result.is_empty() }
+  claim if (old @waiting).is_empty() {
+    result.is_empty() and @expects_literal == old @expects_literal
+  }
+
   claim if old @expects_literal { @expects_literal }
+  claim if not old @expects_literal { @settles(commands, old @waiting, false, result) }
 
   @settle(commands, more_may_come: false)
 }
 
 fn Listener.settle(edit self, commands: CommandTable, more_may_come: Bool) -> List<Edit> {
+  spec words = old @waiting
+  claim if words.is_empty() { result.is_empty() and identical(self, old self) }
+  claim if not more_may_come { @waiting.is_empty() }
+  claim if not old @expects_literal { @settles(commands, words, more_may_come, result) }
+
   var edits = List<Edit>()
   while not @waiting.is_empty() {
+    invariant @waiting.size <= words.size and @waiting == words[words.size - @waiting.size..]
+    invariant if edits.has(:delete_phrase) { commands.finds_delete(words) }
+    invariant if @waiting.size == words.size {
+      edits.is_empty() and identical(self, old self)
+    } else {
+      not words.is_empty() and @settles(commands, words, more_may_come, edits)
+    }
+
     if more_may_come and commands.could_continue(@waiting) {
       break
     } else if longest_command(commands, @waiting) is some((size, action)) {
@@ -63,10 +82,38 @@ fn Listener.settle(edit self, commands: CommandTable, more_may_come: Bool) -> Li
 // Finds the longest command that the words start with, and how many words it has.
 fn longest_command(commands: CommandTable, words: [Text]) -> (Int, Action)? {
   claim if result is some((size, _)) { 1 <= size <= words.size }
+  claim if result is some((size, action)) { commands.meaning(words[..size]) == action }
+  claim every longer in (result?.0 else 0) + 1..words.size + 1 {
+    commands.meaning(words[..longer]) is none
+  }
 
   for size in reverse 1..words.size + 1 {
     if commands.action(words[..size]) is some(action) { return (size, action) }
   }
 
   none
+}
+
+// Whether these edits, and this listener, are a right outcome for the words that were waiting.
+pub spec fn Listener.settles(
+  self,
+  commands: CommandTable,
+  words: [[u8]],
+  more_may_come: Bool,
+  edits: [Edit],
+) -> Bool {
+  // Only the latest words go on waiting, and only a delete command deletes.
+  if @waiting.size > words.size or @waiting != words[words.size - @waiting.size..] { return false }
+  if edits.has(:delete_phrase) and not commands.finds_delete(words) { return false }
+
+  if words.is_empty() or (more_may_come and commands.begins(words)) {
+    return edits.is_empty() and @waiting == words and not @expects_literal
+  }
+
+  match commands.meaning(words) {
+    some(:delete_phrase) =>
+      edits is [:delete_phrase] and @waiting.is_empty() and not @expects_literal
+    some(:literal) => edits.is_empty() and @waiting.is_empty() and @expects_literal
+    else => true
+  }
 }
