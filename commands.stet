@@ -183,3 +183,12 @@ pub spec fn CommandTable.finds_delete(self, words: [[u8]]) -> Bool {
     any end in start + 1..words.size + 1 { @meaning(words[start..end]) == :delete_phrase }
   }
 }
+
+pub proof fn delete_is_still_found(commands: CommandTable, words: [[u8]], start: Int, end: Int) {
+  require 0 <= start <= end <= words.size
+  claim if commands.finds_delete(words[start..end]) { commands.finds_delete(words) }
+
+  prove every i in 0..end - start {
+    every j in i + 1..end - start + 1 { words[start..end][i..j] == words[start + i..start + j] }
+  }
+}

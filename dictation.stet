@@ -14,7 +14,7 @@ import unicode
 import ./commands { CommandTable }
 import ./draft { Draft }
 import ./listener { Listener }
-import ./writer
+import ./writer { Written, ends_with_digit, starts_with_digit }
 
 pub type Command = commands.Command
 pub type Action = commands.Action
@@ -47,6 +47,10 @@ pub type Dictation {
 }
   // Committed text never changes.
   claim every method { @committed.starts_with(old @committed) }
+  claim every method {
+    identical(@commands, old @commands) and @long_pause == old @long_pause
+  }
+  claim @draft.follows(@committed)
 
 // The usual English commands. Use them as they are, or as the start of your own table.
 pub fn standard_commands() -> List<Command> { commands.standard() }
@@ -87,7 +91,11 @@ pub fn Dictation.hear(edit self, words: Str) {
     @is_waiting_on(said, old self) or @has_armed_literal(old self)
   }
 
+  claim @goes_on_from(old self, said)
+
+  proof nothing_said(self)
   for at, word in unicode.words(words) {
+    invariant @goes_on_from(old self, said[..at])
     invariant identical(@commands, old @commands)
     invariant if (old self).is_ready() and @commands.knows(said, :delete_phrase) {
       @is_waiting_on(said[..at], old self) or (at == said.size and @has_deleted(old self))
@@ -97,7 +105,10 @@ pub fn Dictation.hear(edit self, words: Str) {
       @is_waiting_on(said[..at], old self) or (at == said.size and @has_armed_literal(old self))
     }
 
+    spec before = self
     @hear_word(word)
+    proof goes_on_again(old self, said[..at], before, [word], self)
+    prove said[..at] + [word] == said[..at + 1]
   }
 }
 
@@ -110,8 +121,12 @@ fn Dictation.hear_word(edit self, word: Str) {
     if @commands.begins(words) { @is_waiting_on(words, old self) } else { @obeys(words, old self) }
   }
 
+  claim @goes_on_from(old self, [word])
+
   @silence = 0s
-  @committed.add(@draft.apply(@listener.hear(@commands, word)))
+  pushed_out = @draft.apply(@listener.hear(@commands, word))
+  proof draft.still_follows(@committed, old @draft, pushed_out, @draft)
+  @committed.add(pushed_out)
 }
 
 // Takes a silence. Those with no word between them add up, so a timer can report one bit by bit. A
@@ -130,6 +145,9 @@ pub fn Dictation.pause(edit self, length: Duration) {
     @obeys(old @listener.waiting, old self)
   }
 
+  claim @goes_on_from(old self, [])
+
+  proof nothing_said(self)
   if length > 0s { @silence += length }
   if @silence >= @long_pause { @end_phrase() }
 }
@@ -144,8 +162,14 @@ pub fn Dictation.commit(edit self) {
   claim @draft.phrases.is_empty() and @listener.waiting.is_empty()
   claim if old @listener.expects_literal { @listener.expects_literal }
 
+  claim @goes_on_from(old self, [])
+
   @end_phrase()
-  @committed.add(@draft.commit())
+  spec ended = self
+  tail = @draft.commit()
+  proof draft.still_follows(@committed, ended.draft, tail, @draft)
+  @committed.add(tail)
+  proof goes_on_again(old self, [], ended, [], self)
 }
 
 // The text that follows `committed`, as it would be if it were committed now. This takes time in
@@ -163,6 +187,21 @@ pub fn Dictation.provisional(self) -> Text {
 pub fn Dictation.text(self) -> Text { @committed + @provisional() }
 
 fn Dictation.end_phrase(edit self) {
-  @committed.add(@draft.apply(@listener.flush(@commands)))
+  claim @listener.waiting.is_empty() and not @draft.is_open
+  claim if old @listener.expects_literal { @listener.expects_literal }
+  claim if not old @listener.waiting.is_empty() { @obeys(old @listener.waiting, old self) }
+  claim @silence == old @silence
+  claim @goes_on_from(old self, [])
+  claim @committed + @draft.text() == old @committed + (old self).provisional()
+
+  edits = @listener.flush(@commands)
+  prove old @listener.waiting + [] == old @listener.waiting
+  prove if edits.has(:delete_phrase) { @commands.finds_delete(old @listener.waiting) }
+  pushed_out = @draft.apply(edits)
+  proof draft.still_follows(@committed, old @draft, pushed_out, @draft)
+  @committed.add(pushed_out)
+  spec flushed = self
   @draft.end_phrase()
+  proof draft.still_follows(@committed, flushed.draft, [], @draft)
+  proof goes_on_again(old self, [], flushed, [], self)
 }

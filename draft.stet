@@ -1,6 +1,8 @@
 // The phrases that aren't committed yet. They're kept as tokens, and only become text for good when
 // they leave.
-import ./writer { Token, Writer }
+part proofs/draft
+
+import ./writer { Token, Writer, Written, carries_on }
 
 pub type PhraseCount = Int where it >= 1
 
@@ -17,6 +19,7 @@ pub type Draft {
 }
   claim @phrases.size <= @capacity
   claim if @is_open { @phrases.size > 0 }
+  claim @writer.is_between_phrases()
 
 pub fn Draft.new(capacity: PhraseCount) -> Draft { Draft { capacity, writer: Writer.new() } }
 
@@ -25,11 +28,28 @@ pub fn Draft.apply(edit self, take edits: List<Edit>) -> Text {
   claim if (old edits).is_empty() { result == "" and identical(self, old self) }
   claim if old edits is [:delete_phrase] { result == "" and @is_without_last_phrase(old self) }
   claim if old edits is [:add(:literal(word))] { @ends_with_literal(word) }
+  claim @has_committed(result, old self)
+  claim if not (old edits).has(:delete_phrase) { @only_adds(result, old self) }
 
   var text = ""
-  for change in take edits {
+  proof nothing_added(self)
+  for at, change in take edits {
+    invariant if at == 0 { text == "" and identical(self, old self) }
+    invariant if at == 1 and (old edits)[0] is :delete_phrase {
+      text == "" and @is_without_last_phrase(old self)
+    }
+
+    invariant @has_committed(text, old self)
+    invariant if not (old edits)[..at].has(:delete_phrase) { @only_adds(text, old self) }
+
+    spec before = self
+    spec earlier = text
     match take change {
-      :add(token) => text.add(@add(token))
+      :add(token) => {
+        pushed_out = @add(token)
+        text.add(pushed_out)
+        proof added_again(old self, earlier, before, pushed_out, self)
+      }
       :delete_phrase => @delete_phrase()
     }
   }
@@ -51,6 +71,11 @@ fn Draft.add(edit self, take token: Token) -> Text {
     @phrases == (old @phrases)[dropped..] + [[old token]]
   }
 
+  claim @has_committed(result, old self)
+  claim @only_adds(result, old self) by { token_added(old self, old token, result, self) }
+  claim @is_with_token(old token, result, old self)
+
+  proof nothing_added(self)
   if @is_open {
     @phrases[@phrases.size - 1].push(token)
     return ""
@@ -70,17 +95,26 @@ fn Draft.delete_phrase(edit self) {
   _ = @phrases.pop()
 }
 
-pub fn Draft.end_phrase(edit self) { @is_open = false }
+pub fn Draft.end_phrase(edit self) {
+  claim identical(self, Draft { ..old self, is_open: false })
+  claim @only_adds([], old self) by { phrase_ended(old self) }
+  claim @has_committed([], old self) by { nothing_added(old self) }
+
+  @is_open = false
+}
 
 // Removes every phrase, and returns their text.
 pub fn Draft.commit(edit self) -> Text {
   claim result == (old self).text()
   claim @phrases.is_empty() and not @is_open
+  claim @has_committed(result, old self) by { writer.phrases_carry_on(old @writer, old @phrases) }
+  claim @only_adds(result, old self) by { phrase_ended(old self) }
 
   var text = ""
   for at, phrase in @phrases {
     invariant text == (old @writer).phrases(@phrases[..at]).text
     invariant @writer == (old @writer).phrases(@phrases[..at]).writer
+    invariant @writer.is_between_phrases()
 
     text.add(@writer.write_phrase(phrase))
   }

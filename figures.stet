@@ -6,6 +6,8 @@ import ./times
 
 // Returns the words, with a figure in place of each number. They have to come from one phrase.
 pub fn rewrite(spoken: [Text]) -> List<Text> {
+  claim if spoken.is_empty() { result.is_empty() }
+
   words = spoken.map(word => word.lower_ascii())
   var written = List<Text>(), at = 0, range: Range? = none
   while at < words.size {

@@ -6,6 +6,8 @@ import ./cardinals
 pub type Piece = letters(Text) | symbol(Text) | space | word(Text)
 
 pub fn pieces(spoken: [Text]) -> List<Piece> {
+  claim if spoken.is_empty() { result.is_empty() }
+
   // Here "oh" is a letter, so the reader of numbers mustn't count it as a digit.
   words =
     spoken.map(word => if word.equals_no_case_ascii("oh") { "o" } else { unicode.lower(word) })

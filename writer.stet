@@ -54,6 +54,8 @@ pub fn Writer.new() -> Writer { Writer {} }
 pub fn Writer.write_phrase(edit self, phrase: [Token]) -> Text {
   spec written = (old self).phrase(phrase)
   claim result == written.text and self == written.writer
+  claim @is_between_phrases()
+  claim carries_on(old self, result, self) by { phrase_continues(old self, phrase) }
 
   // Numbers are only looked for in a run of plain words. So none can take in a literal word, or a
   // word from another phrase.
@@ -63,7 +65,12 @@ pub fn Writer.write_phrase(edit self, phrase: [Token]) -> Text {
     invariant self == (old self).tokens(phrase[..at]).writer
     invariant run == (old self).tokens(phrase[..at]).run
 
+    spec before = (old self).tokens(phrase[..at])
     if token is not :word(_) { text.add(@write_run(replace(edit run, []))) }
+    prove if token is not :word(_) {
+      text == before.flushed().text and self == before.flushed().writer
+    }
+
     match token {
       :word(word) => run.push(word)
       :literal(word) => text.add(@write_word(word, needs_capital: false))
@@ -75,19 +82,34 @@ pub fn Writer.write_phrase(edit self, phrase: [Token]) -> Text {
     }
   }
 
+  prove phrase[..phrase.size] == phrase
+  spec all = (old self).tokens(phrase)
+  prove self == all.writer and run == all.run and text == all.text
   text.add(@write_run(run))
+  prove all.writer.preview_run(run) returns _
+  prove self == all.flushed().writer and text == all.flushed().text
   if @ending == :digit { @ending = :digit_before_pause }
   text
 }
 
 fn Writer.write_run(edit self, words: [Text]) -> Text {
+  claim if words.is_empty() { result == "" }
+  claim carries_on(old self, result, self)
+
   var text = ""
   if @mode == :words {
-    for word in figures.rewrite(words) { text.add(@write_word(word, is_pronoun_i(word))) }
+    for word in figures.rewrite(words) {
+      invariant carries_on(old self, text, self)
+
+      text.add(@write_word(word, is_pronoun_i(word)))
+    }
+
     return text
   }
 
   for piece in spelling.pieces(words) {
+    invariant carries_on(old self, text, self)
+
     match piece {
       :letters(letters) => text.add(@write_letters(letters))
       :symbol(symbol) => text.add(@place(symbol, :joining))
@@ -107,6 +129,8 @@ fn Writer.set_mode(edit self, mode: Mode) {
 // Spelling is for getting text exactly right, so a sentence's first letter is only a capital if the
 // speaker asks for one.
 fn Writer.write_letters(edit self, letters: Str) -> Text {
+  claim carries_on(old self, result, self)
+
   if @next_case == :upper { @mode = :spelling_in_capitals }
   if @next_case == :lower { @mode = :spelling }
   is_capital = @next_case == :capitalized or @mode == :spelling_in_capitals
@@ -120,6 +144,8 @@ fn Writer.write_letters(edit self, letters: Str) -> Text {
 }
 
 fn Writer.write_word(edit self, word: Str, needs_capital: Bool) -> Text {
+  claim carries_on(old self, result, self)
+
   // A word that came with capitals of its own, such as "iPhone", keeps them as they are.
   gets_capital = (needs_capital or @starts_sentence) and word == unicode.lower(word)
   case = @next_case else if gets_capital { some(Case.capitalized) } else { none }
@@ -135,7 +161,11 @@ fn Writer.write_mark(edit self, mark: Mark) -> Text {
 
 // Returns the text, after a space if it needs one.
 fn Writer.place(edit self, text: Str, spacing: Spacing) -> Text {
+  claim result == text or result == " " + text
+  claim carries_on(old self, result, self)
+
   core = text.trim_chars(separators).bytes
+  proof trimming_keeps_ends(text)
 
   // Digits are kept apart across a long pause, even if a command asks to join them.
   would_merge = @ending == :digit_before_pause and core.first() is some(first) and first.is_digit()

@@ -41,3 +41,96 @@ internal fn say_delete(edit session: Dictation, command: Str) {
   session.hear(command)
   session.pause(session.long_pause)
 }
+
+// The text that only a delete can change.
+spec fn Dictation.settled(self) -> Written { @draft.settled().after(@committed) }
+
+// Whether this session could follow the earlier one once these words have been heard. It has all
+// the text that was settled, unless a delete command was said.
+spec fn Dictation.goes_on_from(self, before: Dictation, said: [[u8]]) -> Bool {
+  words = before.listener.waiting + said
+  waiting = @listener.waiting
+  identical(@commands, before.commands)
+    and waiting.size <= words.size
+    and waiting == words[words.size - waiting.size..]
+    and (@commands.finds_delete(words) or @settled().continues(before.settled()))
+}
+
+proof fn nothing_said(session: Dictation) {
+  claim session.goes_on_from(session, [])
+
+  writer.continues_itself(session.settled(), session.settled())
+}
+
+proof fn goes_on_again(a: Dictation, first: [[u8]], b: Dictation, second: [[u8]], c: Dictation) {
+  require b.goes_on_from(a, first), c.goes_on_from(b, second)
+  claim c.goes_on_from(a, first + second)
+
+  words = a.listener.waiting + (first + second)
+  middle = a.listener.waiting.size + first.size
+  prove words[0..middle] == a.listener.waiting + first
+  prove words[middle - b.listener.waiting.size..words.size] == b.listener.waiting + second
+  commands.delete_is_still_found(a.commands, words, 0, middle)
+  commands.delete_is_still_found(a.commands, words, middle - b.listener.waiting.size, words.size)
+  if not a.commands.finds_delete(words) {
+    writer.continues_twice(a.settled(), b.settled(), c.settled())
+  }
+}
+
+internal type Call = hear(Text) | pause(Duration) | commit
+
+spec fn words_in(calls: [Call]) -> [[u8]] {
+  last = calls.last() else return []
+  words_in(calls[..calls.size - 1]) + if last is :hear(words) { unicode.words(words) } else { [] }
+}
+
+// Makes any calls, and returns the text that they lead to.
+fn text_after(edit session: Dictation, calls: [Call]) -> Text {
+  claim session.goes_on_from(old session, words_in(calls))
+  claim result == session.settled().text
+
+  proof nothing_said(session)
+  for at, call in calls {
+    invariant session.goes_on_from(old session, words_in(calls[..at]))
+
+    spec before = session
+    match call {
+      :hear(words) => session.hear(words)
+      :pause(length) => session.pause(length)
+      :commit => session.commit()
+    }
+
+    spec said = if call is :hear(words) { unicode.words(words) } else { [] }
+    proof goes_on_again(old session, words_in(calls[..at]), before, said, session)
+  }
+
+  text = session.text()
+  spec before = session
+  session.commit()
+  proof goes_on_again(old session, words_in(calls), before, [], session)
+  text
+}
+
+// Only a delete changes the text before a long pause, so no number there takes in a later word.
+// And no digit is written straight after one from before the pause.
+internal fn go_on_after_long_pause(edit session: Dictation, calls: [Call]) -> (Text, Text) {
+  spec before = result.0
+  spec after = result.1.bytes
+  claim if not session.commands.finds_delete(words_in(calls)) {
+    after.starts_with(before)
+      and not (ends_with_digit(before) and starts_with_digit(after[before.size..]))
+  }
+
+  session.pause(session.long_pause)
+  spec paused = session
+  first = session.text()
+  prove first == paused.settled().text
+  second = text_after(edit session, calls)
+  proof draft.ends_at_pause(paused.committed, paused.draft)
+  prove paused.listener.waiting + words_in(calls) == words_in(calls)
+  proof if not session.commands.finds_delete(words_in(calls)) {
+    writer.keeps_digits_apart(paused.settled(), session.settled())
+  }
+
+  (first, second)
+}

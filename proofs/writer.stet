@@ -27,29 +27,36 @@ pub spec fn Writer.tokens(self, tokens: [Token]) -> Written {
 
 spec fn Written.flushed(self) -> Written { @then(@writer.run(@run)) }
 
-spec fn Written.then(self, next: Written) -> Written { Written { ..next, text: @text + next.text } }
+pub spec fn Written.then(self, next: Written) -> Written {
+  Written { ..next, text: @text + next.text }
+}
 
+pub spec fn Written.after(self, earlier: [u8]) -> Written {
+  Written { ..self, text: earlier + @text }
+}
+
+// The last lines of these two only stand in for a call that doesn't return, as when memory runs
+// out.
 spec fn Writer.run(self, words: [Text]) -> Written {
   fits = words.size <= Size.max_items() and every word in words { word.size <= Size.max_items() }
-  if fits and @try_run(words) is some((text, writer)) { return Written { text, writer } }
+  if fits and @preview_run(words) returns (text, writer) { return Written { text, writer } }
 
   Written { text: [], writer: self }
 }
 
 spec fn Writer.token(self, token: Token) -> Written {
-  if @try_token(token) is some((text, writer)) { return Written { text, writer } }
+  if @preview_token(token) returns (text, writer) { return Written { text, writer } }
   Written { text: [], writer: self }
 }
 
-// These two call the real code. To a proof, their result is none only if that doesn't return, as
-// when memory runs out.
-fn Writer.try_run(self, words: [Text]) -> (Text, Writer)? {
+// These two call the real code.
+fn Writer.preview_run(self, words: [Text]) -> (Text, Writer) {
   var writer = copy self
   text = writer.write_run(words)
   (text, writer)
 }
 
-fn Writer.try_token(self, token: Token) -> (Text, Writer)? {
+fn Writer.preview_token(self, token: Token) -> (Text, Writer) {
   var writer = copy self, text = ""
   match token {
     :word(_) => {}
@@ -62,4 +69,188 @@ fn Writer.try_token(self, token: Token) -> (Text, Writer)? {
   }
 
   (text, writer)
+}
+
+// A reader takes digits for one number if only these are between them, as in 1,000, 1.5 and 1:30.
+spec fn without_separators(text: [u8]) -> [u8] {
+  text.filter(byte => byte != ',' and byte != '.' and byte != ':')
+}
+
+pub spec fn starts_with_digit(text: [u8]) -> Bool {
+  without_separators(text).first() is some(first) and '0' <= first <= '9'
+}
+
+pub spec fn ends_with_digit(text: [u8]) -> Bool {
+  without_separators(text).last() is some(last) and '0' <= last <= '9'
+}
+
+// Whether a writer that went from `before` to `after` by this text kept track of digits, and joined
+// none to a digit from before a pause.
+pub spec fn carries_on(before: Writer, text: [u8], after: Writer) -> Bool {
+  carries_ending(before.ending, text, after.ending)
+}
+
+spec fn carries_ending(before: Ending, text: [u8], after: Ending) -> Bool {
+  opaque
+
+  if without_separators(text).is_empty() {
+    return after == before or (before == :digit and after == :digit_before_pause)
+  }
+
+  not (before == :digit_before_pause and starts_with_digit(text))
+    and not (after == :other and ends_with_digit(text))
+}
+
+pub spec fn Writer.is_between_phrases(self) -> Bool { @ending != :digit }
+
+pub spec fn Writer.knows_end_of(self, text: [u8]) -> Bool {
+  if ends_with_digit(text) { @ending != :other }
+}
+
+// Whether this only adds to the earlier text, and carries on from its digits.
+pub spec fn Written.continues(self, earlier: Written) -> Bool {
+  opaque
+
+  earlier.text.is_prefix_of(@text)
+    and carries_on(earlier.writer, @text[earlier.text.size..], @writer)
+}
+
+pub proof fn continues_twice(a: Written, b: Written, c: Written) {
+  require b.continues(a), c.continues(b)
+  claim c.continues(a)
+
+  prove c.text[a.text.size..] == b.text[a.text.size..] + c.text[b.text.size..]
+
+  carries_on_again(a.writer, b.text[a.text.size..], b.writer, c.text[b.text.size..], c.writer)
+}
+
+pub proof fn continues_itself(a: Written, b: Written) {
+  require a.text == b.text, a.writer == b.writer
+  claim b.continues(a)
+
+  prove b.text[a.text.size..].is_empty()
+}
+
+pub proof fn then_continues(a: Written, next: Written) {
+  require carries_on(a.writer, next.text, next.writer)
+  claim a.then(next).continues(a)
+
+  prove a.then(next).text[a.text.size..] == next.text
+}
+
+pub proof fn continues_after(earlier: [u8], a: Written, b: Written) {
+  require b.continues(a)
+  claim b.after(earlier).continues(a.after(earlier))
+
+  prove b.after(earlier).text[earlier.size + a.text.size..] == b.text[a.text.size..]
+}
+
+pub proof fn knows_new_end(before: Writer, earlier: [u8], text: [u8], after: Writer) {
+  require before.knows_end_of(earlier), carries_on(before, text, after)
+  claim after.knows_end_of(earlier + text)
+}
+
+pub proof fn keeps_digits_apart(a: Written, b: Written) {
+  require b.continues(a), a.writer.knows_end_of(a.text), a.writer.is_between_phrases()
+  claim not (ends_with_digit(a.text) and starts_with_digit(b.text[a.text.size..]))
+}
+
+pub proof fn carries_on_again(a: Writer, first: [u8], b: Writer, second: [u8], c: Writer) {
+  require carries_on(a, first, b), carries_on(b, second, c)
+  claim carries_on(a, first + second, c)
+}
+
+proof fn trimming_keeps_ends(text: [u8]) {
+  spec core = text.trim_chars(separators)
+  claim without_separators(text).first() == core.first()
+  claim without_separators(text).last() == core.last()
+}
+
+proof fn flush_continues(written: Written) {
+  claim written.flushed().continues(written)
+  claim carries_on(written.writer, written.writer.run(written.run).text, written.flushed().writer)
+  claim if written.run.is_empty() { written.flushed().text == written.text }
+}
+
+proof fn token_carries_on(writer: Writer, token: Token) {
+  claim carries_on(writer, writer.token(token).text, writer.token(token).writer)
+}
+
+pub proof fn token_continues(writer: Writer, tokens: [Token]) {
+  require tokens.size > 0
+
+  spec before = writer.tokens(tokens[..tokens.size - 1])
+  claim writer.tokens(tokens).continues(before)
+
+  last = tokens[tokens.size - 1]
+  if last is :word(_) {
+    prove writer.tokens(tokens).text == before.text
+      and writer.tokens(tokens).writer == before.writer
+    continues_itself(before, writer.tokens(tokens))
+  } else {
+    flushed = before.flushed()
+    flush_continues(before)
+    token_carries_on(flushed.writer, last)
+    then_continues(flushed, flushed.writer.token(last))
+    continues_twice(before, flushed, writer.tokens(tokens))
+  }
+}
+
+pub proof fn tokens_carry_on(writer: Writer, tokens: [Token]) {
+  claim carries_on(writer, writer.tokens(tokens).text, writer.tokens(tokens).writer)
+
+  if tokens.size > 0 {
+    tokens_carry_on(writer, tokens[..tokens.size - 1])
+    token_continues(writer, tokens)
+    both_carry_on(writer, writer.tokens(tokens[..tokens.size - 1]), writer.tokens(tokens))
+  }
+}
+
+proof fn both_carry_on(writer: Writer, a: Written, b: Written) {
+  require carries_on(writer, a.text, a.writer), b.continues(a)
+  claim carries_on(writer, b.text, b.writer)
+
+  prove b.text == a.text + b.text[a.text.size..]
+
+  carries_on_again(writer, a.text, a.writer, b.text[a.text.size..], b.writer)
+}
+
+pub proof fn phrase_continues(writer: Writer, tokens: [Token]) {
+  spec phrase = writer.phrase(tokens)
+  claim phrase.continues(writer.tokens(tokens))
+  claim carries_on(writer, phrase.text, phrase.writer) and phrase.writer.is_between_phrases()
+
+  flush_continues(writer.tokens(tokens))
+  continues_twice(writer.tokens(tokens), writer.tokens(tokens).flushed(), phrase)
+  tokens_carry_on(writer, tokens)
+  both_carry_on(writer, writer.tokens(tokens), phrase)
+}
+
+pub proof fn phrases_carry_on(writer: Writer, phrases: [List<Token>]) {
+  spec all = writer.phrases(phrases)
+  claim carries_on(writer, all.text, all.writer)
+  claim if writer.is_between_phrases() { all.writer.is_between_phrases() }
+
+  if phrases.last() is some(last) {
+    phrases_carry_on(writer, phrases[..phrases.size - 1])
+    before = writer.phrases(phrases[..phrases.size - 1])
+    phrase_continues(before.writer, last)
+    next = before.writer.phrase(last)
+    prove all.text == before.text + next.text and all.writer == next.writer
+    prove carries_on(writer, before.text, before.writer)
+    prove carries_on(before.writer, next.text, next.writer)
+    carries_on_again(writer, before.text, before.writer, next.text, next.writer)
+  }
+}
+
+pub proof fn first_phrase_comes_first(writer: Writer, phrases: [List<Token>]) {
+  require phrases.size > 0
+
+  spec first = writer.phrase(phrases[0])
+  claim writer.phrases(phrases).text == first.text + first.writer.phrases(phrases[1..]).text
+  claim writer.phrases(phrases).writer == first.writer.phrases(phrases[1..]).writer
+
+  if phrases.size > 1 {
+    first_phrase_comes_first(writer, phrases[..phrases.size - 1])
+  }
 }

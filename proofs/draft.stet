@@ -1,0 +1,121 @@
+// What an edit does to a draft's text.
+part of draft
+
+// The text that only a delete can change. That's all but the plain words at the end of an open
+// phrase, which may yet be part of a longer number.
+pub spec fn Draft.settled(self) -> Written {
+  if not @is_open or @phrases.is_empty() { return @writer.phrases(@phrases) }
+  ended = @writer.phrases(@phrases[..@phrases.size - 1])
+  ended.then(ended.writer.tokens(@phrases[@phrases.size - 1]))
+}
+
+// Whether this draft has all that was settled before, after the text that was committed since.
+pub spec fn Draft.only_adds(self, committed: [u8], before: Draft) -> Bool {
+  @settled().after(committed).continues(before.settled())
+}
+
+pub spec fn Draft.has_committed(self, text: [u8], before: Draft) -> Bool {
+  carries_on(before.writer, text, @writer)
+}
+
+pub spec fn Draft.follows(self, committed: [u8]) -> Bool { @writer.knows_end_of(committed) }
+
+// All that `add` does.
+spec fn Draft.is_with_token(self, token: Token, committed: [u8], before: Draft) -> Bool {
+  if not @is_open { return false }
+  if before.is_open {
+    last = before.phrases.size - 1
+    return last >= 0
+      and committed.is_empty()
+      and @writer == before.writer
+      and @phrases == before.phrases[..last] + [before.phrases[last] + [token]]
+  }
+
+  if committed.is_empty() and @writer == before.writer and @phrases == before.phrases + [[token]] {
+    return true
+  }
+
+  first = before.phrases.first() else return false
+  oldest = before.writer.phrase(first)
+  committed == oldest.text
+    and @writer == oldest.writer
+    and @phrases == before.phrases[1..] + [[token]]
+}
+
+pub proof fn nothing_added(draft: Draft) {
+  claim draft.only_adds([], draft) and draft.has_committed([], draft)
+
+  writer.continues_itself(draft.settled(), draft.settled().after([]))
+}
+
+proof fn added_again(a: Draft, first: [u8], b: Draft, second: [u8], c: Draft) {
+  require b.has_committed(first, a), c.has_committed(second, b), c.only_adds(second, b)
+  claim c.has_committed(first + second, a)
+  claim if b.only_adds(first, a) { c.only_adds(first + second, a) }
+
+  writer.carries_on_again(a.writer, first, b.writer, second, c.writer)
+  if b.only_adds(first, a) {
+    writer.continues_after(first, b.settled(), c.settled().after(second))
+    prove c.settled().after(second).after(first).text == c.settled().after(first + second).text
+    writer.continues_twice(a.settled(), b.settled().after(first), c.settled().after(first + second))
+  }
+}
+
+proof fn token_added(before: Draft, token: Token, committed: [u8], after: Draft) {
+  require after.is_with_token(token, committed, before)
+  claim after.only_adds(committed, before)
+
+  ended = before.writer.phrases(
+    before.phrases[..before.phrases.size - if before.is_open { 1 } else { 0 }]
+  )
+  tokens = after.phrases[after.phrases.size - 1]
+  earlier = after.phrases[..after.phrases.size - 1]
+  if not before.is_open and before.phrases.size > 0 {
+    writer.first_phrase_comes_first(before.writer, before.phrases)
+  }
+
+  prove committed + after.writer.phrases(earlier).text == ended.text
+  prove after.writer.phrases(earlier).writer == ended.writer
+  old_tokens = ended.writer.tokens(tokens[..tokens.size - 1])
+  prove before.settled().text == ended.text + old_tokens.text
+    and before.settled().writer == old_tokens.writer
+  writer.token_continues(ended.writer, tokens)
+  writer.continues_after(ended.text, old_tokens, ended.writer.tokens(tokens))
+  prove after.settled().after(committed).text == ended.writer.tokens(tokens).after(ended.text).text
+}
+
+pub proof fn phrase_ended(draft: Draft) {
+  claim draft.writer.phrases(draft.phrases).continues(draft.settled())
+
+  if draft.is_open and draft.phrases.last() is some(last) {
+    ended = draft.writer.phrases(draft.phrases[..draft.phrases.size - 1])
+    writer.phrase_continues(ended.writer, last)
+    writer.continues_after(ended.text, ended.writer.tokens(last), ended.writer.phrase(last))
+  } else {
+    writer.continues_itself(draft.settled(), draft.settled())
+  }
+}
+
+pub proof fn still_follows(earlier: [u8], before: Draft, committed: [u8], after: Draft) {
+  require before.follows(earlier), after.has_committed(committed, before)
+  claim after.follows(earlier + committed)
+  claim if after.only_adds(committed, before) {
+    after.settled().after(earlier + committed).continues(before.settled().after(earlier))
+  }
+
+  writer.knows_new_end(before.writer, earlier, committed, after.writer)
+  if after.only_adds(committed, before) {
+    writer.continues_after(earlier, before.settled(), after.settled().after(committed))
+    prove after.settled().after(committed).after(earlier).text
+      == after.settled().after(earlier + committed).text
+  }
+}
+
+pub proof fn ends_at_pause(committed: [u8], draft: Draft) {
+  require draft.follows(committed), not draft.is_open
+  claim draft.settled().writer.knows_end_of(committed + draft.settled().text)
+  claim draft.settled().writer.is_between_phrases()
+
+  writer.phrases_carry_on(draft.writer, draft.phrases)
+  writer.knows_new_end(draft.writer, committed, draft.settled().text, draft.settled().writer)
+}
