@@ -14,7 +14,7 @@ import unicode
 import ./commands { CommandTable }
 import ./draft { Draft }
 import ./listener { Listener }
-import ./writer { Written, ends_with_digit, starts_with_digit }
+import ./writer { Written, adds_word, ends_with_digit, starts_with_digit }
 
 pub type Command = commands.Command
 pub type Action = commands.Action
@@ -84,25 +84,41 @@ pub fn Dictation.hear(edit self, words: Str) {
   // words, that waits for the next word or a long pause.
   spec said = unicode.words(words)
   claim if (old self).is_ready() and @commands.knows(said, :delete_phrase) {
-    @is_waiting_on(said, old self) or @has_deleted(old self)
+    if @commands.begins(said) { @is_waiting_on(said, old self) } else { @has_deleted(old self) }
   }
 
   claim if (old self).is_ready() and @commands.knows(said, :literal) {
-    @is_waiting_on(said, old self) or @has_armed_literal(old self)
+    if @commands.begins(said) {
+      @is_waiting_on(said, old self)
+    } else {
+      @has_armed_literal(old self)
+    }
   }
 
+  // The word after the literal command is written as that word.
+  claim if old @listener.expects_literal and said is [word] { @has_written(word, old self) }
   claim @goes_on_from(old self, said)
 
   proof nothing_said(self)
   for at, word in unicode.words(words) {
     invariant @goes_on_from(old self, said[..at])
+    invariant if at == 0 { identical(self, old self) }
+    invariant if at == 1 and old @listener.expects_literal { @has_written(said[0], old self) }
     invariant identical(@commands, old @commands)
     invariant if (old self).is_ready() and @commands.knows(said, :delete_phrase) {
-      @is_waiting_on(said[..at], old self) or (at == said.size and @has_deleted(old self))
+      if at < said.size or @commands.begins(said) {
+        @is_waiting_on(said[..at], old self)
+      } else {
+        @has_deleted(old self)
+      }
     }
 
     invariant if (old self).is_ready() and @commands.knows(said, :literal) {
-      @is_waiting_on(said[..at], old self) or (at == said.size and @has_armed_literal(old self))
+      if at < said.size or @commands.begins(said) {
+        @is_waiting_on(said[..at], old self)
+      } else {
+        @has_armed_literal(old self)
+      }
     }
 
     spec before = self
@@ -115,6 +131,7 @@ pub fn Dictation.hear(edit self, words: Str) {
 fn Dictation.hear_word(edit self, word: Str) {
   // The word after the literal command goes into the tail as a literal, whatever it is.
   claim if old @listener.expects_literal { @draft.ends_with_literal(word) }
+  claim if old @listener.expects_literal { @has_written(word, old self) }
 
   spec words = old @listener.waiting + [word]
   claim if not old @listener.expects_literal {
@@ -126,6 +143,11 @@ fn Dictation.hear_word(edit self, word: Str) {
   @silence = 0s
   pushed_out = @draft.apply(@listener.hear(@commands, word))
   proof draft.still_follows(@committed, old @draft, pushed_out, @draft)
+  proof if old @listener.expects_literal {
+    writer.adds_word_after(@committed, (old @draft).text(), pushed_out + @draft.text(), word)
+  }
+
+  prove @committed + pushed_out + @draft.text() == @committed + (pushed_out + @draft.text())
   @committed.add(pushed_out)
 }
 
@@ -137,6 +159,9 @@ pub fn Dictation.pause(edit self, length: Duration) {
 
   // Silence changes nothing that the speaker sees.
   claim @text() == (old self).text()
+  claim if old @listener.waiting.is_empty() {
+    @listener.waiting.is_empty() and @has_same_phrases(old self)
+  }
 
   // A long pause ends the phrase, and leaves no word waiting to join the next one.
   claim if @silence >= @long_pause { not @draft.is_open and @listener.waiting.is_empty() }
@@ -159,6 +184,7 @@ pub fn Dictation.commit(edit self) {
   // A commit adds exactly the provisional tail, and leaves none.
   claim @committed == old @committed + (old self).provisional()
   claim @provisional() == ""
+  claim if old @listener.waiting.is_empty() { @committed == old @committed + (old @draft).text() }
   claim @draft.phrases.is_empty() and @listener.waiting.is_empty()
   claim if old @listener.expects_literal { @listener.expects_literal }
 
@@ -190,6 +216,7 @@ fn Dictation.end_phrase(edit self) {
   claim @listener.waiting.is_empty() and not @draft.is_open
   claim if old @listener.expects_literal { @listener.expects_literal }
   claim if not old @listener.waiting.is_empty() { @obeys(old @listener.waiting, old self) }
+  claim if old @listener.waiting.is_empty() { @has_same_phrases(old self) }
   claim @silence == old @silence
   claim @goes_on_from(old self, [])
   claim @committed + @draft.text() == old @committed + (old self).provisional()

@@ -2,7 +2,7 @@
 // they leave.
 part proofs/draft
 
-import ./writer { Token, Writer, Written, carries_on }
+import ./writer { Token, Writer, Written, adds_word, carries_on }
 
 pub type PhraseCount = Int where it >= 1
 
@@ -27,7 +27,10 @@ pub fn Draft.new(capacity: PhraseCount) -> Draft { Draft { capacity, writer: Wri
 pub fn Draft.apply(edit self, take edits: List<Edit>) -> Text {
   claim if (old edits).is_empty() { result == "" and identical(self, old self) }
   claim if old edits is [:delete_phrase] { result == "" and @is_without_last_phrase(old self) }
-  claim if old edits is [:add(:literal(word))] { @ends_with_literal(word) }
+  claim if old edits is [:add(:literal(word))] {
+    @ends_with_literal(word) and @has_written(word, result, old self)
+  }
+
   claim @has_committed(result, old self)
   claim if not (old edits).has(:delete_phrase) { @only_adds(result, old self) }
 
@@ -37,6 +40,10 @@ pub fn Draft.apply(edit self, take edits: List<Edit>) -> Text {
     invariant if at == 0 { text == "" and identical(self, old self) }
     invariant if at == 1 and (old edits)[0] is :delete_phrase {
       text == "" and @is_without_last_phrase(old self)
+    }
+
+    invariant if at == 1 and (old edits)[0] is :add(:literal(word)) {
+      @ends_with_literal(word) and @has_written(word, text, old self)
     }
 
     invariant @has_committed(text, old self)
@@ -73,6 +80,10 @@ fn Draft.add(edit self, take token: Token) -> Text {
 
   claim @has_committed(result, old self)
   claim @only_adds(result, old self) by { token_added(old self, old token, result, self) }
+  claim if old token is :literal(word) { @has_written(word, result, old self) } by {
+    literal_added(old self, old token, result, self)
+  }
+
   claim @is_with_token(old token, result, old self)
 
   proof nothing_added(self)

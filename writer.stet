@@ -144,6 +144,7 @@ fn Writer.write_letters(edit self, letters: Str) -> Text {
 }
 
 fn Writer.write_word(edit self, word: Str, needs_capital: Bool) -> Text {
+  claim shows_word(result, word)
   claim carries_on(old self, result, self)
 
   // A word that came with capitals of its own, such as "iPhone", keeps them as they are.
@@ -185,6 +186,8 @@ fn is_pronoun_i(word: Str) -> Bool {
 }
 
 fn in_case(word: Str, case: Case) -> Text {
+  claim is_in_some_case(result, word)
+
   match case {
     :capitalized => capitalized(word)
     :upper => unicode.upper(word)
@@ -193,6 +196,8 @@ fn in_case(word: Str, case: Case) -> Text {
 }
 
 fn capitalized(word: Str) -> Text {
+  claim if word.is_empty() { result == "" } else { is_capitalized(result, word) }
+
   var rest = word
   first = rest.next_char() else return ""
   "{unicode.title_char(first)}{rest}"

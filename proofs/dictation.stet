@@ -24,6 +24,13 @@ spec fn Dictation.has_armed_literal(self, before: Dictation) -> Bool {
   @listener.expects_literal and @has_same_phrases(before)
 }
 
+spec fn Dictation.has_written(self, word: Str, before: Dictation) -> Bool {
+  text = @committed + @draft.text()
+  @is_ready()
+    and adds_word(before.committed + before.draft.text(), text, word)
+    and @settled().text == text
+}
+
 spec fn Dictation.obeys(self, words: [[u8]], before: Dictation) -> Bool {
   match @commands.meaning(words) {
     some(:delete_phrase) => @has_deleted(before)
@@ -133,4 +140,35 @@ internal fn go_on_after_long_pause(edit session: Dictation, calls: [Call]) -> (T
   }
 
   (first, second)
+}
+
+// The word after the literal command adds just that word to the text, however long the speaker
+// waits, and only a delete changes it afterward.
+internal fn say_literal(
+  edit session: Dictation,
+  command: Str,
+  wait: Duration,
+  commits: Bool,
+  word: Str,
+  later: [Call],
+) -> (Text, Text, Text) {
+  spec commands = (old session).commands
+  proved require session.is_ready() and session.commands.knows(unicode.words(command), :literal)
+  proved require not session.commands.begins(unicode.words(command))
+  proved require unicode.words(word) == [word]
+  claim adds_word(result.0, result.1, word)
+  claim if not commands.finds_delete(words_in(later)) { result.2.starts_with(result.1) }
+
+  before = session.text()
+  session.hear(command)
+  prove before == session.committed + session.draft.text()
+  session.pause(wait)
+  prove before == session.committed + session.draft.text()
+  if commits { session.commit() }
+  prove before == session.committed + session.draft.text()
+  session.hear(word)
+  with_word = session.text()
+  prove with_word == session.settled().text
+  prove session.listener.waiting + words_in(later) == words_in(later)
+  (before, with_word, text_after(edit session, later))
 }

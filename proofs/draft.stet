@@ -20,6 +20,11 @@ pub spec fn Draft.has_committed(self, text: [u8], before: Draft) -> Bool {
 
 pub spec fn Draft.follows(self, committed: [u8]) -> Bool { @writer.knows_end_of(committed) }
 
+// Whether the text has gained just this word, and all of it is settled.
+pub spec fn Draft.has_written(self, word: Str, committed: [u8], before: Draft) -> Bool {
+  adds_word(before.text(), committed + @text(), word) and @settled().text == @text()
+}
+
 // All that `add` does.
 spec fn Draft.is_with_token(self, token: Token, committed: [u8], before: Draft) -> Bool {
   if not @is_open { return false }
@@ -118,4 +123,29 @@ pub proof fn ends_at_pause(committed: [u8], draft: Draft) {
 
   writer.phrases_carry_on(draft.writer, draft.phrases)
   writer.knows_new_end(draft.writer, committed, draft.settled().text, draft.settled().writer)
+}
+
+proof fn literal_added(before: Draft, token: Token, committed: [u8], after: Draft) {
+  require after.is_with_token(token, committed, before)
+  claim if token is :literal(word) { after.has_written(word, committed, before) }
+
+  if token is :literal(word) {
+    ended = before.writer.phrases(
+      before.phrases[..before.phrases.size - if before.is_open { 1 } else { 0 }]
+    )
+    tokens = after.phrases[after.phrases.size - 1]
+    earlier = after.phrases[..after.phrases.size - 1]
+    if not before.is_open and before.phrases.size > 0 {
+      writer.first_phrase_comes_first(before.writer, before.phrases)
+    }
+
+    prove committed + after.writer.phrases(earlier).text == ended.text
+    prove after.writer.phrases(earlier).writer == ended.writer
+    writer.empty_phrase_is_blank(ended.writer)
+    old_text = ended.writer.phrase(tokens[..tokens.size - 1]).text
+    prove before.text() == ended.text + old_text
+    prove committed + after.text() == ended.text + ended.writer.phrase(tokens).text
+    writer.literal_adds_word(ended.writer, tokens, word)
+    writer.adds_word_after(ended.text, old_text, ended.writer.phrase(tokens).text, word)
+  }
 }

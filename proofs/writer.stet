@@ -46,6 +46,11 @@ spec fn Writer.run(self, words: [Text]) -> Written {
 
 spec fn Writer.token(self, token: Token) -> Written {
   if @preview_token(token) returns (text, writer) { return Written { text, writer } }
+
+  if token is :literal(word) {
+    return Written { text: " " + word, writer: Writer { ..self, ending: :digit } }
+  }
+
   Written { text: [], writer: self }
 }
 
@@ -69,6 +74,25 @@ fn Writer.preview_token(self, token: Token) -> (Text, Writer) {
   }
 
   (text, writer)
+}
+
+// Whether the text is just this word, in some case, with or without a space before it.
+pub spec fn shows_word(text: [u8], word: Str) -> Bool {
+  is_in_some_case(text, word) or (text.starts_with(" ") and is_in_some_case(text[1..], word))
+}
+
+spec fn is_in_some_case(text: [u8], word: Str) -> Bool {
+  if text == word or text == unicode.lowered(word) or is_capitalized(text, word) { return true }
+  if unicode.upper(word) returns upper { return text == upper }
+  false
+}
+
+spec fn is_capitalized(text: [u8], word: Str) -> Bool {
+  if word.is_empty() or not utf8_whole(word, 0) { return false }
+  any first: Char {
+    Int(first) == unicode.title_char_spec(utf8_point(word, 0))
+      and text == "{first}".bytes + word.bytes[utf8_width(word[0])..]
+  }
 }
 
 // A reader takes digits for one number if only these are between them, as in 1,000, 1.5 and 1:30.
@@ -253,4 +277,37 @@ pub proof fn first_phrase_comes_first(writer: Writer, phrases: [List<Token>]) {
   if phrases.size > 1 {
     first_phrase_comes_first(writer, phrases[..phrases.size - 1])
   }
+}
+
+// A literal adds just its word to a phrase's text, and leaves no words to be written later.
+pub proof fn literal_adds_word(writer: Writer, tokens: [Token], word: Str) {
+  require tokens.last() is some(:literal(last)) and last == word
+
+  spec before = writer.phrase(tokens[..tokens.size - 1]).text
+  claim adds_word(before, writer.phrase(tokens).text, word)
+  claim writer.phrase(tokens).text == writer.tokens(tokens).text
+
+  flushed = writer.tokens(tokens[..tokens.size - 1]).flushed()
+  literal = flushed.writer.token(tokens[tokens.size - 1])
+  prove shows_word(literal.text, word)
+  flush_continues(writer.tokens(tokens))
+  prove writer.phrase(tokens).text == before + literal.text
+  prove (before + literal.text)[before.size..] == literal.text
+}
+
+pub spec fn adds_word(before: [u8], after: [u8], word: Str) -> Bool {
+  before.is_prefix_of(after) and shows_word(after[before.size..], word)
+}
+
+pub proof fn empty_phrase_is_blank(writer: Writer) {
+  claim writer.phrase([]).text.is_empty()
+
+  flush_continues(writer.tokens([]))
+}
+
+pub proof fn adds_word_after(earlier: [u8], before: [u8], after: [u8], word: Str) {
+  require adds_word(before, after, word)
+  claim adds_word(earlier + before, earlier + after, word)
+
+  prove (earlier + after)[earlier.size + before.size..] == after[before.size..]
 }
