@@ -1,5 +1,6 @@
 // Reads whole numbers, such as "two hundred and five", rows of digits and decimals. Words are in
 // lower case.
+import ./proofs/english
 
 // `end` is the position just after the number's last word.
 pub data Number { value: Int, end: Size }
@@ -70,8 +71,16 @@ fn digit(word: Str) -> Int? {
 
 // Reads single digits for as long as they last. Returns them, and where they end.
 pub fn digit_run(words: [Text], at: Size) -> (Text, Size) {
+  claim result.1 == at + result.0.size
+  claim if at <= words.size {
+    result.1 <= words.size and english.digits(words[at..result.1]) == result.0
+  }
+
   var text = "", end = at
   while end < words.size {
+    invariant end == at + text.size
+    invariant if at <= words.size { end <= words.size and english.digits(words[at..end]) == text }
+
     text.add_int(digit(words[end]) else break)
     end += 1
   }
@@ -126,6 +135,9 @@ pub fn decimals(words: [Text], at: Size) -> Decimals? {
 // Reads 1 to 99.
 pub fn below_hundred(words: [Text], at: Int) -> Number? {
   claim if result is some(found) { 1 <= found.value <= 99 and at < found.end <= words.size }
+  claim if result is some(found) {
+    at >= 0 and english.small(words[at..found.end]) == found.value
+  }
 
   value = try small_value(word_at(words, at))
   if value >= 20 and small_value(word_at(words, at + 1)) is some(units) and units <= 9 {
@@ -139,15 +151,50 @@ pub fn below_hundred(words: [Text], at: Int) -> Number? {
 // one, so "two thousand three thousand" is two numbers.
 pub fn whole(words: [Text], at: Size) -> Number? {
   claim if result is some(found) { at < found.end <= words.size }
+  claim if result is some(found) {
+    found.value >= 0 and english.says_count(words[at..found.end], found.value)
+  }
 
   if word_at(words, at) == "zero" { return Number { value: 0, end: at + 1 } }
 
   var next = some(hundreds(words, try leading(words, at)))
   var number = Number { value: 0, end: at }, room = Int.max_value()
-  for scale in Scale.all {
+  for done, scale in Scale.all {
+    invariant if number.end == at and next is some(part) {
+      (english.group(words[at..part.end]) == part.value or is_scale(word_at(words, part.end)))
+        and every larger in Scale.all[..done] { word_at(words, part.end) != larger.name }
+    }
+
+    invariant at <= number.end <= words.size and number.value >= 0
+    invariant if next is some(part) { number.end < part.end <= words.size and part.value >= 1 }
+    invariant if number.end == at {
+      number.value == 0
+        and room == Int.max_value()
+        and next is some(part)
+        and english.group_or_a(words[at..part.end]) == part.value
+        and part.value <= 9999
+    } else {
+      english.says_count(words[at..number.end], number.value)
+        and english.scale(words[number.end - 1]) == room
+    }
+
+    invariant if number.end > at and next is some(part) {
+      english.group(english.without_and(words[number.end..part.end])) == part.value
+    }
+
     if next is some(part)
         and word_at(words, part.end) == scale.name
         and part.value * scale.value < room {
+      proof if number.end > at {
+        english.one_more_part(
+          words[at..part.end + 1],
+          number.end - at,
+          number.value,
+          part.value * scale.value,
+        )
+      }
+
+      prove english.says_count(words[at..part.end + 1], number.value + part.value * scale.value)
       number = Number { value: number.value + part.value * scale.value, end: part.end + 1 }
       room = scale.value
       next = after_scale(words, number.end).map(first => hundreds(words, first))
@@ -157,6 +204,10 @@ pub fn whole(words: [Text], at: Size) -> Number? {
   if next is some(part) and part.value < room {
     is_next_number = number.end > at and has_scale(words, part.end)
     if not is_next_number {
+      proof if number.end > at {
+        english.one_more_part(words[at..part.end], number.end - at, number.value, part.value)
+      }
+
       return Number { value: number.value + part.value, end: part.end }
     }
   }
@@ -182,6 +233,11 @@ fn leading(words: [Text], at: Size) -> Number? {
 fn hundreds(words: [Text], first: Number) -> Number {
   require 1 <= first.value <= 99 and first.end <= words.size
   claim 1 <= result.value <= 9999 and first.end <= result.end <= words.size
+  claim every at in 0..first.end {
+    if english.small_or_a(words[at..first.end]) == first.value {
+      english.group_or_a(words[at..result.end]) == result.value
+    }
+  }
 
   if word_at(words, first.end) != "hundred" { return first }
 
