@@ -1,5 +1,6 @@
 // Reads a number along with its decimals, its unit or its ordinal ending.
 import ./cardinals { Decimals, Number, word_at }
+import ./proofs/english
 
 pub data Figure {
   // None if its words should be left as they are, as when they could mean two different numbers.
@@ -17,26 +18,40 @@ type Whole = counted(Int) | joined(Text)
 
 pub fn amount(words: [Text], at: Size) -> Figure? {
   claim if result is some(found) { at < found.end <= words.size }
+  claim if result is some(found) { found.kept_words == 0 }
+  claim if result is some(found) and found.text is some(text) {
+    english.says_amount(words[at..found.end], text)
+      or english.says_ordinal(words[at..found.end], text)
+  }
 
   number = try cardinals.whole(words, at)
-  if ordinal(words, number) is some(figure) { return figure }
+  if ordinal(words, at, number) is some(figure) { return figure }
 
-  with_decimals_and_unit(words, number.end, :counted(number.value))
+  with_decimals_and_unit(words, at, number.end, :counted(number.value))
 }
 
 // Reads digits that are said one by one, such as a phone number.
 pub fn digit_string(words: [Text], at: Size) -> Figure? {
   claim if result is some(found) { at < found.end <= words.size }
+  claim if result is some(found) { found.kept_words == 0 }
+  claim if result is some(found) and found.text is some(text) {
+    english.says_amount(words[at..found.end], text)
+  }
 
   (digits, end) = try (cardinals.joined_digits(words, at) else cardinals.joined_by_oh(words, at))
-  with_decimals_and_unit(words, end, :joined(digits))
+  with_decimals_and_unit(words, at, end, :joined(digits))
 }
 
 // Finishes a number whose whole part ends at `at`.
-fn with_decimals_and_unit(words: [Text], at: Size, whole: Whole) -> Figure {
+fn with_decimals_and_unit(words: [Text], start: Size, at: Size, whole: Whole) -> Figure {
+  proved require start < at <= words.size and whole.is_said_by(words[start..at])
+  claim at <= result.end <= words.size and result.kept_words == 0
+  claim result.text is some(text) and english.says_amount(words[start..result.end], text)
+
   after_point = cardinals.decimals(words, at)
   fraction = after_point.map(decimals_text) else ""
   end = after_point?.end else at
+  prove english.fraction(words[at..end]) == fraction and fraction.is_empty() == (end == at)
   if currency_sign(word_at(words, end)) is some(sign) {
     (minor, money_end) = if fraction.is_empty() {
       cents(words, end + 1)
@@ -44,15 +59,32 @@ fn with_decimals_and_unit(words: [Text], at: Size, whole: Whole) -> Figure {
       (fraction, end + 1)
     }
 
-    return Figure { text: "{sign}{whole.written(is_money: true)}{minor}", end: money_end }
+    major = whole.written(is_money: true)
+    prove english.says_whole(words[start..at], major)
+    text = "{sign}{major}{minor}"
+    proof english.is_amount(words, start, at, end, money_end, major, text)
+    return Figure { text, end: money_end }
   }
 
-  digits = whole.written(is_money: false) + fraction
-  match (word_at(words, end), word_at(words, end + 1)) {
+  shown = whole.written(is_money: false)
+  prove english.says_whole(words[start..at], shown)
+  spec before_point = shown
+  digits = shown + fraction
+  figure = match (word_at(words, end), word_at(words, end + 1)) {
     ("percent", _) => Figure { text: "{digits}%", end: end + 1 }
     ("per", "cent") => Figure { text: "{digits}%", end: end + 2 }
     ("cent" | "cents", _) => Figure { text: "{digits} {words[end]}", end: end + 1 }
     else => Figure { text: digits, end, floor: positive_floor(whole, after_point) }
+  }
+
+  proof english.is_amount(words, start, at, end, figure.end, before_point, figure.text else "")
+  figure
+}
+
+spec fn Whole.is_said_by(self, said: [Text]) -> Bool {
+  match self {
+    :counted(value) => value >= 0 and not said.is_empty() and english.says_count(said, value)
+    :joined(digits) => english.says_whole(said, digits)
   }
 }
 
@@ -108,14 +140,28 @@ fn cents(words: [Text], at: Size) -> (Text, Size) {
 
 // Only an ordinal that completes a word for tens is read. Without this, "twenty first" would be
 // written "20 first".
-fn ordinal(words: [Text], number: Number) -> Figure? {
+fn ordinal(words: [Text], start: Size, number: Number) -> Figure? {
+  proved require start < number.end <= words.size
+    and number.value >= 0
+    and english.says_count(words[start..number.end], number.value)
+  claim if result is some(found) {
+    number.end < found.end <= words.size and found.kept_words == 0
+  }
+
+  claim if result is some(found) and found.text is some(text) {
+    english.says_ordinal(words[start..found.end], text)
+  }
+
   if number.value % 100 < 20 or number.value % 10 != 0 { return none }
 
   word = word_at(words, number.end)
   end = number.end + 1
   if word == "second" { return Figure { text: none, end } }  // This may be a length of time.
   (units, suffix) = try ordinal_units(word)
-  Figure { text: "{plain(number.value + units)}{suffix}", end }
+  digits = plain(number.value + units)
+  prove english.shows(digits, number.value + units)
+  prove words[start..end][..end - start - 1] == words[start..number.end]
+  Figure { text: "{digits}{suffix}", end }
 }
 
 table ordinal_units(word: Str) -> (Int, Str)? {

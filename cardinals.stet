@@ -91,6 +91,10 @@ pub fn digit_run(words: [Text], at: Size) -> (Text, Size) {
 // Reads three or more single digits as one string. Two are more often a guess, as in "two three
 // days".
 pub fn joined_digits(words: [Text], at: Size) -> (Text, Size)? {
+  claim if result is some((text, end)) {
+    at < end <= words.size and english.says_whole(words[at..end], text)
+  }
+
   if word_at(words, at) == "oh" { return none }  // This is more often an exclamation.
 
   (text, end) = digits_before_number(words, at)
@@ -99,17 +103,29 @@ pub fn joined_digits(words: [Text], at: Size) -> (Text, Size)? {
 
 // Reads 10 to 99, "oh" and one or more single digits as one string, as in "twelve oh five".
 pub fn joined_by_oh(words: [Text], at: Size) -> (Text, Size)? {
+  claim if result is some((text, end)) {
+    at < end <= words.size and english.says_whole(words[at..end], text)
+  }
+
   first = try below_hundred(words, at)
   if first.value < 10 or word_at(words, first.end) != "oh" { return none }
 
   (text, end) = digits_before_number(words, first.end)
+  prove words[at..end][..first.end - at] == words[at..first.end]
+  prove words[at..end][first.end - at..] == words[first.end..end]
   if end - first.end >= 2 { ("{first.value}{text}", end) } else { none }
 }
 
 // Reads single digits, but not a last one that starts a number, as in "one two three hundred".
 fn digits_before_number(words: [Text], at: Size) -> (Text, Size) {
+  claim result.1 == at + result.0.size
+  claim if at <= words.size {
+    result.1 <= words.size and english.digits(words[at..result.1]) == result.0
+  }
+
   var (text, end) = digit_run(words, at)
   if end > at and not text.ends_with("0") and multiplier(word_at(words, end)) is not none {
+    prove '0' <= text[text.size - 1] <= '9'
     _ = text.pop()
     end -= 1
   }
@@ -119,6 +135,12 @@ fn digits_before_number(words: [Text], at: Size) -> (Text, Size) {
 
 // Reads "point two five" or "point twenty five" as 25, along with a "million" that follows.
 pub fn decimals(words: [Text], at: Size) -> Decimals? {
+  claim if result is some(found) {
+    at < found.end <= words.size
+      and english.fraction(words[at..found.end])
+        == "." + found.digits.bytes + if found.scale == "" { [] } else { " " + found.scale.bytes }
+  }
+
   if word_at(words, at) != "point" { return none }
 
   var (digits, end) = digit_run(words, at + 1)
@@ -128,6 +150,8 @@ pub fn decimals(words: [Text], at: Size) -> Decimals? {
     end = number.end
   }
 
+  prove english.places(words[at + 1..end]) == digits
+  prove english.scale(words[end - 1]) is none
   if is_scale(word_at(words, end)) { return Decimals { digits, scale: words[end], end: end + 1 } }
   Decimals { digits, scale: "", end }
 }

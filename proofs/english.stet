@@ -111,9 +111,123 @@ pub spec fn digits(said: [Text]) -> List<u8>? {
   if 0 <= digit <= 9 { before + [u8('0' + digit)] } else { none }
 }
 
+// A whole number's digits, with or without commas.
+pub spec fn shows(text: [u8], value: Int) -> Bool {
+  value >= 0 and (text == decimal(value) or text == decimal_with_commas(value))
+}
+
+// A count, digits one by one, or a number and then digits, as in "twelve oh five".
+pub spec fn says_whole(said: [Text], text: [u8]) -> Bool {
+  if said.is_empty() { return false }
+  if digits(said) == text { return true }
+  if any value: Int { says_count(said, value) and shows(text, value) } { return true }
+  any cut in 1..said.size {
+    small(said[..cut]) is some(first)
+      and first >= 10
+      and said[cut] == "oh"
+      and digits(said[cut..]) is some(rest)
+      and text == decimal(first) + rest
+  }
+}
+
+// The digits after a point.
+pub spec fn places(said: [Text]) -> List<u8>? {
+  if said.is_empty() { return none }
+  if small(said) is some(value) and value >= 10 { decimal(value) } else { digits(said) }
+}
+
+// Nothing, or the likes of "point two five" and "point five million".
+pub spec fn fraction(said: [Text]) -> List<u8>? {
+  last = said.last() else return []
+  if said[0] != "point" { return none }
+  end = if said.size > 1 and scale(last) is not none { said.size - 1 } else { said.size }
+  after_point = places(said[1..end]) else return none
+  if end == said.size { "." + after_point } else { "." + after_point + " " + last }
+}
+
+// What a unit puts before and after its number. Cents can't follow decimals.
+pub spec fn unit(said: [Text], has_fraction: Bool) -> (List<u8>, List<u8>)? {
+  last = said.last() else return ([], [])
+  if said.size == 1 and last == "percent" { return ([], "%") }
+  if said.size == 2 and said[0] == "per" and last == "cent" { return ([], "%") }
+  if said.size == 1 and last is "cent" | "cents" { return ([], " " + last.bytes) }
+
+  if said[0] is not "dollar" | "dollars" | "euro" | "euros" { return none }
+  sign: List<u8> = if said[0] is "dollar" | "dollars" { "$" } else { "€" }
+  if said.size == 1 { return (sign, []) }
+  if has_fraction or last is not "cent" | "cents" { return none }
+  cents = small(without_and(said[1..said.size - 1])) else return none
+  (sign, "." + zero_padded(cents, 2))
+}
+
+// A whole number, then any decimals, and then any unit.
+pub spec fn says_amount(said: [Text], text: [u8]) -> Bool {
+  opaque
+
+  any point in 1..said.size + 1 {
+    any end in point..said.size + 1 {
+      fraction(said[point..end]) is some(decimals)
+        and unit(said[end..], end > point) is some((before, after))
+        and any whole: Text {
+          says_whole(said[..point], whole) and text == before + whole.bytes + decimals + after
+        }
+    }
+  }
+}
+
+pub spec fn ordinal(word: Str) -> (Int, List<u8>)? {
+  match word {
+    "first" => (1, "st")
+    "second" => (2, "nd")
+    "third" => (3, "rd")
+    "fourth" => (4, "th")
+    "fifth" => (5, "th")
+    "sixth" => (6, "th")
+    "seventh" => (7, "th")
+    "eighth" => (8, "th")
+    "ninth" => (9, "th")
+    else => none
+  }
+}
+
+// As in "one hundred and forty third".
+pub spec fn says_ordinal(said: [Text], text: [u8]) -> Bool {
+  opaque
+
+  last = said.last() else return false
+  (units, suffix) = ordinal(last) else return false
+  any tens: Int {
+    says_count(said[..said.size - 1], tens)
+      and tens % 10 == 0
+      and tens % 100 >= 20
+      and any shown: Text { shows(shown, tens + units) and text == shown.bytes + suffix }
+  }
+}
+
 pub proof fn one_more_part(said: [Text], cut: Int, before: Int, last: Int) {
   require 1 <= cut < said.size, says_count(said[..cut], before)
   require scale(said[cut - 1]) is some(unit) and last < unit
   require part(without_and(said[cut..])) == last
   claim says_count(said, before + last)
+}
+
+pub proof fn is_amount(
+  words: [Text],
+  at: Int,
+  point: Int,
+  unit_at: Int,
+  end: Int,
+  whole: Text,
+  text: [u8],
+) {
+  require 0 <= at < point <= unit_at <= end <= words.size, says_whole(words[at..point], whole)
+  require fraction(words[point..unit_at]) is some(decimals)
+    and unit(words[unit_at..end], unit_at > point) is some((before, after))
+    and text == before + whole.bytes + decimals + after
+  claim says_amount(words[at..end], text)
+
+  said = words[at..end]
+  prove said[..point - at] == words[at..point]
+  prove said[point - at..unit_at - at] == words[point..unit_at]
+  prove said[unit_at - at..] == words[unit_at..end]
 }
