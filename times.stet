@@ -1,25 +1,37 @@
 // Reads times of day, years and decades, which are all said as a pair of numbers.
 import ./amounts { Figure }
 import ./cardinals { Number, below_hundred, is_numeral, word_at }
+import ./proofs/english
 
 pub fn time(words: [Text], at: Size) -> Figure? {
   claim if result is some(found) { at < found.end <= words.size }
+  claim if result is some(found) {
+    found.kept_words == 0
+      and found.text is some(text)
+      and english.says_time(words[at..found.end], text)
+  }
 
   hour = try below_hundred(words, at)
   minutes = second_of_pair(words, at, hour)
   if hour.value > 12 {
     // Without the "at", these would be taken for years.
     if hour.value > 23 or word_at(words, at - 1) != "at" { return none }
-    return clock(hour, try minutes)
+    figure = try clock(hour, try minutes)
+    proof english.is_time(words, at, hour.end, figure.end, figure.end, figure.text else "")
+    return figure
   }
 
   if word_at(words, hour.end) is "o'clock" | "o’clock" | "oclock" {
-    return with_meridiem(words, try clock(hour, Number { value: 0, end: hour.end + 1 }))
+    figure = with_meridiem(words, try clock(hour, Number { value: 0, end: hour.end + 1 }))
+    proof english.is_time(words, at, hour.end, hour.end + 1, figure.end, figure.text else "")
+    return figure
   }
 
   past = minutes else {
     (label, end) = try meridiem(words, hour.end)
-    return Figure { text: "{hour.value} {label}", end }
+    text = "{hour.value} {label}"
+    proof english.is_time(words, at, hour.end, hour.end, end, text)
+    return Figure { text, end }
   }
 
   // "Four oh four", "May seven nineteen oh five" and "top ten nineteen eighties films" only have a
@@ -29,12 +41,19 @@ pub fn time(words: [Text], at: Size) -> Figure? {
     or cardinals.joined_by_oh(words, hour.end) is not none
     or decade(words, hour.end) is not none
   if has_other_reading and not has_cue { return none }
-  with_meridiem(words, try clock(hour, past))
+  figure = with_meridiem(words, try clock(hour, past))
+  proof english.is_time(words, at, hour.end, past.end, figure.end, figure.text else "")
+  figure
 }
 
 // Reads 1300 to 2099, as in "nineteen oh five".
 pub fn year(words: [Text], at: Size) -> Figure? {
   claim if result is some(found) { at < found.end <= words.size }
+  claim if result is some(found) {
+    found.kept_words == 0
+      and found.text is some(text)
+      and english.says_year(words[at..found.end], text)
+  }
 
   century = try century_at(words, at)
   rest = try second_of_pair(words, at, century)
@@ -45,6 +64,11 @@ pub fn year(words: [Text], at: Size) -> Figure? {
 // Reads "nineteen eighties" as "1980s".
 pub fn decade(words: [Text], at: Size) -> Figure? {
   claim if result is some(found) { at < found.end <= words.size }
+  claim if result is some(found) {
+    found.kept_words == 0
+      and found.text is some(text)
+      and english.says_decade(words[at..found.end], text)
+  }
 
   century = try century_at(words, at)
   years = try decade_digits(word_at(words, century.end))
@@ -80,6 +104,11 @@ fn clock(hour: Number, minutes: Number) -> Figure? {
 fn second_of_pair(words: [Text], start: Size, first: Number) -> Number? {
   require 1 <= first.value <= 99
   claim if result is some(found) { first.end < found.end <= words.size }
+  claim if result is some(found) {
+    first.end >= 0
+      and 1 <= found.value <= 99
+      and english.two_digits(words[first.end..found.end]) == found.value
+  }
 
   has_zero = word_at(words, first.end) is "oh" | "zero"
   at = if has_zero { first.end + 1 } else { first.end }
@@ -110,6 +139,10 @@ fn with_meridiem(words: [Text], take figure: Figure) -> Figure {
 
 // Returns "AM" or "PM", and where its words end.
 fn meridiem(words: [Text], at: Size) -> (Text, Size)? {
+  claim if result is some((label, end)) {
+    at < end <= words.size and english.half_of_day(words[at..end]) == " " + label.bytes
+  }
+
   if word_at(words, at - 2) == "which" { return none }  // As in "which one am I".
   match (word_at(words, at), word_at(words, at + 1)) {
     ("am" | "a.m.", _) => ("AM", at + 1)

@@ -204,6 +204,82 @@ pub spec fn says_ordinal(said: [Text], text: [u8]) -> Bool {
   }
 }
 
+// The second half of a time or a year, as in "oh five" or "thirty one".
+pub spec fn two_digits(said: [Text]) -> Int? {
+  has_zero = said.size > 0 and said[0] is "oh" | "zero"
+  value = small(if has_zero { said[1..] } else { said }) else return none
+  if has_zero == (value < 10) { value } else { none }
+}
+
+// Nothing, "o'clock" or some minutes.
+pub spec fn minutes(said: [Text]) -> List<u8>? {
+  if said.is_empty() { return [] }
+  if said.size == 1 and said[0] is "o'clock" | "o’clock" | "oclock" { return ":00" }
+  value = two_digits(said) else return none
+  if value < 60 { ":" + zero_padded(value, 2) } else { none }
+}
+
+// Nothing, or which half of the day it is.
+pub spec fn half_of_day(said: [Text]) -> List<u8>? {
+  match said {
+    [] => []
+    ["am" | "a.m."] | ["a", "m"] => " AM"
+    ["pm" | "p.m."] | ["p", "m"] => " PM"
+    else => none
+  }
+}
+
+pub spec fn says_time(said: [Text], text: [u8]) -> Bool {
+  opaque
+
+  any cut in 1..said.size {
+    any end in cut..said.size + 1 {
+      small(said[..cut]) is some(hour)
+        and 1 <= hour <= if end < said.size { 12 } else { 23 }
+        and minutes(said[cut..end]) is some(past)
+        and half_of_day(said[end..]) is some(half)
+        and text == decimal(hour) + past + half
+    }
+  }
+}
+
+pub spec fn says_year(said: [Text], text: [u8]) -> Bool {
+  opaque
+
+  said.size > 0
+    and numeral(said[0]) is some(century)
+    and 13 <= century <= 20
+    and two_digits(said[1..]) is some(rest)
+    and rest >= 0
+    and text == decimal(century * 100 + rest)
+}
+
+pub spec fn decade(word: Str) -> Int? {
+  match word {
+    "hundreds" => 0
+    "tens" => 10
+    "twenties" => 20
+    "thirties" => 30
+    "forties" => 40
+    "fifties" => 50
+    "sixties" => 60
+    "seventies" => 70
+    "eighties" => 80
+    "nineties" => 90
+    else => none
+  }
+}
+
+pub spec fn says_decade(said: [Text], text: [u8]) -> Bool {
+  opaque
+
+  said.size == 2
+    and numeral(said[0]) is some(century)
+    and 13 <= century <= 20
+    and decade(said[1]) is some(years)
+    and text == decimal(century * 100 + years) + "s"
+}
+
 pub proof fn one_more_part(said: [Text], cut: Int, before: Int, last: Int) {
   require 1 <= cut < said.size, says_count(said[..cut], before)
   require scale(said[cut - 1]) is some(unit) and last < unit
@@ -230,4 +306,19 @@ pub proof fn is_amount(
   prove said[..point - at] == words[at..point]
   prove said[point - at..unit_at - at] == words[point..unit_at]
   prove said[unit_at - at..] == words[unit_at..end]
+}
+
+pub proof fn is_time(words: [Text], at: Int, cut: Int, half_at: Int, end: Int, text: [u8]) {
+  require 0 <= at < cut <= half_at <= end <= words.size, cut < end
+  require small(words[at..cut]) is some(hour)
+    and 1 <= hour <= if half_at < end { 12 } else { 23 }
+    and minutes(words[cut..half_at]) is some(past)
+    and half_of_day(words[half_at..end]) is some(half)
+    and text == decimal(hour) + past + half
+  claim says_time(words[at..end], text)
+
+  said = words[at..end]
+  prove said[..cut - at] == words[at..cut]
+  prove said[cut - at..half_at - at] == words[cut..half_at]
+  prove said[half_at - at..] == words[half_at..end]
 }
