@@ -13,6 +13,17 @@ pub data Figure {
   floor: Int? = none,
 }
 
+// Whether this stands for the words from `at` on, and takes at least one.
+pub spec fn Figure.is_said_by(self, words: [Text], at: Int) -> Bool {
+  at < @end - @kept_words
+    and @end <= words.size
+    and if @text is some(text) {
+      english.says_figure(words, at, @end - @kept_words, text)
+    } else {
+      true
+    }
+}
+
 // What comes before any "point".
 type Whole = counted(Int) | joined(Text)
 

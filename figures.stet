@@ -1,6 +1,7 @@
 // Replaces number words with figures.
 import ./amounts { Figure }
 import ./cardinals { is_numeral, word_at }
+import ./proofs/english
 import ./ranges { Range }
 import ./times
 
@@ -8,13 +9,19 @@ import ./times
 pub fn rewrite(spoken: [Text]) -> List<Text> {
   claim if spoken.is_empty() { result.is_empty() }
 
+  // No word is lost, added or moved, and each figure has the value that its words say.
+  claim english.accounts_for(result, spoken, spoken.map(word => word.lower_ascii()), spoken.size)
+
   words = spoken.map(word => word.lower_ascii())
   var written = List<Text>(), at = 0, range: Range? = none
   while at < words.size {
     decreases words.size - at
+    invariant 0 <= at <= words.size and english.accounts_for(written, spoken, words, at)
 
     // Most words start no number, and needn't be tried against each reading.
     if not is_numeral(words[at]) and words[at] != "a" {
+      proof english.words_kept(written, spoken, words, at, at + 1)
+      prove spoken[at..at + 1] == [spoken[at]]
       written.push(spoken[at])
       at += 1
       continue
@@ -24,9 +31,14 @@ pub fn rewrite(spoken: [Text]) -> List<Text> {
       else figure_at(words, at)
       else Figure { text: none, end: at + 1 }
     if figure.text is some(text) {
+      proof english.figure_written(written, spoken, words, at, figure.end - figure.kept_words, text)
       written.push(text)
+      proof english.words_kept(written, spoken, words, figure.end - figure.kept_words, figure.end)
+      prove spoken[..figure.end].last_items(figure.kept_words)
+        == spoken[figure.end - figure.kept_words..figure.end]
       written.extend(spoken[..figure.end].last_items(figure.kept_words))
     } else {
+      proof english.words_kept(written, spoken, words, at, figure.end)
       written.extend(spoken[at..figure.end])
     }
 
@@ -39,6 +51,7 @@ pub fn rewrite(spoken: [Text]) -> List<Text> {
 
 fn figure_at(words: [Text], at: Size) -> Figure? {
   claim if result is some(found) { at < found.end <= words.size }
+  claim if result is some(found) { found.is_said_by(words, at) }
 
   figure = try first_reading(words, at)
   if figure.end == at + 1 and is_pronoun_one(words, at) { return Figure { ..figure, text: none } }
@@ -57,6 +70,7 @@ fn figure_at(words: [Text], at: Size) -> Figure? {
 // would do the same to digits, as in "nineteen oh five oh two".
 fn first_reading(words: [Text], at: Size) -> Figure? {
   claim if result is some(found) { at < found.end <= words.size }
+  claim if result is some(found) { found.kept_words == 0 and found.is_said_by(words, at) }
 
   times.time(words, at)
     else amounts.digit_string(words, at)

@@ -2,6 +2,7 @@
 // shares the scale, so the scale stays in words and leaves that open.
 import ./amounts { Figure }
 import ./cardinals { Number, is_scale, word_at }
+import ./proofs/english
 
 // A range that has been read as far as its link. `floor` is its first number, rounded down.
 pub data Range { floor: Int, second_at: Size }
@@ -17,6 +18,7 @@ pub fn opened_by(words: [Text], at: Size, first: Figure) -> Range? {
 // isn't read, so it stays a word too.
 pub fn Range.second(self, words: [Text], at: Size) -> Figure? {
   claim if result is some(found) { at < found.end <= words.size }
+  claim if result is some(found) { found.is_said_by(words, at) }
 
   if at != @second_at { return none }
   number = try cardinals.whole(words, at)
@@ -25,11 +27,26 @@ pub fn Range.second(self, words: [Text], at: Size) -> Figure? {
   // Each scale word that's taken off the end leaves a smaller figure.
   var lead = number, shown: Number? = none
   while cardinals.multiplier(word_at(words, lead.end - 1)) is some(multiplier) {
+    invariant at < lead.end <= number.end and lead.value >= 0
+    invariant lead == number
+      or english.group_or_a(words[at..lead.end]) == lead.value
+      or english.has_inner_scale(words[at..lead.end])
+    invariant if shown is some(figure) {
+      lead.end <= figure.end < number.end
+        and figure.value >= 0
+        and english.is_multiplier(words[figure.end])
+        and (english.group_or_a(words[at..figure.end]) == figure.value
+          or english.has_inner_scale(words[at..lead.end]))
+    }
+
+    proof english.without_multiplier(words[at..lead.end], lead.value)
+    prove words[at..lead.end][..lead.end - at - 1] == words[at..lead.end - 1]
     lead = Number { value: lead.value / multiplier, end: lead.end - 1 }
     if lead.value > @floor { shown = lead }
   }
 
   if lead.value >= 1_000 or any i in at..lead.end { is_scale(words[i]) } { return none }
+  prove not english.has_inner_scale(words[at..lead.end])
   figure = try shown
   Figure {
     text: "{figure.value}",

@@ -280,6 +280,39 @@ pub spec fn says_decade(said: [Text], text: [u8]) -> Bool {
     and text == decimal(century * 100 + years) + "s"
 }
 
+pub spec fn is_multiplier(word: Str) -> Bool { word == "hundred" or scale(word) is not none }
+
+// Whether the words from `at` to `end` may be written as this figure.
+pub spec fn says_figure(words: [Text], at: Int, end: Int, text: [u8]) -> Bool {
+  opaque
+
+  if not 0 <= at < end <= words.size { return false }
+  said = words[at..end]
+  if says_amount(said, text) or says_ordinal(said, text) { return true }
+  if says_time(said, text) or says_year(said, text) or says_decade(said, text) { return true }
+
+  // A range leaves scale words after its figure, as in "1 hundred" for "a hundred".
+  end < words.size
+    and is_multiplier(words[end])
+    and group_or_a(said) is some(value)
+    and value >= 0
+    and text == decimal(value)
+}
+
+// Whether `written` is the first `count` spoken words in their order, each of them either as it was
+// spoken or as part of one figure. `words` is all the spoken words, in lower case.
+pub spec fn accounts_for(written: [Text], spoken: [Text], words: [Text], count: Int) -> Bool {
+  decreases written.size
+
+  last = written.last() else return count == 0
+  earlier = written[..written.size - 1]
+  if not 0 < count <= spoken.size { return false }
+  (last == spoken[count - 1] and accounts_for(earlier, spoken, words, count - 1))
+    or any at in 0..count {
+      says_figure(words, at, count, last) and accounts_for(earlier, spoken, words, at)
+    }
+}
+
 pub proof fn one_more_part(said: [Text], cut: Int, before: Int, last: Int) {
   require 1 <= cut < said.size, says_count(said[..cut], before)
   require scale(said[cut - 1]) is some(unit) and last < unit
@@ -321,4 +354,49 @@ pub proof fn is_time(words: [Text], at: Int, cut: Int, half_at: Int, end: Int, t
   prove said[..cut - at] == words[at..cut]
   prove said[cut - at..half_at - at] == words[cut..half_at]
   prove said[half_at - at..] == words[half_at..end]
+}
+
+// A scale word in the middle of a number, which no run of multipliers at its end can reach.
+pub spec fn has_inner_scale(said: [Text]) -> Bool {
+  any at in 0..said.size - 1 {
+    scale(said[at]) is not none and not is_multiplier(said[at + 1])
+  }
+}
+
+pub proof fn without_multiplier(said: [Text], value: Int) {
+  require said.size > 0, is_multiplier(said[said.size - 1])
+  require says_count(said, value) or group_or_a(said) == value or has_inner_scale(said)
+
+  spec lead = said[..said.size - 1]
+  claim lead.size > 0
+  claim group_or_a(lead) == value / (scale(said[said.size - 1]) else 100) or has_inner_scale(lead)
+  claim if has_inner_scale(said) { has_inner_scale(lead) }
+}
+
+pub proof fn words_kept(written: [Text], spoken: [Text], words: [Text], at: Int, end: Int) {
+  require 0 <= at <= end <= spoken.size, accounts_for(written, spoken, words, at)
+  claim accounts_for(written + spoken[at..end], spoken, words, end)
+  decreases end - at
+
+  if at < end {
+    words_kept(written, spoken, words, at, end - 1)
+    prove (written + spoken[at..end])[..written.size + end - at - 1]
+      == written + spoken[at..end - 1]
+  }
+}
+
+pub proof fn figure_written(
+  written: [Text],
+  spoken: [Text],
+  words: [Text],
+  at: Int,
+  end: Int,
+  text: Text,
+) {
+  require 0 <= at < end <= spoken.size,
+    accounts_for(written, spoken, words, at),
+    says_figure(words, at, end, text)
+  claim accounts_for(written + [text], spoken, words, end)
+
+  prove (written + [text])[..written.size] == written
 }
