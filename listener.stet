@@ -1,4 +1,6 @@
 // Tells commands apart from words, as the words arrive one at a time.
+part proofs/listener
+
 import ./commands { Action, CommandTable }
 import ./draft { Edit }
 
@@ -50,6 +52,7 @@ fn Listener.settle(edit self, commands: CommandTable, more_may_come: Bool) -> Li
   var edits = List<Edit>()
   while not @waiting.is_empty() {
     invariant @waiting.size <= words.size and @waiting == words[words.size - @waiting.size..]
+    invariant if not old @expects_literal { @has_read(commands, words, edits) }
     invariant if edits.has(:delete_phrase) { commands.finds_delete(words) }
     invariant if @waiting.size == words.size {
       edits.is_empty() and identical(self, old self)
@@ -57,9 +60,13 @@ fn Listener.settle(edit self, commands: CommandTable, more_may_come: Bool) -> Li
       not words.is_empty() and @settles(commands, words, more_may_come, edits)
     }
 
+    spec at = words.size - @waiting.size
+    spec earlier = edits
+    prove every end in at..words.size + 1 { words[at..end] == @waiting[..end - at] }
     if more_may_come and commands.could_continue(@waiting) {
       break
     } else if longest_command(commands, @waiting) is some((size, action)) {
+      prove is_longest(commands, words, at, at + size, action)
       @waiting.remove_range(0, size)
       match action {
         :write(mark) => edits.push(:add(:mark(mark)))
@@ -72,7 +79,13 @@ fn Listener.settle(edit self, commands: CommandTable, more_may_come: Bool) -> Li
         :literal => edits.push(:add(:literal(@waiting.remove(0))))
       }
     } else {
+      prove has_no_longer(commands, words, at, at)
       edits.push(:add(:word(@waiting.remove(0))))
+    }
+
+    proof if not @expects_literal {
+      prove edits[..edits.size - 1] == earlier
+      one_more_edit(commands, words, at, words.size - @waiting.size, edits)
     }
   }
 
@@ -92,28 +105,4 @@ fn longest_command(commands: CommandTable, words: [Text]) -> (Int, Action)? {
   }
 
   none
-}
-
-// Whether these edits, and this listener, are a right outcome for the words that were waiting.
-pub spec fn Listener.settles(
-  self,
-  commands: CommandTable,
-  words: [[u8]],
-  more_may_come: Bool,
-  edits: [Edit],
-) -> Bool {
-  // Only the latest words go on waiting, and only a delete command deletes.
-  if @waiting.size > words.size or @waiting != words[words.size - @waiting.size..] { return false }
-  if edits.has(:delete_phrase) and not commands.finds_delete(words) { return false }
-
-  if words.is_empty() or (more_may_come and commands.begins(words)) {
-    return edits.is_empty() and @waiting == words and not @expects_literal
-  }
-
-  match commands.meaning(words) {
-    some(:delete_phrase) =>
-      edits is [:delete_phrase] and @waiting.is_empty() and not @expects_literal
-    some(:literal) => edits.is_empty() and @waiting.is_empty() and @expects_literal
-    else => true
-  }
 }

@@ -94,14 +94,20 @@ pub fn Writer.write_phrase(edit self, phrase: [Token]) -> Text {
 
 fn Writer.write_run(edit self, words: [Text]) -> Text {
   claim if words.is_empty() { result == "" }
+  claim if old @mode == :words { shows_words(result, figures.rewrite(words)) }
   claim carries_on(old self, result, self)
 
   var text = ""
   if @mode == :words {
-    for word in figures.rewrite(words) {
+    rewritten = figures.rewrite(words)
+    for at, word in rewritten {
+      invariant shows_words(text, rewritten[..at])
       invariant carries_on(old self, text, self)
 
+      spec before = text
       text.add(@write_word(word, is_pronoun_i(word)))
+      prove text.bytes[..before.size] == before and shows_word(text.bytes[before.size..], word)
+      prove rewritten[..at + 1][..at] == rewritten[..at]
     }
 
     return text

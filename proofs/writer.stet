@@ -81,6 +81,16 @@ pub spec fn shows_word(text: [u8], word: Str) -> Bool {
   is_in_some_case(text, word) or (text.starts_with(" ") and is_in_some_case(text[1..], word))
 }
 
+// Whether the text is just these words, in their order.
+spec fn shows_words(text: [u8], words: [Text]) -> Bool {
+  decreases words.size
+
+  last = words.last() else return text.is_empty()
+  last.size <= Size.max_items() and any cut in 0..text.size + 1 {
+    shows_word(text[cut..], last) and shows_words(text[..cut], words[..words.size - 1])
+  }
+}
+
 spec fn is_in_some_case(text: [u8], word: Str) -> Bool {
   if text == word or text == unicode.lowered(word) or is_capitalized(text, word) { return true }
   if unicode.upper(word) returns upper { return text == upper }

@@ -1,0 +1,88 @@
+// What the listener has to make of the words that it hears.
+part of listener
+
+// Whether these edits, and this listener, are a right outcome for the words that were waiting.
+pub spec fn Listener.settles(
+  self,
+  commands: CommandTable,
+  words: [[u8]],
+  more_may_come: Bool,
+  edits: [Edit],
+) -> Bool {
+  // Only the latest words go on waiting, and only a delete command deletes.
+  if @waiting.size > words.size or @waiting != words[words.size - @waiting.size..] { return false }
+  if edits.has(:delete_phrase) and not commands.finds_delete(words) { return false }
+  if not @has_read(commands, words, edits) { return false }
+
+  if words.is_empty() or (more_may_come and commands.begins(words)) {
+    return edits.is_empty() and @waiting == words and not @expects_literal
+  }
+
+  match commands.meaning(words) {
+    some(:delete_phrase) =>
+      edits is [:delete_phrase] and @waiting.is_empty() and not @expects_literal
+    some(:literal) => edits.is_empty() and @waiting.is_empty() and @expects_literal
+    else => true
+  }
+}
+
+// Whether each word is in the edits, or in a literal command that has no word yet, or is waiting.
+spec fn Listener.has_read(self, commands: CommandTable, words: [[u8]], edits: [Edit]) -> Bool {
+  end = words.size - @waiting.size
+  if not @expects_literal { return accounts_for(commands, words, end, edits) }
+  any at in 0..end {
+    is_longest(commands, words, at, end, :literal) and accounts_for(commands, words, at, edits)
+  }
+}
+
+// Whether the edits stand for the first `end` words, in their order.
+spec fn accounts_for(commands: CommandTable, words: [[u8]], end: Int, edits: [Edit]) -> Bool {
+  decreases edits.size
+
+  last = edits.last() else return end == 0
+  any at in 0..end {
+    stands_for(commands, words, at, end, last)
+      and accounts_for(commands, words, at, edits[..edits.size - 1])
+  }
+}
+
+spec fn stands_for(commands: CommandTable, words: [[u8]], at: Int, end: Int, change: Edit) -> Bool {
+  opaque
+
+  if not 0 <= at < end <= words.size { return false }
+  :add(token) = change else return is_longest(commands, words, at, end, :delete_phrase)
+  match token {
+    :word(word) => end == at + 1 and word == words[at] and has_no_longer(commands, words, at, at)
+    :literal(word) => word == words[end - 1] and is_longest(commands, words, at, end - 1, :literal)
+    :mark(mark) => is_longest(commands, words, at, end, :write(mark))
+    :next_case(case) => is_longest(commands, words, at, end, :next_case(case))
+    :no_space => is_longest(commands, words, at, end, :no_space)
+    :start_spelling => is_longest(commands, words, at, end, :start_spelling)
+    :stop_spelling => is_longest(commands, words, at, end, :stop_spelling)
+  }
+}
+
+// Whether the words from `at` to `end` are the longest command that starts there, and do this.
+spec fn is_longest(
+  commands: CommandTable,
+  words: [[u8]],
+  at: Int,
+  end: Int,
+  action: Action,
+) -> Bool {
+  0 <= at < end <= words.size
+    and commands.meaning(words[at..end]) == action
+    and has_no_longer(commands, words, at, end)
+}
+
+spec fn has_no_longer(commands: CommandTable, words: [[u8]], at: Int, end: Int) -> Bool {
+  require 0 <= at <= end
+
+  every longer in end + 1..words.size + 1 { commands.meaning(words[at..longer]) is none }
+}
+
+proof fn one_more_edit(commands: CommandTable, words: [[u8]], at: Int, end: Int, edits: [Edit]) {
+  require edits.size > 0, accounts_for(commands, words, at, edits[..edits.size - 1])
+  require stands_for(commands, words, at, end, edits[edits.size - 1])
+  claim accounts_for(commands, words, end, edits)
+}
