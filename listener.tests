@@ -50,3 +50,73 @@ test "a flush ends a command, but the literal command outlasts it" {
   expect listener.hear(lookup, "as") + listener.hear(lookup, "is") + listener.flush(lookup) == []
   expect listener.hear(lookup, "a") == [:add(:literal("a"))]
 }
+
+// With so few words and actions, generated commands often overlap.
+type Letter = a | b | c
+type Spoken = List<Letter> where 1 <= it.size <= 3
+type Kind = sign | delete | literal
+type Rows = List<(Spoken, Kind)> where it.size <= 5
+type Phrase = List<Letter> where it.size <= 12
+type Speech = List<Phrase> where it.size <= 6
+
+fn words_of(letters: [Letter]) -> List<Text> { letters.map(letter => copy letter.name) }
+
+fn is_refused(rows: Rows) -> Bool {
+  any i, (first, kind) in rows {
+    any j, (second, _) in rows {
+      i != j and (second == first or (kind == :literal and second.first_items(first.size) == first))
+    }
+  }
+}
+
+// A plain model, which sees all that's said between two long pauses at once.
+fn read_at_once(rows: Rows, letters: [Letter], edit is_literal: Bool) -> List<Edit> {
+  var edits = List<Edit>(), at = 0
+  while at < letters.size {
+    found = rows.filter(row => letters[at..].first_items(row.0.size) == row.0)
+    if not is_literal and found.max_by(row => row.0.size) is some((spoken, kind)) {
+      match kind {
+        :sign => edits.push(:add(:mark(sign(words_of(spoken).join("")))))
+        :delete => edits.push(:delete_phrase)
+        :literal => is_literal = true
+      }
+
+      at += spoken.size
+    } else {
+      edits.push(
+        :add(if is_literal { :literal(letters[at].name) } else { :word(letters[at].name) })
+      )
+      is_literal = false
+      at += 1
+    }
+  }
+
+  edits
+}
+
+test "words that arrive one by one are read as a plain model reads them, with any table" (
+  rows: Rows,
+  speech: Speech,
+) {
+  spoken_commands = rows.map(((spoken, kind)) => Command {
+    spoken: words_of(spoken).join(" ").upper_ascii(),
+    action: match kind {
+      :sign => :write(sign(words_of(spoken).join("")))
+      :delete => :delete_phrase
+      :literal => :literal
+    },
+  })
+
+  lookup = CommandTable.new(spoken_commands) catch _ {
+    expect is_refused(rows)
+    return
+  }
+
+  expect not is_refused(rows)
+  var listener = Listener.new(), is_literal = false
+  for letters in speech {
+    var edits = List<Edit>()
+    for word in words_of(letters) { edits.append(listener.hear(lookup, word)) }
+    expect edits + listener.flush(lookup) == read_at_once(rows, letters, edit is_literal)
+  }
+}
