@@ -26,4 +26,7 @@ test "no command may start with the literal command" {
 
 test "a refusal names the command" {
   expect "{BadCommand.repeated("cap")}" == "the command \"cap\" is in the table twice"
+  expect "{BadCommand.blank}" == "a command has no words"
+  expect "{BadCommand.starts_with_literal("literal x")}"
+    == "the command \"literal x\" starts with the literal command"
 }

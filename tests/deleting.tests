@@ -32,6 +32,15 @@ test "a delete undoes the phrase's effect on capitals and spaces" {
   expect written("done period | next | scratch that then") == "Done. Then"
 }
 
+test "a phrase that had only a command counts as a phrase" {
+  expect written("keep this | all caps | scratch that too") == "Keep this too"
+}
+
+test "a delete is heard straight after the first word of another command" {
+  expect written("keep | good question scratch that") == "Keep"
+  expect written("keep | scratch scratch that") == "Keep"
+}
+
 test "what follows a delete is a phrase of its own" {
   expect written("a | b scratch that c scratch that") == "A"
 }

@@ -16,6 +16,12 @@ test "the NATO alphabet" {
     == "abcdefghijklmnopqrstuvwxyz"
 }
 
+test "the words that a recognizer takes a letter's name for" {
+  expect spelled("alpha be bee sea see dee gee eye juliet jay kay pea cue queue are")
+    == "abbccdgijjkpqqr"
+  expect spelled("tea tee you whisky xray ex why zed zee point") == "ttuwxxyzz."
+}
+
 test "numbers, symbols and spaces" {
   expect spelled("b twenty one zero five space x") == "b2105 x"
   expect spelled("j underscore o plus two at example dot com") == "j_o+2@example.com"

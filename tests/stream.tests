@@ -47,6 +47,12 @@ test "the literal command outlasts a commit" {
   expect session.text() == "A comma"
 }
 
+test "a literal word is a word among several that are heard at once" {
+  var session = after("say")
+  session.hear("twenty literal five literal\u{a0}comma i’m literal scratch that")
+  expect session.text() == "Say 20 five comma I’m scratch that"
+}
+
 test "a phrase is committed when it's no longer among the latest" {
   var session = after("a b | c | d |")
   expect (session.committed, session.provisional()) == ("", "A b c d")
