@@ -53,7 +53,7 @@ pub fn digit_string(words: [Text], at: Size) -> Figure? {
   with_decimals_and_unit(words, at, end, :joined(digits))
 }
 
-// Finishes a number whose whole part ends at `at`.
+// Finishes a number whose whole part runs from `start` to `at`.
 fn with_decimals_and_unit(words: [Text], start: Size, at: Size, whole: Whole) -> Figure {
   proved require start < at <= words.size and whole.is_said_by(words[start..at])
   claim at <= result.end <= words.size and result.kept_words == 0
@@ -71,7 +71,6 @@ fn with_decimals_and_unit(words: [Text], start: Size, at: Size, whole: Whole) ->
     }
 
     major = whole.written(is_money: true)
-    prove english.says_whole(words[start..at], major)
     text = "{sign}{major}{minor}"
     proof english.is_amount(words, start, at, end, money_end, major, text)
     return Figure { text, end: money_end }
@@ -79,17 +78,13 @@ fn with_decimals_and_unit(words: [Text], start: Size, at: Size, whole: Whole) ->
 
   shown = whole.written(is_money: false)
   prove english.says_whole(words[start..at], shown)
-  spec before_point = shown
   digits = shown + fraction
-  figure = match (word_at(words, end), word_at(words, end + 1)) {
+  match (word_at(words, end), word_at(words, end + 1)) {
     ("percent", _) => Figure { text: "{digits}%", end: end + 1 }
     ("per", "cent") => Figure { text: "{digits}%", end: end + 2 }
     ("cent" | "cents", _) => Figure { text: "{digits} {words[end]}", end: end + 1 }
     else => Figure { text: digits, end, floor: positive_floor(whole, after_point) }
   }
-
-  proof english.is_amount(words, start, at, end, figure.end, before_point, figure.text else "")
-  figure
 }
 
 spec fn Whole.is_said_by(self, said: [Text]) -> Bool {
@@ -171,7 +166,6 @@ fn ordinal(words: [Text], start: Size, number: Number) -> Figure? {
   (units, suffix) = try ordinal_units(word)
   digits = plain(number.value + units)
   prove english.shows(digits, number.value + units)
-  prove words[start..end][..end - start - 1] == words[start..number.end]
   Figure { text: "{digits}{suffix}", end }
 }
 

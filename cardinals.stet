@@ -79,7 +79,6 @@ pub fn digit_run(words: [Text], at: Size) -> (Text, Size) {
   var text = "", end = at
   while end < words.size {
     invariant end == at + text.size
-    invariant if at <= words.size { end <= words.size and english.digits(words[at..end]) == text }
 
     text.add_int(digit(words[end]) else break)
     end += 1
@@ -111,8 +110,6 @@ pub fn joined_by_oh(words: [Text], at: Size) -> (Text, Size)? {
   if first.value < 10 or word_at(words, first.end) != "oh" { return none }
 
   (text, end) = digits_before_number(words, first.end)
-  prove words[at..end][..first.end - at] == words[at..first.end]
-  prove words[at..end][first.end - at..] == words[first.end..end]
   if end - first.end >= 2 { ("{first.value}{text}", end) } else { none }
 }
 
@@ -125,7 +122,6 @@ fn digits_before_number(words: [Text], at: Size) -> (Text, Size) {
 
   var (text, end) = digit_run(words, at)
   if end > at and not text.ends_with("0") and multiplier(word_at(words, end)) is not none {
-    prove '0' <= text[text.size - 1] <= '9'
     _ = text.pop()
     end -= 1
   }
@@ -218,7 +214,6 @@ pub fn whole(words: [Text], at: Size) -> Number? {
         )
       }
 
-      prove english.says_count(words[at..part.end + 1], number.value + part.value * scale.value)
       number = Number { value: number.value + part.value * scale.value, end: part.end + 1 }
       room = scale.value
       next = after_scale(words, number.end).map(first => hundreds(words, first))

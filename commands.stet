@@ -93,17 +93,6 @@ pub fn CommandTable.new(commands: [Command]) -> CommandTable fails BadCommand {
 
   var actions = Map<Text, Action>(), beginnings = Set<Text>()
   for at, command in commands {
-    invariant every known, action in actions {
-      any earlier in commands[..at] {
-        known == key_of(unicode.words(earlier.spoken)) and action == earlier.action
-      }
-    }
-
-    invariant every earlier in commands[..at] {
-      fits_in_text(key_of(unicode.words(earlier.spoken)))
-        and actions.get(key_of(unicode.words(earlier.spoken))) == earlier.action
-    }
-
     invariant every earlier in commands[..at] {
       every size in 1..unicode.words(earlier.spoken).size {
         has_key(beginnings, key_of(unicode.words(earlier.spoken)[..size]))
@@ -111,7 +100,6 @@ pub fn CommandTable.new(commands: [Command]) -> CommandTable fails BadCommand {
     }
 
     words: List<Text> = unicode.words(command.spoken).map(word => copy word)
-    prove words == unicode.words(command.spoken)
     if words.is_empty() { fail :blank }
     if actions.has(key(words)) { fail :repeated(command.spoken) }
     actions[key(words)] = command.action
@@ -187,8 +175,4 @@ pub spec fn CommandTable.finds_delete(self, words: [[u8]]) -> Bool {
 pub proof fn delete_is_still_found(commands: CommandTable, words: [[u8]], start: Int, end: Int) {
   require 0 <= start <= end <= words.size
   claim if commands.finds_delete(words[start..end]) { commands.finds_delete(words) }
-
-  prove every i in 0..end - start {
-    every j in i + 1..end - start + 1 { words[start..end][i..j] == words[start + i..start + j] }
-  }
 }

@@ -62,6 +62,8 @@ pub fn Dictation.new(spoken_commands: [Command], settings: Settings = Settings {
   }
 
   claim if succeeds { result.long_pause == settings.long_pause }
+
+  // It knows each of the commands.
   claim if succeeds {
     every command in spoken_commands {
       result.commands.knows(unicode.words(command.spoken), command.action)
@@ -97,14 +99,12 @@ pub fn Dictation.hear(edit self, words: Str) {
 
   // The word after the literal command is written as that word.
   claim if old @listener.expects_literal and said is [word] { @has_written(word, old self) }
+
+  // Only a delete command takes back what's settled.
   claim @goes_on_from(old self, said)
 
-  proof nothing_said(self)
   for at, word in unicode.words(words) {
-    invariant @goes_on_from(old self, said[..at])
     invariant if at == 0 { identical(self, old self) }
-    invariant if at == 1 and old @listener.expects_literal { @has_written(said[0], old self) }
-    invariant identical(@commands, old @commands)
     invariant if (old self).is_ready() and @commands.knows(said, :delete_phrase) {
       if at < said.size or @commands.begins(said) {
         @is_waiting_on(said[..at], old self)
@@ -124,7 +124,6 @@ pub fn Dictation.hear(edit self, words: Str) {
     spec before = self
     @hear_word(word)
     proof goes_on_again(old self, said[..at], before, [word], self)
-    prove said[..at] + [word] == said[..at + 1]
   }
 }
 
@@ -143,11 +142,6 @@ fn Dictation.hear_word(edit self, word: Str) {
   @silence = 0s
   pushed_out = @draft.apply(@listener.hear(@commands, word))
   proof draft.still_follows(@committed, old @draft, pushed_out, @draft)
-  proof if old @listener.expects_literal {
-    writer.adds_word_after(@committed, (old @draft).text(), pushed_out + @draft.text(), word)
-  }
-
-  prove @committed + pushed_out + @draft.text() == @committed + (pushed_out + @draft.text())
   @committed.add(pushed_out)
 }
 
@@ -172,7 +166,6 @@ pub fn Dictation.pause(edit self, length: Duration) {
 
   claim @goes_on_from(old self, [])
 
-  proof nothing_said(self)
   if length > 0s { @silence += length }
   if @silence >= @long_pause { @end_phrase() }
 }
@@ -192,9 +185,7 @@ pub fn Dictation.commit(edit self) {
 
   @end_phrase()
   spec ended = self
-  tail = @draft.commit()
-  proof draft.still_follows(@committed, ended.draft, tail, @draft)
-  @committed.add(tail)
+  @committed.add(@draft.commit())
   proof goes_on_again(old self, [], ended, [], self)
 }
 
@@ -221,14 +212,10 @@ fn Dictation.end_phrase(edit self) {
   claim @goes_on_from(old self, [])
   claim @committed + @draft.text() == old @committed + (old self).provisional()
 
-  edits = @listener.flush(@commands)
-  prove old @listener.waiting + [] == old @listener.waiting
-  prove if edits.has(:delete_phrase) { @commands.finds_delete(old @listener.waiting) }
-  pushed_out = @draft.apply(edits)
+  pushed_out = @draft.apply(@listener.flush(@commands))
   proof draft.still_follows(@committed, old @draft, pushed_out, @draft)
   @committed.add(pushed_out)
   spec flushed = self
   @draft.end_phrase()
-  proof draft.still_follows(@committed, flushed.draft, [], @draft)
   proof goes_on_again(old self, [], flushed, [], self)
 }

@@ -35,7 +35,6 @@ pub fn Draft.apply(edit self, take edits: List<Edit>) -> Text {
   claim if not (old edits).has(:delete_phrase) { @only_adds(result, old self) }
 
   var text = ""
-  proof nothing_added(self)
   for at, change in take edits {
     invariant if at == 0 { text == "" and identical(self, old self) }
     invariant if at == 1 and (old edits)[0] is :delete_phrase {
@@ -45,9 +44,6 @@ pub fn Draft.apply(edit self, take edits: List<Edit>) -> Text {
     invariant if at == 1 and (old edits)[0] is :add(:literal(word)) {
       @ends_with_literal(word) and @has_written(word, text, old self)
     }
-
-    invariant @has_committed(text, old self)
-    invariant if not (old edits)[..at].has(:delete_phrase) { @only_adds(text, old self) }
 
     spec before = self
     spec earlier = text
@@ -86,7 +82,6 @@ fn Draft.add(edit self, take token: Token) -> Text {
 
   claim @is_with_token(old token, result, old self)
 
-  proof nothing_added(self)
   if @is_open {
     @phrases[@phrases.size - 1].push(token)
     return ""
@@ -108,8 +103,8 @@ fn Draft.delete_phrase(edit self) {
 
 pub fn Draft.end_phrase(edit self) {
   claim identical(self, Draft { ..old self, is_open: false })
-  claim @only_adds([], old self) by { phrase_ended(old self) }
-  claim @has_committed([], old self) by { nothing_added(old self) }
+  claim @only_adds([], old self)
+  claim @has_committed([], old self)
 
   @is_open = false
 }
@@ -118,14 +113,12 @@ pub fn Draft.end_phrase(edit self) {
 pub fn Draft.commit(edit self) -> Text {
   claim result == (old self).text()
   claim @phrases.is_empty() and not @is_open
-  claim @has_committed(result, old self) by { writer.phrases_carry_on(old @writer, old @phrases) }
+  claim @has_committed(result, old self)
   claim @only_adds(result, old self) by { phrase_ended(old self) }
 
   var text = ""
   for at, phrase in @phrases {
-    invariant text == (old @writer).phrases(@phrases[..at]).text
     invariant @writer == (old @writer).phrases(@phrases[..at]).writer
-    invariant @writer.is_between_phrases()
 
     text.add(@writer.write_phrase(phrase))
   }
@@ -138,13 +131,3 @@ pub fn Draft.commit(edit self) -> Text {
 pub spec fn Draft.ends_with_literal(self, word: Str) -> Bool {
   @phrases.last() is some(phrase) and phrase.last() is some(:literal(last)) and last == word
 }
-
-pub spec fn Draft.text(self) -> [u8] { @writer.phrases(@phrases).text }
-
-pub spec fn Draft.is_without_last_phrase(self, before: Draft) -> Bool {
-  @phrases == before.phrases[..max(before.phrases.size - 1, 0)]
-    and not @is_open
-    and identical(@writer, before.writer)
-}
-
-pub spec fn Draft.has_same_writer(self, other: Draft) -> Bool { identical(@writer, other.writer) }

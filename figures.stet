@@ -20,8 +20,6 @@ pub fn rewrite(spoken: [Text]) -> List<Text> {
 
     // Most words start no number, and needn't be tried against each reading.
     if not is_numeral(words[at]) and words[at] != "a" {
-      proof english.words_kept(written, spoken, words, at, at + 1)
-      prove spoken[at..at + 1] == [spoken[at]]
       written.push(spoken[at])
       at += 1
       continue
@@ -31,11 +29,8 @@ pub fn rewrite(spoken: [Text]) -> List<Text> {
       else figure_at(words, at)
       else Figure { text: none, end: at + 1 }
     if figure.text is some(text) {
-      proof english.figure_written(written, spoken, words, at, figure.end - figure.kept_words, text)
       written.push(text)
       proof english.words_kept(written, spoken, words, figure.end - figure.kept_words, figure.end)
-      prove spoken[..figure.end].last_items(figure.kept_words)
-        == spoken[figure.end - figure.kept_words..figure.end]
       written.extend(spoken[..figure.end].last_items(figure.kept_words))
     } else {
       proof english.words_kept(written, spoken, words, at, figure.end)

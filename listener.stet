@@ -52,8 +52,6 @@ fn Listener.settle(edit self, commands: CommandTable, more_may_come: Bool) -> Li
   var edits = List<Edit>()
   while not @waiting.is_empty() {
     invariant @waiting.size <= words.size and @waiting == words[words.size - @waiting.size..]
-    invariant if not old @expects_literal { @has_read(commands, words, edits) }
-    invariant if edits.has(:delete_phrase) { commands.finds_delete(words) }
     invariant if @waiting.size == words.size {
       edits.is_empty() and identical(self, old self)
     } else {
@@ -61,7 +59,6 @@ fn Listener.settle(edit self, commands: CommandTable, more_may_come: Bool) -> Li
     }
 
     spec at = words.size - @waiting.size
-    spec earlier = edits
     prove every end in at..words.size + 1 { words[at..end] == @waiting[..end - at] }
     if more_may_come and commands.could_continue(@waiting) {
       break
@@ -84,7 +81,6 @@ fn Listener.settle(edit self, commands: CommandTable, more_may_come: Bool) -> Li
     }
 
     proof if not @expects_literal {
-      prove edits[..edits.size - 1] == earlier
       one_more_edit(commands, words, at, words.size - @waiting.size, edits)
     }
   }

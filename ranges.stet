@@ -40,7 +40,6 @@ pub fn Range.second(self, words: [Text], at: Size) -> Figure? {
     }
 
     proof english.without_multiplier(words[at..lead.end], lead.value)
-    prove words[at..lead.end][..lead.end - at - 1] == words[at..lead.end - 1]
     lead = Number { value: lead.value / multiplier, end: lead.end - 1 }
     if lead.value > @floor { shown = lead }
   }

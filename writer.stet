@@ -52,6 +52,7 @@ pub fn Writer.new() -> Writer { Writer {} }
 
 // Returns the text that the phrase adds.
 pub fn Writer.write_phrase(edit self, phrase: [Token]) -> Text {
+  // proofs/writer.stet follows this function step by step, so change the two together.
   spec written = (old self).phrase(phrase)
   claim result == written.text and self == written.writer
   claim @is_between_phrases()
@@ -82,7 +83,6 @@ pub fn Writer.write_phrase(edit self, phrase: [Token]) -> Text {
     }
   }
 
-  prove phrase[..phrase.size] == phrase
   spec all = (old self).tokens(phrase)
   prove self == all.writer and run == all.run and text == all.text
   text.add(@write_run(run))
@@ -99,23 +99,16 @@ fn Writer.write_run(edit self, words: [Text]) -> Text {
 
   var text = ""
   if @mode == :words {
-    rewritten = figures.rewrite(words)
-    for at, word in rewritten {
-      invariant shows_words(text, rewritten[..at])
-      invariant carries_on(old self, text, self)
-
+    for word in figures.rewrite(words) {
       spec before = text
       text.add(@write_word(word, is_pronoun_i(word)))
       prove text.bytes[..before.size] == before and shows_word(text.bytes[before.size..], word)
-      prove rewritten[..at + 1][..at] == rewritten[..at]
     }
 
     return text
   }
 
   for piece in spelling.pieces(words) {
-    invariant carries_on(old self, text, self)
-
     match piece {
       :letters(letters) => text.add(@write_letters(letters))
       :symbol(symbol) => text.add(@place(symbol, :joining))

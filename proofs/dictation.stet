@@ -1,5 +1,90 @@
-// Rules that take several calls. Each is a function that makes those calls, and that nothing runs.
+// The rules of SPEC.md that take several calls. Each is a function that makes those calls on any
+// session, and claims what comes of them. They're proved, and nothing runs them.
 part of dictation
+
+// Saying a delete command takes back the last provisional phrase and nothing else.
+internal fn say_delete(edit session: Dictation, command: Str) {
+  proved require session.is_ready()
+    and session.commands.knows(unicode.words(command), :delete_phrase)
+  claim session.has_deleted(old session)
+
+  session.hear(command)
+  session.pause(session.long_pause)
+}
+
+// Only a delete changes the text before a long pause, so no number there takes in a later word.
+// And no digit is written straight after one from before the pause. Returns the text at the pause,
+// and after the calls.
+internal fn go_on_after_long_pause(edit session: Dictation, calls: [Call]) -> (Text, Text) {
+  spec before = result.0
+  spec after = result.1.bytes
+  claim if not session.commands.finds_delete(words_in(calls)) {
+    after.starts_with(before)
+      and not (ends_with_digit(before) and starts_with_digit(after[before.size..]))
+  }
+
+  session.pause(session.long_pause)
+  spec paused = session
+  first = session.text()
+  second = text_after(edit session, calls)
+  proof draft.ends_at_pause(paused.committed, paused.draft)
+
+  (first, second)
+}
+
+// The word after the literal command adds just that word to the text, however long the speaker
+// waits, and only a delete changes it afterward. Returns the text before the command, after the
+// word, and after the later calls.
+internal fn say_literal(
+  edit session: Dictation,
+  command: Str,
+  wait: Duration,
+  commits: Bool,
+  word: Str,
+  later: [Call],
+) -> (Text, Text, Text) {
+  spec commands = (old session).commands
+  proved require session.is_ready() and session.commands.knows(unicode.words(command), :literal)
+  proved require not session.commands.begins(unicode.words(command))
+  proved require unicode.words(word) == [word]
+  claim adds_word(result.0, result.1, word)
+  claim if not commands.finds_delete(words_in(later)) { result.2.starts_with(result.1) }
+
+  before = session.text()
+  session.hear(command)
+  session.pause(wait)
+  prove before == session.committed + session.draft.text()
+  if commits { session.commit() }
+  session.hear(word)
+  with_word = session.text()
+  prove with_word == session.settled().text
+  prove session.listener.waiting + words_in(later) == words_in(later)
+  (before, with_word, text_after(edit session, later))
+}
+
+internal type Call = hear(Text) | pause(Duration) | commit
+
+// Makes any calls, and returns the text that they lead to.
+fn text_after(edit session: Dictation, calls: [Call]) -> Text {
+  claim session.goes_on_from(old session, words_in(calls))
+  claim result == session.settled().text
+
+  for at, call in calls {
+    spec before = session
+    match call {
+      :hear(words) => session.hear(words)
+      :pause(length) => session.pause(length)
+      :commit => session.commit()
+    }
+
+    spec said = if call is :hear(words) { unicode.words(words) } else { [] }
+    proof goes_on_again(old session, words_in(calls[..at]), before, said, session)
+  }
+
+  text = session.text()
+  session.commit()
+  text
+}
 
 // No command is half said, and no literal command is waiting for its word.
 spec fn Dictation.is_ready(self) -> Bool {
@@ -31,22 +116,13 @@ spec fn Dictation.has_written(self, word: Str, before: Dictation) -> Bool {
     and @settled().text == text
 }
 
+// Whether these words had their effect, if they're a delete command or the literal command.
 spec fn Dictation.obeys(self, words: [[u8]], before: Dictation) -> Bool {
   match @commands.meaning(words) {
     some(:delete_phrase) => @has_deleted(before)
     some(:literal) => @has_armed_literal(before)
     else => true
   }
-}
-
-// Saying a delete command takes back the last provisional phrase and nothing else.
-internal fn say_delete(edit session: Dictation, command: Str) {
-  proved require session.is_ready()
-    and session.commands.knows(unicode.words(command), :delete_phrase)
-  claim session.has_deleted(old session)
-
-  session.hear(command)
-  session.pause(session.long_pause)
 }
 
 // The text that only a delete can change.
@@ -63,112 +139,20 @@ spec fn Dictation.goes_on_from(self, before: Dictation, said: [[u8]]) -> Bool {
     and (@commands.finds_delete(words) or @settled().continues(before.settled()))
 }
 
-proof fn nothing_said(session: Dictation) {
-  claim session.goes_on_from(session, [])
-
-  writer.continues_itself(session.settled(), session.settled())
-}
-
 proof fn goes_on_again(a: Dictation, first: [[u8]], b: Dictation, second: [[u8]], c: Dictation) {
   require b.goes_on_from(a, first), c.goes_on_from(b, second)
   claim c.goes_on_from(a, first + second)
 
   words = a.listener.waiting + (first + second)
   middle = a.listener.waiting.size + first.size
-  prove words[0..middle] == a.listener.waiting + first
   prove words[middle - b.listener.waiting.size..words.size] == b.listener.waiting + second
-  commands.delete_is_still_found(a.commands, words, 0, middle)
   commands.delete_is_still_found(a.commands, words, middle - b.listener.waiting.size, words.size)
   if not a.commands.finds_delete(words) {
     writer.continues_twice(a.settled(), b.settled(), c.settled())
   }
 }
 
-internal type Call = hear(Text) | pause(Duration) | commit
-
 spec fn words_in(calls: [Call]) -> [[u8]] {
   last = calls.last() else return []
   words_in(calls[..calls.size - 1]) + if last is :hear(words) { unicode.words(words) } else { [] }
-}
-
-// Makes any calls, and returns the text that they lead to.
-fn text_after(edit session: Dictation, calls: [Call]) -> Text {
-  claim session.goes_on_from(old session, words_in(calls))
-  claim result == session.settled().text
-
-  proof nothing_said(session)
-  for at, call in calls {
-    invariant session.goes_on_from(old session, words_in(calls[..at]))
-
-    spec before = session
-    match call {
-      :hear(words) => session.hear(words)
-      :pause(length) => session.pause(length)
-      :commit => session.commit()
-    }
-
-    spec said = if call is :hear(words) { unicode.words(words) } else { [] }
-    proof goes_on_again(old session, words_in(calls[..at]), before, said, session)
-  }
-
-  text = session.text()
-  spec before = session
-  session.commit()
-  proof goes_on_again(old session, words_in(calls), before, [], session)
-  text
-}
-
-// Only a delete changes the text before a long pause, so no number there takes in a later word.
-// And no digit is written straight after one from before the pause.
-internal fn go_on_after_long_pause(edit session: Dictation, calls: [Call]) -> (Text, Text) {
-  spec before = result.0
-  spec after = result.1.bytes
-  claim if not session.commands.finds_delete(words_in(calls)) {
-    after.starts_with(before)
-      and not (ends_with_digit(before) and starts_with_digit(after[before.size..]))
-  }
-
-  session.pause(session.long_pause)
-  spec paused = session
-  first = session.text()
-  prove first == paused.settled().text
-  second = text_after(edit session, calls)
-  proof draft.ends_at_pause(paused.committed, paused.draft)
-  prove paused.listener.waiting + words_in(calls) == words_in(calls)
-  proof if not session.commands.finds_delete(words_in(calls)) {
-    writer.keeps_digits_apart(paused.settled(), session.settled())
-  }
-
-  (first, second)
-}
-
-// The word after the literal command adds just that word to the text, however long the speaker
-// waits, and only a delete changes it afterward.
-internal fn say_literal(
-  edit session: Dictation,
-  command: Str,
-  wait: Duration,
-  commits: Bool,
-  word: Str,
-  later: [Call],
-) -> (Text, Text, Text) {
-  spec commands = (old session).commands
-  proved require session.is_ready() and session.commands.knows(unicode.words(command), :literal)
-  proved require not session.commands.begins(unicode.words(command))
-  proved require unicode.words(word) == [word]
-  claim adds_word(result.0, result.1, word)
-  claim if not commands.finds_delete(words_in(later)) { result.2.starts_with(result.1) }
-
-  before = session.text()
-  session.hear(command)
-  prove before == session.committed + session.draft.text()
-  session.pause(wait)
-  prove before == session.committed + session.draft.text()
-  if commits { session.commit() }
-  prove before == session.committed + session.draft.text()
-  session.hear(word)
-  with_word = session.text()
-  prove with_word == session.settled().text
-  prove session.listener.waiting + words_in(later) == words_in(later)
-  (before, with_word, text_after(edit session, later))
 }

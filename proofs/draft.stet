@@ -1,6 +1,16 @@
 // What an edit does to a draft's text.
 part of draft
 
+pub spec fn Draft.text(self) -> [u8] { @writer.phrases(@phrases).text }
+
+pub spec fn Draft.is_without_last_phrase(self, before: Draft) -> Bool {
+  @phrases == before.phrases[..max(before.phrases.size - 1, 0)]
+    and not @is_open
+    and identical(@writer, before.writer)
+}
+
+pub spec fn Draft.has_same_writer(self, other: Draft) -> Bool { identical(@writer, other.writer) }
+
 // The text that only a delete can change. That's all but the plain words at the end of an open
 // phrase, which may yet be part of a longer number.
 pub spec fn Draft.settled(self) -> Written {
@@ -14,10 +24,12 @@ pub spec fn Draft.only_adds(self, committed: [u8], before: Draft) -> Bool {
   @settled().after(committed).continues(before.settled())
 }
 
+// Whether the writer kept track of digits while it wrote this text for good.
 pub spec fn Draft.has_committed(self, text: [u8], before: Draft) -> Bool {
   carries_on(before.writer, text, @writer)
 }
 
+// Whether the writer knows how the committed text ends.
 pub spec fn Draft.follows(self, committed: [u8]) -> Bool { @writer.knows_end_of(committed) }
 
 // Whether the text has gained just this word, and all of it is settled.
@@ -47,12 +59,6 @@ spec fn Draft.is_with_token(self, token: Token, committed: [u8], before: Draft) 
     and @phrases == before.phrases[1..] + [[token]]
 }
 
-pub proof fn nothing_added(draft: Draft) {
-  claim draft.only_adds([], draft) and draft.has_committed([], draft)
-
-  writer.continues_itself(draft.settled(), draft.settled().after([]))
-}
-
 proof fn added_again(a: Draft, first: [u8], b: Draft, second: [u8], c: Draft) {
   require b.has_committed(first, a), c.has_committed(second, b), c.only_adds(second, b)
   claim c.has_committed(first + second, a)
@@ -61,8 +67,6 @@ proof fn added_again(a: Draft, first: [u8], b: Draft, second: [u8], c: Draft) {
   writer.carries_on_again(a.writer, first, b.writer, second, c.writer)
   if b.only_adds(first, a) {
     writer.continues_after(first, b.settled(), c.settled().after(second))
-    prove c.settled().after(second).after(first).text == c.settled().after(first + second).text
-    writer.continues_twice(a.settled(), b.settled().after(first), c.settled().after(first + second))
   }
 }
 
@@ -74,16 +78,11 @@ proof fn token_added(before: Draft, token: Token, committed: [u8], after: Draft)
     before.phrases[..before.phrases.size - if before.is_open { 1 } else { 0 }]
   )
   tokens = after.phrases[after.phrases.size - 1]
-  earlier = after.phrases[..after.phrases.size - 1]
   if not before.is_open and before.phrases.size > 0 {
     writer.first_phrase_comes_first(before.writer, before.phrases)
   }
 
-  prove committed + after.writer.phrases(earlier).text == ended.text
-  prove after.writer.phrases(earlier).writer == ended.writer
   old_tokens = ended.writer.tokens(tokens[..tokens.size - 1])
-  prove before.settled().text == ended.text + old_tokens.text
-    and before.settled().writer == old_tokens.writer
   writer.token_continues(ended.writer, tokens)
   writer.continues_after(ended.text, old_tokens, ended.writer.tokens(tokens))
   prove after.settled().after(committed).text == ended.writer.tokens(tokens).after(ended.text).text
@@ -91,14 +90,6 @@ proof fn token_added(before: Draft, token: Token, committed: [u8], after: Draft)
 
 pub proof fn phrase_ended(draft: Draft) {
   claim draft.writer.phrases(draft.phrases).continues(draft.settled())
-
-  if draft.is_open and draft.phrases.last() is some(last) {
-    ended = draft.writer.phrases(draft.phrases[..draft.phrases.size - 1])
-    writer.phrase_continues(ended.writer, last)
-    writer.continues_after(ended.text, ended.writer.tokens(last), ended.writer.phrase(last))
-  } else {
-    writer.continues_itself(draft.settled(), draft.settled())
-  }
 }
 
 pub proof fn still_follows(earlier: [u8], before: Draft, committed: [u8], after: Draft) {
@@ -106,13 +97,6 @@ pub proof fn still_follows(earlier: [u8], before: Draft, committed: [u8], after:
   claim after.follows(earlier + committed)
   claim if after.only_adds(committed, before) {
     after.settled().after(earlier + committed).continues(before.settled().after(earlier))
-  }
-
-  writer.knows_new_end(before.writer, earlier, committed, after.writer)
-  if after.only_adds(committed, before) {
-    writer.continues_after(earlier, before.settled(), after.settled().after(committed))
-    prove after.settled().after(committed).after(earlier).text
-      == after.settled().after(earlier + committed).text
   }
 }
 
@@ -122,7 +106,6 @@ pub proof fn ends_at_pause(committed: [u8], draft: Draft) {
   claim draft.settled().writer.is_between_phrases()
 
   writer.phrases_carry_on(draft.writer, draft.phrases)
-  writer.knows_new_end(draft.writer, committed, draft.settled().text, draft.settled().writer)
 }
 
 proof fn literal_added(before: Draft, token: Token, committed: [u8], after: Draft) {

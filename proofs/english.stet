@@ -334,11 +334,6 @@ pub proof fn is_amount(
     and unit(words[unit_at..end], unit_at > point) is some((before, after))
     and text == before + whole.bytes + decimals + after
   claim says_amount(words[at..end], text)
-
-  said = words[at..end]
-  prove said[..point - at] == words[at..point]
-  prove said[point - at..unit_at - at] == words[point..unit_at]
-  prove said[unit_at - at..] == words[unit_at..end]
 }
 
 pub proof fn is_time(words: [Text], at: Int, cut: Int, half_at: Int, end: Int, text: [u8]) {
@@ -349,11 +344,6 @@ pub proof fn is_time(words: [Text], at: Int, cut: Int, half_at: Int, end: Int, t
     and half_of_day(words[half_at..end]) is some(half)
     and text == decimal(hour) + past + half
   claim says_time(words[at..end], text)
-
-  said = words[at..end]
-  prove said[..cut - at] == words[at..cut]
-  prove said[cut - at..half_at - at] == words[cut..half_at]
-  prove said[half_at - at..] == words[half_at..end]
 }
 
 // A scale word in the middle of a number, which no run of multipliers at its end can reach.
@@ -378,25 +368,5 @@ pub proof fn words_kept(written: [Text], spoken: [Text], words: [Text], at: Int,
   claim accounts_for(written + spoken[at..end], spoken, words, end)
   decreases end - at
 
-  if at < end {
-    words_kept(written, spoken, words, at, end - 1)
-    prove (written + spoken[at..end])[..written.size + end - at - 1]
-      == written + spoken[at..end - 1]
-  }
-}
-
-pub proof fn figure_written(
-  written: [Text],
-  spoken: [Text],
-  words: [Text],
-  at: Int,
-  end: Int,
-  text: Text,
-) {
-  require 0 <= at < end <= spoken.size,
-    accounts_for(written, spoken, words, at),
-    says_figure(words, at, end, text)
-  claim accounts_for(written + [text], spoken, words, end)
-
-  prove (written + [text])[..written.size] == written
+  if at < end { words_kept(written, spoken, words, at, end - 1) }
 }

@@ -17,6 +17,7 @@ pub spec fn Writer.phrase(self, tokens: [Token]) -> Written {
   Written { text: all.text, writer: Writer { ..all.writer, ending } }
 }
 
+// A phrase so far. Its last run of plain words waits, since more may join it.
 pub spec fn Writer.tokens(self, tokens: [Token]) -> Written {
   last = tokens.last() else return Written { text: [], writer: self }
   before = @tokens(tokens[..tokens.size - 1])
@@ -31,6 +32,7 @@ pub spec fn Written.then(self, next: Written) -> Written {
   Written { ..next, text: @text + next.text }
 }
 
+// The same, with earlier text in front of it.
 pub spec fn Written.after(self, earlier: [u8]) -> Written {
   Written { ..self, text: earlier + @text }
 }
@@ -79,6 +81,10 @@ fn Writer.preview_token(self, token: Token) -> (Text, Writer) {
 // Whether the text is just this word, in some case, with or without a space before it.
 pub spec fn shows_word(text: [u8], word: Str) -> Bool {
   is_in_some_case(text, word) or (text.starts_with(" ") and is_in_some_case(text[1..], word))
+}
+
+pub spec fn adds_word(before: [u8], after: [u8], word: Str) -> Bool {
+  before.is_prefix_of(after) and shows_word(after[before.size..], word)
 }
 
 // Whether the text is just these words, in their order.
@@ -137,6 +143,7 @@ spec fn carries_ending(before: Ending, text: [u8], after: Ending) -> Bool {
 
 pub spec fn Writer.is_between_phrases(self) -> Bool { @ending != :digit }
 
+// Whether this writer would keep a digit apart from the text, if that ends with one.
 pub spec fn Writer.knows_end_of(self, text: [u8]) -> Bool {
   if ends_with_digit(text) { @ending != :other }
 }
@@ -152,41 +159,11 @@ pub spec fn Written.continues(self, earlier: Written) -> Bool {
 pub proof fn continues_twice(a: Written, b: Written, c: Written) {
   require b.continues(a), c.continues(b)
   claim c.continues(a)
-
-  prove c.text[a.text.size..] == b.text[a.text.size..] + c.text[b.text.size..]
-
-  carries_on_again(a.writer, b.text[a.text.size..], b.writer, c.text[b.text.size..], c.writer)
-}
-
-pub proof fn continues_itself(a: Written, b: Written) {
-  require a.text == b.text, a.writer == b.writer
-  claim b.continues(a)
-
-  prove b.text[a.text.size..].is_empty()
-}
-
-pub proof fn then_continues(a: Written, next: Written) {
-  require carries_on(a.writer, next.text, next.writer)
-  claim a.then(next).continues(a)
-
-  prove a.then(next).text[a.text.size..] == next.text
 }
 
 pub proof fn continues_after(earlier: [u8], a: Written, b: Written) {
   require b.continues(a)
   claim b.after(earlier).continues(a.after(earlier))
-
-  prove b.after(earlier).text[earlier.size + a.text.size..] == b.text[a.text.size..]
-}
-
-pub proof fn knows_new_end(before: Writer, earlier: [u8], text: [u8], after: Writer) {
-  require before.knows_end_of(earlier), carries_on(before, text, after)
-  claim after.knows_end_of(earlier + text)
-}
-
-pub proof fn keeps_digits_apart(a: Written, b: Written) {
-  require b.continues(a), a.writer.knows_end_of(a.text), a.writer.is_between_phrases()
-  claim not (ends_with_digit(a.text) and starts_with_digit(b.text[a.text.size..]))
 }
 
 pub proof fn carries_on_again(a: Writer, first: [u8], b: Writer, second: [u8], c: Writer) {
@@ -200,33 +177,14 @@ proof fn trimming_keeps_ends(text: [u8]) {
   claim without_separators(text).last() == core.last()
 }
 
-proof fn flush_continues(written: Written) {
-  claim written.flushed().continues(written)
-  claim carries_on(written.writer, written.writer.run(written.run).text, written.flushed().writer)
-  claim if written.run.is_empty() { written.flushed().text == written.text }
-}
-
-proof fn token_carries_on(writer: Writer, token: Token) {
-  claim carries_on(writer, writer.token(token).text, writer.token(token).writer)
-}
-
 pub proof fn token_continues(writer: Writer, tokens: [Token]) {
   require tokens.size > 0
 
   spec before = writer.tokens(tokens[..tokens.size - 1])
   claim writer.tokens(tokens).continues(before)
 
-  last = tokens[tokens.size - 1]
-  if last is :word(_) {
-    prove writer.tokens(tokens).text == before.text
-      and writer.tokens(tokens).writer == before.writer
-    continues_itself(before, writer.tokens(tokens))
-  } else {
-    flushed = before.flushed()
-    flush_continues(before)
-    token_carries_on(flushed.writer, last)
-    then_continues(flushed, flushed.writer.token(last))
-    continues_twice(before, flushed, writer.tokens(tokens))
+  if tokens[tokens.size - 1] is not :word(_) {
+    continues_twice(before, before.flushed(), writer.tokens(tokens))
   }
 }
 
@@ -236,17 +194,7 @@ pub proof fn tokens_carry_on(writer: Writer, tokens: [Token]) {
   if tokens.size > 0 {
     tokens_carry_on(writer, tokens[..tokens.size - 1])
     token_continues(writer, tokens)
-    both_carry_on(writer, writer.tokens(tokens[..tokens.size - 1]), writer.tokens(tokens))
   }
-}
-
-proof fn both_carry_on(writer: Writer, a: Written, b: Written) {
-  require carries_on(writer, a.text, a.writer), b.continues(a)
-  claim carries_on(writer, b.text, b.writer)
-
-  prove b.text == a.text + b.text[a.text.size..]
-
-  carries_on_again(writer, a.text, a.writer, b.text[a.text.size..], b.writer)
 }
 
 pub proof fn phrase_continues(writer: Writer, tokens: [Token]) {
@@ -254,10 +202,7 @@ pub proof fn phrase_continues(writer: Writer, tokens: [Token]) {
   claim phrase.continues(writer.tokens(tokens))
   claim carries_on(writer, phrase.text, phrase.writer) and phrase.writer.is_between_phrases()
 
-  flush_continues(writer.tokens(tokens))
-  continues_twice(writer.tokens(tokens), writer.tokens(tokens).flushed(), phrase)
   tokens_carry_on(writer, tokens)
-  both_carry_on(writer, writer.tokens(tokens), phrase)
 }
 
 pub proof fn phrases_carry_on(writer: Writer, phrases: [List<Token>]) {
@@ -269,14 +214,10 @@ pub proof fn phrases_carry_on(writer: Writer, phrases: [List<Token>]) {
     phrases_carry_on(writer, phrases[..phrases.size - 1])
     before = writer.phrases(phrases[..phrases.size - 1])
     phrase_continues(before.writer, last)
-    next = before.writer.phrase(last)
-    prove all.text == before.text + next.text and all.writer == next.writer
-    prove carries_on(writer, before.text, before.writer)
-    prove carries_on(before.writer, next.text, next.writer)
-    carries_on_again(writer, before.text, before.writer, next.text, next.writer)
   }
 }
 
+// So committing the oldest phrase doesn't change the text as a whole.
 pub proof fn first_phrase_comes_first(writer: Writer, phrases: [List<Token>]) {
   require phrases.size > 0
 
@@ -296,28 +237,11 @@ pub proof fn literal_adds_word(writer: Writer, tokens: [Token], word: Str) {
   spec before = writer.phrase(tokens[..tokens.size - 1]).text
   claim adds_word(before, writer.phrase(tokens).text, word)
   claim writer.phrase(tokens).text == writer.tokens(tokens).text
-
-  flushed = writer.tokens(tokens[..tokens.size - 1]).flushed()
-  literal = flushed.writer.token(tokens[tokens.size - 1])
-  prove shows_word(literal.text, word)
-  flush_continues(writer.tokens(tokens))
-  prove writer.phrase(tokens).text == before + literal.text
-  prove (before + literal.text)[before.size..] == literal.text
 }
 
-pub spec fn adds_word(before: [u8], after: [u8], word: Str) -> Bool {
-  before.is_prefix_of(after) and shows_word(after[before.size..], word)
-}
-
-pub proof fn empty_phrase_is_blank(writer: Writer) {
-  claim writer.phrase([]).text.is_empty()
-
-  flush_continues(writer.tokens([]))
-}
+pub proof fn empty_phrase_is_blank(writer: Writer) { claim writer.phrase([]).text.is_empty() }
 
 pub proof fn adds_word_after(earlier: [u8], before: [u8], after: [u8], word: Str) {
   require adds_word(before, after, word)
   claim adds_word(earlier + before, earlier + after, word)
-
-  prove (earlier + after)[earlier.size + before.size..] == after[before.size..]
 }
