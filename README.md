@@ -90,16 +90,59 @@ literal twenties" is "15 twenties".
 NOTES.md says how words with two readings are settled.
 
 ## What's proved
+These hold for any words, pauses, settings and table of commands.
+
+**The text**
 - Committed text never changes, whatever is called.
-- A delete removes the last provisional phrase and no other, and nothing if there is none.
-  Recognizing the command is only tested.
-- Once the literal command has been recognized, the next word is stored as a literal, even after
-  pauses and commits. That a literal is then written as that word is only tested.
-- A long pause ends the phrase, and a phrase that has ended never gets another word. That numbers in
-  different phrases stay apart in the text is only tested.
+- A commit adds exactly the provisional tail, and a pause leaves the text as it is.
+
+**Deletes**
+- Hearing a delete command removes the last provisional phrase and no other, and nothing if there is
+  none. If a longer command starts with the same words, it does so at a long pause that follows.
+- Unless the words of a delete command are said, no text is taken back. Only the plain words at the
+  end of the current phrase can change, as "200 and" becomes "206".
+
+**The literal command**
+- The next word adds just that word to the text, even after a pause or a commit. Its case may change,
+  and it may get a space before it. Only a delete changes it afterward.
+- This takes it that no longer command starts with the literal command. That such a table is refused
+  is only tested.
+
+Both commands are proved from a point where no other is half said. One that comes straight after
+the start of another, as in "question scratch that", is proved to be recognized, and its effect is
+only tested.
+
+**Long pauses**
+- Until a delete command is said, the text before a long pause stays as it is, so no number there
+  takes in a later word. No later digit is joined to it either, even across periods, commas or colons.
+- A phrase that has ended never gets another word, even after a delete. That digits stay apart in
+  the text after a delete is only tested.
+
+**Numbers and words,** outside spelling mode
+- Each figure has the value of the words that it replaces. That covers whole numbers, rows of digits,
+  decimals, money with cents, percentages, ordinals, times, years, decades and the ends of a range.
+  proofs/english.stet says what the words mean, and shares nothing with the code.
+- Reading numbers loses, adds and moves no word: each comes out as it was said, or as part of one
+  figure. The words and figures are then written in that order, with at most their case changed.
+- Before that, each word is taken as a plain word, a literal or part of the longest command that
+  starts there among the words heard so far.
+- These stages are proved one by one, and that they fit together is only tested. So is which words
+  make up a figure: code that wrote "twenty five" as "20 5", or left it in words, would meet the
+  claims.
+
+**Safety**
 - No words or pauses can cause an overflow, an index out of range or an endless loop.
 
-The rest is only tested: spacing, capitals, spelling, the values of numbers, ranges and decades, and
-that the tail is what a commit would add. The tests use examples, generated speech, generated ranges
-and rows of digits, a plain model of phrases and deletes, every decade, and every whole number up to
-20,000.
+The proofs leave out a call that runs out of memory, and take the `unicode` library on trust. The
+rules that take several calls are at the top of proofs/dictation.stet.
+
+## What's only tested
+Besides what's named above: spacing, capitals, marks, spelling mode, where commas go, how much of a
+range stays in words, when a phrase is committed, and that a command matches in any case.
+
+The tests use:
+- examples, generated speech, and generated ranges and rows of digits
+- every whole number up to 20,000, every time with minutes, year and decade, each ordinal ending and
+  each count of cents
+- a reader that says the text aloud again, and has to get the very words that were dictated
+- a plain model of phrases and deletes, and one of commands with generated tables
