@@ -5,6 +5,9 @@
   keeps it, and so does a time after a word such as "at": "2020 hundreds marched", "at 5:30 oh 5".
   Any other time gives it up: "May 7 1905", "top 10 1990s movies". So "top twenty nineteen eighties
   songs" comes out as "top 2019 eighties songs".
+- **Is "one thousand two hundred point five million" one number?** It's taken as two, "1000 200.5
+  million", as it would be without the decimals. That keeps "five thousand and two point five million"
+  from becoming "5002.5 million".
 
 ## Rules that must always hold
 1. Text that was committed never changes. More is only added after it.

@@ -99,8 +99,8 @@ These hold for any words, pauses, settings and table of commands.
 **Deletes**
 - Hearing a delete command removes the last provisional phrase and no other, and nothing if there is
   none. If a longer command starts with the same words, it does so at a long pause that follows.
-- Unless the words of a delete command are said, no text is taken back. Only the plain words at the
-  end of the current phrase can change, as "200 and" becomes "206".
+- Unless the words of a delete command are said, no text is taken back. Only the end of the current
+  phrase can change: its last plain words, as "200 and" becomes "206", and a command that's half said.
 
 **The literal command**
 - The next word adds just that word to the text, even after a pause or a commit. Its case may change,
@@ -109,8 +109,7 @@ These hold for any words, pauses, settings and table of commands.
   is only tested.
 
 Both commands are proved from a point where no other is half said. One that comes straight after
-the start of another, as in "question scratch that", is proved to be recognized, and its effect is
-only tested.
+the start of another, as in "question scratch that", is only tested.
 
 **Long pauses**
 - Until a delete command is said, the text before a long pause stays as it is, so no number there
