@@ -64,6 +64,17 @@ test "a range's second number can begin another" {
   expect written("one to two hundred to three hundred thousand") == "1 to 2 hundred to 300 thousand"
 }
 
+test "a range after between is cut at the and where it rises" {
+  expect written("between one thousand five hundred and two thousand dollars")
+    == "Between 1500 and $2,000"
+  expect written("between five hundred and one thousand two hundred and fifty")
+    == "Between 500 and 1250"
+  expect written("between five hundred and one thousand dollars and fifty cents")
+    == "Between 500 and $1,000.50"
+  expect written("between one thousand five hundred and one point five million")
+    == "Between 1500 and 1.5 million"
+}
+
 test "a range doesn't span a long pause" { expect written("two | or three hundred") == "2 or 300" }
 
 table Link | opening: Str  | word: Str {
