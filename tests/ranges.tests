@@ -145,3 +145,36 @@ test "a range's second number has the value that was said, whatever the two are"
   expect value == high
   expect figure == high or figure * 10 > low
 }
+
+// Each is three digits of a number. They're mostly round, as the ends of real ranges are.
+type Shape = nothing | below_hundred | round_hundreds | full
+type Part = (Shape, Group)
+
+fn number_of(parts: [Part]) -> Int {
+  var n = 0
+  for (shape, group) in parts {
+    n = n * 1_000 + match shape {
+      :nothing => 0
+      :below_hundred => group % 100
+      :round_hundreds => group / 100 * 100
+      :full => group
+    }
+  }
+
+  n
+}
+
+test "both ends of any rising range have the values that were said" (a: [Part; 3], b: [Part; 3]) {
+  link = each(Link.all)
+  says_and = each(false, true)
+  (one, other) = (number_of(a[..each(1..4)]), number_of(b[..each(1..4)]))
+  (low, high) = (min(one, other), max(one, other))
+  if low < 2 or low == high { return }  // "One" may stay a word.
+
+  text = written("{link.opening} {spoken(low, says_and)} {link.word} {spoken(high, says_and)}")
+  (first, rest) = text.cut_text(" {link.word} ")
+  expect first.replace(",", "") == "{link.opening} {low}"
+  second = rest else panic("the link is missing from {text}")
+  expect read_back(second).1 == high
+  expect second.words().list()[1..].all(word => Scale.from_name(word) is not none)
+}
