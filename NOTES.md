@@ -47,7 +47,9 @@ Numbers
   million" is "5,000,000 and 2.5 million".
 - Numbers get commas from 10,000, and money from 1,000. Dollars and euros get a sign, and pounds
   don't. "Minus" and "negative" stay words.
-- After "between", the last "and" separates two numbers, unless another "and" follows.
+- After "between", an "and" inside a number separates two numbers, unless another "and" follows the
+  number. It's the last "and" where the range rises, or else the last of all: "between five hundred
+  and one thousand and fifty" is "between 500 and 1050".
 - A time, a decade or an ordinal doesn't begin a range. "Minus" before the first number makes no
   difference, so "minus two to three hundred" is "minus 2 to 3 hundred".
 - An hour from 1 to 12 and then 10 to 59 is a time, so "room five thirty" is "room 5:30". With "oh",

@@ -121,6 +121,12 @@ fn decimals_text(decimals: Decimals) -> Text {
   }
 }
 
+// The number that starts at `at`, rounded down as by `positive_floor`, whatever its unit.
+pub fn floor_at(words: [Text], at: Size) -> Int? {
+  number = try cardinals.whole(words, at)
+  positive_floor(:counted(number.value), cardinals.decimals(words, number.end))
+}
+
 // Rounds a number down. Returns none for zero, and for one that's too large for an Int, since no
 // range could rise from that.
 fn positive_floor(whole: Whole, after_point: Decimals?) -> Int? {

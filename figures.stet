@@ -53,8 +53,8 @@ fn figure_at(words: [Text], at: Size) -> Figure? {
 
   // "Between five hundred and one thousand" needs its "and", so it isn't about 501,000.
   if word_at(words, at - 1) == "between" and word_at(words, figure.end) != "and" {
-    if words[at..figure.end].find_last_where(word => word == "and") is some(offset) {
-      return first_reading(words[..at + offset], at)
+    if ranges.find_link(words, at, figure.end) is some(link) {
+      return first_reading(words[..link], at)
     }
   }
 

@@ -14,6 +14,30 @@ pub fn opened_by(words: [Text], at: Size, first: Figure) -> Range? {
   if is_link { Range { floor: try first.floor, second_at: first.end + 1 } } else { none }
 }
 
+// Finds the "and" of a range after "between", whose words from `at` to `end` were read as one
+// figure. Either number may have an "and" of its own, so this prefers one where the range rises.
+pub fn find_link(words: [Text], at: Size, end: Size) -> Size? {
+  require at <= end <= words.size
+  claim if result is some(link) { at <= link < words.size }
+
+  // It may be in the next number, as "one thousand five hundred and two thousand" is read as 1000
+  // and then 502,000.
+  reach = cardinals.whole(words, end)?.end else end
+  for link in reverse at..reach {
+    if words[link] == "and" and rises_at(words, at, link) { return link }
+  }
+
+  at + try words[at..end].find_last_where(word => word == "and")
+}
+
+// Whether the words from `at` to `link` are one whole number, and a larger one follows the link.
+fn rises_at(words: [Text], at: Size, link: Size) -> Bool {
+  require link < words.size
+
+  first = cardinals.whole(words[..link], at) else return false
+  first.end == link and amounts.floor_at(words, link + 1) is some(second) and second > first.value
+}
+
 // Reads the range's second number, if it starts at `at` and any of its scale words can stay. A unit
 // isn't read, so it stays a word too.
 pub fn Range.second(self, words: [Text], at: Size) -> Figure? {
