@@ -28,6 +28,19 @@ test "two numbers aren't a time if the second has a job of its own" {
   expect written("which one am i") == "Which one am I"
 }
 
+test "a number with a measure in the plural doesn't end a time or a year" {
+  expect written("it takes ten fifteen minutes") == "It takes 10 15 minutes"
+  expect written("for fifteen twenty years") == "For 15 20 years"
+  expect written("wait ten twelve hours") == "Wait 10 12 hours"
+  expect written("at fourteen thirty hours") == "At 14:30 hours"
+  expect written("by fourteen thirty hours") == "By 1430 hours"
+}
+
+test "an hour isn't joined to the day before it" {
+  expect written("march fifteen ten am") == "March 15 10 AM"
+  expect written("june five ten o'clock") == "June 5 10:00"
+}
+
 test "years" {
   expect written("from nineteen oh five to nineteen eighty four") == "From 1905 to 1984"
   expect written("may seven twenty twenty seven") == "May 7 2027"
