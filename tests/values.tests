@@ -48,6 +48,34 @@ test "each measure keeps the number before it out of a time or a year" {
   }
 }
 
+// Says each number that could begin a time or a year, and then these words.
+fn expect_kept_apart(words: Str) {
+  alone = written("say {words}").trim_prefix("Say ")
+  for first in 2..=23 {
+    expect written("say {spoken(first)} {words}") == "Say {first} {alone}"
+  }
+}
+
+test "a count of something is written the same whatever number comes before it" {
+  thing = each(
+    "minutes hours days weeks months years inches feet miles meters ounces pounds gallons pages".words()
+        .list()
+      + ["seconds", "dollars", "euros", "cents", "percent", "thousand", "point five"]
+  )
+
+  for count in 10..100 { expect_kept_apart("{spoken(count)} {thing}") }
+}
+
+test "an hour is written the same after any number that it can't be the minutes of" {
+  hour = spoken(each(10..=12))
+  for oclock in ["o'clock", "o’clock", "oclock"] { expect_kept_apart("{hour} {oclock}") }
+
+  time = "{hour} {each("am", "a.m.", "a m", "pm", "p.m.", "p m")}"
+  for day in 13..=31 {
+    expect written("{spoken(day)} {time}") == "{day} {written(time)}"
+  }
+}
+
 test "every year from 1301 to 2099 is one figure" {
   for year in 1301..2100 {
     rest = if year % 100 == 0 { "hundred" } else { spoken_pair(year % 100, "oh") }
