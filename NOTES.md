@@ -57,7 +57,9 @@ Numbers
 - A number from 13 to 20 and then two digits is a year. After "at", an hour from 13 to 23 and then
   minutes is a time.
 - Two numbers aren't a time or a year if they're part of a count, or if the second is followed by a
-  unit, a measure such as "minute", or a third number.
+  unit, a measure such as "minute" or "years", or a third number. "Hours" doesn't count after a word
+  such as "at", as in "at 14:30 hours".
+- Nor are they if the second has to be an hour: "March 15 10 AM", "June 5 10:00".
 - Three or more single digits are joined, and two aren't. A number takes none of the joined digits
   that come straight after its scale word, so "eight hundred five five five" is "800 555". With
   fewer digits, or "and" before them, it takes the first.

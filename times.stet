@@ -21,7 +21,7 @@ pub fn time(words: [Text], at: Size) -> Figure? {
     return figure
   }
 
-  if word_at(words, hour.end) is "o'clock" | "o’clock" | "oclock" {
+  if is_oclock(word_at(words, hour.end)) {
     figure = with_meridiem(words, try clock(hour, Number { value: 0, end: hour.end + 1 }))
     proof english.is_time(words, at, hour.end, hour.end + 1, figure.end, figure.text else "")
     return figure
@@ -57,6 +57,10 @@ pub fn year(words: [Text], at: Size) -> Figure? {
 
   century = try century_at(words, at)
   rest = try second_of_pair(words, at, century)
+
+  // "March fifteen ten am" has a day and then an hour.
+  if rest.value <= 12 and meridiem(words, rest.end) is not none { return none }
+
   value = century.value * 100 + rest.value
   Figure { text: "{value}", end: rest.end, floor: value }
 }
@@ -116,17 +120,22 @@ fn second_of_pair(words: [Text], start: Size, first: Number) -> Number? {
   if has_zero != (second.value < 10) { return none }
 
   next = word_at(words, second.end)
-  is_amount = amounts.amount(words, at)?.end != second.end or is_measure(next)
+  is_military = next == "hours" and introduces_time(word_at(words, start - 1))
+  is_amount = amounts.amount(words, at)?.end != second.end or (is_measure(next) and not is_military)
+  is_hour = 10 <= second.value <= 12 and is_oclock(next)
   is_counting =
     second.value == first.value + 1 and below_hundred(words, start - 1)?.value == first.value - 1
-  if is_amount or is_counting or is_numeral(next) { none } else { second }
+  if is_amount or is_hour or is_counting or is_numeral(next) { none } else { second }
 }
 
-// As in "two fifteen minute breaks".
+// As in "two fifteen minute breaks" and "ten fifteen minutes". "Second" may be an ordinal.
 fn is_measure(word: Str) -> Bool {
-  word is "minute" | "hour" | "day" | "week" | "month" | "year" | "inch" | "foot" | "mile" | "meter"
-    | "ounce" | "pound" | "gallon" | "page"
+  word is "seconds" | "inch" | "inches" | "foot" | "feet"
+    or word.trim_suffix("s") is "minute" | "hour" | "day" | "week" | "month" | "year" | "mile"
+      | "meter" | "ounce" | "pound" | "gallon" | "page"
 }
+
+fn is_oclock(word: Str) -> Bool { word is "o'clock" | "o’clock" | "oclock" }
 
 fn introduces_time(word: Str) -> Bool {
   word is "at" | "by" | "until" | "till" | "before" | "after" | "around" | "from" | "to"

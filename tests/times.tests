@@ -39,6 +39,8 @@ test "a number with a measure in the plural doesn't end a time or a year" {
 test "an hour isn't joined to the day before it" {
   expect written("march fifteen ten am") == "March 15 10 AM"
   expect written("june five ten o'clock") == "June 5 10:00"
+  expect written("at fifteen ten pm") == "At 15:10 pm"
+  expect written("at five oh five o'clock") == "At 5:05 o'clock"
 }
 
 test "years" {
