@@ -20,6 +20,14 @@ test "words that don't fit a number are left out of it" {
   expect written("a few hundred or half a million") == "A few hundred or half a million"
 }
 
+test "a fraction of a scale word stays in words" {
+  expect written("about a million and a half people") == "About a million and a half people"
+  expect written("two billion and three quarters") == "Two billion and three quarters"
+  expect written("two and a half million") == "2 and a half million"
+  expect written("two million and a dog") == "2,000,000 and a dog"
+  expect written("two million and three people") == "2,000,003 people"
+}
+
 test "between keeps its and" {
   expect written("between five hundred and one thousand") == "Between 500 and 1000"
   expect written("between a hundred and five and two hundred") == "Between 105 and 200"
