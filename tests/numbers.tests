@@ -87,3 +87,22 @@ test "a large number is written with its value" (groups: [Thousandth; 5], says_a
   for group in groups { n = n * 1000 + group }
   expect heard(spoken(n, says_and)).replace(",", "") == if n == 1 { "One" } else { "{n}" }
 }
+
+type Count = Int where 1 <= it <= 999
+
+test "no figure takes a scale word from the fraction that follows it" (count: Count) {
+  scale = each("thousand", "million", "billion", "trillion")
+  fraction = each(
+    "a half",
+    "one half",
+    "a third",
+    "one third",
+    "two thirds",
+    "a quarter",
+    "one quarter",
+    "three quarters",
+  )
+
+  ending = "{scale} and {fraction}{each("", " dollars", " people")}"
+  expect written("{each("say", "between", "one or")} {spoken(count)} {ending}").ends_with(ending)
+}
