@@ -42,6 +42,8 @@ Numbers
 - "One" stays a word unless it has a unit or another number is near, as in "1 or 2".
 - "Hundred", "thousand" and so on stay words without a number or "a" before them in the phrase. So
   "two", a long pause and "thousand" is "2 thousand". "Half a million" stays in words.
+- So does a number that ends with a scale word from "thousand" up and then halves, thirds or
+  quarters, as in "a million and a half".
 - A part that's too large for the number before it starts a new one, as in "2000 3000". So do
   decimals with a scale word, if the number has one already: "five million and two point five
   million" is "5,000,000 and 2.5 million".

@@ -1,6 +1,6 @@
 // Replaces number words with figures.
 import ./amounts { Figure }
-import ./cardinals { is_numeral, word_at }
+import ./cardinals { is_numeral, is_scale, word_at }
 import ./proofs/english
 import ./ranges { Range }
 import ./times
@@ -50,6 +50,7 @@ fn figure_at(words: [Text], at: Size) -> Figure? {
 
   figure = try first_reading(words, at)
   if figure.end == at + 1 and is_pronoun_one(words, at) { return Figure { ..figure, text: none } }
+  if fraction_of_scale(words, figure.end) is some(end) { return Figure { text: none, end } }
 
   // "Between five hundred and one thousand" needs its "and", so it isn't about 501,000.
   if word_at(words, at - 1) == "between" and word_at(words, figure.end) != "and" {
@@ -72,6 +73,24 @@ fn first_reading(words: [Text], at: Size) -> Figure? {
     else times.year(words, at)
     else times.decade(words, at)
     else amounts.amount(words, at)
+}
+
+// Finds the end of a fraction such as that in "a million and a half", which isn't 1,000,000 and a
+// half. The figure that ends at `end` may have taken its first words, as in "and three quarters".
+fn fraction_of_scale(words: [Text], end: Size) -> Size? {
+  claim if result is some(found) { end < found <= words.size }
+
+  at = if word_at(words, end) == "and" { end } else { end - 2 }
+  follows_scale = word_at(words, at) == "and" and is_scale(word_at(words, at - 1))
+  has_fraction = is_fraction(word_at(words, at + 1), word_at(words, at + 2))
+  if follows_scale and has_fraction { at + 3 } else { none }
+}
+
+table is_fraction(count: Str, share: Str) -> Bool {
+  "a" or "one" | "half" or "third" or "quarter" => true
+  "two"        | "thirds"                       => true
+  "three"      | "quarters"                     => true
+  _            | _                              => false
 }
 
 // "One" is more often a pronoun than an amount, as in "no one", unless another number is near.
