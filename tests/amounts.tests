@@ -9,6 +9,13 @@ test "decimals" {
   expect written("at one point we left") == "At one point we left"
 }
 
+test "a decimal can start with oh, and a percentage can end with two digits said together" {
+  expect written("up oh point five percent") == "Up 0.5%"
+  expect written("a rate of six point eight seventy five percent") == "A rate of 6.875%"
+  expect written("oh point taken") == "Oh point taken"
+  expect written("size ten point five ninety dollars") == "Size 10.5 $90"
+}
+
 test "decimals with a scale word aren't added to a number that has one already" {
   expect written("five million and two point five million dollars") == "5,000,000 and $2.5 million"
   expect written("one million two point five thousand") == "1,000,000 2.5 thousand"
