@@ -104,3 +104,23 @@ test "digits said one by one are one number, whatever ends it" (first: Leading, 
   expect written("say {spoken(first)} {digits} {said}")
     == "Say {before}{first}{second}{in_figures(rest)}{after}"
 }
+
+type Places = List<Digit> where 1 <= it.size <= 6
+type Units = Int where 0 <= it <= 120
+
+test "a percentage is one figure, however its zeros and its last two digits are said" (
+  units: Units,
+  places: Places,
+) {
+  zero = each("zero", "oh")
+  whole = if units == 0 { "{zero}" } else { spoken(units) }
+  var ways: List<Text> = [one_by_one(places, zero)]
+  if places is [.., tens, ones] and tens > 0 {
+    ways.push("{one_by_one(places[..places.size - 2], zero)} {spoken(tens * 10 + ones)}")
+  }
+
+  for way in ways {
+    expect written("say {whole} point {way} {each("percent", "per cent")}")
+      == "Say {units}.{in_figures(places)}%"
+  }
+}
