@@ -68,6 +68,8 @@ Numbers
 - A number from 10 to 99, "oh" and one or more single digits are joined too, unless they're a time.
 - Joined digits take decimals and a unit, and never get commas, even as money. A last digit from 1 to
   9 that's followed by a scale word starts a new number, as in "123 400".
+- "Oh" is zero before decimals, as in "oh point five". The last two of three or more decimals can be
+  said together only in a percentage: "six point eight seventy five percent" is "6.875%".
 - An ordinal is in figures only if it completes a word for tens. "Thirty second" and the like stay in
   words, since they could be 30 or 32.
 

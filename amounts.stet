@@ -41,12 +41,16 @@ pub fn amount(words: [Text], at: Size) -> Figure? {
   with_decimals_and_unit(words, at, number.end, :counted(number.value))
 }
 
-// Reads digits that are said one by one, such as a phone number.
+// Reads digits that are said one by one, such as a phone number, or the "oh" of "oh point five".
 pub fn digit_string(words: [Text], at: Size) -> Figure? {
   claim if result is some(found) { at < found.end <= words.size }
   claim if result is some(found) { found.kept_words == 0 }
   claim if result is some(found) and found.text is some(text) {
     english.says_amount(words[at..found.end], text)
+  }
+
+  if word_at(words, at) == "oh" and cardinals.decimals(words, at + 1) is not none {
+    return with_decimals_and_unit(words, at, at + 1, :joined("0"))
   }
 
   (digits, end) = try (cardinals.joined_digits(words, at) else cardinals.joined_by_oh(words, at))

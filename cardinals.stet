@@ -144,12 +144,24 @@ pub fn decimals(words: [Text], at: Size) -> Decimals? {
     number = try below_hundred(words, at + 1)
     digits = "{number.value}"
     end = number.end
+  } else if last_places(words, end) is some(number) {
+    digits.add_int(number.value)
+    end = number.end
   }
 
   prove english.places(words[at + 1..end]) == digits
   prove english.scale(words[end - 1]) is none
   if is_scale(word_at(words, end)) { return Decimals { digits, scale: words[end], end: end + 1 } }
   Decimals { digits, scale: "", end }
+}
+
+// Reads the "seventy five" of "six point eight seventy five percent". Anywhere but in a percentage
+// it may well be a number of its own, as in "size ten point five ninety dollars".
+fn last_places(words: [Text], at: Size) -> Number? {
+  number = try below_hundred(words, at)
+  next = word_at(words, number.end)
+  is_percent = next == "percent" or (next == "per" and word_at(words, number.end + 1) == "cent")
+  if number.value >= 10 and is_percent { number } else { none }
 }
 
 // Reads 1 to 99.

@@ -19,7 +19,7 @@ pub fn rewrite(spoken: [Text]) -> List<Text> {
     invariant 0 <= at <= words.size and english.accounts_for(written, spoken, words, at)
 
     // Most words start no number, and needn't be tried against each reading.
-    if not is_numeral(words[at]) and words[at] != "a" {
+    if not is_numeral(words[at]) and words[at] is not "a" | "oh" {
       written.push(spoken[at])
       at += 1
       continue

@@ -130,10 +130,19 @@ pub spec fn says_whole(said: [Text], text: [u8]) -> Bool {
   }
 }
 
-// The digits after a point.
+// The digits after a point. The last two may be said together, as in "eight seventy five".
 pub spec fn places(said: [Text]) -> List<u8>? {
   if said.is_empty() { return none }
-  if small(said) is some(value) and value >= 10 { decimal(value) } else { digits(said) }
+  cut = if said.size > 1 and small(said[said.size - 2..]) is not none {
+    said.size - 2
+  } else {
+    said.size - 1
+  }
+
+  last = small(said[cut..]) else return digits(said)
+  if last < 10 { return digits(said) }
+  first = digits(said[..cut]) else return none
+  first + decimal(last)
 }
 
 // Nothing, or the likes of "point two five" and "point five million".

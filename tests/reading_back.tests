@@ -62,11 +62,18 @@ fn past_whole(rests: [Text], digits: Str) -> List<Text> {
   past_digits(rests, digits) + past_digits(past_digits(rests, digits[..2]), digits[2..])
 }
 
+// Digits as a count or one by one, or with just the last two together, as in "eight seventy five".
+fn past_places(rests: [Text], digits: Str) -> List<Text> {
+  if digits.size < 3 { return past_digits(rests, digits) }
+  cut = digits.size - 2
+  past_digits(rests, digits) + past_digits(past_one_by_one(rests, digits[..cut]), digits[cut..])
+}
+
 fn past_decimal(rests: [Text], figure: Str) -> List<Text> {
   (whole, fraction) = figure.cut('.')
   left = past_whole(rests, whole)
   (digits, scale) = (fraction else return left).cut(' ')
-  number = past_digits(past(left, "point"), digits)
+  number = past_places(past(left, "point"), digits)
   past(number, scale else return number)
 }
 
