@@ -28,6 +28,13 @@ test "numbers, symbols and spaces" {
   expect spelled("a b comma c hyphen d") == "ab, c-d"
 }
 
+test "a space is written next to a symbol or a mark" {
+  expect spelled("a space plus space b") == "a + b"
+  expect spelled("a space hyphen space b") == "a - b"
+  expect written("call start spelling space plus one five five five") == "Call +1555"
+  expect spelled("c plus plus space stop spelling is fast") == "c++ is fast"
+}
+
 test "all caps lasts until no caps, or the end of spelling" {
   expect spelled("all caps a b hyphen c no caps d e") == "AB-Cde"
   expect spelled("all caps a b stop spelling ok start spelling c") == "AB ok c"
