@@ -63,3 +63,28 @@ test "a delete takes back letters, and the change of mode if it was in the phras
   expect spelled("a b | x y scratch that c") == "abc"
   expect written("go | start spelling x scratch that to bravo") == "Go to bravo"
 }
+
+// What can be said in spelling mode without a space coming of it, and what it writes.
+const keys: List<(Text, Text)> = [
+  ("b", "b"),
+  ("x-ray", "x"),
+  ("seven", "7"),
+  ("at", "@"),
+  ("dot", "."),
+  ("plus", "+"),
+  ("underscore", "_"),
+  ("hyphen", "-"),
+  ("slash", "/"),
+  ("space", " "),
+]
+
+test "any letters, digits, symbols and spaces are written just as they're spelled" {
+  for first in keys {
+    for second in keys {
+      for third in keys {
+        speech = "a {first.0} {second.0} {third.0} z"
+        expect spelled(speech) == "a{first.1}{second.1}{third.1}z"
+      }
+    }
+  }
+}
