@@ -78,5 +78,6 @@ Spelling
   lasts until "no caps" or the end of spelling.
 - Numbers are grouped as they are outside spelling mode, so "eight hundred five five five" is
   "800555". But "oh" is the letter, and doesn't count as a digit.
+- Each "space" writes one space, wherever it's said.
 - Commands still work. Any other word that spells nothing is written as a word.
 - Spelling mode and a spelled word both go on over long pauses and commits.

@@ -36,7 +36,8 @@ pub data Settings {
 type Silence = Duration where it >= 0s
 
 pub type Dictation {
-  // The text that will never change. It has no space at its end, since a mark may come next.
+  // The text that will never change. The space before the next word isn't in it, since a mark may
+  // come instead.
   pub readonly committed: Text = "",
   commands: CommandTable,
   long_pause: LongPause,

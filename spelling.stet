@@ -3,7 +3,7 @@ import unicode
 import ./cardinals
 
 // Letters are in lower case, and may be digits. A word that spells nothing stays a word.
-pub type Piece = letters(Text) | symbol(Text) | space | word(Text)
+pub type Piece = letters(Text) | symbol(Text) | word(Text)
 
 pub fn pieces(spoken: [Text]) -> List<Piece> {
   claim if spoken.is_empty() { result.is_empty() }
@@ -28,7 +28,6 @@ pub fn pieces(spoken: [Text]) -> List<Piece> {
 }
 
 fn piece(word: Str) -> Piece? {
-  if word == "space" { return :space }
   if symbol(word) is some(text) { return :symbol(text) }
   if unicode.grapheme_count(word) == 1 { return :letters(word) }
   :letters(try letter(word))
@@ -40,6 +39,7 @@ table symbol(word: Str) -> Str? {
   "dot" or "point" => "."
   "plus"           => "+"
   "underscore"     => "_"
+  "space"          => " "
   else             => none
 }
 

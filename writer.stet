@@ -112,7 +112,6 @@ fn Writer.write_run(edit self, words: [Text]) -> Text {
     match piece {
       :letters(letters) => text.add(@write_letters(letters))
       :symbol(symbol) => text.add(@place(symbol, :joining))
-      :space => @follows_letter = false
       :word(word) => text.add(@write_word(word, needs_capital: false))
     }
   }
