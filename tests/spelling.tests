@@ -40,6 +40,14 @@ test "all caps lasts until no caps, or the end of spelling" {
   expect spelled("all caps a b stop spelling ok start spelling c") == "AB ok c"
 }
 
+test "all caps and no caps last even if a word or another case comes next" {
+  expect spelled("all caps j o no caps at example dot c o m") == "JO@example.com"
+  expect spelled("all caps a b no caps cap c d") == "ABCd"
+  expect spelled("all caps example dot c o m") == "EXAMPLE.COM"
+  expect spelled("all caps j at example dot com") == "J@EXAMPLE.COM"
+  expect written("all caps start spelling a b") == "AB"
+}
+
 test "a word that spells nothing, or is literal, is written as a word" {
   expect spelled("a b Hello c d") == "ab Hello cd"
   expect spelled("a literal bravo c literal two") == "a bravo c two"
