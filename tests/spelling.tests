@@ -96,3 +96,27 @@ test "any letters, digits, symbols and spaces are written just as they're spelle
     }
   }
 }
+
+type Step = letter | word | literal | dot | cap | all_caps | no_caps | long_pause
+
+test "all caps holds from that command until no caps, whatever is spelled" (steps: List<Step>) {
+  var speech = "a", expected = "a", is_all_caps = false
+  for step in steps {
+    (said, text) = match step {
+      :letter => ("b", "b")
+      :word => ("example", "example")
+      :literal => ("literal comma", "comma")
+      :dot => ("dot", ".")
+      :cap => ("cap c", "C")
+      :all_caps => ("all caps", "")
+      :no_caps => ("no caps", "")
+      :long_pause => ("|", "")
+    }
+
+    if step is :all_caps | :no_caps { is_all_caps = step == :all_caps }
+    speech += " {said}"
+    expected += if is_all_caps { text.upper_ascii() } else { text }
+  }
+
+  expect spelled(speech).replace(" ", "") == expected
+}
