@@ -75,7 +75,7 @@ Numbers
 
 Spelling
 - Letters are in lower case, even at the start of a sentence. "Cap" covers one letter, and "all caps"
-  lasts until "no caps" or the end of spelling.
+  covers letters and whole words until "no caps" or the end of spelling.
 - Numbers are grouped as they are outside spelling mode, so "eight hundred five five five" is
   "800555". But "oh" is the letter, and doesn't count as a digit.
 - Each "space" writes one space, wherever it's said.

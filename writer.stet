@@ -76,7 +76,7 @@ pub fn Writer.write_phrase(edit self, phrase: [Token]) -> Text {
       :word(word) => run.push(word)
       :literal(word) => text.add(@write_word(word, needs_capital: false))
       :mark(mark) => text.add(@write_mark(mark))
-      :next_case(case) => @next_case = case
+      :next_case(case) => @set_case(case)
       :no_space => @joins_next = true
       :start_spelling => @set_mode(:spelling)
       :stop_spelling => @set_mode(:words)
@@ -120,8 +120,16 @@ fn Writer.write_run(edit self, words: [Text]) -> Text {
 }
 
 fn Writer.set_mode(edit self, mode: Mode) {
-  @mode = mode
+  @mode = if mode == :spelling and @next_case == :upper { :spelling_in_capitals } else { mode }
   @follows_letter = false
+}
+
+// In spelling mode, capitals last until they're turned off.
+fn Writer.set_case(edit self, case: Case) {
+  @next_case = case
+  if @mode == :words { return }
+  if case == :upper { @mode = :spelling_in_capitals }
+  if case == :lower { @mode = :spelling }
 }
 
 // Spelling is for getting text exactly right, so a sentence's first letter is only a capital if the
@@ -129,8 +137,6 @@ fn Writer.set_mode(edit self, mode: Mode) {
 fn Writer.write_letters(edit self, letters: Str) -> Text {
   claim carries_on(old self, result, self)
 
-  if @next_case == :upper { @mode = :spelling_in_capitals }
-  if @next_case == :lower { @mode = :spelling }
   is_capital = @next_case == :capitalized or @mode == :spelling_in_capitals
   @next_case = none
   @starts_sentence = false
@@ -147,7 +153,8 @@ fn Writer.write_word(edit self, word: Str, needs_capital: Bool) -> Text {
 
   // A word that came with capitals of its own, such as "iPhone", keeps them as they are.
   gets_capital = (needs_capital or @starts_sentence) and word == unicode.lower(word)
-  case = @next_case else if gets_capital { some(Case.capitalized) } else { none }
+  var case = @next_case else if gets_capital { some(Case.capitalized) } else { none }
+  if @mode == :spelling_in_capitals { case = :upper }
   @next_case = none
   @starts_sentence = false
   @place(if case is some(chosen) { in_case(word, chosen) } else { word }, :apart)

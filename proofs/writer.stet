@@ -69,7 +69,7 @@ fn Writer.preview_token(self, token: Token) -> (Text, Writer) {
     :word(_) => {}
     :literal(word) => text = writer.write_word(word, needs_capital: false)
     :mark(mark) => text = writer.write_mark(mark)
-    :next_case(case) => writer.next_case = case
+    :next_case(case) => writer.set_case(case)
     :no_space => writer.joins_next = true
     :start_spelling => writer.set_mode(:spelling)
     :stop_spelling => writer.set_mode(:words)
