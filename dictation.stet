@@ -104,6 +104,9 @@ pub fn Dictation.hear(edit self, words: Str) {
   // Only a delete command takes back what's settled.
   claim @goes_on_from(old self, said)
 
+  // Silences only add up while no word comes between them.
+  claim @silence == if said.is_empty() { old @silence } else { 0s }
+
   for at, word in unicode.words(words) {
     invariant if at == 0 { identical(self, old self) }
     invariant if (old self).is_ready() and @commands.knows(said, :delete_phrase) {
@@ -139,6 +142,7 @@ fn Dictation.hear_word(edit self, word: Str) {
   }
 
   claim @goes_on_from(old self, [word])
+  claim @silence == 0s
 
   @silence = 0s
   pushed_out = @draft.apply(@listener.hear(@commands, word))
@@ -157,6 +161,9 @@ pub fn Dictation.pause(edit self, length: Duration) {
   claim if old @listener.waiting.is_empty() {
     @listener.waiting.is_empty() and @has_same_phrases(old self)
   }
+
+  // A short pause ends nothing, so a command or a number can go on after it.
+  claim if @silence < @long_pause { identical(self, Dictation { ..old self, silence: @silence }) }
 
   // A long pause ends the phrase, and leaves no word waiting to join the next one.
   claim if @silence >= @long_pause { not @draft.is_open and @listener.waiting.is_empty() }
