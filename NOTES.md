@@ -1,6 +1,26 @@
 # Notes
 
 ## Open questions
+The first six can give a figure that the speaker didn't mean.
+- **Is "point five" with no number before it a decimal?** It isn't taken for one, since "at that point
+  five percent left" has none. So "point five percent" is "point 5%", and "point two five million
+  dollars" is "point 2 $5,000,000". Such words could stay words instead. The other way round, "at one
+  point five people left" is "at 1.5 people left".
+- **Should a time need a word such as "at", or am or pm?** Most don't, so "ten fifteen people" is
+  "10:15 people", and the phone number "five five five twelve thirty four" is "555 12:34". "To" counts
+  as such a word, so a fever that "went to one oh two" is "1:02". A 24-hour time needs "at" itself, so
+  "from fourteen thirty" is "from 1430".
+- **Where else does "and" separate two numbers?** Only straight after "between", and not if another
+  "and" follows, as it does in "between one hundred and fifty thousand and about a million". So
+  "between five hundred and one thousand and then" has "501,000", as does "between about five hundred
+  and one thousand". With no "between", "one thousand five hundred and two thousand" is "1000 502,000".
+- **Should shortened numbers and fractions be read?** They aren't: "five dollars fifty" is "$5 50",
+  "hundred and fifty dollars" is "hundred and $50", "zero point three seventy five inches" is "0.3 75
+  inches", "a hundred and two thirds" is "102 thirds" and "two hundredth" is "2 hundredth".
+- **Does the recognizer ever hand over "twenty-five" with its hyphen?** That's taken as a plain word,
+  so "twenty-five thousand three hundred dollars" is "twenty-five thousand $300".
+- **Should a long pause before a scale word show in the text?** "One point five", a long pause and
+  "million" is "1.5 million", just as it is without the pause. Only a mark could keep them apart.
 - **Who gets a number that could end a time or a year, or begin joined digits or a decade?** A year
   keeps it, and so does a time after a word such as "at": "2020 hundreds marched", "at 5:30 oh 5".
   Any other time gives it up: "May 7 1905", "top 10 1990s movies". So "top twenty nineteen eighties
@@ -8,6 +28,9 @@
 - **Is "one thousand two hundred point five million" one number?** It's taken as two, "1000 200.5
   million", as it would be without the decimals. That keeps "five thousand and two point five million"
   from becoming "5002.5 million".
+- **Does a spelled symbol join the words outside spelling mode?** It does, which suits "john", "start
+  spelling at" and a domain. But it gives "call+1555" and "c++is fast" unless "space" is spelled too.
+- **Should a command with ß match "SS"?** Case is ignored one letter at a time, so it doesn't.
 
 ## Rules that must always hold
 1. Text that was committed never changes. More is only added after it.

@@ -95,6 +95,7 @@ These hold for any words, pauses, settings and table of commands.
 **The text**
 - Committed text never changes, whatever is called.
 - A commit adds exactly the provisional tail, and a pause leaves the text as it is.
+- A pause ends the phrase only once the silence since the last word adds up to a long one.
 
 **Deletes**
 - Hearing a delete command removes the last provisional phrase and no other, and nothing if there is
@@ -113,7 +114,8 @@ the start of another, as in "question scratch that", is only tested.
 
 **Long pauses**
 - Until a delete command is said, the text before a long pause stays as it is, so no number there
-  takes in a later word. No later digit is joined to it either, even across periods, commas or colons.
+  takes in a later word. A scale word can still follow one, as in "1.5 million". No later digit is
+  joined to it either, even across periods, commas or colons.
 - A phrase that has ended never gets another word, even after a delete. That digits stay apart in
   the text after a delete is only tested.
 
@@ -126,8 +128,9 @@ the start of another, as in "question scratch that", is only tested.
 - Before that, each word is taken as a plain word, a literal or part of the longest command that
   starts there among the words heard so far.
 - These stages are proved one by one, and that they fit together is only tested. So is which words
-  make up a figure: code that wrote "twenty five" as "20 5", or left it in words, would meet the
-  claims.
+  make up a figure, and what kind it is: code that wrote "twenty five" as "20 5", or left it in
+  words, would meet the claims. So it isn't proved that a figure is the number that the speaker
+  meant. The open questions in NOTES.md list the known cases where it may not be.
 
 **Safety**
 - No words or pauses can cause an overflow, an index out of range or an endless loop.
@@ -140,7 +143,7 @@ Besides what's named above: spacing, capitals, marks, spelling mode, where comma
 range stays in words, when a phrase is committed, and that a command matches in any case.
 
 The tests use:
-- examples, generated speech, and generated ranges and rows of digits
+- examples, generated speech, and generated ranges, percentages, rows of digits and spelling
 - every whole number up to 20,000, every time with minutes, year and decade, each ordinal ending and
   each count of cents
 - a reader that says the text aloud again, and has to get the very words that were dictated
