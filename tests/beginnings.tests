@@ -1,5 +1,5 @@
 // Numbers with no beginning, such as "point five" and "hundred and fifty".
-import ./speaking { written }
+import ./speaking { spoken, written }
 
 test "a number with no beginning stays in words" {
   expect written("point five percent") == "Point five percent"
@@ -20,4 +20,45 @@ test "a figure is still written if the number has a beginning of its own" {
   expect written("start spelling point five") == ".5"
   expect written("point five and six") == "Point five and 6"
   expect written("at that point a hundred left") == "At that point 100 left"
+}
+
+type Group = Int where 0 <= it <= 999
+type Digit = Int where 0 <= it <= 9
+type Places = List<Digit> where it.size <= 4
+
+test "no part of an amount is a figure once its beginning is cut off" (
+  groups: [Group; 3],
+  places: Places,
+  says_and: Bool,
+) {
+  var amount = spoken(groups[0] * 1_000_000 + groups[1] * 1_000 + groups[2], says_and)
+  if not places.is_empty() {
+    digits = places.map(digit => if digit == 0 { "oh" } else { spoken(digit) })
+    amount += " point {digits.join(" ")}{each("", " billion")}"
+  }
+
+  words = amount.words().list()
+  unit = each("dollars", "percent", "people")
+  for cut, word in words {
+    if word is not "point" | "hundred" | "thousand" | "million" | "billion" { continue }
+    rest = "{words[cut..].join(" ")} {unit}"
+    expect written("say {rest} for two days") == "Say {rest} for 2 days"
+    expect written("twelve | {rest}") == "12 {rest}"
+  }
+}
+
+test "no kind of figure is written straight after a point or a scale word that's on its own" {
+  start = each("point", "hundred", "thousand and", "million", "billion and", "trillion")
+  for rest in [
+    "zero",
+    "twenty first",
+    "five thirty pm",
+    "nineteen eighty four",
+    "nineteen eighties",
+    "five five five",
+    "twelve oh five",
+    "oh point five",
+  ] {
+    expect written("say {start} {rest}") == "Say {start} {rest}"
+  }
 }
