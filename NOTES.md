@@ -1,11 +1,7 @@
 # Notes
 
 ## Open questions
-The first six can give a figure that the speaker didn't mean.
-- **Is "point five" with no number before it a decimal?** It isn't taken for one, since "at that point
-  five percent left" has none. So "point five percent" is "point 5%", and "point two five million
-  dollars" is "point 2 $5,000,000". Such words could stay words instead. The other way round, "at one
-  point five people left" is "at 1.5 people left".
+The first five can give a figure that the speaker didn't mean.
 - **Should a time need a word such as "at", or am or pm?** Most don't, so "ten fifteen people" is
   "10:15 people", and the phone number "five five five twelve thirty four" is "555 12:34". "To" counts
   as such a word, so a fever that "went to one oh two" is "1:02". A 24-hour time needs "at" itself, so
@@ -15,8 +11,8 @@ The first six can give a figure that the speaker didn't mean.
   "between five hundred and one thousand and then" has "501,000", as does "between about five hundred
   and one thousand". With no "between", "one thousand five hundred and two thousand" is "1000 502,000".
 - **Should shortened numbers and fractions be read?** They aren't: "five dollars fifty" is "$5 50",
-  "hundred and fifty dollars" is "hundred and $50", "zero point three seventy five inches" is "0.3 75
-  inches", "a hundred and two thirds" is "102 thirds" and "two hundredth" is "2 hundredth".
+  "zero point three seventy five inches" is "0.3 75 inches", "a hundred and two thirds" is "102
+  thirds" and "two hundredth" is "2 hundredth".
 - **Does the recognizer ever hand over "twenty-five" with its hyphen?** That's taken as a plain word,
   so "twenty-five thousand three hundred dollars" is "twenty-five thousand $300".
 - **Should a long pause before a scale word show in the text?** "One point five", a long pause and
@@ -63,8 +59,12 @@ Numbers
   spelling mode, and even if a period, a comma or a colon is there too.
 - No number, range or decade reaches across a long pause, a command or a literal word.
 - "One" stays a word unless it has a unit or another number is near, as in "1 or 2".
-- "Hundred", "thousand" and so on stay words without a number or "a" before them in the phrase. So
-  "two", a long pause and "thousand" is "2 thousand". "Half a million" stays in words.
+- A number with no beginning stays in words, as in "point five percent" and "hundred and fifty
+  dollars". It starts at a "point", or a scale word from "hundred" up, that isn't part of a number
+  before it. It takes in the number words straight after that, with any "oh" or "point" among them,
+  and any "and" after a scale word. It doesn't take in "a", so "point a hundred" is "point 100", and it
+  doesn't begin a range.
+- "Half a million" stays in words.
 - So does a number that ends with a scale word from "thousand" up and then halves, thirds or
   quarters, as in "a million and a half".
 - A part that's too large for the number before it starts a new one, as in "2000 3000". So do

@@ -1,6 +1,6 @@
 // Replaces number words with figures.
 import ./amounts { Figure }
-import ./cardinals { is_numeral, is_scale, word_at }
+import ./cardinals { is_numeral, is_scale, multiplier, word_at }
 import ./proofs/english
 import ./ranges { Range }
 import ./times
@@ -19,7 +19,9 @@ pub fn rewrite(spoken: [Text]) -> List<Text> {
     invariant 0 <= at <= words.size and english.accounts_for(written, spoken, words, at)
 
     // Most words start no number, and needn't be tried against each reading.
-    if not is_numeral(words[at]) and words[at] is not "a" | "oh" {
+    if not is_numeral(words[at])
+        and words[at] is not "a" | "oh"
+        and not needs_beginning(words[at]) {
       written.push(spoken[at])
       at += 1
       continue
@@ -48,6 +50,11 @@ fn figure_at(words: [Text], at: Size) -> Figure? {
   claim if result is some(found) { at < found.end <= words.size }
   claim if result is some(found) { found.is_said_by(words, at) }
 
+  // A figure for the rest of "point five" or "hundred and fifty" would pass for the whole number.
+  if needs_beginning(word_at(words, at)) {
+    return Figure { text: none, end: end_of_number_words(words, at) }
+  }
+
   figure = try first_reading(words, at)
   if figure.end == at + 1 and is_pronoun_one(words, at) { return Figure { ..figure, text: none } }
   if fraction_of_scale(words, figure.end) is some(end) { return Figure { text: none, end } }
@@ -73,6 +80,23 @@ fn first_reading(words: [Text], at: Size) -> Figure? {
     else times.year(words, at)
     else times.decade(words, at)
     else amounts.amount(words, at)
+}
+
+// Whether this word carries a number on, and can't begin one.
+fn needs_beginning(word: Str) -> Bool { word == "point" or multiplier(word) is not none }
+
+// Finds the end of the number words that come straight after the word at `at`.
+fn end_of_number_words(words: [Text], at: Size) -> Size {
+  require at < words.size
+  claim at < result <= words.size
+
+  for end in at + 1..words.size {
+    word = words[end]
+    is_link = word == "and" and multiplier(words[end - 1]) is not none
+    if not (is_numeral(word) or needs_beginning(word) or word == "oh" or is_link) { return end }
+  }
+
+  words.size
 }
 
 // Finds the end of a fraction such as that in "a million and a half", which isn't 1,000,000 and a

@@ -59,7 +59,7 @@ test "thirty second stays in words, since it could be 30 or 32" {
 
 test "an amount doesn't span a long pause or a literal word" {
   expect written("three point | five") == "3 point 5"
-  expect written("three | point five") == "3 point 5"
+  expect written("three | point five") == "3 point five"
   expect written("three point one | four") == "3.1 4"
   expect written("nine dollars | and five cents") == "$9 and 5 cents"
   expect written("twenty | first") == "20 first"

@@ -7,7 +7,6 @@ test "a number with no beginning stays in words" {
   expect written("point oh five million dollars") == "Point oh five million dollars"
   expect written("hundred and fifty dollars for two days") == "Hundred and fifty dollars for 2 days"
   expect written("several thousand five hundred dollars") == "Several thousand five hundred dollars"
-  expect written("one oh one | point five") == "101 point five"
   expect written("one point five point two") == "1.5 point two"
 }
 

@@ -51,7 +51,7 @@ test "a last digit with a scale word starts a new number" {
 }
 
 test "joined digits don't span a long pause" {
-  expect written("one oh one | point five") == "101 point 5"
+  expect written("one oh one | point five") == "101 point five"
   expect written("twelve | oh five") == "12 oh 5"
 }
 
