@@ -20,6 +20,24 @@ test "words that don't fit a number are left out of it" {
   expect written("a few hundred or half a million") == "A few hundred or half a million"
 }
 
+test "two numbers are cut at the and between them" {
+  expect written("one thousand five hundred and two thousand") == "1500 and 2000"
+  expect written("one thousand five hundred and two thousand dollars") == "1500 and $2,000"
+  expect written("one thousand five hundred and two point five million") == "1500 and 2.5 million"
+  expect written("two to three thousand five hundred and four thousand") == "2 to 3500 and 4000"
+  expect written("a thousand five hundred and two thousand five hundred and three thousand")
+    == "1500 and 2500 and 3000"
+  expect written("start spelling one thousand five hundred and two thousand") == "1500 and 2000"
+}
+
+test "there's no cut at an and unless it parts two numbers that would touch" {
+  expect written("two thousand and three hundred and fifty thousand") == "2000 and 350,000"
+  expect written("five hundred and one thousand") == "501,000"
+  expect written("one thousand fifteen hundred and two thousand") == "1000 1,502,000"
+  expect written("one thousand | five hundred and two thousand") == "1000 502,000"
+  expect written("in two thousand and fifteen twenty people came") == "In 2015 20 people came"
+}
+
 test "a fraction of a scale word stays in words" {
   expect written("about a million and a half people") == "About a million and a half people"
   expect written("two billion and three quarters") == "Two billion and three quarters"
