@@ -178,3 +178,19 @@ test "both ends of any rising range have the values that were said" (a: [Part; 3
   expect read_back(second).1 == high
   expect second.words().list()[1..].all(word => Scale.from_name(word) is not none)
 }
+
+// The words may also say one number, or two others, as "five hundred and one thousand" does.
+test "any two numbers with an and between them never come out side by side" (
+  a: [Part; 3],
+  b: [Part; 3],
+) {
+  says_and = each(false, true)
+  (first, second) = (number_of(a[..each(1..4)]), number_of(b[..each(1..4)]))
+  if first < 2 or second < 2 { return }  // "One" may stay a word.
+
+  speech = "{spoken(first, says_and)} and {spoken(second, says_and)}"
+  figures = written(speech).replace(",", "").split_text(" and ").map(figure => copy figure)
+  expect figures.size <= 2 and figures.all(figure => figure.to_int() is not none)
+  said_again = figures.map(figure => spoken(figure.to_int() else panic("it was just read")))
+  expect said_again.join(" ") == speech.replace(" and ", " ")
+}
