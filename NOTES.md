@@ -1,7 +1,7 @@
 # Notes
 
 ## Open questions
-The first five can give a figure that the speaker didn't mean.
+The first six can give a figure that the speaker didn't mean.
 - **Should a time need a word such as "at", or am or pm?** Most don't, so "ten fifteen people" is
   "10:15 people", and the phone number "five five five twelve thirty four" is "555 12:34". "To" counts
   as such a word, so a fever that "went to one oh two" is "1:02". A 24-hour time needs "at" itself, so
@@ -9,7 +9,11 @@ The first five can give a figure that the speaker didn't mean.
 - **Where else does "and" separate two numbers?** Only straight after "between", and not if another
   "and" follows, as it does in "between one hundred and fifty thousand and about a million". So
   "between five hundred and one thousand and then" has "501,000", as does "between about five hundred
-  and one thousand". With no "between", "one thousand five hundred and two thousand" is "1000 502,000".
+  and one thousand".
+- **Does the cut at "and" also look for a year, a time or joined digits?** It doesn't, since "in two
+  thousand and fifteen twenty people came" would become "in 2000 and 1520 people came". So "two
+  thousand and nineteen eighty four" is "2019 84", and "two hundred and five six seven eight" is "205
+  678".
 - **Should shortened numbers and fractions be read?** They aren't: "five dollars fifty" is "$5 50",
   "zero point three seventy five inches" is "0.3 75 inches", "a hundred and two thirds" is "102
   thirds" and "two hundredth" is "2 hundredth".
@@ -70,6 +74,8 @@ Numbers
 - A part that's too large for the number before it starts a new one, as in "2000 3000". So do
   decimals with a scale word, if the number has one already: "five million and two point five
   million" is "5,000,000 and 2.5 million".
+- If that would leave two numbers with nothing between them, and a cut at an "and" leaves one on each
+  side, they're cut there: "one thousand five hundred and two thousand" is "1500 and 2000".
 - Numbers get commas from 10,000, and money from 1,000. Dollars and euros get a sign, and pounds
   don't. "Minus" and "negative" stay words.
 - After "between", an "and" inside a number separates two numbers, unless another "and" follows the

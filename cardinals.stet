@@ -232,18 +232,30 @@ pub fn whole(words: [Text], at: Size) -> Number? {
     }
   }
 
-  if next is some(part) and part.value < room {
-    is_next_number = number.end > at and has_scale(words, part.end)
-    if not is_next_number {
-      proof if number.end > at {
-        english.one_more_part(words[at..part.end], number.end - at, number.value, part.value)
-      }
+  // A part with a scale word of its own starts the next number, from its "and" if it has one.
+  if number.end > at and next is some(part) and has_scale(words, part.end) {
+    next = hundreds_before_and(words, number.end)
+  }
 
-      return Number { value: number.value + part.value, end: part.end }
+  if next is some(part) and part.value < room {
+    proof if number.end > at {
+      english.one_more_part(words[at..part.end], number.end - at, number.value, part.value)
     }
+
+    return Number { value: number.value + part.value, end: part.end }
   }
 
   number
+}
+
+// Reads the "five hundred" of "one thousand five hundred and two thousand".
+fn hundreds_before_and(words: [Text], at: Size) -> Number? {
+  count = try below_hundred(words, at)
+  if word_at(words, count.end) != "hundred" or word_at(words, count.end + 1) != "and" {
+    return none
+  }
+
+  Number { value: count.value * 100, end: count.end + 1 }
 }
 
 // Whether the part that ends here has a scale word of its own, with or without decimals before it.

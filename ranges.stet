@@ -20,10 +20,7 @@ pub fn find_link(words: [Text], at: Size, end: Size) -> Size? {
   require at <= end <= words.size
   claim if result is some(link) { at <= link < words.size }
 
-  // It may be in the next number, as "one thousand five hundred and two thousand" is read as 1000
-  // and then 502,000.
-  reach = cardinals.whole(words, end)?.end else end
-  for link in reverse at..reach {
+  for link in reverse at..end {
     if words[link] == "and" and rises_at(words, at, link) { return link }
   }
 
