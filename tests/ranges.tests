@@ -75,6 +75,14 @@ test "a range after between is cut at the and where it rises" {
     == "Between 1500 and 1.5 million"
 }
 
+test "a range may have a word such as about after its between" {
+  expect written("between about five hundred and one thousand") == "Between about 500 and 1000"
+  expect written("between roughly two and three hundred") == "Between roughly 2 and 3 hundred"
+  expect written("between around one oh one and one oh five") == "Between around 101 and 105"
+  expect written("about five hundred and one thousand") == "About 501,000"
+  expect written("between | about five hundred and one thousand") == "Between about 501,000"
+}
+
 test "a range doesn't span a long pause" { expect written("two | or three hundred") == "2 or 300" }
 
 table Link | opening: Str  | word: Str {
