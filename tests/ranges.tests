@@ -202,3 +202,33 @@ test "any two numbers with an and between them never come out side by side" (
   said_again = figures.map(figure => spoken(figure.to_int() else panic("it was just read")))
   expect said_again.join(" ") == speech.replace(" and ", " ")
 }
+
+// Each kind of figure, and some that a word such as "at" would change.
+const ends: List<Text> = [
+  "one",
+  "two",
+  "two point five",
+  "three hundred",
+  "a hundred and five",
+  "one thousand",
+  "five dollars",
+  "fifty cents",
+  "one oh one",
+  "twelve oh five",
+  "five thirty",
+  "fourteen thirty hours",
+  "twenty first",
+  "point five",
+]
+
+test "a word such as about after between makes no difference to any range" {
+  hedge = each("about", "around", "roughly", "Approximately")
+  ending = each("", " and then", " and two million")
+  for first in ends {
+    for second in ends {
+      range = "{first} and {second}{ending}"
+      expect written("between {hedge} {range}")
+        == written("between {range}").replace("Between", "Between {hedge}")
+    }
+  }
+}
