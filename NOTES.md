@@ -8,8 +8,7 @@ The first six can give a figure that the speaker didn't mean.
   "from fourteen thirty" is "from 1430".
 - **Where else does "and" separate two numbers?** Only straight after "between", and not if another
   "and" follows, as it does in "between one hundred and fifty thousand and about a million". So
-  "between five hundred and one thousand and then" has "501,000", as does "between about five hundred
-  and one thousand".
+  "between five hundred and one thousand and then" has "501,000".
 - **Does the cut at "and" also look for a year, a time or joined digits?** It doesn't, since "in two
   thousand and fifteen twenty people came" would become "in 2000 and 1520 people came". So "two
   thousand and nineteen eighty four" is "2019 84", and "two hundred and five six seven eight" is "205
@@ -81,6 +80,8 @@ Numbers
 - After "between", an "and" inside a number separates two numbers, unless another "and" follows the
   number. It's the last "and" where the range rises, or else the last of all: "between five hundred
   and one thousand and fifty" is "between 500 and 1050".
+- "About", "around", "roughly" or "approximately" straight after "between" makes no difference to the
+  range. So "around" doesn't make a time there: "between around 101 and 105".
 - A time, a decade or an ordinal doesn't begin a range. "Minus" before the first number makes no
   difference, so "minus two to three hundred" is "minus 2 to 3 hundred".
 - An hour from 1 to 12 and then 10 to 59 is a time, so "room five thirty" is "room 5:30". With "oh",

@@ -60,7 +60,7 @@ fn figure_at(words: [Text], at: Size) -> Figure? {
   if fraction_of_scale(words, figure.end) is some(end) { return Figure { text: none, end } }
 
   // "Between five hundred and one thousand" needs its "and", so it isn't about 501,000.
-  if word_at(words, at - 1) == "between" and word_at(words, figure.end) != "and" {
+  if ranges.follows_between(words, at) and word_at(words, figure.end) != "and" {
     if ranges.find_link(words, at, figure.end) is some(link) {
       return first_reading(words[..link], at)
     }

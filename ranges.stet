@@ -10,8 +10,14 @@ pub data Range { floor: Int, second_at: Size }
 // Returns the range that would begin with this figure, which starts at `at`.
 pub fn opened_by(words: [Text], at: Size, first: Figure) -> Range? {
   link = word_at(words, first.end)
-  is_link = link is "to" | "or" or (link == "and" and word_at(words, at - 1) == "between")
+  is_link = link is "to" | "or" or (link == "and" and follows_between(words, at))
   if is_link { Range { floor: try first.floor, second_at: first.end + 1 } } else { none }
+}
+
+// Whether "between" is just before `at`, with or without a word such as "about" after it.
+pub fn follows_between(words: [Text], at: Size) -> Bool {
+  is_hedged = word_at(words, at - 1) is "about" | "around" | "roughly" | "approximately"
+  word_at(words, if is_hedged { at - 2 } else { at - 1 }) == "between"
 }
 
 // Finds the "and" of a range after "between", whose words from `at` to `end` were read as one

@@ -2,6 +2,7 @@
 import ./amounts { Figure }
 import ./cardinals { Number, below_hundred, is_numeral, word_at }
 import ./proofs/english
+import ./ranges
 
 pub fn time(words: [Text], at: Size) -> Figure? {
   claim if result is some(found) { at < found.end <= words.size }
@@ -36,7 +37,7 @@ pub fn time(words: [Text], at: Size) -> Figure? {
 
   // "Four oh four", "May seven nineteen oh five" and "top ten nineteen eighties films" only have a
   // time in them if the words around it say so.
-  has_cue = introduces_time(word_at(words, at - 1)) or meridiem(words, past.end) is not none
+  has_cue = follows_cue(words, at) or meridiem(words, past.end) is not none
   has_other_reading = past.value < 10
     or cardinals.joined_by_oh(words, hour.end) is not none
     or decade(words, hour.end) is not none
@@ -120,7 +121,7 @@ fn second_of_pair(words: [Text], start: Size, first: Number) -> Number? {
   if has_zero != (second.value < 10) { return none }
 
   next = word_at(words, second.end)
-  is_military = next == "hours" and introduces_time(word_at(words, start - 1))
+  is_military = next == "hours" and follows_cue(words, start)
   is_amount = amounts.amount(words, at)?.end != second.end or (is_measure(next) and not is_military)
   is_hour = 10 <= second.value <= 12 and is_oclock(next)
   is_counting =
@@ -137,8 +138,11 @@ fn is_measure(word: Str) -> Bool {
 
 fn is_oclock(word: Str) -> Bool { word is "o'clock" | "o’clock" | "oclock" }
 
-fn introduces_time(word: Str) -> Bool {
+// Whether the word before `at` introduces a time. In "between around", it only hedges a range.
+fn follows_cue(words: [Text], at: Size) -> Bool {
+  word = word_at(words, at - 1)
   word is "at" | "by" | "until" | "till" | "before" | "after" | "around" | "from" | "to"
+    and not ranges.follows_between(words, at)
 }
 
 fn with_meridiem(words: [Text], take figure: Figure) -> Figure {
