@@ -83,6 +83,25 @@ test "a range may have a word such as about after its between" {
   expect written("between | about five hundred and one thousand") == "Between about 501,000"
 }
 
+test "what could be a range or one number after between stays in words" {
+  expect written("between five hundred and one thousand and then")
+    == "Between five hundred and one thousand and then"
+  expect written("between five hundred and one thousand dollars and then stop")
+    == "Between five hundred and one thousand dollars and then stop"
+  expect written("between one hundred and fifty thousand and about a million")
+    == "Between one hundred and fifty thousand and about 1,000,000"
+}
+
+test "the number after between is a figure if the words around it settle it" {
+  expect written("between one hundred and fifty thousand and two million")
+    == "Between 150,000 and 2,000,000"
+  expect written("between one hundred and fifty thousand and a million and a half")
+    == "Between 150,000 and a million and a half"
+  expect written("between five hundred and then") == "Between 500 and then"
+  expect written("between five hundred and one thousand | and then")
+    == "Between 500 and 1000 and then"
+}
+
 test "a range doesn't span a long pause" { expect written("two | or three hundred") == "2 or 300" }
 
 table Link | opening: Str  | word: Str {
