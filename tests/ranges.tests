@@ -251,3 +251,20 @@ test "a word such as about after between makes no difference to any range" {
     }
   }
 }
+
+test "a range after between has both its ends or stays in words, whatever follows its last and" (
+  a: [Part; 2],
+  b: [Part; 2],
+  says_and: Bool,
+) {
+  (one, other) = (number_of(a[..each(1..3)]), number_of(b))
+  (low, high) = (min(one, other), max(one, other))
+  if low < 2 or low == high { return }  // "One" may stay a word.
+
+  range = "between {spoken(low, says_and)} and {spoken(high, says_and)}{each("", " dollars")}"
+  for ending in ["and", "and then", "and a dog", "and oh well", "and | more", "and literal two"] {
+    rest = ending.replace("| ", "").replace("literal ", "")
+    text = written("say {range} {ending}")
+    expect text == "Say {range} {rest}" or text == "{written("say {range}")} {rest}"
+  }
+}
