@@ -1,14 +1,11 @@
 # Notes
 
 ## Open questions
-The first six can give a figure that the speaker didn't mean.
+The first five can give a figure that the speaker didn't mean.
 - **Should a time need a word such as "at", or am or pm?** Most don't, so "ten fifteen people" is
   "10:15 people", and the phone number "five five five twelve thirty four" is "555 12:34". "To" counts
   as such a word, so a fever that "went to one oh two" is "1:02". A 24-hour time needs "at" itself, so
   "from fourteen thirty" is "from 1430".
-- **Where else does "and" separate two numbers?** Only straight after "between", and not if another
-  "and" follows, as it does in "between one hundred and fifty thousand and about a million". So
-  "between five hundred and one thousand and then" has "501,000".
 - **Does the cut at "and" also look for a year, a time or joined digits?** It doesn't, since "in two
   thousand and fifteen twenty people came" would become "in 2000 and 1520 people came". So "two
   thousand and nineteen eighty four" is "2019 84", and "two hundred and five six seven eight" is "205
@@ -80,6 +77,9 @@ Numbers
 - After "between", an "and" inside a number separates two numbers, unless another "and" follows the
   number. It's the last "and" where the range rises, or else the last of all: "between five hundred
   and one thousand and fifty" is "between 500 and 1050".
+- If another "and" does follow, with no number straight after it, the number stays in words with its
+  unit: "between five hundred and one thousand dollars and then". A number with no beginning, or a
+  "one" that stays a word, doesn't count as a number there.
 - "About", "around", "roughly" or "approximately" straight after "between" makes no difference to the
   range. So "around" doesn't make a time there: "between around 101 and 105".
 - A time, a decade or an ordinal doesn't begin a range. "Minus" before the first number makes no

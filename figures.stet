@@ -56,17 +56,22 @@ fn figure_at(words: [Text], at: Size) -> Figure? {
   }
 
   figure = try first_reading(words, at)
-  if figure.end == at + 1 and is_pronoun_one(words, at) { return Figure { ..figure, text: none } }
+  if is_pronoun_one(words, at, figure.end) { return Figure { ..figure, text: none } }
   if fraction_of_scale(words, figure.end) is some(end) { return Figure { text: none, end } }
 
   // "Between five hundred and one thousand" needs its "and", so it isn't about 501,000.
-  if ranges.follows_between(words, at) and word_at(words, figure.end) != "and" {
-    if ranges.find_link(words, at, figure.end) is some(link) {
-      return first_reading(words[..link], at)
-    }
+  if ranges.follows_between(words, at) and ranges.find_link(words, at, figure.end) is some(link) {
+    if word_at(words, figure.end) != "and" { return first_reading(words[..link], at) }
+
+    // Either "and" could be the range's, as in "and then" or "and about a million".
+    if not starts_number(words, figure.end + 1) { return Figure { text: none, end: figure.end } }
   }
 
   figure
+}
+
+fn starts_number(words: [Text], at: Size) -> Bool {
+  first_reading(words, at) is some(figure) and not is_pronoun_one(words, at, figure.end)
 }
 
 // An amount comes last, since it would take just the first part of any of the others. A year
@@ -118,8 +123,8 @@ table is_fraction(count: Str, share: Str) -> Bool {
 }
 
 // "One" is more often a pronoun than an amount, as in "no one", unless another number is near.
-fn is_pronoun_one(words: [Text], at: Size) -> Bool {
-  word_at(words, at) == "one" and not [-1, 1].any(step => {
+fn is_pronoun_one(words: [Text], at: Size, end: Size) -> Bool {
+  end == at + 1 and word_at(words, at) == "one" and not [-1, 1].any(step => {
     neighbor = word_at(words, at + step)
     is_numeral(
       if neighbor is "or" | "to" | "and" { word_at(words, at + 2 * step) } else { neighbor }

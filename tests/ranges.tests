@@ -90,6 +90,8 @@ test "what could be a range or one number after between stays in words" {
     == "Between five hundred and one thousand dollars and then stop"
   expect written("between one hundred and fifty thousand and about a million")
     == "Between one hundred and fifty thousand and about 1,000,000"
+  expect written("between five hundred and one thousand dollars and one more thing")
+    == "Between five hundred and one thousand dollars and one more thing"
 }
 
 test "the number after between is a figure if the words around it settle it" {
