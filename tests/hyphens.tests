@@ -1,5 +1,5 @@
 // Words such as "twenty-five", which many recognizers hand over with a hyphen.
-import ./speaking { written }
+import ./speaking { spoken, written }
 
 test "a hyphenated number is read" {
   expect written("Twenty-five thousand three hundred dollars") == "$25,300"
@@ -26,4 +26,54 @@ test "no other word with a hyphen is read" {
     expect written("say {word} now") == "Say {word} now"
     expect written("start spelling {word}").lower_ascii() == word
   }
+}
+
+const endings: List<Text> = """
+  one two three four five six seven eight nine
+  first second third fourth fifth sixth seventh eighth ninth
+  """.words()
+  .map(word => copy word)
+
+test "every hyphenated number is read as its two words are, in any case" {
+  for tens in 20..100 by 10 {
+    for at, ending in endings {
+      for word in ["{spoken(tens)}-{ending}", "{spoken(tens)}-{ending}".upper_ascii()] {
+        apart = word.replace("-", " ")
+        expect written("the {word}")
+          == if ending == "second" { "The {word}" } else { written("the {apart}") }
+        expect written("start spelling j {word}")
+          == if at < 9 { "j{tens + at + 1}" } else { "j {word}" }
+      }
+    }
+  }
+}
+
+// The only "Forty" and "Sixty" are in hyphenated words, and "twenty" never is.
+const vocabulary: List<Text> = [
+  "Forty-five", "Forty-one", "Sixty-first", "Sixty-second", "twenty", "five", "one", "nineteen",
+  "first", "hundred", "thousand", "a", "and", "point", "oh", "between", "to", "at", "pm", "dollars",
+  "cents", "percent", "and a half", "comma", "|",
+]
+
+// The text of the same speech without hyphens, and then with those put back whose words stayed.
+fn as_if_apart(speech: Str) -> Text {
+  written(speech.replace("-", " ")).replace("Forty ", "Forty-").replace("Sixty ", "Sixty-")
+}
+
+test "a hyphen makes no difference to any two words around it, and stays if its words do" {
+  word = each(vocabulary[..4].map(word => copy word))
+  for first in vocabulary {
+    for second in vocabulary {
+      for speech in ["{first} {second} {word}", "{first} {word} {second}"] {
+        expect written(speech) == as_if_apart(speech)
+      }
+    }
+  }
+}
+
+type Choices = List<u8> where it.size <= 24
+
+test "hyphens make no difference to any speech, and stay if their words do" (choices: Choices) {
+  speech = choices.map(choice => vocabulary[Int(choice) % vocabulary.size]).join(" ")
+  expect written(speech) == as_if_apart(speech)
 }
