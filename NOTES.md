@@ -1,7 +1,7 @@
 # Notes
 
 ## Open questions
-The first five can give a figure that the speaker didn't mean.
+The first four can give a figure that the speaker didn't mean.
 - **Should a time need a word such as "at", or am or pm?** Most don't, so "ten fifteen people" is
   "10:15 people", and the phone number "five five five twelve thirty four" is "555 12:34". "To" counts
   as such a word, so a fever that "went to one oh two" is "1:02". A 24-hour time needs "at" itself, so
@@ -13,8 +13,6 @@ The first five can give a figure that the speaker didn't mean.
 - **Should shortened numbers and fractions be read?** They aren't: "five dollars fifty" is "$5 50",
   "zero point three seventy five inches" is "0.3 75 inches", "a hundred and two thirds" is "102
   thirds" and "two hundredth" is "2 hundredth".
-- **Does the recognizer ever hand over "twenty-five" with its hyphen?** That's taken as a plain word,
-  so "twenty-five thousand three hundred dollars" is "twenty-five thousand $300".
 - **Should a long pause before a scale word show in the text?** "One point five", a long pause and
   "million" is "1.5 million", just as it is without the pause. Only a mark could keep them apart.
 - **Who gets a number that could end a time or a year, or begin joined digits or a decade?** A year
@@ -102,12 +100,16 @@ Numbers
   said together only in a percentage: "six point eight seventy five percent" is "6.875%".
 - An ordinal is in figures only if it completes a word for tens. "Thirty second" and the like stay in
   words, since they could be 30 or 32.
+- A word that's just a word for tens, "-", and "one" to "nine" or "first" to "ninth", in any case, is
+  read as those two words would be. Where they'd stay words, or after the literal command, it's
+  written as it came, hyphen and all.
 
 Spelling
 - Letters are in lower case, even at the start of a sentence. "Cap" covers one letter, and "all caps"
   covers letters and whole words until "no caps" or the end of spelling.
 - Numbers are grouped as they are outside spelling mode, so "eight hundred five five five" is
   "800555". But "oh" is the letter, and doesn't count as a digit.
+- "Twenty-five" is a number here too, but "twenty-first" is a word.
 - Each "space" writes one space, wherever it's said.
 - Commands still work. Any other word that spells nothing is written as a word.
 - Spelling mode and a spelled word both go on over long pauses and commits.

@@ -179,6 +179,9 @@ fn ordinal(words: [Text], start: Size, number: Number) -> Figure? {
   Figure { text: "{digits}{suffix}", end }
 }
 
+// Whether this is one of "first" to "ninth".
+pub fn is_ordinal(word: Str) -> Bool { word == "second" or ordinal_units(word) is not none }
+
 table ordinal_units(word: Str) -> (Int, Str)? {
   "first"   => (1, "st")
   "third"   => (3, "rd")

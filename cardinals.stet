@@ -8,7 +8,7 @@ pub data Number { value: Int, end: Size }
 // What follows a "point". `scale` is a word such as "million", or is empty.
 pub data Decimals { digits: Text, scale: Text, end: Size }
 
-table small_value(word: Str) -> Int? {
+pub table small_value(word: Str) -> Int? {
   "one"       => 1
   "two"       => 2
   "three"     => 3

@@ -1,6 +1,7 @@
 // Replaces number words with figures.
 import ./amounts { Figure }
 import ./cardinals { is_numeral, is_scale, multiplier, word_at }
+import ./hyphens { Part }
 import ./proofs/english
 import ./ranges { Range }
 import ./times
@@ -10,19 +11,23 @@ pub fn rewrite(spoken: [Text]) -> List<Text> {
   claim if spoken.is_empty() { result.is_empty() }
 
   // No word is lost, added or moved, and each figure has the value that its words say.
-  claim english.accounts_for(result, spoken, spoken.map(word => word.lower_ascii()), spoken.size)
+  spec all = hyphens.split(spoken, splits_ordinals: true)
+  claim english.are_parts_of(all, spoken)
+  claim english.accounts_for(result, all, all.map(part => part.text.lower_ascii()), all.size)
 
-  words = spoken.map(word => word.lower_ascii())
-  var written = List<Text>(), at = 0, range: Range? = none
+  parts = hyphens.split(spoken, splits_ordinals: true)
+  words = parts.map(part => part.text.lower_ascii())
+
+  // The words from `kept_from` to `at` stay words, and haven't been written yet.
+  var written = List<Text>(), kept_from = 0, at = 0, range: Range? = none
   while at < words.size {
     decreases words.size - at
-    invariant 0 <= at <= words.size and english.accounts_for(written, spoken, words, at)
+    invariant 0 <= kept_from <= at <= words.size
+    invariant english.accounts_for(written, parts, words, kept_from)
 
     // Most words start no number, and needn't be tried against each reading.
-    if not is_numeral(words[at])
-        and words[at] is not "a" | "oh"
-        and not needs_beginning(words[at]) {
-      written.push(spoken[at])
+    may_start = is_numeral(words[at]) or words[at] is "a" | "oh" or needs_beginning(words[at])
+    if not may_start or parts[at].follows_hyphen {
       at += 1
       continue
     }
@@ -31,19 +36,43 @@ pub fn rewrite(spoken: [Text]) -> List<Text> {
       else figure_at(words, at)
       else Figure { text: none, end: at + 1 }
     if figure.text is some(text) {
+      keep_words(edit written, parts, kept_from, at)
       written.push(text)
-      proof english.words_kept(written, spoken, words, figure.end - figure.kept_words, figure.end)
-      written.extend(spoken[..figure.end].last_items(figure.kept_words))
-    } else {
-      proof english.words_kept(written, spoken, words, at, figure.end)
-      written.extend(spoken[at..figure.end])
+      kept_from = figure.end - figure.kept_words
     }
 
     range = ranges.opened_by(words, at, figure) else range
     at = figure.end
   }
 
+  keep_words(edit written, parts, kept_from, parts.size)
   written
+}
+
+// Writes the parts from `start` to `end` as they came, hyphens and all.
+fn keep_words(edit written: List<Text>, parts: [Part], start: Size, end: Size) {
+  proved require start <= end <= parts.size and english.is_between_words(parts, end)
+
+  spec words = parts.map(part => part.text.lower_ascii())
+  claim if english.accounts_for(old written, parts, words, start) {
+    english.accounts_for(written, parts, words, end)
+  }
+
+  var at = start
+  while at < end {
+    invariant start <= at <= end
+    invariant if english.accounts_for(old written, parts, words, start) {
+      english.accounts_for(written, parts, words, at)
+    }
+
+    if at + 1 < end and parts[at + 1].follows_hyphen {
+      written.push("{parts[at].text}-{parts[at + 1].text}")
+      at += 2
+    } else {
+      written.push(parts[at].text)
+      at += 1
+    }
+  }
 }
 
 fn figure_at(words: [Text], at: Size) -> Figure? {

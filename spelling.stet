@@ -1,6 +1,7 @@
 // Says what words stand for in spelling mode.
 import unicode
 import ./cardinals
+import ./hyphens
 
 // Letters are in lower case, and may be digits. A word that spells nothing stays a word.
 pub type Piece = letters(Text) | symbol(Text) | word(Text)
@@ -8,9 +9,10 @@ pub type Piece = letters(Text) | symbol(Text) | word(Text)
 pub fn pieces(spoken: [Text]) -> List<Piece> {
   claim if spoken.is_empty() { result.is_empty() }
 
+  said = hyphens.split(spoken, splits_ordinals: false).map(part => part.text)
+
   // Here "oh" is a letter, so the reader of numbers mustn't count it as a digit.
-  words =
-    spoken.map(word => if word.equals_no_case_ascii("oh") { "o" } else { unicode.lower(word) })
+  words = said.map(word => if word.equals_no_case_ascii("oh") { "o" } else { unicode.lower(word) })
   var found = List<Piece>(), at = 0
   while at < words.size {
     decreases words.size - at
@@ -19,7 +21,7 @@ pub fn pieces(spoken: [Text]) -> List<Piece> {
       found.push(:letters("{number.value}"))
       at = number.end
     } else {
-      found.push(piece(words[at]) else :word(spoken[at]))
+      found.push(piece(words[at]) else :word(said[at]))
       at += 1
     }
   }

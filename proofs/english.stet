@@ -2,6 +2,7 @@
 // shares nothing with the code that reads numbers. Words are in lower case.
 //
 // It says what some words may be written as, and not which words should be taken together.
+import /hyphens { Part }
 
 pub spec fn numeral(word: Str) -> Int? {
   match word {
@@ -308,17 +309,57 @@ pub spec fn says_figure(words: [Text], at: Int, end: Int, text: [u8]) -> Bool {
     and text == decimal(value)
 }
 
-// Whether `written` is the first `count` spoken words in their order, each of them either as it was
-// spoken or as part of one figure. `words` is all the spoken words, in lower case.
-pub spec fn accounts_for(written: [Text], spoken: [Text], words: [Text], count: Int) -> Bool {
+// Whether these two words can have a hyphen between them, as in "forty-two" and "forty-second".
+pub spec fn is_compound(tens: Str, units: Str) -> Bool {
+  numeral(tens) is some(value)
+    and value >= 20
+    and (ordinal(units) is not none or (numeral(units) is some(digit) and 1 <= digit <= 9))
+}
+
+// Whether `parts` is the spoken words in their order, each either whole or as the two halves of a
+// compound.
+pub spec fn are_parts_of(parts: [Part], spoken: [Text]) -> Bool {
+  decreases spoken.size
+
+  word = spoken.last() else return parts.is_empty()
+  last = parts.last() else return false
+  earlier = spoken[..spoken.size - 1]
+  if not last.follows_hyphen {
+    return word == last.text and are_parts_of(parts[..parts.size - 1], earlier)
+  }
+
+  parts.size >= 2
+    and is_hyphenated(word, parts[parts.size - 2], last)
+    and not parts[parts.size - 2].follows_hyphen
+    and is_compound(parts[parts.size - 2].text.lower_ascii(), last.text.lower_ascii())
+    and are_parts_of(parts[..parts.size - 2], earlier)
+}
+
+spec fn is_hyphenated(word: [u8], first: Part, second: Part) -> Bool {
+  second.follows_hyphen and word == first.text.bytes + "-" + second.text.bytes
+}
+
+pub spec fn is_between_words(parts: [Part], at: Int) -> Bool {
+  not (0 <= at < parts.size and parts[at].follows_hyphen)
+}
+
+// Whether `written` is the first `count` parts in their order, each of them either as it was spoken
+// or as part of one figure. A compound's first half is never written without its hyphen and its
+// second half. `words` is all the parts, in lower case.
+pub spec fn accounts_for(written: [Text], parts: [Part], words: [Text], count: Int) -> Bool {
   decreases written.size
 
   last = written.last() else return count == 0
   earlier = written[..written.size - 1]
-  if not 0 < count <= spoken.size { return false }
-  (last == spoken[count - 1] and accounts_for(earlier, spoken, words, count - 1))
+  if not 0 < count <= parts.size { return false }
+  (last == parts[count - 1].text
+      and is_between_words(parts, count)
+      and accounts_for(earlier, parts, words, count - 1))
+    or (count >= 2
+      and is_hyphenated(last, parts[count - 2], parts[count - 1])
+      and accounts_for(earlier, parts, words, count - 2))
     or any at in 0..count {
-      says_figure(words, at, count, last) and accounts_for(earlier, spoken, words, at)
+      says_figure(words, at, count, last) and accounts_for(earlier, parts, words, at)
     }
 }
 
@@ -370,12 +411,4 @@ pub proof fn without_multiplier(said: [Text], value: Int) {
   claim lead.size > 0
   claim group_or_a(lead) == value / (scale(said[said.size - 1]) else 100) or has_inner_scale(lead)
   claim if has_inner_scale(said) { has_inner_scale(lead) }
-}
-
-pub proof fn words_kept(written: [Text], spoken: [Text], words: [Text], at: Int, end: Int) {
-  require 0 <= at <= end <= spoken.size, accounts_for(written, spoken, words, at)
-  claim accounts_for(written + spoken[at..end], spoken, words, end)
-  decreases end - at
-
-  if at < end { words_kept(written, spoken, words, at, end - 1) }
 }
