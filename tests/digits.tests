@@ -44,6 +44,26 @@ test "a time isn't joined, and nor is an oh with no digit of its own after it" {
   expect written("forty oh five hundred") == "40 oh 500"
 }
 
+test "straight after joined digits, a time needs am, pm or o'clock" {
+  expect written("call five five five twelve thirty four") == "Call 555 12 34"
+  expect written("room twelve oh five ten thirty") == "Room 1205 10 30"
+  expect written("room one oh five ten thirty pm") == "Room 105 10:30 PM"
+  expect written("room one oh five ten o'clock") == "Room 105 10:00"
+}
+
+test "a time needs no more than usual if anything parts it from joined digits" {
+  for (between, text) in [
+    ("|", ""),
+    ("comma", ","),
+    ("at", " at"),
+    ("literal at", " at"),
+    ("percent", "%"),
+    ("point five", ".5"),
+  ] {
+    expect written("one oh five {between} ten thirty") == "105{text} 10:30"
+  }
+}
+
 test "a last digit with a scale word starts a new number" {
   expect written("one two three four hundred") == "123 400"
   expect written("twelve oh five six thousand dollars") == "1205 $6,000"
