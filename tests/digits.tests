@@ -144,3 +144,19 @@ test "a percentage is one figure, however its zeros and its last two digits are 
       == "Say {units}.{in_figures(places)}%"
   }
 }
+
+test "two numbers after any joined digits are a time just if am, pm or o'clock follows" (
+  first: Leading,
+  rest: Following,
+) {
+  digits = "{spoken(first)} {one_by_one([0] + rest, "oh")}"
+  shown = "{first}0{in_figures(rest)}"
+  hour = each(10..=12)
+  for minute in 10..60 {
+    pair = "{spoken(hour)} {spoken(minute)}"
+    expect written("{digits} {pair} sharp") == "{shown} {hour} {minute} sharp"
+    for ending in ["am", "p m", "o'clock"] {
+      expect written("{digits} {pair} {ending}") == "{shown} {written("{pair} {ending}")}"
+    }
+  }
+}
