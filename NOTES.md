@@ -3,9 +3,8 @@
 ## Open questions
 The first four can give a figure that the speaker didn't mean.
 - **Should a time need a word such as "at", or am or pm?** Most don't, so "ten fifteen people" is
-  "10:15 people", and the phone number "five five five twelve thirty four" is "555 12:34". "To" counts
-  as such a word, so a fever that "went to one oh two" is "1:02". A 24-hour time needs "at" itself, so
-  "from fourteen thirty" is "from 1430".
+  "10:15 people". "To" counts as such a word, so a fever that "went to one oh two" is "1:02". A 24-hour
+  time needs "at" itself, so "from fourteen thirty" is "from 1430".
 - **Does the cut at "and" also look for a year, a time or joined digits?** It doesn't, since "in two
   thousand and fifteen twenty people came" would become "in 2000 and 1520 people came". So "two
   thousand and nineteen eighty four" is "2019 84", and "two hundred and five six seven eight" is "205
@@ -84,6 +83,8 @@ Numbers
   difference, so "minus two to three hundred" is "minus 2 to 3 hundred".
 - An hour from 1 to 12 and then 10 to 59 is a time, so "room five thirty" is "room 5:30". With "oh",
   it takes am, pm or a word such as "at" or "by", and is otherwise digits, as in "404".
+- Straight after joined digits, a time needs am, pm or o'clock, so "five five five twelve thirty four"
+  is "555 12 34". That doesn't hold once the digits have taken decimals or a unit.
 - A number from 13 to 20 and then two digits is a year. After "at", an hour from 13 to 23 and then
   minutes is a time.
 - Two numbers aren't a time or a year if they're part of a count, or if the second is followed by a

@@ -11,6 +11,8 @@ pub data Figure {
   kept_words: Size = 0,
   // Its value rounded down, if it could begin a range: a number above zero, with no unit.
   floor: Int? = none,
+  // Whether it's digits that were said one by one, with no decimals or unit after them.
+  is_joined_digits: Bool = false,
 }
 
 // Whether this stands for the words from `at` on, and takes at least one.
@@ -87,7 +89,12 @@ fn with_decimals_and_unit(words: [Text], start: Size, at: Size, whole: Whole) ->
     ("percent", _) => Figure { text: "{digits}%", end: end + 1 }
     ("per", "cent") => Figure { text: "{digits}%", end: end + 2 }
     ("cent" | "cents", _) => Figure { text: "{digits} {words[end]}", end: end + 1 }
-    else => Figure { text: digits, end, floor: positive_floor(whole, after_point) }
+    else => Figure {
+      text: digits,
+      end,
+      floor: positive_floor(whole, after_point),
+      is_joined_digits: whole is :joined(_) and after_point is none,
+    }
   }
 }
 

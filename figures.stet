@@ -4,7 +4,7 @@ import ./cardinals { is_numeral, is_scale, multiplier, word_at }
 import ./hyphens { Part }
 import ./proofs/english
 import ./ranges { Range }
-import ./times
+import ./times { After }
 
 // Returns the words, with a figure in place of each number. They have to come from one phrase.
 pub fn rewrite(spoken: [Text]) -> List<Text> {
@@ -20,6 +20,7 @@ pub fn rewrite(spoken: [Text]) -> List<Text> {
 
   // The words from `kept_from` to `at` stay words, and haven't been written yet.
   var written = List<Text>(), kept_from = 0, at = 0, range: Range? = none
+  var digits_end: Size? = none
   while at < words.size {
     decreases words.size - at
     invariant 0 <= kept_from <= at <= words.size
@@ -32,8 +33,9 @@ pub fn rewrite(spoken: [Text]) -> List<Text> {
       continue
     }
 
+    after: After = if digits_end == at { :joined_digits } else { :other }
     figure = range?.second(words, at)
-      else figure_at(words, at)
+      else figure_at(words, at, after)
       else Figure { text: none, end: at + 1 }
     if figure.text is some(text) {
       keep_words(edit written, parts, kept_from, at)
@@ -42,6 +44,7 @@ pub fn rewrite(spoken: [Text]) -> List<Text> {
     }
 
     range = ranges.opened_by(words, at, figure) else range
+    if figure.is_joined_digits { digits_end = figure.end }
     at = figure.end
   }
 
@@ -75,7 +78,7 @@ fn keep_words(edit written: List<Text>, parts: [Part], start: Size, end: Size) {
   }
 }
 
-fn figure_at(words: [Text], at: Size) -> Figure? {
+fn figure_at(words: [Text], at: Size, after: After) -> Figure? {
   claim if result is some(found) { at < found.end <= words.size }
   claim if result is some(found) { found.is_said_by(words, at) }
 
@@ -84,13 +87,13 @@ fn figure_at(words: [Text], at: Size) -> Figure? {
     return Figure { text: none, end: end_of_number_words(words, at) }
   }
 
-  figure = try first_reading(words, at)
+  figure = try first_reading(words, at, after)
   if is_pronoun_one(words, at, figure.end) { return Figure { ..figure, text: none } }
   if fraction_of_scale(words, figure.end) is some(end) { return Figure { text: none, end } }
 
   // "Between five hundred and one thousand" needs its "and", so it isn't about 501,000.
   if ranges.follows_between(words, at) and ranges.find_link(words, at, figure.end) is some(link) {
-    if word_at(words, figure.end) != "and" { return first_reading(words[..link], at) }
+    if word_at(words, figure.end) != "and" { return first_reading(words[..link], at, after) }
 
     // Either "and" could be the range's, as in "and then" or "and about a million".
     if not starts_number(words, figure.end + 1) { return Figure { text: none, end: figure.end } }
@@ -100,16 +103,16 @@ fn figure_at(words: [Text], at: Size) -> Figure? {
 }
 
 fn starts_number(words: [Text], at: Size) -> Bool {
-  first_reading(words, at) is some(figure) and not is_pronoun_one(words, at, figure.end)
+  first_reading(words, at, :other) is some(figure) and not is_pronoun_one(words, at, figure.end)
 }
 
 // An amount comes last, since it would take just the first part of any of the others. A year
 // would do the same to digits, as in "nineteen oh five oh two".
-fn first_reading(words: [Text], at: Size) -> Figure? {
+fn first_reading(words: [Text], at: Size, after: After) -> Figure? {
   claim if result is some(found) { at < found.end <= words.size }
   claim if result is some(found) { found.kept_words == 0 and found.is_said_by(words, at) }
 
-  times.time(words, at)
+  times.time(words, at, after)
     else amounts.digit_string(words, at)
     else times.year(words, at)
     else times.decade(words, at)

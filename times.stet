@@ -4,7 +4,10 @@ import ./cardinals { Number, below_hundred, is_numeral, word_at }
 import ./proofs/english
 import ./ranges
 
-pub fn time(words: [Text], at: Size) -> Figure? {
+// What a number comes straight after, where that makes it less likely to be a time.
+pub type After = joined_digits | other
+
+pub fn time(words: [Text], at: Size, after: After) -> Figure? {
   claim if result is some(found) { at < found.end <= words.size }
   claim if result is some(found) {
     found.kept_words == 0
@@ -35,9 +38,15 @@ pub fn time(words: [Text], at: Size) -> Figure? {
     return Figure { text, end }
   }
 
+  // "Five five five twelve thirty four" is a phone number.
+  has_meridiem = meridiem(words, past.end) is not none
+  if after == :joined_digits and not has_meridiem and not is_oclock(word_at(words, past.end)) {
+    return none
+  }
+
   // "Four oh four", "May seven nineteen oh five" and "top ten nineteen eighties films" only have a
   // time in them if the words around it say so.
-  has_cue = follows_cue(words, at) or meridiem(words, past.end) is not none
+  has_cue = follows_cue(words, at) or has_meridiem
   has_other_reading = past.value < 10
     or cardinals.joined_by_oh(words, hour.end) is not none
     or decade(words, hour.end) is not none
