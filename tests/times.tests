@@ -43,6 +43,22 @@ test "an hour isn't joined to the day before it" {
   expect written("at five oh five o'clock") == "At 5:05 o'clock"
 }
 
+test "the to of a range from 13 or more doesn't make a time" {
+  expect written("ninety nine to one oh two") == "99 to 102"
+  expect written("fever of one oh one to one oh two") == "Fever of 101 to 102"
+  expect written("twenty to ten fifteen hours") == "20 to 10 15 hours"
+}
+
+test "any other to makes a time, and a time that needs no such word is still one" {
+  expect written("from nine to ten oh five") == "From 9 to 10:05"
+  expect written("from nine thirty to ten oh five") == "From 9:30 to 10:05"
+  expect written("move the twenty first to ten oh five") == "Move the 21st to 10:05"
+  expect written("ninety nine | to one oh two") == "99 to 1:02"
+  expect written("move flight ninety to one oh two pm") == "Move flight 90 to 1:02 PM"
+  expect written("move flight ninety to ten thirty") == "Move flight 90 to 10:30"
+  expect written("from fourteen thirty to fifteen thirty hours") == "From 1430 to 1530 hours"
+}
+
 test "years" {
   expect written("from nineteen oh five to nineteen eighty four") == "From 1905 to 1984"
   expect written("may seven twenty twenty seven") == "May 7 2027"
