@@ -155,8 +155,12 @@ test "two numbers after any joined digits are a time just if am, pm or o'clock f
   for minute in 10..60 {
     pair = "{spoken(hour)} {spoken(minute)}"
     expect written("{digits} {pair} sharp") == "{shown} {hour} {minute} sharp"
+
+    // "Nine ten eleven" is a count, wherever it's said.
+    is_count = rest.last() == 9 and (hour, minute) == (10, 11)
     for ending in ["am", "p m", "o'clock"] {
-      expect written("{digits} {pair} {ending}") == "{shown} {written("{pair} {ending}")}"
+      alone = written(if is_count { "ten | eleven {ending}" } else { "{pair} {ending}" })
+      expect written("{digits} {pair} {ending}") == "{shown} {alone}"
     }
   }
 }
