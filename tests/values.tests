@@ -41,6 +41,29 @@ test "each word that introduces a time makes one of an hour, oh and a digit" {
   expect written("go in four oh four") == "Go in 404"
 }
 
+test "after a range's to, an hour, oh and a digit are a time just if the range starts below 13" {
+  var firsts: List<(Text, Bool)> = [
+    ("zero zero seven", true),
+    ("one oh one", false),
+    ("nineteen eighty four", false),
+    ("one point five million", false),
+    ("two or three hundred", false),
+    ("nine ".repeat(24), false),
+  ]
+
+  for n in 2..=120 {
+    firsts += [(spoken(n), n < 13), ("{spoken(n)} point nine", n < 13)]
+  }
+
+  hour = each(1..=12)
+  for (first, is_time) in firsts {
+    for digit in 1..=9 {
+      expect written("{first} to {spoken(hour)} oh {spoken(digit)}")
+        == "{written(first)} to {hour}{if is_time { ":" } else { "" }}0{digit}"
+    }
+  }
+}
+
 test "each measure keeps the number before it out of a time or a year" {
   for measure in "minute hour day week month year inch foot mile meter ounce pound gallon page".words() {
     expect written("two fifteen {measure} things") == "2 15 {measure} things"
