@@ -83,6 +83,7 @@ Numbers
   difference, so "minus two to three hundred" is "minus 2 to 3 hundred".
 - An hour from 1 to 12 and then 10 to 59 is a time, so "room five thirty" is "room 5:30". With "oh",
   it takes am, pm or a word such as "at" or "by", and is otherwise digits, as in "404".
+- "To" isn't such a word if it links a range whose first number is 13 or more: "99 to 102".
 - Straight after joined digits, a time needs am, pm or o'clock, so "five five five twelve thirty four"
   is "555 12 34". That doesn't hold once the digits have taken decimals or a unit.
 - A number from 13 to 20 and then two digits is a year. After "at", an hour from 13 to 23 and then

@@ -138,12 +138,11 @@ pub fn floor_at(words: [Text], at: Size) -> Int? {
   positive_floor(:counted(number.value), cardinals.decimals(words, number.end))
 }
 
-// Rounds a number down. Returns none for zero, and for one that's too large for an Int, since no
-// range could rise from that.
+// Rounds a number down, to the largest Int if it's beyond that. Returns none for zero.
 fn positive_floor(whole: Whole, after_point: Decimals?) -> Int? {
   value = match whole {
     :counted(count) => count
-    :joined(digits) => try digits.to_int()
+    :joined(digits) => digits.to_int() else return Int.max_value()
   }
 
   if value == 0 and (after_point?.digits else "").bytes.all(digit => digit == '0') { return none }
@@ -151,7 +150,7 @@ fn positive_floor(whole: Whole, after_point: Decimals?) -> Int? {
 
   // A scale word moves the point by as many places as it has zeros.
   places = "{cardinals.multiplier(fraction.scale) else 1}".count("0")
-  "{value}{fraction.digits.pad_end(places, '0').first_bytes(places)}".to_int()
+  "{value}{fraction.digits.pad_end(places, '0').first_bytes(places)}".to_int() else Int.max_value()
 }
 
 // Reads "and five cents" as ".05". Returns the text, which may be empty, and where it ends.

@@ -33,9 +33,8 @@ pub fn rewrite(spoken: [Text]) -> List<Text> {
       continue
     }
 
-    after: After = if digits_end == at { :joined_digits } else { :other }
     figure = range?.second(words, at)
-      else figure_at(words, at, after)
+      else figure_at(words, at, comes_after(at, digits_end, range))
       else Figure { text: none, end: at + 1 }
     if figure.text is some(text) {
       keep_words(edit written, parts, kept_from, at)
@@ -76,6 +75,13 @@ fn keep_words(edit written: List<Text>, parts: [Part], start: Size, end: Size) {
       at += 1
     }
   }
+}
+
+// `digits_end` is where the latest joined digits ended, and `range` is the latest that was opened.
+fn comes_after(at: Size, digits_end: Size?, range: Range?) -> After {
+  if digits_end == at { return :joined_digits }
+  is_large_range = range is some(open) and open.second_at == at and open.floor > 12
+  if is_large_range { :link_from_large_number } else { :other }
 }
 
 fn figure_at(words: [Text], at: Size, after: After) -> Figure? {

@@ -5,7 +5,10 @@ import ./proofs/english
 import ./ranges
 
 // What a number comes straight after, where that makes it less likely to be a time.
-pub type After = joined_digits | other
+pub type After =
+  | joined_digits
+  | link_from_large_number  // As in "ninety nine to".
+  | other
 
 pub fn time(words: [Text], at: Size, after: After) -> Figure? {
   claim if result is some(found) { at < found.end <= words.size }
@@ -16,7 +19,8 @@ pub fn time(words: [Text], at: Size, after: After) -> Figure? {
   }
 
   hour = try below_hundred(words, at)
-  minutes = second_of_pair(words, at, hour)
+  is_introduced = follows_cue(words, at) and after != :link_from_large_number
+  minutes = second_of_pair(words, at, hour, is_introduced)
   if hour.value > 12 {
     // Without the "at", these would be taken for years.
     if hour.value > 23 or word_at(words, at - 1) != "at" { return none }
@@ -46,7 +50,7 @@ pub fn time(words: [Text], at: Size, after: After) -> Figure? {
 
   // "Four oh four", "May seven nineteen oh five" and "top ten nineteen eighties films" only have a
   // time in them if the words around it say so.
-  has_cue = follows_cue(words, at) or has_meridiem
+  has_cue = is_introduced or has_meridiem
   has_other_reading = past.value < 10
     or cardinals.joined_by_oh(words, hour.end) is not none
     or decade(words, hour.end) is not none
@@ -66,7 +70,7 @@ pub fn year(words: [Text], at: Size) -> Figure? {
   }
 
   century = try century_at(words, at)
-  rest = try second_of_pair(words, at, century)
+  rest = try second_of_pair(words, at, century, follows_cue(words, at))
 
   // "March fifteen ten am" has a day and then an hour.
   if rest.value <= 12 and meridiem(words, rest.end) is not none { return none }
@@ -115,7 +119,7 @@ fn clock(hour: Number, minutes: Number) -> Figure? {
 
 // Reads "oh five", or 10 to 99, after the number that starts at `start`. Returns none if those
 // words are more likely to be a number of their own.
-fn second_of_pair(words: [Text], start: Size, first: Number) -> Number? {
+fn second_of_pair(words: [Text], start: Size, first: Number, is_introduced: Bool) -> Number? {
   require 1 <= first.value <= 99
   claim if result is some(found) { first.end < found.end <= words.size }
   claim if result is some(found) {
@@ -130,7 +134,7 @@ fn second_of_pair(words: [Text], start: Size, first: Number) -> Number? {
   if has_zero != (second.value < 10) { return none }
 
   next = word_at(words, second.end)
-  is_military = next == "hours" and follows_cue(words, start)
+  is_military = next == "hours" and is_introduced
   is_amount = amounts.amount(words, at)?.end != second.end or (is_measure(next) and not is_military)
   is_hour = 10 <= second.value <= 12 and is_oclock(next)
   is_counting =
