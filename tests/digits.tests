@@ -49,6 +49,7 @@ test "straight after joined digits, a time needs am, pm or o'clock" {
   expect written("room twelve oh five ten thirty") == "Room 1205 10 30"
   expect written("room one oh five ten thirty pm") == "Room 105 10:30 PM"
   expect written("room one oh five ten o'clock") == "Room 105 10:00"
+  expect written("one oh nine ten eleven am") == "109 10 11 AM"  // This has a count in it.
 }
 
 test "a time needs no more than usual if anything parts it from joined digits" {
@@ -145,22 +146,23 @@ test "a percentage is one figure, however its zeros and its last two digits are 
   }
 }
 
+type Minute = Int where 10 <= it <= 59
+
 test "two numbers after any joined digits are a time just if am, pm or o'clock follows" (
   first: Leading,
   rest: Following,
+  minute: Minute,
 ) {
   digits = "{spoken(first)} {one_by_one([0] + rest, "oh")}"
   shown = "{first}0{in_figures(rest)}"
   hour = each(10..=12)
-  for minute in 10..60 {
-    pair = "{spoken(hour)} {spoken(minute)}"
-    expect written("{digits} {pair} sharp") == "{shown} {hour} {minute} sharp"
+  pair = "{spoken(hour)} {spoken(minute)}"
+  expect written("{digits} {pair} sharp") == "{shown} {hour} {minute} sharp"
 
-    // "Nine ten eleven" is a count, wherever it's said.
-    is_count = rest.last() == 9 and (hour, minute) == (10, 11)
-    for ending in ["am", "p m", "o'clock"] {
-      alone = written(if is_count { "ten | eleven {ending}" } else { "{pair} {ending}" })
-      expect written("{digits} {pair} {ending}") == "{shown} {alone}"
-    }
+  // "Nine ten eleven" is a count, wherever it's said.
+  is_count = rest.last() == 9 and (hour, minute) == (10, 11)
+  for ending in ["am", "p m", "o'clock"] {
+    alone = written(if is_count { "ten | eleven {ending}" } else { "{pair} {ending}" })
+    expect written("{digits} {pair} {ending}") == "{shown} {alone}"
   }
 }
