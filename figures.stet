@@ -21,6 +21,7 @@ pub fn rewrite(spoken: [Text]) -> List<Text> {
   // The words from `kept_from` to `at` stay words, and haven't been written yet.
   var written = List<Text>(), kept_from = 0, at = 0, range: Range? = none
   var digits_end: Size? = none
+  written.reserve(spoken.size)
   while at < words.size {
     decreases words.size - at
     invariant 0 <= kept_from <= at <= words.size

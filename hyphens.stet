@@ -10,6 +10,7 @@ pub fn split(spoken: [Text], splits_ordinals: Bool) -> List<Part> {
   claim english.are_parts_of(result, spoken)
 
   var parts = List<Part>()
+  parts.reserve(spoken.size)
   for at, word in spoken {
     invariant english.are_parts_of(parts, spoken[..at])
 
