@@ -1,29 +1,15 @@
 # Notes
 
 ## Open questions
-The first four can give a figure that the speaker didn't mean.
-- **Should a time need a word such as "at", or am or pm?** Most don't, so "ten fifteen people" is
-  "10:15 people". "To" counts as such a word, so a fever that "went to one oh two" is "1:02". A 24-hour
-  time needs "at" itself, so "from fourteen thirty" is "from 1430".
+Each can give a figure that the speaker didn't mean.
 - **Does the cut at "and" also look for a year, a time or joined digits?** It doesn't, since "in two
   thousand and fifteen twenty people came" would become "in 2000 and 1520 people came". So "two
   thousand and nineteen eighty four" is "2019 84", and "two hundred and five six seven eight" is "205
   678".
-- **Should shortened numbers and fractions be read?** They aren't: "five dollars fifty" is "$5 50",
-  "zero point three seventy five inches" is "0.3 75 inches", "a hundred and two thirds" is "102
-  thirds" and "two hundredth" is "2 hundredth".
-- **Should a long pause before a scale word show in the text?** "One point five", a long pause and
-  "million" is "1.5 million", just as it is without the pause. Only a mark could keep them apart.
-- **Who gets a number that could end a time or a year, or begin joined digits or a decade?** A year
-  keeps it, and so does a time after a word such as "at": "2020 hundreds marched", "at 5:30 oh 5".
-  Any other time gives it up: "May 7 1905", "top 10 1990s movies". So "top twenty nineteen eighties
-  songs" comes out as "top 2019 eighties songs".
-- **Is "one thousand two hundred point five million" one number?** It's taken as two, "1000 200.5
-  million", as it would be without the decimals. That keeps "five thousand and two point five million"
-  from becoming "5002.5 million".
-- **Does a spelled symbol join the words outside spelling mode?** It does, which suits "john", "start
-  spelling at" and a domain. But it gives "call+1555" and "c++is fast" unless "space" is spelled too.
-- **Should a command with ß match "SS"?** Case is ignored one letter at a time, so it doesn't.
+- **Does a number with no beginning begin a range?** It doesn't, since its size isn't known. So "point
+  five to ten million" is "point five to 10,000,000", and "hundred and one to one oh two" ends in "1:02".
+- **Should decimals take the first half of a hyphenated ordinal?** They do, as they would without the
+  hyphen. So "at one point twenty-first century art" is "at 1.20 first century art".
 
 ## Rules that must always hold
 1. Text that was committed never changes. More is only added after it.
@@ -49,6 +35,7 @@ Commands
 - The literal command covers one word, which still gets a capital at the start of a sentence. With no
   word after it, it writes nothing.
 - "I" and its contractions get a capital. A word that came with capitals of its own keeps them.
+- Case is ignored one letter at a time, so a command with ß doesn't match "SS".
 - A negative pause counts as no silence.
 
 Numbers
@@ -59,14 +46,13 @@ Numbers
 - A number with no beginning stays in words, as in "point five percent" and "hundred and fifty
   dollars". It starts at a "point", or a scale word from "hundred" up, that isn't part of a number
   before it. It takes in the number words straight after that, with any "oh" or "point" among them,
-  and any "and" after a scale word. It doesn't take in "a", so "point a hundred" is "point 100", and it
-  doesn't begin a range.
-- "Half a million" stays in words.
-- So does a number that ends with a scale word from "thousand" up and then halves, thirds or
-  quarters, as in "a million and a half".
+  and any "and" after a scale word. It doesn't take in "a", so "point a hundred" is "point 100".
+- "Half a million" stays in words. So does a number that ends with a scale word from "thousand" up and
+  then halves, thirds or quarters, as in "a million and a half".
 - A part that's too large for the number before it starts a new one, as in "2000 3000". So do
   decimals with a scale word, if the number has one already: "five million and two point five
-  million" is "5,000,000 and 2.5 million".
+  million" is "5,000,000 and 2.5 million", and "one thousand two hundred point five million" is "1000
+  200.5 million".
 - If that would leave two numbers with nothing between them, and a cut at an "and" leaves one on each
   side, they're cut there: "one thousand five hundred and two thousand" is "1500 and 2000".
 - Numbers get commas from 10,000, and money from 1,000. Dollars and euros get a sign, and pounds
@@ -83,7 +69,8 @@ Numbers
   difference, so "minus two to three hundred" is "minus 2 to 3 hundred".
 - An hour from 1 to 12 and then 10 to 59 is a time, so "room five thirty" is "room 5:30". With "oh",
   it takes am, pm or a word such as "at" or "by", and is otherwise digits, as in "404".
-- "To" isn't such a word if it links a range whose first number is 13 or more: "99 to 102".
+- "To" isn't such a word if it links a range whose first number is 13 or more: "99 to 102". Any other
+  "to" is, so a fever that "went to one oh two" is "1:02".
 - Straight after joined digits, a time needs am, pm or o'clock, so "five five five twelve thirty four"
   is "555 12 34". That doesn't hold once the digits have taken decimals or a unit.
 - A number from 13 to 20 and then two digits is a year. After "at", an hour from 13 to 23 and then
@@ -92,6 +79,9 @@ Numbers
   unit, a measure such as "minute" or "years", or a third number. "Hours" doesn't count after a word
   such as "at", as in "at 14:30 hours".
 - Nor are they if the second has to be an hour: "March 15 10 AM", "June 5 10:00".
+- If a number could end a time or a year, or begin joined digits or a decade, a year keeps it, and so
+  does a time after a word such as "at": "2020 hundreds marched", "at 5:30 oh 5". Any other time gives
+  it up: "May 7 1905", "top 10 1990s movies".
 - Three or more single digits are joined, and two aren't. A number takes none of the joined digits
   that come straight after its scale word, so "eight hundred five five five" is "800 555". With
   fewer digits, or "and" before them, it takes the first.
@@ -113,5 +103,7 @@ Spelling
   "800555". But "oh" is the letter, and doesn't count as a digit.
 - "Twenty-five" is a number here too, but "twenty-first" is a word.
 - Each "space" writes one space, wherever it's said.
+- A spelled symbol joins the words outside spelling mode too, as in "call+1555", unless "space" is
+  spelled.
 - Commands still work. Any other word that spells nothing is written as a word.
 - Spelling mode and a spelled word both go on over long pauses and commits.

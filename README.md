@@ -65,6 +65,7 @@ underscore and space. So "start spelling j oscar two at example dot com" is `jo2
 | one point five billion euros | €1.5 billion |
 | ninety nine percent | 99% |
 | twenty first | 21st |
+| twenty-five thousand | 25,000 |
 | seven fifteen pm | 7:15 PM |
 | nineteen eighty four | 1984 |
 | nineteen eighties | 1980s |
@@ -74,9 +75,13 @@ underscore and space. So "start spelling j oscar two at example dot com" is `jo2
 | eight hundred five five five one two one two | 800 5551212 |
 | five to ten thousand dollars | 5 to 10 thousand dollars |
 
+A number with no beginning, such as "point five percent" or "hundred and fifty dollars", stays in
+words. If the word before the number isn't part of it, say "at that point comma five percent" or "at
+that literal point five percent".
+
 The words of a range can't settle whether its first number shares the scale, so that's left open:
-- A range is two numbers with just "to" or "or" between them, or "and" after "between". The first is
-  a whole or decimal number above zero, with no unit.
+- A range is two numbers with just "to" or "or" between them, or "and" after "between" or the likes
+  of "between about". The first is a whole or decimal number above zero, with no unit.
 - If the second is a whole number below 1,000 and then only scale words (hundred, thousand, million,
   billion, trillion), the last of those stay words: as many as leave a figure that's larger than the
   first number. So "two to three hundred thousand" is "2 to 3 hundred thousand", and "fifty to a
@@ -88,6 +93,18 @@ decade. So "fifteen twenties" is taken for "1520s" unless the literal command is
 literal twenties" is "15 twenties".
 
 NOTES.md says how words with two readings are settled.
+
+## Limits
+Where there's another reading, a comma or the literal command gets it.
+- **Some words are always read one way.** "Ten fifteen people" has a time, "at one point five people
+  left" has a decimal, and "from fourteen thirty" has a year. "Ten comma fifteen people" is "10, 15
+  people", and "at one literal point five people left" is "at one point 5 people left". A 24-hour
+  time needs "at".
+- **Shortened prices, fractions and ordinals other than the likes of "twenty first" aren't read.** So
+  "five dollars fifty" is "$5 50", "a hundred and two thirds" is "102 thirds", and "two hundredth" is
+  "2 hundredth". "Literal two hundredth" keeps both words.
+- **No mark is added for a long pause before a scale word.** "One point five", a long pause and
+  "million" is "1.5 million", just as it is without the pause. Say "comma" to part them.
 
 ## What's proved
 These hold for any words, pauses, settings and table of commands.
@@ -122,15 +139,17 @@ the start of another, as in "question scratch that", is only tested.
 **Numbers and words,** outside spelling mode
 - Each figure has the value of the words that it replaces. That covers whole numbers, rows of digits,
   decimals, money with cents, percentages, ordinals, times, years, decades and the ends of a range.
-  proofs/english.stet says what the words mean, and shares nothing with the code.
+  proofs/english.stet says what the words mean, and calls none of the code.
 - Reading numbers loses, adds and moves no word: each comes out as it was said, or as part of one
-  figure. The words and figures are then written in that order, with at most their case changed.
+  figure. Only a word such as "twenty-five" may count as two, and it keeps its hyphen unless its first
+  half is in a figure. The words and figures are then written in that order, with at most their case
+  changed.
 - Before that, each word is taken as a plain word, a literal or part of the longest command that
   starts there among the words heard so far.
 - These stages are proved one by one, and that they fit together is only tested. So is which words
   make up a figure, and what kind it is: code that wrote "twenty five" as "20 5", or left it in
   words, would meet the claims. So it isn't proved that a figure is the number that the speaker
-  meant. The open questions in NOTES.md list the known cases where it may not be.
+  meant. The limits above and NOTES.md give the known cases where it may not be.
 
 **Safety**
 - No words or pauses can cause an overflow, an index out of range or an endless loop.
@@ -140,10 +159,13 @@ rules that take several calls are at the top of proofs/dictation.stet.
 
 ## What's only tested
 Besides what's named above: spacing, capitals, marks, spelling mode, where commas go, how much of a
-range stays in words, when a phrase is committed, and that a command matches in any case.
+range stays in words, when a phrase is committed, and that a command matches in any case. So too that
+a number with no beginning stays in words, where two numbers are cut, that a hyphenated number is
+read, and when digits are a time.
 
 The tests use:
 - examples, generated speech, and generated ranges, percentages, rows of digits and spelling
+- generated amounts with their beginnings cut off, and the same speech with and without hyphens
 - every whole number up to 20,000, every time with minutes, year and decade, each ordinal ending and
   each count of cents
 - a reader that says the text aloud again, and has to get the very words that were dictated

@@ -27,7 +27,8 @@ pub fn rewrite(spoken: [Text]) -> List<Text> {
     invariant 0 <= kept_from <= at <= words.size
     invariant english.accounts_for(written, parts, words, kept_from)
 
-    // Most words start no number, and needn't be tried against each reading.
+    // Most words start no number, and needn't be tried against each reading. Nor does a figure
+    // start in the middle of a word.
     may_start = is_numeral(words[at]) or words[at] is "a" | "oh" or needs_beginning(words[at])
     if not may_start or parts[at].follows_hyphen {
       at += 1

@@ -1,5 +1,5 @@
 // What English number words mean. The claims about figures are stated in these terms, so this
-// shares nothing with the code that reads numbers. Words are in lower case.
+// calls none of the code that reads numbers. Words are in lower case.
 //
 // It says what some words may be written as, and not which words should be taken together.
 import /hyphens { Part }
