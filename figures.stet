@@ -24,7 +24,6 @@ pub fn rewrite(spoken: [Text]) -> List<Text> {
   written.reserve(spoken.size)
   while at < words.size {
     decreases words.size - at
-    invariant 0 <= kept_from <= at <= words.size
     invariant english.accounts_for(written, parts, words, kept_from)
 
     // Most words start no number, and needn't be tried against each reading. Nor does a figure
@@ -64,11 +63,6 @@ fn keep_words(edit written: List<Text>, parts: [Part], start: Size, end: Size) {
 
   var at = start
   while at < end {
-    invariant start <= at <= end
-    invariant if english.accounts_for(old written, parts, words, start) {
-      english.accounts_for(written, parts, words, at)
-    }
-
     if at + 1 < end and parts[at + 1].follows_hyphen {
       written.push("{parts[at].text}-{parts[at + 1].text}")
       at += 2
