@@ -19,6 +19,7 @@ Each can give a figure that the speaker didn't mean.
 5. A number is written with the value that I said.
 6. No word is lost or moved. Each is written, or is part of a number or a command.
 7. What I see in the provisional tail is what I get if it's committed now.
+8. A separate program can add the package and use it, just as README.md shows.
 
 ## Other rules that a user would notice
 Phrases

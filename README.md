@@ -170,3 +170,5 @@ The tests use:
   each count of cents
 - a reader that says the text aloud again, and has to get the very words that were dictated
 - a plain model of phrases and deletes, and one of commands with generated tables
+- a new program outside this folder, which adds the package as this page says and runs its first
+  example. That's test/new_program.sh, so it takes `stet test --scripts`

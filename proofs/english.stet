@@ -2,7 +2,7 @@
 // calls none of the code that reads numbers. Words are in lower case.
 //
 // It says what some words may be written as, and not which words should be taken together.
-import /hyphens { Part }
+import ../hyphens { Part }
 
 pub spec fn numeral(word: Str) -> Int? {
   match word {
