@@ -18,6 +18,22 @@ test "a hyphenated word that stays a word is written as it came" {
   expect written("start spelling j two hundred Twenty-First") == "j200 Twenty-First"
 }
 
+test "a hyphenated ordinal straight after point is written as it came" {
+  expect written("at one point twenty-first century art") == "At one point twenty-first century art"
+  expect written("at one point Thirty-second street was shut")
+    == "At one point Thirty-second street was shut"
+  expect written("item two point forty-fifth floor") == "Item 2 point forty-fifth floor"
+  expect written("item two Point FORTY-FIFTH floor") == "Item 2 Point FORTY-FIFTH floor"
+}
+
+test "other words after point are read, and so is an ordinal that's parted from it" {
+  expect written("two point twenty-five percent") == "2.25%"
+  expect written("a two point thirty second delay") == "A 2.30 second delay"
+  expect written("at one point | twenty-first century art") == "At one point 21st century art"
+  expect written("at one point comma twenty-first century art") == "At one point, 21st century art"
+  expect written("at one literal point twenty-first century art") == "At one point 21st century art"
+}
+
 test "no other word with a hyphen is read" {
   for word in """
     twenty- -five twenty--five twenty-five- twenty-zero twenty-oh twenty-ten twenty-tenth ten-five
