@@ -64,6 +64,24 @@ test "every hyphenated number is read as its two words are, in any case" {
   }
 }
 
+test "any kind of number before point and a hyphenated ordinal has no decimals" {
+  (said, figure) = each(
+    ("two", "2"),
+    ("oh", "oh"),
+    ("five million and two", "5,000,002"),
+    ("one oh one", "101"),
+    ("twelve oh five", "1205"),
+    ("five to ten", "5 to 10"),
+  )
+
+  for tens in 20..100 by 10 {
+    for ending in endings[9..] {
+      word = "{spoken(tens)}-{ending}"
+      expect written("say {said} point {word} floor") == "Say {figure} point {word} floor"
+    }
+  }
+}
+
 // The only "Forty" and "Sixty" are in hyphenated words, and "twenty" never is.
 const vocabulary: List<Text> = [
   "Forty-five", "Forty-one", "Sixty-first", "Sixty-second", "twenty", "five", "one", "nineteen",
@@ -72,11 +90,13 @@ const vocabulary: List<Text> = [
 ]
 
 // The text of the same speech without hyphens, and then with those put back whose words stayed.
+// An ordinal straight after "point" is swapped for a word that's no number, and then swapped back.
 fn as_if_apart(speech: Str) -> Text {
-  written(speech.replace("-", " ")).replace("Forty ", "Forty-").replace("Sixty ", "Sixty-")
+  apart = speech.replace("point Sixty-", "point Sixty_").replace("-", " ")
+  written(apart).replace("Forty ", "Forty-").replace("Sixty ", "Sixty-").replace("_", "-")
 }
 
-test "a hyphen makes no difference to any two words around it, and stays if its words do" {
+test "with any two words around it, a hyphen only matters in an ordinal after point" {
   word = each(vocabulary[..4].map(word => copy word))
   for first in vocabulary {
     for second in vocabulary {
@@ -89,7 +109,33 @@ test "a hyphen makes no difference to any two words around it, and stays if its 
 
 type Choices = List<u8> where it.size <= 24
 
-test "hyphens make no difference to any speech, and stay if their words do" (choices: Choices) {
-  speech = choices.map(choice => vocabulary[Int(choice) % vocabulary.size]).join(" ")
+fn speech_of(choices: Choices) -> Text {
+  choices.map(choice => vocabulary[Int(choice) % vocabulary.size]).join(" ")
+}
+
+test "in any speech, a hyphen only matters in an ordinal after point" (choices: Choices) {
+  speech = speech_of(choices)
   expect written(speech) == as_if_apart(speech)
+}
+
+// Whether each hyphenated ordinal came out in one piece: as it was said, or as the end of a figure.
+fn keeps_ordinals_whole(speech: Str) -> Bool {
+  text = written(speech)
+  text.count("Sixty-first") + text.count("61st") == speech.count("Sixty-first")
+    and text.count("Sixty-second") == speech.count("Sixty-second")
+}
+
+test "no three words before a hyphenated ordinal take half of it" {
+  first = each(vocabulary)
+  for second in vocabulary {
+    for third in vocabulary {
+      speech = "{first} {second} {third} Sixty-first"
+      expect keeps_ordinals_whole(speech)
+    }
+  }
+}
+
+test "no speech cuts a hyphenated ordinal in two" (choices: Choices) {
+  speech = speech_of(choices)
+  expect keeps_ordinals_whole(speech)
 }
