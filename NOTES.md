@@ -8,8 +8,6 @@ Each can give a figure that the speaker didn't mean.
   678".
 - **Does a number with no beginning begin a range?** It doesn't, since its size isn't known. So "point
   five to ten million" is "point five to 10,000,000", and "hundred and one to one oh two" ends in "1:02".
-- **Should decimals take the first half of a hyphenated ordinal?** They do, as they would without the
-  hyphen. So "at one point twenty-first century art" is "at 1.20 first century art".
 
 ## Rules that must always hold
 1. Text that was committed never changes. More is only added after it.
@@ -96,6 +94,9 @@ Numbers
 - A word that's just a word for tens, "-", and "one" to "nine" or "first" to "ninth", in any case, is
   read as those two words would be. Where they'd stay words, or after the literal command, it's
   written as it came, hyphen and all.
+- Straight after "point", a hyphenated ordinal is written as it came, and the number before "point"
+  has no decimals: "item 2 point forty-fifth floor". A long pause or a command between the two, or
+  the literal command before "point", gets "45th".
 
 Spelling
 - Letters are in lower case, even at the start of a sentence. "Cap" covers one letter, and "all caps"

@@ -1,6 +1,6 @@
 // Takes words such as "twenty-five" apart, so that they can be read as two words.
 import ./amounts
-import ./cardinals { small_value }
+import ./cardinals { small_value, word_at }
 import ./proofs/english
 
 // A word as it was spoken, or one half of it.
@@ -14,8 +14,10 @@ pub fn split(spoken: [Text], splits_ordinals: Bool) -> List<Part> {
   for at, word in spoken {
     invariant english.are_parts_of(parts, spoken[..at])
 
+    // An ordinal stays whole after "point", where decimals would take its first half.
+    may_be_ordinal = splits_ordinals and not word_at(spoken, at - 1).equals_no_case_ascii("point")
     if word.cut('-') is (tens, some(units))
-        and is_number(tens.lower_ascii(), units.lower_ascii(), splits_ordinals) {
+        and is_number(tens.lower_ascii(), units.lower_ascii(), may_be_ordinal) {
       parts.push(Part { text: tens })
       parts.push(Part { text: units, follows_hyphen: true })
     } else {
