@@ -1,13 +1,7 @@
 # Notes
 
 ## Open questions
-Each can give a figure that the speaker didn't mean.
-- **Does the cut at "and" also look for a year, a time or joined digits?** It doesn't, since "in two
-  thousand and fifteen twenty people came" would become "in 2000 and 1520 people came". So "two
-  thousand and nineteen eighty four" is "2019 84", and "two hundred and five six seven eight" is "205
-  678".
-- **Does a number with no beginning begin a range?** It doesn't, since its size isn't known. So "point
-  five to ten million" is "point five to 10,000,000", and "hundred and one to one oh two" ends in "1:02".
+None.
 
 ## Rules that must always hold
 1. Text that was committed never changes. More is only added after it.

@@ -105,6 +105,12 @@ Where there's another reading, a comma or the literal command gets it.
   "2 hundredth". "Literal two hundredth" keeps both words.
 - **No mark is added for a long pause before a scale word.** "One point five", a long pause and
   "million" is "1.5 million", just as it is without the pause. Say "comma" to part them.
+- **The cut between two numbers at an "and" doesn't look for years, times or joined digits.** So "two
+  thousand and nineteen eighty four" is "2019 84". "Two thousand literal and nineteen eighty four" is
+  "2000 and 1984".
+- **A number with no beginning doesn't begin a range,** since its size isn't known. So "point five to
+  ten million" is "point five to 10,000,000". "Oh point five to ten million" is "0.5 to 10 million",
+  and "point five to ten literal million" is "point five to 10 million".
 
 ## What's proved
 These hold for any words, pauses, settings and table of commands.
@@ -161,7 +167,7 @@ rules that take several calls are at the top of proofs/dictation.stet.
 Besides what's named above: spacing, capitals, marks, spelling mode, where commas go, how much of a
 range stays in words, when a phrase is committed, and that a command matches in any case. So too that
 a number with no beginning stays in words, where two numbers are cut, that a hyphenated number is
-read, and when digits are a time.
+read, that no figure takes just half of a hyphenated ordinal, and when digits are a time.
 
 The tests use:
 - examples, generated speech, and generated ranges, percentages, rows of digits and spelling

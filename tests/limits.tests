@@ -23,3 +23,16 @@ test "no mark is added for a long pause before a scale word" {
   expect written("one point five | million") == "1.5 million"
   expect written("one point five comma | million") == "1.5, million"
 }
+
+test "the cut at and doesn't look for years, times or joined digits" {
+  expect written("two thousand and nineteen eighty four") == "2019 84"
+  expect written("two thousand literal and nineteen eighty four") == "2000 and 1984"
+  expect written("two hundred and five thirty pm") == "205 30 pm"
+  expect written("two hundred and five six seven eight") == "205 678"
+}
+
+test "a number with no beginning doesn't begin a range" {
+  expect written("point five to ten million") == "Point five to 10,000,000"
+  expect written("oh point five to ten million") == "0.5 to 10 million"
+  expect written("point five to ten literal million") == "Point five to 10 million"
+}
