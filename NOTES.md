@@ -1,7 +1,9 @@
 # Notes
 
 ## Open questions
-None.
+- Is a number that stays in words safe from terms, as a figure is? For now it is, since a term must
+  never take part of a number. So "thousand oaks" isn't found in "hundred thousand oaks". But nor is
+  "west point" in "west point two days later", unless "comma" is said after it.
 
 ## Rules that must always hold
 1. Text that was committed never changes. More is only added after it.
@@ -9,9 +11,12 @@ None.
 3. The word that I say after the literal command is written as that word, however long I wait.
 4. Number words with a long pause between them never become one number.
 5. A number is written with the value that I said.
-6. No word is lost or moved. Each is written, or is part of a number or a command.
+6. No word is lost or moved. Each is written, or is part of a number, a command or a term.
 7. What I see in the provisional tail is what I get if it's committed now.
 8. A separate program can add the package and use it, just as README.md shows.
+9. A term replaces only its own words. It never takes part of a number or a command, and every figure
+   outside it is just as it would be with no list.
+10. A list's size makes little difference to the time that a word takes, even with 50,000 terms.
 
 ## Other rules that a user would notice
 Phrases
@@ -103,3 +108,25 @@ Spelling
   spelled.
 - Commands still work. Any other word that spells nothing is written as a word.
 - Spelling mode and a spelled word both go on over long pauses and commits.
+
+Terms
+- A term matches whole words in a row, in any case. It never reaches across a long pause or a commit,
+  never takes the word after the literal command, and isn't used in spelling mode.
+- Commands and numbers are found as they are with no list. A term may take whole ones, and a command
+  that it takes isn't obeyed.
+- A figure's words include its scale words, dollars, euros, cents, percent, am and pm, even where a
+  range leaves them as words. A number with no beginning doesn't include its unit.
+- The earliest term that matches wins, and then the longest. Terms don't overlap.
+- A term's last word may have 's or ’s added, which follows the written form in lower case. A term
+  that lists that very word, with the same apostrophe, comes first.
+- "Twenty-two" and "twenty two" are different words to a term, so list both if both are heard.
+- Until a term's last word arrives, the tail shows its first words as it would without that term.
+- The written form is spaced as a word is, and written exactly as given. But "cap", "all caps" and "no
+  caps" treat all of it as the next word, and one with no capitals gets one at the start of a
+  sentence. Only its first character can get that, so "401(k)" stays as it is.
+- A period in it ends no sentence. If it ends with one, that stands for a command's mark that's just
+  a period and is written next, even after a long pause or a commit. The mark still ends the sentence,
+  if it's one that does. A second such mark is written.
+- A list is refused at its first term whose spoken words or written form are blank, whose spoken words
+  are an earlier term's or exactly a command, or that contains a command that deletes, is the literal
+  command, or starts or stops spelling.
