@@ -124,6 +124,15 @@ table currency_sign(word: Str) -> Str? {
   else                  => none
 }
 
+// Returns the position after the unit that's at `at`, or `at` if there's none.
+pub fn skip_unit(words: [Text], at: Size) -> Size {
+  claim if at <= words.size { at <= result <= words.size }
+
+  word = word_at(words, at)
+  if word == "per" and word_at(words, at + 1) == "cent" { return at + 2 }
+  if currency_sign(word) is not none or word is "percent" | "cent" | "cents" { at + 1 } else { at }
+}
+
 fn decimals_text(decimals: Decimals) -> Text {
   if decimals.scale.is_empty() {
     ".{decimals.digits}"

@@ -2,12 +2,13 @@
 import ./amounts { Figure }
 import ./cardinals { is_numeral, is_scale, multiplier, word_at }
 import ./hyphens { Part }
+import ./items { Item, Number }
 import ./proofs/english
 import ./ranges { Range }
 import ./times { After }
 
-// Returns the words, with a figure in place of each number. They have to come from one phrase.
-pub fn rewrite(spoken: [Text]) -> List<Text> {
+// Returns the words, with one item in place of each number. They have to come from one phrase.
+pub fn rewrite(spoken: [Text]) -> List<Item> {
   claim if spoken.is_empty() { result.is_empty() }
 
   // No word is lost, added or moved, and each figure has the value that its words say.
@@ -18,17 +19,18 @@ pub fn rewrite(spoken: [Text]) -> List<Text> {
   parts = hyphens.split(spoken, splits_ordinals: true)
   words = parts.map(part => part.text.lower_ascii())
 
-  // The words from `kept_from` to `at` stay words, and haven't been written yet.
-  var written = List<Text>(), kept_from = 0, at = 0, range: Range? = none
+  // The words from `kept_from` to `at` stay words, and aren't in `found` yet.
+  var found = List<Item>(), kept_from = 0, at = 0, range: Range? = none
   var digits_end: Size? = none
-  written.reserve(spoken.size)
+  found.reserve(spoken.size)
   while at < words.size {
     decreases words.size - at
-    invariant english.accounts_for(written, parts, words, kept_from)
+    invariant english.accounts_for(found, parts, words, kept_from)
 
     // Most words start no number, and needn't be tried against each reading. Nor does a figure
     // start in the middle of a word.
-    may_start = is_numeral(words[at]) or words[at] is "a" | "oh" or needs_beginning(words[at])
+    may_start =
+      is_numeral(words[at]) or words[at] is "a" | "half" | "oh" or needs_beginning(words[at])
     if not may_start or parts[at].follows_hyphen {
       at += 1
       continue
@@ -37,39 +39,82 @@ pub fn rewrite(spoken: [Text]) -> List<Text> {
     figure = range?.second(words, at)
       else figure_at(words, at, comes_after(at, digits_end, range))
       else Figure { text: none, end: at + 1 }
-    if figure.text is some(text) {
-      keep_words(edit written, parts, kept_from, at)
-      written.push(text)
-      kept_from = figure.end - figure.kept_words
+    if figure.text is not none or figure.end > at + 1 {
+      keep_words(edit found, parts, kept_from, at)
+      kept_from = end_of_number(parts, words, figure)
+      found.push(number(parts, at, kept_from, figure))
     }
 
     range = ranges.opened_by(words, at, figure) else range
     if figure.is_joined_digits { digits_end = figure.end }
-    at = figure.end
+    at = max(figure.end, kept_from)
   }
 
-  keep_words(edit written, parts, kept_from, parts.size)
-  written
+  keep_words(edit found, parts, kept_from, parts.size)
+  found
 }
 
-// Writes the parts from `start` to `end` as they came, hyphens and all.
-fn keep_words(edit written: List<Text>, parts: [Part], start: Size, end: Size) {
+// A number ends with a whole word. A range leaves its unit as a word, but that's still part of it.
+fn end_of_number(parts: [Part], words: [Text], figure: Figure) -> Size {
+  proved require figure.end <= parts.size == words.size
+  claim figure.end <= result <= parts.size and english.is_between_words(parts, result)
+
+  var end = if figure.kept_words > 0 { amounts.skip_unit(words, figure.end) } else { figure.end }
+  while end < parts.size and parts[end].follows_hyphen { end += 1 }
+  end
+}
+
+// The number whose parts run from `start` to `end`.
+fn number(parts: [Part], start: Size, end: Size, figure: Figure) -> Item {
+  spec words = parts.map(part => part.text.lower_ascii())
+  proved require figure.is_said_by(words, start) and figure.end <= end <= parts.size
+  proved require english.is_between_words(parts, end)
+  claim english.stands_for(result, parts, words, start, end)
+
+  said = as_spoken(parts, start, end)
+  text = figure.text else return :number(Number { said, written: said })
+  :number(Number { said, written: [text] + as_spoken(parts, figure.end - figure.kept_words, end) })
+}
+
+// Adds the parts from `start` to `end` as plain words.
+fn keep_words(edit found: List<Item>, parts: [Part], start: Size, end: Size) {
   proved require start <= end <= parts.size and english.is_between_words(parts, end)
 
   spec words = parts.map(part => part.text.lower_ascii())
-  claim if english.accounts_for(old written, parts, words, start) {
-    english.accounts_for(written, parts, words, end)
+  claim if english.accounts_for(old found, parts, words, start) {
+    english.accounts_for(found, parts, words, end)
   }
 
   var at = start
   while at < end {
-    if at + 1 < end and parts[at + 1].follows_hyphen {
-      written.push("{parts[at].text}-{parts[at + 1].text}")
-      at += 2
-    } else {
-      written.push(parts[at].text)
-      at += 1
-    }
+    (word, next) = word_from(parts, at)
+    found.push(:word(word))
+    at = next
+  }
+}
+
+fn as_spoken(parts: [Part], start: Size, end: Size) -> List<Text> {
+  proved require start <= end <= parts.size and english.is_between_words(parts, end)
+  claim english.are_words(result, parts, start, end)
+
+  var said = List<Text>(), at = start
+  while at < end {
+    (word, next) = word_from(parts, at)
+    said.push(word)
+    at = next
+  }
+
+  said
+}
+
+// Returns the word that starts at this part as it came, hyphen and all, and where it ends.
+fn word_from(parts: [Part], at: Size) -> (Text, Size) {
+  proved require at < parts.size
+
+  if at + 1 < parts.size and parts[at + 1].follows_hyphen {
+    ("{parts[at].text}-{parts[at + 1].text}", at + 2)
+  } else {
+    (parts[at].text, at + 1)
   }
 }
 
@@ -87,6 +132,12 @@ fn figure_at(words: [Text], at: Size, after: After) -> Figure? {
   // A figure for the rest of "point five" or "hundred and fifty" would pass for the whole number.
   if needs_beginning(word_at(words, at)) {
     return Figure { text: none, end: end_of_number_words(words, at) }
+  }
+
+  if word_at(words, at) == "half"
+      and word_at(words, at + 1) == "a"
+      and multiplier(word_at(words, at + 2)) is not none {
+    return Figure { text: none, end: end_of_number_words(words, at + 2) }
   }
 
   figure = try first_reading(words, at, after)

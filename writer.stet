@@ -3,6 +3,7 @@ part proofs/writer
 
 import unicode
 import ./figures
+import ./items { Item }
 import ./spelling
 
 // Which neighbors a mark touches, with no space between.
@@ -94,17 +95,12 @@ pub fn Writer.write_phrase(edit self, phrase: [Token]) -> Text {
 
 fn Writer.write_run(edit self, words: [Text]) -> Text {
   claim if words.is_empty() { result == "" }
-  claim if old @mode == :words { shows_words(result, figures.rewrite(words)) }
+  claim if old @mode == :words { shows_items(result, figures.rewrite(words)) }
   claim carries_on(old self, result, self)
 
   var text = ""
   if @mode == :words {
-    for word in figures.rewrite(words) {
-      spec before = text
-      text.add(@write_word(word, is_pronoun_i(word)))
-      prove text.bytes[..before.size] == before and shows_word(text.bytes[before.size..], word)
-    }
-
+    for item in figures.rewrite(words) { text.add(@write_item(item)) }
     return text
   }
 
@@ -114,6 +110,30 @@ fn Writer.write_run(edit self, words: [Text]) -> Text {
       :symbol(symbol) => text.add(@place(symbol, :joining))
       :word(word) => text.add(@write_word(word, needs_capital: false))
     }
+  }
+
+  text
+}
+
+fn Writer.write_item(edit self, item: Item) -> Text {
+  claim shows_item(result, item)
+  claim carries_on(old self, result, self)
+
+  match item {
+    :word(word) => @write_word(word, is_pronoun_i(word))
+    :number(number) => @write_words(number.written)
+  }
+}
+
+fn Writer.write_words(edit self, words: [Text]) -> Text {
+  claim shows_words(result, words)
+  claim carries_on(old self, result, self)
+
+  var text = ""
+  for word in words {
+    spec before = text
+    text.add(@write_word(word, needs_capital: false))
+    prove text.bytes[..before.size] == before and shows_word(text.bytes[before.size..], word)
   }
 
   text

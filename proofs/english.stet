@@ -3,6 +3,7 @@
 //
 // It says what some words may be written as, and not which words should be taken together.
 import ../hyphens { Part }
+import ../items { Item }
 
 pub spec fn numeral(word: Str) -> Int? {
   match word {
@@ -343,24 +344,47 @@ pub spec fn is_between_words(parts: [Part], at: Int) -> Bool {
   not (0 <= at < parts.size and parts[at].follows_hyphen)
 }
 
-// Whether `written` is the first `count` parts in their order, each of them either as it was spoken
-// or as part of one figure. A compound's first half is never written without its hyphen and its
-// second half. `words` is all the parts, in lower case.
-pub spec fn accounts_for(written: [Text], parts: [Part], words: [Text], count: Int) -> Bool {
-  decreases written.size
+// Whether the parts from `at` to `end` are this word, as it was spoken. A compound's first half
+// never goes without its hyphen and its second half.
+pub spec fn is_word(word: [u8], parts: [Part], at: Int, end: Int) -> Bool {
+  if not 0 <= at < end <= parts.size { return false }
+  (end == at + 1 and word == parts[at].text and is_between_words(parts, end))
+    or (end == at + 2 and is_hyphenated(word, parts[at], parts[at + 1]))
+}
 
-  last = written.last() else return count == 0
-  earlier = written[..written.size - 1]
-  if not 0 < count <= parts.size { return false }
-  (last == parts[count - 1].text
-      and is_between_words(parts, count)
-      and accounts_for(earlier, parts, words, count - 1))
-    or (count >= 2
-      and is_hyphenated(last, parts[count - 2], parts[count - 1])
-      and accounts_for(earlier, parts, words, count - 2))
-    or any at in 0..count {
-      says_figure(words, at, count, last) and accounts_for(earlier, parts, words, at)
-    }
+pub spec fn are_words(said: [Text], parts: [Part], start: Int, end: Int) -> Bool {
+  decreases said.size
+
+  last = said.last() else return start == end
+  any at in start..end {
+    is_word(last, parts, at, end) and are_words(said[..said.size - 1], parts, start, at)
+  }
+}
+
+// Whether this item keeps the parts from `at` to `end` as they were spoken, and writes them either
+// that way or with one figure in place of the first few. `words` is all the parts, in lower case.
+pub spec fn stands_for(item: Item, parts: [Part], words: [Text], at: Int, end: Int) -> Bool {
+  opaque
+
+  if item is :word(word) { return is_word(word, parts, at, end) }
+  :number(number) = item else return false
+  if not are_words(number.said, parts, at, end) { return false }
+  number.written == number.said or any cut in at + 1..end + 1 {
+    number.written.first() is some(figure)
+      and says_figure(words, at, cut, figure)
+      and are_words(number.written[1..], parts, cut, end)
+  }
+}
+
+// Whether the items stand for the first `count` parts, in their order.
+pub spec fn accounts_for(found: [Item], parts: [Part], words: [Text], count: Int) -> Bool {
+  decreases found.size
+
+  last = found.last() else return count == 0
+  any at in 0..count {
+    stands_for(last, parts, words, at, count)
+      and accounts_for(found[..found.size - 1], parts, words, at)
+  }
 }
 
 pub proof fn one_more_part(said: [Text], cut: Int, before: Int, last: Int) {

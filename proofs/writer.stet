@@ -97,6 +97,23 @@ spec fn shows_words(text: [u8], words: [Text]) -> Bool {
   }
 }
 
+spec fn shows_item(text: [u8], item: Item) -> Bool {
+  match item {
+    :word(word) => shows_word(text, word)
+    :number(number) => shows_words(text, number.written)
+  }
+}
+
+// Whether the text is just these items, in their order.
+spec fn shows_items(text: [u8], items: [Item]) -> Bool {
+  decreases items.size
+
+  last = items.last() else return text.is_empty()
+  any cut in 0..text.size + 1 {
+    shows_item(text[cut..], last) and shows_items(text[..cut], items[..items.size - 1])
+  }
+}
+
 spec fn is_in_some_case(text: [u8], word: Str) -> Bool {
   if text == word or text == unicode.lowered(word) or is_capitalized(text, word) { return true }
   if unicode.upper(word) returns upper { return text == upper }

@@ -1,0 +1,9 @@
+// What speech is made of, once its numbers have been found.
+
+// Each keeps the words that were said for it, so that it can be replaced as a whole.
+pub type Item =
+  | word(Text)
+  // A figure and any of its words that stay words, or a number that stays in words altogether.
+  | number(Number)
+
+pub data Number { said: List<Text>, written: List<Text> }
