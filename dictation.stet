@@ -14,11 +14,15 @@ import unicode
 import ./commands { CommandTable }
 import ./draft { Draft }
 import ./listener { Listener }
+import ./terms { TermTable }
 import ./writer { Written, adds_word, ends_with_digit, starts_with_digit }
 
 pub type Command = commands.Command
 pub type Action = commands.Action
 pub type BadCommand = commands.BadCommand
+pub type Term = terms.Term
+pub type BadTerm = terms.BadTerm
+pub type TermProblem = terms.TermProblem
 pub type Mark = writer.Mark
 pub type Spacing = writer.Spacing
 pub type Case = writer.Case
@@ -71,11 +75,41 @@ pub fn Dictation.new(spoken_commands: [Command], settings: Settings = Settings {
     }
   }
 
+  start(CommandTable.new(spoken_commands), TermTable.empty(), settings)
+}
+
+// Starts a session that writes each of these terms in place of its spoken words.
+pub fn Dictation.with_terms(
+  spoken_commands: [Command],
+  spoken_terms: [Term],
+  settings: Settings = Settings {},
+) -> Dictation fails BadCommand | BadTerm {
+  claim if succeeds {
+    result.is_ready() and result.committed == "" and result.draft.phrases.is_empty()
+  }
+
+  claim if succeeds { result.long_pause == settings.long_pause }
+  claim if succeeds {
+    every command in spoken_commands {
+      result.commands.knows(unicode.words(command.spoken), command.action)
+    }
+  }
+
+  command_table = CommandTable.new(spoken_commands)
+  term_table = TermTable.new(spoken_terms)
+  start(command_table, term_table, settings)
+}
+
+fn start(
+  take command_table: CommandTable,
+  take term_table: TermTable,
+  settings: Settings,
+) -> Dictation {
   Dictation {
-    commands: CommandTable.new(spoken_commands),
+    commands: command_table,
     long_pause: settings.long_pause,
     listener: Listener.new(),
-    draft: Draft.new(settings.provisional_phrases),
+    draft: Draft.new(settings.provisional_phrases, term_table),
   }
 }
 

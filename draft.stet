@@ -2,6 +2,7 @@
 // they leave.
 part proofs/draft
 
+import ./terms { TermTable }
 import ./writer { Token, Writer, Written, adds_word, carries_on }
 
 pub type PhraseCount = Int where it >= 1
@@ -21,7 +22,9 @@ pub type Draft {
   claim if @is_open { @phrases.size > 0 }
   claim @writer.is_between_phrases()
 
-pub fn Draft.new(capacity: PhraseCount) -> Draft { Draft { capacity, writer: Writer.new() } }
+pub fn Draft.new(capacity: PhraseCount, take terms: TermTable) -> Draft {
+  Draft { capacity, writer: Writer.new(terms) }
+}
 
 // Returns the text that this commits.
 pub fn Draft.apply(edit self, take edits: List<Edit>) -> Text {

@@ -7,3 +7,18 @@ pub type Item =
   | number(Number)
 
 pub data Number { said: List<Text>, written: List<Text> }
+
+pub fn Item.said(self) -> List<Text> {
+  match self {
+    :word(word) => [word]
+    :number(number) => number.said
+  }
+}
+
+pub spec fn said_for(items: [Item]) -> [[u8]] {
+  last = items.last() else return []
+  said_for(items[..items.size - 1]) + match last {
+    :word(word) => [word]
+    :number(number) => number.said
+  }
+}

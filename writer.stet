@@ -3,8 +3,9 @@ part proofs/writer
 
 import unicode
 import ./figures
-import ./items { Item }
+import ./items { Item, said_for }
 import ./spelling
+import ./terms { TermTable }
 
 // Which neighbors a mark touches, with no space between.
 pub table Spacing | joins_previous: Bool | joins_next: Bool {
@@ -40,6 +41,8 @@ type Mode = words | spelling | spelling_in_capitals
 // What earlier text means for the text that follows. A space is only written together with what
 // comes after it, so nothing that was written ever has to be taken back.
 pub type Writer {
+  // Shared, since each look at the tail copies the writer.
+  terms: Frozen<TermTable>,
   joins_next: Bool = true,
   starts_sentence: Bool = true,
   next_case: Case? = none,
@@ -49,7 +52,7 @@ pub type Writer {
   follows_letter: Bool = false,
 }
 
-pub fn Writer.new() -> Writer { Writer {} }
+pub fn Writer.new(take terms: TermTable) -> Writer { Writer { terms: Frozen.of(terms) } }
 
 // Returns the text that the phrase adds.
 pub fn Writer.write_phrase(edit self, phrase: [Token]) -> Text {
@@ -95,20 +98,39 @@ pub fn Writer.write_phrase(edit self, phrase: [Token]) -> Text {
 
 fn Writer.write_run(edit self, words: [Text]) -> Text {
   claim if words.is_empty() { result == "" }
-  claim if old @mode == :words { shows_items(result, figures.rewrite(words)) }
-  claim carries_on(old self, result, self)
-
-  var text = ""
-  if @mode == :words {
-    for item in figures.rewrite(words) { text.add(@write_item(item)) }
-    return text
+  claim if old @mode == :words {
+    shows_items(result, figures.rewrite(words), old @terms.value)
   }
 
+  claim carries_on(old self, result, self)
+
+  if @mode == :words { return @write_items(figures.rewrite(words)) }
+
+  var text = ""
   for piece in spelling.pieces(words) {
     match piece {
       :letters(letters) => text.add(@write_letters(letters))
       :symbol(symbol) => text.add(@place(symbol, :joining))
       :word(word) => text.add(@write_word(word, needs_capital: false))
+    }
+  }
+
+  text
+}
+
+// Writes each term in place of the items that it takes.
+fn Writer.write_items(edit self, items: [Item]) -> Text {
+  claim shows_items(result, items, old @terms.value)
+  claim carries_on(old self, result, self)
+
+  var text = "", at = 0
+  while at < items.size {
+    if @terms.value.longest(items[at..]) is some((size, written)) {
+      text.add(@write_word(written, needs_capital: false))
+      at += size
+    } else {
+      text.add(@write_item(items[at]))
+      at += 1
     }
   }
 

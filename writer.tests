@@ -1,5 +1,5 @@
 fn written(phrase: [Token]) -> Text {
-  var writer = Writer.new()
+  var writer = Writer.new(TermTable.empty())
   writer.write_phrase(phrase)
 }
 
@@ -50,7 +50,7 @@ test "no_space joins two words" {
 }
 
 test "a phrase carries on from the one before" {
-  var writer = Writer.new()
+  var writer = Writer.new(TermTable.empty())
   expect writer.write_phrase([:word("yes")]) == "Yes"
   expect writer.write_phrase([period()]) == "."
   expect writer.write_phrase([:word("no")]) == " No"

@@ -104,13 +104,23 @@ spec fn shows_item(text: [u8], item: Item) -> Bool {
   }
 }
 
-// Whether the text is just these items, in their order.
-spec fn shows_items(text: [u8], items: [Item]) -> Bool {
+// Whether the text is just these items in their order, except that a term's written form may stand
+// for whole ones that were said as its words.
+spec fn shows_items(text: [u8], items: [Item], terms: TermTable) -> Bool {
   decreases items.size
 
-  last = items.last() else return text.is_empty()
-  any cut in 0..text.size + 1 {
-    shows_item(text[cut..], last) and shows_items(text[..cut], items[..items.size - 1])
+  if items.is_empty() { return text.is_empty() }
+  any at in 0..items.size {
+    any cut in 0..text.size + 1 {
+      shows_item_or_term(text[cut..], items[at..], terms)
+        and shows_items(text[..cut], items[..at], terms)
+    }
+  }
+}
+
+spec fn shows_item_or_term(text: [u8], items: [Item], terms: TermTable) -> Bool {
+  (items is [item] and shows_item(text, item)) or any written: Text {
+    terms.gives(written, said_for(items)) and shows_word(text, written)
   }
 }
 

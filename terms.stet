@@ -1,0 +1,76 @@
+// The list of names and terms.
+import unicode
+import ./commands { fits_in_text, key, key_of }
+import ./items { Item, said_for }
+
+// `spoken` is one word or several, and matches them in any case.
+pub data Term { spoken: Text, written: Text }
+
+// The term that a list was refused for, and why.
+pub data BadTerm { term: Term, problem: TermProblem }
+
+pub type TermProblem = no_spoken_words | no_written_form | repeated
+
+pub BadTerm is Shown {
+  fn text(self) -> Text {
+    why = match @problem {
+      :no_spoken_words => "has no spoken words"
+      :no_written_form => "has no written form"
+      :repeated => "has the same spoken words as another"
+    }
+
+    "the term \"{@term.spoken}\", written \"{@term.written}\", {why}"
+  }
+}
+
+// Terms that have been checked, indexed by their words.
+pub type TermTable {
+  forms: Map<Text, Text> = Map(),
+  // The first words of each term, for every place that it could be cut.
+  beginnings: Set<Text> = Set(),
+}
+
+pub fn TermTable.empty() -> TermTable { TermTable {} }
+
+pub fn TermTable.new(terms: [Term]) -> TermTable fails BadTerm {
+  var table = TermTable.empty()
+  for term in terms {
+    words: List<Text> = unicode.words(term.spoken).map(word => copy word)
+    if table.refusal(words, term.written) is some(problem) { fail BadTerm { term, problem } }
+
+    table.forms[key(words)] = term.written
+    for size in 1..words.size { table.beginnings.add(key(words[..size])) }
+  }
+
+  table
+}
+
+fn TermTable.refusal(self, words: [Text], written: Str) -> TermProblem? {
+  if words.is_empty() { return :no_spoken_words }
+  if unicode.trim(written).is_empty() { return :no_written_form }
+  if @forms.has(key(words)) { :repeated } else { none }
+}
+
+// Finds the longest term that the items start with. Returns how many of them it takes, and what to
+// write for them.
+pub fn TermTable.longest(self, items: [Item]) -> (Size, Text)? {
+  claim if result is some((size, _)) { 1 <= size <= items.size }
+  claim if result is some((size, written)) { @gives(written, said_for(items[..size])) }
+
+  if @forms.is_empty() { return none }
+
+  var found: (Size, Text)? = none, said = List<Text>()
+  for at, item in items {
+    said.append(item.said())
+    heard = key(said)
+    if @forms.get(heard) is some(written) { found = (at + 1, written) }
+    if not @beginnings.has(heard) { break }
+  }
+
+  found
+}
+
+// Whether a term has just these words, in any case, and this written form.
+pub spec fn TermTable.gives(self, written: [u8], words: [[u8]]) -> Bool {
+  fits_in_text(key_of(words)) and @forms.get(key_of(words)) is some(form) and form == written
+}

@@ -1,0 +1,138 @@
+// A session with a list of names and terms.
+import dictation { BadTerm, Dictation, Settings, Term }
+import ./speaking { say }
+
+const names: List<(Text, Text)> = [
+  ("jones", "Jones"),
+  ("mark", "Mark"),
+  ("new york", "New York"),
+  ("new york times", "The New York Times"),
+  ("times square", "Times Square"),
+  ("mcdonald", "MacDonald"),
+  ("mcdonald's", "McDonald's"),
+  ("iphone", "iPhone"),
+  ("acme incorporated", "Acme Inc."),
+  ("h b a one c", "HbA1c"),
+  ("b twelve", "B12"),
+  ("covid nineteen", "COVID-19"),
+  ("four oh one k", "401(k)"),
+  ("seven eleven", "7-Eleven"),
+  ("thousand oaks", "Thousand Oaks"),
+  ("minutes", "min"),
+  ("colon cancer", "colon cancer"),
+  ("grace period", "grace period"),
+  ("market cap", "market cap"),
+  ("brand new", "brand-new"),
+]
+
+// Those names, and these as well.
+fn list_with(more: [(Text, Text)]) -> List<Term> {
+  (names + more).map(((spoken, form)) => Term { spoken, written: form })
+}
+
+fn start(more: [(Text, Text)] = []) -> Dictation {
+  Dictation.with_terms(dictation.standard_commands(), list_with(more))
+}
+
+fn written(speech: Str, more: [(Text, Text)] = []) -> Text {
+  var session = start(more)
+  say(edit session, speech)
+  session.text()
+}
+
+test "a term matches whole words, in any case and however it was spaced" {
+  expect written("his H B A one C was seven point two percent") == "His HbA1c was 7.2%"
+  expect written("markets remark on mark") == "Markets remark on Mark"
+  expect written("see ÉMILE zola", [("  émile\u{a0} ZOLA ", "Émile Zola")]) == "See Émile Zola"
+}
+
+test "the earliest term wins, and then the longest" {
+  expect written("i read new york times in new york") == "I read The New York Times in New York"
+  expect written("see new york times square") == "See The New York Times square"
+  expect written("see h b a one b twelve") == "See h b a one B12"
+}
+
+test "a term takes all of a figure or none of it" {
+  expect written("take b twelve five hundred micrograms") == "Take B12 500 micrograms"
+  expect written("plan b twelve thousand dollars") == "Plan b $12,000"
+  expect written("meet at the seven eleven at seven eleven pm") == "Meet at the 7-Eleven at 7:11 PM"
+  expect written("we planted two thousand oaks in thousand oaks")
+    == "We planted 2000 oaks in Thousand Oaks"
+  expect written("do five thirty minutes each") == "Do 5 30 min each"
+}
+
+test "a shorter term matches if the longest would cut a figure" {
+  expect written("plan b twelve dollars", [("plan b", "Plan B"), ("plan b twelve", "P12")])
+    == "Plan B $12"
+}
+
+test "a range's scale words and unit are part of its figure" {
+  expect written("five to ten thousand oaks") == "5 to 10 thousand oaks"
+  unit = each("dollars", "euros", "cents", "percent", "per cent")
+  expect written("five to ten thousand {unit} off", [("{unit} off", "X"), ("cent", "Y")])
+    == "5 to 10 thousand {unit} off"
+}
+
+test "a term takes no part of a number that stays in words" {
+  expect written("some hundred thousand oaks") == "Some hundred thousand oaks"
+  expect written("half a thousand oaks") == "Half a thousand oaks"
+  expect written("at point seven eleven") == "At point seven eleven"
+  expect written("at west point two days", [("west point", "West Point")])
+    == "At west point two days"
+  expect written("at west point comma two days", [("west point", "West Point")])
+    == "At West Point, 2 days"
+}
+
+test "a hyphenated number is one word to a term" {
+  spaced: (Text, Text) = ("catch twenty two", "Catch-22")
+  expect written("a catch twenty-two", [spaced]) == "A catch 22"
+  expect written("a catch twenty-two", [spaced, ("catch twenty-two", "Catch-22")]) == "A Catch-22"
+}
+
+test "no term is used across a long pause, on a literal word or in spelling mode" {
+  expect written("a new | york ham") == "A new york ham"
+  expect written("please literal mark it for mark") == "Please mark it for Mark"
+  expect written("take b literal twelve") == "Take b twelve"
+  expect written("use start spelling b twelve stop spelling") == "Use b12"
+  expect written("use start spelling | jones stop spelling jones") == "Use jones Jones"
+}
+
+test "no term reaches across a commit" {
+  var session = start()
+  session.hear("in new")
+  session.commit()
+  session.hear("york")
+  expect session.text() == "In new york"
+}
+
+test "a written form is written as given, unless it starts a sentence or a case is asked for" {
+  expect written("iphone sales rose in all caps new york") == "iPhone sales rose in NEW YORK"
+  expect written("brand new and cap brand new no caps new york")
+    == "Brand-new and Brand-new new york"
+  expect written("four oh one k") == "401(k)"
+  expect written("the eye is no space b twelve", [("eye", "i")]) == "The i isB12"
+}
+
+test "a term's digits stay apart from those after a long pause" {
+  expect written("b twelve | no space seven eleven") == "B12 7-Eleven"
+}
+
+test "a session with a list takes settings too" {
+  var session = Dictation.with_terms([], list_with([]), Settings { provisional_phrases: 1 })
+  say(edit session, "jones | iphone")
+  expect (session.committed, session.provisional()) == ("Jones", " iPhone")
+}
+
+fn refusal(spoken: Str, form: Str) -> Text {
+  _ = start([(spoken, form)]) catch BadTerm(bad) { return "{bad}" }
+  "accepted"
+}
+
+test "a blank or repeated term is refused" {
+  expect refusal("", "X") == `the term "", written "X", has no spoken words`
+  expect refusal(" \u{a0}", "X").ends_with("has no spoken words")
+  expect refusal("smith", "") == `the term "smith", written "", has no written form`
+  expect refusal("smith", " \u{a0}\n").ends_with("has no written form")
+  expect refusal("New  York", "NY")
+    == `the term "New  York", written "NY", has the same spoken words as another`
+}
