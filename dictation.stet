@@ -96,7 +96,7 @@ pub fn Dictation.with_terms(
   }
 
   command_table = CommandTable.new(spoken_commands)
-  term_table = TermTable.new(spoken_terms)
+  term_table = TermTable.new(spoken_terms, command_table)
   start(command_table, term_table, settings)
 }
 

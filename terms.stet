@@ -1,6 +1,6 @@
 // The list of names and terms.
 import unicode
-import ./commands { fits_in_text, key, key_of }
+import ./commands { CommandTable, fits_in_text, key, key_of }
 import ./items { Item, said_for }
 
 // `spoken` is one word or several, and matches them in any case.
@@ -9,7 +9,13 @@ pub data Term { spoken: Text, written: Text }
 // The term that a list was refused for, and why.
 pub data BadTerm { term: Term, problem: TermProblem }
 
-pub type TermProblem = no_spoken_words | no_written_form | repeated
+pub type TermProblem =
+  | no_spoken_words
+  | no_written_form
+  | repeated
+  | is_command
+  // The words of a command that deletes, is the literal command, or starts or stops spelling.
+  | contains_command(Text)
 
 pub BadTerm is Shown {
   fn text(self) -> Text {
@@ -17,6 +23,8 @@ pub BadTerm is Shown {
       :no_spoken_words => "has no spoken words"
       :no_written_form => "has no written form"
       :repeated => "has the same spoken words as another"
+      :is_command => "is a command"
+      :contains_command(spoken) => "contains the command \"{spoken}\", which no term can take"
     }
 
     "the term \"{@term.spoken}\", written \"{@term.written}\", {why}"
@@ -32,11 +40,13 @@ pub type TermTable {
 
 pub fn TermTable.empty() -> TermTable { TermTable {} }
 
-pub fn TermTable.new(terms: [Term]) -> TermTable fails BadTerm {
+pub fn TermTable.new(terms: [Term], lookup: CommandTable) -> TermTable fails BadTerm {
   var table = TermTable.empty()
   for term in terms {
     words: List<Text> = unicode.words(term.spoken).map(word => copy word)
-    if table.refusal(words, term.written) is some(problem) { fail BadTerm { term, problem } }
+    if table.refusal(words, term.written, lookup) is some(problem) {
+      fail BadTerm { term, problem }
+    }
 
     table.forms[key(words)] = term.written
     for size in 1..words.size { table.beginnings.add(key(words[..size])) }
@@ -45,10 +55,28 @@ pub fn TermTable.new(terms: [Term]) -> TermTable fails BadTerm {
   table
 }
 
-fn TermTable.refusal(self, words: [Text], written: Str) -> TermProblem? {
+fn TermTable.refusal(self, words: [Text], written: Str, lookup: CommandTable) -> TermProblem? {
   if words.is_empty() { return :no_spoken_words }
   if unicode.trim(written).is_empty() { return :no_written_form }
-  if @forms.has(key(words)) { :repeated } else { none }
+  if @forms.has(key(words)) { return :repeated }
+  if lookup.action(words) is not none { return :is_command }
+  :contains_command(try reserved_command(words, lookup))
+}
+
+// Finds a command among the words that's always obeyed, so that the term could never match.
+fn reserved_command(words: [Text], lookup: CommandTable) -> Text? {
+  for start in 0..words.size {
+    for end in start + 1..words.size + 1 {
+      said = words[start..end]
+      if lookup.action(said) is some(:delete_phrase | :literal | :start_spelling | :stop_spelling) {
+        return said.join(" ")
+      }
+
+      if not lookup.could_continue(said) { break }
+    }
+  }
+
+  none
 }
 
 // Finds the longest term that the items start with. Returns how many of them it takes, and what to

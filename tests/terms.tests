@@ -1,5 +1,5 @@
 // A session with a list of names and terms.
-import dictation { BadTerm, Dictation, Settings, Term }
+import dictation { BadTerm, Command, Dictation, Settings, Term }
 import ./speaking { say }
 
 const names: List<(Text, Text)> = [
@@ -135,4 +135,32 @@ test "a blank or repeated term is refused" {
   expect refusal("smith", " \u{a0}\n").ends_with("has no written form")
   expect refusal("New  York", "NY")
     == `the term "New  York", written "NY", has the same spoken words as another`
+}
+
+test "a term that's a command, or contains one that's always obeyed, is refused" {
+  expect refusal("full stop", "X") == `the term "full stop", written "X", is a command`
+  expect refusal("Scratch  That", "X").ends_with("is a command")
+  expect refusal("string literal", "X")
+    == `the term "string literal", written "X", contains the command "literal", which no term can take`
+  expect refusal("from scratch that day", "X").contains(`the command "scratch that"`)
+  expect refusal("Start Spelling bee", "X").contains(`the command "Start Spelling"`)
+  expect refusal("stop stop spelling", "X").contains(`the command "stop spelling"`)
+  expect refusal("From scratch", "X") == "accepted"
+}
+
+test "a term is checked against the session's own commands" {
+  undo = Command { spoken: "undo", action: :delete_phrase }
+  _ = Dictation.with_terms([undo], [Term { spoken: "string literal", written: "X" }])
+
+  term = Term { spoken: "undo log", written: "X" }
+  expect Dictation.with_terms([undo], [term]) fails BadTerm {
+    term,
+    problem: :contains_command("undo"),
+  }
+
+  expect Dictation.with_terms([undo, undo], []) fails dictation.BadCommand.repeated("undo")
+}
+
+test "a delete is obeyed even where a term has its first word" {
+  expect written("so | made from scratch that", [("from scratch", "X")]) == "So"
 }
