@@ -3,7 +3,7 @@ fn grouped(speech: Str) -> Text {
   rewrite(speech.words().map(word => copy word))
     .map(item => match item {
       :number(number) => "[{number.said.join(" ")}={number.written.join(" ")}]"
-      :word(word) => copy word
+      :word(_) | :command(_) => item.said().join(" ")
     })
     .join(" ")
 }

@@ -1,10 +1,12 @@
-// What speech is made of, once its numbers have been found.
+// What speech is made of, once its commands and numbers have been found.
+import ./writer { SpokenCommand }
 
 // Each keeps the words that were said for it, so that it can be replaced as a whole.
 pub type Item =
   | word(Text)
   // A figure and any of its words that stay words, or a number that stays in words altogether.
   | number(Number)
+  | command(SpokenCommand)
 
 pub data Number { said: List<Text>, written: List<Text> }
 
@@ -12,6 +14,7 @@ pub fn Item.said(self) -> List<Text> {
   match self {
     :word(word) => [word]
     :number(number) => number.said
+    :command(command) => command.said
   }
 }
 
@@ -20,5 +23,6 @@ pub spec fn said_for(items: [Item]) -> [[u8]] {
   said_for(items[..items.size - 1]) + match last {
     :word(word) => [word]
     :number(number) => number.said
+    :command(command) => command.said
   }
 }

@@ -3,6 +3,7 @@ part proofs/listener
 
 import ./commands { Action, CommandTable }
 import ./draft { Edit }
+import ./writer { SpokenCommand }
 
 pub type Listener {
   // Words that may be the start of a command, such as "question".
@@ -64,11 +65,13 @@ fn Listener.settle(edit self, commands: CommandTable, more_may_come: Bool) -> Li
       break
     } else if longest_command(commands, @waiting) is some((size, action)) {
       prove is_longest(commands, words, at, at + size, action)
+      said = copy @waiting[..size]
       @waiting.remove_range(0, size)
       match action {
-        :write(mark) => edits.push(:add(:mark(mark)))
-        :next_case(case) => edits.push(:add(:next_case(case)))
-        :no_space => edits.push(:add(:no_space))
+        :write(mark) => edits.push(:add(:command(SpokenCommand { said, effect: :mark(mark) })))
+        :next_case(case) =>
+          edits.push(:add(:command(SpokenCommand { said, effect: :next_case(case) })))
+        :no_space => edits.push(:add(:command(SpokenCommand { said, effect: :no_space })))
         :start_spelling => edits.push(:add(:start_spelling))
         :stop_spelling => edits.push(:add(:stop_spelling))
         :delete_phrase => edits.push(:delete_phrase)

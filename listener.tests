@@ -3,6 +3,10 @@ import ./writer { Mark, Token }
 
 fn sign(text: Str) -> Mark { Mark { text, spacing: :apart } }
 
+fn mark(spoken: Str, text: Str) -> Token {
+  :command(SpokenCommand { said: spoken.words().map(word => copy word), effect: :mark(sign(text)) })
+}
+
 // Its commands overlap in each way that they can.
 fn overlapping() -> CommandTable {
   CommandTable.new([
@@ -25,19 +29,19 @@ fn tokens_of(words: Str) -> List<Token> {
 }
 
 test "the longest command wins" {
-  expect tokens_of("a b c") == [:mark(sign("2"))]
-  expect tokens_of("a x") == [:mark(sign("1")), :word("x")]
+  expect tokens_of("a b c") == [mark("a b c", "2")]
+  expect tokens_of("a x") == [mark("a", "1"), :word("x")]
 }
 
 test "the words of an unfinished command are read again" {
-  expect tokens_of("a b d") == [:mark(sign("1")), :mark(sign("3"))]
-  expect tokens_of("a b") == [:mark(sign("1")), :word("b")]
+  expect tokens_of("a b d") == [mark("a", "1"), mark("b d", "3")]
+  expect tokens_of("a b") == [mark("a", "1"), :word("b")]
   expect tokens_of("b as is a") == [:word("b"), :literal("a")]
 }
 
 test "the literal command covers one word" {
-  expect tokens_of("as is a a") == [:literal("a"), :mark(sign("1"))]
-  expect tokens_of("as is as is a") == [:literal("as"), :word("is"), :mark(sign("1"))]
+  expect tokens_of("as is a a") == [:literal("a"), mark("a", "1")]
+  expect tokens_of("as is as is a") == [:literal("as"), :word("is"), mark("a", "1")]
 }
 
 test "a flush ends a command, but the literal command outlasts it" {
@@ -76,7 +80,7 @@ fn read_at_once(rows: Rows, letters: [Letter], edit is_literal: Bool) -> List<Ed
     found = rows.filter(row => letters[at..].first_items(row.0.size) == row.0)
     if not is_literal and found.max_by(row => row.0.size) is some((spoken, kind)) {
       match kind {
-        :sign => edits.push(:add(:mark(sign(words_of(spoken).join("")))))
+        :sign => edits.push(:add(mark(words_of(spoken).join(" "), words_of(spoken).join(""))))
         :delete => edits.push(:delete_phrase)
         :literal => is_literal = true
       }

@@ -36,6 +36,8 @@ pub type TermTable {
   forms: Map<Text, Text> = Map(),
   // The first words of each term, for every place that it could be cut.
   beginnings: Set<Text> = Set(),
+  // Each word that's in any term.
+  vocabulary: Set<Text> = Set(),
 }
 
 pub fn TermTable.empty() -> TermTable { TermTable {} }
@@ -50,6 +52,7 @@ pub fn TermTable.new(terms: [Term], lookup: CommandTable) -> TermTable fails Bad
 
     table.forms[key(words)] = term.written
     for size in 1..words.size { table.beginnings.add(key(words[..size])) }
+    for word in words { table.vocabulary.add(unicode.fold_simple(word)) }
   }
 
   table
@@ -77,6 +80,11 @@ fn reserved_command(words: [Text], lookup: CommandTable) -> Text? {
   }
 
   none
+}
+
+// False if no term can take these words, whatever is said around them.
+pub fn TermTable.could_take(self, words: [Text]) -> Bool {
+  not @vocabulary.is_empty() and words.all(word => @vocabulary.has(unicode.fold_simple(word)))
 }
 
 // Finds the longest term that the items start with. Returns how many of them it takes, and what to

@@ -20,13 +20,16 @@ pub data Mark { text: Text, spacing: Spacing, ends_sentence: Bool = false }
 
 pub type Case = capitalized | upper | lower
 
+// What a command does, if it's of a kind that a term may take.
+pub type Effect = mark(Mark) | next_case(Case) | no_space
+
+pub data SpokenCommand { said: List<Text>, effect: Effect }
+
 // What was said, once the commands have been told apart from the words.
 pub type Token =
   | word(Text)
   | literal(Text)
-  | mark(Mark)
-  | next_case(Case)
-  | no_space
+  | command(SpokenCommand)
   | start_spelling
   | stop_spelling
 
@@ -62,52 +65,62 @@ pub fn Writer.write_phrase(edit self, phrase: [Token]) -> Text {
   claim @is_between_phrases()
   claim carries_on(old self, result, self) by { phrase_continues(old self, phrase) }
 
-  // Numbers are only looked for in a run of plain words. So none can take in a literal word, or a
-  // word from another phrase.
-  var text = "", run = List<Text>()
+  // Numbers and terms are only looked for in a run. So none can take in a literal word, or a word
+  // from another phrase.
+  var text = "", start = 0
   for at, token in phrase {
     invariant text == (old self).tokens(phrase[..at]).text
     invariant self == (old self).tokens(phrase[..at]).writer
-    invariant run == (old self).tokens(phrase[..at]).run
+    invariant 0 <= start <= at and phrase[start..at] == (old self).tokens(phrase[..at]).run
+
+    if @joins_run(token) { continue }
 
     spec before = (old self).tokens(phrase[..at])
-    if token is not :word(_) { text.add(@write_run(replace(edit run, []))) }
-    prove if token is not :word(_) {
-      text == before.flushed().text and self == before.flushed().writer
-    }
-
-    match token {
-      :word(word) => run.push(word)
-      :literal(word) => text.add(@write_word(word, needs_capital: false))
-      :mark(mark) => text.add(@write_mark(mark))
-      :next_case(case) => @set_case(case)
-      :no_space => @joins_next = true
-      :start_spelling => @set_mode(:spelling)
-      :stop_spelling => @set_mode(:words)
-    }
+    text.add(@write_run(phrase[start..at]))
+    prove text == before.flushed().text and self == before.flushed().writer
+    text.add(@write_token(token))
+    start = at + 1
   }
 
   spec all = (old self).tokens(phrase)
-  prove self == all.writer and run == all.run and text == all.text
-  text.add(@write_run(run))
-  prove all.writer.preview_run(run) returns _
+  prove self == all.writer and phrase[start..] == all.run and text == all.text
+  text.add(@write_run(phrase[start..]))
+  prove all.writer.preview_run(phrase[start..]) returns _
   prove self == all.flushed().writer and text == all.flushed().text
   if @ending == :digit { @ending = :digit_before_pause }
   text
 }
 
-fn Writer.write_run(edit self, words: [Text]) -> Text {
-  claim if words.is_empty() { result == "" }
-  claim if old @mode == :words {
-    shows_items(result, figures.rewrite(words), old @terms.value)
-  }
+// A run is the tokens that depend on their neighbors: plain words, and commands that a term may
+// take.
+fn Writer.joins_run(self, token: Token) -> Bool {
+  token is :word(_)
+    or (token is :command(command) and @mode == :words and @terms.value.could_take(command.said))
+}
 
+fn Writer.write_token(edit self, token: Token) -> Text {
+  claim if token is :literal(word) { shows_word(result, word) }
   claim carries_on(old self, result, self)
 
-  if @mode == :words { return @write_items(figures.rewrite(words)) }
+  match token {
+    :word(word) | :literal(word) => return @write_word(word, needs_capital: false)
+    :command(command) => return @obey(command.effect)
+    :start_spelling => @set_mode(:spelling)
+    :stop_spelling => @set_mode(:words)
+  }
+
+  ""
+}
+
+fn Writer.write_run(edit self, run: [Token]) -> Text {
+  claim if run.is_empty() { result == "" }
+  claim if old @mode == :words { shows_items(result, items_in(run), old @terms.value) }
+  claim carries_on(old self, result, self)
+
+  if @mode == :words { return @write_items(items_in(run)) }
 
   var text = ""
-  for piece in spelling.pieces(words) {
+  for piece in spelling.pieces(words_in(run)) {
     match piece {
       :letters(letters) => text.add(@write_letters(letters))
       :symbol(symbol) => text.add(@place(symbol, :joining))
@@ -116,6 +129,25 @@ fn Writer.write_run(edit self, words: [Text]) -> Text {
   }
 
   text
+}
+
+// A command ends a number even if a term takes it, so the figures are the same with any list.
+fn items_in(run: [Token]) -> List<Item> {
+  claim if run.is_empty() { result.is_empty() }
+
+  var items = List<Item>(), start = 0
+  for at, token in run {
+    :command(command) = token else continue
+    items.append(figures.rewrite(words_in(run[start..at])))
+    items.push(:command(command))
+    start = at + 1
+  }
+
+  items + figures.rewrite(words_in(run[start..]))
+}
+
+fn words_in(run: [Token]) -> List<Text> {
+  run.filter_map(token => if token is :word(word) { some(copy word) } else { none })
 }
 
 // Writes each term in place of the items that it takes.
@@ -144,6 +176,7 @@ fn Writer.write_item(edit self, item: Item) -> Text {
   match item {
     :word(word) => @write_word(word, is_pronoun_i(word))
     :number(number) => @write_words(number.written)
+    :command(command) => @obey(command.effect)
   }
 }
 
@@ -159,6 +192,19 @@ fn Writer.write_words(edit self, words: [Text]) -> Text {
   }
 
   text
+}
+
+fn Writer.obey(edit self, effect: Effect) -> Text {
+  claim shows_effect(result, effect)
+  claim carries_on(old self, result, self)
+
+  match effect {
+    :mark(mark) => return @write_mark(mark)
+    :next_case(case) => @set_case(case)
+    :no_space => @joins_next = true
+  }
+
+  ""
 }
 
 fn Writer.set_mode(edit self, mode: Mode) {

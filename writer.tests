@@ -3,10 +3,12 @@ fn written(phrase: [Token]) -> Text {
   writer.write_phrase(phrase)
 }
 
-fn mark(text: Str, spacing: Spacing) -> Token { :mark(Mark { text, spacing }) }
+fn command(take effect: Effect) -> Token { :command(SpokenCommand { said: ["x"], effect }) }
+
+fn mark(text: Str, spacing: Spacing) -> Token { command(:mark(Mark { text, spacing })) }
 
 fn period() -> Token {
-  :mark(Mark { text: ".", spacing: :closing, ends_sentence: true })
+  command(:mark(Mark { text: ".", spacing: :closing, ends_sentence: true }))
 }
 
 test "each sentence starts with a capital" {
@@ -40,13 +42,15 @@ test "the pronoun I is a capital, and a word's own capitals are kept" {
 }
 
 test "a case applies to the next word only, and overrules the sentence" {
-  expect written([:next_case(:lower), :word("Ab"), :word("Cd")]) == "ab Cd"
-  expect written([:next_case(:upper), :word("straße"), :word("cd")]) == "STRASSE cd"
-  expect written([:word("ab"), :next_case(:capitalized), :word("cd"), :word("e")]) == "Ab Cd e"
+  expect written([command(:next_case(:lower)), :word("Ab"), :word("Cd")]) == "ab Cd"
+  expect written([command(:next_case(:upper)), :word("straße"), :word("cd")]) == "STRASSE cd"
+  expect written([:word("ab"), command(:next_case(:capitalized)), :word("cd"), :word("e")])
+    == "Ab Cd e"
 }
 
 test "no_space joins two words" {
-  expect written([:word("note"), :no_space, :word("book"), :word("page")]) == "Notebook page"
+  expect written([:word("note"), command(:no_space), :word("book"), :word("page")])
+    == "Notebook page"
 }
 
 test "a phrase carries on from the one before" {

@@ -11,8 +11,8 @@ pub spec fn Draft.is_without_last_phrase(self, before: Draft) -> Bool {
 
 pub spec fn Draft.has_same_writer(self, other: Draft) -> Bool { identical(@writer, other.writer) }
 
-// The text that only a delete can change. That's all but the plain words at the end of an open
-// phrase, which may yet be part of a longer number.
+// The text that only a delete can change. That's all but the run at the end of an open phrase,
+// which may yet be part of a longer number or a term.
 pub spec fn Draft.settled(self) -> Written {
   if not @is_open or @phrases.is_empty() { return @writer.phrases(@phrases) }
   ended = @writer.phrases(@phrases[..@phrases.size - 1])

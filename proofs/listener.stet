@@ -54,9 +54,11 @@ spec fn stands_for(commands: CommandTable, words: [[u8]], at: Int, end: Int, cha
   match token {
     :word(word) => end == at + 1 and word == words[at] and has_no_longer(commands, words, at, at)
     :literal(word) => word == words[end - 1] and is_longest(commands, words, at, end - 1, :literal)
-    :mark(mark) => is_longest(commands, words, at, end, :write(mark))
-    :next_case(case) => is_longest(commands, words, at, end, :next_case(case))
-    :no_space => is_longest(commands, words, at, end, :no_space)
+    :command(command) => command.said == words[at..end] and match command.effect {
+      :mark(mark) => is_longest(commands, words, at, end, :write(mark))
+      :next_case(case) => is_longest(commands, words, at, end, :next_case(case))
+      :no_space => is_longest(commands, words, at, end, :no_space)
+    }
     :start_spelling => is_longest(commands, words, at, end, :start_spelling)
     :stop_spelling => is_longest(commands, words, at, end, :stop_spelling)
   }

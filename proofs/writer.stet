@@ -1,8 +1,8 @@
 // The text that a Writer gives for any tokens, as values that claims can name.
 part of writer
 
-// `run` is the plain words that follow the text, and haven't been written yet.
-pub spec data Written { text: [u8], writer: Writer, run: [Text] = [] }
+// `run` is the tokens that follow the text, and haven't been written yet.
+pub spec data Written { text: [u8], writer: Writer, run: [Token] = [] }
 
 // The text of several phrases, each written by itself after the one before.
 pub spec fn Writer.phrases(self, phrases: [List<Token>]) -> Written {
@@ -17,11 +17,11 @@ pub spec fn Writer.phrase(self, tokens: [Token]) -> Written {
   Written { text: all.text, writer: Writer { ..all.writer, ending } }
 }
 
-// A phrase so far. Its last run of plain words waits, since more may join it.
+// A phrase so far. Its last run waits, since more may join it.
 pub spec fn Writer.tokens(self, tokens: [Token]) -> Written {
   last = tokens.last() else return Written { text: [], writer: self }
   before = @tokens(tokens[..tokens.size - 1])
-  if last is :word(word) { return Written { ..before, run: before.run + [word] } }
+  if before.writer.joins_run(last) { return Written { ..before, run: before.run + [last] } }
   flushed = before.flushed()
   flushed.then(flushed.writer.token(last))
 }
@@ -39,9 +39,10 @@ pub spec fn Written.after(self, earlier: [u8]) -> Written {
 
 // The last lines of these two only stand in for a call that doesn't return, as when memory runs
 // out.
-spec fn Writer.run(self, words: [Text]) -> Written {
-  fits = words.size <= Size.max_items() and every word in words { word.size <= Size.max_items() }
-  if fits and @preview_run(words) returns (text, writer) { return Written { text, writer } }
+spec fn Writer.run(self, run: [Token]) -> Written {
+  if run.size <= Size.max_items() and @preview_run(run) returns (text, writer) {
+    return Written { text, writer }
+  }
 
   Written { text: [], writer: self }
 }
@@ -57,24 +58,15 @@ spec fn Writer.token(self, token: Token) -> Written {
 }
 
 // These two call the real code.
-fn Writer.preview_run(self, words: [Text]) -> (Text, Writer) {
+fn Writer.preview_run(self, run: [Token]) -> (Text, Writer) {
   var writer = copy self
-  text = writer.write_run(words)
+  text = writer.write_run(run)
   (text, writer)
 }
 
 fn Writer.preview_token(self, token: Token) -> (Text, Writer) {
-  var writer = copy self, text = ""
-  match token {
-    :word(_) => {}
-    :literal(word) => text = writer.write_word(word, needs_capital: false)
-    :mark(mark) => text = writer.write_mark(mark)
-    :next_case(case) => writer.set_case(case)
-    :no_space => writer.joins_next = true
-    :start_spelling => writer.set_mode(:spelling)
-    :stop_spelling => writer.set_mode(:words)
-  }
-
+  var writer = copy self
+  text = writer.write_token(token)
   (text, writer)
 }
 
@@ -101,7 +93,13 @@ spec fn shows_item(text: [u8], item: Item) -> Bool {
   match item {
     :word(word) => shows_word(text, word)
     :number(number) => shows_words(text, number.written)
+    :command(command) => shows_effect(text, command.effect)
   }
+}
+
+spec fn shows_effect(text: [u8], effect: Effect) -> Bool {
+  :mark(mark) = effect else return text.is_empty()
+  text == mark.text or text == " " + mark.text.bytes
 }
 
 // Whether the text is just these items in their order, except that a term's written form may stand
@@ -210,7 +208,7 @@ pub proof fn token_continues(writer: Writer, tokens: [Token]) {
   spec before = writer.tokens(tokens[..tokens.size - 1])
   claim writer.tokens(tokens).continues(before)
 
-  if tokens[tokens.size - 1] is not :word(_) {
+  if not before.writer.joins_run(tokens[tokens.size - 1]) {
     continues_twice(before, before.flushed(), writer.tokens(tokens))
   }
 }

@@ -89,11 +89,56 @@ test "a hyphenated number is one word to a term" {
   expect written("a catch twenty-two", [spaced, ("catch twenty-two", "Catch-22")]) == "A Catch-22"
 }
 
+test "a term takes all of a command or none of it" {
+  expect written("colon cancer colon none") == "Colon cancer: none"
+  expect written("the grace period ends period the market cap is low")
+    == "The grace period ends. The market cap is low"
+  expect written("is it mark question mark") == "Is it Mark?"
+  expect written("check the brand new paragraph it is brand new")
+    == "Check the brand\n\nIt is brand-new"
+  expect written("there is no space bar", [("no space bar", "NSB")]) == "There is NSB"
+}
+
+test "a term takes only the command that has its words" {
+  expect written("say grace full stop") == "Say grace."
+  expect written("say GRACE Period") == "Say grace period"
+}
+
+test "a command that a term takes still parts the numbers around it" {
+  expect written("twenty colon cancer five") == "20 colon cancer 5"
+  expect written("call five colon thirty five", [("five colon", "X")]) == "Call X 35"
+}
+
+test "the tail shows a term's first words as it would without the term" {
+  var session = start()
+  for (word, tail) in [
+    ("the", "The"),
+    ("colon", "The:"),
+    ("cancer", "The colon cancer"),
+    ("test", "The colon cancer test"),
+  ] {
+    session.hear(word)
+    expect session.provisional() == tail
+  }
+}
+
+test "a command that's committed stays, and so does one after a long pause" {
+  var session = start()
+  session.hear("the colon")
+  session.commit()
+  session.hear("cancer test")
+  expect session.text() == "The: cancer test"
+  expect written("they said grace | period then ate") == "They said grace. Then ate"
+}
+
 test "no term is used across a long pause, on a literal word or in spelling mode" {
   expect written("a new | york ham") == "A new york ham"
   expect written("please literal mark it for mark") == "Please mark it for Mark"
   expect written("take b literal twelve") == "Take b twelve"
   expect written("use start spelling b twelve stop spelling") == "Use b12"
+  expect written("use start spelling a colon cancer") == "Use a: cancer"
+  expect written("the literal colon cancer") == "The colon cancer"
+  expect written("say literal grace period") == "Say grace."
   expect written("use start spelling | jones stop spelling jones") == "Use jones Jones"
 }
 
