@@ -163,7 +163,7 @@ pub spec fn CommandTable.knows(self, words: [[u8]], action: Action) -> Bool {
 
 spec fn has_key(keys: Set<Text>, key: [u8]) -> Bool { fits_in_text(key) and keys.has(key) }
 
-pub spec fn fits_in_text(bytes: [u8]) -> Bool { bytes.size <= Size.max_items() and is_utf8(bytes) }
+spec fn fits_in_text(bytes: [u8]) -> Bool { bytes.size <= Size.max_items() and is_utf8(bytes) }
 
 // Whether some of these words, in a row, are a delete command.
 pub spec fn CommandTable.finds_delete(self, words: [[u8]]) -> Bool {

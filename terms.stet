@@ -1,6 +1,6 @@
 // The list of names and terms.
 import unicode
-import ./commands { CommandTable, fits_in_text, key, key_of }
+import ./commands { CommandTable, key, key_of }
 import ./items { Item, said_for }
 
 // `spoken` is one word or several, and matches them in any case.
@@ -84,7 +84,10 @@ fn reserved_command(words: [Text], lookup: CommandTable) -> Text? {
 
 // False if no term can take these words, whatever is said around them.
 pub fn TermTable.could_take(self, words: [Text]) -> Bool {
-  not @vocabulary.is_empty() and words.all(word => @vocabulary.has(unicode.fold_simple(word)))
+  not @vocabulary.is_empty() and words.all(word => {
+    heard = unicode.fold_simple(word)
+    @vocabulary.has(heard) or (split_possessive(heard) is some((stem, _)) and @vocabulary.has(stem))
+  })
 }
 
 // Finds the longest term that the items start with. Returns how many of them it takes, and what to
@@ -99,14 +102,36 @@ pub fn TermTable.longest(self, items: [Item]) -> (Size, Text)? {
   for at, item in items {
     said.append(item.said())
     heard = key(said)
-    if @forms.get(heard) is some(written) { found = (at + 1, written) }
+    if @form_of(heard) is some(written) { found = (at + 1, written) }
     if not @beginnings.has(heard) { break }
   }
 
   found
 }
 
-// Whether a term has just these words, in any case, and this written form.
+// A term that lists the very word comes before one that needs 's added.
+fn TermTable.form_of(self, heard: Str) -> Text? {
+  claim if result is some(written) { @has_form(heard, written) }
+
+  if @forms.get(heard) is some(written) { return written }
+  (stem, ending) = try split_possessive(heard)
+  "{try @forms.get(stem)}{ending}"
+}
+
+fn split_possessive(words: Str) -> (Str, Str)? {
+  if words.strip_suffix("'s") is some(stem) { return (stem, "'s") }
+  (try words.strip_suffix("’s"), "’s")
+}
+
+// Whether a term has just these words, in any case, and this written form. Both may have 's added.
 pub spec fn TermTable.gives(self, written: [u8], words: [[u8]]) -> Bool {
-  fits_in_text(key_of(words)) and @forms.get(key_of(words)) is some(form) and form == written
+  @has_form(key_of(words), written)
+}
+
+spec fn TermTable.has_form(self, heard: [u8], written: [u8]) -> Bool {
+  any known, form in @forms {
+    (heard == known and written == form)
+      or (heard == known.bytes + "'s" and written == form.bytes + "'s")
+      or (heard == known.bytes + "’s" and written == form.bytes + "’s")
+  }
 }

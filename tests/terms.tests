@@ -1,5 +1,5 @@
 // A session with a list of names and terms.
-import dictation { BadTerm, Command, Dictation, Settings, Term }
+import dictation { BadTerm, Command, Dictation, Mark, Settings, Term }
 import ./speaking { say }
 
 const names: List<(Text, Text)> = [
@@ -50,6 +50,22 @@ test "the earliest term wins, and then the longest" {
   expect written("i read new york times in new york") == "I read The New York Times in New York"
   expect written("see new york times square") == "See The New York Times square"
   expect written("see h b a one b twelve") == "See h b a one B12"
+}
+
+test "a term's last word may have 's added" {
+  expect written("jones's son met mcdonald at mcdonald's")
+    == "Jones's son met MacDonald at McDonald's"
+  expect written("new york’s b twelve's JONES'S") == "New York’s B12's Jones's"
+  expect written("brand new's all caps iphone's") == "Brand-new's IPHONE'S"
+  expect written("at mcdonald’s") == "At MacDonald’s"
+  expect written("a new's york jones's's jones' 's") == "A new's york jones's's jones' 's"
+}
+
+test "a term with 's added may take a command that has it" {
+  command = Command { spoken: "it's", action: :write(Mark { text: "=", spacing: :apart }) }
+  var session = Dictation.with_terms([command], [Term { spoken: "the it", written: "IT" }])
+  session.hear("the it's and it's")
+  expect session.text() == "IT's and ="
 }
 
 test "a term takes all of a figure or none of it" {
