@@ -53,6 +53,8 @@ pub type Writer {
   mode: Mode = :words,
   // The last thing written was spelled, so the next letter joins it.
   follows_letter: Bool = false,
+  // The last thing written was a term such as "Inc.", whose period can end the sentence too.
+  follows_abbreviation: Bool = false,
 }
 
 pub fn Writer.new(take terms: TermTable) -> Writer { Writer { terms: Frozen.of(terms) } }
@@ -159,6 +161,7 @@ fn Writer.write_items(edit self, items: [Item]) -> Text {
   while at < items.size {
     if @terms.value.longest(items[at..]) is some((size, written)) {
       text.add(@write_word(written, needs_capital: false))
+      @follows_abbreviation = written.ends_with(".")
       at += size
     } else {
       text.add(@write_item(items[at]))
@@ -250,6 +253,10 @@ fn Writer.write_word(edit self, word: Str, needs_capital: Bool) -> Text {
 
 fn Writer.write_mark(edit self, mark: Mark) -> Text {
   if mark.ends_sentence { @starts_sentence = true }
+  if @follows_abbreviation and mark.text == "." {
+    return @place("", if mark.spacing.joins_next { :joining } else { :closing })
+  }
+
   @place(mark.text, mark.spacing)
 }
 
@@ -267,6 +274,7 @@ fn Writer.place(edit self, text: Str, spacing: Spacing) -> Text {
 
   @joins_next = spacing.joins_next
   @follows_letter = false
+  @follows_abbreviation = false
   if core.last() is some(last) {
     @ending = if last.is_digit() { :digit } else { :other }
   }

@@ -99,7 +99,7 @@ spec fn shows_item(text: [u8], item: Item) -> Bool {
 
 spec fn shows_effect(text: [u8], effect: Effect) -> Bool {
   :mark(mark) = effect else return text.is_empty()
-  text == mark.text or text == " " + mark.text.bytes
+  text == mark.text or text == " " + mark.text.bytes or (mark.text == "." and text.is_empty())
 }
 
 // Whether the text is just these items in their order, except that a term's written form may stand

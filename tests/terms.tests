@@ -174,6 +174,47 @@ test "a written form is written as given, unless it starts a sentence or a case 
   expect written("the eye is no space b twelve", [("eye", "i")]) == "The i isB12"
 }
 
+test "a term's period ends no sentence, and stands for a command's" {
+  expect written(
+    "acme incorporated pays acme incorporated comma not acme incorporated | period we agree"
+  ) == "Acme Inc. pays Acme Inc., not Acme Inc. We agree"
+  expect written("acme incorporated full stop we") == "Acme Inc. We"
+  expect written("acme incorporated all caps period we") == "Acme Inc. WE"
+  expect written("acme incorporated no space period we") == "Acme Inc. We"
+  expect written("acme incorporated | oops scratch that period we") == "Acme Inc. We"
+}
+
+test "a term's period stands for a command's after a commit" {
+  var session = start()
+  session.hear("acme incorporated")
+  session.commit()
+  session.hear("period we")
+  expect (session.committed, session.provisional()) == ("Acme Inc.", " We")
+}
+
+test "any other period is written" {
+  expect written("acme incorporated period period") == "Acme Inc.."
+  expect written("acme incorporated's period") == "Acme Inc.'s."
+  expect written("acme incorporated close paren period") == "Acme Inc.)."
+  expect written("acme incorporated jones period") == "Acme Inc. Jones."
+  expect written("acme incorporated ellipsis") == "Acme Inc...."
+  expect written("acme incorporated start spelling dot") == "Acme Inc.."
+  expect written("so etc. period") == "So etc.."
+}
+
+test "a caller's own period keeps its spacing and its meaning after a term's" {
+  var session = Dictation.with_terms(
+    [
+      Command { spoken: "dot", action: :write(Mark { text: ".", spacing: :joining }) },
+      Command { spoken: "spot", action: :write(Mark { text: ".", spacing: :apart }) },
+    ],
+    list_with([]),
+  )
+
+  session.hear("acme incorporated dot com acme incorporated spot com")
+  expect session.text() == "Acme Inc.com Acme Inc. com"
+}
+
 test "a term's digits stay apart from those after a long pause" {
   expect written("b twelve | no space seven eleven") == "B12 7-Eleven"
 }
