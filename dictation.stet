@@ -60,6 +60,10 @@ pub type Dictation {
 // The usual English commands. Use them as they are, or as the start of your own table.
 pub fn standard_commands() -> List<Command> { commands.standard() }
 
+// The weekdays and their plurals, the months other than March and May, "Mr." and "Mrs.". Use them
+// as they are, or as the start of your own list.
+pub fn standard_terms() -> List<Term> { terms.standard() }
+
 pub fn Dictation.new(spoken_commands: [Command], settings: Settings = Settings {}) -> Dictation
     fails BadCommand {
   claim if succeeds {

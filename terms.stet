@@ -31,6 +31,22 @@ pub BadTerm is Shown {
   }
 }
 
+const weekdays: List<Text> = [
+  "Monday", "Tuesday", "Wednesday", "Thursday", "Friday", "Saturday", "Sunday",
+]
+
+// "March" and "may" are too common as verbs.
+const months: List<Text> = [
+  "January", "February", "April", "June", "July", "August", "September", "October", "November",
+  "December",
+]
+
+pub fn standard() -> List<Term> {
+  names = weekdays + weekdays.map(day => "{day}s") + months
+  names.map(name => Term { spoken: name.lower_ascii(), written: name })
+    + [Term { spoken: "mister", written: "Mr." }, Term { spoken: "missus", written: "Mrs." }]
+}
+
 // Terms that have been checked, indexed by their words.
 pub type TermTable {
   forms: Map<Text, Text> = Map(),

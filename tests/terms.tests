@@ -25,9 +25,10 @@ const names: List<(Text, Text)> = [
   ("brand new", "brand-new"),
 ]
 
-// Those names, and these as well.
+// The standard list, those names, and these as well.
 fn list_with(more: [(Text, Text)]) -> List<Term> {
-  (names + more).map(((spoken, form)) => Term { spoken, written: form })
+  dictation.standard_terms()
+    + (names + more).map(((spoken, form)) => Term { spoken, written: form })
 }
 
 fn start(more: [(Text, Text)] = []) -> Dictation {
@@ -38,6 +39,27 @@ fn written(speech: Str, more: [(Text, Text)] = []) -> Text {
   var session = start(more)
   say(edit session, speech)
   session.text()
+}
+
+test "the standard list has the weekdays, ten months and two titles" {
+  expect dictation.standard_terms().size == 26
+  capitalized = """
+    Monday Tuesday Wednesday Thursday Friday Saturday Sunday
+    Mondays Tuesdays Wednesdays Thursdays Fridays Saturdays Sundays
+    January February April June July August September October November December
+    """
+  for name in capitalized.words() { expect written("in {name.lower_ascii()}") == "In {name}" }
+  expect written("ask mister and missus jones") == "Ask Mr. and Mrs. Jones"
+  expect written("we may march in april") == "We may march in April"
+}
+
+test "names and terms among figures and commands" {
+  expect written(
+    "mister jones had covid nineteen in january period his H B A one C was seven point two percent on tuesday"
+  ) == "Mr. Jones had COVID-19 in January. His HbA1c was 7.2% on Tuesday"
+  expect written("my four oh one k gets five hundred dollars on fridays")
+    == "My 401(k) gets $500 on Fridays"
+  expect written("call mark | in new york scratch that | on monday") == "Call Mark on Monday"
 }
 
 test "a term matches whole words, in any case and however it was spaced" {
@@ -53,8 +75,8 @@ test "the earliest term wins, and then the longest" {
 }
 
 test "a term's last word may have 's added" {
-  expect written("jones's son met mcdonald at mcdonald's")
-    == "Jones's son met MacDonald at McDonald's"
+  expect written("mister jones's son met mcdonald at mcdonald's")
+    == "Mr. Jones's son met MacDonald at McDonald's"
   expect written("new york’s b twelve's JONES'S") == "New York’s B12's Jones's"
   expect written("brand new's all caps iphone's") == "Brand-new's IPHONE'S"
   expect written("at mcdonald’s") == "At MacDonald’s"
@@ -107,8 +129,8 @@ test "a hyphenated number is one word to a term" {
 
 test "a term takes all of a command or none of it" {
   expect written("colon cancer colon none") == "Colon cancer: none"
-  expect written("the grace period ends period the market cap is low")
-    == "The grace period ends. The market cap is low"
+  expect written("the grace period ends monday period the market cap is low")
+    == "The grace period ends Monday. The market cap is low"
   expect written("is it mark question mark") == "Is it Mark?"
   expect written("check the brand new paragraph it is brand new")
     == "Check the brand\n\nIt is brand-new"
@@ -167,7 +189,8 @@ test "no term reaches across a commit" {
 }
 
 test "a written form is written as given, unless it starts a sentence or a case is asked for" {
-  expect written("iphone sales rose in all caps new york") == "iPhone sales rose in NEW YORK"
+  expect written("iphone sales rose in all caps new york and no caps june")
+    == "iPhone sales rose in NEW YORK and june"
   expect written("brand new and cap brand new no caps new york")
     == "Brand-new and Brand-new new york"
   expect written("four oh one k") == "401(k)"
