@@ -1,5 +1,5 @@
 // Tries the rules in NOTES.md on generated speech.
-import dictation { Command, Dictation, Mark, Settings }
+import dictation { Command, Dictation, Mark, Settings, Term }
 import ./speaking { say, written }
 
 // Few enough that they often make up numbers and commands, and parts of them.
@@ -19,8 +19,24 @@ type Choices = List<u8> where it.size <= 16
 
 fn pick(words: [Text], choice: u8) -> Text { words[Int(choice) % words.size] }
 
-fn start(provisional_phrases: Phrases) -> Dictation {
-  Dictation.new(dictation.standard_commands(), Settings { provisional_phrases })
+// These take words, figures and commands of that vocabulary, and write digits and periods.
+const terms: List<Term> = [
+  Term { spoken: "a comma", written: "A.C." },
+  Term { spoken: "five period", written: "5." },
+  Term { spoken: "million", written: "000" },
+  Term { spoken: "no space twelve", written: "12" },
+  Term { spoken: "question", written: "Q." },
+  Term { spoken: "scratch", written: "scratch" },
+  Term { spoken: "twenty", written: "20th" },
+]
+
+fn start(provisional_phrases: Phrases, has_terms: Bool) -> Dictation {
+  settings = Settings { provisional_phrases }
+  if has_terms {
+    return Dictation.with_terms(dictation.standard_commands(), terms, settings)
+  }
+
+  Dictation.new(dictation.standard_commands(), settings)
 }
 
 fn take_step(edit session: Dictation, step: Step) {
@@ -33,8 +49,8 @@ fn take_step(edit session: Dictation, step: Step) {
 }
 
 // Ends the phrase, so that a literal command has its word and no command is half said.
-fn after_steps(steps: [Step], phrases: Phrases) -> Dictation {
-  var session = start(phrases)
+fn after_steps(steps: [Step], phrases: Phrases, has_terms: Bool) -> Dictation {
+  var session = start(phrases, has_terms)
   for step in steps { take_step(edit session, step) }
   say(edit session, "so |")
   session
@@ -44,7 +60,7 @@ test "committed text only grows, and the tail is what a commit would add" (
   steps: Steps,
   phrases: Phrases,
 ) {
-  var session = start(phrases)
+  var session = start(phrases, each(false, true))
   for step in steps {
     before = copy session.committed
     take_step(edit session, step)
@@ -58,7 +74,7 @@ test "committed text only grows, and the tail is what a commit would add" (
 }
 
 test "a deleted phrase leaves no trace" (steps: Steps, phrase: Choices, later: Steps) {
-  var plain = after_steps(steps, 3), corrected = copy plain
+  var plain = after_steps(steps, 3, each(false, true)), corrected = copy plain
   corrected.hear("oops")
   for choice in phrase {
     word = pick(vocabulary, choice)
@@ -84,7 +100,7 @@ test "a literal word is written, whatever is said around it" (
   choice: u8,
   later: Choices,
 ) {
-  var session = after_steps(steps, 2)
+  var session = after_steps(steps, 2, each(false, true))
   say(edit session, "twenty literal {each("", "|")}")
   before = session.text()
   word = pick(vocabulary, choice).cut(' ').0
@@ -113,7 +129,7 @@ fn numbers_in(text: Str) -> List<Text> {
 }
 
 test "nothing after a long pause changes a number before it" (steps: Steps, later: Choices) {
-  var session = after_steps(steps, 2)
+  var session = after_steps(steps, 2, each(false, true))
   say(edit session, each("five", "twenty", "two hundred", "one point five", "five period no space"))
   say(edit session, each("|", "| oops scratch that", "| no space", "| start spelling"))
   before = numbers_in(session.text())
@@ -148,7 +164,7 @@ test "no number, range or decade reaches across a long pause, a command or a lit
 }
 
 test "no word is lost or moved by the numbers and commands around it" (gaps: [Choices; 4]) {
-  var session = start(1)
+  var session = start(1, each(false, true))
   names: List<Text> = ["Ann", "Bob", "Cy", "Di"]
   for at, gap in gaps {
     for choice in gap {

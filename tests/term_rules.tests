@@ -1,0 +1,110 @@
+// Tries generated lists of terms on generated speech.
+import dictation { Dictation, Term }
+import ./speaking { say, written }
+
+// Each is one word, figure or command, whatever stands next to it.
+const takeable: List<Text> = [
+  "x", "y", "X", "x's", "y’s", "five dollars", "seven eleven pm", "a hundred percent", "comma",
+  "question mark", "period", "all caps", "no space",
+]
+
+// No term takes one of these, or reaches across it.
+const barriers: List<Text> = [
+  "|",
+  "literal x",
+  "literal | y",
+  "scratch that",
+  "start spelling x comma y stop spelling",
+]
+
+type Choices = List<u8> where it.size <= 14
+
+// Where a term's words start in the speech, and how many there are.
+type Cuts = List<(u8, u8)> where it.size <= 6
+
+fn pick(words: [Text], choice: u8) -> Text { words[Int(choice) % words.size] }
+
+// Terms that are cut out of the speech, so that they often match, overlap and split things. Those
+// that would be refused are left out.
+fn terms_from(speech: Str, cuts: Cuts) -> List<Term> {
+  words = speech.words().list().filter(word => word != "|")
+  var terms = List<Term>()
+  if words.is_empty() { return terms }
+  for at, (start, size) in cuts {
+    spoken = words[Int(start) % words.size..].first_items(1 + Int(size) % 4).join(" ")
+    terms.push(Term { spoken, written: if at % 2 == 0 { "term{at}" } else { "teRm{at}" } })
+    _ = Dictation.with_terms(dictation.standard_commands(), terms) catch _ { _ = terms.pop() }
+  }
+
+  terms
+}
+
+fn written_with(terms: [Term], speech: Str) -> Text {
+  var session = Dictation.with_terms(dictation.standard_commands(), terms)
+  say(edit session, speech)
+  session.text()
+}
+
+fn form_for(terms: [Term], said: Str) -> Text? {
+  for ending in ["", "'s", "’s"] {
+    for term in terms {
+      if "{term.spoken}{ending}".equals_no_case_ascii(said) { return "{term.written}{ending}" }
+    }
+  }
+
+  none
+}
+
+// A slow, plain model. It says each term that wins as a literal word, which needs no list.
+fn without_terms(terms: [Term], parts: [Text]) -> Text {
+  if parts.is_empty() { return "" }
+  for size in reverse 1..parts.size + 1 {
+    if parts[..size].any(part => barriers.has(part)) { continue }
+    if form_for(terms, parts[..size].join(" ")) is some(form) {
+      return "literal {form} {without_terms(terms, parts[size..])}"
+    }
+  }
+
+  "{parts[0]} {without_terms(terms, parts[1..])}"
+}
+
+test "any list agrees with a plain model, after each word, figure and command" (
+  choices: Choices,
+  cuts: Cuts,
+) {
+  parts = choices.map(choice => pick(takeable + barriers, choice))
+  terms = terms_from(parts.join(" "), cuts)
+  for end in 0..=parts.size {
+    expect written_with(terms, parts[..end].join(" "))
+      == written(without_terms(terms, parts[..end]))
+  }
+}
+
+// Words that change how a number beside them is read, or can be part of one.
+const neighbors: List<Text> = [
+  "at", "between", "about", "to", "or", "and", "a", "half", "which", "minutes", "point", "oh",
+  "hundred", "thousand", "dollars", "percent", "pm", "am", "second", "eighties",
+]
+
+const numerals: List<Text> = [
+  "one", "two", "five", "seven", "twelve", "nineteen", "twenty", "thirty", "twenty-five",
+]
+
+test "terms for the words around a figure change nothing else" (choices: Choices) {
+  speech = choices.map(choice => pick(neighbors + numerals, choice)).join(" ")
+  terms = neighbors.map(word => Term { spoken: word, written: word.upper_ascii() })
+  expect written_with(terms, speech).lower_ascii() == written(speech).lower_ascii()
+}
+
+test "with any list, what's written outside the terms is written with no list too" (
+  choices: Choices,
+  cuts: Cuts,
+) {
+  speech =
+    "so " + choices.map(choice => pick(neighbors + numerals + ["ampersand"], choice)).join(" ")
+  var rest = "{written(speech)} "
+  for word in written_with(terms_from(speech, cuts), speech).words() {
+    if word.lower_ascii().starts_with("term") { continue }
+    rest = copy " {rest}".cut_text(" {word} ").1 else panic("{word} isn't in {written(speech)}")
+  }
+}
