@@ -241,6 +241,9 @@ pub fn Dictation.provisional(self) -> Text {
   claim terminates
   claim if @listener.waiting.is_empty() { result == @draft.text() }
 
+  // Most looks have no words to settle, and needn't copy the tail.
+  if @listener.waiting.is_empty() { return @draft.preview() }
+
   var listener_copy = copy @listener, draft_copy = copy @draft
   pushed_out = draft_copy.apply(listener_copy.flush(@commands))
   pushed_out + draft_copy.commit()

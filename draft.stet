@@ -119,15 +119,31 @@ pub fn Draft.commit(edit self) -> Text {
   claim @has_committed(result, old self)
   claim @only_adds(result, old self) by { phrase_ended(old self) }
 
-  var text = ""
-  for at, phrase in @phrases {
-    invariant @writer == (old @writer).phrases(@phrases[..at]).writer
-
-    text.add(@writer.write_phrase(phrase))
-  }
-
+  text = write_phrases(edit @writer, @phrases)
   @is_open = false
   @phrases.clear()
+  text
+}
+
+// The text that a commit would return.
+pub fn Draft.preview(self) -> Text {
+  claim result == @text()
+
+  var writer_copy = copy @writer
+  write_phrases(edit writer_copy, @phrases)
+}
+
+fn write_phrases(edit current: Writer, phrases: [List<Token>]) -> Text {
+  spec written = (old current).phrases(phrases)
+  claim result == written.text and identical(current, written.writer)
+
+  var text = ""
+  for at, phrase in phrases {
+    invariant identical(current, (old current).phrases(phrases[..at]).writer)
+
+    text.add(current.write_phrase(phrase))
+  }
+
   text
 }
 

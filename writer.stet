@@ -145,11 +145,18 @@ fn items_in(run: [Token]) -> List<Item> {
     start = at + 1
   }
 
-  items + figures.rewrite(words_in(run[start..]))
+  last = figures.rewrite(words_in(run[start..]))
+  if items.is_empty() { last } else { items + last }
 }
 
 fn words_in(run: [Token]) -> List<Text> {
-  run.filter_map(token => if token is :word(word) { some(copy word) } else { none })
+  var words = List<Text>()
+  words.reserve(run.size)
+  for token in run {
+    if token is :word(word) { words.push(word) }
+  }
+
+  words
 }
 
 // Writes each term in place of the items that it takes.
