@@ -55,6 +55,7 @@ pub type Dictation {
   claim every method {
     identical(@commands, old @commands) and @long_pause == old @long_pause
   }
+  claim every method { identical(@draft.term_table(), (old @draft).term_table()) }
   claim @draft.follows(@committed)
 
 // The usual English commands. Use them as they are, or as the start of your own table.
@@ -71,6 +72,8 @@ pub fn Dictation.new(spoken_commands: [Command], settings: Settings = Settings {
   }
 
   claim if succeeds { result.long_pause == settings.long_pause }
+
+  claim if succeeds { result.draft.term_table().is_made_of([]) }
 
   // It knows each of the commands.
   claim if succeeds {
@@ -98,6 +101,9 @@ pub fn Dictation.with_terms(
       result.commands.knows(unicode.words(command.spoken), command.action)
     }
   }
+
+  // It has each of the terms, and no others.
+  claim if succeeds { result.draft.term_table().is_made_of(spoken_terms) }
 
   command_table = CommandTable.new(spoken_commands)
   term_table = TermTable.new(spoken_terms, command_table)

@@ -21,6 +21,7 @@ pub type Draft {
   claim @phrases.size <= @capacity
   claim if @is_open { @phrases.size > 0 }
   claim @writer.is_between_phrases()
+  claim every method { identical(@term_table(), (old self).term_table()) }
 
 pub fn Draft.new(capacity: PhraseCount, take terms: TermTable) -> Draft {
   Draft { capacity, writer: Writer.new(terms) }

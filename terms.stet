@@ -59,8 +59,12 @@ pub type TermTable {
 pub fn TermTable.empty() -> TermTable { TermTable {} }
 
 pub fn TermTable.new(terms: [Term], lookup: CommandTable) -> TermTable fails BadTerm {
+  claim if succeeds { result.is_made_of(terms) }
+
   var table = TermTable.empty()
-  for term in terms {
+  for at, term in terms {
+    invariant table.is_made_of(terms[..at])
+
     words: List<Text> = unicode.words(term.spoken).map(word => copy word)
     if table.refusal(words, term.written, lookup) is some(problem) {
       fail BadTerm { term, problem }
@@ -100,6 +104,8 @@ fn reserved_command(words: [Text], lookup: CommandTable) -> Text? {
 
 // False if no term can take these words, whatever is said around them.
 pub fn TermTable.could_take(self, words: [Text]) -> Bool {
+  claim if result { @mentions(words) }
+
   not @vocabulary.is_empty() and words.all(word => {
     heard = unicode.fold_simple(word)
     @vocabulary.has(heard) or (split_possessive(heard) is some((stem, _)) and @vocabulary.has(stem))
@@ -116,7 +122,13 @@ pub fn TermTable.longest(self, items: [Item]) -> (Size, Text)? {
 
   var found: (Size, Text)? = none, said = List<Text>()
   for at, item in items {
+    invariant said == said_for(items[..at])
+    invariant if found is some((size, written)) {
+      1 <= size <= at and @gives(written, said_for(items[..size]))
+    }
+
     said.append(item.said())
+    prove said == said_for(items[..at + 1])
     heard = key(said)
     if @form_of(heard) is some(written) { found = (at + 1, written) }
     if not @beginnings.has(heard) { break }
@@ -149,5 +161,34 @@ spec fn TermTable.has_form(self, heard: [u8], written: [u8]) -> Bool {
     (heard == known and written == form)
       or (heard == known.bytes + "'s" and written == form.bytes + "'s")
       or (heard == known.bytes + "’s" and written == form.bytes + "’s")
+  }
+}
+
+// Whether the table has each of these terms, and no others.
+pub spec fn TermTable.is_made_of(self, terms: [Term]) -> Bool {
+  (every term in terms {
+    any known, form in @forms { is_entry(term, known, form) }
+  })
+    and (every known, form in @forms {
+      any term in terms { is_entry(term, known, form) }
+    })
+    and every known in @vocabulary {
+      any term in terms {
+        any word in unicode.words(term.spoken) { known == unicode.folded(word) }
+      }
+    }
+}
+
+spec fn is_entry(term: Term, known: [u8], form: [u8]) -> Bool {
+  known == key_of(unicode.words(term.spoken)) and form == term.written
+}
+
+// Whether there are any terms, and each of these words is in one, with or without 's added.
+pub spec fn TermTable.mentions(self, words: [Text]) -> Bool {
+  not @vocabulary.is_empty() and every word in words {
+    heard = unicode.folded(word)
+    any known in @vocabulary {
+      heard == known or heard == known.bytes + "'s" or heard == known.bytes + "’s"
+    }
   }
 }

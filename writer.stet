@@ -56,6 +56,7 @@ pub type Writer {
   // The last thing written was a term such as "Inc.", whose period can end the sentence too.
   follows_abbreviation: Bool = false,
 }
+  claim every method { identical(@terms, old @terms) }
 
 pub fn Writer.new(take terms: TermTable) -> Writer { Writer { terms: Frozen.of(terms) } }
 
@@ -63,7 +64,7 @@ pub fn Writer.new(take terms: TermTable) -> Writer { Writer { terms: Frozen.of(t
 pub fn Writer.write_phrase(edit self, phrase: [Token]) -> Text {
   // proofs/writer.stet follows this function step by step, so change the two together.
   spec written = (old self).phrase(phrase)
-  claim result == written.text and self == written.writer
+  claim result == written.text and identical(self, written.writer)
   claim @is_between_phrases()
   claim carries_on(old self, result, self) by { phrase_continues(old self, phrase) }
 
@@ -72,23 +73,23 @@ pub fn Writer.write_phrase(edit self, phrase: [Token]) -> Text {
   var text = "", start = 0
   for at, token in phrase {
     invariant text == (old self).tokens(phrase[..at]).text
-    invariant self == (old self).tokens(phrase[..at]).writer
+    invariant identical(self, (old self).tokens(phrase[..at]).writer)
     invariant 0 <= start <= at and phrase[start..at] == (old self).tokens(phrase[..at]).run
 
     if @joins_run(token) { continue }
 
     spec before = (old self).tokens(phrase[..at])
     text.add(@write_run(phrase[start..at]))
-    prove text == before.flushed().text and self == before.flushed().writer
+    prove text == before.flushed().text and identical(self, before.flushed().writer)
     text.add(@write_token(token))
     start = at + 1
   }
 
   spec all = (old self).tokens(phrase)
-  prove self == all.writer and phrase[start..] == all.run and text == all.text
+  prove identical(self, all.writer) and phrase[start..] == all.run and text == all.text
   text.add(@write_run(phrase[start..]))
   prove all.writer.preview_run(phrase[start..]) returns _
-  prove self == all.flushed().writer and text == all.flushed().text
+  prove identical(self, all.flushed().writer) and text == all.flushed().text
   if @ending == :digit { @ending = :digit_before_pause }
   text
 }
@@ -96,6 +97,11 @@ pub fn Writer.write_phrase(edit self, phrase: [Token]) -> Text {
 // A run is the tokens that depend on their neighbors: plain words, and commands that a term may
 // take.
 fn Writer.joins_run(self, token: Token) -> Bool {
+  // What's outside the last run is settled, so this limits what a later word can change.
+  claim if result {
+    token is :word(_) or (token is :command(command) and @terms.value.mentions(command.said))
+  }
+
   token is :word(_)
     or (token is :command(command) and @mode == :words and @terms.value.could_take(command.said))
 }
@@ -136,20 +142,32 @@ fn Writer.write_run(edit self, run: [Token]) -> Text {
 // A command ends a number even if a term takes it, so the figures are the same with any list.
 fn items_in(run: [Token]) -> List<Item> {
   claim if run.is_empty() { result.is_empty() }
+  claim are_items_of(result, run)
 
   var items = List<Item>(), start = 0
   for at, token in run {
+    invariant 0 <= start <= at and every other in run[start..at] { other is not :command(_) }
+    invariant if start == 0 { items.is_empty() } else { ends_with_command(items, run[..start]) }
+
     :command(command) = token else continue
-    items.append(figures.rewrite(words_in(run[start..at])))
+    spec before = items
+    items.append(read_numbers(run[start..at]))
+    prove is_read(items[before.size..], run[start..at])
+    proof more_items(items, before.size, run[..at], start)
     items.push(:command(command))
     start = at + 1
   }
 
-  last = figures.rewrite(words_in(run[start..]))
+  last = read_numbers(run[start..])
+  proof more_items(items + last, items.size, run, start)
   if items.is_empty() { last } else { items + last }
 }
 
+fn read_numbers(run: [Token]) -> List<Item> { figures.rewrite(words_in(run)) }
+
 fn words_in(run: [Token]) -> List<Text> {
+  claim result == plain_words(run)
+
   var words = List<Text>()
   words.reserve(run.size)
   for token in run {
@@ -166,6 +184,11 @@ fn Writer.write_items(edit self, items: [Item]) -> Text {
 
   var text = "", at = 0
   while at < items.size {
+    invariant 0 <= at <= items.size and shows_items(text, items[..at], old @terms.value)
+    invariant identical(@terms, old @terms) and carries_on(old self, text, self)
+
+    spec before = text
+    spec start = at
     if @terms.value.longest(items[at..]) is some((size, written)) {
       text.add(@write_word(written, needs_capital: false))
       @follows_abbreviation = written.ends_with(".")
@@ -174,6 +197,10 @@ fn Writer.write_items(edit self, items: [Item]) -> Text {
       text.add(@write_item(items[at]))
       at += 1
     }
+
+    prove text.bytes[..before.size] == before
+    prove shows_item_or_term(text.bytes[before.size..], items[start..at], old @terms.value)
+    proof one_more_shown(text, before.size, items[..at], start, old @terms.value)
   }
 
   text

@@ -3,6 +3,8 @@ part of draft
 
 pub spec fn Draft.text(self) -> [u8] { @writer.phrases(@phrases).text }
 
+pub spec fn Draft.term_table(self) -> TermTable { @writer.term_table() }
+
 pub spec fn Draft.is_without_last_phrase(self, before: Draft) -> Bool {
   @phrases == before.phrases[..max(before.phrases.size - 1, 0)]
     and not @is_open
@@ -44,18 +46,20 @@ spec fn Draft.is_with_token(self, token: Token, committed: [u8], before: Draft) 
     last = before.phrases.size - 1
     return last >= 0
       and committed.is_empty()
-      and @writer == before.writer
+      and identical(@writer, before.writer)
       and @phrases == before.phrases[..last] + [before.phrases[last] + [token]]
   }
 
-  if committed.is_empty() and @writer == before.writer and @phrases == before.phrases + [[token]] {
+  if committed.is_empty()
+      and identical(@writer, before.writer)
+      and @phrases == before.phrases + [[token]] {
     return true
   }
 
   first = before.phrases.first() else return false
   oldest = before.writer.phrase(first)
   committed == oldest.text
-    and @writer == oldest.writer
+    and identical(@writer, oldest.writer)
     and @phrases == before.phrases[1..] + [[token]]
 }
 
@@ -123,7 +127,7 @@ proof fn literal_added(before: Draft, token: Token, committed: [u8], after: Draf
     }
 
     prove committed + after.writer.phrases(earlier).text == ended.text
-    prove after.writer.phrases(earlier).writer == ended.writer
+    prove identical(after.writer.phrases(earlier).writer, ended.writer)
     writer.empty_phrase_is_blank(ended.writer)
     old_text = ended.writer.phrase(tokens[..tokens.size - 1]).text
     prove before.text() == ended.text + old_text

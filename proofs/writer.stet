@@ -4,6 +4,8 @@ part of writer
 // `run` is the tokens that follow the text, and haven't been written yet.
 pub spec data Written { text: [u8], writer: Writer, run: [Token] = [] }
 
+pub spec fn Writer.term_table(self) -> TermTable { @terms.value }
+
 // The text of several phrases, each written by itself after the one before.
 pub spec fn Writer.phrases(self, phrases: [List<Token>]) -> Written {
   last = phrases.last() else return Written { text: [], writer: self }
@@ -120,6 +122,52 @@ spec fn shows_item_or_term(text: [u8], items: [Item], terms: TermTable) -> Bool 
   (items is [item] and shows_item(text, item)) or any written: Text {
     terms.gives(written, said_for(items)) and shows_word(text, written)
   }
+}
+
+proof fn one_more_shown(text: [u8], cut: Int, items: [Item], at: Int, terms: TermTable) {
+  require 0 <= cut <= text.size, 0 <= at < items.size
+  require shows_items(text[..cut], items[..at], terms)
+  require shows_item_or_term(text[cut..], items[at..], terms)
+  claim shows_items(text, items, terms)
+}
+
+// Whether the items are the run's commands, and between them the plain words with their numbers
+// read. No list of terms has a say in this.
+spec fn are_items_of(items: [Item], run: [Token]) -> Bool {
+  decreases (run.size, 1)
+
+  any start in 0..run.size + 1 {
+    any cut in 0..items.size + 1 {
+      is_read(items[cut..], run[start..])
+        and if start == 0 { cut == 0 } else { ends_with_command(items[..cut], run[..start]) }
+    }
+  }
+}
+
+spec fn ends_with_command(items: [Item], run: [Token]) -> Bool {
+  decreases (run.size, 0)
+
+  run.last() is some(:command(command))
+    and items.last() is some(:command(last))
+    and last == command
+    and are_items_of(items[..items.size - 1], run[..run.size - 1])
+}
+
+spec fn is_read(items: [Item], run: [Token]) -> Bool {
+  if run.size > Size.max_items() or any token in run { token is :command(_) } { return false }
+  if read_numbers(run) returns found { return items == found }
+  false
+}
+
+spec fn plain_words(run: [Token]) -> [[u8]] {
+  last = run.last() else return []
+  plain_words(run[..run.size - 1]) + if last is :word(word) { [word] } else { [] }
+}
+
+proof fn more_items(items: [Item], cut: Int, run: [Token], start: Int) {
+  require 0 <= cut <= items.size, 0 <= start <= run.size, is_read(items[cut..], run[start..])
+  require if start == 0 { cut == 0 } else { ends_with_command(items[..cut], run[..start]) }
+  claim are_items_of(items, run)
 }
 
 spec fn is_in_some_case(text: [u8], word: Str) -> Bool {
@@ -248,7 +296,7 @@ pub proof fn first_phrase_comes_first(writer: Writer, phrases: [List<Token>]) {
 
   spec first = writer.phrase(phrases[0])
   claim writer.phrases(phrases).text == first.text + first.writer.phrases(phrases[1..]).text
-  claim writer.phrases(phrases).writer == first.writer.phrases(phrases[1..]).writer
+  claim identical(writer.phrases(phrases).writer, first.writer.phrases(phrases[1..]).writer)
 
   if phrases.size > 1 {
     first_phrase_comes_first(writer, phrases[..phrases.size - 1])
