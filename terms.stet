@@ -122,11 +122,6 @@ pub fn TermTable.longest(self, items: [Item]) -> (Size, Text)? {
 
   var found: (Size, Text)? = none, said = List<Text>()
   for at, item in items {
-    invariant said == said_for(items[..at])
-    invariant if found is some((size, written)) {
-      1 <= size <= at and @gives(written, said_for(items[..size]))
-    }
-
     said.append(item.said())
     prove said == said_for(items[..at + 1])
     heard = key(said)

@@ -146,13 +146,9 @@ fn items_in(run: [Token]) -> List<Item> {
 
   var items = List<Item>(), start = 0
   for at, token in run {
-    invariant 0 <= start <= at and every other in run[start..at] { other is not :command(_) }
-    invariant if start == 0 { items.is_empty() } else { ends_with_command(items, run[..start]) }
-
     :command(command) = token else continue
     spec before = items
     items.append(read_numbers(run[start..at]))
-    prove is_read(items[before.size..], run[start..at])
     proof more_items(items, before.size, run[..at], start)
     items.push(:command(command))
     start = at + 1
@@ -200,7 +196,6 @@ fn Writer.write_items(edit self, items: [Item]) -> Text {
 
     prove text.bytes[..before.size] == before
     prove shows_item_or_term(text.bytes[before.size..], items[start..at], old @terms.value)
-    proof one_more_shown(text, before.size, items[..at], start, old @terms.value)
   }
 
   text

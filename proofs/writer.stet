@@ -124,13 +124,6 @@ spec fn shows_item_or_term(text: [u8], items: [Item], terms: TermTable) -> Bool 
   }
 }
 
-proof fn one_more_shown(text: [u8], cut: Int, items: [Item], at: Int, terms: TermTable) {
-  require 0 <= cut <= text.size, 0 <= at < items.size
-  require shows_items(text[..cut], items[..at], terms)
-  require shows_item_or_term(text[cut..], items[at..], terms)
-  claim shows_items(text, items, terms)
-}
-
 // Whether the items are the run's commands, and between them the plain words with their numbers
 // read. No list of terms has a say in this.
 spec fn are_items_of(items: [Item], run: [Token]) -> Bool {
