@@ -106,10 +106,12 @@ fn reserved_command(words: [Text], lookup: CommandTable) -> Text? {
 pub fn TermTable.could_take(self, words: [Text]) -> Bool {
   claim if result { @mentions(words) }
 
-  not @vocabulary.is_empty() and words.all(word => {
-    heard = unicode.fold_simple(word)
-    @vocabulary.has(heard) or (split_possessive(heard) is some((stem, _)) and @vocabulary.has(stem))
-  })
+  not @vocabulary.is_empty() and words.all(word => @has_word(word))
+}
+
+fn TermTable.has_word(self, word: Str) -> Bool {
+  heard = unicode.fold_simple(word)
+  @vocabulary.has(heard) or (split_possessive(heard) is some((stem, _)) and @vocabulary.has(stem))
 }
 
 // Finds the longest term that the items start with. Returns how many of them it takes, and what to
@@ -118,7 +120,10 @@ pub fn TermTable.longest(self, items: [Item]) -> (Size, Text)? {
   claim if result is some((size, _)) { 1 <= size <= items.size }
   claim if result is some((size, written)) { @gives(written, said_for(items[..size])) }
 
-  if @forms.is_empty() { return none }
+  // Most words are in no term, and needn't have a key made.
+  if @forms.is_empty() or (items.first() is some(:word(word)) and not @has_word(word)) {
+    return none
+  }
 
   var found: (Size, Text)? = none, said = List<Text>()
   for at, item in items {
