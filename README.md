@@ -1,7 +1,8 @@
 # dictation
 
 A Stet package that turns a speech recognizer's bare words into written text. It obeys spoken
-punctuation and editing commands, and writes amounts and times in figures.
+punctuation and editing commands, writes amounts and times in figures, and can take a list of your
+names and terms.
 
 Add it to your program with `stet add PATH_TO_THIS_FOLDER speech/dictation`, and then:
 
@@ -26,6 +27,7 @@ demo/main.stet adds a command of its own, and shows the text after each word. Bu
 | Call | What it does |
 |-|-|
 | `Dictation.new(commands, settings)` | Starts a session. `settings` is optional. It fails if a command is blank, is repeated or starts with the literal command. |
+| `Dictation.with_terms(commands, terms, settings)` | Starts a session with a list of names and terms. It also fails if one of those is refused. |
 | `hear(words)` | Takes a word, or several with no pauses between them. |
 | `pause(length)` | Takes a silence. Those in a row add up, so a timer can call it. |
 | `committed` | The text that will never change. It only grows. |
@@ -37,7 +39,8 @@ A *phrase* is what's said between long pauses. `Settings` has `long_pause` (700 
 `provisional_phrases` (3), which is how many of the latest phrases stay provisional.
 
 A word takes about 4 µs, with a call of `provisional()` after it. That call's cost grows with the
-tail, so do report pauses: without them, nothing is committed until you call `commit()`.
+tail, so do report pauses: without them, nothing is committed until you call `commit()`. With a list
+of terms it takes up to twice as long, whether the list has 50 or 50,000.
 
 ## Commands
 A `Command` is some words and an `Action`. Change the list from `standard_commands()`, or make your
@@ -94,8 +97,40 @@ literal twenties" is "15 twenties".
 
 NOTES.md says how words with two readings are settled.
 
+## Names and terms
+A `Term` is some spoken words and their written form. `standard_terms()` gives a capital to the
+weekdays, their plurals and the months other than March and May, and has "Mr." for "mister" and "Mrs."
+for "missus". Extend it, or make your own list:
+
+```stet
+import speech/dictation { Dictation, Term }
+
+fn main() {
+  terms = dictation.standard_terms() + [
+    Term { spoken: "jones", written: "Jones" },
+    Term { spoken: "covid nineteen", written: "COVID-19" },
+    Term { spoken: "colon cancer", written: "colon cancer" },
+  ]
+
+  var session = Dictation.with_terms(dictation.standard_commands(), terms)
+  session.hear("mister jones's tests on tuesday colon covid nineteen and colon cancer")
+  Console.print(session.text())  // Mr. Jones's tests on Tuesday: COVID-19 and colon cancer
+}
+```
+
+- A term matches whole words in any case, with or without 's on the last. The earliest wins, and then
+  the longest. None is used across a long pause or a commit, on the word after the literal command, or
+  in spelling mode.
+- It may take whole commands and numbers, but never part of one. So "b twelve" can be "B12", and "plan
+  b twelve thousand dollars" is still "plan b $12,000". A command that it takes isn't obeyed.
+- It's written exactly as given, unless a command sets its case, or it has no capitals and starts a
+  sentence. Its periods end no sentence, and "period" after "Inc." adds no second one.
+- A list is refused with a `BadTerm`, which has the term and the problem, if a term's spoken words or
+  written form are blank, or its words are another term's or exactly a command. So is one with a term
+  that contains a command that deletes, is the literal command, or starts or stops spelling.
+
 ## Limits
-Where there's another reading, a comma or the literal command gets it.
+Where there's another reading, a comma or the literal command usually gets it.
 - **Some words are always read one way.** "Ten fifteen people" has a time, "at one point five people
   left" has a decimal, and "from fourteen thirty" has a year. "Ten comma fifteen people" is "10, 15
   people", and "at one literal point five people left" is "at one point 5 people left". A 24-hour
@@ -111,9 +146,12 @@ Where there's another reading, a comma or the literal command gets it.
 - **A number with no beginning doesn't begin a range,** since its size isn't known. So "point five to
   ten million" is "point five to 10,000,000". "Oh point five to ten million" is "0.5 to 10 million",
   and "point five to ten literal million" is "point five to 10 million".
+- **A term wins wherever it matches.** So "at seven eleven" can't be both a shop and a time: with
+  "7-Eleven" in the list, it's the shop. "At seven eleven pm" is still "at 7:11 PM".
+- **"March" and "may" need "cap",** since the standard list leaves them out: "in cap may" is "in May".
 
 ## What's proved
-These hold for any words, pauses, settings and table of commands.
+These hold for any words, pauses, settings, table of commands and list of terms.
 
 **The text**
 - Committed text never changes, whatever is called.
@@ -125,6 +163,8 @@ These hold for any words, pauses, settings and table of commands.
   none. If a longer command starts with the same words, it does so at a long pause that follows.
 - Unless the words of a delete command are said, no text is taken back. Only the end of the current
   phrase can change: its last plain words, as "200 and" becomes "206", and a command that's half said.
+  With a list, that end includes any commands there whose words are all in terms, as "The:" becomes
+  "The colon cancer".
 
 **The literal command**
 - The next word adds just that word to the text, even after a pause or a commit. Its case may change,
@@ -148,14 +188,21 @@ the start of another, as in "question scratch that", is only tested.
   proofs/english.stet says what the words mean, and calls none of the code.
 - Reading numbers loses, adds and moves no word: each comes out as it was said, or as part of one
   figure. Only a word such as "twenty-five" may count as two, and it keeps its hyphen unless its first
-  half is in a figure. The words and figures are then written in that order, with at most their case
-  changed.
+  half is in a figure. The words and figures that no term takes are then written in that order, with
+  at most their case changed.
 - Before that, each word is taken as a plain word, a literal or part of the longest command that
   starts there among the words heard so far.
 - These stages are proved one by one, and that they fit together is only tested. So is which words
   make up a figure, and what kind it is: code that wrote "twenty five" as "20 5", or left it in
   words, would meet the claims. So it isn't proved that a figure is the number that the speaker
   meant. The limits above and NOTES.md give the known cases where it may not be.
+
+**Terms**
+- A session has the terms of its list and no others, whatever is called.
+- The numbers and commands are found without regard to the list. A term's written form stands only for
+  whole ones, and words, that were said as that term, with or without 's. At most its case changes.
+- Which words make up a number is only tested, as above. So is that a term is used wherever it
+  matches, and which one wins: code that never used a term would meet the claims.
 
 **Safety**
 - No words or pauses can cause an overflow, an index out of range or an endless loop.
@@ -167,7 +214,9 @@ rules that take several calls are at the top of proofs/dictation.stet.
 Besides what's named above: spacing, capitals, marks, spelling mode, where commas go, how much of a
 range stays in words, when a phrase is committed, and that a command matches in any case. So too that
 a number with no beginning stays in words, where two numbers are cut, that a hyphenated number is
-read, that no figure takes just half of a hyphenated ordinal, and when digits are a time.
+read, that no figure takes just half of a hyphenated ordinal, and when digits are a time. For
+terms, it's also their capitals and periods, that spelling mode has none, the standard list, which
+lists are refused, and the time that a word takes.
 
 The tests use:
 - examples, generated speech, and generated ranges, percentages, rows of digits and spelling
@@ -175,6 +224,9 @@ The tests use:
 - every whole number up to 20,000, every time with minutes, year and decade, each ordinal ending and
   each count of cents
 - a reader that says the text aloud again, and has to get the very words that were dictated
-- a plain model of phrases and deletes, and one of commands with generated tables
-- a new program outside this folder, which adds the package as this page says and runs its first
-  example. That's test/new_program.sh, so it takes `stet test --scripts`
+- a plain model of phrases and deletes, one of commands with generated tables, and one of terms with
+  generated lists
+- the same speech with and without a list
+- a timed run with 50 terms and with 50,000, which is test/large_list.sh
+- a new program outside this folder, which adds the package as this page says and runs its two
+  examples. That's test/new_program.sh. The two scripts take `stet test --scripts`

@@ -1,4 +1,5 @@
 // The limits that README.md gives, and the ways around them.
+import dictation { Dictation, Term }
 import ./speaking { written }
 
 test "words with two readings get one, and a comma or the literal command gets the other" {
@@ -35,4 +36,17 @@ test "a number with no beginning doesn't begin a range" {
   expect written("point five to ten million") == "Point five to 10,000,000"
   expect written("oh point five to ten million") == "0.5 to 10 million"
   expect written("point five to ten literal million") == "Point five to 10 million"
+}
+
+test "a term wins wherever it matches" {
+  shop = Term { spoken: "seven eleven", written: "7-Eleven" }
+  var session = Dictation.with_terms(dictation.standard_commands(), [shop])
+  session.hear("wake me at seven eleven or at seven eleven pm")
+  expect session.text() == "Wake me at 7-Eleven or at 7:11 PM"
+}
+
+test "march and may need cap" {
+  var session = Dictation.with_terms(dictation.standard_commands(), dictation.standard_terms())
+  session.hear("in march or may comma in cap march or cap may")
+  expect session.text() == "In march or may, in March or May"
 }
