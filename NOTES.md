@@ -1,9 +1,11 @@
 # Notes
 
 ## Open questions
-- Is a number that stays in words safe from terms, as a figure is? For now it is, since a term must
-  never take part of a number. So "thousand oaks" isn't found in "hundred thousand oaks". But nor is
-  "west point" in "west point two days later", unless "comma" is said after it.
+- Should a number wait for its unit once its phrase is due to be committed? For now it does, since the
+  unit's phrase can still be deleted and committed text can't change. So the tail can hold one number
+  more than `provisional_phrases` says, and no delete takes that number back.
+- Is "nineteen oh five" a year or joined digits, when a unit follows a long pause? For now it's a year,
+  so it's "1905 dollars", while "twelve oh five" gives "$1205".
 
 ## Rules that must always hold
 1. Text that was committed never changes. More is only added after it.
@@ -17,6 +19,9 @@
 9. A term replaces only its own words. It never takes part of a number or a command, and every figure
    outside it is just as it would be with no list.
 10. A list's size makes little difference to the time that a word takes, even with 50,000 terms.
+11. A unit that joins a number across a long pause leaves it with the value that I said, and no word is
+    lost or written twice. No other word after a long pause changes the text before it, but for a
+    delete command.
 
 ## Other rules that a user would notice
 Phrases
@@ -39,7 +44,8 @@ Commands
 Numbers
 - Digits on two sides of a long pause always get a space between them, even after "no space" or in
   spelling mode, and even if a period, a comma or a colon is there too.
-- No number, range or decade reaches across a long pause, a command or a literal word.
+- No number, range or decade reaches across a command or a literal word. Only a unit reaches across a
+  long pause.
 - "One" stays a word unless it has a unit or another number is near, as in "1 or 2".
 - A number with no beginning stays in words, as in "point five percent" and "hundred and fifty
   dollars". It starts at a "point", or a scale word from "hundred" up, that isn't part of a number
@@ -96,6 +102,22 @@ Numbers
 - Straight after "point", a hyphenated ordinal is written as it came, and the number before "point"
   has no decimals: "item 2 point forty-fifth floor". A long pause or a command between the two, or
   the literal command before "point", gets "45th".
+
+A unit after a long pause
+- If a phrase ends with a whole or decimal number or joined digits, and the next begins with "dollar",
+  "dollars", "euro", "euros", "percent" or "per cent", in any case, the two are written as they'd be
+  with no pause. A "one" that was a word counts, and so do the last decimals of a percentage.
+- Nothing joins a time, a year, a decade, an ordinal, a number that has a unit or stays in words, or a
+  number in spelling mode. A command on either side of the pause keeps the two apart.
+- Only the unit joins, and only that number changes. So "five", a pause and "dollars and ten cents" is
+  "$5 and 10 cents", and the words after the unit have no say in how a range before it is read.
+- The unit belongs to its own phrase. If that's deleted, the number is as it was, and can take another.
+- A number that's committed takes no unit. When its phrase is due to be committed and the next begins
+  with a unit, or so far is just "per", the number stays provisional and the rest is committed. So does
+  a decimal straight before it, and a term that has taken either. They're committed with the next
+  phrase, or once that turns out to begin with no unit. A delete treats their phrase as committed.
+- No term takes the joined number or its unit. So "b twelve" is "B12" only until "dollars" follows, and
+  then it's "b $12", as it is with no pause.
 
 Spelling
 - Letters are in lower case, even at the start of a sentence. "Cap" covers one letter, and "all caps"
