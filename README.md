@@ -148,6 +148,9 @@ Where there's another reading, a comma or the literal command usually gets it.
   and "point five to ten literal million" is "point five to 10 million".
 - **A term wins wherever it matches.** So "at seven eleven" can't be both a shop and a time: with
   "7-Eleven" in the list, it's the shop. "At seven eleven pm" is still "at 7:11 PM".
+- **A number that stays in words is safe from terms,** as a figure is. So with "West Point" in the
+  list, "west point two days later" stays as it is, since "point two" is such a number. "West point
+  comma two days later" is "West Point, 2 days later".
 - **"March" and "may" need "cap",** since the standard list leaves them out: "in cap may" is "in May".
 
 ## What's proved

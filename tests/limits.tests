@@ -45,6 +45,13 @@ test "a term wins wherever it matches" {
   expect session.text() == "Wake me at 7-Eleven or at 7:11 PM"
 }
 
+test "a number that stays in words is safe from terms" {
+  academy = Term { spoken: "west point", written: "West Point" }
+  var session = Dictation.with_terms(dictation.standard_commands(), [academy])
+  session.hear("at west point two days later or west point comma two days later")
+  expect session.text() == "At west point two days later or West Point, 2 days later"
+}
+
 test "march and may need cap" {
   var session = Dictation.with_terms(dictation.standard_commands(), dictation.standard_terms())
   session.hear("in march or may comma in cap march or cap may")
