@@ -13,6 +13,8 @@ pub data Figure {
   floor: Int? = none,
   // Whether it's digits that were said one by one, with no decimals or unit after them.
   is_joined_digits: Bool = false,
+  // Whether it's a whole or decimal number or joined digits, with no unit.
+  lacks_unit: Bool = false,
 }
 
 // Whether this stands for the words from `at` on, and takes at least one.
@@ -94,6 +96,7 @@ fn with_decimals_and_unit(words: [Text], start: Size, at: Size, whole: Whole) ->
       end,
       floor: positive_floor(whole, after_point),
       is_joined_digits: whole is :joined(_) and after_point is none,
+      lacks_unit: true,
     }
   }
 }

@@ -42,7 +42,8 @@ pub fn rewrite(spoken: [Text]) -> List<Item> {
     if figure.text is not none or figure.end > at + 1 {
       keep_words(edit found, parts, kept_from, at)
       kept_from = end_of_number(parts, words, figure)
-      found.push(number(parts, at, kept_from, figure))
+      takes_unit = figure.lacks_unit and kept_from == figure.end and not is_year(words, at, figure)
+      found.push(number(parts, at, kept_from, figure, takes_unit))
     }
 
     range = ranges.opened_by(words, at, figure) else range
@@ -64,8 +65,13 @@ fn end_of_number(parts: [Part], words: [Text], figure: Figure) -> Size {
   end
 }
 
+// Whether these are joined digits that say a year too, as "nineteen oh five" does.
+fn is_year(words: [Text], at: Size, figure: Figure) -> Bool {
+  figure.is_joined_digits and times.year(words, at)?.end == figure.end
+}
+
 // The number whose parts run from `start` to `end`.
-fn number(parts: [Part], start: Size, end: Size, figure: Figure) -> Item {
+fn number(parts: [Part], start: Size, end: Size, figure: Figure, takes_unit: Bool) -> Item {
   spec words = parts.map(part => part.text.lower_ascii())
   proved require figure.is_said_by(words, start) and figure.end <= end <= parts.size
   proved require english.is_between_words(parts, end)
@@ -73,7 +79,8 @@ fn number(parts: [Part], start: Size, end: Size, figure: Figure) -> Item {
 
   said = as_spoken(parts, start, end)
   text = figure.text else return :number(Number { said, written: said })
-  :number(Number { said, written: [text] + as_spoken(parts, figure.end - figure.kept_words, end) })
+  written = [text] + as_spoken(parts, figure.end - figure.kept_words, end)
+  :number(Number { said, written, takes_unit })
 }
 
 // Adds the parts from `start` to `end` as plain words.

@@ -8,7 +8,12 @@ pub type Item =
   | number(Number)
   | command(SpokenCommand)
 
-pub data Number { said: List<Text>, written: List<Text> }
+pub data Number {
+  said: List<Text>,
+  written: List<Text>,
+  // Whether a unit after a long pause would join it.
+  takes_unit: Bool = false,
+}
 
 pub fn Item.said(self) -> List<Text> {
   match self {

@@ -79,5 +79,6 @@ pub fn Range.second(self, words: [Text], at: Size) -> Figure? {
     end: number.end,
     kept_words: number.end - figure.end,
     floor: number.value,
+    lacks_unit: true,
   }
 }
