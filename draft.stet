@@ -145,6 +145,7 @@ fn write_phrases(edit current: Writer, phrases: [List<Token>]) -> Text {
     text.add(current.write_phrase(phrase))
   }
 
+  text.add(current.end_phrase([]))
   text
 }
 

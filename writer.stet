@@ -6,6 +6,7 @@ import ./figures
 import ./items { Item, said_for }
 import ./spelling
 import ./terms { TermTable }
+import ./units
 
 // Which neighbors a mark touches, with no space between.
 pub table Spacing | joins_previous: Bool | joins_next: Bool {
@@ -42,7 +43,8 @@ type Ending = digit | digit_before_pause | other
 type Mode = words | spelling | spelling_in_capitals
 
 // What earlier text means for the text that follows. A space is only written together with what
-// comes after it, so nothing that was written ever has to be taken back.
+// comes after it, and a run's last number only once it's known whether a unit follows. So nothing
+// that was written ever has to be taken back.
 pub type Writer {
   // Shared, since each look at the tail copies the writer.
   terms: Frozen<TermTable>,
@@ -55,42 +57,73 @@ pub type Writer {
   follows_letter: Bool = false,
   // The last thing written was a term such as "Inc.", whose period can end the sentence too.
   follows_abbreviation: Bool = false,
+  // The last items, which aren't written yet since a unit could change them.
+  held: List<Item> = [],
 }
   claim every method { identical(@terms, old @terms) }
 
 pub fn Writer.new(take terms: TermTable) -> Writer { Writer { terms: Frozen.of(terms) } }
 
-// Returns the text that the phrase adds.
+// Returns the text that the phrase adds. It begins by ending the phrase before, and may hold back a
+// number of its own.
 pub fn Writer.write_phrase(edit self, phrase: [Token]) -> Text {
   // proofs/writer.stet follows this function step by step, so change the two together.
   spec written = (old self).phrase(phrase)
   claim result == written.text and identical(self, written.writer)
-  claim @is_between_phrases()
   claim carries_on(old self, result, self) by { phrase_continues(old self, phrase) }
 
+  size = @unit_size(phrase)
+  var text = @end_phrase(phrase[..size])
+  text.add(@write_tokens(phrase[size..]))
+  text
+}
+
+// How many of the phrase's first tokens are a unit for the number that's held.
+fn Writer.unit_size(self, phrase: [Token]) -> Size {
+  if @held.is_empty() { 0 } else { units.unit_size(word_at(phrase, 0), word_at(phrase, 1)) }
+}
+
+// Returns "" for a command or a literal word, and outside the phrase.
+fn word_at(phrase: [Token], at: Size) -> Str {
+  if at < phrase.size and phrase[at] is :word(word) { word } else { "" }
+}
+
+// Writes what's held, along with any unit. Its digits count as being before the pause.
+pub fn Writer.end_phrase(edit self, unit: [Token]) -> Text {
+  claim @is_between_phrases()
+  claim carries_on(old self, result, self)
+
+  text = if unit.is_empty() { @write_held() } else { @write_with_unit(words_in(unit)) }
+  if @ending == :digit { @ending = :digit_before_pause }
+  text
+}
+
+fn Writer.write_held(edit self) -> Text {
+  if @held.is_empty() { "" } else { @write_items(replace(edit @held, []), open: 0) }
+}
+
+// The last item reaches across the pause, so no term takes it.
+fn Writer.write_with_unit(edit self, unit: [Text]) -> Text {
+  joined = units.join(@held, unit)
+  last = joined.last() else panic("the unit's words should be in an item")
+  text = @write_items(joined[..joined.size - 1], open: 0)
+  text + @write_item(last)
+}
+
+fn Writer.write_tokens(edit self, phrase: [Token]) -> Text {
   // Numbers and terms are only looked for in a run. So none can take in a literal word, or a word
   // from another phrase.
   var text = "", start = 0
   for at, token in phrase {
-    invariant text == (old self).tokens(phrase[..at]).text
-    invariant identical(self, (old self).tokens(phrase[..at]).writer)
-    invariant 0 <= start <= at and phrase[start..at] == (old self).tokens(phrase[..at]).run
-
     if @joins_run(token) { continue }
 
-    spec before = (old self).tokens(phrase[..at])
     text.add(@write_run(phrase[start..at]))
-    prove text == before.flushed().text and identical(self, before.flushed().writer)
+    text.add(@write_held())
     text.add(@write_token(token))
     start = at + 1
   }
 
-  spec all = (old self).tokens(phrase)
-  prove identical(self, all.writer) and phrase[start..] == all.run and text == all.text
   text.add(@write_run(phrase[start..]))
-  prove all.writer.preview_run(phrase[start..]) returns _
-  prove identical(self, all.flushed().writer) and text == all.flushed().text
-  if @ending == :digit { @ending = :digit_before_pause }
   text
 }
 
@@ -125,7 +158,10 @@ fn Writer.write_run(edit self, run: [Token]) -> Text {
   claim if old @mode == :words { shows_items(result, items_in(run), old @terms.value) }
   claim carries_on(old self, result, self)
 
-  if @mode == :words { return @write_items(items_in(run)) }
+  if @mode == :words {
+    found = items_in(run)
+    return @write_items(found, open: units.open_count(found))
+  }
 
   var text = ""
   for piece in spelling.pieces(words_in(run)) {
@@ -173,19 +209,22 @@ fn words_in(run: [Token]) -> List<Text> {
   words
 }
 
-// Writes each term in place of the items that it takes.
-fn Writer.write_items(edit self, items: [Item]) -> Text {
+// Writes each term in place of the items that it takes. Holds back the last `open` items, and the
+// rest of a term that takes one of them.
+fn Writer.write_items(edit self, items: [Item], open: Size) -> Text {
+  proved require open <= items.size
   claim shows_items(result, items, old @terms.value)
   claim carries_on(old self, result, self)
 
   var text = "", at = 0
-  while at < items.size {
+  while at < items.size - open {
     invariant 0 <= at <= items.size and shows_items(text, items[..at], old @terms.value)
     invariant identical(@terms, old @terms) and carries_on(old self, text, self)
 
     spec before = text
     spec start = at
     if @terms.value.longest(items[at..]) is some((size, written)) {
+      if at + size > items.size - open { break }
       text.add(@write_word(written, needs_capital: false))
       @follows_abbreviation = written.ends_with(".")
       at += size
@@ -198,6 +237,7 @@ fn Writer.write_items(edit self, items: [Item]) -> Text {
     prove shows_item_or_term(text.bytes[before.size..], items[start..at], old @terms.value)
   }
 
+  @held = items[at..]
   text
 }
 

@@ -25,6 +25,12 @@ test "no mark is added for a long pause before a scale word" {
   expect written("one point five comma | million") == "1.5, million"
 }
 
+test "a unit after a long pause joins even if it starts a new thought" {
+  expect written("see chapter five | dollar stores") == "See chapter $5 stores"
+  expect written("see chapter five period | dollar stores") == "See chapter 5. Dollar stores"
+  expect written("see chapter five | literal dollar stores") == "See chapter 5 dollar stores"
+}
+
 test "the cut at and doesn't look for years, times or joined digits" {
   expect written("two thousand and nineteen eighty four") == "2019 84"
   expect written("two thousand literal and nineteen eighty four") == "2000 and 1984"

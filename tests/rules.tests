@@ -139,7 +139,7 @@ test "nothing after a long pause changes a number before it" (steps: Steps, late
   }
 }
 
-test "no number, range or decade reaches across a long pause, a command or a literal word" {
+test "only a unit reaches across a long pause, and nothing across a command or a literal word" {
   words = each(
     "five to ten thousand dollars",
     "between two and three hundred thousand",
@@ -155,7 +155,8 @@ test "no number, range or decade reaches across a long pause, a command or a lit
     (left, right) = (words[..cut].join(" "), words[cut..].join(" "))
     first = written("say {left}")
     rest = written("say {right}").trim_prefix("Say")
-    expect written("say {left} | {right}") == first + rest
+    expect written("say {left} | {right}")
+      == if right == "percent" { "Say 101.5%" } else { first + rest }
     expect written("say {left} no caps {right}") == first + rest
 
     after_literal = written("say {words[cut + 1..].join(" ")}").trim_prefix("Say")
