@@ -11,7 +11,7 @@ pub type Edit = add(Token) | delete_phrase
 
 pub type Draft {
   capacity: PhraseCount,
-  // As it stood at the end of the committed text.
+  // As it stood at the end of the committed text. It may hold a number that waits for its unit.
   writer: Writer,
   // Oldest first.
   pub readonly phrases: List<List<Token>> = [],
@@ -64,8 +64,23 @@ pub fn Draft.apply(edit self, take edits: List<Edit>) -> Text {
   text
 }
 
-// Returns the text that this commits, which is the oldest phrase if a new one needs its room.
+// Returns the text that this commits.
 fn Draft.add(edit self, take token: Token) -> Text {
+  var text = @push(token)
+  text.add(@release())
+  text
+}
+
+// Commits a number that was held back from the committed text, if no unit follows it.
+fn Draft.release(edit self) -> Text {
+  proved require @is_open
+
+  if @writer.waits_for(@phrases[0], may_grow: @phrases.size == 1) { return "" }
+  @writer.end_phrase([])
+}
+
+// Returns the text that this commits, which is the oldest phrase if a new one needs its room.
+fn Draft.push(edit self, take token: Token) -> Text {
   claim @is_open
   claim if old @is_open {
     last = old @phrases.size - 1

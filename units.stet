@@ -11,6 +11,9 @@ pub fn unit_size(first: Str, second: Str) -> Size {
   }
 }
 
+// Whether one more word could make this a unit.
+pub fn is_half_said(word: Str) -> Bool { word.equals_no_case_ascii("per") }
+
 // How many of the last items a unit could change. That's two if the last may turn out to be more
 // decimals, as in "six point eight seventy five percent".
 pub fn open_count(items: [Item]) -> Size {

@@ -83,6 +83,12 @@ fn Writer.unit_size(self, phrase: [Token]) -> Size {
   if @held.is_empty() { 0 } else { units.unit_size(word_at(phrase, 0), word_at(phrase, 1)) }
 }
 
+// Whether the phrase begins with a unit for the number that's held, or still could.
+pub fn Writer.waits_for(self, phrase: [Token], may_grow: Bool) -> Bool {
+  @unit_size(phrase) > 0
+    or (may_grow and phrase.size == 1 and units.is_half_said(word_at(phrase, 0)))
+}
+
 // Returns "" for a command or a literal word, and outside the phrase.
 fn word_at(phrase: [Token], at: Size) -> Str {
   if at < phrase.size and phrase[at] is :word(word) { word } else { "" }

@@ -114,6 +114,19 @@ test "a unit joins even if only one phrase is provisional" {
   expect session.text() == "Up 5% and 6"
 }
 
+test "a number that no unit follows is committed with its phrase" {
+  expect after("send five | oops | a | b").committed == "Send 5"
+  expect after("send five | per | a | b").committed == "Send 5"
+  expect after("at five thirty | euros | a | b").committed == "At 5:30"
+  expect written("send five | oops | a | b scratch that scratch that scratch that dollars")
+    == "Send 5 dollars"
+
+  var session = after("send five | per", Settings { provisional_phrases: 1 })
+  expect session.committed == "Send"
+  say(edit session, "day")
+  expect session.committed == "Send 5"
+}
+
 test "a row of amounts with late units doesn't make the tail grow" {
   var session = after("five")
   for _ in 0..100 { say(edit session, "| dollars five") }
