@@ -73,9 +73,9 @@ pub fn Writer.write_phrase(edit self, phrase: [Token]) -> Text {
   claim carries_on(old self, result, self) by { phrase_continues(old self, phrase) }
 
   size = @unit_size(phrase)
-  var text = @end_phrase(phrase[..size])
-  text.add(@write_tokens(phrase[size..]))
-  text
+  ending = @end_phrase(phrase[..size])
+  rest = @write_tokens(phrase[size..])
+  if ending.is_empty() { rest } else { ending + rest }
 }
 
 // How many of the phrase's first tokens are a unit for the number that's held.
