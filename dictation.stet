@@ -12,10 +12,12 @@ must only panic explicitly
 
 import unicode
 import ./commands { CommandTable }
-import ./draft { Draft }
+import ./draft { Draft, Edit }
 import ./listener { Listener }
+import ./proofs/english
+import ./proofs/progress { Progress }
 import ./terms { TermTable }
-import ./writer { Written, adds_word, ends_with_digit, starts_with_digit }
+import ./writer { adds_word, ends_with_digit, starts_with_digit }
 
 pub type Command = commands.Command
 pub type Action = commands.Action
@@ -151,7 +153,9 @@ pub fn Dictation.hear(edit self, words: Str) {
   // Silences only add up while no word comes between them.
   claim @silence == if said.is_empty() { old @silence } else { 0s }
 
+  proof progress.stays(@progress())
   for at, word in unicode.words(words) {
+    invariant @goes_on_from(old self, said[..at])
     invariant if at == 0 { identical(self, old self) }
     invariant if (old self).is_ready() and @commands.knows(said, :delete_phrase) {
       if at < said.size or @commands.begins(said) {
@@ -189,9 +193,12 @@ fn Dictation.hear_word(edit self, word: Str) {
   claim @silence == 0s
 
   @silence = 0s
-  pushed_out = @draft.apply(@listener.hear(@commands, word))
+  edits = @listener.hear(@commands, word)
+  spec made = edits
+  pushed_out = @draft.apply(edits)
   proof draft.still_follows(@committed, old @draft, pushed_out, @draft)
   @committed.add(pushed_out)
+  proof if not made.has(:delete_phrase) { edits_go_on(old self, [word], made, pushed_out, self) }
 }
 
 // Takes a silence. Those with no word between them add up, so a timer can report one bit by bit. A
@@ -218,6 +225,7 @@ pub fn Dictation.pause(edit self, length: Duration) {
 
   claim @goes_on_from(old self, [])
 
+  proof progress.stays(@progress())
   if length > 0s { @silence += length }
   if @silence >= @long_pause { @end_phrase() }
 }
@@ -237,7 +245,10 @@ pub fn Dictation.commit(edit self) {
 
   @end_phrase()
   spec ended = self
-  @committed.add(@draft.commit())
+  rest = @draft.commit()
+  proof draft.still_follows(@committed, ended.draft, rest, @draft)
+  @committed.add(rest)
+  proof edits_go_on(ended, [], [], rest, self)
   proof goes_on_again(old self, [], ended, [], self)
 }
 
@@ -267,10 +278,18 @@ fn Dictation.end_phrase(edit self) {
   claim @goes_on_from(old self, [])
   claim @committed + @draft.text() == old @committed + (old self).provisional()
 
-  pushed_out = @draft.apply(@listener.flush(@commands))
+  edits = @listener.flush(@commands)
+  spec made = edits
+  pushed_out = @draft.apply(edits)
   proof draft.still_follows(@committed, old @draft, pushed_out, @draft)
   @committed.add(pushed_out)
+  proof if not made.has(:delete_phrase) { edits_go_on(old self, [], made, pushed_out, self) }
   spec flushed = self
   @draft.end_phrase()
+  proof edits_go_on(flushed, [], [], [], self)
   proof goes_on_again(old self, [], flushed, [], self)
+  prove @committed == old @committed + pushed_out and @draft.text() == flushed.draft.text()
+  prove if (old self).provisional() returns tail { tail == pushed_out + @draft.text() } by {
+    cases old @listener.waiting.is_empty()
+  }
 }

@@ -2,6 +2,7 @@
 // they leave.
 part proofs/draft
 
+import ./proofs/progress { Progress }
 import ./terms { TermTable }
 import ./writer { Token, Writer, Written, adds_word, carries_on }
 
@@ -20,7 +21,6 @@ pub type Draft {
 }
   claim @phrases.size <= @capacity
   claim if @is_open { @phrases.size > 0 }
-  claim @writer.is_between_phrases()
   claim every method { identical(@term_table(), (old self).term_table()) }
 
 pub fn Draft.new(capacity: PhraseCount, take terms: TermTable) -> Draft {
@@ -36,10 +36,17 @@ pub fn Draft.apply(edit self, take edits: List<Edit>) -> Text {
   }
 
   claim @has_committed(result, old self)
-  claim if not (old edits).has(:delete_phrase) { @only_adds(result, old self) }
+  claim if not (old edits).has(:delete_phrase) { @only_adds(result, old self, words_of(old edits)) }
 
   var text = ""
+  proof progress.stays(@progress())
+  prove identical(@progress().after([]), @progress())
   for at, change in take edits {
+    invariant @has_committed(text, old self)
+    invariant if not (old edits)[..at].has(:delete_phrase) {
+      @only_adds(text, old self, words_of((old edits)[..at]))
+    }
+
     invariant if at == 0 { text == "" and identical(self, old self) }
     invariant if at == 1 and (old edits)[0] is :delete_phrase {
       text == "" and @is_without_last_phrase(old self)
@@ -53,9 +60,12 @@ pub fn Draft.apply(edit self, take edits: List<Edit>) -> Text {
     spec earlier = text
     match take change {
       :add(token) => {
+        spec words = words_of((old edits)[..at])
+        spec word = [writer.as_word(token)]
         pushed_out = @add(token)
         text.add(pushed_out)
-        proof added_again(old self, earlier, before, pushed_out, self)
+        prove words_of((old edits)[..at + 1]) == words + word
+        proof added_again(old self, earlier, words, before, pushed_out, word, self)
       }
       :delete_phrase => @delete_phrase()
     }
@@ -66,17 +76,29 @@ pub fn Draft.apply(edit self, take edits: List<Edit>) -> Text {
 
 // Returns the text that this commits.
 fn Draft.add(edit self, take token: Token) -> Text {
-  var text = @push(token)
-  text.add(@release())
-  text
+  claim @has_committed(result, old self)
+  claim @only_adds(result, old self, [writer.as_word(old token)])
+  claim if old token is :literal(word) {
+    @ends_with_literal(word) and @has_written(word, result, old self)
+  }
+
+  pushed_out = @push(token)
+  spec pushed = self
+  number = @release()
+  proof then_released(old self, old token, pushed_out, pushed, number, self)
+  pushed_out + number
 }
 
 // Commits a number that was held back from the committed text, if no unit follows it.
 fn Draft.release(edit self) -> Text {
-  proved require @is_open
+  proved require @is_open and not @phrases[@phrases.size - 1].is_empty()
+  claim @is_open and @phrases == old @phrases
+  claim @has_committed(result, old self) and @is_rest_of(old self, result)
 
   if @writer.waits_for(@phrases[0], may_grow: @phrases.size == 1) { return "" }
-  @writer.end_phrase([])
+  number = @writer.end_phrase([])
+  proof released(old self, number, self)
+  number
 }
 
 // Returns the text that this commits, which is the oldest phrase if a new one needs its room.
@@ -94,7 +116,10 @@ fn Draft.push(edit self, take token: Token) -> Text {
   }
 
   claim @has_committed(result, old self)
-  claim @only_adds(result, old self) by { token_added(old self, old token, result, self) }
+  claim @only_adds(result, old self, [writer.as_word(old token)]) by {
+    token_added(old self, old token, result, self)
+  }
+
   claim if old token is :literal(word) { @has_written(word, result, old self) } by {
     literal_added(old self, old token, result, self)
   }
@@ -121,8 +146,8 @@ fn Draft.delete_phrase(edit self) {
 }
 
 pub fn Draft.end_phrase(edit self) {
-  claim identical(self, Draft { ..old self, is_open: false })
-  claim @only_adds([], old self)
+  claim identical(self, Draft { ..old self, is_open: false }) and @text() == (old self).text()
+  claim @only_adds([], old self, []) by { phrase_ended(old self, self) }
   claim @has_committed([], old self)
 
   @is_open = false
@@ -132,8 +157,10 @@ pub fn Draft.end_phrase(edit self) {
 pub fn Draft.commit(edit self) -> Text {
   claim result == (old self).text()
   claim @phrases.is_empty() and not @is_open
-  claim @has_committed(result, old self)
-  claim @only_adds(result, old self) by { phrase_ended(old self) }
+  claim @text().is_empty()
+  claim @has_committed(result, old self) and @only_adds(result, old self, []) by {
+    all_committed(old self, self)
+  }
 
   text = write_phrases(edit @writer, @phrases)
   @is_open = false
@@ -150,12 +177,13 @@ pub fn Draft.preview(self) -> Text {
 }
 
 fn write_phrases(edit current: Writer, phrases: [List<Token>]) -> Text {
-  spec written = (old current).phrases(phrases)
+  spec written = (old current).phrases(phrases).finished()
   claim result == written.text and identical(current, written.writer)
 
   var text = ""
   for at, phrase in phrases {
     invariant identical(current, (old current).phrases(phrases[..at]).writer)
+    invariant text == (old current).phrases(phrases[..at]).text
 
     text.add(current.write_phrase(phrase))
   }

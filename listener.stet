@@ -20,6 +20,11 @@ pub fn Listener.hear(edit self, commands: CommandTable, word: Str) -> List<Edit>
   claim if old @expects_literal { result is [:add(:literal(heard))] and heard == word }
   claim if old @expects_literal { not @expects_literal and @waiting.is_empty() }
   claim if not old @expects_literal { @settles(commands, old @waiting + [word], true, result) }
+  claim @has_begun(old self, [word], draft.words_of(result)) by {
+    if not old @expects_literal {
+      begins_in_order(commands, old self, [word], true, result, self)
+    }
+  }
 
   if @expects_literal {
     @expects_literal = false
@@ -40,6 +45,10 @@ pub fn Listener.flush(edit self, commands: CommandTable) -> List<Edit> {
 
   claim if old @expects_literal { @expects_literal }
   claim if not old @expects_literal { @settles(commands, old @waiting, false, result) }
+  claim @has_begun(old self, [], draft.words_of(result)) by {
+    prove old @waiting + [] == old @waiting
+    if not old @expects_literal { begins_in_order(commands, old self, [], false, result, self) }
+  }
 
   @settle(commands, more_may_come: false)
 }

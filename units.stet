@@ -1,9 +1,12 @@
 // Gives a number the unit that's said after a long pause.
 import ./figures
-import ./items { Item, Number }
+import ./items { Item, Number, said_for }
+import ./proofs/english
 
 // How many of a phrase's first two words are a unit that can join the phrase before.
 pub fn unit_size(first: Str, second: Str) -> Size {
+  claim result == english.late_unit([first, second])
+
   match (first.lower_ascii(), second.lower_ascii()) {
     ("dollar" | "dollars" | "euro" | "euros" | "percent", _) => 1
     ("per", "cent") => 2
@@ -12,12 +15,15 @@ pub fn unit_size(first: Str, second: Str) -> Size {
 }
 
 // Whether one more word could make this a unit.
-pub fn is_half_said(word: Str) -> Bool { word.equals_no_case_ascii("per") }
+pub fn is_half_said(word: Str) -> Bool { word.lower_ascii() == "per" }
 
 // How many of the last items a unit could change. That's two if the last may turn out to be more
 // decimals, as in "six point eight seventy five percent".
 pub fn open_count(items: [Item]) -> Size {
-  claim result <= items.size
+  claim result <= min(items.size, 2)
+  claim every item in items[items.size - result..] {
+    item is :number(_) or (item is :word(word) and word.equals_no_case_ascii("one"))
+  }
 
   last = items.last() else return 0
   if last is :word(word) and word.equals_no_case_ascii("one") { return 1 }
@@ -31,6 +37,9 @@ fn has_decimals(number: Number) -> Bool {
 
 // Returns the items with the unit as part of the last, which has to be one that takes a unit.
 pub fn join(items: [Item], unit: [Text]) -> List<Item> {
+  claim is_joined(result, items, unit)
+  claim if not unit.is_empty() { not result.is_empty() }
+
   // Where a range leaves the scale in words, the unit stays a word too.
   if items.last() is some(:number(number)) and number.written.size > 1 {
     longer = Number { said: number.said + unit, written: number.written + unit }
@@ -38,5 +47,42 @@ pub fn join(items: [Item], unit: [Text]) -> List<Item> {
   }
 
   kept = items.size - open_count(items)
-  items[..kept] + figures.rewrite(items[kept..].flat_map(item => item.said()) + unit)
+  items[..kept] + figures.rewrite(said_with(items[kept..], unit))
+}
+
+fn said_with(items: [Item], unit: [Text]) -> List<Text> {
+  claim result == said_for(items) + unit
+
+  var said = List<Text>()
+  for at, item in items {
+    invariant said == said_for(items[..at])
+
+    said.append(item.said())
+  }
+
+  said + unit
+}
+
+// Whether the unit's words were added to the last number as words, or else the last one or two
+// items were read again with just those words after them.
+pub spec fn is_joined(joined: [Item], items: [Item], unit: [Text]) -> Bool {
+  if items.last() is some(:number(number))
+      and joined.last() is some(:number(longer))
+      and joined[..joined.size - 1] == items[..items.size - 1]
+      and longer.said == number.said + unit
+      and longer.written == number.written + unit {
+    return true
+  }
+
+  any kept in max(items.size - 2, 0)..items.size + 1 {
+    kept <= joined.size and joined[..kept] == items[..kept] and any spoken: List<Text> {
+      spoken == said_for(items[kept..]) + unit and are_read_from(joined[kept..], spoken)
+    }
+  }
+}
+
+spec fn are_read_from(found: [Item], spoken: [Text]) -> Bool {
+  if spoken.size > Size.max_items() { return false }
+  if figures.rewrite(spoken) returns read { return found == read }
+  false
 }

@@ -4,6 +4,7 @@ part proofs/writer
 import unicode
 import ./figures
 import ./items { Item, said_for }
+import ./proofs/english
 import ./spelling
 import ./terms { TermTable }
 import ./units
@@ -80,11 +81,18 @@ pub fn Writer.write_phrase(edit self, phrase: [Token]) -> Text {
 
 // How many of the phrase's first tokens are a unit for the number that's held.
 fn Writer.unit_size(self, phrase: [Token]) -> Size {
+  claim result == @unit_tokens(phrase)
+
   if @held.is_empty() { 0 } else { units.unit_size(word_at(phrase, 0), word_at(phrase, 1)) }
 }
 
 // Whether the phrase begins with a unit for the number that's held, or still could.
 pub fn Writer.waits_for(self, phrase: [Token], may_grow: Bool) -> Bool {
+  claim if not result { @unit_tokens(phrase) == 0 }
+  claim if not result and may_grow and not phrase.is_empty() {
+    not english.may_become_unit(as_words(phrase))
+  }
+
   @unit_size(phrase) > 0
     or (may_grow and phrase.size == 1 and units.is_half_said(word_at(phrase, 0)))
 }
@@ -96,40 +104,69 @@ fn word_at(phrase: [Token], at: Size) -> Str {
 
 // Writes what's held, along with any unit. Its digits count as being before the pause.
 pub fn Writer.end_phrase(edit self, unit: [Token]) -> Text {
+  spec written = (old self).ended(unit)
+  claim result == written.text and identical(self, written.writer)
   claim @is_between_phrases()
   claim carries_on(old self, result, self)
 
-  text = if unit.is_empty() { @write_held() } else { @write_with_unit(words_in(unit)) }
+  words = words_in(unit)
+  text = if words.is_empty() { @write_held() } else { @write_with_unit(words) }
   if @ending == :digit { @ending = :digit_before_pause }
   text
 }
 
 fn Writer.write_held(edit self) -> Text {
+  claim shows_items(result, old @held, old @terms.value) and @held.is_empty()
+  claim if (old @held).is_empty() { result == "" and identical(self, old self) }
+  claim carries_on(old self, result, self)
+
   if @held.is_empty() { "" } else { @write_items(replace(edit @held, []), open: 0) }
 }
 
 // The last item reaches across the pause, so no term takes it.
 fn Writer.write_with_unit(edit self, unit: [Text]) -> Text {
+  proved require not unit.is_empty()
+  claim shows_joined(result, units.join(old @held, unit), old @terms.value) and @held.is_empty()
+  claim carries_on(old self, result, self)
+
   joined = units.join(@held, unit)
-  last = joined.last() else panic("the unit's words should be in an item")
+  last = joined[joined.size - 1]
   text = @write_items(joined[..joined.size - 1], open: 0)
-  text + @write_item(last)
+  figure = @write_item(last)
+  prove (text.bytes + figure)[..text.size] == text and (text.bytes + figure)[text.size..] == figure
+  prove shows_items(text, joined[..joined.size - 1], old @terms.value) and shows_item(figure, last)
+  text + figure
 }
 
 fn Writer.write_tokens(edit self, phrase: [Token]) -> Text {
+  proved require @held.is_empty()
+
+  spec written = (old self).tokens(phrase).with_run()
+  claim result == written.text and identical(self, written.writer)
+
   // Numbers and terms are only looked for in a run. So none can take in a literal word, or a word
   // from another phrase.
   var text = "", start = 0
   for at, token in phrase {
+    invariant text == (old self).tokens(phrase[..at]).text
+    invariant identical(self, (old self).tokens(phrase[..at]).writer) and @held.is_empty()
+    invariant 0 <= start <= at and phrase[start..at] == (old self).tokens(phrase[..at]).run
+
     if @joins_run(token) { continue }
 
+    spec before = (old self).tokens(phrase[..at])
     text.add(@write_run(phrase[start..at]))
+    prove text == before.with_run().text and identical(self, before.with_run().writer)
     text.add(@write_held())
+    prove text == before.flushed().text and identical(self, before.flushed().writer)
     text.add(@write_token(token))
     start = at + 1
   }
 
+  spec all = (old self).tokens(phrase)
+  prove identical(self, all.writer) and phrase[start..] == all.run and text == all.text
   text.add(@write_run(phrase[start..]))
+  prove all.writer.preview_run(phrase[start..]) returns _
   text
 }
 
@@ -147,6 +184,7 @@ fn Writer.joins_run(self, token: Token) -> Bool {
 
 fn Writer.write_token(edit self, token: Token) -> Text {
   claim if token is :literal(word) { shows_word(result, word) }
+  claim identical(@held, old @held)
   claim carries_on(old self, result, self)
 
   match token {
@@ -160,8 +198,9 @@ fn Writer.write_token(edit self, token: Token) -> Text {
 }
 
 fn Writer.write_run(edit self, run: [Token]) -> Text {
-  claim if run.is_empty() { result == "" }
-  claim if old @mode == :words { shows_items(result, items_in(run), old @terms.value) }
+  proved require @held.is_empty()
+  claim if run.is_empty() { result == "" and @held.is_empty() }
+  claim if old @mode == :words { @shows_or_holds(result, items_in(run)) } else { @held.is_empty() }
   claim carries_on(old self, result, self)
 
   if @mode == :words {
@@ -219,12 +258,15 @@ fn words_in(run: [Token]) -> List<Text> {
 // rest of a term that takes one of them.
 fn Writer.write_items(edit self, items: [Item], open: Size) -> Text {
   proved require open <= items.size
-  claim shows_items(result, items, old @terms.value)
+  claim @shows_or_holds(result, items)
+  claim if open == 0 { @held.is_empty() }
+  claim @held.size == open
+    or (@terms.value.longest(@held) is some((size, _)) and size > @held.size - open)
   claim carries_on(old self, result, self)
 
   var text = "", at = 0
   while at < items.size - open {
-    invariant 0 <= at <= items.size and shows_items(text, items[..at], old @terms.value)
+    invariant 0 <= at <= items.size - open and shows_items(text, items[..at], old @terms.value)
     invariant identical(@terms, old @terms) and carries_on(old self, text, self)
 
     spec before = text

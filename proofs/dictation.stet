@@ -12,13 +12,14 @@ internal fn say_delete(edit session: Dictation, command: Str) {
   session.pause(session.long_pause)
 }
 
-// Only a delete changes the text before a long pause, so no number there takes in a later word.
-// And no digit is written straight after one from before the pause. Returns the text at the pause,
-// and after the calls.
+// Only a delete, or a unit straight after it, changes the text before a long pause. So no number
+// there takes in any other word. And no digit is written straight after one from before the pause.
+// Returns the text at the pause, and after the calls.
 internal fn go_on_after_long_pause(edit session: Dictation, calls: [Call]) -> (Text, Text) {
   spec before = result.0
   spec after = result.1.bytes
-  claim if not session.commands.finds_delete(words_in(calls)) {
+  spec words = words_in(calls)
+  claim if not session.commands.finds_delete(words) and english.late_unit(words) == 0 {
     after.starts_with(before)
       and not (ends_with_digit(before) and starts_with_digit(after[before.size..]))
   }
@@ -28,6 +29,9 @@ internal fn go_on_after_long_pause(edit session: Dictation, calls: [Call]) -> (T
   first = session.text()
   second = text_after(edit session, calls)
   proof draft.ends_at_pause(paused.committed, paused.draft)
+  proof draft.ends_at_pause(session.committed, session.draft)
+  prove paused.progress().opening + words == words and paused.listener.waiting + words == words
+  prove first == paused.progress().unjoined.text and second == session.progress().unjoined.text
 
   (first, second)
 }
@@ -55,9 +59,12 @@ internal fn say_literal(
   session.pause(wait)
   prove before == session.committed + session.draft.text()
   if commits { session.commit() }
+  prove before == session.committed + session.draft.text() and session.listener.expects_literal
   session.hear(word)
+  prove adds_word(before, session.committed + session.draft.text(), word)
   with_word = session.text()
-  prove with_word == session.settled().text
+  prove with_word == session.committed + session.draft.text()
+  prove with_word == session.progress().settled.text
   prove session.listener.waiting + words_in(later) == words_in(later)
   (before, with_word, text_after(edit session, later))
 }
@@ -67,9 +74,13 @@ internal type Call = hear(Text) | pause(Duration) | commit
 // Makes any calls, and returns the text that they lead to.
 fn text_after(edit session: Dictation, calls: [Call]) -> Text {
   claim session.goes_on_from(old session, words_in(calls))
-  claim result == session.settled().text
+  claim result == session.progress().settled.text and result == session.committed
+  claim not session.draft.is_open and session.draft.text().is_empty()
 
+  proof progress.stays(session.progress())
   for at, call in calls {
+    invariant session.goes_on_from(old session, words_in(calls[..at]))
+
     spec before = session
     match call {
       :hear(words) => session.hear(words)
@@ -82,7 +93,9 @@ fn text_after(edit session: Dictation, calls: [Call]) -> Text {
   }
 
   text = session.text()
+  spec last = session
   session.commit()
+  proof goes_on_again(old session, words_in(calls), last, [], session)
   text
 }
 
@@ -113,7 +126,7 @@ spec fn Dictation.has_written(self, word: Str, before: Dictation) -> Bool {
   text = @committed + @draft.text()
   @is_ready()
     and adds_word(before.committed + before.draft.text(), text, word)
-    and @settled().text == text
+    and @progress().settled.text == text
 }
 
 // Whether these words had their effect, if they're a delete command or the literal command.
@@ -125,8 +138,59 @@ spec fn Dictation.obeys(self, words: [[u8]], before: Dictation) -> Bool {
   }
 }
 
-// The text that only a delete can change.
-spec fn Dictation.settled(self) -> Written { @draft.settled().after(@committed) }
+// How much of the whole text only a delete can change.
+spec fn Dictation.progress(self) -> Progress {
+  with_listener(@draft.progress().after(@committed), @listener)
+}
+
+spec fn with_listener(drafted: Progress, listener: Listener) -> Progress {
+  opening = drafted.opening + listener.waiting
+  Progress { ..drafted, opening, expects_literal: listener.expects_literal }
+}
+
+// What the edits do to a draft, the words that led to them do to the session.
+proof fn edits_go_on(a: Dictation, said: [[u8]], edits: [Edit], committed: [u8], b: Dictation) {
+  require b.committed == a.committed + committed
+  require b.draft.only_adds(committed, a.draft, draft.words_of(edits))
+  require b.listener.has_begun(a.listener, said, draft.words_of(edits))
+
+  claim b.progress().goes_on_from(a.progress(), said)
+
+  draft.still_adds(a.committed, a.draft, committed, draft.words_of(edits), b.draft)
+  words_go_on(
+    a.draft.progress().after(a.committed),
+    a.listener,
+    said,
+    draft.words_of(edits),
+    b.draft.progress().after(b.committed),
+    b.listener,
+  )
+}
+
+proof fn words_go_on(
+  a: Progress,
+  before: Listener,
+  said: [[u8]],
+  added: [[u8]],
+  b: Progress,
+  after: Listener,
+) {
+  require b.goes_on_from(a, added), after.has_begun(before, said, added)
+  require not a.expects_literal, not b.expects_literal
+  require a.awaits_unit == english.may_become_unit(a.opening)
+  require b.awaits_unit == english.may_become_unit(b.opening)
+  claim with_listener(b, after).goes_on_from(with_listener(a, before), said)
+
+  words = before.waiting + said
+  prove (a.opening + before.waiting) + said == a.opening + words
+  prove if a.awaits_unit and english.late_unit(a.opening + added) > 0 {
+    not before.expects_literal and english.late_unit(a.opening + words) > 0
+  }
+
+  prove if english.may_become_unit(a.opening + added) and not after.expects_literal {
+    not before.expects_literal and (a.opening + added) + after.waiting == a.opening + words
+  }
+}
 
 // Whether this session could follow the earlier one once these words have been heard. It has all
 // the text that was settled, unless a delete command was said.
@@ -136,7 +200,7 @@ spec fn Dictation.goes_on_from(self, before: Dictation, said: [[u8]]) -> Bool {
   identical(@commands, before.commands)
     and waiting.size <= words.size
     and waiting == words[words.size - waiting.size..]
-    and (@commands.finds_delete(words) or @settled().continues(before.settled()))
+    and (@commands.finds_delete(words) or @progress().goes_on_from(before.progress(), said))
 }
 
 proof fn goes_on_again(a: Dictation, first: [[u8]], b: Dictation, second: [[u8]], c: Dictation) {
@@ -148,7 +212,7 @@ proof fn goes_on_again(a: Dictation, first: [[u8]], b: Dictation, second: [[u8]]
   prove words[middle - b.listener.waiting.size..words.size] == b.listener.waiting + second
   commands.delete_is_still_found(a.commands, words, middle - b.listener.waiting.size, words.size)
   if not a.commands.finds_delete(words) {
-    writer.continues_twice(a.settled(), b.settled(), c.settled())
+    progress.goes_on_twice(a.progress(), first, b.progress(), second, c.progress())
   }
 }
 

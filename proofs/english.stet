@@ -171,6 +171,20 @@ pub spec fn unit(said: [Text], has_fraction: Bool) -> (List<u8>, List<u8>)? {
   (sign, "." + zero_padded(cents, 2))
 }
 
+// How many of the first words are a unit that may follow a long pause. They can be in any case.
+pub spec fn late_unit(words: [[u8]]) -> Int {
+  if words.is_empty() { return 0 }
+  first = words[0].lower_ascii()
+  if first == "dollar" or first == "dollars" or first == "euro" or first == "euros" { return 1 }
+  if first == "percent" { return 1 }
+  if first == "per" and words.size > 1 and words[1].lower_ascii() == "cent" { 2 } else { 0 }
+}
+
+// Whether these words are no such unit yet, but could still begin one.
+pub spec fn may_become_unit(words: [[u8]]) -> Bool {
+  words.is_empty() or (words.size == 1 and words[0].lower_ascii() == "per")
+}
+
 // A whole number, then any decimals, and then any unit.
 pub spec fn says_amount(said: [Text], text: [u8]) -> Bool {
   opaque

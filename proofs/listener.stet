@@ -26,6 +26,65 @@ pub spec fn Listener.settles(
   }
 }
 
+// Whether the first two tokens that were added are the first words that were heard, as far as
+// they're plain words. `added` has an empty word for any other token.
+pub spec fn Listener.has_begun(self, before: Listener, said: [[u8]], added: [[u8]]) -> Bool {
+  words = before.waiting + said
+  if added.is_empty() {
+    return @expects_literal or (not before.expects_literal and @waiting == words)
+  }
+
+  if added[0].is_empty() { return true }
+  if before.expects_literal or words.is_empty() or words[0] != added[0] { return false }
+  if added.size == 1 { return @expects_literal or @waiting == words[1..] }
+  added[1].is_empty() or (words.size > 1 and words[1] == added[1])
+}
+
+proof fn begins_in_order(
+  commands: CommandTable,
+  before: Listener,
+  said: [[u8]],
+  more_may_come: Bool,
+  edits: [Edit],
+  after: Listener,
+) {
+  spec words = before.waiting + said
+
+  require not before.expects_literal, after.settles(commands, words, more_may_come, edits)
+
+  claim after.has_begun(before, said, draft.words_of(edits))
+
+  prove every end in 0..words.size + 1 {
+    if accounts_for(commands, words, end, edits) { starts_like(words, end, edits) }
+  } by {
+    first_words(commands, words, end, edits)
+  }
+}
+
+spec fn starts_like(words: [[u8]], end: Int, edits: [Edit]) -> Bool {
+  if edits.is_empty() { return end == 0 }
+  :add(:word(first)) = edits[0] else return true
+  if words.is_empty() or words[0] != first { return false }
+  if edits.size == 1 { return end == 1 }
+  :add(:word(second)) = edits[1] else return true
+  words.size > 1 and words[1] == second
+}
+
+proof fn first_words(commands: CommandTable, words: [[u8]], end: Int, edits: [Edit]) {
+  require accounts_for(commands, words, end, edits)
+  claim starts_like(words, end, edits)
+  decreases edits.size
+
+  if edits.size > 0 {
+    earlier = edits[..edits.size - 1]
+    prove every at in 0..end {
+      if accounts_for(commands, words, at, earlier) { starts_like(words, at, earlier) }
+    } by {
+      first_words(commands, words, at, earlier)
+    }
+  }
+}
+
 // Whether each word is in the edits, or in a literal command that has no word yet, or is waiting.
 spec fn Listener.has_read(self, commands: CommandTable, words: [[u8]], edits: [Edit]) -> Bool {
   end = words.size - @waiting.size

@@ -6,21 +6,51 @@ pub spec data Written { text: [u8], writer: Writer, run: [Token] = [] }
 
 pub spec fn Writer.term_table(self) -> TermTable { @terms.value }
 
-// The text of several phrases, each written by itself after the one before.
+// The text of several phrases, each written after the one before. The last may leave a number held.
 pub spec fn Writer.phrases(self, phrases: [List<Token>]) -> Written {
   last = phrases.last() else return Written { text: [], writer: self }
   before = @phrases(phrases[..phrases.size - 1])
   before.then(before.writer.phrase(last))
 }
 
-pub spec fn Writer.phrase(self, tokens: [Token]) -> Written {
-  all = @tokens(tokens).flushed()
+pub spec fn Writer.phrase(self, tokens: [Token]) -> Written { @begun(tokens).with_run() }
+
+// The end of the phrase before, and then this one so far.
+pub spec fn Writer.begun(self, tokens: [Token]) -> Written {
+  size = @unit_tokens(tokens)
+  ended = @ended(tokens[..size])
+  ended.then(ended.writer.tokens(tokens[size..]))
+}
+
+pub spec fn Writer.unit_tokens(self, tokens: [Token]) -> Int {
+  claim 0 <= result <= min(tokens.size, 2)
+
+  if @held.is_empty() { 0 } else { english.late_unit(as_words(tokens)) }
+}
+
+// A command or a literal word is no word of a unit, so it stands as an empty one.
+pub spec fn as_word(token: Token) -> [u8] {
+  if token is :word(word) { word } else { "" }
+}
+
+pub spec fn as_words(tokens: [Token]) -> [[u8]] { tokens.map(token => as_word(token)) }
+
+pub spec fn Writer.ended(self, unit: [Token]) -> Written {
+  claim result.writer.is_between_phrases() and result.run.is_empty()
+  claim carries_on(self, result.text, result.writer)
+
+  all = if plain_words(unit).is_empty() { @released() } else { @with_unit(unit) }
   ending: Ending = if all.writer.ending == :digit { :digit_before_pause } else { all.writer.ending }
   Written { text: all.text, writer: Writer { ..all.writer, ending } }
 }
 
-// A phrase so far. Its last run waits, since more may join it.
+// The same, once it's known that no unit follows.
+pub spec fn Written.finished(self) -> Written { @then(@writer.ended([])) }
+
+// Tokens that follow the end of a phrase. Their last run waits, since more may join it.
 pub spec fn Writer.tokens(self, tokens: [Token]) -> Written {
+  claim if @held.is_empty() { result.writer.held.is_empty() }
+
   last = tokens.last() else return Written { text: [], writer: self }
   before = @tokens(tokens[..tokens.size - 1])
   if before.writer.joins_run(last) { return Written { ..before, run: before.run + [last] } }
@@ -28,7 +58,9 @@ pub spec fn Writer.tokens(self, tokens: [Token]) -> Written {
   flushed.then(flushed.writer.token(last))
 }
 
-spec fn Written.flushed(self) -> Written { @then(@writer.run(@run)) }
+spec fn Written.with_run(self) -> Written { @then(@writer.run(@run)) }
+
+spec fn Written.flushed(self) -> Written { @with_run().then(@with_run().writer.released()) }
 
 pub spec fn Written.then(self, next: Written) -> Written {
   Written { ..next, text: @text + next.text }
@@ -39,14 +71,39 @@ pub spec fn Written.after(self, earlier: [u8]) -> Written {
   Written { ..self, text: earlier + @text }
 }
 
-// The last lines of these two only stand in for a call that doesn't return, as when memory runs
+// The last lines of these four only stand in for a call that doesn't return, as when memory runs
 // out.
 spec fn Writer.run(self, run: [Token]) -> Written {
-  if run.size <= Size.max_items() and @preview_run(run) returns (text, writer) {
+  claim carries_on(self, result.text, result.writer) and result.run.is_empty()
+
+  if @held.is_empty()
+      and run.size <= Size.max_items()
+      and @preview_run(run) returns (text, writer) {
     return Written { text, writer }
   }
 
   Written { text: [], writer: self }
+}
+
+spec fn Writer.released(self) -> Written {
+  claim carries_on(self, result.text, result.writer) and result.run.is_empty()
+  claim result.writer.held.is_empty()
+  claim if @held.is_empty() { result.text.is_empty() and identical(result.writer, self) }
+
+  if @preview_held() returns (text, writer) { return Written { text, writer } }
+  Written { text: [], writer: Writer { ..self, held: [] } }
+}
+
+spec fn Writer.with_unit(self, unit: [Token]) -> Written {
+  claim carries_on(self, result.text, result.writer) and result.writer.held.is_empty()
+
+  if not plain_words(unit).is_empty()
+      and unit.size <= Size.max_items()
+      and @preview_unit(unit) returns (text, writer) {
+    return Written { text, writer }
+  }
+
+  Written { text: [], writer: Writer { ..self, held: [] } }
 }
 
 spec fn Writer.token(self, token: Token) -> Written {
@@ -59,8 +116,24 @@ spec fn Writer.token(self, token: Token) -> Written {
   Written { text: [], writer: self }
 }
 
-// These two call the real code.
+// These four call the real code.
+fn Writer.preview_held(self) -> (Text, Writer) {
+  var writer = copy self
+  text = writer.write_held()
+  (text, writer)
+}
+
+fn Writer.preview_unit(self, unit: [Token]) -> (Text, Writer) {
+  proved require not plain_words(unit).is_empty()
+
+  var writer = copy self
+  text = writer.write_with_unit(words_in(unit))
+  (text, writer)
+}
+
 fn Writer.preview_run(self, run: [Token]) -> (Text, Writer) {
+  proved require @held.is_empty()
+
   var writer = copy self
   text = writer.write_run(run)
   (text, writer)
@@ -115,6 +188,20 @@ spec fn shows_items(text: [u8], items: [Item], terms: TermTable) -> Bool {
       shows_item_or_term(text[cut..], items[at..], terms)
         and shows_items(text[..cut], items[..at], terms)
     }
+  }
+}
+
+// Whether the text shows the first of these items, and the writer holds the rest.
+spec fn Writer.shows_or_holds(self, text: [u8], items: [Item]) -> Bool {
+  cut = items.size - @held.size
+  cut >= 0 and @held == items[cut..] and shows_items(text, items[..cut], @terms.value)
+}
+
+// Whether the text shows these items, with no term in place of the last.
+spec fn shows_joined(text: [u8], items: [Item], terms: TermTable) -> Bool {
+  last = items.last() else return false
+  any cut in 0..text.size + 1 {
+    shows_item(text[cut..], last) and shows_items(text[..cut], items[..items.size - 1], terms)
   }
 }
 
@@ -207,7 +294,7 @@ spec fn carries_ending(before: Ending, text: [u8], after: Ending) -> Bool {
     and not (after == :other and ends_with_digit(text))
 }
 
-pub spec fn Writer.is_between_phrases(self) -> Bool { @ending != :digit }
+pub spec fn Writer.is_between_phrases(self) -> Bool { @ending != :digit and @held.is_empty() }
 
 // Whether this writer would keep a digit apart from the text, if that ends with one.
 pub spec fn Writer.knows_end_of(self, text: [u8]) -> Bool {
@@ -250,6 +337,7 @@ pub proof fn token_continues(writer: Writer, tokens: [Token]) {
   claim writer.tokens(tokens).continues(before)
 
   if not before.writer.joins_run(tokens[tokens.size - 1]) {
+    continues_twice(before, before.with_run(), before.flushed())
     continues_twice(before, before.flushed(), writer.tokens(tokens))
   }
 }
@@ -263,24 +351,74 @@ pub proof fn tokens_carry_on(writer: Writer, tokens: [Token]) {
   }
 }
 
+pub proof fn begun_carries_on(writer: Writer, tokens: [Token]) {
+  claim carries_on(writer, writer.begun(tokens).text, writer.begun(tokens).writer)
+
+  size = writer.unit_tokens(tokens)
+  ended = writer.ended(tokens[..size])
+  rest = ended.writer.tokens(tokens[size..])
+  tokens_carry_on(ended.writer, tokens[size..])
+  carries_on_again(writer, ended.text, ended.writer, rest.text, rest.writer)
+}
+
+// Only the last word of a unit changes what a phrase has begun with.
+pub proof fn begun_continues(writer: Writer, tokens: [Token]) {
+  require tokens.size > 0, english.late_unit(as_words(tokens)) != tokens.size
+  claim writer.begun(tokens).continues(writer.begun(tokens[..tokens.size - 1]))
+
+  size = writer.unit_tokens(tokens)
+  prove writer.unit_tokens(tokens[..tokens.size - 1]) == size
+  ended = writer.ended(tokens[..size])
+  rest = tokens[size..]
+  prove tokens[..tokens.size - 1][size..] == rest[..rest.size - 1]
+  prove tokens[..tokens.size - 1][..size] == tokens[..size]
+  token_continues(ended.writer, rest)
+  continues_after(ended.text, ended.writer.tokens(rest[..rest.size - 1]), ended.writer.tokens(rest))
+}
+
 pub proof fn phrase_continues(writer: Writer, tokens: [Token]) {
   spec phrase = writer.phrase(tokens)
-  claim phrase.continues(writer.tokens(tokens))
-  claim carries_on(writer, phrase.text, phrase.writer) and phrase.writer.is_between_phrases()
+  claim phrase.continues(writer.begun(tokens))
+  claim carries_on(writer, phrase.text, phrase.writer)
 
-  tokens_carry_on(writer, tokens)
+  begun_carries_on(writer, tokens)
 }
 
 pub proof fn phrases_carry_on(writer: Writer, phrases: [List<Token>]) {
   spec all = writer.phrases(phrases)
   claim carries_on(writer, all.text, all.writer)
-  claim if writer.is_between_phrases() { all.writer.is_between_phrases() }
 
   if phrases.last() is some(last) {
     phrases_carry_on(writer, phrases[..phrases.size - 1])
     before = writer.phrases(phrases[..phrases.size - 1])
     phrase_continues(before.writer, last)
   }
+}
+
+// If a phrase begins with no unit, it makes no difference when the one before is ended.
+pub proof fn ending_early(writer: Writer, tokens: [Token]) {
+  require writer.unit_tokens(tokens) == 0
+
+  spec ended = writer.ended([])
+  claim identical(writer.begun(tokens), ended.then(ended.writer.begun(tokens)))
+  claim identical(writer.phrase(tokens), ended.then(ended.writer.phrase(tokens)))
+
+  prove ended.writer.ended([]).text.is_empty()
+  prove identical(ended.writer.ended([]).writer, ended.writer)
+  prove ended.writer.unit_tokens(tokens) == 0
+  prove tokens[..0] == [] and tokens[0..] == tokens
+}
+
+pub proof fn ending_early_before_all(writer: Writer, phrases: [List<Token>]) {
+  require phrases.size > 0, writer.unit_tokens(phrases[0]) == 0
+
+  spec ended = writer.ended([])
+  claim writer.phrases(phrases).text == ended.text + ended.writer.phrases(phrases).text
+  claim identical(writer.phrases(phrases).writer, ended.writer.phrases(phrases).writer)
+
+  ending_early(writer, phrases[0])
+  first_phrase_comes_first(writer, phrases)
+  first_phrase_comes_first(ended.writer, phrases)
 }
 
 // So committing the oldest phrase doesn't change the text as a whole.
@@ -300,12 +438,27 @@ pub proof fn first_phrase_comes_first(writer: Writer, phrases: [List<Token>]) {
 pub proof fn literal_adds_word(writer: Writer, tokens: [Token], word: Str) {
   require tokens.last() is some(:literal(last)) and last == word
 
-  spec before = writer.phrase(tokens[..tokens.size - 1]).text
-  claim adds_word(before, writer.phrase(tokens).text, word)
-  claim writer.phrase(tokens).text == writer.tokens(tokens).text
+  spec before = writer.phrase(tokens[..tokens.size - 1]).finished().text
+  claim adds_word(before, writer.phrase(tokens).finished().text, word)
+  claim writer.phrase(tokens).finished().text == writer.begun(tokens).text
+
+  earlier = tokens[..tokens.size - 1]
+  size = writer.unit_tokens(tokens)
+  prove writer.unit_tokens(earlier) == size
+  ended = writer.ended(tokens[..size])
+  rest = tokens[size..]
+  prove earlier[size..] == rest[..rest.size - 1] and earlier[..size] == tokens[..size]
+  flushed = ended.writer.tokens(rest[..rest.size - 1]).flushed()
+  prove before == ended.text + flushed.text
+  prove adds_word(flushed.text, ended.writer.tokens(rest).text, word)
+  prove ended.writer.tokens(rest).run.is_empty()
+  adds_word_after(ended.text, flushed.text, ended.writer.tokens(rest).text, word)
 }
 
-pub proof fn empty_phrase_is_blank(writer: Writer) { claim writer.phrase([]).text.is_empty() }
+pub proof fn empty_phrase_is_blank(writer: Writer) {
+  claim writer.phrase([]).finished().text == writer.ended([]).text
+  claim identical(writer.begun([]), writer.ended([]))
+}
 
 pub proof fn adds_word_after(earlier: [u8], before: [u8], after: [u8], word: Str) {
   require adds_word(before, after, word)
