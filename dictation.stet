@@ -196,7 +196,6 @@ fn Dictation.hear_word(edit self, word: Str) {
   edits = @listener.hear(@commands, word)
   spec made = edits
   pushed_out = @draft.apply(edits)
-  proof draft.still_follows(@committed, old @draft, pushed_out, @draft)
   @committed.add(pushed_out)
   proof if not made.has(:delete_phrase) { edits_go_on(old self, [word], made, pushed_out, self) }
 }
@@ -288,8 +287,4 @@ fn Dictation.end_phrase(edit self) {
   @draft.end_phrase()
   proof edits_go_on(flushed, [], [], [], self)
   proof goes_on_again(old self, [], flushed, [], self)
-  prove @committed == old @committed + pushed_out and @draft.text() == flushed.draft.text()
-  prove if (old self).provisional() returns tail { tail == pushed_out + @draft.text() } by {
-    cases old @listener.waiting.is_empty()
-  }
 }

@@ -40,7 +40,6 @@ pub fn Draft.apply(edit self, take edits: List<Edit>) -> Text {
 
   var text = ""
   proof progress.stays(@progress())
-  prove identical(@progress().after([]), @progress())
   for at, change in take edits {
     invariant @has_committed(text, old self)
     invariant if not (old edits)[..at].has(:delete_phrase) {
@@ -48,9 +47,6 @@ pub fn Draft.apply(edit self, take edits: List<Edit>) -> Text {
     }
 
     invariant if at == 0 { text == "" and identical(self, old self) }
-    invariant if at == 1 and (old edits)[0] is :delete_phrase {
-      text == "" and @is_without_last_phrase(old self)
-    }
 
     invariant if at == 1 and (old edits)[0] is :add(:literal(word)) {
       @ends_with_literal(word) and @has_written(word, text, old self)
@@ -64,7 +60,6 @@ pub fn Draft.apply(edit self, take edits: List<Edit>) -> Text {
         spec word = [writer.as_word(token)]
         pushed_out = @add(token)
         text.add(pushed_out)
-        prove words_of((old edits)[..at + 1]) == words + word
         proof added_again(old self, earlier, words, before, pushed_out, word, self)
       }
       :delete_phrase => @delete_phrase()

@@ -46,7 +46,6 @@ pub fn Listener.flush(edit self, commands: CommandTable) -> List<Edit> {
   claim if old @expects_literal { @expects_literal }
   claim if not old @expects_literal { @settles(commands, old @waiting, false, result) }
   claim @has_begun(old self, [], draft.words_of(result)) by {
-    prove old @waiting + [] == old @waiting
     if not old @expects_literal { begins_in_order(commands, old self, [], false, result, self) }
   }
 

@@ -54,11 +54,7 @@ fn said_with(items: [Item], unit: [Text]) -> List<Text> {
   claim result == said_for(items) + unit
 
   var said = List<Text>()
-  for at, item in items {
-    invariant said == said_for(items[..at])
-
-    said.append(item.said())
-  }
+  for item in items { said.append(item.said()) }
 
   said + unit
 }

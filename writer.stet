@@ -134,7 +134,6 @@ fn Writer.write_with_unit(edit self, unit: [Text]) -> Text {
   text = @write_items(joined[..joined.size - 1], open: 0)
   figure = @write_item(last)
   prove (text.bytes + figure)[..text.size] == text and (text.bytes + figure)[text.size..] == figure
-  prove shows_items(text, joined[..joined.size - 1], old @terms.value) and shows_item(figure, last)
   text + figure
 }
 
@@ -266,7 +265,6 @@ fn Writer.write_items(edit self, items: [Item], open: Size) -> Text {
 
   var text = "", at = 0
   while at < items.size - open {
-    invariant 0 <= at <= items.size - open and shows_items(text, items[..at], old @terms.value)
     invariant identical(@terms, old @terms) and carries_on(old self, text, self)
 
     spec before = text

@@ -61,9 +61,7 @@ internal fn say_literal(
   if commits { session.commit() }
   prove before == session.committed + session.draft.text() and session.listener.expects_literal
   session.hear(word)
-  prove adds_word(before, session.committed + session.draft.text(), word)
   with_word = session.text()
-  prove with_word == session.committed + session.draft.text()
   prove with_word == session.progress().settled.text
   prove session.listener.waiting + words_in(later) == words_in(later)
   (before, with_word, text_after(edit session, later))
@@ -89,6 +87,9 @@ fn text_after(edit session: Dictation, calls: [Call]) -> Text {
     }
 
     spec said = if call is :hear(words) { unicode.words(words) } else { [] }
+
+    // This step only makes the proof quicker.
+    prove session.goes_on_from(before, said) by { cases call }
     proof goes_on_again(old session, words_in(calls[..at]), before, said, session)
   }
 
@@ -180,16 +181,6 @@ proof fn words_go_on(
   require a.awaits_unit == english.may_become_unit(a.opening)
   require b.awaits_unit == english.may_become_unit(b.opening)
   claim with_listener(b, after).goes_on_from(with_listener(a, before), said)
-
-  words = before.waiting + said
-  prove (a.opening + before.waiting) + said == a.opening + words
-  prove if a.awaits_unit and english.late_unit(a.opening + added) > 0 {
-    not before.expects_literal and english.late_unit(a.opening + words) > 0
-  }
-
-  prove if english.may_become_unit(a.opening + added) and not after.expects_literal {
-    not before.expects_literal and (a.opening + added) + after.waiting == a.opening + words
-  }
 }
 
 // Whether this session could follow the earlier one once these words have been heard. It has all

@@ -49,28 +49,11 @@ pub proof fn stays(same: Progress) { claim same.goes_on_from(same, []) }
 pub proof fn goes_on_twice(a: Progress, first: [[u8]], b: Progress, second: [[u8]], c: Progress) {
   require b.goes_on_from(a, first), c.goes_on_from(b, second)
   claim c.goes_on_from(a, first + second)
-
-  prove a.opening + (first + second) == (a.opening + first) + second
-  prove if late_unit(a.opening + first) > 0 { late_unit(a.opening + (first + second)) > 0 }
-
-  writer.continues_twice(a.settled, b.settled, c.settled)
-  if b.settled.continues(a.unjoined) { writer.continues_twice(a.unjoined, b.settled, c.settled) }
-  if b.unjoined.continues(a.unjoined) and c.settled.continues(b.unjoined) {
-    writer.continues_twice(a.unjoined, b.unjoined, c.settled)
-  }
-
-  if b.unjoined.continues(a.unjoined) and c.unjoined.continues(b.unjoined) {
-    writer.continues_twice(a.unjoined, b.unjoined, c.unjoined)
-  }
 }
 
 pub proof fn goes_on_after(earlier: [u8], a: Progress, words: [[u8]], b: Progress) {
   require b.goes_on_from(a, words)
   claim b.after(earlier).goes_on_from(a.after(earlier), words)
-
-  writer.continues_after(earlier, a.settled, b.settled)
-  if b.settled.continues(a.unjoined) { writer.continues_after(earlier, a.unjoined, b.settled) }
-  if b.unjoined.continues(a.unjoined) { writer.continues_after(earlier, a.unjoined, b.unjoined) }
 }
 
 pub proof fn of_more_text(earlier: [u8], ended: Written, current: [Token]) {

@@ -367,11 +367,8 @@ pub proof fn begun_continues(writer: Writer, tokens: [Token]) {
   claim writer.begun(tokens).continues(writer.begun(tokens[..tokens.size - 1]))
 
   size = writer.unit_tokens(tokens)
-  prove writer.unit_tokens(tokens[..tokens.size - 1]) == size
   ended = writer.ended(tokens[..size])
   rest = tokens[size..]
-  prove tokens[..tokens.size - 1][size..] == rest[..rest.size - 1]
-  prove tokens[..tokens.size - 1][..size] == tokens[..size]
   token_continues(ended.writer, rest)
   continues_after(ended.text, ended.writer.tokens(rest[..rest.size - 1]), ended.writer.tokens(rest))
 }
@@ -402,11 +399,6 @@ pub proof fn ending_early(writer: Writer, tokens: [Token]) {
   spec ended = writer.ended([])
   claim identical(writer.begun(tokens), ended.then(ended.writer.begun(tokens)))
   claim identical(writer.phrase(tokens), ended.then(ended.writer.phrase(tokens)))
-
-  prove ended.writer.ended([]).text.is_empty()
-  prove identical(ended.writer.ended([]).writer, ended.writer)
-  prove ended.writer.unit_tokens(tokens) == 0
-  prove tokens[..0] == [] and tokens[0..] == tokens
 }
 
 pub proof fn ending_early_before_all(writer: Writer, phrases: [List<Token>]) {
@@ -416,7 +408,6 @@ pub proof fn ending_early_before_all(writer: Writer, phrases: [List<Token>]) {
   claim writer.phrases(phrases).text == ended.text + ended.writer.phrases(phrases).text
   claim identical(writer.phrases(phrases).writer, ended.writer.phrases(phrases).writer)
 
-  ending_early(writer, phrases[0])
   first_phrase_comes_first(writer, phrases)
   first_phrase_comes_first(ended.writer, phrases)
 }
@@ -447,11 +438,9 @@ pub proof fn literal_adds_word(writer: Writer, tokens: [Token], word: Str) {
   prove writer.unit_tokens(earlier) == size
   ended = writer.ended(tokens[..size])
   rest = tokens[size..]
-  prove earlier[size..] == rest[..rest.size - 1] and earlier[..size] == tokens[..size]
   flushed = ended.writer.tokens(rest[..rest.size - 1]).flushed()
   prove before == ended.text + flushed.text
   prove adds_word(flushed.text, ended.writer.tokens(rest).text, word)
-  prove ended.writer.tokens(rest).run.is_empty()
   adds_word_after(ended.text, flushed.text, ended.writer.tokens(rest).text, word)
 }
 
