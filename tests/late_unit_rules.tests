@@ -49,6 +49,14 @@ fn ends_with_time_or_year(speech: Str) -> Bool {
 }
 
 fn expected(speech: Str, unit: Str) -> Text {
+  // A "one" that becomes a figure doesn't change how a range before it was read.
+  if speech.ends_with(" and one")
+      and written(speech).strip_suffix(" and one") is some(start)
+      and start.words().last() is some(last)
+      and last is not "hundred" | "million" {
+    return "{start} and {written("one {unit}")}"
+  }
+
   if ends_with_time_or_year(speech) {
     "{written(speech)} {unit}"
   } else {

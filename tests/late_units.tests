@@ -24,6 +24,11 @@ test "a range takes the unit as it does with no pause" {
     == "Between 200 and $50 and then"
 }
 
+test "only the number that takes the unit changes" {
+  expect written("between two hundred and five dollars and one | dollar")
+    == "Between two hundred and five dollars and $1"
+}
+
 test "nothing joins a time, a year, a decade, an ordinal, a unit or a number in words" {
   expect written("in twenty twenty | dollars were scarce") == "In 2020 dollars were scarce"
   expect written("in nineteen oh five | dollars were scarce") == "In 1905 dollars were scarce"
