@@ -36,7 +36,8 @@ demo/main.stet adds a command of its own, and shows the text after each word. Bu
 | `commit()` | Ends the phrase and commits everything. Call it when the speaker stops. The session can go on. |
 
 A *phrase* is what's said between long pauses. `Settings` has `long_pause` (700 ms) and
-`provisional_phrases` (3), which is how many of the latest phrases stay provisional.
+`provisional_phrases` (3), which is how many of the latest phrases stay provisional. A number from
+the phrase before those stays too, if a unit has joined it.
 
 A word takes about 4 µs, with a call of `provisional()` after it. That call's cost grows with the
 tail, so do report pauses: without them, nothing is committed until you call `commit()`. With a list
@@ -77,6 +78,11 @@ underscore and space. So "start spelling j oscar two at example dot com" is `jo2
 | twelve oh five | 1205 |
 | eight hundred five five five one two one two | 800 5551212 |
 | five to ten thousand dollars | 5 to 10 thousand dollars |
+
+You can stop between a number and its unit. With "|" for a long pause, "two thousand | euros" is
+"€2,000", and deleting the second phrase makes it "2000" again. That goes for "dollar", "dollars",
+"euro", "euros", "percent" and "per cent", after a whole or decimal number or joined digits. It doesn't
+happen after a time or a year, across a command or a commit, or in spelling mode.
 
 A number with no beginning, such as "point five percent" or "hundred and fifty dollars", stays in
 words. If the word before the number isn't part of it, say "at that point comma five percent" or "at
@@ -140,6 +146,11 @@ Where there's another reading, a comma or the literal command usually gets it.
   "2 hundredth". "Literal two hundredth" keeps both words.
 - **No mark is added for a long pause before a scale word.** "One point five", a long pause and
   "million" is "1.5 million", just as it is without the pause. Say "comma" to part them.
+- **A unit after a long pause joins the number before it,** even if it starts a new thought. So "see
+  chapter five | dollar stores" is "See chapter $5 stores". A mark or the literal command gets the
+  other reading: "five period | dollar stores" is "5. Dollar stores", and "five | literal dollar
+  stores" is "5 dollar stores".
+- **Only the unit joins.** So "five | dollars and ten cents" is "$5 and 10 cents".
 - **The cut between two numbers at an "and" doesn't look for years, times or joined digits.** So "two
   thousand and nineteen eighty four" is "2019 84". "Two thousand literal and nineteen eighty four" is
   "2000 and 1984".
@@ -163,11 +174,13 @@ These hold for any words, pauses, settings, table of commands and list of terms.
 
 **Deletes**
 - Hearing a delete command removes the last provisional phrase and no other, and nothing if there is
-  none. If a longer command starts with the same words, it does so at a long pause that follows.
+  none. If a longer command starts with the same words, it does so at a long pause that follows. A
+  number that stayed provisional for its unit's sake doesn't count as a phrase.
 - Unless the words of a delete command are said, no text is taken back. Only the end of the current
   phrase can change: its last plain words, as "200 and" becomes "206", and a command that's half said.
   With a list, that end includes any commands there whose words are all in terms, as "The:" becomes
-  "The colon cancer".
+  "The colon cancer". The same end of the phrase before can change too, but only until the current
+  one has a word other than a first "per".
 
 **The literal command**
 - The next word adds just that word to the text, even after a pause or a commit. Its case may change,
@@ -179,9 +192,14 @@ Both commands are proved from a point where no other is half said. One that come
 the start of another, as in "question scratch that", is only tested.
 
 **Long pauses**
-- Until a delete command is said, the text before a long pause stays as it is, so no number there
-  takes in a later word. A scale word can still follow one, as in "1.5 million". No later digit is
-  joined to it either, even across periods, commas or colons.
+- Unless the very next words are one of the six units, the text before a long pause stays as it is
+  until a delete command is said. So no number there takes in any other word. A scale word can still
+  follow one, as in "1.5 million". No later digit is joined to it either, even across periods, commas
+  or colons.
+- If a unit joins, at most two numbers are read again, from their own words and the unit's alone. So
+  what's proved of numbers below holds for them. Or else the unit is added as words, as in a range.
+  Which numbers take a unit, that the figure is the one they'd give with no pause, and that later
+  digits stay apart from it are only tested: code that never joined a unit would meet the claims.
 - A phrase that has ended never gets another word, even after a delete. That digits stay apart in
   the text after a delete is only tested.
 
@@ -224,6 +242,8 @@ lists are refused, and the time that a word takes.
 The tests use:
 - examples, generated speech, and generated ranges, percentages, rows of digits and spelling
 - generated amounts with their beginnings cut off, and the same speech with and without hyphens
+- generated amounts and speech with and without a pause before the unit, and with deletes and early
+  commits
 - every whole number up to 20,000, every time with minutes, year and decade, each ordinal ending and
   each count of cents
 - a reader that says the text aloud again, and has to get the very words that were dictated
