@@ -71,6 +71,18 @@ pub fn Draft.apply(edit self, take edits: List<Edit>) -> Text {
 
 // Returns the text that this commits.
 fn Draft.add(edit self, take token: Token) -> Text {
+  claim @is_open
+  claim if old @is_open {
+    last = old @phrases.size - 1
+    @phrases == (old @phrases)[..last] + [(old @phrases)[last] + [old token]]
+  }
+
+  // A phrase that has ended never gets another token, and stays until there are too many.
+  claim if not old @is_open {
+    dropped = if old @phrases.size == @capacity { 1 } else { 0 }
+    @phrases == (old @phrases)[dropped..] + [[old token]]
+  }
+
   claim @has_committed(result, old self)
   claim @only_adds(result, old self, [writer.as_word(old token)])
   claim if old token is :literal(word) {
@@ -98,18 +110,6 @@ fn Draft.release(edit self) -> Text {
 
 // Returns the text that this commits, which is the oldest phrase if a new one needs its room.
 fn Draft.push(edit self, take token: Token) -> Text {
-  claim @is_open
-  claim if old @is_open {
-    last = old @phrases.size - 1
-    @phrases == (old @phrases)[..last] + [(old @phrases)[last] + [old token]]
-  }
-
-  // A phrase that has ended never gets another token, and stays until there are too many.
-  claim if not old @is_open {
-    dropped = if old @phrases.size == @capacity { 1 } else { 0 }
-    @phrases == (old @phrases)[dropped..] + [[old token]]
-  }
-
   claim @has_committed(result, old self)
   claim @only_adds(result, old self, [writer.as_word(old token)]) by {
     token_added(old self, old token, result, self)

@@ -87,9 +87,6 @@ fn text_after(edit session: Dictation, calls: [Call]) -> Text {
     }
 
     spec said = if call is :hear(words) { unicode.words(words) } else { [] }
-
-    // This step only makes the proof quicker.
-    prove session.goes_on_from(before, said) by { cases call }
     proof goes_on_again(old session, words_in(calls[..at]), before, said, session)
   }
 
@@ -186,6 +183,8 @@ proof fn words_go_on(
 // Whether this session could follow the earlier one once these words have been heard. It has all
 // the text that was settled, unless a delete command was said.
 spec fn Dictation.goes_on_from(self, before: Dictation, said: [[u8]]) -> Bool {
+  opaque
+
   words = before.listener.waiting + said
   waiting = @listener.waiting
   identical(@commands, before.commands)
