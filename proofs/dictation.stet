@@ -202,6 +202,11 @@ proof fn goes_on_again(a: Dictation, first: [[u8]], b: Dictation, second: [[u8]]
   prove words[middle - b.listener.waiting.size..words.size] == b.listener.waiting + second
   commands.delete_is_still_found(a.commands, words, middle - b.listener.waiting.size, words.size)
   if not a.commands.finds_delete(words) {
+    // A delete among the first words would be among all of them. These steps keep the proof quick.
+    prove words[0..middle] == a.listener.waiting + first
+    commands.delete_is_still_found(a.commands, words, 0, middle)
+    prove b.progress().goes_on_from(a.progress(), first) by { unfold b.goes_on_from(a, first) }
+    prove c.progress().goes_on_from(b.progress(), second) by { unfold c.goes_on_from(b, second) }
     progress.goes_on_twice(a.progress(), first, b.progress(), second, c.progress())
   }
 }
