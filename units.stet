@@ -62,6 +62,8 @@ fn said_with(items: [Item], unit: [Text]) -> List<Text> {
 // Whether the unit's words were added to the last number as words, or else the last one or two
 // items were read again with just those words after them.
 pub spec fn is_joined(joined: [Item], items: [Item], unit: [Text]) -> Bool {
+  opaque
+
   if items.last() is some(:number(number))
       and joined.last() is some(:number(longer))
       and joined[..joined.size - 1] == items[..items.size - 1]

@@ -28,7 +28,11 @@ spec fn Draft.ended(self) -> Written {
   @writer.phrases(@phrases[..count])
 }
 
-pub spec fn Draft.progress(self) -> Progress { progress.of(@ended(), @current()) }
+pub spec fn Draft.progress(self) -> Progress {
+  opaque
+
+  progress.of(@ended(), @current())
+}
 
 // Whether this draft has all that was settled before, after these words and the text that was
 // committed since.

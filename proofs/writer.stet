@@ -13,10 +13,16 @@ pub spec fn Writer.phrases(self, phrases: [List<Token>]) -> Written {
   before.then(before.writer.phrase(last))
 }
 
-pub spec fn Writer.phrase(self, tokens: [Token]) -> Written { @begun(tokens).with_run() }
+pub spec fn Writer.phrase(self, tokens: [Token]) -> Written {
+  opaque
+
+  @begun(tokens).with_run()
+}
 
 // The end of the phrase before, and then this one so far.
 pub spec fn Writer.begun(self, tokens: [Token]) -> Written {
+  opaque
+
   size = @unit_tokens(tokens)
   ended = @ended(tokens[..size])
   ended.then(ended.writer.tokens(tokens[size..]))
@@ -36,6 +42,8 @@ pub spec fn as_word(token: Token) -> [u8] {
 pub spec fn as_words(tokens: [Token]) -> [[u8]] { tokens.map(token => as_word(token)) }
 
 pub spec fn Writer.ended(self, unit: [Token]) -> Written {
+  opaque
+
   claim result.writer.is_between_phrases() and result.run.is_empty()
   claim carries_on(self, result.text, result.writer)
 
@@ -147,6 +155,8 @@ fn Writer.preview_token(self, token: Token) -> (Text, Writer) {
 
 // Whether the text is just this word, in some case, with or without a space before it.
 pub spec fn shows_word(text: [u8], word: Str) -> Bool {
+  opaque
+
   is_in_some_case(text, word) or (text.starts_with(" ") and is_in_some_case(text[1..], word))
 }
 
