@@ -165,7 +165,9 @@ Where there's another reading, a comma or the literal command usually gets it.
 - **"March" and "may" need "cap",** since the standard list leaves them out: "in cap may" is "in May".
 
 ## What's proved
-These hold for any words, pauses, settings, table of commands and list of terms.
+These hold for any words, pauses, settings, table of commands and list of terms. Finding commands,
+reading numbers, matching terms and writing are proved one by one. That those stages fit together is
+only tested.
 
 **The text**
 - Committed text never changes, whatever is called.
@@ -176,30 +178,34 @@ These hold for any words, pauses, settings, table of commands and list of terms.
 - Hearing a delete command removes the last provisional phrase and no other, and nothing if there is
   none. If a longer command starts with the same words, it does so at a long pause that follows. A
   number that stayed provisional for its unit's sake doesn't count as a phrase.
-- Unless the words of a delete command are said, no text is taken back. Only the end of the current
-  phrase can change: its last plain words, as "200 and" becomes "206", and a command that's half said.
-  With a list, that end includes any commands there whose words are all in terms, as "The:" becomes
-  "The colon cancer". The same end of the phrase before can change too, but only until the current
-  one has a word other than a first "per".
+- That the phrase has all the words since the last long pause, commit or delete is only tested.
+- Unless the words of a delete command are said, only the end of the current phrase can change, as
+  "200 and" becomes "206". That end is all that follows its last whole command or literal word. With a
+  list, it also reaches back over commands whose words are all in terms, as "The:" becomes "The colon
+  cancer".
+- The end of the phrase before can change too, but only until it's known whether the current one
+  begins with a unit.
 
 **The literal command**
 - The next word adds just that word to the text, even after a pause or a commit. Its case may change,
   and it may get a space before it. Only a delete changes it afterward.
-- This takes it that no longer command starts with the literal command. That such a table is refused
-  is only tested.
+- This assumes that no other command starts with the literal command. A table that has one is
+  refused, which is only tested.
 
 Both commands are proved from a point where no other is half said. One that comes straight after
 the start of another, as in "question scratch that", is only tested.
 
 **Long pauses**
 - Unless the very next words are one of the six units, the text before a long pause stays as it is
-  until a delete command is said. So no number there takes in any other word. A scale word can still
-  follow one, as in "1.5 million". No later digit is joined to it either, even across periods, commas
-  or colons.
-- If a unit joins, at most two numbers are read again, from their own words and the unit's alone. So
-  what's proved of numbers below holds for them. Or else the unit is added as words, as in a range.
-  Which numbers take a unit, that the figure is the one they'd give with no pause, and that later
-  digits stay apart from it are only tested: code that never joined a unit would meet the claims.
+  until a delete command is said. No later digit is joined to it either, even across periods, commas
+  or colons. A scale word can still follow a number there, as in "1.5 million".
+- If a unit joins, the figure has the value of the words that it replaces. Or else the unit is added
+  as words, as in a range.
+- Which numbers take a unit, and that later digits stay apart from them, is only tested: code that
+  never joined a unit would meet the claims.
+- It isn't proved that the amount is the one that you'd get with no pause, and after "between" it may
+  not be. "Between two hundred and fifty | dollars and three hundred dollars" is "Between 200 and $50
+  and $300".
 - A phrase that has ended never gets another word, even after a delete. That digits stay apart in
   the text after a delete is only tested.
 
@@ -213,17 +219,19 @@ the start of another, as in "question scratch that", is only tested.
   at most their case changed.
 - Before that, each word is taken as a plain word, a literal or part of the longest command that
   starts there among the words heard so far.
-- These stages are proved one by one, and that they fit together is only tested. So is which words
-  make up a figure, and what kind it is: code that wrote "twenty five" as "20 5", or left it in
-  words, would meet the claims. So it isn't proved that a figure is the number that the speaker
-  meant. The limits above and NOTES.md give the known cases where it may not be.
+- Which words make up a figure, what kind it is, and the space between two figures in a phrase are
+  only tested. Code that wrote "twenty five" as "20 5", or "two three" as "23", would meet the claims.
+  So it isn't proved that a figure is the number that the speaker meant. The limits above, NOTES.md
+  and REVIEWS.md give the known cases where it may not be.
 
 **Terms**
 - A session has the terms of its list and no others, whatever is called.
-- The numbers and commands are found without regard to the list. A term's written form stands only for
-  whole ones, and words, that were said as that term, with or without 's. At most its case changes.
-- Which words make up a number is only tested, as above. So is that a term is used wherever it
-  matches, and which one wins: code that never used a term would meet the claims.
+- A term's written form replaces only whole words, numbers and commands that were said as that term,
+  with or without 's. At most its case changes.
+- The list makes no difference to which commands are found. That it makes none to the figures outside
+  its terms is only tested.
+- So is that a term is used wherever it matches, and which one wins: code that never used a term would
+  meet the claims.
 
 **Safety**
 - No words or pauses can cause an overflow, an index out of range or an endless loop.
