@@ -1,5 +1,5 @@
 // Helpers for the tests in this folder, which see only what the package's users do.
-import dictation { Dictation, Settings }
+import dictation { Dictation, Settings, Term }
 
 // Says each word in turn, with a short pause after it. A "|" is a long pause.
 pub fn say(edit session: Dictation, speech: Str) {
@@ -16,6 +16,18 @@ pub fn after(speech: Str, settings: Settings = Settings {}) -> Dictation {
 }
 
 pub fn written(speech: Str) -> Text { after(speech).text() }
+
+// With the standard terms, and two that have numbers in them.
+pub fn written_with_terms(speech: Str, settings: Settings = Settings {}) -> Text {
+  terms = dictation.standard_terms() + [
+    Term { spoken: "b twelve", written: "B12" },
+    Term { spoken: "catch twenty two", written: "Catch-22" },
+  ]
+
+  var session = Dictation.with_terms(dictation.standard_commands(), terms, settings)
+  say(edit session, speech)
+  session.text()
+}
 
 const below_twenty: List<Text> = """
   zero one two three four five six seven eight nine ten eleven twelve thirteen fourteen fifteen
