@@ -1,5 +1,5 @@
 // A count, and then a number with a measure, as in a dose.
-import ./speaking { written_with_terms }
+import ./speaking { spoken, written, written_with_terms }
 
 test "a count and a dose stay two numbers" {
   (speech, expected) = each(
@@ -15,4 +15,35 @@ test "a count and a dose stay two numbers" {
 
 test "a word that's no measure leaves a time as it is" {
   expect written_with_terms("at five thirty units arrived") == "At 5:30 units arrived"
+}
+
+// Every measure that README.md lists.
+fn measures() -> List<Text> {
+  metric = "gram liter litre meter metre volt watt".words()
+    .list()
+    .flat_map(unit => ["", "micro", "milli", "centi", "kilo"].map(prefix => "{prefix}{unit}"))
+  others = """
+    minute hour day week month year mile yard acre ounce pound ton gallon pint quart teaspoon
+    tablespoon degree calorie page
+    """.words()
+    .map(word => copy word)
+
+  (metric + others).flat_map(measure => ["", "s"].map(ending => "{measure}{ending}"))
+    + "seconds inch inches foot feet mg mcg kg ml cc".words().map(word => copy word)
+}
+
+test "before any measure, a count and a size each keep their value" {
+  measure = each(measures())
+  for count in 2..=23 {
+    for size in [10, 12, 20, 25, 59, 75] {
+      said = "{spoken(count)} {spoken(size)}"
+      expect written("take {said} {measure} now") == "Take {count} {size} {measure} now"
+    }
+  }
+}
+
+test "before any measure in any case, a word such as at makes no time" {
+  measure = each(measures().filter(measure => measure != "hours")).upper_ascii()
+  expect written("at fourteen twenty {measure}") == "At 14 20 {measure}"
+  expect written("up to one oh two {measure}") == "Up to 102 {measure}"
 }
