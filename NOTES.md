@@ -80,7 +80,7 @@ Numbers
 - A number from 13 to 20 and then two digits is a year. After "at", an hour from 13 to 23 and then
   minutes is a time.
 - Two numbers aren't a time or a year if they're part of a count, or if the second is followed by a
-  unit, a measure such as "minute" or "years", or a third number. "Hours" doesn't count after a word
+  unit, one of the measures that README.md lists, or a third number. "Hours" doesn't count after a word
   such as "at", as in "at 14:30 hours".
 - Nor are they if the second has to be an hour: "March 15 10 AM", "June 5 10:00".
 - If a number could end a time or a year, or begin joined digits or a decade, a year keeps it, and so

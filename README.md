@@ -141,6 +141,15 @@ Where there's another reading, a comma or the literal command usually gets it.
   left" has a decimal, and "from fourteen thirty" has a year. "Ten comma fifteen people" is "10, 15
   people", and "at one literal point five people left" is "at one point 5 people left". A 24-hour
   time needs "at".
+- **Only some measures keep two numbers from being a time or a year.** "Fourteen twenty milligram
+  tablets" is "14 20 milligram tablets", but "two twenty unit doses" is "2:20 unit doses". Before any
+  word that isn't listed here, a comma parts the two: "two comma twenty unit doses" is "2, 20 unit
+  doses". The measures are:
+  - minute, hour, day, week, month, year, inch, foot, yard, mile, acre, ounce, pound, ton, teaspoon,
+    tablespoon, pint, quart, gallon, degree, calorie and page
+  - gram, liter, litre, meter, metre, volt and watt, each alone or with micro, milli, centi or kilo at
+    its front
+  - the plurals of all those, and seconds, mg, mcg, kg, ml and cc.
 - **Shortened prices, fractions and ordinals other than the likes of "twenty first" aren't read.** So
   "five dollars fifty" is "$5 50", "a hundred and two thirds" is "102 thirds", and "two hundredth" is
   "2 hundredth". "Literal two hundredth" keeps both words.
@@ -252,8 +261,8 @@ The tests use:
 - generated amounts with their beginnings cut off, and the same speech with and without hyphens
 - generated amounts and speech with and without a pause before the unit, and with deletes and early
   commits
-- every whole number up to 20,000, every time with minutes, year and decade, each ordinal ending and
-  each count of cents
+- every whole number up to 20,000, every time with minutes, year and decade, each ordinal ending, each
+  count of cents and each measure
 - a reader that says the text aloud again, and has to get the very words that were dictated
 - a plain model of phrases and deletes, one of commands with generated tables, and one of terms with
   generated lists

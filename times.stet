@@ -144,9 +144,21 @@ fn second_of_pair(words: [Text], start: Size, first: Number, is_introduced: Bool
 
 // As in "two fifteen minute breaks" and "ten fifteen minutes". "Second" may be an ordinal.
 fn is_measure(word: Str) -> Bool {
-  word is "seconds" | "inch" | "inches" | "foot" | "feet"
-    or word.trim_suffix("s") is "minute" | "hour" | "day" | "week" | "month" | "year" | "mile"
-      | "meter" | "ounce" | "pound" | "gallon" | "page"
+  singular = word.trim_suffix("s")
+  word is "seconds" | "inch" | "inches" | "foot" | "feet" | "mg" | "mcg" | "kg" | "ml" | "cc"
+    or singular is "minute" | "hour" | "day" | "week" | "month" | "year" | "mile" | "yard" | "acre"
+      | "ounce" | "pound" | "ton" | "gallon" | "pint" | "quart" | "teaspoon" | "tablespoon"
+      | "degree" | "calorie" | "page"
+    or is_metric(singular)
+}
+
+fn is_metric(word: Str) -> Bool {
+  unit = word.strip_prefix("micro")
+    else word.strip_prefix("milli")
+    else word.strip_prefix("centi")
+    else word.strip_prefix("kilo")
+    else word
+  unit is "gram" | "liter" | "litre" | "meter" | "metre" | "volt" | "watt"
 }
 
 fn is_oclock(word: Str) -> Bool { word is "o'clock" | "o’clock" | "oclock" }

@@ -12,6 +12,12 @@ test "words with two readings get one, and a comma or the literal command gets t
   expect written("from fourteen comma thirty") == "From 14, 30"
 }
 
+test "only the listed measures part two numbers, and a comma does before any other word" {
+  word = each("unit", "kilo", "megawatt", "kiloton", "millikilogram")
+  expect written("take two twenty {word} doses") == "Take 2:20 {word} doses"
+  expect written("take two comma twenty {word} doses") == "Take 2, 20 {word} doses"
+}
+
 test "shortened prices, fractions and other ordinals aren't read" {
   expect written("five dollars fifty") == "$5 50"
   expect written("a hundred and two thirds") == "102 thirds"
