@@ -21,7 +21,7 @@
 10. A list's size makes little difference to the time that a word takes, even with 50,000 terms.
 11. A unit that joins a number across a long pause leaves it with the value that I said, and no word is
     lost or written twice. No other word after a long pause changes the text before it, but for a
-    delete command.
+    delete command, and the words of the unit's own phrase when its number follows "between".
 
 ## Other rules that a user would notice
 Phrases
@@ -110,12 +110,16 @@ A unit after a long pause
 - Nothing joins a time, a year, a decade, an ordinal, a number that has a unit or stays in words, or a
   number in spelling mode. A command on either side of the pause keeps the two apart.
 - Only the unit joins, and only that number changes. So "five", a pause and "dollars and ten cents" is
-  "$5 and 10 cents", and the words after the unit have no say in how a range before it is read.
+  "$5 and 10 cents".
+- If that's the number after "between", it's cut, left whole or kept in words as with no pause, so the
+  words after the unit in its own phrase have a say. Cents have theirs, and still don't join: "between
+  five | dollars and ten cents and then" is "between five dollars and 10 cents and then".
 - The unit belongs to its own phrase. If that's deleted, the number is as it was, and can take another.
 - A number that's committed takes no unit. When its phrase is due to be committed and the next begins
   with a unit, or so far is just "per", the number stays provisional and the rest is committed. So does
-  a decimal straight before it, and a term that has taken either. They're committed with the next
-  phrase, or once that turns out to begin with no unit. A delete treats their phrase as committed.
+  a decimal straight before it, the first half of a number that was cut after "between", and a term
+  that has taken any of those. They're committed with the next phrase, or once that turns out to begin
+  with no unit. A delete treats their phrase as committed.
 - No term takes the joined number or its unit. So "b twelve" is "B12" only until "dollars" follows, and
   then it's "b $12", as it is with no pause.
 

@@ -82,7 +82,9 @@ underscore and space. So "start spelling j oscar two at example dot com" is `jo2
 You can stop between a number and its unit. With "|" for a long pause, "two thousand | euros" is
 "€2,000", and deleting the second phrase makes it "2000" again. That goes for "dollar", "dollars",
 "euro", "euros", "percent" and "per cent", after a whole or decimal number or joined digits. It doesn't
-happen after a time or a year, across a command or a commit, or in spelling mode.
+happen after a time or a year, across a command or a commit, or in spelling mode. A number after
+"between" is read as with no pause, so "between two hundred and fifty | dollars and three hundred |
+dollars" is "between $250 and $300".
 
 A number with no beginning, such as "point five percent" or "hundred and fifty dollars", stays in
 words. If the word before the number isn't part of it, say "at that point comma five percent" or "at
@@ -160,6 +162,10 @@ Where there's another reading, a comma or the literal command usually gets it.
   other reading: "five period | dollar stores" is "5. Dollar stores", and "five | literal dollar
   stores" is "5 dollar stores".
 - **Only the unit joins.** So "five | dollars and ten cents" is "$5 and 10 cents".
+- **A long pause anywhere in a range but before a unit ends the range.** So "between | five hundred and
+  one thousand dollars" is "between $501,000", "between five | and ten million" is "between 5 and
+  10,000,000", and "between two hundred and fifty dollars | and three hundred dollars" is "between 200
+  and $50 and $300".
 - **The cut between two numbers at an "and" doesn't look for years, times or joined digits.** So "two
   thousand and nineteen eighty four" is "2019 84". "Two thousand literal and nineteen eighty four" is
   "2000 and 1984".
@@ -212,9 +218,7 @@ the start of another, as in "question scratch that", is only tested.
   as words, as in a range.
 - Which numbers take a unit, and that later digits stay apart from them, is only tested: code that
   never joined a unit would meet the claims.
-- It isn't proved that the amount is the one that you'd get with no pause, and after "between" it may
-  not be. "Between two hundred and fifty | dollars and three hundred dollars" is "Between 200 and $50
-  and $300".
+- That the amount is the one that you'd get with no pause is only tested.
 - A phrase that has ended never gets another word, even after a delete. That digits stay apart in
   the text after a delete is only tested.
 
@@ -260,7 +264,7 @@ The tests use:
 - examples, generated speech, and generated ranges, percentages, rows of digits and spelling
 - generated amounts with their beginnings cut off, and the same speech with and without hyphens
 - generated amounts and speech with and without a pause before the unit, and with deletes and early
-  commits
+  commits. After "between", they go on past the unit
 - every whole number up to 20,000, every time with minutes, year and decade, each ordinal ending, each
   count of cents and each measure
 - a reader that says the text aloud again, and has to get the very words that were dictated

@@ -39,11 +39,14 @@ pub fn rewrite(spoken: [Text]) -> List<Item> {
     figure = range?.second(words, at)
       else figure_at(words, at, comes_after(at, digits_end, range))
       else Figure { text: none, end: at + 1 }
-    if figure.text is not none or figure.end > at + 1 {
+
+    // After "between", even a "one" that stays a word is a number, so that a late unit can tell.
+    follows_between = ranges.follows_between(words, at)
+    if figure.text is not none or figure.end > at + 1 or (follows_between and figure.lacks_unit) {
       keep_words(edit found, parts, kept_from, at)
       kept_from = end_of_number(parts, words, figure)
       takes_unit = figure.lacks_unit and kept_from == figure.end and not is_year(words, at, figure)
-      found.push(number(parts, at, kept_from, figure, takes_unit))
+      found.push(number(parts, at, kept_from, figure, takes_unit, follows_between))
     }
 
     range = ranges.opened_by(words, at, figure) else range
@@ -71,16 +74,27 @@ fn is_year(words: [Text], at: Size, figure: Figure) -> Bool {
 }
 
 // The number whose parts run from `start` to `end`.
-fn number(parts: [Part], start: Size, end: Size, figure: Figure, takes_unit: Bool) -> Item {
+fn number(
+  parts: [Part],
+  start: Size,
+  end: Size,
+  figure: Figure,
+  takes_unit: Bool,
+  follows_between: Bool,
+) -> Item {
   spec words = parts.map(part => part.text.lower_ascii())
   proved require figure.is_said_by(words, start) and figure.end <= end <= parts.size
   proved require english.is_between_words(parts, end)
   claim english.stands_for(result, parts, words, start, end)
 
   said = as_spoken(parts, start, end)
-  text = figure.text else return :number(Number { said, written: said })
-  written = [text] + as_spoken(parts, figure.end - figure.kept_words, end)
-  :number(Number { said, written, takes_unit })
+  written = if figure.text is some(text) {
+    [text] + as_spoken(parts, figure.end - figure.kept_words, end)
+  } else {
+    said
+  }
+
+  :number(Number { said, written, takes_unit, follows_between })
 }
 
 // Adds the parts from `start` to `end` as plain words.

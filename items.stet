@@ -13,6 +13,8 @@ pub data Number {
   written: List<Text>,
   // Whether a unit after a long pause would join it.
   takes_unit: Bool = false,
+  // Whether it's the first after "between", where the words after a unit can change how it's read.
+  follows_between: Bool = false,
 }
 
 pub fn Item.said(self) -> List<Text> {

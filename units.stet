@@ -17,9 +17,17 @@ pub fn unit_size(first: Str, second: Str) -> Size {
 // Whether one more word could make this a unit.
 pub fn is_half_said(word: Str) -> Bool { word.lower_ascii() == "per" }
 
-// How many of the last items a unit could change. That's two if the last may turn out to be more
-// decimals, as in "six point eight seventy five percent".
+// How many of the last items a unit could change.
 pub fn open_count(items: [Item]) -> Size {
+  claim result <= min(items.size, 4)
+  claim every item in items[items.size - result..] { is_piece_of_number(item) }
+
+  max(last_number_count(items), between_count(items))
+}
+
+// How many items the last number has, if it takes a unit. That's two if the last may turn out to be
+// more decimals, as in "six point eight seventy five percent".
+fn last_number_count(items: [Item]) -> Size {
   claim result <= min(items.size, 2)
   claim every item in items[items.size - result..] {
     item is :number(_) or (item is :word(word) and word.equals_no_case_ascii("one"))
@@ -35,10 +43,36 @@ fn has_decimals(number: Number) -> Bool {
   number.takes_unit and number.written.any(text => text.has('.'))
 }
 
-// Returns the items with the unit as part of the last, which has to be one that takes a unit.
-pub fn join(items: [Item], unit: [Text]) -> List<Item> {
+// How many items the number after "between" has, if they end with it and it takes a unit. The most
+// is four: it may have been cut at an "and", and its second half may have two.
+fn between_count(items: [Item]) -> Size {
+  claim result <= min(items.size, 4)
+  claim every item in items[items.size - result..] { is_piece_of_number(item) }
+
+  last = items.last_items(4)
+  pieces = last[(last.find_last_where(follows_between) else return 0)..]
+  if last_number_count(items) == 0 or not pieces.all(is_piece_of_number) { return 0 }
+
+  // No unit makes one number of more words than "percent" does.
+  if figures.rewrite(said_with(pieces, ["percent"])).size == 1 { pieces.size } else { 0 }
+}
+
+pub fn follows_between(item: Item) -> Bool { item is :number(number) and number.follows_between }
+
+fn is_piece_of_number(item: Item) -> Bool {
+  item is :number(_) or (item is :word(word) and word.lower_ascii() is "one" | "and")
+}
+
+// Returns the items with the unit as part of the last, which has to be one that takes a unit. The
+// words that follow the unit aren't added. They only settle how a number after "between" is read.
+pub fn join(items: [Item], unit: [Text], following: [Text]) -> List<Item> {
   claim is_joined(result, items, unit)
   claim if not unit.is_empty() { not result.is_empty() }
+
+  start = items.size - between_count(items)
+  if start < items.size and uncut(said_with(items[start..], unit), following) is some(amount) {
+    return items[..start] + amount
+  }
 
   // Where a range leaves the scale in words, the unit stays a word too.
   if items.last() is some(:number(number)) and number.written.size > 1 {
@@ -46,8 +80,17 @@ pub fn join(items: [Item], unit: [Text]) -> List<Item> {
     return items[..items.size - 1] + [:number(longer)]
   }
 
-  kept = items.size - open_count(items)
+  kept = items.size - last_number_count(items)
   items[..kept] + figures.rewrite(said_with(items[kept..], unit))
+}
+
+// Reads a number and its unit as they'd be read after "between" with no pause, but takes in no
+// cents from the words that follow. Returns none if the number is cut in two.
+fn uncut(said: [Text], following: [Text]) -> List<Item>? {
+  some(:number(unpaused)) = figures.rewrite(["between"] + said + following).get(1) else return none
+  if unpaused.said.size < said.size { return none }
+  if unpaused.written == unpaused.said { return [:number(Number { said, written: said })] }
+  figures.rewrite(said)
 }
 
 fn said_with(items: [Item], unit: [Text]) -> List<Text> {

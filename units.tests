@@ -55,5 +55,5 @@ test "a unit joins nothing else" {
 test "the items are as they'd be with no pause" {
   speech = each("just one", "a two thousand", "six point eight seventy-five", "two to Six Hundred")
   unit = each("Dollars", "euro", "percent", "per cent")
-  expect join(items_of(speech), words_of(unit)) == items_of("{speech} {unit}")
+  expect join(items_of(speech), words_of(unit), []) == items_of("{speech} {unit}")
 }

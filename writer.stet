@@ -74,7 +74,7 @@ pub fn Writer.write_phrase(edit self, phrase: [Token]) -> Text {
   claim carries_on(old self, result, self) by { phrase_continues(old self, phrase) }
 
   size = @unit_size(phrase)
-  ending = @end_phrase(phrase[..size])
+  ending = @end_phrase(phrase[..size], phrase[size..@heeded_size(phrase)])
   rest = @write_tokens(phrase[size..])
   if ending.is_empty() { rest } else { ending + rest }
 }
@@ -84,6 +84,16 @@ fn Writer.unit_size(self, phrase: [Token]) -> Size {
   claim result == @unit_tokens(phrase)
 
   if @held.is_empty() { 0 } else { units.unit_size(word_at(phrase, 0), word_at(phrase, 1)) }
+}
+
+// How many of the phrase's first tokens have a say in how that number is written. After "between",
+// the plain words that follow its unit do too.
+fn Writer.heeded_size(self, phrase: [Token]) -> Size {
+  claim result == @heeded_tokens(phrase)
+
+  size = @unit_size(phrase)
+  if size == 0 or not @held.any(units.follows_between) { return size }
+  phrase.find_where(token => token is not :word(_)) else phrase.size
 }
 
 // Whether the phrase begins with a unit for the number that's held, or still could.
@@ -102,15 +112,16 @@ fn word_at(phrase: [Token], at: Size) -> Str {
   if at < phrase.size and phrase[at] is :word(word) { word } else { "" }
 }
 
-// Writes what's held, along with any unit. Its digits count as being before the pause.
-pub fn Writer.end_phrase(edit self, unit: [Token]) -> Text {
-  spec written = (old self).ended(unit)
+// Writes what's held, along with any unit, and leaves the words that follow that. Its digits count
+// as being before the pause.
+pub fn Writer.end_phrase(edit self, unit: [Token], following: [Token] = []) -> Text {
+  spec written = (old self).ended(unit, following)
   claim result == written.text and identical(self, written.writer)
   claim @is_between_phrases()
   claim carries_on(old self, result, self)
 
   words = words_in(unit)
-  text = if words.is_empty() { @write_held() } else { @write_with_unit(words) }
+  text = if words.is_empty() { @write_held() } else { @write_with_unit(words, words_in(following)) }
   if @ending == :digit { @ending = :digit_before_pause }
   text
 }
@@ -124,12 +135,13 @@ fn Writer.write_held(edit self) -> Text {
 }
 
 // The last item reaches across the pause, so no term takes it.
-fn Writer.write_with_unit(edit self, unit: [Text]) -> Text {
+fn Writer.write_with_unit(edit self, unit: [Text], following: [Text]) -> Text {
   proved require not unit.is_empty()
-  claim shows_joined(result, units.join(old @held, unit), old @terms.value) and @held.is_empty()
+  claim shows_joined(result, units.join(old @held, unit, following), old @terms.value)
+    and @held.is_empty()
   claim carries_on(old self, result, self)
 
-  joined = units.join(@held, unit)
+  joined = units.join(@held, unit, following)
   last = joined[joined.size - 1]
   text = @write_items(joined[..joined.size - 1], open: 0)
   figure = @write_item(last)

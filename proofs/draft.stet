@@ -135,8 +135,8 @@ proof fn token_added(before: Draft, token: Token, committed: [u8], after: Draft)
 
 proof fn released(before: Draft, committed: [u8], after: Draft) {
   require before.is_open, after.is_open, after.phrases == before.phrases, before.phrases.size > 0
-  require committed == before.writer.ended([]).text
-  require identical(after.writer, before.writer.ended([]).writer)
+  require committed == before.writer.ended([], []).text
+  require identical(after.writer, before.writer.ended([], []).writer)
   require before.writer.unit_tokens(before.phrases[0]) == 0
   require if before.phrases.size == 1 { not before.progress().awaits_unit }
   claim after.is_rest_of(before, committed)
@@ -192,7 +192,7 @@ proof fn all_committed(before: Draft, after: Draft) {
     before.writer,
     written.text,
     written.writer,
-    written.writer.ended([]).text,
+    written.writer.ended([], []).text,
     all.writer,
   )
 
@@ -252,7 +252,7 @@ pub proof fn ends_at_pause(committed: [u8], draft: Draft) {
     draft.writer,
     written.text,
     written.writer,
-    written.writer.ended([]).text,
+    written.writer.ended([], []).text,
     unjoined.writer,
   )
 }

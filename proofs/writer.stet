@@ -24,7 +24,7 @@ pub spec fn Writer.begun(self, tokens: [Token]) -> Written {
   opaque
 
   size = @unit_tokens(tokens)
-  ended = @ended(tokens[..size])
+  ended = @ended_before(tokens)
   ended.then(ended.writer.tokens(tokens[size..]))
 }
 
@@ -34,6 +34,26 @@ pub spec fn Writer.unit_tokens(self, tokens: [Token]) -> Int {
   if @held.is_empty() { 0 } else { english.late_unit(as_words(tokens)) }
 }
 
+// How many of the first tokens have a say in how the number that's held is written.
+pub spec fn Writer.heeded_tokens(self, tokens: [Token]) -> Int {
+  claim @unit_tokens(tokens) <= result <= tokens.size
+
+  if @unit_tokens(tokens) > 0 and @holds_number_after_between() {
+    tokens.find_where(token => token is not :word(_)) else tokens.size
+  } else {
+    @unit_tokens(tokens)
+  }
+}
+
+spec fn Writer.holds_number_after_between(self) -> Bool {
+  any item in @held { item is :number(number) and number.follows_between }
+}
+
+spec fn Writer.ended_before(self, tokens: [Token]) -> Written {
+  size = @unit_tokens(tokens)
+  @ended(tokens[..size], tokens[size..@heeded_tokens(tokens)])
+}
+
 // A command or a literal word is no word of a unit, so it stands as an empty one.
 pub spec fn as_word(token: Token) -> [u8] {
   if token is :word(word) { word } else { "" }
@@ -41,19 +61,19 @@ pub spec fn as_word(token: Token) -> [u8] {
 
 pub spec fn as_words(tokens: [Token]) -> [[u8]] { tokens.map(token => as_word(token)) }
 
-pub spec fn Writer.ended(self, unit: [Token]) -> Written {
+pub spec fn Writer.ended(self, unit: [Token], following: [Token]) -> Written {
   opaque
 
   claim result.writer.is_between_phrases() and result.run.is_empty()
   claim carries_on(self, result.text, result.writer)
 
-  all = if plain_words(unit).is_empty() { @released() } else { @with_unit(unit) }
+  all = if plain_words(unit).is_empty() { @released() } else { @with_unit(unit, following) }
   ending: Ending = if all.writer.ending == :digit { :digit_before_pause } else { all.writer.ending }
   Written { text: all.text, writer: Writer { ..all.writer, ending } }
 }
 
 // The same, once it's known that no unit follows.
-pub spec fn Written.finished(self) -> Written { @then(@writer.ended([])) }
+pub spec fn Written.finished(self) -> Written { @then(@writer.ended([], [])) }
 
 // Tokens that follow the end of a phrase. Their last run waits, since more may join it.
 pub spec fn Writer.tokens(self, tokens: [Token]) -> Written {
@@ -102,12 +122,13 @@ spec fn Writer.released(self) -> Written {
   Written { text: [], writer: Writer { ..self, held: [] } }
 }
 
-spec fn Writer.with_unit(self, unit: [Token]) -> Written {
+spec fn Writer.with_unit(self, unit: [Token], following: [Token]) -> Written {
   claim carries_on(self, result.text, result.writer) and result.writer.held.is_empty()
 
   if not plain_words(unit).is_empty()
       and unit.size <= Size.max_items()
-      and @preview_unit(unit) returns (text, writer) {
+      and following.size <= Size.max_items()
+      and @preview_unit(unit, following) returns (text, writer) {
     return Written { text, writer }
   }
 
@@ -131,11 +152,11 @@ fn Writer.preview_held(self) -> (Text, Writer) {
   (text, writer)
 }
 
-fn Writer.preview_unit(self, unit: [Token]) -> (Text, Writer) {
+fn Writer.preview_unit(self, unit: [Token], following: [Token]) -> (Text, Writer) {
   proved require not plain_words(unit).is_empty()
 
   var writer = copy self
-  text = writer.write_with_unit(words_in(unit))
+  text = writer.write_with_unit(words_in(unit), words_in(following))
   (text, writer)
 }
 
@@ -365,7 +386,7 @@ pub proof fn begun_carries_on(writer: Writer, tokens: [Token]) {
   claim carries_on(writer, writer.begun(tokens).text, writer.begun(tokens).writer)
 
   size = writer.unit_tokens(tokens)
-  ended = writer.ended(tokens[..size])
+  ended = writer.ended_before(tokens)
   rest = ended.writer.tokens(tokens[size..])
   tokens_carry_on(ended.writer, tokens[size..])
   carries_on_again(writer, ended.text, ended.writer, rest.text, rest.writer)
@@ -377,7 +398,7 @@ pub proof fn begun_continues(writer: Writer, tokens: [Token]) {
   claim writer.begun(tokens).continues(writer.begun(tokens[..tokens.size - 1]))
 
   size = writer.unit_tokens(tokens)
-  ended = writer.ended(tokens[..size])
+  ended = writer.ended_before(tokens)
   rest = tokens[size..]
   token_continues(ended.writer, rest)
   continues_after(ended.text, ended.writer.tokens(rest[..rest.size - 1]), ended.writer.tokens(rest))
@@ -406,7 +427,7 @@ pub proof fn phrases_carry_on(writer: Writer, phrases: [List<Token>]) {
 pub proof fn ending_early(writer: Writer, tokens: [Token]) {
   require writer.unit_tokens(tokens) == 0
 
-  spec ended = writer.ended([])
+  spec ended = writer.ended([], [])
   claim identical(writer.begun(tokens), ended.then(ended.writer.begun(tokens)))
   claim identical(writer.phrase(tokens), ended.then(ended.writer.phrase(tokens)))
 }
@@ -414,7 +435,7 @@ pub proof fn ending_early(writer: Writer, tokens: [Token]) {
 pub proof fn ending_early_before_all(writer: Writer, phrases: [List<Token>]) {
   require phrases.size > 0, writer.unit_tokens(phrases[0]) == 0
 
-  spec ended = writer.ended([])
+  spec ended = writer.ended([], [])
   claim writer.phrases(phrases).text == ended.text + ended.writer.phrases(phrases).text
   claim identical(writer.phrases(phrases).writer, ended.writer.phrases(phrases).writer)
 
@@ -446,7 +467,7 @@ pub proof fn literal_adds_word(writer: Writer, tokens: [Token], word: Str) {
   earlier = tokens[..tokens.size - 1]
   size = writer.unit_tokens(tokens)
   prove writer.unit_tokens(earlier) == size
-  ended = writer.ended(tokens[..size])
+  ended = writer.ended_before(tokens)
   rest = tokens[size..]
   flushed = ended.writer.tokens(rest[..rest.size - 1]).flushed()
   prove before == ended.text + flushed.text
@@ -455,8 +476,8 @@ pub proof fn literal_adds_word(writer: Writer, tokens: [Token], word: Str) {
 }
 
 pub proof fn empty_phrase_is_blank(writer: Writer) {
-  claim writer.phrase([]).finished().text == writer.ended([]).text
-  claim identical(writer.begun([]), writer.ended([]))
+  claim writer.phrase([]).finished().text == writer.ended([], []).text
+  claim identical(writer.begun([]), writer.ended([], []))
 }
 
 pub proof fn adds_word_after(earlier: [u8], before: [u8], after: [u8], word: Str) {

@@ -103,6 +103,8 @@ const pieces: List<Text> = [
   "tree",
   "no space",
   "literal",
+  "between two hundred and",
+  "and",
 ]
 
 const terms: List<Term> = [
@@ -110,6 +112,7 @@ const terms: List<Term> = [
   Term { spoken: "dollars tree", written: "DT" },
   Term { spoken: "five five", written: "55" },
   Term { spoken: "no space one", written: "#1" },
+  Term { spoken: "tree between two hundred", written: "T200" },
 ]
 
 type Pieces = List<u8> where it.size <= 32

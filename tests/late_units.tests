@@ -21,7 +21,7 @@ test "a range takes the unit as it does with no pause" {
   expect written("between five and ten | percent") == "Between 5 and 10%"
   expect written("about five to ten thousand | dollars") == "About 5 to 10 thousand dollars"
   expect written("between two hundred and fifty | dollars and then")
-    == "Between 200 and $50 and then"
+    == "Between two hundred and fifty dollars and then"
 }
 
 test "only the number that takes the unit changes" {

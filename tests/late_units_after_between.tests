@@ -111,3 +111,14 @@ test "cents have their say in the cut, and are then written on their own" {
       .replace(".50", apart)
       .replace(" {cents}", apart)
 }
+
+test "the whole number waits for its unit, and no more than that does" {
+  for (speech, committed) in [
+    ("pay between two hundred and fifty | dollars", "Pay between"),
+    ("pay between about five | dollars", "Pay between about"),
+    ("pay between five and ten | dollars", "Pay between 5 and"),
+    ("pay between two hundred and fifty | people", "Pay between 200 and 50"),
+  ] {
+    expect after(speech, Settings { provisional_phrases: 1 }).committed == committed
+  }
+}

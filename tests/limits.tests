@@ -37,6 +37,13 @@ test "a unit after a long pause joins even if it starts a new thought" {
   expect written("see chapter five | literal dollar stores") == "See chapter 5 dollar stores"
 }
 
+test "a pause anywhere in a range but before a unit ends the range" {
+  expect written("between | five hundred and one thousand dollars") == "Between $501,000"
+  expect written("between five | and ten million") == "Between 5 and 10,000,000"
+  expect written("between two hundred and fifty dollars | and three hundred dollars")
+    == "Between 200 and $50 and $300"
+}
+
 test "the cut at and doesn't look for years, times or joined digits" {
   expect written("two thousand and nineteen eighty four") == "2019 84"
   expect written("two thousand literal and nineteen eighty four") == "2000 and 1984"
