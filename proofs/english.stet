@@ -307,11 +307,16 @@ pub spec fn says_decade(said: [Text], text: [u8]) -> Bool {
 
 pub spec fn is_multiplier(word: Str) -> Bool { word == "hundred" or scale(word) is not none }
 
+// Whether the word at `at` only says what kind of cents follow, as in "euro cents".
+pub spec fn names_cents(words: [Text], at: Int) -> Bool {
+  0 <= at < words.size - 1 and words[at] is "dollar" | "euro" and words[at + 1] is "cent" | "cents"
+}
+
 // Whether the words from `at` to `end` may be written as this figure.
 pub spec fn says_figure(words: [Text], at: Int, end: Int, text: [u8]) -> Bool {
   opaque
 
-  if not 0 <= at < end <= words.size { return false }
+  if not 0 <= at < end <= words.size or names_cents(words, end - 1) { return false }
   said = words[at..end]
   if says_amount(said, text) or says_ordinal(said, text) { return true }
   if says_time(said, text) or says_year(said, text) or says_decade(said, text) { return true }

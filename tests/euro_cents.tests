@@ -1,5 +1,6 @@
 // "Euro" or "dollar" straight before "cent" or "cents", which says what kind of cents they are.
-import ./speaking { written_with_terms }
+import dictation { Settings }
+import ./speaking { after, written, written_with_terms }
 
 test "euro cents and dollar cents get no sign" {
   (speech, expected) = each(
@@ -18,4 +19,47 @@ test "euro cents and dollar cents get no sign" {
 test "euro before another word still gets its sign, and plain cents still join" {
   expect written_with_terms("a fifty euro note and two euros and fifty cents")
     == "A €50 note and €2.50"
+}
+
+// Number words, and the words that change how they're read. Plain cents would join an amount, so
+// there's no currency.
+const vocabulary: List<Text> = [
+  "zero",
+  "one",
+  "five",
+  "twelve",
+  "nineteen",
+  "forty",
+  "forty-five",
+  "hundred",
+  "thousand",
+  "a",
+  "and",
+  "point",
+  "oh",
+  "half",
+  "between",
+  "to",
+  "at",
+  "first",
+  "percent",
+  "two hundred and five",
+]
+
+type Choices = List<u8> where it.size <= 8
+
+fn speech_of(choices: Choices) -> Text {
+  choices.map(choice => vocabulary[Int(choice) % vocabulary.size]).join(" ")
+}
+
+test "any number is written as it is before plain cents, with or without a pause" (
+  start: Choices,
+  rest: Choices,
+) {
+  before = "say {speech_of(start)}{each("", " |")}"
+  currency = each("euro", "dollar", "Euro")
+  cents = each("cent", "cents")
+  settings = Settings { provisional_phrases: each(1, 3) }
+  expect after("{before} {currency} {cents} {speech_of(rest)}", settings).text()
+    == written("{before} {cents} {speech_of(rest)}").replace(" {cents}", " {currency} {cents}")
 }
