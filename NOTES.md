@@ -61,6 +61,9 @@ Numbers
   side, they're cut there: "one thousand five hundred and two thousand" is "1500 and 2000".
 - Numbers get commas from 10,000, and money from 1,000. Dollars and euros get a sign, and pounds
   don't. "Minus" and "negative" stay words.
+- "Euro" or "dollar" straight before "cent" or "cents" gives no sign. Both stay words as they came, and
+  the number is written as before plain "cents", but never joins an amount before it: "€2 and 50 euro
+  cents". A long pause or a command between the two words leaves the sign.
 - After "between", an "and" inside a number separates two numbers, unless another "and" follows the
   number. It's the last "and" where the range rises, or else the last of all: "between five hundred
   and one thousand and fifty" is "between 500 and 1050".
@@ -109,6 +112,7 @@ A unit after a long pause
   with no pause. A "one" that was a word counts, and so do the last decimals of a percentage.
 - Nothing joins a time, a year, a decade, an ordinal, a number that has a unit or stays in words, or a
   number in spelling mode. A command on either side of the pause keeps the two apart.
+- "Euro cents" and "dollar cents" join nothing. The tail shows the sign until the second word arrives.
 - Only the unit joins, and only that number changes. So "five", a pause and "dollars and ten cents" is
   "$5 and 10 cents".
 - If that's the number after "between", it's cut, left whole or kept in words as with no pause, so the

@@ -66,6 +66,7 @@ underscore and space. So "start spelling j oscar two at example dot com" is `jo2
 | two million three hundred thousand and twelve | 2,300,012 |
 | three point one four | 3.14 |
 | nine dollars and five cents | $9.05 |
+| fifty euro cents | 50 euro cents |
 | one point five billion euros | €1.5 billion |
 | ninety nine percent | 99% |
 | twenty first | 21st |
@@ -161,7 +162,8 @@ Where there's another reading, a comma or the literal command usually gets it.
   chapter five | dollar stores" is "See chapter $5 stores". A mark or the literal command gets the
   other reading: "five period | dollar stores" is "5. Dollar stores", and "five | literal dollar
   stores" is "5 dollar stores".
-- **Only the unit joins.** So "five | dollars and ten cents" is "$5 and 10 cents".
+- **Only the unit joins.** So "five | dollars and ten cents" is "$5 and 10 cents". "Euro cents" and
+  "dollar cents" join nothing.
 - **A long pause anywhere in a range but before a unit ends the range.** So "between | five hundred and
   one thousand dollars" is "between $501,000", "between five | and ten million" is "between 5 and
   10,000,000", and "between two hundred and fifty dollars | and three hundred dollars" is "between 200

@@ -33,11 +33,7 @@ type Whole = counted(Int) | joined(Text)
 
 pub fn amount(words: [Text], at: Size) -> Figure? {
   claim if result is some(found) { at < found.end <= words.size }
-  claim if result is some(found) { found.kept_words == 0 }
-  claim if result is some(found) and found.text is some(text) {
-    english.says_amount(words[at..found.end], text)
-      or english.says_ordinal(words[at..found.end], text)
-  }
+  claim if result is some(found) { found.is_said_by(words, at) }
 
   number = try cardinals.whole(words, at)
   if ordinal(words, at, number) is some(figure) { return figure }
@@ -48,10 +44,7 @@ pub fn amount(words: [Text], at: Size) -> Figure? {
 // Reads digits that are said one by one, such as a phone number, or the "oh" of "oh point five".
 pub fn digit_string(words: [Text], at: Size) -> Figure? {
   claim if result is some(found) { at < found.end <= words.size }
-  claim if result is some(found) { found.kept_words == 0 }
-  claim if result is some(found) and found.text is some(text) {
-    english.says_amount(words[at..found.end], text)
-  }
+  claim if result is some(found) { found.text is not none and found.is_said_by(words, at) }
 
   if word_at(words, at) == "oh" and cardinals.decimals(words, at + 1) is not none {
     return with_decimals_and_unit(words, at, at + 1, :joined("0"))
@@ -64,14 +57,17 @@ pub fn digit_string(words: [Text], at: Size) -> Figure? {
 // Finishes a number whose whole part runs from `start` to `at`.
 fn with_decimals_and_unit(words: [Text], start: Size, at: Size, whole: Whole) -> Figure {
   proved require start < at <= words.size and whole.is_said_by(words[start..at])
-  claim at <= result.end <= words.size and result.kept_words == 0
-  claim result.text is some(text) and english.says_amount(words[start..result.end], text)
+  spec figure_end = result.end - result.kept_words
+  claim at <= figure_end and result.end <= words.size
+  claim result.text is some(text) and english.says_amount(words[start..figure_end], text)
+  claim not english.names_cents(words, figure_end - 1)
 
   after_point = cardinals.decimals(words, at)
   fraction = after_point.map(decimals_text) else ""
   end = after_point?.end else at
   prove english.fraction(words[at..end]) == fraction and fraction.is_empty() == (end == at)
-  if currency_sign(word_at(words, end)) is some(sign) {
+  is_named_cents = names_cents(word_at(words, end), word_at(words, end + 1))
+  if not is_named_cents and currency_sign(word_at(words, end)) is some(sign) {
     (minor, money_end) = if fraction.is_empty() {
       cents(words, end + 1)
     } else {
@@ -87,6 +83,7 @@ fn with_decimals_and_unit(words: [Text], start: Size, at: Size, whole: Whole) ->
   shown = whole.written(is_money: false)
   prove english.says_whole(words[start..at], shown)
   digits = shown + fraction
+  if is_named_cents { return Figure { text: digits, end: end + 2, kept_words: 2 } }
   match (word_at(words, end), word_at(words, end + 1)) {
     ("percent", _) => Figure { text: "{digits}%", end: end + 1 }
     ("per", "cent") => Figure { text: "{digits}%", end: end + 2 }
@@ -127,12 +124,18 @@ table currency_sign(word: Str) -> Str? {
   else                  => none
 }
 
+// In "euro cents", the first word only says what kind of cents they are.
+pub fn names_cents(word: Str, next: Str) -> Bool {
+  word is "dollar" | "euro" and next is "cent" | "cents"
+}
+
 // Returns the position after the unit that's at `at`, or `at` if there's none.
 pub fn skip_unit(words: [Text], at: Size) -> Size {
   claim if at <= words.size { at <= result <= words.size }
 
   word = word_at(words, at)
-  if word == "per" and word_at(words, at + 1) == "cent" { return at + 2 }
+  next = word_at(words, at + 1)
+  if (word == "per" and next == "cent") or names_cents(word, next) { return at + 2 }
   if currency_sign(word) is not none or word is "percent" | "cent" | "cents" { at + 1 } else { at }
 }
 

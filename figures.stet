@@ -63,7 +63,8 @@ fn end_of_number(parts: [Part], words: [Text], figure: Figure) -> Size {
   proved require figure.end <= parts.size == words.size
   claim figure.end <= result <= parts.size and english.is_between_words(parts, result)
 
-  var end = if figure.kept_words > 0 { amounts.skip_unit(words, figure.end) } else { figure.end }
+  leaves_unit = figure.kept_words > 0 and figure.lacks_unit
+  var end = if leaves_unit { amounts.skip_unit(words, figure.end) } else { figure.end }
   while end < parts.size and parts[end].follows_hyphen { end += 1 }
   end
 }
@@ -184,7 +185,7 @@ fn starts_number(words: [Text], at: Size) -> Bool {
 // would do the same to digits, as in "nineteen oh five oh two".
 fn first_reading(words: [Text], at: Size, after: After) -> Figure? {
   claim if result is some(found) { at < found.end <= words.size }
-  claim if result is some(found) { found.kept_words == 0 and found.is_said_by(words, at) }
+  claim if result is some(found) { found.is_said_by(words, at) }
 
   times.time(words, at, after)
     else amounts.digit_string(words, at)

@@ -10,11 +10,12 @@ fn grouped(speech: Str) -> Text {
 
 test "a figure keeps the words that were said for it" {
   expect grouped("a Twenty-Five dollars fee") == "a [Twenty-Five dollars=$25] fee"
+  expect grouped("ten Euro Cents percent") == "[ten Euro Cents=10 Euro Cents] percent"
   expect grouped("five thirty p m or six") == "[five thirty p m=5:30 PM] or [six=6]"
 }
 
 test "the scale and the unit that a range leaves as words are part of its second number" {
-  unit = each("dollars", "euro", "cents", "percent", "per cent")
+  unit = each("dollars", "euro", "cents", "percent", "per cent", "euro cents")
   expect grouped("five to ten thousand {unit} each")
     == "[five=5] to [ten thousand {unit}=10 thousand {unit}] each"
   expect grouped("five to ten thousand per day") == "[five=5] to [ten thousand=10 thousand] per day"

@@ -1,13 +1,15 @@
 // Gives a number the unit that's said after a long pause.
+import ./amounts
 import ./figures
 import ./items { Item, Number, said_for }
 import ./proofs/english
 
 // How many of a phrase's first two words are a unit that can join the phrase before.
 pub fn unit_size(first: Str, second: Str) -> Size {
-  claim result == english.late_unit([first, second])
+  claim result == english.joining_unit([first, second])
 
   match (first.lower_ascii(), second.lower_ascii()) {
+    (word, next) if amounts.names_cents(word, next) => 0
     ("dollar" | "dollars" | "euro" | "euros" | "percent", _) => 1
     ("per", "cent") => 2
     else => 0

@@ -3,7 +3,9 @@ fn words_of(speech: Str) -> List<Text> { speech.words().map(word => copy word) }
 fn items_of(speech: Str) -> List<Item> { figures.rewrite(words_of(speech)) }
 
 test "only dollars, euros and percent join, in any case" {
-  expect unit_size(each("dollar", "dollars", "euro", "Euros", "PERCENT"), each("", "cent")) == 1
+  expect unit_size(each("dollar", "dollars", "euro", "Euros", "PERCENT"), each("", "per")) == 1
+  expect unit_size(each("dollars", "Euros", "PERCENT"), "cent") == 1
+  expect unit_size(each("dollar", "Euro"), each("cent", "CENTS")) == 0
   expect unit_size("Per", "Cent") == 2
   expect unit_size(each("", "per", "cent", "cents", "pounds", "pm", "million", "dollar's"), "") == 0
 }

@@ -180,6 +180,17 @@ pub spec fn late_unit(words: [[u8]]) -> Int {
   if first == "per" and words.size > 1 and words[1].lower_ascii() == "cent" { 2 } else { 0 }
 }
 
+// The same, but for "euro cents" and the like, which join nothing.
+pub spec fn joining_unit(words: [[u8]]) -> Int {
+  if words.size < 2 or not may_name_cents(words[0]) { return late_unit(words) }
+  second = words[1].lower_ascii()
+  if second == "cent" or second == "cents" { 0 } else { 1 }
+}
+
+pub spec fn may_name_cents(word: [u8]) -> Bool {
+  word.lower_ascii() == "dollar" or word.lower_ascii() == "euro"
+}
+
 // Whether these words are no such unit yet, but could still begin one.
 pub spec fn may_become_unit(words: [[u8]]) -> Bool {
   words.is_empty() or (words.size == 1 and words[0].lower_ascii() == "per")

@@ -31,7 +31,7 @@ pub spec fn Writer.begun(self, tokens: [Token]) -> Written {
 pub spec fn Writer.unit_tokens(self, tokens: [Token]) -> Int {
   claim 0 <= result <= min(tokens.size, 2)
 
-  if @held.is_empty() { 0 } else { english.late_unit(as_words(tokens)) }
+  if @held.is_empty() { 0 } else { english.joining_unit(as_words(tokens)) }
 }
 
 // How many of the first tokens have a say in how the number that's held is written.

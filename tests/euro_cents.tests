@@ -1,6 +1,6 @@
 // "Euro" or "dollar" straight before "cent" or "cents", which says what kind of cents they are.
 import dictation { Settings }
-import ./speaking { after, written, written_with_terms }
+import ./speaking { after, say, written, written_with_terms }
 
 test "euro cents and dollar cents get no sign" {
   (speech, expected) = each(
@@ -19,6 +19,23 @@ test "euro cents and dollar cents get no sign" {
 test "euro before another word still gets its sign, and plain cents still join" {
   expect written_with_terms("a fifty euro note and two euros and fifty cents")
     == "A €50 note and €2.50"
+}
+
+test "euro cents never join an amount before them" {
+  expect written("two dollars fifty dollar cents") == "$2 50 dollar cents"
+  expect written("two | euros and one euro cent") == "€2 and 1 euro cent"
+}
+
+test "the two words have to be side by side in one phrase" {
+  expect written(each("fifty euro | cents", "fifty | euro | cents", "fifty euro literal cents"))
+    == "€50 cents"
+}
+
+test "a late euro shows as a sign until cents arrives, and the number is then committed" {
+  var session = after("pay two thousand | euro", Settings { provisional_phrases: 1 })
+  expect (session.committed, session.provisional()) == ("Pay", " €2,000")
+  say(edit session, "cents")
+  expect (session.committed, session.provisional()) == ("Pay 2000", " euro cents")
 }
 
 // Number words, and the words that change how they're read. Plain cents would join an amount, so
