@@ -1,5 +1,5 @@
 // Numbers whose last word has 's or ’s.
-import ./speaking { written_with_terms }
+import ./speaking { spoken, written, written_with_terms }
 
 test "a number with 's has the value that was said" {
   (speech, expected) = each(
@@ -20,4 +20,73 @@ test "a number of one word, a literal word and a term are as they were" {
   )
 
   expect written_with_terms(speech) == expected
+}
+
+// Each kind of number, with each kind of last word.
+const numbers: List<Text> = [
+  "twenty six",
+  "Twenty-Six",
+  "a hundred",
+  "two hundred and five",
+  "three million",
+  "nineteen oh five",
+  "nineteen eighties",
+  "at five thirty",
+  "five five oh",
+  "one two zero",
+  "three point one four",
+  "one point five million",
+  "twenty first",
+  "forty-third",
+  "five to ten thousand",
+  "between five hundred and one thousand",
+  "thirty second",
+  "point five",
+  "half a million",
+  "a million and a half",
+  "a million and three quarters",
+]
+
+// Words that could change a number before them.
+const sequels: List<Text> = [
+  "", "one", "five", "oh five", "hundred", "million", "point five", "first", "and then",
+  "and a half", "to two thousand", "dollars", "percent", "cents", "pm", "minutes", "| dollars",
+  "twenty one's",
+]
+
+fn expect_closed(number: Str, ending: Str, rest: Str) {
+  later = written("say {rest}").trim_prefix("Say")
+  expect written("say {number}{ending} {rest}") == "{written("say {number}")}{ending}{later}"
+}
+
+test "each kind of number is read as it is with no ending, and later words have no say" {
+  expect_closed(each(numbers), each("'s", "’s"), each(sequels))
+}
+
+type Group = Int where 0 <= it <= 999
+
+test "any number of several words keeps its value with 's" (groups: [Group; 3], says_and: Bool) {
+  value = ((groups[0] * 1_000 + groups[1]) * 1_000 + groups[2]) / each(1, 1_000, 1_000_000)
+  number = spoken(value, says_and)
+  if number.has(' ') {
+    expect written("say {number}'s").replace(",", "") == "Say {value}'s"
+    expect_closed(number, "’s", each(sequels))
+  } else {
+    expect written("say {number}'s") == "Say {number}'s"
+  }
+}
+
+test "every year from 1301 to 2099 is one figure with 's" {
+  for year in 1301..2100 {
+    last = year % 100
+    rest = if last == 0 {
+      "hundred"
+    } else if last < 10 {
+      "oh {spoken(last)}"
+    } else {
+      spoken(last)
+    }
+
+    expect written("in {spoken(year / 100)} {rest}'s budget") == "In {year}'s budget"
+  }
 }
