@@ -102,6 +102,13 @@ Numbers
 - A word that's just a word for tens, "-", and "one" to "nine" or "first" to "ninth", in any case, is
   read as those two words would be. Where they'd stay words, or after the literal command, it's
   written as it came, hyphen and all.
+- The last number word of a number of several words may have 's or ’s, and so may a word such as
+  "twenty-six". The number is read as it would be without the ending, which follows its figure in lower
+  case. A word that stays a word keeps it as it came. Later words have no say in that number, no unit
+  joins it, and it has no say in later numbers.
+- Any other word with 's is a plain word, and the words before it are read that way. That goes for a
+  word that would be a number by itself, as in "1984 one's options", and for a unit, am, pm or o'clock,
+  as in "one dollar's worth".
 - Straight after "point", a hyphenated ordinal is written as it came, and the number before "point"
   has no decimals: "item 2 point forty-fifth floor". A long pause or a command between the two, or
   the literal command before "point", gets "45th".
@@ -132,7 +139,7 @@ Spelling
   covers letters and whole words until "no caps" or the end of spelling.
 - Numbers are grouped as they are outside spelling mode, so "eight hundred five five five" is
   "800555". But "oh" is the letter, and doesn't count as a digit.
-- "Twenty-five" is a number here too, but "twenty-first" is a word.
+- "Twenty-five" is a number here too, but "twenty-first" is a word, and so is any word with 's.
 - Each "space" writes one space, wherever it's said.
 - A spelled symbol joins the words outside spelling mode too, as in "call+1555", unless "space" is
   spelled.

@@ -73,6 +73,7 @@ underscore and space. So "start spelling j oscar two at example dot com" is `jo2
 | twenty-five thousand | 25,000 |
 | seven fifteen pm | 7:15 PM |
 | nineteen eighty four | 1984 |
+| twenty twenty six's | 2026's |
 | nineteen eighties | 1980s |
 | five five five one two one two | 5551212 |
 | one oh one point five | 101.5 |
@@ -144,6 +145,8 @@ Where there's another reading, a comma or the literal command usually gets it.
   left" has a decimal, and "from fourteen thirty" has a year. "Ten comma fifteen people" is "10, 15
   people", and "at one literal point five people left" is "at one point 5 people left". A 24-hour
   time needs "at".
+- **A number word with 's ends the number before it, if it can.** So "at twenty one's habits are set" is
+  "at 21's habits are set". "At twenty literal one's habits" is "at 20 one's habits".
 - **Only some measures keep two numbers from being a time or a year.** "Fourteen twenty milligram
   tablets" is "14 20 milligram tablets", but "two twenty unit doses" is "2:20 unit doses". Before any
   word that isn't listed here, a comma parts the two: "two comma twenty unit doses" is "2, 20 unit

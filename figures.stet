@@ -7,7 +7,8 @@ import ./proofs/english
 import ./ranges { Range }
 import ./times { After }
 
-// Returns the words, with one item in place of each number. They have to come from one phrase.
+// Returns the words, with one item in place of each number. They have to come from one phrase. A
+// word with 's is a plain word here, and possessives.stet reads those.
 pub fn rewrite(spoken: [Text]) -> List<Item> {
   claim if spoken.is_empty() { result.is_empty() }
 
@@ -56,6 +57,12 @@ pub fn rewrite(spoken: [Text]) -> List<Item> {
 
   keep_words(edit found, parts, kept_from, parts.size)
   found
+}
+
+pub spec fn are_read_from(found: [Item], spoken: [Text]) -> Bool {
+  if spoken.size > Size.max_items() { return false }
+  if rewrite(spoken) returns read { return found == read }
+  false
 }
 
 // A number ends with a whole word. A range leaves its unit as a word, but that's still part of it.

@@ -93,6 +93,8 @@ pub fn decade(words: [Text], at: Size) -> Figure? {
   Figure { text: "{century.value}{years}s", end: century.end + 1 }
 }
 
+pub fn is_decade(word: Str) -> Bool { decade_digits(word) is not none }
+
 table decade_digits(word: Str) -> Str? {
   "hundreds"  => "00"
   "tens"      => "10"

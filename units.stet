@@ -1,7 +1,8 @@
 // Gives a number the unit that's said after a long pause.
 import ./amounts
-import ./figures
+import ./figures { are_read_from }
 import ./items { Item, Number, said_for }
+import ./possessives
 import ./proofs/english
 
 // How many of a phrase's first two words are a unit that can join the phrase before.
@@ -89,7 +90,8 @@ pub fn join(items: [Item], unit: [Text], following: [Text]) -> List<Item> {
 // Reads a number and its unit as they'd be read after "between" with no pause, but takes in no
 // cents from the words that follow. Returns none if the number is cut in two.
 fn uncut(said: [Text], following: [Text]) -> List<Item>? {
-  some(:number(unpaused)) = figures.rewrite(["between"] + said + following).get(1) else return none
+  some(:number(unpaused)) =
+    possessives.rewrite(["between"] + said + following).get(1) else return none
   if unpaused.said.size < said.size { return none }
   if unpaused.written == unpaused.said { return [:number(Number { said, written: said })] }
   figures.rewrite(said)
@@ -122,10 +124,4 @@ pub spec fn is_joined(joined: [Item], items: [Item], unit: [Text]) -> Bool {
       spoken == said_for(items[kept..]) + unit and are_read_from(joined[kept..], spoken)
     }
   }
-}
-
-spec fn are_read_from(found: [Item], spoken: [Text]) -> Bool {
-  if spoken.size > Size.max_items() { return false }
-  if figures.rewrite(spoken) returns read { return found == read }
-  false
 }

@@ -2,8 +2,8 @@
 part proofs/writer
 
 import unicode
-import ./figures
 import ./items { Item, said_for }
+import ./possessives
 import ./proofs/english
 import ./spelling
 import ./terms { TermTable }
@@ -251,7 +251,7 @@ fn items_in(run: [Token]) -> List<Item> {
   if items.is_empty() { last } else { items + last }
 }
 
-fn read_numbers(run: [Token]) -> List<Item> { figures.rewrite(words_in(run)) }
+fn read_numbers(run: [Token]) -> List<Item> { possessives.rewrite(words_in(run)) }
 
 fn words_in(run: [Token]) -> List<Text> {
   claim result == plain_words(run)

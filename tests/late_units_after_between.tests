@@ -54,7 +54,7 @@ const numbers: List<Text> = [
 // What can follow a unit, apart from cents.
 const sequels: List<Text> = [
   "and", "and three hundred", "and one", "and a", "and point five", "and literal two", "then", "or",
-  "five", "hundred", "dollars", "comma", "no caps", "|",
+  "five", "hundred", "dollars", "comma", "no caps", "|", "and twenty-six's",
 ]
 
 const units: List<Text> = ["dollars", "Euro", "percent", "per cent"]

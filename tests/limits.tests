@@ -12,6 +12,11 @@ test "words with two readings get one, and a comma or the literal command gets t
   expect written("from fourteen comma thirty") == "From 14, 30"
 }
 
+test "a number word with 's ends the number before it, if it can" {
+  expect written("at twenty one's habits are set") == "At 21's habits are set"
+  expect written("at twenty literal one's habits") == "At 20 one's habits"
+}
+
 test "only the listed measures part two numbers, and a comma does before any other word" {
   word = each("unit", "kilo", "megawatt", "kiloton", "millikilogram")
   expect written("take two twenty {word} doses") == "Take 2:20 {word} doses"

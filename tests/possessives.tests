@@ -22,6 +22,28 @@ test "a number of one word, a literal word and a term are as they were" {
   expect written_with_terms(speech) == expected
 }
 
+test "the ending follows a figure in lower case, and a word that stays is as it came" {
+  expect written("TWENTY TWENTY SIX'S and Forty-First’S") == "2026's and 41st’s"
+  expect written("five to ten THOUSAND'S or POINT FIVE'S") == "5 to 10 THOUSAND'S or POINT FIVE'S"
+}
+
+test "only a number word takes the ending, and only once" {
+  expect written("one dollar's worth") == "One dollar's worth"
+  expect written("five pm's news") == "5 pm's news"
+  expect written("twenty six's's and twenty six' and twenty 's")
+    == "20 six's's and 20 six' and 20 's"
+}
+
+test "no number with 's reaches across a long pause, or is read in spelling mode" {
+  expect written("twenty twenty | six's") == "2020 six's"
+  expect written("start spelling twenty six's twenty-six's") == "20 six's twenty-six's"
+}
+
+test "a term takes no part of a number with 's" {
+  expect written_with_terms("catch twenty two hundred's b twelve's") == "Catch 2200's B12's"
+  expect written_with_terms("b twelve thirty's") == "B 12:30's"
+}
+
 // Each kind of number, with each kind of last word.
 const numbers: List<Text> = [
   "twenty six",
