@@ -1,4 +1,4 @@
-import ./speaking { after, say, written }
+import ./speaking { after, say, written, written_with_terms }
 
 fn spelled(speech: Str) -> Text { written("start spelling {speech}") }
 
@@ -46,6 +46,17 @@ test "all caps and no caps last even if a word or another case comes next" {
   expect spelled("all caps example dot c o m") == "EXAMPLE.COM"
   expect spelled("all caps j at example dot com") == "J@EXAMPLE.COM"
   expect written("all caps start spelling a b") == "AB"
+}
+
+test "a no caps that's said in spelling mode takes no capital from a later word" {
+  letters = "start spelling all caps i b m"
+  (speech, expected) = each(
+    ("ask {letters} no caps stop spelling period they agreed", "Ask IBM. They agreed"),
+    ("at {letters} no caps stop spelling | i met mister lee", "At IBM I met Mr. lee"),
+    ("ask {letters} stop spelling period no caps they agreed", "Ask IBM. they agreed"),
+  )
+
+  expect written_with_terms(speech) == expected
 }
 
 test "a word that spells nothing, or is literal, is written as a word" {
