@@ -131,3 +131,31 @@ test "all caps holds from that command until no caps, whatever is spelled" (step
 
   expect spelled(speech).replace(" ", "") == expected
 }
+
+// What can be said in spelling mode after a "no caps". Some of it uses the command up.
+const spelling_steps: List<Text> = [
+  "no caps", "all caps b", "b", "Example", "dot", "comma", "period", "no space", "start spelling",
+  "|",
+]
+
+// Each has a capital, for a reason of its own.
+const later_speech: List<Text> = [
+  "period they agreed",
+  "new paragraph they agreed",
+  "i agreed",
+  "| mister lee",
+  "Ann agreed",
+  "literal Ann",
+  "start spelling Example",
+]
+
+type Choices = List<u8> where it.size <= 6
+
+test "once spelling stops, later words have their capitals, whatever was spelled after no caps" (
+  choices: Choices,
+) {
+  steps = choices.map(choice => spelling_steps[Int(choice) % spelling_steps.size]).join(" ")
+  later = each(later_speech)
+  text = written_with_terms("ask start spelling all caps a no caps {steps} stop spelling {later}")
+  expect text.ends_with(written_with_terms("ask {later}").trim_prefix("Ask").trim_start())
+}
