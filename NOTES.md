@@ -137,6 +137,8 @@ A unit after a long pause
 Spelling
 - Letters are in lower case, even at the start of a sentence. "Cap" covers one letter, and "all caps"
   covers letters and whole words until "no caps" or the end of spelling.
+- A "no caps" that's said in spelling mode has no effect once spelling stops. A "cap" or "all caps" with
+  no letter or word after it still covers the next word outside.
 - Numbers are grouped as they are outside spelling mode, so "eight hundred five five five" is
   "800555". But "oh" is the letter, and doesn't count as a digit.
 - "Twenty-five" is a number here too, but "twenty-first" is a word, and so is any word with 's.

@@ -52,6 +52,8 @@ pub type Writer {
   joins_next: Bool = true,
   starts_sentence: Bool = true,
   next_case: Case? = none,
+  // The last command that set a case was a "no caps" in spelling mode, and so ends with that mode.
+  case_ends_with_spelling: Bool = false,
   ending: Ending = :other,
   mode: Mode = :words,
   // The last thing written was spelled, so the next letter joins it.
@@ -338,6 +340,7 @@ fn Writer.obey(edit self, effect: Effect) -> Text {
 }
 
 fn Writer.set_mode(edit self, mode: Mode) {
+  if mode == :words and @case_ends_with_spelling { @next_case = none }
   @mode = if mode == :spelling and @next_case == :upper { :spelling_in_capitals } else { mode }
   @follows_letter = false
 }
@@ -345,6 +348,7 @@ fn Writer.set_mode(edit self, mode: Mode) {
 // In spelling mode, capitals last until they're turned off.
 fn Writer.set_case(edit self, case: Case) {
   @next_case = case
+  @case_ends_with_spelling = case == :lower and @mode != :words
   if @mode == :words { return }
   if case == :upper { @mode = :spelling_in_capitals }
   if case == :lower { @mode = :spelling }

@@ -59,6 +59,13 @@ test "a no caps that's said in spelling mode takes no capital from a later word"
   expect written_with_terms(speech) == expected
 }
 
+test "any other command for a case still waits for its word" {
+  expect spelled("a no caps Example") == "a example"
+  expect written("so no caps start spelling stop spelling Ann") == "So ann"
+  expect spelled("a no caps cap stop spelling ann") == "a Ann"
+  expect spelled("a no caps stop spelling no caps stop spelling Ann") == "a ann"
+}
+
 test "a word that spells nothing, or is literal, is written as a word" {
   expect spelled("a b Hello c d") == "ab Hello cd"
   expect spelled("a literal bravo c literal two") == "a bravo c two"
