@@ -13,20 +13,30 @@ pub fn rewrite(spoken: [Text]) -> List<Item> {
   // An ending closes its number, so the words after it are read on their own.
   var found = List<Item>(), start = 0
   for at, word in spoken {
+    invariant 0 <= start <= at and accounts_for(found, spoken[..start])
+    invariant start == 0 or is_possessive(spoken[start - 1])
+
     (stem, ending) = split(word) else continue
     if not is_number_word(stem.lower_ascii()) { continue }
-    found.append(
-      with_ending(spoken[start..at] + [stem], ending) else figures.rewrite(spoken[start..at + 1])
-    )
+
+    said = spoken[start..at + 1]
+    read = with_ending(said, stem, ending) else figures.rewrite(said)
+    proof more_items(found + read, found.size, spoken[..at + 1], start)
+    found.append(read)
     start = at + 1
   }
 
   last = figures.rewrite(spoken[start..])
+  proof if start < spoken.size { more_items(found + last, found.size, spoken, start) }
   if found.is_empty() { last } else { found + last }
 }
 
 // Returns the word without its 's, and the 's as it came.
 fn split(word: Str) -> (Str, Str)? {
+  claim if result is some((stem, ending)) {
+    is_ending(ending) and word == stem.bytes + ending.bytes
+  }
+
   for ending in ["'s", "’s", "'S", "’S"] {
     if word.strip_suffix(ending) is some(stem) { return (stem, ending) }
   }
@@ -44,9 +54,15 @@ fn is_number_word(word: Str) -> Bool {
     or last is "oh" | "half" | "quarter" | "quarters" | "thirds"
 }
 
-// Reads the words, and puts the ending on their last number. Returns none unless they end with a
-// number of several words, or with one such as "twenty-six".
-fn with_ending(words: [Text], ending: Str) -> List<Item>? {
+// Reads words whose last is this stem and ending. Returns none unless the stem ends a number of
+// several words, or is one such as "twenty-six".
+fn with_ending(spoken: [Text], stem: Str, ending: Str) -> List<Item>? {
+  proved require is_ending(ending)
+    and spoken.last() is some(last)
+    and last == stem.bytes + ending.bytes
+  claim if result is some(found) { has_ending(found, spoken) }
+
+  words = spoken[..spoken.size - 1] + [stem]
   var found = figures.rewrite(words)
   some(:number(Number { said, written, .. })) = found.pop() else return none
   if said is [word] and not word.has('-') { return none }
@@ -59,6 +75,8 @@ fn with_ending(words: [Text], ending: Str) -> List<Item>? {
 }
 
 fn on_last(take words: List<Text>, ending: Str) -> List<Text> {
+  claim if is_ending(ending) and not (old words).is_empty() { gains_ending(old words, result) }
+
   if edit words.last() is some(last) { last.add(ending) }
   words
 }
@@ -77,8 +95,20 @@ spec fn accounts_for(found: [Item], spoken: [Text]) -> Bool {
   }
 }
 
+proof fn more_items(found: [Item], cut: Int, spoken: [Text], start: Int) {
+  require 0 <= cut <= found.size, 0 <= start < spoken.size
+  require are_read_from(found[cut..], spoken[start..]) or has_ending(found[cut..], spoken[start..])
+  require start == 0 or is_possessive(spoken[start - 1])
+  require accounts_for(found[..cut], spoken[..start])
+  claim accounts_for(found, spoken)
+}
+
+spec fn is_ending(text: [u8]) -> Bool {
+  text == "'s" or text == "’s" or text == "'S" or text == "’S"
+}
+
 spec fn is_possessive(word: [u8]) -> Bool {
-  word.ends_with("'s") or word.ends_with("’s") or word.ends_with("'S") or word.ends_with("’S")
+  any cut in 0..word.size { is_ending(word[cut..]) }
 }
 
 // Whether these are the items that the words have without their last 's, but with it back on the
@@ -104,8 +134,6 @@ spec fn gains_ending(before: [Text], after: [Text]) -> Bool {
   stem = before.last() else return false
   word = after.last() else return false
   after[..after.size - 1] == before[..before.size - 1]
-    and (word == stem.bytes + "'s"
-      or word == stem.bytes + "’s"
-      or word == stem.bytes + "'S"
-      or word == stem.bytes + "’S")
+    and word.starts_with(stem)
+    and is_ending(word.bytes[stem.size..])
 }

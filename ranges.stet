@@ -24,7 +24,7 @@ pub fn follows_between(words: [Text], at: Size) -> Bool {
 // figure. Either number may have an "and" of its own, so this prefers one where the range rises.
 pub fn find_link(words: [Text], at: Size, end: Size) -> Size? {
   require at <= end <= words.size
-  claim if result is some(link) { at <= link < words.size }
+  claim if result is some(link) { at <= link < words.size and words[link] == "and" }
 
   for link in reverse at..end {
     if words[link] == "and" and rises_at(words, at, link) { return link }

@@ -106,8 +106,8 @@ fn said_with(items: [Item], unit: [Text]) -> List<Text> {
   said + unit
 }
 
-// Whether the unit's words were added to the last number as words, or else the last one or two
-// items were read again with just those words after them.
+// Whether the unit's words were added to the last number as words, or else the last few items were
+// put together with just those words after them, and read again or left as they were said.
 pub spec fn is_joined(joined: [Item], items: [Item], unit: [Text]) -> Bool {
   opaque
 
@@ -119,9 +119,14 @@ pub spec fn is_joined(joined: [Item], items: [Item], unit: [Text]) -> Bool {
     return true
   }
 
-  any kept in max(items.size - 2, 0)..items.size + 1 {
+  any kept in max(items.size - 4, 0)..items.size + 1 {
     kept <= joined.size and joined[..kept] == items[..kept] and any spoken: List<Text> {
-      spoken == said_for(items[kept..]) + unit and are_read_from(joined[kept..], spoken)
+      spoken == said_for(items[kept..]) + unit
+        and (are_read_from(joined[kept..], spoken) or stay_in_words(joined[kept..], spoken))
     }
   }
+}
+
+spec fn stay_in_words(found: [Item], spoken: [Text]) -> Bool {
+  found is [:number(number)] and number.said == spoken and number.written == spoken
 }

@@ -4,7 +4,7 @@ import ./english { late_unit, may_become_unit }
 
 pub spec data Progress {
   // The text that only a delete can change. That's all but the run at the end of an open phrase,
-  // and a number that's held while a unit may yet follow it.
+  // and a number that's held while a unit may yet follow it, or how the unit joins is undecided.
   settled: Written,
   // The same, with that number written as it is if no unit follows.
   unjoined: Written,
@@ -21,7 +21,8 @@ pub spec fn of(ended: Written, current: [Token]) -> Progress {
   unjoined = ended.then(ended.writer.begun(current))
   opening = as_words(current)
   awaits_unit = may_become_unit(opening)
-  Progress { settled: if awaits_unit { ended } else { unjoined }, unjoined, awaits_unit, opening }
+  settled = if awaits_unit or ended.writer.is_undecided(current) { ended } else { unjoined }
+  Progress { settled, unjoined, awaits_unit, opening }
 }
 
 // The same, with earlier text in front of it.
@@ -76,7 +77,9 @@ pub proof fn one_more_token(ended: Written, current: [Token], token: Token) {
   prove tokens[..tokens.size - 1] == current
   prove after.opening == before.opening + [as_word(token)]
   unjoined_continues(ended, tokens)
-  if late_unit(after.opening) != tokens.size {
+  if ended.writer.is_undecided(current) {
+    prove not before.awaits_unit
+  } else if late_unit(after.opening) != tokens.size {
     writer.begun_continues(ended.writer, tokens)
     writer.continues_after(ended.text, ended.writer.begun(current), ended.writer.begun(tokens))
     prove after.unjoined.continues(before.unjoined)

@@ -45,6 +45,14 @@ pub spec fn Writer.heeded_tokens(self, tokens: [Token]) -> Int {
   }
 }
 
+// Whether the tokens begin with a unit, and the next could still change how its number is written.
+// That's so after "between", and for a "euro" that may turn out to be "euro cents".
+pub spec fn Writer.is_undecided(self, tokens: [Token]) -> Bool {
+  @unit_tokens(tokens) > 0
+    and ((tokens.size == 1 and english.may_name_cents(as_word(tokens[0])))
+      or (@holds_number_after_between() and @heeded_tokens(tokens) == tokens.size))
+}
+
 spec fn Writer.holds_number_after_between(self) -> Bool {
   any item in @held { item is :number(number) and number.follows_between }
 }
@@ -392,9 +400,11 @@ pub proof fn begun_carries_on(writer: Writer, tokens: [Token]) {
   carries_on_again(writer, ended.text, ended.writer, rest.text, rest.writer)
 }
 
-// Only the last word of a unit changes what a phrase has begun with.
+// Only the last word of a unit, or a word that decides how it joins, changes what a phrase has
+// begun with.
 pub proof fn begun_continues(writer: Writer, tokens: [Token]) {
   require tokens.size > 0, english.late_unit(as_words(tokens)) != tokens.size
+  require not writer.is_undecided(tokens[..tokens.size - 1])
   claim writer.begun(tokens).continues(writer.begun(tokens[..tokens.size - 1]))
 
   size = writer.unit_tokens(tokens)
