@@ -15,6 +15,8 @@ pub data Figure {
   is_joined_digits: Bool = false,
   // Whether it's a whole or decimal number or joined digits, with no unit.
   lacks_unit: Bool = false,
+  // Whether it would go on past an "and", but for the "between" before it.
+  is_cut: Bool = false,
 }
 
 // Whether this stands for the words from `at` on, and takes at least one.

@@ -102,7 +102,7 @@ fn number(
     said
   }
 
-  :number(Number { said, written, takes_unit, follows_between })
+  :number(Number { said, written, takes_unit, follows_between, is_cut: figure.is_cut })
 }
 
 // Adds the parts from `start` to `end` as plain words.
@@ -175,7 +175,9 @@ fn figure_at(words: [Text], at: Size, after: After) -> Figure? {
 
   // "Between five hundred and one thousand" needs its "and", so it isn't about 501,000.
   if ranges.follows_between(words, at) and ranges.find_link(words, at, figure.end) is some(link) {
-    if word_at(words, figure.end) != "and" { return first_reading(words[..link], at, after) }
+    if word_at(words, figure.end) != "and" {
+      return Figure { ..try first_reading(words[..link], at, after), is_cut: true }
+    }
 
     // Either "and" could be the range's, as in "and then" or "and about a million".
     if not starts_number(words, figure.end + 1) { return Figure { text: none, end: figure.end } }

@@ -15,6 +15,8 @@ pub data Number {
   takes_unit: Bool = false,
   // Whether it's the first after "between", where the words after a unit can change how it's read.
   follows_between: Bool = false,
+  // Whether it would go on past an "and", but for that "between".
+  is_cut: Bool = false,
 }
 
 pub fn Item.said(self) -> List<Text> {

@@ -12,23 +12,32 @@ pub fn rewrite(spoken: [Text]) -> List<Item> {
 
   // An ending closes its number, so the words after it are read on their own.
   var found = List<Item>(), start = 0
-  for at, word in spoken {
-    invariant 0 <= start <= at and accounts_for(found, spoken[..start])
-    invariant start == 0 or is_possessive(spoken[start - 1])
+  while start < spoken.size {
+    decreases spoken.size - start
+    invariant 0 <= start <= spoken.size and accounts_for(found, spoken[..start])
+    invariant start == 0 or start == spoken.size or is_possessive(spoken[start - 1])
 
-    (stem, ending) = split(word) else continue
-    if not is_number_word(stem.lower_ascii()) { continue }
-
-    said = spoken[start..at + 1]
-    read = with_ending(said, stem, ending) else figures.rewrite(said)
-    proof more_items(found + read, found.size, spoken[..at + 1], start)
-    found.append(read)
-    start = at + 1
+    end = end_of_stretch(spoken, start)
+    read = with_ending(spoken[start..end]) else figures.rewrite(spoken[start..end])
+    proof more_items(found + read, found.size, spoken[..end], start)
+    if found.is_empty() { found = read } else { found.append(read) }
+    start = end
   }
 
-  last = figures.rewrite(spoken[start..])
-  proof if start < spoken.size { more_items(found + last, found.size, spoken, start) }
-  if found.is_empty() { last } else { found + last }
+  found
+}
+
+// Returns the position after the next word that has 's, or else after the last word.
+fn end_of_stretch(spoken: [Text], start: Size) -> Size {
+  proved require start < spoken.size
+  claim start < result <= spoken.size
+  claim result == spoken.size or is_possessive(spoken[result - 1])
+
+  for end in start + 1..spoken.size {
+    if split(spoken[end - 1]) is not none { return end }
+  }
+
+  spoken.size
 }
 
 // Returns the word without its 's, and the 's as it came.
@@ -37,6 +46,7 @@ fn split(word: Str) -> (Str, Str)? {
     is_ending(ending) and word == stem.bytes + ending.bytes
   }
 
+  if word.bytes.last() is not some('s' | 'S') { return none }  // This is quicker for most words.
   for ending in ["'s", "’s", "'S", "’S"] {
     if word.strip_suffix(ending) is some(stem) { return (stem, ending) }
   }
@@ -54,13 +64,13 @@ fn is_number_word(word: Str) -> Bool {
     or last is "oh" | "half" | "quarter" | "quarters" | "thirds"
 }
 
-// Reads words whose last is this stem and ending. Returns none unless the stem ends a number of
-// several words, or is one such as "twenty-six".
-fn with_ending(spoken: [Text], stem: Str, ending: Str) -> List<Item>? {
-  proved require is_ending(ending)
-    and spoken.last() is some(last)
-    and last == stem.bytes + ending.bytes
+// Reads words whose last has 's. Returns none unless that word ends a number of several words, or
+// is one such as "twenty-six's".
+fn with_ending(spoken: [Text]) -> List<Item>? {
   claim if result is some(found) { has_ending(found, spoken) }
+
+  (stem, ending) = try split(try spoken.last())
+  if not is_number_word(stem.lower_ascii()) { return none }
 
   words = spoken[..spoken.size - 1] + [stem]
   var found = figures.rewrite(words)

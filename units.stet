@@ -52,18 +52,21 @@ fn between_count(items: [Item]) -> Size {
   claim result <= min(items.size, 4)
   claim every item in items[items.size - result..] { is_piece_of_number(item) }
 
-  last = items.last_items(4)
-  pieces = last[(last.find_last_where(follows_between) else return 0)..]
-  if last_number_count(items) == 0 or not pieces.all(is_piece_of_number) { return 0 }
+  count = last_number_count(items)
+  if count == 0 or follows_between(items[items.size - count]) { return count }
 
-  // No unit makes one number of more words than "percent" does.
-  if figures.rewrite(said_with(pieces, ["percent"])).size == 1 { pieces.size } else { 0 }
+  is_second_half = items[..items.size - count].last_items(2) is [:number(first), :word(link)]
+    and first.is_cut
+    and link.equals_no_case_ascii("and")
+  if is_second_half { count + 2 } else { 0 }
 }
 
 pub fn follows_between(item: Item) -> Bool { item is :number(number) and number.follows_between }
 
-fn is_piece_of_number(item: Item) -> Bool {
-  item is :number(_) or (item is :word(word) and word.lower_ascii() is "one" | "and")
+spec fn is_piece_of_number(item: Item) -> Bool {
+  item is :number(_)
+    or (item is :word(word)
+      and (word.equals_no_case_ascii("one") or word.equals_no_case_ascii("and")))
 }
 
 // Returns the items with the unit as part of the last, which has to be one that takes a unit. The
