@@ -6,6 +6,8 @@
   more than `provisional_phrases` says, and no delete takes that number back.
 - Is "nineteen oh five" a year or joined digits, when a unit follows a long pause? For now it's a year,
   so it's "1905 dollars", while "twelve oh five" gives "$1205".
+- Is a unit a "number word" that may have 's? For now it isn't, so "five dollar's worth" is "5 dollar's
+  worth" and not "$5's worth".
 
 ## Rules that must always hold
 1. Text that was committed never changes. More is only added after it.

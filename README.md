@@ -204,7 +204,9 @@ only tested.
   list, it also reaches back over commands whose words are all in terms, as "The:" becomes "The colon
   cancer".
 - The end of the phrase before can change too, but only until it's known whether the current one
-  begins with a unit.
+  begins with a unit. For "euro" or "dollar" that takes one more word, which may be "cents". If the
+  unit's number follows "between", it can change until the phrase has a command or a literal word, or
+  ends.
 
 **The literal command**
 - The next word adds just that word to the text, even after a pause or a commit. Its case may change,
@@ -220,10 +222,11 @@ the start of another, as in "question scratch that", is only tested.
   until a delete command is said. No later digit is joined to it either, even across periods, commas
   or colons. A scale word can still follow a number there, as in "1.5 million".
 - If a unit joins, the figure has the value of the words that it replaces. Or else the unit is added
-  as words, as in a range.
+  as words, as in a range, or it and its number stay in words.
 - Which numbers take a unit, and that later digits stay apart from them, is only tested: code that
   never joined a unit would meet the claims.
-- That the amount is the one that you'd get with no pause is only tested.
+- That the amount is the one that you'd get with no pause is only tested. So is that "euro cents" leaves
+  the text before the pause as it was.
 - A phrase that has ended never gets another word, even after a delete. That digits stay apart in
   the text after a delete is only tested.
 
@@ -231,6 +234,11 @@ the start of another, as in "question scratch that", is only tested.
 - Each figure has the value of the words that it replaces. That covers whole numbers, rows of digits,
   decimals, money with cents, percentages, ordinals, times, years, decades and the ends of a range.
   proofs/english.stet says what the words mean, and calls none of the code.
+- No figure takes "euro" or "dollar" for its unit if "cent" or "cents" comes straight after, in the same
+  phrase.
+- A number that's read with 's is the one that its words give without it, and ends with 's too. Which
+  words are read that way is only tested: code that wrote "twenty six's" as "20 six's" would meet the
+  claims.
 - Reading numbers loses, adds and moves no word: each comes out as it was said, or as part of one
   figure. Only a word such as "twenty-five" may count as two, and it keeps its hyphen unless its first
   half is in a figure. The words and figures that no term takes are then written in that order, with
@@ -261,15 +269,16 @@ rules that take several calls are at the top of proofs/dictation.stet.
 Besides what's named above: spacing, capitals, marks, spelling mode, where commas go, how much of a
 range stays in words, when a phrase is committed, and that a command matches in any case. So too that
 a number with no beginning stays in words, where two numbers are cut, that a hyphenated number is
-read, that no figure takes just half of a hyphenated ordinal, and when digits are a time. For
-terms, it's also their capitals and periods, that spelling mode has none, the standard list, which
-lists are refused, and the time that a word takes.
+read, that no figure takes just half of a hyphenated ordinal, when digits are a time, and which
+words are measures. For terms, it's also their capitals and periods, that spelling mode has none, the
+standard list, which lists are refused, and the time that a word takes.
 
 The tests use:
 - examples, generated speech, and generated ranges, percentages, rows of digits and spelling
 - generated amounts with their beginnings cut off, and the same speech with and without hyphens
 - generated amounts and speech with and without a pause before the unit, and with deletes and early
   commits. After "between", they go on past the unit
+- generated numbers with and without 's, and before euro cents and plain cents
 - every whole number up to 20,000, every time with minutes, year and decade, each ordinal ending, each
   count of cents and each measure
 - a reader that says the text aloud again, and has to get the very words that were dictated

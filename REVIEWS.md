@@ -1,4 +1,6 @@
 # Reviews
+The first review's bug 1 and the second's bugs 1 to 4 have been fixed. The owner chose to leave the
+other findings as they are.
 
 ## 2027-01-07, at d0ebc4e
 Each input is a new session with the standard commands and settings. A "|" is a long pause.
