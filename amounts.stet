@@ -36,6 +36,10 @@ type Whole = counted(Int) | joined(Text)
 pub fn amount(words: [Text], at: Size) -> Figure? {
   claim if result is some(found) { at < found.end <= words.size }
   claim if result is some(found) { found.is_said_by(words, at) }
+  claim if result is some(found) and found.text is some(text) {
+    said = words[at..found.end - found.kept_words]
+    english.says_amount(said, text) or english.says_ordinal(said, text)
+  }
 
   number = try cardinals.whole(words, at)
   if ordinal(words, at, number) is some(figure) { return figure }
@@ -46,7 +50,10 @@ pub fn amount(words: [Text], at: Size) -> Figure? {
 // Reads digits that are said one by one, such as a phone number, or the "oh" of "oh point five".
 pub fn digit_string(words: [Text], at: Size) -> Figure? {
   claim if result is some(found) { at < found.end <= words.size }
-  claim if result is some(found) { found.text is not none and found.is_said_by(words, at) }
+  claim if result is some(found) { found.is_said_by(words, at) }
+  claim if result is some(found) and found.text is some(text) {
+    english.says_amount(words[at..found.end - found.kept_words], text)
+  }
 
   if word_at(words, at) == "oh" and cardinals.decimals(words, at + 1) is not none {
     return with_decimals_and_unit(words, at, at + 1, :joined("0"))
