@@ -285,6 +285,6 @@ The tests use:
 - a plain model of phrases and deletes, one of commands with generated tables, and one of terms with
   generated lists
 - the same speech with and without a list
-- a timed run with 50 terms and with 50,000, which is test/large_list.sh
+- a timed run with 50 terms and with 50,000, which is test/large_list.sh. It takes `stet test --scripts`
 - a new program outside this folder, which adds the package as this page says and runs its two
-  examples. That's test/new_program.sh. The two scripts take `stet test --scripts`
+  examples. That takes over a minute, so run `sh slow/new_program.sh` by hand before a change lands
