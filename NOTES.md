@@ -1,14 +1,5 @@
 # Notes
 
-## Open questions
-- Should a number wait for its unit once its phrase is due to be committed? For now it does, since the
-  unit's phrase can still be deleted and committed text can't change. So the tail can hold one number
-  more than `provisional_phrases` says, and no delete takes that number back.
-- Is "nineteen oh five" a year or joined digits, when a unit follows a long pause? For now it's a year,
-  so it's "1905 dollars", while "twelve oh five" gives "$1205".
-- Is a unit a "number word" that may have 's? For now it isn't, so "five dollar's worth" is "5 dollar's
-  worth" and not "$5's worth".
-
 ## Rules that must always hold
 1. Text that was committed never changes. More is only added after it.
 2. A delete command takes back my last phrase and nothing else. If that's committed, it does nothing.
@@ -120,7 +111,8 @@ A unit after a long pause
   "dollars", "euro", "euros", "percent" or "per cent", in any case, the two are written as they'd be
   with no pause. A "one" that was a word counts, and so do the last decimals of a percentage.
 - Nothing joins a time, a year, a decade, an ordinal, a number that has a unit or stays in words, or a
-  number in spelling mode. A command on either side of the pause keeps the two apart.
+  number in spelling mode. "Nineteen oh five" is a year, so it's "1905 dollars", while "twelve oh five"
+  gives "$1205". A command on either side of the pause keeps the two apart.
 - "Euro cents" and "dollar cents" join nothing. The tail shows the sign until the second word arrives.
 - Only the unit joins, and only that number changes. So "five", a pause and "dollars and ten cents" is
   "$5 and 10 cents".
