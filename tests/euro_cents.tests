@@ -16,6 +16,12 @@ test "euro cents and dollar cents get no sign" {
   expect written_with_terms(speech) == expected
 }
 
+test "euro cents can follow a range or decimals, and be deleted for euros" {
+  expect written_with_terms("five to ten thousand | euro cents") == "5 to 10 thousand euro cents"
+  expect written_with_terms("one point five million dollar cents") == "1.5 million dollar cents"
+  expect written_with_terms("fifty | euro cents scratch that euros") == "€50"
+}
+
 test "euro before another word still gets its sign, and plain cents still join" {
   expect written_with_terms("a fifty euro note and two euros and fifty cents")
     == "A €50 note and €2.50"

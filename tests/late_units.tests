@@ -1,6 +1,6 @@
 // A unit that's said after a long pause.
 import dictation { Command, Dictation, Mark, Settings, Term }
-import ./speaking { after, say, written }
+import ./speaking { after, say, written, written_with_terms }
 
 test "money joins its number across a long pause" {
   expect written("the fee is two hundred and fifty | dollars period") == "The fee is $250."
@@ -170,4 +170,10 @@ test "no term takes a joined number or its unit" {
   ] {
     expect with_terms(speech, settings) == expected
   }
+}
+
+test "a term keeps its number if no unit joins it in the end" {
+  expect written_with_terms("catch twenty two | euro cents") == "Catch-22 euro cents"
+  expect written_with_terms("take b twelve | percent scratch that fifty micrograms")
+    == "Take B12 50 micrograms"
 }

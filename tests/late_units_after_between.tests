@@ -36,6 +36,13 @@ test "a range is still cut, cents don't join, and only the unit's own phrase has
   expect_written("{range} | dollars | and then", "Between 500 and $1,000 and then")
 }
 
+test "a number after between can take another unit once the first is deleted" {
+  expect_written(
+    "between about two hundred and fifty | euros and then scratch that euros and three hundred | euros",
+    "Between about €250 and €300",
+  )
+}
+
 // Each way that a number can be cut, and each kind that takes a unit.
 const numbers: List<Text> = [
   "one",

@@ -44,6 +44,14 @@ test "a term takes no part of a number with 's" {
   expect written_with_terms("b twelve thirty's") == "B 12:30's"
 }
 
+test "terms and numbers take the same endings" {
+  expect written_with_terms("b twelve’S dose and twenty six’S dose") == "B12’s dose and 26’s dose"
+}
+
+test "a number after one with 's takes a late unit" {
+  expect written_with_terms("twenty six's two hundred | dollars") == "26's $200"
+}
+
 // Each kind of number, with each kind of last word.
 const numbers: List<Text> = [
   "twenty six",

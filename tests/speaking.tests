@@ -1,10 +1,16 @@
 // Helpers for the tests in this folder, which see only what the package's users do.
 import dictation { Dictation, Settings, Term }
 
-// Says each word in turn, with a short pause after it. A "|" is a long pause.
+// Says each word in turn, with a short pause after it. A "|" is a long pause, and a "!" is a
+// commit.
 pub fn say(edit session: Dictation, speech: Str) {
   for word in speech.words() {
-    if word == "|" { session.pause(2s) } else { session.hear(word) }
+    match word {
+      "|" => session.pause(2s)
+      "!" => session.commit()
+      else => session.hear(word)
+    }
+
     session.pause(100ms)
   }
 }

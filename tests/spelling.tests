@@ -59,6 +59,13 @@ test "a no caps that's said in spelling mode takes no capital from a later word"
   expect written_with_terms(speech) == expected
 }
 
+test "a spelled no caps ends with the spelling, across a commit or a delete" {
+  letters = "start spelling all caps i b m no caps"
+  expect written_with_terms("{letters} ! stop spelling period they agreed") == "IBM. They agreed"
+  expect written_with_terms("{letters} | stop spelling scratch that c stop spelling period so")
+    == "IBMc. So"
+}
+
 test "any other command for a case still waits for its word" {
   expect spelled("a no caps Example") == "a example"
   expect written("so no caps start spelling stop spelling Ann") == "So ann"
