@@ -1,5 +1,5 @@
 // Reads a number along with its decimals, its unit or its ordinal ending.
-import ./cardinals { Decimals, Number, word_at }
+import ./cardinals { Decimals, Cardinal, word_at }
 import ./proofs/english
 
 pub data Figure {
@@ -34,7 +34,6 @@ pub spec fn Figure.is_said_by(self, words: [Text], at: Int) -> Bool {
 type Whole = counted(Int) | joined(Text)
 
 pub fn amount(words: [Text], at: Size) -> Figure? {
-  claim if result is some(found) { at < found.end <= words.size }
   claim if result is some(found) { found.is_said_by(words, at) }
   claim if result is some(found) and found.text is some(text) {
     said = words[at..found.end - found.kept_words]
@@ -49,7 +48,6 @@ pub fn amount(words: [Text], at: Size) -> Figure? {
 
 // Reads digits that are said one by one, such as a phone number, or the "oh" of "oh point five".
 pub fn digit_string(words: [Text], at: Size) -> Figure? {
-  claim if result is some(found) { at < found.end <= words.size }
   claim if result is some(found) { found.is_said_by(words, at) }
   claim if result is some(found) and found.text is some(text) {
     english.says_amount(words[at..found.end - found.kept_words], text)
@@ -186,7 +184,7 @@ fn cents(words: [Text], at: Size) -> (Text, Size) {
 
 // Only an ordinal that completes a word for tens is read. Without this, "twenty first" would be
 // written "20 first".
-fn ordinal(words: [Text], start: Size, number: Number) -> Figure? {
+fn ordinal(words: [Text], start: Size, number: Cardinal) -> Figure? {
   proved require start < number.end <= words.size
     and number.value >= 0
     and english.says_count(words[start..number.end], number.value)

@@ -3,7 +3,7 @@
 import ./proofs/english
 
 // `end` is the position just after the number's last word.
-pub data Number { value: Int, end: Size }
+pub data Cardinal { value: Int, end: Size }
 
 // What follows a "point". `scale` is a word such as "million", or is empty.
 pub data Decimals { digits: Text, scale: Text, end: Size }
@@ -157,7 +157,7 @@ pub fn decimals(words: [Text], at: Size) -> Decimals? {
 
 // Reads the "seventy five" of "six point eight seventy five percent". Anywhere but in a percentage
 // it may well be a number of its own, as in "size ten point five ninety dollars".
-fn last_places(words: [Text], at: Size) -> Number? {
+fn last_places(words: [Text], at: Size) -> Cardinal? {
   number = try below_hundred(words, at)
   next = word_at(words, number.end)
   is_percent = next == "percent" or (next == "per" and word_at(words, number.end + 1) == "cent")
@@ -165,7 +165,7 @@ fn last_places(words: [Text], at: Size) -> Number? {
 }
 
 // Reads 1 to 99.
-pub fn below_hundred(words: [Text], at: Int) -> Number? {
+pub fn below_hundred(words: [Text], at: Int) -> Cardinal? {
   claim if result is some(found) { 1 <= found.value <= 99 and at < found.end <= words.size }
   claim if result is some(found) {
     at >= 0 and english.small(words[at..found.end]) == found.value
@@ -173,24 +173,24 @@ pub fn below_hundred(words: [Text], at: Int) -> Number? {
 
   value = try small_value(word_at(words, at))
   if value >= 20 and small_value(word_at(words, at + 1)) is some(units) and units <= 9 {
-    return Number { value: value + units, end: at + 2 }
+    return Cardinal { value: value + units, end: at + 2 }
   }
 
-  Number { value, end: at + 1 }
+  Cardinal { value, end: at + 1 }
 }
 
 // Reads as many words as make one number. A part that's too large to belong to it starts the next
 // one, so "two thousand three thousand" is two numbers.
-pub fn whole(words: [Text], at: Size) -> Number? {
+pub fn whole(words: [Text], at: Size) -> Cardinal? {
   claim if result is some(found) { at < found.end <= words.size }
   claim if result is some(found) {
     found.value >= 0 and english.says_count(words[at..found.end], found.value)
   }
 
-  if word_at(words, at) == "zero" { return Number { value: 0, end: at + 1 } }
+  if word_at(words, at) == "zero" { return Cardinal { value: 0, end: at + 1 } }
 
   var next = some(hundreds(words, try leading(words, at)))
-  var number = Number { value: 0, end: at }, room = Int.max_value()
+  var number = Cardinal { value: 0, end: at }, room = Int.max_value()
   for done, scale in Scale.all {
     invariant if number.end == at and next is some(part) {
       (english.group(words[at..part.end]) == part.value or is_scale(word_at(words, part.end)))
@@ -226,7 +226,7 @@ pub fn whole(words: [Text], at: Size) -> Number? {
         )
       }
 
-      number = Number { value: number.value + part.value * scale.value, end: part.end + 1 }
+      number = Cardinal { value: number.value + part.value * scale.value, end: part.end + 1 }
       room = scale.value
       next = after_scale(words, number.end).map(first => hundreds(words, first))
     }
@@ -242,20 +242,20 @@ pub fn whole(words: [Text], at: Size) -> Number? {
       english.one_more_part(words[at..part.end], number.end - at, number.value, part.value)
     }
 
-    return Number { value: number.value + part.value, end: part.end }
+    return Cardinal { value: number.value + part.value, end: part.end }
   }
 
   number
 }
 
 // Reads the "five hundred" of "one thousand five hundred and two thousand".
-fn hundreds_before_and(words: [Text], at: Size) -> Number? {
+fn hundreds_before_and(words: [Text], at: Size) -> Cardinal? {
   count = try below_hundred(words, at)
   if word_at(words, count.end) != "hundred" or word_at(words, count.end + 1) != "and" {
     return none
   }
 
-  Number { value: count.value * 100, end: count.end + 1 }
+  Cardinal { value: count.value * 100, end: count.end + 1 }
 }
 
 // Whether the part that ends here has a scale word of its own, with or without decimals before it.
@@ -264,16 +264,16 @@ fn has_scale(words: [Text], end: Size) -> Bool {
 }
 
 // "A" counts as one in "a hundred", but not in "half a million".
-fn leading(words: [Text], at: Size) -> Number? {
+fn leading(words: [Text], at: Size) -> Cardinal? {
   if word_at(words, at) != "a" { return below_hundred(words, at) }
 
   next = word_at(words, at + 1)
   is_one = (next == "hundred" or is_scale(next)) and word_at(words, at - 1) != "half"
-  if is_one { Number { value: 1, end: at + 1 } } else { none }
+  if is_one { Cardinal { value: 1, end: at + 1 } } else { none }
 }
 
 // Extends a number over a "hundred" that follows it, and over the tens and units after that.
-fn hundreds(words: [Text], first: Number) -> Number {
+fn hundreds(words: [Text], first: Cardinal) -> Cardinal {
   require 1 <= first.value <= 99 and first.end <= words.size
   claim 1 <= result.value <= 9999 and first.end <= result.end <= words.size
   claim every at in 0..first.end {
@@ -286,15 +286,15 @@ fn hundreds(words: [Text], first: Number) -> Number {
 
   rest = after_scale(words, first.end + 1)
   if rest is some(last) and word_at(words, last.end) != "hundred" {
-    return Number { value: first.value * 100 + last.value, end: last.end }
+    return Cardinal { value: first.value * 100 + last.value, end: last.end }
   }
 
-  Number { value: first.value * 100, end: first.end + 1 }
+  Cardinal { value: first.value * 100, end: first.end + 1 }
 }
 
 // Reads the 1 to 99 that carry a number on after a scale word. Digits that are joined aren't part
 // of it, as in "eight hundred five five five".
-fn after_scale(words: [Text], at: Size) -> Number? {
+fn after_scale(words: [Text], at: Size) -> Cardinal? {
   if joined_digits(words, at) is not none { return none }
   below_hundred(words, skip_and(words, at))
 }

@@ -9,7 +9,7 @@ import ./times { After }
 
 // Returns the words, with one item in place of each number. They have to come from one phrase. A
 // word with 's is a plain word here, and possessives.stet reads those.
-pub fn rewrite(spoken: [Text]) -> List<Item> {
+pub fn read_numbers(spoken: [Text]) -> List<Item> {
   claim if spoken.is_empty() { result.is_empty() }
 
   // No word is lost, added or moved, and each figure has the value that its words say.
@@ -61,7 +61,7 @@ pub fn rewrite(spoken: [Text]) -> List<Item> {
 
 pub spec fn are_read_from(found: [Item], spoken: [Text]) -> Bool {
   if spoken.size > Size.max_items() { return false }
-  if rewrite(spoken) returns read { return found == read }
+  if read_numbers(spoken) returns read { return found == read }
   false
 }
 
@@ -155,7 +155,6 @@ fn comes_after(at: Size, digits_end: Size?, range: Range?) -> After {
 }
 
 fn figure_at(words: [Text], at: Size, after: After) -> Figure? {
-  claim if result is some(found) { at < found.end <= words.size }
   claim if result is some(found) { found.is_said_by(words, at) }
 
   // A figure for the rest of "point five" or "hundred and fifty" would pass for the whole number.
@@ -193,7 +192,6 @@ fn starts_number(words: [Text], at: Size) -> Bool {
 // An amount comes last, since it would take just the first part of any of the others. A year
 // would do the same to digits, as in "nineteen oh five oh two".
 fn first_reading(words: [Text], at: Size, after: After) -> Figure? {
-  claim if result is some(found) { at < found.end <= words.size }
   claim if result is some(found) { found.is_said_by(words, at) }
 
   times.time(words, at, after)

@@ -1,6 +1,6 @@
 // Shows each number as [what was said=what's written].
 fn grouped(speech: Str) -> Text {
-  rewrite(speech.words().map(word => copy word))
+  read_numbers(speech.words().map(word => copy word))
     .map(item => match item {
       :number(number) => "[{number.said.join(" ")}={number.written.join(" ")}]"
       :word(_) | :command(_) => item.said().join(" ")

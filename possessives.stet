@@ -5,8 +5,9 @@ import ./figures { are_read_from }
 import ./items { Item, Number }
 import ./times
 
-// Returns the words, with one item in place of each number. They have to come from one phrase.
-pub fn rewrite(spoken: [Text]) -> List<Item> {
+// Adds to `figures.read_numbers`, which would leave "twenty six's" as "20 six's". Use this for any
+// words that may have 's.
+pub fn read_with_endings(spoken: [Text]) -> List<Item> {
   claim accounts_for(result, spoken)
   claim if spoken.is_empty() { result.is_empty() }
 
@@ -18,7 +19,7 @@ pub fn rewrite(spoken: [Text]) -> List<Item> {
     invariant start == 0 or start == spoken.size or is_possessive(spoken[start - 1])
 
     end = end_of_stretch(spoken, start)
-    read = with_ending(spoken[start..end]) else figures.rewrite(spoken[start..end])
+    read = with_ending(spoken[start..end]) else figures.read_numbers(spoken[start..end])
     proof more_items(found + read, found.size, spoken[..end], start)
     if found.is_empty() { found = read } else { found.append(read) }
     start = end
@@ -73,7 +74,7 @@ fn with_ending(spoken: [Text]) -> List<Item>? {
   if not is_number_word(stem.lower_ascii()) { return none }
 
   words = spoken[..spoken.size - 1] + [stem]
-  var found = figures.rewrite(words)
+  var found = figures.read_numbers(words)
   some(:number(Number { said, written, .. })) = found.pop() else return none
   if said is [word] and not word.has('-') { return none }
 

@@ -1,7 +1,7 @@
 // Reads ranges such as "five to ten thousand". The words can't settle whether the first number
 // shares the scale, so the scale stays in words and leaves that open.
 import ./amounts { Figure }
-import ./cardinals { Number, is_scale, word_at }
+import ./cardinals { Cardinal, is_scale, word_at }
 import ./proofs/english
 
 // A range that has been read as far as its link. `floor` is its first number, rounded down.
@@ -44,7 +44,6 @@ fn rises_at(words: [Text], at: Size, link: Size) -> Bool {
 // Reads the range's second number, if it starts at `at` and any of its scale words can stay. A unit
 // isn't read, so it stays a word too.
 pub fn Range.second(self, words: [Text], at: Size) -> Figure? {
-  claim if result is some(found) { at < found.end <= words.size }
   claim if result is some(found) { found.is_said_by(words, at) }
 
   if at != @second_at { return none }
@@ -52,7 +51,7 @@ pub fn Range.second(self, words: [Text], at: Size) -> Figure? {
   if cardinals.decimals(words, number.end) is not none { return none }
 
   // Each scale word that's taken off the end leaves a smaller figure.
-  var lead = number, shown: Number? = none
+  var lead = number, shown: Cardinal? = none
   while cardinals.multiplier(word_at(words, lead.end - 1)) is some(multiplier) {
     invariant at < lead.end <= number.end and lead.value >= 0
     invariant lead == number
@@ -67,7 +66,7 @@ pub fn Range.second(self, words: [Text], at: Size) -> Figure? {
     }
 
     proof english.without_multiplier(words[at..lead.end], lead.value)
-    lead = Number { value: lead.value / multiplier, end: lead.end - 1 }
+    lead = Cardinal { value: lead.value / multiplier, end: lead.end - 1 }
     if lead.value > @floor { shown = lead }
   }
 

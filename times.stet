@@ -1,6 +1,6 @@
 // Reads times of day, years and decades, which are all said as a pair of numbers.
 import ./amounts { Figure }
-import ./cardinals { Number, below_hundred, is_numeral, word_at }
+import ./cardinals { Cardinal, below_hundred, is_numeral, word_at }
 import ./proofs/english
 import ./ranges
 
@@ -30,7 +30,7 @@ pub fn time(words: [Text], at: Size, after: After) -> Figure? {
   }
 
   if is_oclock(word_at(words, hour.end)) {
-    figure = with_meridiem(words, try clock(hour, Number { value: 0, end: hour.end + 1 }))
+    figure = with_meridiem(words, try clock(hour, Cardinal { value: 0, end: hour.end + 1 }))
     proof english.is_time(words, at, hour.end, hour.end + 1, figure.end, figure.text else "")
     return figure
   }
@@ -109,19 +109,19 @@ table decade_digits(word: Str) -> Str? {
   else        => none
 }
 
-fn century_at(words: [Text], at: Size) -> Number? {
+fn century_at(words: [Text], at: Size) -> Cardinal? {
   number = try below_hundred(words, at)
   if 13 <= number.value <= 20 { number } else { none }
 }
 
-fn clock(hour: Number, minutes: Number) -> Figure? {
+fn clock(hour: Cardinal, minutes: Cardinal) -> Figure? {
   if minutes.value > 59 { return none }
   Figure { text: "{hour.value}:{minutes.value.zero_pad(2)}", end: minutes.end }
 }
 
 // Reads "oh five", or 10 to 99, after the number that starts at `start`. Returns none if those
 // words are more likely to be a number of their own.
-fn second_of_pair(words: [Text], start: Size, first: Number, is_introduced: Bool) -> Number? {
+fn second_of_pair(words: [Text], start: Size, first: Cardinal, is_introduced: Bool) -> Cardinal? {
   require 1 <= first.value <= 99
   claim if result is some(found) { first.end < found.end <= words.size }
   claim if result is some(found) {

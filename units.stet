@@ -87,17 +87,18 @@ pub fn join(items: [Item], unit: [Text], following: [Text]) -> List<Item> {
   }
 
   kept = items.size - last_number_count(items)
-  items[..kept] + figures.rewrite(said_with(items[kept..], unit))
+  items[..kept] + figures.read_numbers(said_with(items[kept..], unit))
 }
 
 // Reads a number and its unit as they'd be read after "between" with no pause, but takes in no
 // cents from the words that follow. Returns none if the number is cut in two.
 fn uncut(said: [Text], following: [Text]) -> List<Item>? {
+  // A number that follows has a say even with 's, as in "and twenty-six's".
   some(:number(unpaused)) =
-    possessives.rewrite(["between"] + said + following).get(1) else return none
+    possessives.read_with_endings(["between"] + said + following).get(1) else return none
   if unpaused.said.size < said.size { return none }
   if unpaused.written == unpaused.said { return [:number(Number { said, written: said })] }
-  figures.rewrite(said)
+  figures.read_numbers(said)  // No word of a number that takes a unit has 's.
 }
 
 fn said_with(items: [Item], unit: [Text]) -> List<Text> {

@@ -1,6 +1,6 @@
 fn words_of(speech: Str) -> List<Text> { speech.words().map(word => copy word) }
 
-fn items_of(speech: Str) -> List<Item> { figures.rewrite(words_of(speech)) }
+fn items_of(speech: Str) -> List<Item> { figures.read_numbers(words_of(speech)) }
 
 test "only dollars, euros and percent join, in any case" {
   expect unit_size(each("dollar", "dollars", "euro", "Euros", "PERCENT"), each("", "per")) == 1

@@ -253,7 +253,7 @@ fn items_in(run: [Token]) -> List<Item> {
   if items.is_empty() { last } else { items + last }
 }
 
-fn read_numbers(run: [Token]) -> List<Item> { possessives.rewrite(words_in(run)) }
+fn read_numbers(run: [Token]) -> List<Item> { possessives.read_with_endings(words_in(run)) }
 
 fn words_in(run: [Token]) -> List<Text> {
   claim result == plain_words(run)
