@@ -1,34 +1,7 @@
 // Reads a number along with its decimals, its unit or its ordinal ending.
 import ./cardinals { Decimals, Cardinal, word_at }
+import ./numbers { Figure }
 import ./proofs/english
-
-pub data Figure {
-  // None if its words should be left as they are, as when they could mean two different numbers.
-  text: Text?,
-  // The position just after its last word.
-  end: Size,
-  // How many of its last words follow the text as they were said.
-  kept_words: Size = 0,
-  // Its value rounded down, if it could begin a range: a number above zero, with no unit.
-  floor: Int? = none,
-  // Whether it's digits that were said one by one, with no decimals or unit after them.
-  is_joined_digits: Bool = false,
-  // Whether it's a whole or decimal number or joined digits, with no unit.
-  lacks_unit: Bool = false,
-  // Whether it would go on past an "and", but for the "between" before it.
-  is_cut: Bool = false,
-}
-
-// Whether this stands for the words from `at` on, and takes at least one.
-pub spec fn Figure.is_said_by(self, words: [Text], at: Int) -> Bool {
-  at < @end - @kept_words
-    and @end <= words.size
-    and if @text is some(text) {
-      english.says_figure(words, at, @end - @kept_words, text)
-    } else {
-      true
-    }
-}
 
 // What comes before any "point".
 type Whole = counted(Int) | joined(Text)
@@ -99,8 +72,7 @@ fn with_decimals_and_unit(words: [Text], start: Size, at: Size, whole: Whole) ->
       text: digits,
       end,
       floor: positive_floor(whole, after_point),
-      is_joined_digits: whole is :joined(_) and after_point is none,
-      lacks_unit: true,
+      kind: if whole is :joined(_) and after_point is none { :joined_digits } else { :bare },
     }
   }
 }
@@ -200,7 +172,7 @@ fn ordinal(words: [Text], start: Size, number: Cardinal) -> Figure? {
 
   word = word_at(words, number.end)
   end = number.end + 1
-  if word == "second" { return Figure { text: none, end } }  // This may be a length of time.
+  if word == "second" { return Figure.in_words(end) }  // This may be a length of time.
   (units, suffix) = try ordinal_units(word)
   digits = plain(number.value + units)
   prove english.shows(digits, number.value + units)

@@ -1,8 +1,9 @@
 // Replaces number words with figures.
-import ./amounts { Figure }
+import ./amounts
 import ./cardinals { is_numeral, is_scale, multiplier, word_at }
 import ./hyphens { Part }
-import ./items { Item, Number }
+import ./items { Item }
+import ./numbers { Figure, Number, Place }
 import ./proofs/english
 import ./ranges { Range }
 import ./times { After }
@@ -21,38 +22,28 @@ pub fn read_numbers(spoken: [Text]) -> List<Item> {
   words = parts.map(part => part.text.lower_ascii())
 
   // The words from `kept_from` to `at` stay words, and aren't in `found` yet.
-  var found = List<Item>(), kept_from = 0, at = 0, range: Range? = none
-  var digits_end: Size? = none
+  var found = List<Item>(), kept_from = 0, at = 0, context = Context {}
   found.reserve(spoken.size)
   while at < words.size {
     decreases words.size - at
     invariant english.accounts_for(found, parts, words, kept_from)
 
-    // Most words start no number, and needn't be tried against each reading. Nor does a figure
-    // start in the middle of a word.
-    may_start =
-      is_numeral(words[at]) or words[at] is "a" | "half" | "oh" or needs_beginning(words[at])
-    if not may_start or parts[at].follows_hyphen {
+    // No number starts in the middle of a word.
+    if may_start_number(words[at])
+        and not parts[at].follows_hyphen
+        and reading_at(words, at, context) is some((figure, place)) {
+      end = end_of_word(parts, figure.end)
+      if not is_plain_word(at, figure, place) {
+        keep_words(edit found, parts, kept_from, at)
+        found.push(number(parts, at, end, figure, place))
+        kept_from = end
+      }
+
+      context = context_after(words, at, figure)
+      at = end
+    } else {
       at += 1
-      continue
     }
-
-    figure = range?.second(words, at)
-      else figure_at(words, at, comes_after(at, digits_end, range))
-      else Figure { text: none, end: at + 1 }
-
-    // After "between", even a "one" that stays a word is a number, so that a late unit can tell.
-    follows_between = ranges.follows_between(words, at)
-    if figure.text is not none or figure.end > at + 1 or (follows_between and figure.lacks_unit) {
-      keep_words(edit found, parts, kept_from, at)
-      kept_from = end_of_number(parts, words, figure)
-      takes_unit = figure.lacks_unit and kept_from == figure.end and not is_year(words, at, figure)
-      found.push(number(parts, at, kept_from, figure, takes_unit, follows_between))
-    }
-
-    range = ranges.opened_by(words, at, figure) else range
-    if figure.is_joined_digits { digits_end = figure.end }
-    at = max(figure.end, kept_from)
   }
 
   keep_words(edit found, parts, kept_from, parts.size)
@@ -65,31 +56,29 @@ pub spec fn are_read_from(found: [Item], spoken: [Text]) -> Bool {
   false
 }
 
-// A number ends with a whole word. A range leaves its unit as a word, but that's still part of it.
-fn end_of_number(parts: [Part], words: [Text], figure: Figure) -> Size {
-  proved require figure.end <= parts.size == words.size
-  claim figure.end <= result <= parts.size and english.is_between_words(parts, result)
+// Most words start no number, and needn't be tried against each reading.
+fn may_start_number(word: Str) -> Bool {
+  is_numeral(word) or word is "a" | "half" | "oh" or needs_beginning(word)
+}
 
-  leaves_unit = figure.kept_words > 0 and figure.lacks_unit
-  var end = if leaves_unit { amounts.skip_unit(words, figure.end) } else { figure.end }
+// A lone word that stays a word, as in "no one", is quicker to write as a plain one. After
+// "between" it's a number even so, since a late unit has to know its place.
+fn is_plain_word(at: Size, figure: Figure, place: Place) -> Bool {
+  figure.text is none and figure.end == at + 1 and place == :elsewhere
+}
+
+// A number ends with a whole word, as "hundred twenty-first" does.
+fn end_of_word(parts: [Part], at: Size) -> Size {
+  proved require at <= parts.size
+  claim at <= result <= parts.size and english.is_between_words(parts, result)
+
+  var end = at
   while end < parts.size and parts[end].follows_hyphen { end += 1 }
   end
 }
 
-// Whether these are joined digits that say a year too, as "nineteen oh five" does.
-fn is_year(words: [Text], at: Size, figure: Figure) -> Bool {
-  figure.is_joined_digits and times.year(words, at)?.end == figure.end
-}
-
 // The number whose parts run from `start` to `end`.
-fn number(
-  parts: [Part],
-  start: Size,
-  end: Size,
-  figure: Figure,
-  takes_unit: Bool,
-  follows_between: Bool,
-) -> Item {
+fn number(parts: [Part], start: Size, end: Size, figure: Figure, place: Place) -> Item {
   spec words = parts.map(part => part.text.lower_ascii())
   proved require figure.is_said_by(words, start) and figure.end <= end <= parts.size
   proved require english.is_between_words(parts, end)
@@ -102,7 +91,7 @@ fn number(
     said
   }
 
-  :number(Number { said, written, takes_unit, follows_between, is_cut: figure.is_cut })
+  :number(Number { said, written, kind: figure.kind, place })
 }
 
 // Adds the parts from `start` to `end` as plain words.
@@ -147,42 +136,64 @@ fn word_from(parts: [Part], at: Size) -> (Text, Size) {
   }
 }
 
-// `digits_end` is where the latest joined digits ended, and `range` is the latest that was opened.
-fn comes_after(at: Size, digits_end: Size?, range: Range?) -> After {
-  if digits_end == at { return :joined_digits }
-  is_large_range = range is some(open) and open.second_at == at and open.floor > 12
+// What the latest number means for the next: where it ended, if it was joined digits, and the range
+// that it opened.
+type Context { digits_end: Size? = none, range: Range? = none }
+
+fn context_after(words: [Text], at: Size, figure: Figure) -> Context {
+  Context {
+    digits_end: if figure.kind.is_joined_digits { figure.end } else { none },
+    range: ranges.opened_by(words, at, figure),
+  }
+}
+
+fn comes_after(at: Size, context: Context) -> After {
+  if context.digits_end == at { return :joined_digits }
+  is_large_range = context.range is some(open) and open.second_at == at and open.floor > 12
   if is_large_range { :link_from_large_number } else { :other }
 }
 
-fn figure_at(words: [Text], at: Size, after: After) -> Figure? {
-  claim if result is some(found) { found.is_said_by(words, at) }
+// Reads the number that starts at `at`, with the say that the words around it have.
+fn reading_at(words: [Text], at: Size, context: Context) -> (Figure, Place)? {
+  claim if result is some((found, _)) { found.is_said_by(words, at) }
 
-  // A figure for the rest of "point five" or "hundred and fifty" would pass for the whole number.
-  if needs_beginning(word_at(words, at)) {
-    return Figure { text: none, end: end_of_number_words(words, at) }
+  place: Place = if ranges.follows_between(words, at) { :after_between } else { :elsewhere }
+  if (context.range?.second(words, at) else without_beginning(words, at)) is some(figure) {
+    return (figure, place)
   }
+
+  after = comes_after(at, context)
+  figure = try first_reading(words, at, after)
+  if is_pronoun_one(words, at, figure.end) { return (Figure { ..figure, text: none }, place) }
+  if fraction_of_scale(words, figure.end) is some(end) { return (Figure.in_words(end), place) }
+
+  // "Between five hundred and one thousand" needs its "and", so it isn't about 501,000.
+  if place == :after_between and ranges.find_link(words, at, figure.end) is some(link) {
+    if word_at(words, figure.end) != "and" {
+      return (try first_reading(words[..link], at, after), :cut_after_between)
+    }
+
+    // Either "and" could be the range's, as in "and then" or "and about a million".
+    if not starts_number(words, figure.end + 1) { return (Figure.in_words(figure.end), place) }
+  }
+
+  (figure, place)
+}
+
+// A figure for the rest of "point five", "hundred and fifty" or "half a million" would pass for the
+// whole number. A "point" or a scale word on its own is a plain word.
+fn without_beginning(words: [Text], at: Size) -> Figure? {
+  claim if result is some(found) { found.is_said_by(words, at) }
 
   if word_at(words, at) == "half"
       and word_at(words, at + 1) == "a"
       and multiplier(word_at(words, at + 2)) is not none {
-    return Figure { text: none, end: end_of_number_words(words, at + 2) }
+    return Figure.in_words(end_of_number_words(words, at + 2))
   }
 
-  figure = try first_reading(words, at, after)
-  if is_pronoun_one(words, at, figure.end) { return Figure { ..figure, text: none } }
-  if fraction_of_scale(words, figure.end) is some(end) { return Figure { text: none, end } }
-
-  // "Between five hundred and one thousand" needs its "and", so it isn't about 501,000.
-  if ranges.follows_between(words, at) and ranges.find_link(words, at, figure.end) is some(link) {
-    if word_at(words, figure.end) != "and" {
-      return Figure { ..try first_reading(words[..link], at, after), is_cut: true }
-    }
-
-    // Either "and" could be the range's, as in "and then" or "and about a million".
-    if not starts_number(words, figure.end + 1) { return Figure { text: none, end: figure.end } }
-  }
-
-  figure
+  if not needs_beginning(word_at(words, at)) { return none }
+  end = end_of_number_words(words, at)
+  if end > at + 1 { Figure.in_words(end) } else { none }
 }
 
 fn starts_number(words: [Text], at: Size) -> Bool {
@@ -195,10 +206,19 @@ fn first_reading(words: [Text], at: Size, after: After) -> Figure? {
   claim if result is some(found) { found.is_said_by(words, at) }
 
   times.time(words, at, after)
-    else amounts.digit_string(words, at)
+    else digit_string(words, at)
     else times.year(words, at)
     else times.decade(words, at)
     else amounts.amount(words, at)
+}
+
+// Reads digits that are said one by one, and marks those that say a year too.
+fn digit_string(words: [Text], at: Size) -> Figure? {
+  claim if result is some(found) { found.is_said_by(words, at) }
+
+  figure = try amounts.digit_string(words, at)
+  is_year = figure.kind == :joined_digits and times.year(words, at)?.end == figure.end
+  if is_year { Figure { ..figure, kind: :year_in_digits } } else { figure }
 }
 
 // Whether this word carries a number on, and can't begin one.

@@ -1,4 +1,5 @@
 // What speech is made of, once its commands and numbers have been found.
+import ./numbers { Number }
 import ./writer { SpokenCommand }
 
 // Each keeps the words that were said for it, so that it can be replaced as a whole.
@@ -7,17 +8,6 @@ pub type Item =
   // A figure and any of its words that stay words, or a number that stays in words altogether.
   | number(Number)
   | command(SpokenCommand)
-
-pub data Number {
-  said: List<Text>,
-  written: List<Text>,
-  // Whether a unit after a long pause would join it.
-  takes_unit: Bool = false,
-  // Whether it's the first after "between", where the words after a unit can change how it's read.
-  follows_between: Bool = false,
-  // Whether it would go on past an "and", but for that "between".
-  is_cut: Bool = false,
-}
 
 pub fn Item.said(self) -> List<Text> {
   match self {

@@ -2,7 +2,8 @@
 import ./amounts
 import ./cardinals { is_numeral, multiplier }
 import ./figures { are_read_from }
-import ./items { Item, Number }
+import ./items { Item }
+import ./numbers { Number }
 import ./times
 
 // Adds to `figures.read_numbers`, which would leave "twenty six's" as "20 six's". Use this for any

@@ -1,7 +1,8 @@
 // Reads ranges such as "five to ten thousand". The words can't settle whether the first number
 // shares the scale, so the scale stays in words and leaves that open.
-import ./amounts { Figure }
+import ./amounts
 import ./cardinals { Cardinal, is_scale, word_at }
+import ./numbers { Figure }
 import ./proofs/english
 
 // A range that has been read as far as its link. `floor` is its first number, rounded down.
@@ -42,7 +43,7 @@ fn rises_at(words: [Text], at: Size, link: Size) -> Bool {
 }
 
 // Reads the range's second number, if it starts at `at` and any of its scale words can stay. A unit
-// isn't read, so it stays a word too.
+// after them stays a word too.
 pub fn Range.second(self, words: [Text], at: Size) -> Figure? {
   claim if result is some(found) { found.is_said_by(words, at) }
 
@@ -73,11 +74,9 @@ pub fn Range.second(self, words: [Text], at: Size) -> Figure? {
   if lead.value >= 1_000 or any i in at..lead.end { is_scale(words[i]) } { return none }
   prove not english.has_inner_scale(words[at..lead.end])
   figure = try shown
-  Figure {
-    text: "{figure.value}",
-    end: number.end,
-    kept_words: number.end - figure.end,
-    floor: number.value,
-    lacks_unit: true,
-  }
+  text = "{figure.value}"
+  end = amounts.skip_unit(words, number.end)
+  kept_words = end - figure.end
+  if end > number.end { return Figure { text, end, kept_words } }
+  Figure { text, end, kept_words, floor: number.value, kind: :bare }
 }

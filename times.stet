@@ -1,6 +1,7 @@
 // Reads times of day, years and decades, which are all said as a pair of numbers.
-import ./amounts { Figure }
+import ./amounts
 import ./cardinals { Cardinal, below_hundred, is_numeral, word_at }
+import ./numbers { Figure }
 import ./proofs/english
 import ./ranges
 

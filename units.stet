@@ -1,7 +1,8 @@
 // Gives a number the unit that's said after a long pause.
 import ./amounts
 import ./figures { are_read_from }
-import ./items { Item, Number, said_for }
+import ./items { Item, said_for }
+import ./numbers { Number }
 import ./possessives
 import ./proofs/english
 
@@ -38,12 +39,13 @@ fn last_number_count(items: [Item]) -> Size {
 
   last = items.last() else return 0
   if last is :word(word) and word.equals_no_case_ascii("one") { return 1 }
-  if last is not :number(Number { takes_unit: true, .. }) { return 0 }
+  :number(number) = last else return 0
+  if not number.kind.takes_unit { return 0 }
   if items.get(items.size - 2) is some(:number(before)) and has_decimals(before) { 2 } else { 1 }
 }
 
 fn has_decimals(number: Number) -> Bool {
-  number.takes_unit and number.written.any(text => text.has('.'))
+  number.kind.takes_unit and number.written.any(text => text.has('.'))
 }
 
 // How many items the number after "between" has, if they end with it and it takes a unit. The most
@@ -56,12 +58,14 @@ fn between_count(items: [Item]) -> Size {
   if count == 0 or follows_between(items[items.size - count]) { return count }
 
   is_second_half = items[..items.size - count].last_items(2) is [:number(first), :word(link)]
-    and first.is_cut
+    and first.place == :cut_after_between
     and link.equals_no_case_ascii("and")
   if is_second_half { count + 2 } else { 0 }
 }
 
-pub fn follows_between(item: Item) -> Bool { item is :number(number) and number.follows_between }
+pub fn follows_between(item: Item) -> Bool {
+  item is :number(number) and number.place != :elsewhere
+}
 
 spec fn is_piece_of_number(item: Item) -> Bool {
   item is :number(_)

@@ -54,7 +54,7 @@ pub spec fn Writer.is_undecided(self, tokens: [Token]) -> Bool {
 }
 
 spec fn Writer.holds_number_after_between(self) -> Bool {
-  any item in @held { item is :number(number) and number.follows_between }
+  any item in @held { item is :number(number) and number.place != :elsewhere }
 }
 
 spec fn Writer.ended_before(self, tokens: [Token]) -> Written {
