@@ -2,6 +2,7 @@
 import ./cardinals { Decimals, Cardinal, word_at }
 import ./numbers { Figure }
 import ./proofs/english
+import ./units { unit_at }
 
 // What comes before any "point".
 type Whole = counted(Int) | joined(Text)
@@ -46,14 +47,15 @@ fn with_decimals_and_unit(words: [Text], start: Size, at: Size, whole: Whole) ->
   fraction = after_point.map(decimals_text) else ""
   end = after_point?.end else at
   prove english.fraction(words[at..end]) == fraction and fraction.is_empty() == (end == at)
-  is_named_cents = names_cents(word_at(words, end), word_at(words, end + 1))
-  if not is_named_cents and currency_sign(word_at(words, end)) is some(sign) {
+  unit = unit_at(words, end)
+  if unit is some(:dollars | :euros) {
     (minor, money_end) = if fraction.is_empty() {
       cents(words, end + 1)
     } else {
       (fraction, end + 1)
     }
 
+    sign = if unit == :dollars { "$" } else { "€" }
     major = whole.written(is_money: true)
     text = "{sign}{major}{minor}"
     proof english.is_amount(words, start, at, end, money_end, major, text)
@@ -63,11 +65,11 @@ fn with_decimals_and_unit(words: [Text], start: Size, at: Size, whole: Whole) ->
   shown = whole.written(is_money: false)
   prove english.says_whole(words[start..at], shown)
   digits = shown + fraction
-  if is_named_cents { return Figure { text: digits, end: end + 2, kept_words: 2 } }
-  match (word_at(words, end), word_at(words, end + 1)) {
-    ("percent", _) => Figure { text: "{digits}%", end: end + 1 }
-    ("per", "cent") => Figure { text: "{digits}%", end: end + 2 }
-    ("cent" | "cents", _) => Figure { text: "{digits} {words[end]}", end: end + 1 }
+  unit_end = end + (unit?.size else 0)
+  match unit {
+    some(:percent | :per_cent) => Figure { text: "{digits}%", end: unit_end }
+    some(:cents) => Figure { text: "{digits} {words[end]}", end: unit_end }
+    some(:named_cents) => Figure { text: digits, end: unit_end, kept_words: unit_end - end }
     else => Figure {
       text: digits,
       end,
@@ -94,28 +96,6 @@ fn Whole.written(self, is_money: Bool) -> Text {
 // Four digits get no comma, since they may be a year.
 fn plain(value: Int) -> Text {
   if value < 10_000 { "{value}" } else { value.with_commas() }
-}
-
-// Pounds aren't here, since they may be a weight.
-table currency_sign(word: Str) -> Str? {
-  "dollar" or "dollars" => "$"
-  "euro" or "euros"     => "€"
-  else                  => none
-}
-
-// In "euro cents", the first word only says what kind of cents they are.
-pub fn names_cents(word: Str, next: Str) -> Bool {
-  word is "dollar" | "euro" and next is "cent" | "cents"
-}
-
-// Returns the position after the unit that's at `at`, or `at` if there's none.
-pub fn skip_unit(words: [Text], at: Size) -> Size {
-  claim if at <= words.size { at <= result <= words.size }
-
-  word = word_at(words, at)
-  next = word_at(words, at + 1)
-  if (word == "per" and next == "cent") or names_cents(word, next) { return at + 2 }
-  if currency_sign(word) is not none or word is "percent" | "cent" | "cents" { at + 1 } else { at }
 }
 
 fn decimals_text(decimals: Decimals) -> Text {
@@ -150,7 +130,7 @@ fn positive_floor(whole: Whole, after_point: Decimals?) -> Int? {
 // Reads "and five cents" as ".05". Returns the text, which may be empty, and where it ends.
 fn cents(words: [Text], at: Size) -> (Text, Size) {
   number = cardinals.below_hundred(words, cardinals.skip_and(words, at)) else return ("", at)
-  if word_at(words, number.end) is not "cent" | "cents" { return ("", at) }
+  if unit_at(words, number.end) != :cents { return ("", at) }
   (".{number.value.zero_pad(2)}", number.end + 1)
 }
 
@@ -173,9 +153,9 @@ fn ordinal(words: [Text], start: Size, number: Cardinal) -> Figure? {
   word = word_at(words, number.end)
   end = number.end + 1
   if word == "second" { return Figure.in_words(end) }  // This may be a length of time.
-  (units, suffix) = try ordinal_units(word)
-  digits = plain(number.value + units)
-  prove english.shows(digits, number.value + units)
+  (ones, suffix) = try ordinal_units(word)
+  digits = plain(number.value + ones)
+  prove english.shows(digits, number.value + ones)
   Figure { text: "{digits}{suffix}", end }
 }
 

@@ -1,6 +1,7 @@
 // Reads whole numbers, such as "two hundred and five", rows of digits and decimals. Words are in
 // lower case.
 import ./proofs/english
+import ./units { unit_at }
 
 // `end` is the position just after the number's last word.
 pub data Cardinal { value: Int, end: Size }
@@ -159,8 +160,7 @@ pub fn decimals(words: [Text], at: Size) -> Decimals? {
 // it may well be a number of its own, as in "size ten point five ninety dollars".
 fn last_places(words: [Text], at: Size) -> Cardinal? {
   number = try below_hundred(words, at)
-  next = word_at(words, number.end)
-  is_percent = next == "percent" or (next == "per" and word_at(words, number.end + 1) == "cent")
+  is_percent = unit_at(words, number.end) is some(:percent | :per_cent)
   if number.value >= 10 and is_percent { number } else { none }
 }
 
@@ -172,8 +172,8 @@ pub fn below_hundred(words: [Text], at: Int) -> Cardinal? {
   }
 
   value = try small_value(word_at(words, at))
-  if value >= 20 and small_value(word_at(words, at + 1)) is some(units) and units <= 9 {
-    return Cardinal { value: value + units, end: at + 2 }
+  if value >= 20 and small_value(word_at(words, at + 1)) is some(ones) and ones <= 9 {
+    return Cardinal { value: value + ones, end: at + 2 }
   }
 
   Cardinal { value, end: at + 1 }

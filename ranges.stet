@@ -4,6 +4,7 @@ import ./amounts
 import ./cardinals { Cardinal, is_scale, word_at }
 import ./numbers { Figure }
 import ./proofs/english
+import ./units
 
 // A range that has been read as far as its link. `floor` is its first number, rounded down.
 pub data Range { floor: Int, second_at: Size }
@@ -75,7 +76,7 @@ pub fn Range.second(self, words: [Text], at: Size) -> Figure? {
   prove not english.has_inner_scale(words[at..lead.end])
   figure = try shown
   text = "{figure.value}"
-  end = amounts.skip_unit(words, number.end)
+  end = units.skip(words, number.end)
   kept_words = end - figure.end
   if end > number.end { return Figure { text, end, kept_words } }
   Figure { text, end, kept_words, floor: number.value, kind: :bare }

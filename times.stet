@@ -1,6 +1,7 @@
 // Reads times of day, years and decades, which are all said as a pair of numbers.
 import ./amounts
 import ./cardinals { Cardinal, below_hundred, is_numeral, word_at }
+import ./measures
 import ./numbers { Figure }
 import ./proofs/english
 import ./ranges
@@ -138,30 +139,12 @@ fn second_of_pair(words: [Text], start: Size, first: Cardinal, is_introduced: Bo
 
   next = word_at(words, second.end)
   is_military = next == "hours" and is_introduced
-  is_amount = amounts.amount(words, at)?.end != second.end or (is_measure(next) and not is_military)
+  is_amount =
+    amounts.amount(words, at)?.end != second.end or (measures.is_measure(next) and not is_military)
   is_hour = 10 <= second.value <= 12 and is_oclock(next)
   is_counting =
     second.value == first.value + 1 and below_hundred(words, start - 1)?.value == first.value - 1
   if is_amount or is_hour or is_counting or is_numeral(next) { none } else { second }
-}
-
-// As in "two fifteen minute breaks" and "ten fifteen minutes". "Second" may be an ordinal.
-fn is_measure(word: Str) -> Bool {
-  singular = word.trim_suffix("s")
-  word is "seconds" | "inch" | "inches" | "foot" | "feet" | "mg" | "mcg" | "kg" | "ml" | "cc"
-    or singular is "minute" | "hour" | "day" | "week" | "month" | "year" | "mile" | "yard" | "acre"
-      | "ounce" | "pound" | "ton" | "gallon" | "pint" | "quart" | "teaspoon" | "tablespoon"
-      | "degree" | "calorie" | "page"
-    or is_metric(singular)
-}
-
-fn is_metric(word: Str) -> Bool {
-  unit = word.strip_prefix("micro")
-    else word.strip_prefix("milli")
-    else word.strip_prefix("centi")
-    else word.strip_prefix("kilo")
-    else word
-  unit is "gram" | "liter" | "litre" | "meter" | "metre" | "volt" | "watt"
 }
 
 fn is_oclock(word: Str) -> Bool { word is "o'clock" | "o’clock" | "oclock" }

@@ -7,7 +7,7 @@ import ./possessives
 import ./proofs/english
 import ./spelling
 import ./terms { TermTable }
-import ./units
+import ./late_units
 
 // Which neighbors a mark touches, with no space between.
 pub table Spacing | joins_previous: Bool | joins_next: Bool {
@@ -85,7 +85,7 @@ pub fn Writer.write_phrase(edit self, phrase: [Token]) -> Text {
 fn Writer.unit_size(self, phrase: [Token]) -> Size {
   claim result == @unit_tokens(phrase)
 
-  if @held.is_empty() { 0 } else { units.unit_size(word_at(phrase, 0), word_at(phrase, 1)) }
+  if @held.is_empty() { 0 } else { late_units.unit_size(word_at(phrase, 0), word_at(phrase, 1)) }
 }
 
 // How many of the phrase's first tokens have a say in how that number is written. After "between",
@@ -94,7 +94,7 @@ fn Writer.heeded_size(self, phrase: [Token]) -> Size {
   claim result == @heeded_tokens(phrase)
 
   size = @unit_size(phrase)
-  if size == 0 or not @held.any(units.follows_between) { return size }
+  if size == 0 or not @held.any(late_units.follows_between) { return size }
   phrase.find_where(token => token is not :word(_)) else phrase.size
 }
 
@@ -106,7 +106,7 @@ pub fn Writer.waits_for(self, phrase: [Token], may_grow: Bool) -> Bool {
   }
 
   @unit_size(phrase) > 0
-    or (may_grow and phrase.size == 1 and units.is_half_said(word_at(phrase, 0)))
+    or (may_grow and phrase.size == 1 and late_units.is_half_said(word_at(phrase, 0)))
 }
 
 // Returns "" for a command or a literal word, and outside the phrase.
@@ -139,11 +139,11 @@ fn Writer.write_held(edit self) -> Text {
 // The last item reaches across the pause, so no term takes it.
 fn Writer.write_with_unit(edit self, unit: [Text], following: [Text]) -> Text {
   proved require not unit.is_empty()
-  claim shows_joined(result, units.join(old @held, unit, following), old @terms.value)
+  claim shows_joined(result, late_units.join(old @held, unit, following), old @terms.value)
     and @held.is_empty()
   claim carries_on(old self, result, self)
 
-  joined = units.join(@held, unit, following)
+  joined = late_units.join(@held, unit, following)
   last = joined[joined.size - 1]
   text = @write_items(joined[..joined.size - 1], open: 0)
   figure = @write_item(last)
@@ -218,7 +218,7 @@ fn Writer.write_run(edit self, run: [Token]) -> Text {
 
   if @mode == :words {
     found = items_in(run)
-    return @write_items(found, open: units.open_count(found))
+    return @write_items(found, open: late_units.open_count(found))
   }
 
   var text = ""
