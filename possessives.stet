@@ -43,7 +43,7 @@ fn end_of_stretch(spoken: [Text], start: Size) -> Size {
 }
 
 // Returns the word without its 's, and the 's as it came.
-fn split(word: Str) -> (Str, Str)? {
+pub fn split(word: Str) -> (Str, Str)? {
   claim if result is some((stem, ending)) {
     is_ending(ending) and word == stem.bytes + ending.bytes
   }

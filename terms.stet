@@ -2,6 +2,7 @@
 import unicode
 import ./commands { CommandTable, key, key_of }
 import ./items { Item, said_for }
+import ./possessives
 
 // `spoken` is one word or several, and matches them in any case.
 pub data Term { spoken: Text, written: Text }
@@ -111,7 +112,7 @@ pub fn TermTable.could_take(self, words: [Text]) -> Bool {
 
 fn TermTable.has_word(self, word: Str) -> Bool {
   heard = unicode.fold_simple(word)
-  @vocabulary.has(heard) or (split_possessive(heard) is some((stem, _)) and @vocabulary.has(stem))
+  @vocabulary.has(heard) or (possessives.split(heard) is some((stem, _)) and @vocabulary.has(stem))
 }
 
 // Finds the longest term that the items start with. Returns how many of them it takes, and what to
@@ -139,16 +140,12 @@ pub fn TermTable.longest(self, items: [Item]) -> (Size, Text)? {
 
 // A term that lists the very word comes before one that needs 's added.
 fn TermTable.form_of(self, heard: Str) -> Text? {
+  proved require not heard.ends_with("S")  // A key has no capitals, so its 's is in lower case.
   claim if result is some(written) { @has_form(heard, written) }
 
   if @forms.get(heard) is some(written) { return written }
-  (stem, ending) = try split_possessive(heard)
+  (stem, ending) = try possessives.split(heard)
   "{try @forms.get(stem)}{ending}"
-}
-
-fn split_possessive(words: Str) -> (Str, Str)? {
-  if words.strip_suffix("'s") is some(stem) { return (stem, "'s") }
-  (try words.strip_suffix("’s"), "’s")
 }
 
 // Whether a term has just these words, in any case, and this written form. Both may have 's added.
