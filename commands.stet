@@ -1,6 +1,6 @@
 // The table of spoken commands.
 import unicode
-import ./writer { Case, Mark, Spacing }
+import ./tokens { Case, Mark, Spacing }
 
 pub type Action =
   | write(Mark)

@@ -17,6 +17,7 @@ import ./listener { Listener }
 import ./proofs/english
 import ./proofs/progress { Progress }
 import ./terms { TermTable }
+import ./tokens
 import ./writer { adds_word, ends_with_digit, starts_with_digit }
 
 pub type Command = commands.Command
@@ -25,9 +26,9 @@ pub type BadCommand = commands.BadCommand
 pub type Term = terms.Term
 pub type BadTerm = terms.BadTerm
 pub type TermProblem = terms.TermProblem
-pub type Mark = writer.Mark
-pub type Spacing = writer.Spacing
-pub type Case = writer.Case
+pub type Mark = tokens.Mark
+pub type Spacing = tokens.Spacing
+pub type Case = tokens.Case
 
 pub type LongPause = Duration where it > 0s
 pub type PhraseCount = draft.PhraseCount

@@ -4,7 +4,8 @@ part proofs/draft
 
 import ./proofs/progress { Progress }
 import ./terms { TermTable }
-import ./writer { Token, Writer, Written, adds_word, carries_on }
+import ./tokens { Token, as_word }
+import ./writer { Writer, Written, adds_word, carries_on }
 
 pub type PhraseCount = Int where it >= 1
 
@@ -57,7 +58,7 @@ pub fn Draft.apply(edit self, take edits: List<Edit>) -> Text {
     match take change {
       :add(token) => {
         spec words = words_of((old edits)[..at])
-        spec word = [writer.as_word(token)]
+        spec word = [as_word(token)]
         pushed_out = @add(token)
         text.add(pushed_out)
         proof added_again(old self, earlier, words, before, pushed_out, word, self)
@@ -84,7 +85,7 @@ fn Draft.add(edit self, take token: Token) -> Text {
   }
 
   claim @has_committed(result, old self)
-  claim @only_adds(result, old self, [writer.as_word(old token)])
+  claim @only_adds(result, old self, [as_word(old token)])
   claim if old token is :literal(word) {
     @ends_with_literal(word) and @has_written(word, result, old self)
   }
@@ -111,7 +112,7 @@ fn Draft.release(edit self) -> Text {
 // Returns the text that this commits, which is the oldest phrase if a new one needs its room.
 fn Draft.push(edit self, take token: Token) -> Text {
   claim @has_committed(result, old self)
-  claim @only_adds(result, old self, [writer.as_word(old token)]) by {
+  claim @only_adds(result, old self, [as_word(old token)]) by {
     token_added(old self, old token, result, self)
   }
 

@@ -1,6 +1,6 @@
 // What speech is made of, once its commands and numbers have been found.
 import ./numbers { Number }
-import ./writer { SpokenCommand }
+import ./tokens { SpokenCommand }
 
 // Each keeps the words that were said for it, so that it can be replaced as a whole.
 pub type Item =

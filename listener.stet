@@ -3,7 +3,7 @@ part proofs/listener
 
 import ./commands { Action, CommandTable }
 import ./draft { Edit }
-import ./writer { SpokenCommand }
+import ./tokens { SpokenCommand }
 
 pub type Listener {
   // Words that may be the start of a command, such as "question".

@@ -1,5 +1,5 @@
 import ./commands { Command }
-import ./writer { Mark, Token }
+import ./tokens { Mark, Token }
 
 fn sign(text: Str) -> Mark { Mark { text, spacing: :apart } }
 

@@ -3,37 +3,14 @@ part proofs/writer
 
 import unicode
 import ./items { Item, said_for }
-import ./possessives
+import ./late_units
 import ./proofs/english
+import ./runs { items_in }
 import ./spelling
 import ./terms { TermTable }
-import ./late_units
-
-// Which neighbors a mark touches, with no space between.
-pub table Spacing | joins_previous: Bool | joins_next: Bool {
-  closing         | true                 | false
-  opening         | false                | true
-  joining         | true                 | true
-  apart           | false                | false
+import ./tokens {
+  Case, Effect, Mark, Spacing, Token, as_word, as_words, plain_words, word_at, words_in,
 }
-
-// Punctuation, or any other text that a command writes. It's written exactly as it's given.
-pub data Mark { text: Text, spacing: Spacing, ends_sentence: Bool = false }
-
-pub type Case = capitalized | upper | lower
-
-// What a command does, if it's of a kind that a term may take.
-pub type Effect = mark(Mark) | next_case(Case) | no_space
-
-pub data SpokenCommand { said: List<Text>, effect: Effect }
-
-// What was said, once the commands have been told apart from the words.
-pub type Token =
-  | word(Text)
-  | literal(Text)
-  | command(SpokenCommand)
-  | start_spelling
-  | stop_spelling
 
 // These can stand between the digits of one number, as in 1,000, 1.5 and 1:30.
 const separators = ascii_set(",.:")
@@ -109,11 +86,6 @@ pub fn Writer.waits_for(self, phrase: [Token], may_grow: Bool) -> Bool {
     or (may_grow and phrase.size == 1 and late_units.is_half_said(word_at(phrase, 0)))
 }
 
-// Returns "" for a command or a literal word, and outside the phrase.
-fn word_at(phrase: [Token], at: Size) -> Str {
-  if at < phrase.size and phrase[at] is :word(word) { word } else { "" }
-}
-
 // Writes what's held, along with any unit, and leaves the words that follow that. Its digits count
 // as being before the pause.
 pub fn Writer.end_phrase(edit self, unit: [Token], following: [Token] = []) -> Text {
@@ -183,8 +155,7 @@ fn Writer.write_tokens(edit self, phrase: [Token]) -> Text {
   text
 }
 
-// A run is the tokens that depend on their neighbors: plain words, and commands that a term may
-// take.
+// Whether the token is a plain word, or a command that a term may take.
 fn Writer.joins_run(self, token: Token) -> Bool {
   // What's outside the last run is settled, so this limits what a later word can change.
   claim if result {
@@ -231,40 +202,6 @@ fn Writer.write_run(edit self, run: [Token]) -> Text {
   }
 
   text
-}
-
-// A command ends a number even if a term takes it, so the figures are the same with any list.
-fn items_in(run: [Token]) -> List<Item> {
-  claim if run.is_empty() { result.is_empty() }
-  claim are_items_of(result, run)
-
-  var items = List<Item>(), start = 0
-  for at, token in run {
-    :command(command) = token else continue
-    spec before = items
-    items.append(read_numbers(run[start..at]))
-    proof more_items(items, before.size, run[..at], start)
-    items.push(:command(command))
-    start = at + 1
-  }
-
-  last = read_numbers(run[start..])
-  proof more_items(items + last, items.size, run, start)
-  if items.is_empty() { last } else { items + last }
-}
-
-fn read_numbers(run: [Token]) -> List<Item> { possessives.read_with_endings(words_in(run)) }
-
-fn words_in(run: [Token]) -> List<Text> {
-  claim result == plain_words(run)
-
-  var words = List<Text>()
-  words.reserve(run.size)
-  for token in run {
-    if token is :word(word) { words.push(word) }
-  }
-
-  words
 }
 
 // Writes each term in place of the items that it takes. Holds back the last `open` items, and the

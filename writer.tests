@@ -1,3 +1,5 @@
+import ./tokens { SpokenCommand }
+
 fn written(phrase: [Token]) -> Text {
   var writer = Writer.new(TermTable.empty())
   writer.write_phrase(phrase)

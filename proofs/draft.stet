@@ -47,7 +47,7 @@ spec fn Draft.is_rest_of(self, before: Draft, committed: [u8]) -> Bool {
 }
 
 pub spec fn words_of(edits: [Edit]) -> [[u8]] {
-  edits.map(change => if change is :add(token) { writer.as_word(token) } else { "" })
+  edits.map(change => if change is :add(token) { as_word(token) } else { "" })
 }
 
 // Whether the writer kept track of digits while it wrote this text for good.
@@ -126,7 +126,7 @@ proof fn token_pushed(before: Draft, token: Token, committed: [u8], after: Draft
 
 proof fn token_added(before: Draft, token: Token, committed: [u8], after: Draft) {
   require after.is_with_token(token, committed, before)
-  claim after.only_adds(committed, before, [writer.as_word(token)])
+  claim after.only_adds(committed, before, [as_word(token)])
 
   token_pushed(before, token, committed, after)
   progress.of_more_text(committed, after.ended(), after.current())
@@ -154,9 +154,9 @@ proof fn released(before: Draft, committed: [u8], after: Draft) {
 
 proof fn then_released(a: Draft, token: Token, first: [u8], b: Draft, second: [u8], c: Draft) {
   require b.has_committed(first, a), c.has_committed(second, b), c.is_rest_of(b, second)
-  require b.only_adds(first, a, [writer.as_word(token)])
+  require b.only_adds(first, a, [as_word(token)])
   claim c.has_committed(first + second, a)
-  claim c.only_adds(first + second, a, [writer.as_word(token)])
+  claim c.only_adds(first + second, a, [as_word(token)])
 
   writer.carries_on_again(a.writer, first, b.writer, second, c.writer)
   prove identical(c.progress().after(first + second), b.progress().after(first))

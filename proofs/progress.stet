@@ -1,5 +1,6 @@
 // How much of a text is settled, and how that can change as words are heard.
-import ../writer { Token, Written, as_word, as_words }
+import ../tokens { Token, as_word, as_words }
+import ../writer { Written }
 import ./english { late_unit, may_become_unit }
 
 pub spec data Progress {

@@ -62,13 +62,6 @@ spec fn Writer.ended_before(self, tokens: [Token]) -> Written {
   @ended(tokens[..size], tokens[size..@heeded_tokens(tokens)])
 }
 
-// A command or a literal word is no word of a unit, so it stands as an empty one.
-pub spec fn as_word(token: Token) -> [u8] {
-  if token is :word(word) { word } else { "" }
-}
-
-pub spec fn as_words(tokens: [Token]) -> [[u8]] { tokens.map(token => as_word(token)) }
-
 pub spec fn Writer.ended(self, unit: [Token], following: [Token]) -> Written {
   opaque
 
@@ -248,45 +241,6 @@ spec fn shows_item_or_term(text: [u8], items: [Item], terms: TermTable) -> Bool 
   (items is [item] and shows_item(text, item)) or any written: Text {
     terms.gives(written, said_for(items)) and shows_word(text, written)
   }
-}
-
-// Whether the items are the run's commands, and between them the plain words with their numbers
-// read. No list of terms has a say in this.
-spec fn are_items_of(items: [Item], run: [Token]) -> Bool {
-  decreases (run.size, 1)
-
-  any start in 0..run.size + 1 {
-    any cut in 0..items.size + 1 {
-      is_read(items[cut..], run[start..])
-        and if start == 0 { cut == 0 } else { ends_with_command(items[..cut], run[..start]) }
-    }
-  }
-}
-
-spec fn ends_with_command(items: [Item], run: [Token]) -> Bool {
-  decreases (run.size, 0)
-
-  run.last() is some(:command(command))
-    and items.last() is some(:command(last))
-    and last == command
-    and are_items_of(items[..items.size - 1], run[..run.size - 1])
-}
-
-spec fn is_read(items: [Item], run: [Token]) -> Bool {
-  if run.size > Size.max_items() or any token in run { token is :command(_) } { return false }
-  if read_numbers(run) returns found { return items == found }
-  false
-}
-
-spec fn plain_words(run: [Token]) -> [[u8]] {
-  last = run.last() else return []
-  plain_words(run[..run.size - 1]) + if last is :word(word) { [word] } else { [] }
-}
-
-proof fn more_items(items: [Item], cut: Int, run: [Token], start: Int) {
-  require 0 <= cut <= items.size, 0 <= start <= run.size, is_read(items[cut..], run[start..])
-  require if start == 0 { cut == 0 } else { ends_with_command(items[..cut], run[..start]) }
-  claim are_items_of(items, run)
 }
 
 spec fn is_in_some_case(text: [u8], word: Str) -> Bool {
