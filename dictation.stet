@@ -18,7 +18,8 @@ import ./proofs/english
 import ./proofs/progress { Progress }
 import ./terms { TermTable }
 import ./tokens
-import ./writer { adds_word, ends_with_digit, starts_with_digit }
+import ./typesetter { ends_with_digit, starts_with_digit }
+import ./writer { adds_word }
 
 pub type Command = commands.Command
 pub type Action = commands.Action

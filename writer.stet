@@ -1,48 +1,29 @@
-// Turns tokens into text, with the right spaces and capitals.
+// Turns phrases of tokens into text, and holds back a number that a late unit may join.
 part proofs/writer
 
-import unicode
 import ./items { Item, said_for }
 import ./late_units
 import ./proofs/english
 import ./runs { items_in }
 import ./spelling
 import ./terms { TermTable }
-import ./tokens {
-  Case, Effect, Mark, Spacing, Token, as_word, as_words, plain_words, word_at, words_in,
-}
+import ./tokens { Token, as_word, as_words, plain_words, word_at, words_in }
+import ./typesetter { Typesetter, shows_item, shows_word }
 
-// These can stand between the digits of one number, as in 1,000, 1.5 and 1:30.
-const separators = ascii_set(",.:")
-
-// What the text ends with, apart from any separators.
-type Ending = digit | digit_before_pause | other
-
-type Mode = words | spelling | spelling_in_capitals
-
-// What earlier text means for the text that follows. A space is only written together with what
-// comes after it, and a run's last number only once it's known whether a unit follows. So nothing
-// that was written ever has to be taken back.
+// A run's last number is only written once it's known whether a unit follows, so nothing that was
+// written ever has to be taken back.
 pub type Writer {
   // Shared, since each look at the tail copies the writer.
   terms: Frozen<TermTable>,
-  joins_next: Bool = true,
-  starts_sentence: Bool = true,
-  next_case: Case? = none,
-  // The last command that set a case was a "no caps" in spelling mode, and so ends with that mode.
-  case_ends_with_spelling: Bool = false,
-  ending: Ending = :other,
-  mode: Mode = :words,
-  // The last thing written was spelled, so the next letter joins it.
-  follows_letter: Bool = false,
-  // The last thing written was a term such as "Inc.", whose period can end the sentence too.
-  follows_abbreviation: Bool = false,
+  typesetter: Typesetter,
   // The last items, which aren't written yet since a unit could change them.
   held: List<Item> = [],
 }
   claim every method { identical(@terms, old @terms) }
 
-pub fn Writer.new(take terms: TermTable) -> Writer { Writer { terms: Frozen.of(terms) } }
+pub fn Writer.new(take terms: TermTable) -> Writer {
+  Writer { terms: Frozen.of(terms), typesetter: Typesetter.new() }
+}
 
 // Returns the text that the phrase adds. It begins by ending the phrase before, and may hold back a
 // number of its own.
@@ -96,7 +77,7 @@ pub fn Writer.end_phrase(edit self, unit: [Token], following: [Token] = []) -> T
 
   words = words_in(unit)
   text = if words.is_empty() { @write_held() } else { @write_with_unit(words, words_in(following)) }
-  if @ending == :digit { @ending = :digit_before_pause }
+  @typesetter.pause()
   text
 }
 
@@ -118,7 +99,7 @@ fn Writer.write_with_unit(edit self, unit: [Text], following: [Text]) -> Text {
   joined = late_units.join(@held, unit, following)
   last = joined[joined.size - 1]
   text = @write_items(joined[..joined.size - 1], open: 0)
-  figure = @write_item(last)
+  figure = @typesetter.write_item(last)
   prove (text.bytes + figure)[..text.size] == text and (text.bytes + figure)[text.size..] == figure
   text + figure
 }
@@ -144,7 +125,7 @@ fn Writer.write_tokens(edit self, phrase: [Token]) -> Text {
     prove text == before.with_run().text and identical(self, before.with_run().writer)
     text.add(@write_held())
     prove text == before.flushed().text and identical(self, before.flushed().writer)
-    text.add(@write_token(token))
+    text.add(@typesetter.write_token(token))
     start = at + 1
   }
 
@@ -163,45 +144,28 @@ fn Writer.joins_run(self, token: Token) -> Bool {
   }
 
   token is :word(_)
-    or (token is :command(command) and @mode == :words and @terms.value.could_take(command.said))
-}
-
-fn Writer.write_token(edit self, token: Token) -> Text {
-  claim if token is :literal(word) { shows_word(result, word) }
-  claim identical(@held, old @held)
-  claim carries_on(old self, result, self)
-
-  match token {
-    :word(word) | :literal(word) => return @write_word(word, needs_capital: false)
-    :command(command) => return @obey(command.effect)
-    :start_spelling => @set_mode(:spelling)
-    :stop_spelling => @set_mode(:words)
-  }
-
-  ""
+    or (token is :command(command)
+      and not @typesetter.is_spelling()
+      and @terms.value.could_take(command.said))
 }
 
 fn Writer.write_run(edit self, run: [Token]) -> Text {
   proved require @held.is_empty()
   claim if run.is_empty() { result == "" and @held.is_empty() }
-  claim if old @mode == :words { @shows_or_holds(result, items_in(run)) } else { @held.is_empty() }
+  claim if (old @typesetter).is_spelling() {
+    @held.is_empty()
+  } else {
+    @shows_or_holds(result, items_in(run))
+  }
+
   claim carries_on(old self, result, self)
 
-  if @mode == :words {
+  if not @typesetter.is_spelling() {
     found = items_in(run)
     return @write_items(found, open: late_units.open_count(found))
   }
 
-  var text = ""
-  for piece in spelling.pieces(words_in(run)) {
-    match piece {
-      :letters(letters) => text.add(@write_letters(letters))
-      :symbol(symbol) => text.add(@place(symbol, :joining))
-      :word(word) => text.add(@write_word(word, needs_capital: false))
-    }
-  }
-
-  text
+  @typesetter.write_spelled(spelling.pieces(words_in(run)))
 }
 
 // Writes each term in place of the items that it takes. Holds back the last `open` items, and the
@@ -222,11 +186,10 @@ fn Writer.write_items(edit self, items: [Item], open: Size) -> Text {
     spec start = at
     if @terms.value.longest(items[at..]) is some((size, written)) {
       if at + size > items.size - open { break }
-      text.add(@write_word(written, needs_capital: false))
-      @follows_abbreviation = written.ends_with(".")
+      text.add(@typesetter.write_term(written))
       at += size
     } else {
-      text.add(@write_item(items[at]))
+      text.add(@typesetter.write_item(items[at]))
       at += 1
     }
 
@@ -236,138 +199,4 @@ fn Writer.write_items(edit self, items: [Item], open: Size) -> Text {
 
   @held = items[at..]
   text
-}
-
-fn Writer.write_item(edit self, item: Item) -> Text {
-  claim shows_item(result, item)
-  claim carries_on(old self, result, self)
-
-  match item {
-    :word(word) => @write_word(word, is_pronoun_i(word))
-    :number(number) => @write_words(number.written)
-    :command(command) => @obey(command.effect)
-  }
-}
-
-fn Writer.write_words(edit self, words: [Text]) -> Text {
-  claim shows_words(result, words)
-  claim carries_on(old self, result, self)
-
-  var text = ""
-  for word in words {
-    spec before = text
-    text.add(@write_word(word, needs_capital: false))
-    prove text.bytes[..before.size] == before and shows_word(text.bytes[before.size..], word)
-  }
-
-  text
-}
-
-fn Writer.obey(edit self, effect: Effect) -> Text {
-  claim shows_effect(result, effect)
-  claim carries_on(old self, result, self)
-
-  match effect {
-    :mark(mark) => return @write_mark(mark)
-    :next_case(case) => @set_case(case)
-    :no_space => @joins_next = true
-  }
-
-  ""
-}
-
-fn Writer.set_mode(edit self, mode: Mode) {
-  if mode == :words and @case_ends_with_spelling { @next_case = none }
-  @mode = if mode == :spelling and @next_case == :upper { :spelling_in_capitals } else { mode }
-  @follows_letter = false
-}
-
-// In spelling mode, capitals last until they're turned off.
-fn Writer.set_case(edit self, case: Case) {
-  @next_case = case
-  @case_ends_with_spelling = case == :lower and @mode != :words
-  if @mode == :words { return }
-  if case == :upper { @mode = :spelling_in_capitals }
-  if case == :lower { @mode = :spelling }
-}
-
-// Spelling is for getting text exactly right, so a sentence's first letter is only a capital if the
-// speaker asks for one.
-fn Writer.write_letters(edit self, letters: Str) -> Text {
-  claim carries_on(old self, result, self)
-
-  is_capital = @next_case == :capitalized or @mode == :spelling_in_capitals
-  @next_case = none
-  @starts_sentence = false
-
-  spacing: Spacing = if @follows_letter { :closing } else { :apart }
-  text = @place(if is_capital { unicode.upper(letters) } else { letters }, spacing)
-  @follows_letter = true
-  text
-}
-
-fn Writer.write_word(edit self, word: Str, needs_capital: Bool) -> Text {
-  claim shows_word(result, word)
-  claim carries_on(old self, result, self)
-
-  // A word that came with capitals of its own, such as "iPhone", keeps them as they are.
-  gets_capital = (needs_capital or @starts_sentence) and word == unicode.lower(word)
-  var case = @next_case else if gets_capital { some(Case.capitalized) } else { none }
-  if @mode == :spelling_in_capitals { case = :upper }
-  @next_case = none
-  @starts_sentence = false
-  @place(if case is some(chosen) { in_case(word, chosen) } else { word }, :apart)
-}
-
-fn Writer.write_mark(edit self, mark: Mark) -> Text {
-  if mark.ends_sentence { @starts_sentence = true }
-  if @follows_abbreviation and mark.text == "." {
-    return @place("", if mark.spacing.joins_next { :joining } else { :closing })
-  }
-
-  @place(mark.text, mark.spacing)
-}
-
-// Returns the text, after a space if it needs one.
-fn Writer.place(edit self, text: Str, spacing: Spacing) -> Text {
-  claim result == text or result == " " + text
-  claim carries_on(old self, result, self)
-
-  core = text.trim_chars(separators).bytes
-  proof trimming_keeps_ends(text)
-
-  // Digits are kept apart across a long pause, even if a command asks to join them.
-  would_merge = @ending == :digit_before_pause and core.first() is some(first) and first.is_digit()
-  is_joined = (@joins_next or spacing.joins_previous) and not would_merge
-
-  @joins_next = spacing.joins_next
-  @follows_letter = false
-  @follows_abbreviation = false
-  if core.last() is some(last) {
-    @ending = if last.is_digit() { :digit } else { :other }
-  }
-
-  if is_joined { text } else { " " + text }
-}
-
-fn is_pronoun_i(word: Str) -> Bool {
-  word == "i" or word.starts_with("i'") or word.starts_with("i’")
-}
-
-fn in_case(word: Str, case: Case) -> Text {
-  claim is_in_some_case(result, word)
-
-  match case {
-    :capitalized => capitalized(word)
-    :upper => unicode.upper(word)
-    :lower => unicode.lower(word)
-  }
-}
-
-fn capitalized(word: Str) -> Text {
-  claim if word.is_empty() { result == "" } else { is_capitalized(result, word) }
-
-  var rest = word
-  first = rest.next_char() else return ""
-  "{unicode.title_char(first)}{rest}"
 }

@@ -1,4 +1,4 @@
-import ./tokens { SpokenCommand }
+import ./tokens { Effect, Mark, Spacing, SpokenCommand }
 
 fn written(phrase: [Token]) -> Text {
   var writer = Writer.new(TermTable.empty())

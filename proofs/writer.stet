@@ -69,8 +69,8 @@ pub spec fn Writer.ended(self, unit: [Token], following: [Token]) -> Written {
   claim carries_on(self, result.text, result.writer)
 
   all = if plain_words(unit).is_empty() { @released() } else { @with_unit(unit, following) }
-  ending: Ending = if all.writer.ending == :digit { :digit_before_pause } else { all.writer.ending }
-  Written { text: all.text, writer: Writer { ..all.writer, ending } }
+  paused = Writer { ..all.writer, typesetter: all.writer.typesetter.paused() }
+  Written { text: all.text, writer: paused }
 }
 
 // The same, once it's known that no unit follows.
@@ -139,8 +139,11 @@ spec fn Writer.with_unit(self, unit: [Token], following: [Token]) -> Written {
 spec fn Writer.token(self, token: Token) -> Written {
   if @preview_token(token) returns (text, writer) { return Written { text, writer } }
 
+  // Even the stand-in has to show a literal's word, and meet `carries_on`. The word may end with a
+  // digit, and supposing that it does is safe for any word.
   if token is :literal(word) {
-    return Written { text: " " + word, writer: Writer { ..self, ending: :digit } }
+    after_word = Writer { ..self, typesetter: @typesetter.after_digit() }
+    return Written { text: " " + word, writer: after_word }
   }
 
   Written { text: [], writer: self }
@@ -171,42 +174,12 @@ fn Writer.preview_run(self, run: [Token]) -> (Text, Writer) {
 
 fn Writer.preview_token(self, token: Token) -> (Text, Writer) {
   var writer = copy self
-  text = writer.write_token(token)
+  text = writer.typesetter.write_token(token)
   (text, writer)
-}
-
-// Whether the text is just this word, in some case, with or without a space before it.
-pub spec fn shows_word(text: [u8], word: Str) -> Bool {
-  opaque
-
-  is_in_some_case(text, word) or (text.starts_with(" ") and is_in_some_case(text[1..], word))
 }
 
 pub spec fn adds_word(before: [u8], after: [u8], word: Str) -> Bool {
   before.is_prefix_of(after) and shows_word(after[before.size..], word)
-}
-
-// Whether the text is just these words, in their order.
-spec fn shows_words(text: [u8], words: [Text]) -> Bool {
-  decreases words.size
-
-  last = words.last() else return text.is_empty()
-  last.size <= Size.max_items() and any cut in 0..text.size + 1 {
-    shows_word(text[cut..], last) and shows_words(text[..cut], words[..words.size - 1])
-  }
-}
-
-spec fn shows_item(text: [u8], item: Item) -> Bool {
-  match item {
-    :word(word) => shows_word(text, word)
-    :number(number) => shows_words(text, number.written)
-    :command(command) => shows_effect(text, command.effect)
-  }
-}
-
-spec fn shows_effect(text: [u8], effect: Effect) -> Bool {
-  :mark(mark) = effect else return text.is_empty()
-  text == mark.text or text == " " + mark.text.bytes or (mark.text == "." and text.is_empty())
 }
 
 // Whether the text is just these items in their order, except that a term's written form may stand
@@ -243,56 +216,15 @@ spec fn shows_item_or_term(text: [u8], items: [Item], terms: TermTable) -> Bool 
   }
 }
 
-spec fn is_in_some_case(text: [u8], word: Str) -> Bool {
-  if text == word or text == unicode.lowered(word) or is_capitalized(text, word) { return true }
-  if unicode.upper(word) returns upper { return text == upper }
-  false
-}
-
-spec fn is_capitalized(text: [u8], word: Str) -> Bool {
-  if word.is_empty() or not utf8_whole(word, 0) { return false }
-  any first: Char {
-    Int(first) == unicode.title_char_spec(utf8_point(word, 0))
-      and text == "{first}".bytes + word.bytes[utf8_width(word[0])..]
-  }
-}
-
-// A reader takes digits for one number if only these are between them, as in 1,000, 1.5 and 1:30.
-spec fn without_separators(text: [u8]) -> [u8] {
-  text.filter(byte => byte != ',' and byte != '.' and byte != ':')
-}
-
-pub spec fn starts_with_digit(text: [u8]) -> Bool {
-  without_separators(text).first() is some(first) and '0' <= first <= '9'
-}
-
-pub spec fn ends_with_digit(text: [u8]) -> Bool {
-  without_separators(text).last() is some(last) and '0' <= last <= '9'
-}
-
-// Whether a writer that went from `before` to `after` by this text kept track of digits, and joined
-// none to a digit from before a pause.
 pub spec fn carries_on(before: Writer, text: [u8], after: Writer) -> Bool {
-  carries_ending(before.ending, text, after.ending)
+  typesetter.carries_on(before.typesetter, text, after.typesetter)
 }
 
-spec fn carries_ending(before: Ending, text: [u8], after: Ending) -> Bool {
-  opaque
-
-  if without_separators(text).is_empty() {
-    return after == before or (before == :digit and after == :digit_before_pause)
-  }
-
-  not (before == :digit_before_pause and starts_with_digit(text))
-    and not (after == :other and ends_with_digit(text))
+pub spec fn Writer.is_between_phrases(self) -> Bool {
+  @typesetter.is_between_phrases() and @held.is_empty()
 }
 
-pub spec fn Writer.is_between_phrases(self) -> Bool { @ending != :digit and @held.is_empty() }
-
-// Whether this writer would keep a digit apart from the text, if that ends with one.
-pub spec fn Writer.knows_end_of(self, text: [u8]) -> Bool {
-  if ends_with_digit(text) { @ending != :other }
-}
+pub spec fn Writer.knows_end_of(self, text: [u8]) -> Bool { @typesetter.knows_end_of(text) }
 
 // Whether this only adds to the earlier text, and carries on from its digits.
 pub spec fn Written.continues(self, earlier: Written) -> Bool {
@@ -315,12 +247,6 @@ pub proof fn continues_after(earlier: [u8], a: Written, b: Written) {
 pub proof fn carries_on_again(a: Writer, first: [u8], b: Writer, second: [u8], c: Writer) {
   require carries_on(a, first, b), carries_on(b, second, c)
   claim carries_on(a, first + second, c)
-}
-
-proof fn trimming_keeps_ends(text: [u8]) {
-  spec core = text.trim_chars(separators)
-  claim without_separators(text).first() == core.first()
-  claim without_separators(text).last() == core.last()
 }
 
 pub proof fn token_continues(writer: Writer, tokens: [Token]) {
