@@ -14,14 +14,19 @@ type Ending = digit | digit_before_pause | other
 
 type Mode = words | spelling | spelling_in_capitals
 
+// The case that a command has asked for, and that no word or letter has taken yet.
+type NextCase =
+  | usual
+  | asked(Case)
+  // A "no caps" in spelling mode may only be there to end its capitals, so it ends with that mode.
+  | lower_while_spelling
+
 // What earlier text means for the text that follows. A space is only written together with what
 // comes after it, so nothing that was written ever has to be taken back.
 pub type Typesetter {
   joins_next: Bool = true,
   starts_sentence: Bool = true,
-  next_case: Case? = none,
-  // The last command that set a case was a "no caps" in spelling mode, and so ends with that mode.
-  case_ends_with_spelling: Bool = false,
+  next_case: NextCase = :usual,
   ending: Ending = :other,
   mode: Mode = :words,
   // The last thing written was spelled, so the next letter joins it.
@@ -119,15 +124,19 @@ fn Typesetter.obey(edit self, effect: Effect) -> Text {
 }
 
 fn Typesetter.set_mode(edit self, mode: Mode) {
-  if mode == :words and @case_ends_with_spelling { @next_case = none }
-  @mode = if mode == :spelling and @next_case == :upper { :spelling_in_capitals } else { mode }
+  if mode == :words and @next_case == :lower_while_spelling { @next_case = :usual }
+  @mode = if mode == :spelling and @next_case == :asked(:upper) {
+    :spelling_in_capitals
+  } else {
+    mode
+  }
+
   @follows_letter = false
 }
 
 // In spelling mode, capitals last until they're turned off.
 fn Typesetter.set_case(edit self, case: Case) {
-  @next_case = case
-  @case_ends_with_spelling = case == :lower and @mode != :words
+  @next_case = if case == :lower and @is_spelling() { :lower_while_spelling } else { :asked(case) }
   if @mode == :words { return }
   if case == :upper { @mode = :spelling_in_capitals }
   if case == :lower { @mode = :spelling }
@@ -138,8 +147,8 @@ fn Typesetter.set_case(edit self, case: Case) {
 fn Typesetter.write_letters(edit self, letters: Str) -> Text {
   claim carries_on(old self, result, self)
 
-  is_capital = @next_case == :capitalized or @mode == :spelling_in_capitals
-  @next_case = none
+  is_capital = @next_case == :asked(:capitalized) or @mode == :spelling_in_capitals
+  @next_case = :usual
   @starts_sentence = false
 
   spacing: Spacing = if @follows_letter { :closing } else { :apart }
@@ -154,9 +163,14 @@ fn Typesetter.write_word(edit self, word: Str, needs_capital: Bool) -> Text {
 
   // A word that came with capitals of its own, such as "iPhone", keeps them as they are.
   gets_capital = (needs_capital or @starts_sentence) and word == unicode.lower(word)
-  var case = @next_case else if gets_capital { some(Case.capitalized) } else { none }
+  var case: Case? = match @next_case {
+    :usual => if gets_capital { :capitalized } else { none }
+    :asked(asked) => asked
+    :lower_while_spelling => :lower
+  }
+
   if @mode == :spelling_in_capitals { case = :upper }
-  @next_case = none
+  @next_case = :usual
   @starts_sentence = false
   @place(if case is some(chosen) { in_case(word, chosen) } else { word }, :apart)
 }
