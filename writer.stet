@@ -1,11 +1,12 @@
 // Turns phrases of tokens into text, and holds back a number that a late unit may join.
 part proofs/writer
 
-import ./items { Item, said_for }
+import ./items { Item }
 import ./late_units
 import ./proofs/english
 import ./runs { items_in }
 import ./spelling
+import ./substitution { shows_items }
 import ./terms { TermTable }
 import ./tokens { Token, as_word, as_words, plain_words, word_at, words_in }
 import ./typesetter { Typesetter, shows_item, shows_word }
@@ -86,7 +87,7 @@ fn Writer.write_held(edit self) -> Text {
   claim if (old @held).is_empty() { result == "" and identical(self, old self) }
   claim carries_on(old self, result, self)
 
-  if @held.is_empty() { "" } else { @write_items(replace(edit @held, []), open: 0) }
+  if @held.is_empty() { "" } else { @write_all(replace(edit @held, [])) }
 }
 
 // The last item reaches across the pause, so no term takes it.
@@ -96,12 +97,19 @@ fn Writer.write_with_unit(edit self, unit: [Text], following: [Text]) -> Text {
     and @held.is_empty()
   claim carries_on(old self, result, self)
 
-  joined = late_units.join(@held, unit, following)
+  joined = late_units.join(replace(edit @held, []), unit, following)
   last = joined[joined.size - 1]
-  text = @write_items(joined[..joined.size - 1], open: 0)
+  text = @write_all(joined[..joined.size - 1])
   figure = @typesetter.write_item(last)
   prove (text.bytes + figure)[..text.size] == text and (text.bytes + figure)[text.size..] == figure
   text + figure
+}
+
+fn Writer.write_all(edit self, items: [Item]) -> Text {
+  claim shows_items(result, items, @terms.value) and identical(@held, old @held)
+  claim carries_on(old self, result, self)
+
+  substitution.write(edit @typesetter, @terms.value, items, open: 0).0
 }
 
 fn Writer.write_tokens(edit self, phrase: [Token]) -> Text {
@@ -149,6 +157,7 @@ fn Writer.joins_run(self, token: Token) -> Bool {
       and @terms.value.could_take(command.said))
 }
 
+// Holds back the last items if a unit could change them.
 fn Writer.write_run(edit self, run: [Token]) -> Text {
   proved require @held.is_empty()
   claim if run.is_empty() { result == "" and @held.is_empty() }
@@ -160,43 +169,13 @@ fn Writer.write_run(edit self, run: [Token]) -> Text {
 
   claim carries_on(old self, result, self)
 
-  if not @typesetter.is_spelling() {
-    found = items_in(run)
-    return @write_items(found, open: late_units.open_count(found))
+  if @typesetter.is_spelling() {
+    return @typesetter.write_spelled(spelling.pieces(words_in(run)))
   }
 
-  @typesetter.write_spelled(spelling.pieces(words_in(run)))
-}
-
-// Writes each term in place of the items that it takes. Holds back the last `open` items, and the
-// rest of a term that takes one of them.
-fn Writer.write_items(edit self, items: [Item], open: Size) -> Text {
-  proved require open <= items.size
-  claim @shows_or_holds(result, items)
-  claim if open == 0 { @held.is_empty() }
-  claim @held.size == open
-    or (@terms.value.longest(@held) is some((size, _)) and size > @held.size - open)
-  claim carries_on(old self, result, self)
-
-  var text = "", at = 0
-  while at < items.size - open {
-    invariant identical(@terms, old @terms) and carries_on(old self, text, self)
-
-    spec before = text
-    spec start = at
-    if @terms.value.longest(items[at..]) is some((size, written)) {
-      if at + size > items.size - open { break }
-      text.add(@typesetter.write_term(written))
-      at += size
-    } else {
-      text.add(@typesetter.write_item(items[at]))
-      at += 1
-    }
-
-    prove text.bytes[..before.size] == before
-    prove shows_item_or_term(text.bytes[before.size..], items[start..at], old @terms.value)
-  }
-
-  @held = items[at..]
+  found = items_in(run)
+  open = late_units.open_count(found)
+  (text, count) = substitution.write(edit @typesetter, @terms.value, found, open)
+  @held = found[count..]
   text
 }

@@ -182,20 +182,6 @@ pub spec fn adds_word(before: [u8], after: [u8], word: Str) -> Bool {
   before.is_prefix_of(after) and shows_word(after[before.size..], word)
 }
 
-// Whether the text is just these items in their order, except that a term's written form may stand
-// for whole ones that were said as its words.
-spec fn shows_items(text: [u8], items: [Item], terms: TermTable) -> Bool {
-  decreases items.size
-
-  if items.is_empty() { return text.is_empty() }
-  any at in 0..items.size {
-    any cut in 0..text.size + 1 {
-      shows_item_or_term(text[cut..], items[at..], terms)
-        and shows_items(text[..cut], items[..at], terms)
-    }
-  }
-}
-
 // Whether the text shows the first of these items, and the writer holds the rest.
 spec fn Writer.shows_or_holds(self, text: [u8], items: [Item]) -> Bool {
   cut = items.size - @held.size
@@ -207,12 +193,6 @@ spec fn shows_joined(text: [u8], items: [Item], terms: TermTable) -> Bool {
   last = items.last() else return false
   any cut in 0..text.size + 1 {
     shows_item(text[cut..], last) and shows_items(text[..cut], items[..items.size - 1], terms)
-  }
-}
-
-spec fn shows_item_or_term(text: [u8], items: [Item], terms: TermTable) -> Bool {
-  (items is [item] and shows_item(text, item)) or any written: Text {
-    terms.gives(written, said_for(items)) and shows_word(text, written)
   }
 }
 
