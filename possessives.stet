@@ -22,6 +22,8 @@ pub fn read_with_endings(spoken: [Text]) -> List<Item> {
     end = end_of_stretch(spoken, start)
     read = with_ending(spoken[start..end]) else figures.read_numbers(spoken[start..end])
     proof more_items(found + read, found.size, spoken[..end], start)
+
+    // Most speech has no 's, and adding its items to an empty list would copy them.
     if found.is_empty() { found = read } else { found.append(read) }
     start = end
   }

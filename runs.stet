@@ -21,6 +21,8 @@ pub fn items_in(run: [Token]) -> List<Item> {
 
   last = read_words(run[start..])
   proof more_items(items + last, items.size, run, start)
+
+  // Most runs have no command, and adding their items to an empty list would copy them.
   if items.is_empty() { last } else { items + last }
 }
 

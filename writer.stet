@@ -37,6 +37,8 @@ pub fn Writer.write_phrase(edit self, phrase: [Token]) -> Text {
   size = @unit_size(phrase)
   ending = @end_phrase(phrase[..size], phrase[size..@heeded_size(phrase)])
   rest = @write_tokens(phrase[size..])
+
+  // Usually no number was held, and adding the rest to an empty text would copy it.
   if ending.is_empty() { rest } else { ending + rest }
 }
 
