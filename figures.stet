@@ -221,8 +221,9 @@ fn digit_string(words: [Text], at: Size) -> Figure? {
   if is_year { Figure { ..figure, kind: :year_in_digits } } else { figure }
 }
 
-// Whether this word carries a number on, and can't begin one.
-fn needs_beginning(word: Str) -> Bool { word == "point" or multiplier(word) is not none }
+// Whether this word carries a number on, and can't begin one. It's inline since every word is
+// asked.
+inline fn needs_beginning(word: Str) -> Bool { word == "point" or multiplier(word) is not none }
 
 // Finds the end of the number words that come straight after the word at `at`.
 fn end_of_number_words(words: [Text], at: Size) -> Size {

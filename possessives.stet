@@ -50,12 +50,9 @@ pub fn split(word: Str) -> (Str, Str)? {
     is_ending(ending) and word == stem.bytes + ending.bytes
   }
 
-  if word.bytes.last() is not some('s' | 'S') { return none }  // This is quicker for most words.
-  for ending in ["'s", "’s", "'S", "’S"] {
-    if word.strip_suffix(ending) is some(stem) { return (stem, ending) }
-  }
-
-  none
+  before_s = try (word.strip_suffix("s") else word.strip_suffix("S"))
+  stem = try (before_s.strip_suffix("'") else before_s.strip_suffix("’"))
+  (stem, word[stem.size..])
 }
 
 // Whether a number can end with this word. A unit doesn't count, as in "one dollar's worth".

@@ -171,6 +171,7 @@ fn Writer.write_run(edit self, run: [Token]) -> Text {
 
   claim carries_on(old self, result, self)
 
+  if run.is_empty() { return "" }  // This saves time where one command follows another.
   if @typesetter.is_spelling() {
     return @typesetter.write_spelled(spelling.pieces(words_in(run)))
   }
