@@ -15,7 +15,7 @@ test "each delete takes back one more phrase, until it reaches committed text" {
 }
 
 test "a delete's own words don't push a phrase out of reach" {
-  expect after("a | scratch that", Settings { provisional_phrases: 1 }).text() == ""
+  expect after("a | scratch that", settings: Settings { provisional_phrases: 1 }).text() == ""
 }
 
 test "a delete does nothing at the start, or after a commit" {

@@ -1,6 +1,6 @@
 // "Euro" or "dollar" straight before "cent" or "cents", which says what kind of cents they are.
 import dictation { Settings }
-import ./speaking { after, say, written, written_with_terms }
+import ./speaking { after, sample_terms, say, written }
 
 test "euro cents and dollar cents get no sign" {
   (speech, expected) = each(
@@ -13,17 +13,17 @@ test "euro cents and dollar cents get no sign" {
     ("a fee of fifty | euro cents", "A fee of 50 euro cents"),
   )
 
-  expect written_with_terms(speech) == expected
+  expect written(speech, sample_terms) == expected
 }
 
 test "euro cents can follow a range or decimals, and be deleted for euros" {
-  expect written_with_terms("five to ten thousand | euro cents") == "5 to 10 thousand euro cents"
-  expect written_with_terms("one point five million dollar cents") == "1.5 million dollar cents"
-  expect written_with_terms("fifty | euro cents scratch that euros") == "€50"
+  expect written("five to ten thousand | euro cents", sample_terms) == "5 to 10 thousand euro cents"
+  expect written("one point five million dollar cents", sample_terms) == "1.5 million dollar cents"
+  expect written("fifty | euro cents scratch that euros", sample_terms) == "€50"
 }
 
 test "euro before another word still gets its sign, and plain cents still join" {
-  expect written_with_terms("a fifty euro note and two euros and fifty cents")
+  expect written("a fifty euro note and two euros and fifty cents", sample_terms)
     == "A €50 note and €2.50"
 }
 
@@ -38,7 +38,7 @@ test "the two words have to be side by side in one phrase" {
 }
 
 test "a late euro shows as a sign until cents arrives, and the number is then committed" {
-  var session = after("pay two thousand | euro", Settings { provisional_phrases: 1 })
+  var session = after("pay two thousand | euro", settings: Settings { provisional_phrases: 1 })
   expect (session.committed, session.provisional()) == ("Pay", " €2,000")
   say(edit session, "cents")
   expect (session.committed, session.provisional()) == ("Pay 2000", " euro cents")
@@ -83,6 +83,6 @@ test "any number is written as it is before plain cents, with or without a pause
   currency = each("euro", "dollar", "Euro")
   cents = each("cent", "cents")
   settings = Settings { provisional_phrases: each(1, 3) }
-  expect after("{before} {currency} {cents} {speech_of(rest)}", settings).text()
+  expect after("{before} {currency} {cents} {speech_of(rest)}", settings: settings).text()
     == written("{before} {cents} {speech_of(rest)}").replace(" {cents}", " {currency} {cents}")
 }

@@ -1,6 +1,6 @@
 // Tries the rules for a unit after a long pause on generated speech.
-import dictation { Dictation, Settings, Term }
-import ./speaking { say, spoken, written }
+import dictation { Settings, Term }
+import ./speaking { say, spoken, start, written }
 
 const units: List<Text> = ["dollar", "dollars", "euro", "euros", "percent", "per cent"]
 
@@ -115,16 +115,14 @@ const terms: List<Term> = [
   Term { spoken: "tree between two hundred", written: "T200" },
 ]
 
+const lists: List<List<Term>> = [[], terms]
+
 type Pieces = List<u8> where it.size <= 32
 
-fn start(provisional_phrases: Int, has_terms: Bool) -> Dictation {
-  list: List<Term> = if has_terms { terms } else { [] }
-  Dictation.with_terms(dictation.standard_commands(), list, Settings { provisional_phrases })
-}
-
 test "the text is the same however soon phrases are committed" (choices: Pieces) {
-  has_terms = each(false, true)
-  var hasty = start(each(1, 2, 3), has_terms), patient = start(100, has_terms)
+  list = each(lists)
+  var hasty = start(list, Settings { provisional_phrases: each(1, 2, 3) })
+  var patient = start(list, Settings { provisional_phrases: 100 })
   for choice in choices {
     for word in pick(pieces, choice).words() {
       before = copy hasty.committed
@@ -137,7 +135,7 @@ test "the text is the same however soon phrases are committed" (choices: Pieces)
 
 test "deleting phrases goes back through the texts at their pauses" (phrases: [Choices; 5]) {
   kept = each(1, 2, 3)
-  var session = start(kept, each(false, true)), texts = List<Text>()
+  var session = start(each(lists), Settings { provisional_phrases: kept }), texts = List<Text>()
   for at, phrase in phrases {
     texts.push(session.text())
     say(edit session, units[(at + phrase.size) % units.size])

@@ -1,6 +1,6 @@
 // A unit that's said after a long pause.
 import dictation { Command, Dictation, Mark, Settings, Term }
-import ./speaking { after, say, written, written_with_terms }
+import ./speaking { after, sample_terms, say, written }
 
 test "money joins its number across a long pause" {
   expect written("the fee is two hundred and fifty | dollars period") == "The fee is $250."
@@ -113,7 +113,8 @@ test "a number stays provisional for as long as its unit can be deleted" {
 }
 
 test "a unit joins even if only one phrase is provisional" {
-  var session = after("up five | per cent and six | dollars", Settings { provisional_phrases: 1 })
+  var session =
+    after("up five | per cent and six | dollars", settings: Settings { provisional_phrases: 1 })
   expect (session.committed, session.provisional()) == ("Up 5% and", " $6")
   say(edit session, "scratch that")
   expect session.text() == "Up 5% and 6"
@@ -126,7 +127,7 @@ test "a number that no unit follows is committed with its phrase" {
   expect written("send five | oops | a | b scratch that scratch that scratch that dollars")
     == "Send 5 dollars"
 
-  var session = after("send five | per", Settings { provisional_phrases: 1 })
+  var session = after("send five | per", settings: Settings { provisional_phrases: 1 })
   expect session.committed == "Send"
   say(edit session, "day")
   expect session.committed == "Send 5"
@@ -148,12 +149,6 @@ const terms: List<Term> = [
   Term { spoken: "mark six point eight", written: "Mk 6.8" },
 ]
 
-fn with_terms(speech: Str, settings: Settings) -> Text {
-  var session = Dictation.with_terms(dictation.standard_commands(), terms, settings)
-  say(edit session, speech)
-  session.text()
-}
-
 test "no term takes a joined number or its unit" {
   settings = Settings { provisional_phrases: each(1, 3) }
   for (speech, expected) in [
@@ -168,12 +163,12 @@ test "no term takes a joined number or its unit" {
     ("see two to six hundred | dollar tree", "See 2 to 6 hundred dollar tree"),
     ("see five thirty | dollar tree", "See 5:30 Dollar Tree"),
   ] {
-    expect with_terms(speech, settings) == expected
+    expect written(speech, terms, settings) == expected
   }
 }
 
 test "a term keeps its number if no unit joins it in the end" {
-  expect written_with_terms("catch twenty two | euro cents") == "Catch-22 euro cents"
-  expect written_with_terms("take b twelve | percent scratch that fifty micrograms")
+  expect written("catch twenty two | euro cents", sample_terms) == "Catch-22 euro cents"
+  expect written("take b twelve | percent scratch that fifty micrograms", sample_terms)
     == "Take B12 50 micrograms"
 }

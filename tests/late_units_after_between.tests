@@ -1,9 +1,9 @@
 // A unit that's said after a long pause, when its number follows "between".
 import dictation { Settings }
-import ./speaking { after, say, spoken, written, written_with_terms }
+import ./speaking { after, sample_terms, say, spoken, written }
 
 fn expect_written(speech: Str, expected: Str) {
-  expect written_with_terms(speech, Settings { provisional_phrases: each(1, 3) }) == expected
+  expect written(speech, sample_terms, Settings { provisional_phrases: each(1, 3) }) == expected
 }
 
 test "a pause before the unit doesn't split the amount" {
@@ -68,7 +68,7 @@ const units: List<Text> = ["dollars", "Euro", "percent", "per cent"]
 
 // The tail has to be right after each word, and a delete has to bring back the text at the pause.
 fn expect_pause_is_ignored(start: Str, unit: Str, rest: Str, settings: Settings) {
-  var paused = after("{start} | {unit}", settings), unpaused = after("{start} {unit}")
+  var paused = after("{start} | {unit}", settings: settings), unpaused = after("{start} {unit}")
   expect paused.text() == unpaused.text()
 
   var is_same_phrase = true
@@ -126,6 +126,6 @@ test "the whole number waits for its unit, and no more than that does" {
     ("pay between five and ten | dollars", "Pay between 5 and"),
     ("pay between two hundred and fifty | people", "Pay between 200 and 50"),
   ] {
-    expect after(speech, Settings { provisional_phrases: 1 }).committed == committed
+    expect after(speech, settings: Settings { provisional_phrases: 1 }).committed == committed
   }
 }

@@ -1,6 +1,6 @@
 // The limits that README.md gives, and the ways around them.
-import dictation { Dictation, Term }
-import ./speaking { written, written_with_terms }
+import dictation { Term }
+import ./speaking { sample_terms, start, written }
 
 test "words with two readings get one, and a comma or the literal command gets the other" {
   expect written("ten fifteen people") == "10:15 people"
@@ -64,67 +64,68 @@ test "a number with no beginning doesn't begin a range" {
 
 test "a term wins wherever it matches" {
   shop = Term { spoken: "seven eleven", written: "7-Eleven" }
-  var session = Dictation.with_terms(dictation.standard_commands(), [shop])
+  var session = start([shop])
   session.hear("wake me at seven eleven or at seven eleven pm")
   expect session.text() == "Wake me at 7-Eleven or at 7:11 PM"
 }
 
 test "a number that stays in words is safe from terms" {
   academy = Term { spoken: "west point", written: "West Point" }
-  var session = Dictation.with_terms(dictation.standard_commands(), [academy])
+  var session = start([academy])
   session.hear("at west point two days later or west point comma two days later")
   expect session.text() == "At west point two days later or West Point, 2 days later"
 }
 
 test "march and may need cap" {
-  var session = Dictation.with_terms(dictation.standard_commands(), dictation.standard_terms())
+  var session = start(dictation.standard_terms())
   session.hear("in march or may comma in cap march or cap may")
   expect session.text() == "In march or may, in March or May"
 }
 
 test "a command is obeyed even if its words were meant as words" {
-  expect written_with_terms("please check the ledger and delete that file") == "File"
-  expect written_with_terms("please check the ledger and literal delete that file")
+  expect written("please check the ledger and delete that file", sample_terms) == "File"
+  expect written("please check the ledger and literal delete that file", sample_terms)
     == "Please check the ledger and delete that file"
 }
 
 test "an and in the number after between is taken for a range's" {
-  expect written_with_terms("split it between two hundred and fifty people")
+  expect written("split it between two hundred and fifty people", sample_terms)
     == "Split it between 200 and 50 people"
-  expect written_with_terms("split it between two hundred fifty people")
+  expect written("split it between two hundred fifty people", sample_terms)
     == "Split it between 250 people"
 }
 
 test "a day and a year run together if they can be one number" {
-  expect written_with_terms("june thirty two thousand twenty") == "June 32,020"
-  expect written_with_terms("june thirty comma two thousand twenty") == "June 30, 2020"
+  expect written("june thirty two thousand twenty", sample_terms) == "June 32,020"
+  expect written("june thirty comma two thousand twenty", sample_terms) == "June 30, 2020"
 }
 
 test "a year that's said as a whole number takes a late unit" {
-  expect written_with_terms("in two thousand eight | dollars were scarce")
+  expect written("in two thousand eight | dollars were scarce", sample_terms)
     == "In $2,008 were scarce"
-  expect written_with_terms("in two thousand eight | literal dollars were scarce")
+  expect written("in two thousand eight | literal dollars were scarce", sample_terms)
     == "In 2008 dollars were scarce"
 }
 
 test "a number word with a hyphen and a unit isn't read" {
-  expect written_with_terms("a two hundred fifty-dollar fee") == "A 200 fifty-dollar fee"
-  expect written_with_terms("a two hundred fifty dollar fee") == "A $250 fee"
-  expect written_with_terms("a literal two hundred fifty-dollar fee")
+  expect written("a two hundred fifty-dollar fee", sample_terms) == "A 200 fifty-dollar fee"
+  expect written("a two hundred fifty dollar fee", sample_terms) == "A $250 fee"
+  expect written("a literal two hundred fifty-dollar fee", sample_terms)
     == "A two hundred fifty-dollar fee"
 }
 
 test "three or more decimals have to be said one by one, outside a percentage" {
-  expect written_with_terms("zero point one twenty five milligrams") == "0.1 25 milligrams"
-  expect written_with_terms("zero point one two five milligrams") == "0.125 milligrams"
+  expect written("zero point one twenty five milligrams", sample_terms) == "0.1 25 milligrams"
+  expect written("zero point one two five milligrams", sample_terms) == "0.125 milligrams"
 }
 
 test "joined digits can't begin with oh" {
-  expect written_with_terms("zip code oh two one three nine") == "Zip code oh 2139"
-  expect written_with_terms("zip code zero two one three nine") == "Zip code 02139"
+  expect written("zip code oh two one three nine", sample_terms) == "Zip code oh 2139"
+  expect written("zip code zero two one three nine", sample_terms) == "Zip code 02139"
 }
 
 test "spelling mode doesn't read decimals with a scale word" {
-  expect written_with_terms("start spelling one point five million") == "1.5000000"
-  expect written_with_terms("start spelling one point five stop spelling million") == "1.5 million"
+  expect written("start spelling one point five million", sample_terms) == "1.5000000"
+  expect written("start spelling one point five stop spelling million", sample_terms)
+    == "1.5 million"
 }

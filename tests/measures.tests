@@ -1,5 +1,5 @@
 // A count, and then a number with a measure, as in a dose.
-import ./speaking { spoken, written, written_with_terms }
+import ./speaking { sample_terms, spoken, written }
 
 test "a count and a dose stay two numbers" {
   (speech, expected) = each(
@@ -10,11 +10,11 @@ test "a count and a dose stay two numbers" {
     ("the fever went to one oh two degrees", "The fever went to 102 degrees"),
   )
 
-  expect written_with_terms(speech) == expected
+  expect written(speech, sample_terms) == expected
 }
 
 test "a word that's no measure leaves a time as it is" {
-  expect written_with_terms("at five thirty units arrived") == "At 5:30 units arrived"
+  expect written("at five thirty units arrived", sample_terms) == "At 5:30 units arrived"
 }
 
 // Every measure that README.md lists.

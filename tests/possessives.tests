@@ -1,5 +1,5 @@
 // Numbers whose last word has 's or ’s.
-import ./speaking { spoken, written, written_with_terms }
+import ./speaking { sample_terms, spoken, written }
 
 test "a number with 's has the value that was said" {
   (speech, expected) = each(
@@ -9,7 +9,7 @@ test "a number with 's has the value that was said" {
     ("chapter twenty five's | dollar figures", "Chapter 25's dollar figures"),
   )
 
-  expect written_with_terms(speech) == expected
+  expect written(speech, sample_terms) == expected
 }
 
 test "a number of one word, a literal word and a term are as they were" {
@@ -19,7 +19,7 @@ test "a number of one word, a literal word and a term are as they were" {
     ("catch twenty two's author", "Catch-22's author"),
   )
 
-  expect written_with_terms(speech) == expected
+  expect written(speech, sample_terms) == expected
 }
 
 test "the ending follows a figure in lower case, and a word that stays is as it came" {
@@ -40,16 +40,17 @@ test "no number with 's reaches across a long pause, or is read in spelling mode
 }
 
 test "a term takes no part of a number with 's" {
-  expect written_with_terms("catch twenty two hundred's b twelve's") == "Catch 2200's B12's"
-  expect written_with_terms("b twelve thirty's") == "B 12:30's"
+  expect written("catch twenty two hundred's b twelve's", sample_terms) == "Catch 2200's B12's"
+  expect written("b twelve thirty's", sample_terms) == "B 12:30's"
 }
 
 test "terms and numbers take the same endings" {
-  expect written_with_terms("b twelve’S dose and twenty six’S dose") == "B12’s dose and 26’s dose"
+  expect written("b twelve’S dose and twenty six’S dose", sample_terms)
+    == "B12’s dose and 26’s dose"
 }
 
 test "a number after one with 's takes a late unit" {
-  expect written_with_terms("twenty six's two hundred | dollars") == "26's $200"
+  expect written("twenty six's two hundred | dollars", sample_terms) == "26's $200"
 }
 
 // Each kind of number, with each kind of last word.

@@ -1,6 +1,6 @@
 // Tries the rules in NOTES.md on generated speech.
 import dictation { Command, Dictation, Mark, Settings, Term }
-import ./speaking { say, written }
+import ./speaking { say, start, written }
 
 // Few enough that they often make up numbers and commands, and parts of them.
 const vocabulary: List<Text> = [
@@ -30,14 +30,7 @@ const terms: List<Term> = [
   Term { spoken: "twenty", written: "20th" },
 ]
 
-fn start(provisional_phrases: Phrases, has_terms: Bool) -> Dictation {
-  settings = Settings { provisional_phrases }
-  if has_terms {
-    return Dictation.with_terms(dictation.standard_commands(), terms, settings)
-  }
-
-  Dictation.new(dictation.standard_commands(), settings)
-}
+const lists: List<List<Term>> = [[], terms]
 
 fn take_step(edit session: Dictation, step: Step) {
   match step {
@@ -49,8 +42,8 @@ fn take_step(edit session: Dictation, step: Step) {
 }
 
 // Ends the phrase, so that a literal command has its word and no command is half said.
-fn after_steps(steps: [Step], phrases: Phrases, has_terms: Bool) -> Dictation {
-  var session = start(phrases, has_terms)
+fn after_steps(steps: [Step], phrases: Phrases, list: [Term]) -> Dictation {
+  var session = start(list, Settings { provisional_phrases: phrases })
   for step in steps { take_step(edit session, step) }
   say(edit session, "so |")
   session
@@ -60,7 +53,7 @@ test "committed text only grows, and the tail is what a commit would add" (
   steps: Steps,
   phrases: Phrases,
 ) {
-  var session = start(phrases, each(false, true))
+  var session = start(each(lists), Settings { provisional_phrases: phrases })
   for step in steps {
     before = copy session.committed
     take_step(edit session, step)
@@ -74,7 +67,7 @@ test "committed text only grows, and the tail is what a commit would add" (
 }
 
 test "a deleted phrase leaves no trace" (steps: Steps, phrase: Choices, later: Steps) {
-  var plain = after_steps(steps, 3, each(false, true)), corrected = copy plain
+  var plain = after_steps(steps, 3, each(lists)), corrected = copy plain
   corrected.hear("oops")
   for choice in phrase {
     word = pick(vocabulary, choice)
@@ -100,7 +93,7 @@ test "a literal word is written, whatever is said around it" (
   choice: u8,
   later: Choices,
 ) {
-  var session = after_steps(steps, 2, each(false, true))
+  var session = after_steps(steps, 2, each(lists))
   say(edit session, "twenty literal {each("", "|")}")
   before = session.text()
   word = pick(vocabulary, choice).cut(' ').0
@@ -129,7 +122,7 @@ fn numbers_in(text: Str) -> List<Text> {
 }
 
 test "nothing after a long pause changes a number before it" (steps: Steps, later: Choices) {
-  var session = after_steps(steps, 2, each(false, true))
+  var session = after_steps(steps, 2, each(lists))
   say(edit session, each("five", "twenty", "two hundred", "one point five", "five period no space"))
   say(edit session, each("|", "| oops scratch that", "| no space", "| start spelling"))
   before = numbers_in(session.text())
@@ -165,7 +158,7 @@ test "only a unit reaches across a long pause, and nothing across a command or a
 }
 
 test "no word is lost or moved by the numbers and commands around it" (gaps: [Choices; 4]) {
-  var session = start(1, each(false, true))
+  var session = start(each(lists), Settings { provisional_phrases: 1 })
   names: List<Text> = ["Ann", "Bob", "Cy", "Di"]
   for at, gap in gaps {
     for choice in gap {

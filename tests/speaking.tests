@@ -15,25 +15,28 @@ pub fn say(edit session: Dictation, speech: Str) {
   }
 }
 
-pub fn after(speech: Str, settings: Settings = Settings {}) -> Dictation {
-  var session = Dictation.new(dictation.standard_commands(), settings)
+// A new session with the standard commands.
+pub fn start(terms: [Term] = [], settings: Settings = Settings {}) -> Dictation {
+  commands = dictation.standard_commands()
+  if terms.is_empty() { return Dictation.new(commands, settings) }
+  Dictation.with_terms(commands, terms, settings)
+}
+
+pub fn after(speech: Str, terms: [Term] = [], settings: Settings = Settings {}) -> Dictation {
+  var session = start(terms, settings)
   say(edit session, speech)
   session
 }
 
-pub fn written(speech: Str) -> Text { after(speech).text() }
-
-// With the standard terms, and two that have numbers in them.
-pub fn written_with_terms(speech: Str, settings: Settings = Settings {}) -> Text {
-  terms = dictation.standard_terms() + [
-    Term { spoken: "b twelve", written: "B12" },
-    Term { spoken: "catch twenty two", written: "Catch-22" },
-  ]
-
-  var session = Dictation.with_terms(dictation.standard_commands(), terms, settings)
-  say(edit session, speech)
-  session.text()
+pub fn written(speech: Str, terms: [Term] = [], settings: Settings = Settings {}) -> Text {
+  after(speech, terms, settings).text()
 }
+
+// The standard terms, and two that have numbers in them.
+pub const sample_terms: List<Term> = dictation.standard_terms() + [
+  Term { spoken: "b twelve", written: "B12" },
+  Term { spoken: "catch twenty two", written: "Catch-22" },
+]
 
 const below_twenty: List<Text> = """
   zero one two three four five six seven eight nine ten eleven twelve thirteen fourteen fifteen

@@ -1,4 +1,4 @@
-import ./speaking { after, say, written, written_with_terms }
+import ./speaking { after, sample_terms, say, written }
 
 fn spelled(speech: Str) -> Text { written("start spelling {speech}") }
 
@@ -56,13 +56,13 @@ test "a no caps that's said in spelling mode takes no capital from a later word"
     ("ask {letters} stop spelling period no caps they agreed", "Ask IBM. they agreed"),
   )
 
-  expect written_with_terms(speech) == expected
+  expect written(speech, sample_terms) == expected
 }
 
 test "a spelled no caps ends with the spelling, across a commit or a delete" {
   letters = "start spelling all caps i b m no caps"
-  expect written_with_terms("{letters} ! stop spelling period they agreed") == "IBM. They agreed"
-  expect written_with_terms("{letters} | stop spelling scratch that c stop spelling period so")
+  expect written("{letters} ! stop spelling period they agreed", sample_terms) == "IBM. They agreed"
+  expect written("{letters} | stop spelling scratch that c stop spelling period so", sample_terms)
     == "IBMc. So"
 }
 
@@ -170,6 +170,7 @@ test "once spelling stops, later words have their capitals, whatever was spelled
 ) {
   steps = choices.map(choice => spelling_steps[Int(choice) % spelling_steps.size]).join(" ")
   later = each(later_speech)
-  text = written_with_terms("ask start spelling all caps a no caps {steps} stop spelling {later}")
-  expect text.ends_with(written_with_terms("ask {later}").trim_prefix("Ask").trim_start())
+  text =
+    written("ask start spelling all caps a no caps {steps} stop spelling {later}", sample_terms)
+  expect text.ends_with(written("ask {later}", sample_terms).trim_prefix("Ask").trim_start())
 }

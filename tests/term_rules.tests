@@ -1,6 +1,6 @@
 // Tries generated lists of terms on generated speech.
-import dictation { Dictation, Term }
-import ./speaking { say, written }
+import dictation { Dictation, Settings, Term }
+import ./speaking { after, say, start, written }
 
 // Each is one word, figure or command, whatever stands next to it.
 const takeable: List<Text> = [
@@ -30,19 +30,13 @@ fn terms_from(speech: Str, cuts: Cuts) -> List<Term> {
   words = speech.words().list().filter(word => word != "|")
   var terms = List<Term>()
   if words.is_empty() { return terms }
-  for at, (start, size) in cuts {
-    spoken = words[Int(start) % words.size..].first_items(1 + Int(size) % 4).join(" ")
+  for at, (first, size) in cuts {
+    spoken = words[Int(first) % words.size..].first_items(1 + Int(size) % 4).join(" ")
     terms.push(Term { spoken, written: if at % 2 == 0 { "term{at}" } else { "teRm{at}" } })
-    _ = Dictation.with_terms(dictation.standard_commands(), terms) catch _ { _ = terms.pop() }
+    _ = start(terms) catch _ { _ = terms.pop() }
   }
 
   terms
-}
-
-fn written_with(terms: [Term], speech: Str) -> Text {
-  var session = Dictation.with_terms(dictation.standard_commands(), terms)
-  say(edit session, speech)
-  session.text()
 }
 
 fn form_for(terms: [Term], said: Str) -> Text? {
@@ -75,9 +69,17 @@ test "any list agrees with a plain model, after each word, figure and command" (
   parts = choices.map(choice => pick(takeable + barriers, choice))
   terms = terms_from(parts.join(" "), cuts)
   for end in 0..=parts.size {
-    expect written_with(terms, parts[..end].join(" "))
-      == written(without_terms(terms, parts[..end]))
+    expect written(parts[..end].join(" "), terms) == written(without_terms(terms, parts[..end]))
   }
+}
+
+test "an empty list is the same as none" (choices: Choices) {
+  settings = Settings { provisional_phrases: each(1, 3) }
+  speech = choices.map(choice => pick(takeable + barriers + ["five | dollars"], choice)).join(" ")
+  var session = Dictation.with_terms(dictation.standard_commands(), [], settings)
+  say(edit session, speech)
+  plain = after(speech, settings: settings)
+  expect (session.committed, session.provisional()) == (plain.committed, plain.provisional())
 }
 
 // Words that change how a number beside them is read, or can be part of one.
@@ -93,7 +95,7 @@ const numerals: List<Text> = [
 test "terms for the words around a figure change nothing else" (choices: Choices) {
   speech = choices.map(choice => pick(neighbors + numerals, choice)).join(" ")
   terms = neighbors.map(word => Term { spoken: word, written: word.upper_ascii() })
-  expect written_with(terms, speech).lower_ascii() == written(speech).lower_ascii()
+  expect written(speech, terms).lower_ascii() == written(speech).lower_ascii()
 }
 
 test "with any list, what's written outside the terms is written with no list too" (
@@ -103,7 +105,7 @@ test "with any list, what's written outside the terms is written with no list to
   speech =
     "so " + choices.map(choice => pick(neighbors + numerals + ["ampersand"], choice)).join(" ")
   var rest = "{written(speech)} "
-  for word in written_with(terms_from(speech, cuts), speech).words() {
+  for word in written(speech, terms_from(speech, cuts)).words() {
     if word.lower_ascii().starts_with("term") { continue }
     rest = copy " {rest}".cut_text(" {word} ").1 else panic("{word} isn't in {written(speech)}")
   }

@@ -1,45 +1,29 @@
 // A session with a list of names and terms.
 import dictation { BadTerm, Command, Dictation, Mark, Settings, Term }
-import ./speaking { say }
+import ./speaking { say, start, written }
 
-const names: List<(Text, Text)> = [
-  ("jones", "Jones"),
-  ("mark", "Mark"),
-  ("new york", "New York"),
-  ("new york times", "The New York Times"),
-  ("times square", "Times Square"),
-  ("mcdonald", "MacDonald"),
-  ("mcdonald's", "McDonald's"),
-  ("iphone", "iPhone"),
-  ("acme incorporated", "Acme Inc."),
-  ("h b a one c", "HbA1c"),
-  ("b twelve", "B12"),
-  ("covid nineteen", "COVID-19"),
-  ("four oh one k", "401(k)"),
-  ("seven eleven", "7-Eleven"),
-  ("thousand oaks", "Thousand Oaks"),
-  ("minutes", "min"),
-  ("colon cancer", "colon cancer"),
-  ("grace period", "grace period"),
-  ("market cap", "market cap"),
-  ("brand new", "brand-new"),
+const names: List<Term> = dictation.standard_terms() + [
+  Term { spoken: "jones", written: "Jones" },
+  Term { spoken: "mark", written: "Mark" },
+  Term { spoken: "new york", written: "New York" },
+  Term { spoken: "new york times", written: "The New York Times" },
+  Term { spoken: "times square", written: "Times Square" },
+  Term { spoken: "mcdonald", written: "MacDonald" },
+  Term { spoken: "mcdonald's", written: "McDonald's" },
+  Term { spoken: "iphone", written: "iPhone" },
+  Term { spoken: "acme incorporated", written: "Acme Inc." },
+  Term { spoken: "h b a one c", written: "HbA1c" },
+  Term { spoken: "b twelve", written: "B12" },
+  Term { spoken: "covid nineteen", written: "COVID-19" },
+  Term { spoken: "four oh one k", written: "401(k)" },
+  Term { spoken: "seven eleven", written: "7-Eleven" },
+  Term { spoken: "thousand oaks", written: "Thousand Oaks" },
+  Term { spoken: "minutes", written: "min" },
+  Term { spoken: "colon cancer", written: "colon cancer" },
+  Term { spoken: "grace period", written: "grace period" },
+  Term { spoken: "market cap", written: "market cap" },
+  Term { spoken: "brand new", written: "brand-new" },
 ]
-
-// The standard list, those names, and these as well.
-fn list_with(more: [(Text, Text)]) -> List<Term> {
-  dictation.standard_terms()
-    + (names + more).map(((spoken, form)) => Term { spoken, written: form })
-}
-
-fn start(more: [(Text, Text)] = []) -> Dictation {
-  Dictation.with_terms(dictation.standard_commands(), list_with(more))
-}
-
-fn written(speech: Str, more: [(Text, Text)] = []) -> Text {
-  var session = start(more)
-  say(edit session, speech)
-  session.text()
-}
 
 test "the standard list has the weekdays, ten months and two titles" {
   expect dictation.standard_terms().size == 26
@@ -48,39 +32,47 @@ test "the standard list has the weekdays, ten months and two titles" {
     Mondays Tuesdays Wednesdays Thursdays Fridays Saturdays Sundays
     January February April June July August September October November December
     """
-  for name in capitalized.words() { expect written("in {name.lower_ascii()}") == "In {name}" }
-  expect written("ask mister and missus jones") == "Ask Mr. and Mrs. Jones"
-  expect written("we may march in april") == "We may march in April"
+  for name in capitalized.words() {
+    expect written("in {name.lower_ascii()}", names) == "In {name}"
+  }
+
+  expect written("ask mister and missus jones", names) == "Ask Mr. and Mrs. Jones"
+  expect written("we may march in april", names) == "We may march in April"
 }
 
 test "names and terms among figures and commands" {
   expect written(
-    "mister jones had covid nineteen in january period his H B A one C was seven point two percent on tuesday"
+    "mister jones had covid nineteen in january period his H B A one C was seven point two percent on tuesday",
+    names,
   ) == "Mr. Jones had COVID-19 in January. His HbA1c was 7.2% on Tuesday"
-  expect written("my four oh one k gets five hundred dollars on fridays")
+  expect written("my four oh one k gets five hundred dollars on fridays", names)
     == "My 401(k) gets $500 on Fridays"
-  expect written("call mark | in new york scratch that | on monday") == "Call Mark on Monday"
+  expect written("call mark | in new york scratch that | on monday", names) == "Call Mark on Monday"
 }
 
 test "a term matches whole words, in any case and however it was spaced" {
-  expect written("his H B A one C was seven point two percent") == "His HbA1c was 7.2%"
-  expect written("markets remark on mark") == "Markets remark on Mark"
-  expect written("see ÉMILE zola", [("  émile\u{a0} ZOLA ", "Émile Zola")]) == "See Émile Zola"
+  expect written("his H B A one C was seven point two percent", names) == "His HbA1c was 7.2%"
+  expect written("markets remark on mark", names) == "Markets remark on Mark"
+  expect written(
+    "see ÉMILE zola",
+    names + [Term { spoken: "  émile\u{a0} ZOLA ", written: "Émile Zola" }],
+  ) == "See Émile Zola"
 }
 
 test "the earliest term wins, and then the longest" {
-  expect written("i read new york times in new york") == "I read The New York Times in New York"
-  expect written("see new york times square") == "See The New York Times square"
-  expect written("see h b a one b twelve") == "See h b a one B12"
+  expect written("i read new york times in new york", names)
+    == "I read The New York Times in New York"
+  expect written("see new york times square", names) == "See The New York Times square"
+  expect written("see h b a one b twelve", names) == "See h b a one B12"
 }
 
 test "a term's last word may have 's added" {
-  expect written("mister jones's son met mcdonald at mcdonald's")
+  expect written("mister jones's son met mcdonald at mcdonald's", names)
     == "Mr. Jones's son met MacDonald at McDonald's"
-  expect written("new york’s b twelve's JONES'S") == "New York’s B12's Jones's"
-  expect written("brand new's all caps iphone's") == "Brand-new's IPHONE'S"
-  expect written("at mcdonald’s") == "At MacDonald’s"
-  expect written("a new's york jones's's jones' 's") == "A new's york jones's's jones' 's"
+  expect written("new york’s b twelve's JONES'S", names) == "New York’s B12's Jones's"
+  expect written("brand new's all caps iphone's", names) == "Brand-new's IPHONE'S"
+  expect written("at mcdonald’s", names) == "At MacDonald’s"
+  expect written("a new's york jones's's jones' 's", names) == "A new's york jones's's jones' 's"
 }
 
 test "a term with 's added may take a command that has it" {
@@ -91,64 +83,83 @@ test "a term with 's added may take a command that has it" {
 }
 
 test "a term takes all of a figure or none of it" {
-  expect written("take b twelve five hundred micrograms") == "Take B12 500 micrograms"
-  expect written("plan b twelve thousand dollars") == "Plan b $12,000"
-  expect written("meet at the seven eleven at seven eleven pm") == "Meet at the 7-Eleven at 7:11 PM"
-  expect written("we planted two thousand oaks in thousand oaks")
+  expect written("take b twelve five hundred micrograms", names) == "Take B12 500 micrograms"
+  expect written("plan b twelve thousand dollars", names) == "Plan b $12,000"
+  expect written("meet at the seven eleven at seven eleven pm", names)
+    == "Meet at the 7-Eleven at 7:11 PM"
+  expect written("we planted two thousand oaks in thousand oaks", names)
     == "We planted 2000 oaks in Thousand Oaks"
-  expect written("do five thirty minutes each") == "Do 5 30 min each"
+  expect written("do five thirty minutes each", names) == "Do 5 30 min each"
 }
 
 test "a shorter term matches if the longest would cut a figure" {
-  expect written("plan b twelve dollars", [("plan b", "Plan B"), ("plan b twelve", "P12")])
-    == "Plan B $12"
+  expect written(
+    "plan b twelve dollars",
+    names + [
+      Term { spoken: "plan b", written: "Plan B" },
+      Term { spoken: "plan b twelve", written: "P12" },
+    ],
+  ) == "Plan B $12"
 }
 
 test "a range's scale words and unit are part of its figure" {
-  expect written("five to ten thousand oaks") == "5 to 10 thousand oaks"
+  expect written("five to ten thousand oaks", names) == "5 to 10 thousand oaks"
   unit = each("dollars", "euros", "cents", "percent", "per cent")
-  expect written("five to ten thousand {unit} off", [("{unit} off", "X"), ("cent", "Y")])
-    == "5 to 10 thousand {unit} off"
+  expect written(
+    "five to ten thousand {unit} off",
+    names + [Term { spoken: "{unit} off", written: "X" }, Term { spoken: "cent", written: "Y" }],
+  ) == "5 to 10 thousand {unit} off"
 }
 
 test "a term takes no part of a number that stays in words" {
-  expect written("some hundred thousand oaks") == "Some hundred thousand oaks"
-  expect written("half a thousand oaks") == "Half a thousand oaks"
-  expect written("at point seven eleven") == "At point seven eleven"
-  expect written("at west point two days", [("west point", "West Point")])
-    == "At west point two days"
-  expect written("at west point comma two days", [("west point", "West Point")])
-    == "At West Point, 2 days"
+  expect written("some hundred thousand oaks", names) == "Some hundred thousand oaks"
+  expect written("half a thousand oaks", names) == "Half a thousand oaks"
+  expect written("at point seven eleven", names) == "At point seven eleven"
+  expect written(
+    "at west point two days",
+    names + [Term { spoken: "west point", written: "West Point" }],
+  ) == "At west point two days"
+  expect written(
+    "at west point comma two days",
+    names + [Term { spoken: "west point", written: "West Point" }],
+  ) == "At West Point, 2 days"
 }
 
 test "a hyphenated number is one word to a term" {
-  spaced: (Text, Text) = ("catch twenty two", "Catch-22")
-  expect written("a catch twenty-two", [spaced]) == "A catch 22"
-  expect written("a catch twenty-two", [spaced, ("catch twenty-two", "Catch-22")]) == "A Catch-22"
+  spaced = Term { spoken: "catch twenty two", written: "Catch-22" }
+  expect written("a catch twenty-two", names + [spaced]) == "A catch 22"
+  expect written(
+    "a catch twenty-two",
+    names + [spaced, Term { spoken: "catch twenty-two", written: "Catch-22" }],
+  ) == "A Catch-22"
 }
 
 test "a term takes all of a command or none of it" {
-  expect written("colon cancer colon none") == "Colon cancer: none"
-  expect written("the grace period ends monday period the market cap is low")
+  expect written("colon cancer colon none", names) == "Colon cancer: none"
+  expect written("the grace period ends monday period the market cap is low", names)
     == "The grace period ends Monday. The market cap is low"
-  expect written("is it mark question mark") == "Is it Mark?"
-  expect written("check the brand new paragraph it is brand new")
+  expect written("is it mark question mark", names) == "Is it Mark?"
+  expect written("check the brand new paragraph it is brand new", names)
     == "Check the brand\n\nIt is brand-new"
-  expect written("there is no space bar", [("no space bar", "NSB")]) == "There is NSB"
+  expect written("there is no space bar", names + [Term { spoken: "no space bar", written: "NSB" }])
+    == "There is NSB"
 }
 
 test "a term takes only the command that has its words" {
-  expect written("say grace full stop") == "Say grace."
-  expect written("say GRACE Period") == "Say grace period"
+  expect written("say grace full stop", names) == "Say grace."
+  expect written("say GRACE Period", names) == "Say grace period"
 }
 
 test "a command that a term takes still parts the numbers around it" {
-  expect written("twenty colon cancer five") == "20 colon cancer 5"
-  expect written("call five colon thirty five", [("five colon", "X")]) == "Call X 35"
+  expect written("twenty colon cancer five", names) == "20 colon cancer 5"
+  expect written(
+    "call five colon thirty five",
+    names + [Term { spoken: "five colon", written: "X" }],
+  ) == "Call X 35"
 }
 
 test "the tail shows a term's first words as it would without the term" {
-  var session = start()
+  var session = start(names)
   for (word, tail) in [
     ("the", "The"),
     ("colon", "The:"),
@@ -161,27 +172,27 @@ test "the tail shows a term's first words as it would without the term" {
 }
 
 test "a command that's committed stays, and so does one after a long pause" {
-  var session = start()
+  var session = start(names)
   session.hear("the colon")
   session.commit()
   session.hear("cancer test")
   expect session.text() == "The: cancer test"
-  expect written("they said grace | period then ate") == "They said grace. Then ate"
+  expect written("they said grace | period then ate", names) == "They said grace. Then ate"
 }
 
 test "no term is used across a long pause, on a literal word or in spelling mode" {
-  expect written("a new | york ham") == "A new york ham"
-  expect written("please literal mark it for mark") == "Please mark it for Mark"
-  expect written("take b literal twelve") == "Take b twelve"
-  expect written("use start spelling b twelve stop spelling") == "Use b12"
-  expect written("use start spelling a colon cancer") == "Use a: cancer"
-  expect written("the literal colon cancer") == "The colon cancer"
-  expect written("say literal grace period") == "Say grace."
-  expect written("use start spelling | jones stop spelling jones") == "Use jones Jones"
+  expect written("a new | york ham", names) == "A new york ham"
+  expect written("please literal mark it for mark", names) == "Please mark it for Mark"
+  expect written("take b literal twelve", names) == "Take b twelve"
+  expect written("use start spelling b twelve stop spelling", names) == "Use b12"
+  expect written("use start spelling a colon cancer", names) == "Use a: cancer"
+  expect written("the literal colon cancer", names) == "The colon cancer"
+  expect written("say literal grace period", names) == "Say grace."
+  expect written("use start spelling | jones stop spelling jones", names) == "Use jones Jones"
 }
 
 test "no term reaches across a commit" {
-  var session = start()
+  var session = start(names)
   session.hear("in new")
   session.commit()
   session.hear("york")
@@ -189,26 +200,28 @@ test "no term reaches across a commit" {
 }
 
 test "a written form is written as given, unless it starts a sentence or a case is asked for" {
-  expect written("iphone sales rose in all caps new york and no caps june")
+  expect written("iphone sales rose in all caps new york and no caps june", names)
     == "iPhone sales rose in NEW YORK and june"
-  expect written("brand new and cap brand new no caps new york")
+  expect written("brand new and cap brand new no caps new york", names)
     == "Brand-new and Brand-new new york"
-  expect written("four oh one k") == "401(k)"
-  expect written("the eye is no space b twelve", [("eye", "i")]) == "The i isB12"
+  expect written("four oh one k", names) == "401(k)"
+  expect written("the eye is no space b twelve", names + [Term { spoken: "eye", written: "i" }])
+    == "The i isB12"
 }
 
 test "a term's period ends no sentence, and stands for a command's" {
   expect written(
-    "acme incorporated pays acme incorporated comma not acme incorporated | period we agree"
+    "acme incorporated pays acme incorporated comma not acme incorporated | period we agree",
+    names,
   ) == "Acme Inc. pays Acme Inc., not Acme Inc. We agree"
-  expect written("acme incorporated full stop we") == "Acme Inc. We"
-  expect written("acme incorporated all caps period we") == "Acme Inc. WE"
-  expect written("acme incorporated no space period we") == "Acme Inc. We"
-  expect written("acme incorporated | oops scratch that period we") == "Acme Inc. We"
+  expect written("acme incorporated full stop we", names) == "Acme Inc. We"
+  expect written("acme incorporated all caps period we", names) == "Acme Inc. WE"
+  expect written("acme incorporated no space period we", names) == "Acme Inc. We"
+  expect written("acme incorporated | oops scratch that period we", names) == "Acme Inc. We"
 }
 
 test "a term's period stands for a command's after a commit" {
-  var session = start()
+  var session = start(names)
   session.hear("acme incorporated")
   session.commit()
   session.hear("period we")
@@ -216,13 +229,13 @@ test "a term's period stands for a command's after a commit" {
 }
 
 test "any other period is written" {
-  expect written("acme incorporated period period") == "Acme Inc.."
-  expect written("acme incorporated's period") == "Acme Inc.'s."
-  expect written("acme incorporated close paren period") == "Acme Inc.)."
-  expect written("acme incorporated jones period") == "Acme Inc. Jones."
-  expect written("acme incorporated ellipsis") == "Acme Inc...."
-  expect written("acme incorporated start spelling dot") == "Acme Inc.."
-  expect written("so etc. period") == "So etc.."
+  expect written("acme incorporated period period", names) == "Acme Inc.."
+  expect written("acme incorporated's period", names) == "Acme Inc.'s."
+  expect written("acme incorporated close paren period", names) == "Acme Inc.)."
+  expect written("acme incorporated jones period", names) == "Acme Inc. Jones."
+  expect written("acme incorporated ellipsis", names) == "Acme Inc...."
+  expect written("acme incorporated start spelling dot", names) == "Acme Inc.."
+  expect written("so etc. period", names) == "So etc.."
 }
 
 test "a caller's own period keeps its spacing and its meaning after a term's" {
@@ -231,7 +244,7 @@ test "a caller's own period keeps its spacing and its meaning after a term's" {
       Command { spoken: "dot", action: :write(Mark { text: ".", spacing: :joining }) },
       Command { spoken: "spot", action: :write(Mark { text: ".", spacing: :apart }) },
     ],
-    list_with([]),
+    names,
   )
 
   session.hear("acme incorporated dot com acme incorporated spot com")
@@ -239,17 +252,17 @@ test "a caller's own period keeps its spacing and its meaning after a term's" {
 }
 
 test "a term's digits stay apart from those after a long pause" {
-  expect written("b twelve | no space seven eleven") == "B12 7-Eleven"
+  expect written("b twelve | no space seven eleven", names) == "B12 7-Eleven"
 }
 
 test "a session with a list takes settings too" {
-  var session = Dictation.with_terms([], list_with([]), Settings { provisional_phrases: 1 })
+  var session = Dictation.with_terms([], names, Settings { provisional_phrases: 1 })
   say(edit session, "jones | iphone")
   expect (session.committed, session.provisional()) == ("Jones", " iPhone")
 }
 
 fn refusal(spoken: Str, form: Str) -> Text {
-  _ = start([(spoken, form)]) catch BadTerm(bad) { return "{bad}" }
+  _ = start(names + [Term { spoken, written: form }]) catch BadTerm(bad) { return "{bad}" }
   "accepted"
 }
 
@@ -287,5 +300,8 @@ test "a term is checked against the session's own commands" {
 }
 
 test "a delete is obeyed even where a term has its first word" {
-  expect written("so | made from scratch that", [("from scratch", "X")]) == "So"
+  expect written(
+    "so | made from scratch that",
+    names + [Term { spoken: "from scratch", written: "X" }],
+  ) == "So"
 }
