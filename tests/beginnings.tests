@@ -1,4 +1,5 @@
 // Numbers with no beginning, such as "point five" and "hundred and fifty".
+import ./generating { Group, Places, value_of }
 import ./speaking { spoken, written }
 
 test "a number with no beginning stays in words" {
@@ -21,16 +22,12 @@ test "a figure is still written if the number has a beginning of its own" {
   expect written("at that point a hundred left") == "At that point 100 left"
 }
 
-type Group = Int where 0 <= it <= 999
-type Digit = Int where 0 <= it <= 9
-type Places = List<Digit> where it.size <= 4
-
 test "no part of an amount is a figure once its beginning is cut off" (
   groups: [Group; 3],
   places: Places,
   says_and: Bool,
 ) {
-  var amount = spoken(groups[0] * 1_000_000 + groups[1] * 1_000 + groups[2], says_and)
+  var amount = spoken(value_of(groups), says_and)
   if not places.is_empty() {
     digits = places.map(digit => if digit == 0 { "oh" } else { spoken(digit) })
     amount += " point {digits.join(" ")}{each("", " billion")}"

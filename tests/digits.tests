@@ -1,4 +1,5 @@
 // Digits that are said one by one.
+import ./generating { Count, Digit }
 import ./speaking { spoken, written }
 
 test "a number leaves the joined digits after its scale word alone" {
@@ -76,9 +77,7 @@ test "joined digits don't span a long pause" {
   expect written("twelve | oh five") == "12 oh 5"
 }
 
-type Digit = Int where 0 <= it <= 9
 type Digits = List<Digit> where 3 <= it.size <= 24
-type Count = Int where 1 <= it <= 999
 
 fn one_by_one(digits: [Digit], zero: Str) -> Text {
   digits.map(digit => if digit == 0 { "{zero}" } else { spoken(digit) }).join(" ")
@@ -126,12 +125,12 @@ test "digits said one by one are one number, whatever ends it" (first: Leading, 
     == "Say {before}{first}{second}{in_figures(rest)}{after}"
 }
 
-type Places = List<Digit> where 1 <= it.size <= 6
+type Decimals = List<Digit> where 1 <= it.size <= 6
 type Units = Int where 0 <= it <= 120
 
 test "a percentage is one figure, however its zeros and its last two digits are said" (
   units: Units,
-  places: Places,
+  places: Decimals,
 ) {
   zero = each("zero", "oh")
   whole = if units == 0 { "{zero}" } else { spoken(units) }

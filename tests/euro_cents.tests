@@ -1,5 +1,6 @@
 // "Euro" or "dollar" straight before "cent" or "cents", which says what kind of cents they are.
 import dictation { Settings }
+import ./generating { speech_of }
 import ./speaking { after, sample_terms, say, written }
 
 test "euro cents and dollar cents get no sign" {
@@ -71,18 +72,16 @@ const vocabulary: List<Text> = [
 
 type Choices = List<u8> where it.size <= 8
 
-fn speech_of(choices: Choices) -> Text {
-  choices.map(choice => vocabulary[Int(choice) % vocabulary.size]).join(" ")
-}
-
 test "any number is written as it is before plain cents, with or without a pause" (
   start: Choices,
   rest: Choices,
 ) {
-  before = "say {speech_of(start)}{each("", " |")}"
+  before = "say {speech_of(vocabulary, start)}{each("", " |")}"
   currency = each("euro", "dollar", "Euro")
   cents = each("cent", "cents")
   settings = Settings { provisional_phrases: each(1, 3) }
-  expect after("{before} {currency} {cents} {speech_of(rest)}", settings: settings).text()
-    == written("{before} {cents} {speech_of(rest)}").replace(" {cents}", " {currency} {cents}")
+  expect after("{before} {currency} {cents} {speech_of(vocabulary, rest)}", settings: settings)
+      .text()
+    == written("{before} {cents} {speech_of(vocabulary, rest)}")
+      .replace(" {cents}", " {currency} {cents}")
 }

@@ -1,4 +1,5 @@
 // Words such as "twenty-five", which many recognizers hand over with a hyphen.
+import ./generating { speech_of }
 import ./speaking { spoken, written }
 
 test "a hyphenated number is read" {
@@ -109,12 +110,8 @@ test "with any two words around it, a hyphen only matters in an ordinal after po
 
 type Choices = List<u8> where it.size <= 24
 
-fn speech_of(choices: Choices) -> Text {
-  choices.map(choice => vocabulary[Int(choice) % vocabulary.size]).join(" ")
-}
-
 test "in any speech, a hyphen only matters in an ordinal after point" (choices: Choices) {
-  speech = speech_of(choices)
+  speech = speech_of(vocabulary, choices)
   expect written(speech) == as_if_apart(speech)
 }
 
@@ -136,6 +133,6 @@ test "no three words before a hyphenated ordinal take half of it" {
 }
 
 test "no speech cuts a hyphenated ordinal in two" (choices: Choices) {
-  speech = speech_of(choices)
+  speech = speech_of(vocabulary, choices)
   expect keeps_ordinals_whole(speech)
 }

@@ -1,21 +1,16 @@
 // Tries the rules for a unit after a long pause on generated speech.
 import dictation { Settings, Term }
+import ./generating { Group, Places, pick, speech_of, value_of }
 import ./speaking { say, spoken, start, written }
 
 const units: List<Text> = ["dollar", "dollars", "euro", "euros", "percent", "per cent"]
-
-fn pick(words: [Text], choice: u8) -> Text { words[Int(choice) % words.size] }
-
-type Group = Int where 0 <= it <= 999
-type Digit = Int where 0 <= it <= 9
-type Places = List<Digit> where it.size <= 4
 
 test "an amount has its value, and is as it was once its unit is deleted" (
   groups: [Group; 3],
   places: Places,
   says_and: Bool,
 ) {
-  whole = groups[0] * 1_000_000 + groups[1] * 1_000 + groups[2]
+  whole = value_of(groups)
   var amount = spoken(whole, says_and), decimals = ""
   if not places.is_empty() {
     amount += " point {places.map(digit => spoken(digit)).join(" ")}"
@@ -81,7 +76,7 @@ type Choices = List<u8> where it.size <= 12
 test "after any speech, a long pause before a unit only matters to a time or a year" (
   choices: Choices,
 ) {
-  speech = "say {choices.map(choice => pick(vocabulary, choice)).join(" ")}"
+  speech = "say {speech_of(vocabulary, choices)}"
   unit = each(units)
   expect written("{speech} | {unit}") == expected(speech, unit)
 }

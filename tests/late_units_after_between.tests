@@ -1,5 +1,6 @@
 // A unit that's said after a long pause, when its number follows "between".
 import dictation { Settings }
+import ./generating { Group, speech_of, value_of }
 import ./speaking { after, sample_terms, say, spoken, written }
 
 fn expect_written(speech: Str, expected: Str) {
@@ -94,17 +95,16 @@ test "whatever follows the unit, each kind of number is written as with no pause
   }
 }
 
-type Group = Int where 0 <= it <= 999
 type Choices = List<u8> where it.size <= 5
 
 test "any number is written as with no pause, whatever follows its unit" (
   groups: [Group; 3],
   choices: Choices,
 ) {
-  value = (groups[0] * 1_000 + groups[1]) * 1_000 + groups[2]
+  value = value_of(groups)
   number = spoken(each(value, value / 1_000, value / 1_000 * 1_000, groups[2]), says_and: true)
   start = "{each("between", "so | pay Between about")} {number}"
-  rest = choices.map(choice => sequels[Int(choice) % sequels.size]).join(" ")
+  rest = speech_of(sequels, choices)
   expect_pause_is_ignored(start, each(units), rest, Settings { provisional_phrases: each(1, 3) })
 }
 

@@ -1,4 +1,5 @@
 import dictation { Dictation }
+import ./generating { Count, Group, value_of }
 import ./speaking { after, say, spoken, written }
 
 test "whole numbers" {
@@ -98,15 +99,10 @@ test "every number up to 20,000 is written with its value" {
   for n in 2..=20_000 { expect heard(spoken(n, says_and)).replace(",", "") == "{n}" }
 }
 
-type Thousandth = Int where 0 <= it <= 999
-
-test "a large number is written with its value" (groups: [Thousandth; 5], says_and: Bool) {
-  var n = 0
-  for group in groups { n = n * 1000 + group }
+test "a large number is written with its value" (groups: [Group; 5], says_and: Bool) {
+  n = value_of(groups)
   expect heard(spoken(n, says_and)).replace(",", "") == if n == 1 { "One" } else { "{n}" }
 }
-
-type Count = Int where 1 <= it <= 999
 
 test "no figure takes a scale word from the fraction that follows it" (count: Count) {
   scale = each("thousand", "million", "billion", "trillion")

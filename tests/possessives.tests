@@ -1,5 +1,6 @@
 // Numbers whose last word has 's or ’s.
-import ./speaking { sample_terms, spoken, written }
+import ./generating { Group, value_of }
+import ./speaking { sample_terms, spoken, spoken_year, written }
 
 test "a number with 's has the value that was said" {
   (speech, expected) = each(
@@ -94,10 +95,8 @@ test "each kind of number is read as it is with no ending, and later words have 
   expect_closed(each(numbers), each("'s", "’s"), each(sequels))
 }
 
-type Group = Int where 0 <= it <= 999
-
 test "any number of several words keeps its value with 's" (groups: [Group; 3], says_and: Bool) {
-  value = ((groups[0] * 1_000 + groups[1]) * 1_000 + groups[2]) / each(1, 1_000, 1_000_000)
+  value = value_of(groups) / each(1, 1_000, 1_000_000)
   number = spoken(value, says_and)
   if number.has(' ') {
     expect written("say {number}'s").replace(",", "") == "Say {value}'s"
@@ -109,15 +108,6 @@ test "any number of several words keeps its value with 's" (groups: [Group; 3], 
 
 test "every year from 1301 to 2099 is one figure with 's" {
   for year in 1301..2100 {
-    last = year % 100
-    rest = if last == 0 {
-      "hundred"
-    } else if last < 10 {
-      "oh {spoken(last)}"
-    } else {
-      spoken(last)
-    }
-
-    expect written("in {spoken(year / 100)} {rest}'s budget") == "In {year}'s budget"
+    expect written("in {spoken_year(year)}'s budget") == "In {year}'s budget"
   }
 }

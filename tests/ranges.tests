@@ -1,3 +1,4 @@
+import ./generating { Count, Group }
 import ./speaking { spoken, written }
 
 test "a range's scale stays in words" {
@@ -122,7 +123,6 @@ table Scale | value: Int {
 
 const units: List<Text> = ["", " people", " dollars", " euros", " percent", " per cent", " cents"]
 
-type Count = Int where 1 <= it <= 999
 type Tenths = Int where 1 <= it <= 9_999
 
 fn spoken_tenths(tenths: Int) -> Text {
@@ -158,8 +158,6 @@ test "a scale that both ends could share is never written into just one" (
     expect first == "{link.opening} {low / 10}{if low % 10 == 0 { "" } else { ".{low % 10}" }}"
   }
 }
-
-type Group = Int where 0 <= it <= 999
 
 test "a range's second number has the value that was said, whatever the two are" (
   low: Tenths,

@@ -3,6 +3,7 @@
 //
 // A figure can be said in several ways. Each function here takes all that could be left of the
 // speech, and returns all that could be left after one more thing has been read.
+import ./generating { pick }
 import ./speaking { spoken, written }
 
 fn past(rests: [Text], words: Str) -> List<Text> {
@@ -216,7 +217,7 @@ test "each kind of figure reads back, with any word put into it or in place of t
 type Choices = List<u8> where it.size <= 24
 
 test "any speech reads back" (choices: Choices) {
-  expect misread(choices.map(choice => vocabulary[Int(choice) % vocabulary.size])) == none
+  expect misread(choices.map(choice => pick(vocabulary, choice))) == none
 }
 
 // Words for spelling mode, and what each is written as if it's no part of a number.

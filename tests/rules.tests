@@ -1,5 +1,6 @@
 // Tries the rules in NOTES.md on generated speech.
 import dictation { Command, Dictation, Mark, Settings, Term }
+import ./generating { pick }
 import ./speaking { say, start, written }
 
 // Few enough that they often make up numbers and commands, and parts of them.
@@ -16,8 +17,6 @@ type Phrases = Int where 1 <= it <= 3
 // These are short because the tests look at the whole text after every step.
 type Steps = List<Step> where it.size <= 64
 type Choices = List<u8> where it.size <= 16
-
-fn pick(words: [Text], choice: u8) -> Text { words[Int(choice) % words.size] }
 
 // These take words, figures and commands of that vocabulary, and write digits and periods.
 const terms: List<Term> = [

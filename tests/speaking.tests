@@ -67,3 +67,13 @@ pub fn spoken(n: Int, says_and: Bool = false) -> Text {
   if n < 20 { return below_twenty[n] }
   if n % 10 == 0 { tens[n / 10 - 2] } else { "{tens[n / 10 - 2]} {below_twenty[n % 10]}" }
 }
+
+// The second half of a time or a year, as in "oh five" or "thirty one".
+pub fn spoken_pair(n: Int, zero: Str) -> Text {
+  if n < 10 { "{zero} {spoken(n)}" } else { spoken(n) }
+}
+
+pub fn spoken_year(year: Int) -> Text {
+  rest = if year % 100 == 0 { "hundred" } else { spoken_pair(year % 100, "oh") }
+  "{spoken(year / 100)} {rest}"
+}

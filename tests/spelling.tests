@@ -1,3 +1,4 @@
+import ./generating { speech_of }
 import ./speaking { after, sample_terms, say, written }
 
 fn spelled(speech: Str) -> Text { written("start spelling {speech}") }
@@ -168,7 +169,7 @@ type Choices = List<u8> where it.size <= 6
 test "once spelling stops, later words have their capitals, whatever was spelled after no caps" (
   choices: Choices,
 ) {
-  steps = choices.map(choice => spelling_steps[Int(choice) % spelling_steps.size]).join(" ")
+  steps = speech_of(spelling_steps, choices)
   later = each(later_speech)
   text =
     written("ask start spelling all caps a no caps {steps} stop spelling {later}", sample_terms)

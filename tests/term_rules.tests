@@ -1,5 +1,6 @@
 // Tries generated lists of terms on generated speech.
 import dictation { Dictation, Settings, Term }
+import ./generating { pick, speech_of }
 import ./speaking { after, say, start, written }
 
 // Each is one word, figure or command, whatever stands next to it.
@@ -21,8 +22,6 @@ type Choices = List<u8> where it.size <= 14
 
 // Where a term's words start in the speech, and how many there are.
 type Cuts = List<(u8, u8)> where it.size <= 6
-
-fn pick(words: [Text], choice: u8) -> Text { words[Int(choice) % words.size] }
 
 // Terms that are cut out of the speech, so that they often match, overlap and split things. Those
 // that would be refused are left out.
@@ -75,7 +74,7 @@ test "any list agrees with a plain model, after each word, figure and command" (
 
 test "an empty list is the same as none" (choices: Choices) {
   settings = Settings { provisional_phrases: each(1, 3) }
-  speech = choices.map(choice => pick(takeable + barriers + ["five | dollars"], choice)).join(" ")
+  speech = speech_of(takeable + barriers + ["five | dollars"], choices)
   var session = Dictation.with_terms(dictation.standard_commands(), [], settings)
   say(edit session, speech)
   plain = after(speech, settings: settings)
@@ -93,7 +92,7 @@ const numerals: List<Text> = [
 ]
 
 test "terms for the words around a figure change nothing else" (choices: Choices) {
-  speech = choices.map(choice => pick(neighbors + numerals, choice)).join(" ")
+  speech = speech_of(neighbors + numerals, choices)
   terms = neighbors.map(word => Term { spoken: word, written: word.upper_ascii() })
   expect written(speech, terms).lower_ascii() == written(speech).lower_ascii()
 }
@@ -102,8 +101,7 @@ test "with any list, what's written outside the terms is written with no list to
   choices: Choices,
   cuts: Cuts,
 ) {
-  speech =
-    "so " + choices.map(choice => pick(neighbors + numerals + ["ampersand"], choice)).join(" ")
+  speech = "so " + speech_of(neighbors + numerals + ["ampersand"], choices)
   var rest = "{written(speech)} "
   for word in written(speech, terms_from(speech, cuts)).words() {
     if word.lower_ascii().starts_with("term") { continue }

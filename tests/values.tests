@@ -1,10 +1,5 @@
 // Says every time, year and ordinal, and many amounts, and expects the value that was said.
-import ./speaking { spoken, written }
-
-// The second half of a time or a year, as in "oh five" or "thirty one".
-fn spoken_pair(n: Int, zero: Str) -> Text {
-  if n < 10 { "{zero} {spoken(n)}" } else { spoken(n) }
-}
+import ./speaking { spoken, spoken_pair, spoken_year, written }
 
 test "every hour and minute is a time if the clock has it" {
   for hour in 1..=30 {
@@ -101,8 +96,7 @@ test "an hour is written the same after any number that it can't be the minutes 
 
 test "every year from 1301 to 2099 is one figure" {
   for year in 1301..2100 {
-    rest = if year % 100 == 0 { "hundred" } else { spoken_pair(year % 100, "oh") }
-    expect written("in {spoken(year / 100)} {rest} it ended") == "In {year} it ended"
+    expect written("in {spoken_year(year)} it ended") == "In {year} it ended"
   }
 }
 
