@@ -2,27 +2,29 @@
 import dictation { BadTerm, Command, Dictation, Mark, Settings, Term }
 import ./speaking { say, start, written }
 
+fn term(spoken: Str, form: Str) -> Term { Term { spoken, written: form } }
+
 const names: List<Term> = dictation.standard_terms() + [
-  Term { spoken: "jones", written: "Jones" },
-  Term { spoken: "mark", written: "Mark" },
-  Term { spoken: "new york", written: "New York" },
-  Term { spoken: "new york times", written: "The New York Times" },
-  Term { spoken: "times square", written: "Times Square" },
-  Term { spoken: "mcdonald", written: "MacDonald" },
-  Term { spoken: "mcdonald's", written: "McDonald's" },
-  Term { spoken: "iphone", written: "iPhone" },
-  Term { spoken: "acme incorporated", written: "Acme Inc." },
-  Term { spoken: "h b a one c", written: "HbA1c" },
-  Term { spoken: "b twelve", written: "B12" },
-  Term { spoken: "covid nineteen", written: "COVID-19" },
-  Term { spoken: "four oh one k", written: "401(k)" },
-  Term { spoken: "seven eleven", written: "7-Eleven" },
-  Term { spoken: "thousand oaks", written: "Thousand Oaks" },
-  Term { spoken: "minutes", written: "min" },
-  Term { spoken: "colon cancer", written: "colon cancer" },
-  Term { spoken: "grace period", written: "grace period" },
-  Term { spoken: "market cap", written: "market cap" },
-  Term { spoken: "brand new", written: "brand-new" },
+  term("jones", "Jones"),
+  term("mark", "Mark"),
+  term("new york", "New York"),
+  term("new york times", "The New York Times"),
+  term("times square", "Times Square"),
+  term("mcdonald", "MacDonald"),
+  term("mcdonald's", "McDonald's"),
+  term("iphone", "iPhone"),
+  term("acme incorporated", "Acme Inc."),
+  term("h b a one c", "HbA1c"),
+  term("b twelve", "B12"),
+  term("covid nineteen", "COVID-19"),
+  term("four oh one k", "401(k)"),
+  term("seven eleven", "7-Eleven"),
+  term("thousand oaks", "Thousand Oaks"),
+  term("minutes", "min"),
+  term("colon cancer", "colon cancer"),
+  term("grace period", "grace period"),
+  term("market cap", "market cap"),
+  term("brand new", "brand-new"),
 ]
 
 test "the standard list has the weekdays, ten months and two titles" {
@@ -53,10 +55,8 @@ test "names and terms among figures and commands" {
 test "a term matches whole words, in any case and however it was spaced" {
   expect written("his H B A one C was seven point two percent", names) == "His HbA1c was 7.2%"
   expect written("markets remark on mark", names) == "Markets remark on Mark"
-  expect written(
-    "see ÉMILE zola",
-    names + [Term { spoken: "  émile\u{a0} ZOLA ", written: "Émile Zola" }],
-  ) == "See Émile Zola"
+  expect written("see ÉMILE zola", names + [term("  émile\u{a0} ZOLA ", "Émile Zola")])
+    == "See Émile Zola"
 }
 
 test "the earliest term wins, and then the longest" {
@@ -77,7 +77,7 @@ test "a term's last word may have 's added" {
 
 test "a term with 's added may take a command that has it" {
   command = Command { spoken: "it's", action: :write(Mark { text: "=", spacing: :apart }) }
-  var session = Dictation.with_terms([command], [Term { spoken: "the it", written: "IT" }])
+  var session = Dictation.with_terms([command], [term("the it", "IT")])
   session.hear("the it's and it's")
   expect session.text() == "IT's and ="
 }
@@ -95,10 +95,7 @@ test "a term takes all of a figure or none of it" {
 test "a shorter term matches if the longest would cut a figure" {
   expect written(
     "plan b twelve dollars",
-    names + [
-      Term { spoken: "plan b", written: "Plan B" },
-      Term { spoken: "plan b twelve", written: "P12" },
-    ],
+    names + [term("plan b", "Plan B"), term("plan b twelve", "P12")],
   ) == "Plan B $12"
 }
 
@@ -107,7 +104,7 @@ test "a range's scale words and unit are part of its figure" {
   unit = each("dollars", "euros", "cents", "percent", "per cent")
   expect written(
     "five to ten thousand {unit} off",
-    names + [Term { spoken: "{unit} off", written: "X" }, Term { spoken: "cent", written: "Y" }],
+    names + [term("{unit} off", "X"), term("cent", "Y")],
   ) == "5 to 10 thousand {unit} off"
 }
 
@@ -115,23 +112,17 @@ test "a term takes no part of a number that stays in words" {
   expect written("some hundred thousand oaks", names) == "Some hundred thousand oaks"
   expect written("half a thousand oaks", names) == "Half a thousand oaks"
   expect written("at point seven eleven", names) == "At point seven eleven"
-  expect written(
-    "at west point two days",
-    names + [Term { spoken: "west point", written: "West Point" }],
-  ) == "At west point two days"
-  expect written(
-    "at west point comma two days",
-    names + [Term { spoken: "west point", written: "West Point" }],
-  ) == "At West Point, 2 days"
+  expect written("at west point two days", names + [term("west point", "West Point")])
+    == "At west point two days"
+  expect written("at west point comma two days", names + [term("west point", "West Point")])
+    == "At West Point, 2 days"
 }
 
 test "a hyphenated number is one word to a term" {
-  spaced = Term { spoken: "catch twenty two", written: "Catch-22" }
+  spaced = term("catch twenty two", "Catch-22")
   expect written("a catch twenty-two", names + [spaced]) == "A catch 22"
-  expect written(
-    "a catch twenty-two",
-    names + [spaced, Term { spoken: "catch twenty-two", written: "Catch-22" }],
-  ) == "A Catch-22"
+  expect written("a catch twenty-two", names + [spaced, term("catch twenty-two", "Catch-22")])
+    == "A Catch-22"
 }
 
 test "a term takes all of a command or none of it" {
@@ -141,8 +132,7 @@ test "a term takes all of a command or none of it" {
   expect written("is it mark question mark", names) == "Is it Mark?"
   expect written("check the brand new paragraph it is brand new", names)
     == "Check the brand\n\nIt is brand-new"
-  expect written("there is no space bar", names + [Term { spoken: "no space bar", written: "NSB" }])
-    == "There is NSB"
+  expect written("there is no space bar", names + [term("no space bar", "NSB")]) == "There is NSB"
 }
 
 test "a term takes only the command that has its words" {
@@ -152,10 +142,7 @@ test "a term takes only the command that has its words" {
 
 test "a command that a term takes still parts the numbers around it" {
   expect written("twenty colon cancer five", names) == "20 colon cancer 5"
-  expect written(
-    "call five colon thirty five",
-    names + [Term { spoken: "five colon", written: "X" }],
-  ) == "Call X 35"
+  expect written("call five colon thirty five", names + [term("five colon", "X")]) == "Call X 35"
 }
 
 test "the tail shows a term's first words as it would without the term" {
@@ -205,8 +192,7 @@ test "a written form is written as given, unless it starts a sentence or a case 
   expect written("brand new and cap brand new no caps new york", names)
     == "Brand-new and Brand-new new york"
   expect written("four oh one k", names) == "401(k)"
-  expect written("the eye is no space b twelve", names + [Term { spoken: "eye", written: "i" }])
-    == "The i isB12"
+  expect written("the eye is no space b twelve", names + [term("eye", "i")]) == "The i isB12"
 }
 
 test "a term's period ends no sentence, and stands for a command's" {
@@ -262,7 +248,7 @@ test "a session with a list takes settings too" {
 }
 
 fn refusal(spoken: Str, form: Str) -> Text {
-  _ = start(names + [Term { spoken, written: form }]) catch BadTerm(bad) { return "{bad}" }
+  _ = start(names + [term(spoken, form)]) catch BadTerm(bad) { return "{bad}" }
   "accepted"
 }
 
@@ -288,11 +274,11 @@ test "a term that's a command, or contains one that's always obeyed, is refused"
 
 test "a term is checked against the session's own commands" {
   undo = Command { spoken: "undo", action: :delete_phrase }
-  _ = Dictation.with_terms([undo], [Term { spoken: "string literal", written: "X" }])
+  _ = Dictation.with_terms([undo], [term("string literal", "X")])
 
-  term = Term { spoken: "undo log", written: "X" }
-  expect Dictation.with_terms([undo], [term]) fails BadTerm {
-    term,
+  log = term("undo log", "X")
+  expect Dictation.with_terms([undo], [log]) fails BadTerm {
+    term: log,
     problem: :contains_command("undo"),
   }
 
@@ -300,8 +286,5 @@ test "a term is checked against the session's own commands" {
 }
 
 test "a delete is obeyed even where a term has its first word" {
-  expect written(
-    "so | made from scratch that",
-    names + [Term { spoken: "from scratch", written: "X" }],
-  ) == "So"
+  expect written("so | made from scratch that", names + [term("from scratch", "X")]) == "So"
 }
