@@ -23,3 +23,6 @@ pub fn pick(words: [Text], choice: u8) -> Text { words[Int(choice) % words.size]
 pub fn speech_of(words: [Text], choices: [u8]) -> Text {
   choices.map(choice => pick(words, choice)).join(" ")
 }
+
+// The units that join a number across a long pause.
+pub const late_units: List<Text> = ["dollar", "dollars", "euro", "euros", "percent", "per cent"]

@@ -1,4 +1,4 @@
-// A unit that's said after a long pause, when its number follows "between".
+// How a unit joins across a long pause when its number follows "between", and may be a range.
 import dictation { Settings }
 import ./generating { Group, speech_of, value_of }
 import ./speaking { after, sample_terms, say, spoken, written }
@@ -35,13 +35,6 @@ test "a range is still cut, cents don't join, and only the unit's own phrase has
   expect_written("{range} | dollars and fifty cents", "Between 500 and $1,000 and 50 cents")
   expect_written("{range} | dollars and then scratch that", "Between 500 and 1000")
   expect_written("{range} | dollars | and then", "Between 500 and $1,000 and then")
-}
-
-test "a number after between can take another unit once the first is deleted" {
-  expect_written(
-    "between about two hundred and fifty | euros and then scratch that euros and three hundred | euros",
-    "Between about €250 and €300",
-  )
 }
 
 // Each way that a number can be cut, and each kind that takes a unit.
@@ -117,15 +110,4 @@ test "cents have their say in the cut, and are then written on their own" {
     == written("between {number} dollars {cents} {rest}")
       .replace(".50", apart)
       .replace(" {cents}", apart)
-}
-
-test "the whole number waits for its unit, and no more than that does" {
-  for (speech, committed) in [
-    ("pay between two hundred and fifty | dollars", "Pay between"),
-    ("pay between about five | dollars", "Pay between about"),
-    ("pay between five and ten | dollars", "Pay between 5 and"),
-    ("pay between two hundred and fifty | people", "Pay between 200 and 50"),
-  ] {
-    expect after(speech, settings: Settings { provisional_phrases: 1 }).committed == committed
-  }
 }

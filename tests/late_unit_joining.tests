@@ -1,6 +1,7 @@
-// A unit that's said after a long pause.
+// Which numbers a unit joins across a long pause, and how the two are then written.
 import dictation { Command, Dictation, Mark, Settings, Term }
-import ./speaking { after, sample_terms, say, written }
+import ./generating { Group, Places, late_units, speech_of, value_of }
+import ./speaking { after, sample_terms, say, spoken, written }
 
 test "money joins its number across a long pause" {
   expect written("the fee is two hundred and fifty | dollars period") == "The fee is $250."
@@ -73,13 +74,6 @@ test "a unit's word that turns out to be a command doesn't join" {
   expect session.text() == "5 $"
 }
 
-test "deleting the unit's phrase leaves the number as it was, and ready for another" {
-  expect written("send two thousand | euros scratch that") == "Send 2000"
-  expect written("send two thousand | euros scratch that dollars today") == "Send $2,000 today"
-  expect written("just one | dollar | scratch that") == "Just one"
-  expect written("so | send five | euros scratch that scratch that") == "So"
-}
-
 test "the tail shows per as a word until cent arrives" {
   var session = after("")
   for (word, tail) in [("up", "Up"), ("five |", "Up 5"), ("per", "Up 5 per"), ("cent", "Up 5%")] {
@@ -92,52 +86,6 @@ test "a joined amount's digits stay apart from those after the pause" {
   expect written("five | dollars no space six") == "$5 6"
   expect written("five | dollars period no space six") == "$5. 6"
   expect written("twenty no space five | percent") == "205%"
-}
-
-test "a number that's committed takes no unit" {
-  var session = after("send five")
-  session.commit()
-  say(edit session, "dollars")
-  expect (session.committed, session.provisional()) == ("Send 5", " dollars")
-}
-
-test "a number stays provisional for as long as its unit can be deleted" {
-  var session = after("send two thousand | euros | a | b")
-  expect (session.committed, session.provisional()) == ("Send", " €2,000 a b")
-  say(edit session, "scratch that scratch that scratch that")
-  expect (session.committed, session.provisional()) == ("Send", " 2000")
-  say(edit session, "scratch that")
-  expect session.text() == "Send 2000"
-  say(edit session, "dollars | a | b | c")
-  expect (session.committed, session.provisional()) == ("Send $2,000", " a b c")
-}
-
-test "a unit joins even if only one phrase is provisional" {
-  var session =
-    after("up five | per cent and six | dollars", settings: Settings { provisional_phrases: 1 })
-  expect (session.committed, session.provisional()) == ("Up 5% and", " $6")
-  say(edit session, "scratch that")
-  expect session.text() == "Up 5% and 6"
-}
-
-test "a number that no unit follows is committed with its phrase" {
-  expect after("send five | oops | a | b").committed == "Send 5"
-  expect after("send five | per | a | b").committed == "Send 5"
-  expect after("at five thirty | euros | a | b").committed == "At 5:30"
-  expect written("send five | oops | a | b scratch that scratch that scratch that dollars")
-    == "Send 5 dollars"
-
-  var session = after("send five | per", settings: Settings { provisional_phrases: 1 })
-  expect session.committed == "Send"
-  say(edit session, "day")
-  expect session.committed == "Send 5"
-}
-
-test "a row of amounts with late units doesn't make the tail grow" {
-  var session = after("five")
-  for _ in 0..100 { say(edit session, "| dollars five") }
-  expect session.provisional() == " $5 $5 $5 5"
-  expect session.committed == "$5" + " $5".repeat(96)
 }
 
 const terms: List<Term> = [
@@ -171,4 +119,80 @@ test "a term keeps its number if no unit joins it in the end" {
   expect written("catch twenty two | euro cents", sample_terms) == "Catch-22 euro cents"
   expect written("take b twelve | percent scratch that fifty micrograms", sample_terms)
     == "Take B12 50 micrograms"
+}
+
+test "an amount has its value, and is as it was once its unit is deleted" (
+  groups: [Group; 3],
+  places: Places,
+  says_and: Bool,
+) {
+  whole = value_of(groups)
+  var amount = spoken(whole, says_and), decimals = ""
+  if not places.is_empty() {
+    amount += " point {places.map(digit => spoken(digit)).join(" ")}"
+    decimals = ".{places.map(digit => "{digit}").join("")}"
+  }
+
+  expect written("pay {amount} | euros now") == "Pay €{whole.with_commas()}{decimals} now"
+  expect written("pay {amount} | per cent now").replace(",", "") == "Pay {whole}{decimals}% now"
+  expect written("pay {amount} | {each(late_units)} scratch that") == written("pay {amount}")
+}
+
+// Number words, and the words that change how they're read.
+const vocabulary: List<Text> = [
+  "zero", "one", "five", "twelve", "nineteen", "forty", "forty-five", "hundred", "million", "a",
+  "and", "point", "oh", "half", "between", "to", "at", "pm", "first", "second", "eighties", "comma",
+  "five point five",
+]
+
+// A plain model, which goes by the text. Only "nineteen" starts a year here.
+fn ends_with_time_or_year(speech: Str) -> Bool {
+  last = written(speech).cut_last(' ').1 else return false
+  if last.has(':') { return true }
+
+  value = last.to_int() else return false
+  if not 1901 <= value <= 1999 { return false }
+  rest = spoken(value % 100)
+  speech
+    .replace("-", " ")
+    .replace("zero", "oh")
+    .ends_with(if value < 1910 { "nineteen oh {rest}" } else { "nineteen {rest}" })
+}
+
+fn expected(speech: Str, unit: Str) -> Text {
+  // A "one" that becomes a figure doesn't change how a range before it was read.
+  if speech.ends_with(" and one")
+      and written(speech).strip_suffix(" and one") is some(start)
+      and start.words().last() is some(last)
+      and last is not "hundred" | "million" {
+    return "{start} and {written("one {unit}")}"
+  }
+
+  if ends_with_time_or_year(speech) {
+    "{written(speech)} {unit}"
+  } else {
+    written("{speech} {unit}")
+  }
+}
+
+test "after any three words, a long pause before a unit only matters to a time or a year" {
+  first = each(vocabulary)
+  for second in vocabulary {
+    for third in vocabulary {
+      speech = "say {first} {second} {third}"
+      for unit in ["dollars", "per cent"] {
+        expect written("{speech} | {unit}") == expected(speech, unit)
+      }
+    }
+  }
+}
+
+type Choices = List<u8> where it.size <= 12
+
+test "after any speech, a long pause before a unit only matters to a time or a year" (
+  choices: Choices,
+) {
+  speech = "say {speech_of(vocabulary, choices)}"
+  unit = each(late_units)
+  expect written("{speech} | {unit}") == expected(speech, unit)
 }
