@@ -1,4 +1,4 @@
-import ./speaking { written }
+import ./speaking { spoken, written }
 
 test "decimals" {
   expect written("three point one four") == "3.14"
@@ -42,6 +42,22 @@ test "only cents are added to dollars" {
   expect written("between five dollars and fifty cents") == "Between $5 and 50 cents"
 }
 
+test "any cents are added to dollars and euros" {
+  (unit, sign) = each(("dollar", "$"), ("dollars", "$"), ("euro", "€"), ("euros", "€"))
+  for (whole, shown) in [(0, "0"), (1, "1"), (20, "20"), (1_005, "1,005")] {
+    for cents in 1..100 {
+      expected = "{sign}{shown}.{cents.zero_pad(2)} each"
+      expect written("{spoken(whole)} {unit} and {spoken(cents)} cents each") == expected
+      expect written("{spoken(whole)} {unit} {spoken(cents)} cent each") == expected
+    }
+  }
+}
+
+test "numbers get commas from 10,000, and money from 1,000" {
+  expect written("{spoken(9_999)} comma {spoken(10_000)}") == "9999, 10,000"
+  expect written("{spoken(999)} dollars {spoken(1_000)} dollars") == "$999 $1,000"
+}
+
 test "percentages" {
   expect written("one percent or ninety nine point nine per cent") == "1% or 99.9%"
 }
@@ -50,6 +66,37 @@ test "an ordinal is in figures if it completes a word for tens" {
   expect written("the twenty first and the first") == "The 21st and the first"
   expect written("one hundred and forty third") == "143rd"
   expect written("two thousand first editions") == "2000 first editions"
+}
+
+const ordinals: List<(Int, Text, Text)> = [
+  (1, "first", "st"),
+  (3, "third", "rd"),
+  (4, "fourth", "th"),
+  (5, "fifth", "th"),
+  (6, "sixth", "th"),
+  (7, "seventh", "th"),
+  (8, "eighth", "th"),
+  (9, "ninth", "th"),
+]
+
+test "an ordinal has its value if it completes a word for tens, and is otherwise left a word" {
+  (hundreds, shown) = each((0, ""), (300, "3"), (1_000, "10"), (2_500_400, "2,500,4"))
+  for tens in 2..100 {
+    said = spoken(hundreds + tens, says_and: true)
+    is_completed = tens >= 20 and tens % 10 == 0
+    as_usual = written("the {said}")
+    for (units, word, suffix) in ordinals {
+      expect written("the {said} {word} day")
+        == if is_completed {
+          "The {shown}{tens + units}{suffix} day"
+        } else {
+          "{as_usual} {word} day"
+        }
+    }
+
+    expect written("the {said} second day")
+      == if is_completed { "The {said} second day" } else { "{as_usual} second day" }
+  }
 }
 
 test "thirty second stays in words, since it could be 30 or 32" {

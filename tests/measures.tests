@@ -1,5 +1,5 @@
 // A count, and then a number with a measure, as in a dose.
-import ./speaking { sample_terms, spoken, written }
+import ./speaking { expect_kept_apart, sample_terms, spoken, written }
 
 test "a count and a dose stay two numbers" {
   (speech, expected) = each(
@@ -11,6 +11,14 @@ test "a count and a dose stay two numbers" {
   )
 
   expect written(speech, sample_terms) == expected
+}
+
+test "a number with a measure in the plural doesn't end a time or a year" {
+  expect written("it takes ten fifteen minutes") == "It takes 10 15 minutes"
+  expect written("for fifteen twenty years") == "For 15 20 years"
+  expect written("wait ten twelve hours") == "Wait 10 12 hours"
+  expect written("at fourteen thirty hours") == "At 14:30 hours"
+  expect written("by fourteen thirty hours") == "By 1430 hours"
 }
 
 test "a word that's no measure leaves a time as it is" {
@@ -46,4 +54,16 @@ test "before any measure in any case, a word such as at makes no time" {
   measure = each(measures().filter(measure => measure != "hours")).upper_ascii()
   expect written("at fourteen twenty {measure}") == "At 14 20 {measure}"
   expect written("up to one oh two {measure}") == "Up to 102 {measure}"
+}
+
+test "each measure keeps the number before it out of a time or a year" {
+  for measure in measures() {
+    expect written("two fifteen {measure} things") == "2 15 {measure} things"
+    expect written("fifteen twenty {measure} things") == "15 20 {measure} things"
+  }
+}
+
+test "a count of something is written the same whatever number comes before it" {
+  thing = each(measures() + ["dollars", "euros", "cents", "percent", "thousand", "point five"])
+  for count in 10..100 { expect_kept_apart("{spoken(count)} {thing}") }
 }

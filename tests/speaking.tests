@@ -77,3 +77,11 @@ pub fn spoken_year(year: Int) -> Text {
   rest = if year % 100 == 0 { "hundred" } else { spoken_pair(year % 100, "oh") }
   "{spoken(year / 100)} {rest}"
 }
+
+// Says each number that could begin a time or a year, and then these words.
+pub fn expect_kept_apart(words: Str) {
+  alone = written("say {words}").trim_prefix("Say ")
+  for first in 2..=23 {
+    expect written("say {spoken(first)} {words}") == "Say {first} {alone}"
+  }
+}

@@ -1,4 +1,5 @@
-import ./speaking { spoken, written }
+// Times of day, years and decades.
+import ./speaking { expect_kept_apart, spoken, spoken_pair, spoken_year, written }
 
 test "the example in the specification" {
   expect written("meet at five thirty comma okay question mark") == "Meet at 5:30, okay?"
@@ -19,6 +20,41 @@ test "a time has to exist" {
   expect written("thirteen pm") == "13 pm"
 }
 
+test "every hour and minute is a time if the clock has it" {
+  for hour in 1..=30 {
+    for minute in 1..100 {
+      text = written("at {spoken(hour)} {spoken_pair(minute, "oh")} sharp")
+      expect (text == "At {hour}:{minute.zero_pad(2)} sharp") == (hour <= 23 and minute <= 59)
+      expect text.contains(":") == (hour <= 23 and minute <= 59)
+    }
+  }
+}
+
+test "every time keeps its half of the day" {
+  (said, label) =
+    each(("am", "AM"), ("a.m.", "AM"), ("a m", "AM"), ("pm", "PM"), ("p.m.", "PM"), ("p m", "PM"))
+
+  for hour in 1..=12 {
+    expect written("{spoken(hour)} {said} sharp") == "{hour} {label} sharp"
+    for oclock in ["o'clock", "o’clock", "oclock"] {
+      expect written("{spoken(hour)} {oclock} {said} sharp") == "{hour}:00 {label} sharp"
+    }
+
+    for minute in 1..60 {
+      expect written("{spoken(hour)} {spoken_pair(minute, "zero")} {said} sharp")
+        == "{hour}:{minute.zero_pad(2)} {label} sharp"
+    }
+  }
+}
+
+test "each word that introduces a time makes one of an hour, oh and a digit" {
+  for cue in "at by until till before after around from to".words() {
+    expect written("go {cue} four oh four") == "Go {cue} 4:04"
+  }
+
+  expect written("go in four oh four") == "Go in 404"
+}
+
 test "two numbers aren't a time if the second has a job of its own" {
   expect written("five twenty dollar bills") == "5 $20 bills"
   expect written("two fifteen minute breaks") == "2 15 minute breaks"
@@ -28,19 +64,21 @@ test "two numbers aren't a time if the second has a job of its own" {
   expect written("which one am i") == "Which one am I"
 }
 
-test "a number with a measure in the plural doesn't end a time or a year" {
-  expect written("it takes ten fifteen minutes") == "It takes 10 15 minutes"
-  expect written("for fifteen twenty years") == "For 15 20 years"
-  expect written("wait ten twelve hours") == "Wait 10 12 hours"
-  expect written("at fourteen thirty hours") == "At 14:30 hours"
-  expect written("by fourteen thirty hours") == "By 1430 hours"
-}
-
 test "an hour isn't joined to the day before it" {
   expect written("march fifteen ten am") == "March 15 10 AM"
   expect written("june five ten o'clock") == "June 5 10:00"
   expect written("at fifteen ten pm") == "At 15:10 pm"
   expect written("at five oh five o'clock") == "At 5:05 o'clock"
+}
+
+test "an hour is written the same after any number that it can't be the minutes of" {
+  hour = spoken(each(10..=12))
+  for oclock in ["o'clock", "o’clock", "oclock"] { expect_kept_apart("{hour} {oclock}") }
+
+  time = "{hour} {each("am", "a.m.", "a m", "pm", "p.m.", "p m")}"
+  for day in 13..=31 {
+    expect written("{spoken(day)} {time}") == "{day} {written(time)}"
+  }
 }
 
 test "the to of a range from 13 or more doesn't make a time" {
@@ -59,11 +97,48 @@ test "any other to makes a time, and a time that needs no such word is still one
   expect written("from fourteen thirty to fifteen thirty hours") == "From 1430 to 1530 hours"
 }
 
+test "after a range's to, an hour, oh and a digit are a time just if the range starts below 13" {
+  var firsts: List<(Text, Bool)> = [
+    ("zero zero seven", true),
+    ("one oh one", false),
+    ("nineteen eighty four", false),
+    ("one point five million", false),
+    ("two or three hundred", false),
+    ("nine ".repeat(24), false),
+  ]
+
+  for n in 2..=120 {
+    firsts += [(spoken(n), n < 13), ("{spoken(n)} point nine", n < 13)]
+  }
+
+  hour = each(1..=12)
+  for (first, is_time) in firsts {
+    for digit in 1..=9 {
+      expect written("{first} to {spoken(hour)} oh {spoken(digit)}")
+        == "{written(first)} to {hour}{if is_time { ":" } else { "" }}0{digit}"
+    }
+  }
+}
+
 test "years" {
   expect written("from nineteen oh five to nineteen eighty four") == "From 1905 to 1984"
   expect written("may seven twenty twenty seven") == "May 7 2027"
   expect written("in two thousand and nine") == "In 2009"
   expect written("fifteen twenty dollars") == "15 $20"
+}
+
+test "every year from 1301 to 2099 is one figure" {
+  for year in 1301..2100 {
+    expect written("in {spoken_year(year)} it ended") == "In {year} it ended"
+  }
+}
+
+test "two numbers outside the centuries and the hours stay apart" {
+  for first in 21..100 {
+    for second in 10..100 {
+      expect written("{spoken(first)} {spoken(second)}") == "{first} {second}"
+    }
+  }
 }
 
 test "decades" {
