@@ -11,7 +11,7 @@ test "a number with no beginning stays in words" {
   expect written("one point five point two") == "1.5 point two"
 }
 
-test "a figure is still written if the number has a beginning of its own" {
+test "a number with a beginning of its own is a figure" {
   expect written("at that point comma five percent left") == "At that point, 5% left"
   expect written("at that literal point five percent left") == "At that point 5% left"
   expect written("point | five percent") == "Point 5%"

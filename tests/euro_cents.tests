@@ -23,7 +23,7 @@ test "euro cents can follow a range or decimals, and be deleted for euros" {
   expect written("fifty | euro cents scratch that euros", sample_terms) == "€50"
 }
 
-test "euro before another word still gets its sign, and plain cents still join" {
+test "euro before another word gets its sign, and plain cents join an amount" {
   expect written("a fifty euro note and two euros and fifty cents", sample_terms)
     == "A €50 note and €2.50"
 }

@@ -11,7 +11,7 @@ test "money joins its number across a long pause" {
   expect written("Zero | Euro or one two three four | DOLLARS") == "€0 or $1234"
 }
 
-test "so does a percentage" {
+test "a percentage joins its number across a long pause" {
   expect written("rates rose five | percent and then two point five | per cent")
     == "Rates rose 5% and then 2.5%"
   expect written("a rate of six point eight seventy five | percent") == "A rate of 6.875%"

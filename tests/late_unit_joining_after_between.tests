@@ -7,7 +7,7 @@ fn expect_written(speech: Str, expected: Str) {
   expect written(speech, sample_terms, Settings { provisional_phrases: each(1, 3) }) == expected
 }
 
-test "a pause before the unit doesn't split the amount" {
+test "an amount is whole if the rest of a range follows its unit" {
   expect_written(
     "between two hundred and fifty | dollars and three hundred | dollars",
     "Between $250 and $300",
@@ -29,7 +29,7 @@ test "what could be a range or one number stays in words" {
   )
 }
 
-test "a range is still cut, cents don't join, and only the unit's own phrase has a say" {
+test "a range is cut, cents don't join, and only the unit's own phrase has a say" {
   range = "between five hundred and one thousand"
   expect_written("{range} | dollars", "Between 500 and $1,000")
   expect_written("{range} | dollars and fifty cents", "Between 500 and $1,000 and 50 cents")

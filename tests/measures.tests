@@ -21,7 +21,7 @@ test "a number with a measure in the plural doesn't end a time or a year" {
   expect written("by fourteen thirty hours") == "By 1430 hours"
 }
 
-test "a word that's no measure leaves a time as it is" {
+test "two numbers before a word that's no measure are a time" {
   expect written("at five thirty units arrived", sample_terms) == "At 5:30 units arrived"
 }
 

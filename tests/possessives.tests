@@ -13,7 +13,7 @@ test "a number with 's has the value that was said" {
   expect written(speech, sample_terms) == expected
 }
 
-test "a number of one word, a literal word and a term are as they were" {
+test "a lone or literal number word with 's stays a word, and a term takes its own number with 's" {
   (speech, expected) = each(
     ("in nineteen eighty four one's options were few", "In 1984 one's options were few"),
     ("at twenty literal one's habits are set", "At 20 one's habits are set"),

@@ -67,7 +67,7 @@ test "a spelled no caps ends with the spelling, across a commit or a delete" {
     == "IBMc. So"
 }
 
-test "any other command for a case still waits for its word" {
+test "a case waits for its word, unless it's a spelled no caps and spelling stops" {
   expect spelled("a no caps Example") == "a example"
   expect written("so no caps start spelling stop spelling Ann") == "So ann"
   expect spelled("a no caps cap stop spelling ann") == "a Ann"

@@ -140,7 +140,7 @@ test "a term takes only the command that has its words" {
   expect written("say GRACE Period", names) == "Say grace period"
 }
 
-test "a command that a term takes still parts the numbers around it" {
+test "a command that a term takes parts the numbers around it" {
   expect written("twenty colon cancer five", names) == "20 colon cancer 5"
   expect written("call five colon thirty five", names + [term("five colon", "X")]) == "Call X 35"
 }

@@ -87,7 +87,7 @@ test "the to of a range from 13 or more doesn't make a time" {
   expect written("twenty to ten fifteen hours") == "20 to 10 15 hours"
 }
 
-test "any other to makes a time, and a time that needs no such word is still one" {
+test "to makes a time unless it links a range from 13 or more, where other times are read as usual" {
   expect written("from nine to ten oh five") == "From 9 to 10:05"
   expect written("from nine thirty to ten oh five") == "From 9:30 to 10:05"
   expect written("move the twenty first to ten oh five") == "Move the 21st to 10:05"
