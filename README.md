@@ -1,10 +1,19 @@
 # dictation
 
-A Stet package that turns a speech recognizer's bare words into written text. It obeys spoken
-punctuation and editing commands, writes amounts and times in figures, and can take a list of your
-names and terms.
+A speech recognizer hands over bare words, such as "meet at five thirty comma okay question mark".
+This Stet package turns them into written text: "Meet at 5:30, okay?". It obeys spoken punctuation
+and editing commands, writes amounts and times in figures, and can take a list of your names and
+terms. It doesn't listen to audio itself.
 
-Add it to your program with `stet add PATH_TO_THIS_FOLDER speech/dictation`, and then:
+## Getting started
+Your program gives a session each word and each pause as they come. What's said between two long
+pauses is a *phrase*. The text comes back in two parts: the *committed* text, which will never
+change, and the *provisional* tail after it, which later words can change or delete.
+
+1. Make a program with `stet new memo tool empty`, and go into it with `cd memo`.
+2. Add this package with `stet add PATH_TO_THIS_FOLDER speech/dictation`. That takes a minute or
+   two, since Stet checks its proofs.
+3. Put this in src/main.stet, and run `stet run`. It prints "Meet at 5:30, okay?" twice.
 
 ```stet
 import speech/dictation { Dictation }
@@ -35,9 +44,9 @@ demo/main.stet adds a command of its own, and shows the text after each word. Bu
 | `text()` | Both together. |
 | `commit()` | Ends the phrase and commits everything. Call it when the speaker stops. The session can go on. |
 
-A *phrase* is what's said between long pauses. `Settings` has `long_pause` (700 ms) and
-`provisional_phrases` (3), which is how many of the latest phrases stay provisional. A number from
-the phrase before those stays too, if a unit has joined it.
+`Settings` has two fields. `long_pause` is the silence that ends a phrase, and is 700 ms unless you set
+it. `provisional_phrases` is how many of the latest phrases stay provisional, and is 3. A number from
+the phrase before those stays too, if a unit such as "dollars" has joined it.
 
 A word takes about 4 µs, with a call of `provisional()` after it. That call's cost grows with the
 tail, so do report pauses: without them, nothing is committed until you call `commit()`. With a list
@@ -84,9 +93,9 @@ underscore and space. So "start spelling j oscar two at example dot com" is `jo2
 You can stop between a number and its unit. With "|" for a long pause, "two thousand | euros" is
 "€2,000", and deleting the second phrase makes it "2000" again. That goes for "dollar", "dollars",
 "euro", "euros", "percent" and "per cent", after a whole or decimal number or joined digits. It doesn't
-happen after a time or a year, across a command or a commit, or in spelling mode. A number after
-"between" is read as with no pause, so "between two hundred and fifty | dollars and three hundred |
-dollars" is "between $250 and $300".
+happen after a time or a year such as "twenty twenty", across a command or a commit, or in spelling
+mode. A number after "between" is read as with no pause, so "between two hundred and fifty | dollars
+and three hundred | dollars" is "between $250 and $300".
 
 A number with no beginning, such as "point five percent" or "hundred and fifty dollars", stays in
 words. If the word before the number isn't part of it, say "at that point comma five percent" or "at
@@ -140,11 +149,27 @@ fn main() {
   that contains a command that deletes, is the literal command, or starts or stops spelling.
 
 ## Limits
-Where there's another reading, a comma or the literal command usually gets it.
+The package goes by the words alone, so it can write what the speaker didn't mean. This list doesn't
+have every such case, so read over any figure that matters. A comma or the literal command usually
+gets the other reading. A "|" is a long pause.
+- **A command is obeyed even if its words were meant as words.** So "please check the ledger and delete
+  that file" is "File". Say "literal delete that file" to keep them.
 - **Some words are always read one way.** "Ten fifteen people" has a time, "at one point five people
   left" has a decimal, and "from fourteen thirty" has a year. "Ten comma fifteen people" is "10, 15
   people", and "at one literal point five people left" is "at one point 5 people left". A 24-hour
   time needs "at".
+- **A day and a year run together if they can be one number.** So "june thirty two thousand twenty" is
+  "June 32,020". "June thirty comma two thousand twenty" is "June 30, 2020".
+- **A row of digits can't begin with "oh".** So "zip code oh two one three nine" is "Zip code oh 2139".
+  "Zip code zero two one three nine" is "Zip code 02139".
+- **Three or more decimals have to be said one by one,** except in a percentage. So "zero point one
+  twenty five milligrams" is "0.1 25 milligrams". "Zero point one two five milligrams" is "0.125
+  milligrams".
+- **Spelling mode doesn't read decimals with a scale word.** So "start spelling one point five million"
+  is "1.5000000". Say "stop spelling" before "million" to get "1.5 million".
+- **A number word that has a hyphen and a unit isn't read.** So "a two hundred fifty-dollar fee" is "A
+  200 fifty-dollar fee". "A literal two hundred fifty-dollar fee" keeps it all in words. If your program
+  hands over "fifty dollar" as two words, it's "A $250 fee".
 - **A number word with 's ends the number before it, if it can.** So "at twenty one's habits are set" is
   "at 21's habits are set". "At twenty literal one's habits" is "at 20 one's habits".
 - **Only some measures keep two numbers from being a time or a year.** "Fourteen twenty milligram
@@ -165,8 +190,13 @@ Where there's another reading, a comma or the literal command usually gets it.
   chapter five | dollar stores" is "See chapter $5 stores". A mark or the literal command gets the
   other reading: "five period | dollar stores" is "5. Dollar stores", and "five | literal dollar
   stores" is "5 dollar stores".
+- **A year that's said as a whole number takes such a unit too.** So "in two thousand eight | dollars
+  were scarce" is "In $2,008 were scarce". With "literal dollars", it's "In 2008 dollars were scarce".
 - **Only the unit joins.** So "five | dollars and ten cents" is "$5 and 10 cents". "Euro cents" and
   "dollar cents" join nothing.
+- **An "and" in the number after "between" is taken for a range's.** So "split it between two hundred
+  and fifty people" is "Split it between 200 and 50 people". Leave out the "and" to get "Split it
+  between 250 people".
 - **A long pause anywhere in a range but before a unit ends the range.** So "between | five hundred and
   one thousand dollars" is "between $501,000", "between five | and ten million" is "between 5 and
   10,000,000", and "between two hundred and fifty dollars | and three hundred dollars" is "between 200
@@ -185,106 +215,99 @@ Where there's another reading, a comma or the literal command usually gets it.
 - **"March" and "may" need "cap",** since the standard list leaves them out: "in cap may" is "in May".
 
 ## What's proved
-These hold for any words, pauses, settings, table of commands and list of terms. Finding commands,
-reading numbers, matching terms and writing are proved one by one. That those stages fit together is
-only tested.
+Stet's prover has checked the rules in this section for any words, pauses, settings, commands and
+terms. The proofs leave out a call that runs out of memory, and take Stet's `unicode` library on
+trust.
 
-**The text**
-- Committed text never changes, whatever is called.
-- A commit adds exactly the provisional tail, and a pause leaves the text as it is.
-- A pause ends the phrase only once the silence since the last word adds up to a long one.
+These rules are proved of a session:
+- **Committed text never changes.** A commit adds exactly the provisional tail to it.
+- **A pause never changes the text.** It ends the phrase only once the silence since the last word adds
+  up to a long one. A phrase that has ended never gets another word, even after a delete.
+- **A delete command takes back the last provisional phrase and no other,** provided that no other
+  command is half said. It does nothing if there's no such phrase, and a number that only waits for
+  its unit isn't one. If a longer command starts with the same words, the delete happens at a long
+  pause that follows.
+- **The word after the literal command adds just that word,** even after a pause or a commit. It may
+  get another case and a space before it, and after that only a delete changes it. This holds provided
+  that no other command is half said, and none starts with the literal command.
+- **The text before a long pause stays as it is until a delete command is said,** unless the very next
+  words are "dollar", "dollars", "euro", "euros", "percent" or "per cent". For as long as it stays, no
+  later digit is joined to its digits, even across periods, commas or colons. A scale word can still
+  follow them, as in "1.5 million".
+- **Without a delete command, only the end of the text can change,** as "200 and" becomes "206".
+  - In the current phrase, that's all that follows the last whole command or literal word. It also
+    reaches back over commands whose words are all in terms, as "The:" becomes "The colon cancer".
+  - The end of the phrase before can change only until it's known whether a unit follows. For "euro"
+    or "dollar" that takes one more word, which may be "cents". If the unit's number follows
+    "between", it can change until the unit's phrase has a command or a literal word, or ends.
+- **A session has the terms of its list and no others.** They make no difference to which commands are
+  found.
+- **No words or pauses can cause an overflow, an index out of range or an endless loop.**
 
-**Deletes**
-- Hearing a delete command removes the last provisional phrase and no other, and nothing if there is
-  none. If a longer command starts with the same words, it does so at a long pause that follows. A
-  number that stayed provisional for its unit's sake doesn't count as a phrase.
-- That the phrase has all the words since the last long pause, commit or delete is only tested.
-- Unless the words of a delete command are said, only the end of the current phrase can change, as
-  "200 and" becomes "206". That end is all that follows its last whole command or literal word. With a
-  list, it also reaches back over commands whose words are all in terms, as "The:" becomes "The colon
-  cancer".
-- The end of the phrase before can change too, but only until it's known whether the current one
-  begins with a unit. For "euro" or "dollar" that takes one more word, which may be "cents". If the
-  unit's number follows "between", it can change until the phrase has a command or a literal word, or
-  ends.
-
-**The literal command**
-- The next word adds just that word to the text, even after a pause or a commit. Its case may change,
-  and it may get a space before it. Only a delete changes it afterward.
-- This assumes that no other command starts with the literal command. A table that has one is
-  refused, which is only tested.
-
-Both commands are proved from a point where no other is half said. One that comes straight after
-the start of another, as in "question scratch that", is only tested.
-
-**Long pauses**
-- Unless the very next words are one of the six units, the text before a long pause stays as it is
-  until a delete command is said. No later digit is joined to it either, even across periods, commas
-  or colons. A scale word can still follow a number there, as in "1.5 million".
-- If a unit joins, the figure has the value of the words that it replaces. Or else the unit is added
-  as words, as in a range, or it and its number stay in words.
-- Which numbers take a unit, and that later digits stay apart from them, is only tested: code that
-  never joined a unit would meet the claims.
-- That the amount is the one that you'd get with no pause is only tested. So is that "euro cents" leaves
-  the text before the pause as it was.
-- A phrase that has ended never gets another word, even after a delete. That digits stay apart in
-  the text after a delete is only tested.
-
-**Numbers and words,** outside spelling mode
-- Each figure has the value of the words that it replaces. That covers whole numbers, rows of digits,
-  decimals, money with cents, percentages, ordinals, times, years, decades and the ends of a range.
-  proofs/english.stet says what the words mean, and calls none of the code.
-- No figure takes "euro" or "dollar" for its unit if "cent" or "cents" comes straight after, in the same
-  phrase.
-- A number that's read with 's is the one that its words give without it, and ends with 's too. Which
-  words are read that way is only tested: code that wrote "twenty six's" as "20 six's" would meet the
-  claims.
-- Reading numbers loses, adds and moves no word: each comes out as it was said, or as part of one
-  figure. Only a word such as "twenty-five" may count as two, and it keeps its hyphen unless its first
-  half is in a figure. The words and figures that no term takes are then written in that order, with
-  at most their case changed.
-- Before that, each word is taken as a plain word, a literal or part of the longest command that
-  starts there among the words heard so far.
-- Which words make up a figure, what kind it is, and the space between two figures in a phrase are
-  only tested. Code that wrote "twenty five" as "20 5", or "two three" as "23", would meet the claims.
-  So it isn't proved that a figure is the number that the speaker meant. The limits above, NOTES.md
-  and REVIEWS.md give the known cases where it may not be.
-
-**Terms**
-- A session has the terms of its list and no others, whatever is called.
-- A term's written form replaces only whole words, numbers and commands that were said as that term,
-  with or without 's. At most its case changes.
-- The list makes no difference to which commands are found. That it makes none to the figures outside
-  its terms is only tested.
-- So is that a term is used wherever it matches, and which one wins: code that never used a term would
-  meet the claims.
-
-**Safety**
-- No words or pauses can cause an overflow, an index out of range or an endless loop.
-
-The proofs leave out a call that runs out of memory, and take the `unicode` library on trust. The
-rules that take several calls are at the top of proofs/dictation.stet.
+The package makes its text in four steps, and these rules are proved of each step by itself. The last
+three don't cover spelling mode.
+1. **Finding commands.** Each word is taken as a plain word, a literal word or part of the longest
+   command that starts there among the words heard so far.
+2. **Reading numbers.**
+   - Each figure has the value of the words that it replaces. That covers whole numbers, rows of
+     digits, decimals, money with cents, percentages, ordinals, times, years, decades and the ends of a
+     range.
+   - No word is lost, added or moved. Each comes out as it was said, or as part of one figure. Only a
+     word such as "twenty-five" may count as two, and it keeps its hyphen unless its first half is in a
+     figure.
+   - No figure takes "euro" or "dollar" for its unit if "cent" or "cents" comes straight after it in
+     the same phrase.
+   - A number that's read with 's is the one that its words give without it, and ends with 's too.
+   - When a unit joins a number across a long pause, the figure has the value of the words that it
+     replaces. Or else the unit is added as words, as in a range, or both stay in words.
+3. **Using terms.** A term's written form replaces only whole words, numbers and commands that were
+   said as that term, with or without 's. At most its case changes.
+4. **Writing.** The words and figures that no term takes are written in their order, with at most their
+   case changed.
 
 ## What's only tested
-Besides what's named above: spacing, capitals, marks, spelling mode, where commas go, how much of a
-range stays in words, when a phrase is committed, and that a command matches in any case. So too that
-a number with no beginning stays in words, where two numbers are cut, that a hyphenated number is
-read, that no figure takes just half of a hyphenated ordinal, when digits are a time, and which
-words are measures. For terms, it's also their capitals and periods, that spelling mode has none, the
-standard list, which lists are refused, and the time that a word takes.
+Everything else on this page is only tested, including that the four steps fit together.
+- **It isn't proved that a figure is the number that the speaker meant.** The proofs would allow "20 5"
+  for "twenty five", "23" for "two three" and "20 six's" for "twenty six's". Only tests check which
+  words make up a figure, what kind of figure it is, where its commas go, and that a space parts it
+  from the next. That includes the rules for hyphens, 's, ranges, times, measures and numbers with no
+  beginning.
+- **It isn't proved that a unit after a long pause ever joins.** Tests check which numbers take one,
+  that the amount is the one that you'd get with no pause, and that later digits stay apart from it.
+  They also check that "euro cents" leaves the text before the pause as it was.
+- **It isn't proved that a term is ever used.** Tests check that it's used wherever it matches, which
+  one wins, its capitals and periods, that spelling mode has none, and that the figures outside it are
+  as they'd be with no list. They also check the standard list, and which lists are refused.
+- **Some of what commands do is only tested.** Tests check that a command matches in any case, and that
+  a delete or the literal command works after the start of another, as in "question scratch that". They
+  check that a deleted phrase has all the words since the last long pause, commit or delete, and that
+  digits stay apart after a delete. They also check that a table is refused if a command starts with
+  the literal command.
+- **So is the look of the text,** which is its spaces, capitals and marks, and all of spelling mode.
+- **So is timing,** which is when a phrase is committed, and how long a word takes with 50 terms and
+  with 50,000.
 
-The tests use:
-- examples, generated speech, and generated ranges, percentages, rows of digits and spelling
-- generated amounts with their beginnings cut off, and the same speech with and without hyphens
-- generated amounts and speech with and without a pause before the unit, and with deletes and early
-  commits. After "between", they go on past the unit
-- generated numbers with and without 's, and before euro cents and plain cents
-- every whole number up to 20,000, every time with minutes, year and decade, each ordinal ending, each
-  count of cents and each measure
-- a reader that says the text aloud again, and has to get the very words that were dictated
-- a plain model of phrases and deletes, one of commands with generated tables, and one of terms with
-  generated lists
-- the same speech with and without a list
-- a timed run with 50 terms and with 50,000, which is test/large_list.sh. It takes `stet test --scripts`
-- a new program outside this folder, which adds the package as this page says and runs its two
-  examples. That takes over a minute, so run `sh slow/new_program.sh` by hand before a change lands
+The tests say every whole number up to 20,000, every time with minutes, every year and decade, each
+ordinal ending, each count of cents and each measure. They generate speech, and compare its text with
+and without hyphens, 's, euro cents, a pause before a unit, early commits and a list of terms. They
+also compare the package with plain models of phrases, deletes, commands and terms, and one of them
+reads the text aloud again and has to get the very words that were dictated.
+
+## Working on the package
+A change has to pass `stet prove --thorough` and `stet test --thorough --scripts`. The second adds the
+package to a new program and runs this page's two examples, but skips the proofs that `stet add` makes.
+Those take over a minute, so run `sh slow/new_program.sh` by hand before a change lands.
+
+| To change | Start in |
+|-|-|
+| The calls that a user makes | dictation.stet |
+| How commands are found | listener.stet and commands.stet |
+| Which phrases are provisional | draft.stet |
+| How a phrase becomes text | writer.stet, which leads to all the files below |
+| How numbers are read | figures.stet, with the lists in units.stet and measures.stet |
+| How a unit joins across a long pause | late_units.stet |
+| Terms | terms.stet and substitution.stet |
+| Spaces and capitals | typesetter.stet |
+
+The proved rules that take several calls are at the top of proofs/dictation.stet. proofs/english.stet
+says what number words mean, and calls none of the code that reads them.
