@@ -169,6 +169,13 @@ fn Writer.write_run(edit self, run: [Token]) -> Text {
     @shows_or_holds(result, items_in(run))
   }
 
+  // It holds no more than a unit could change, and the rest of a term that takes some of that.
+  claim if not (old @typesetter).is_spelling() {
+    least = late_units.open_count(items_in(run))
+    @held.size == least
+      or (@terms.value.longest(@held) is some((size, _)) and size > @held.size - least)
+  }
+
   claim carries_on(old self, result, self)
 
   if run.is_empty() { return "" }  // This saves time where one command follows another.
